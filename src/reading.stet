@@ -1,0 +1,93 @@
+// Reads one folder. Inspecting a name is what takes the time, so a wide folder's names are put in
+// batches, which a descent chooses among just as it does among subfolders.
+import tasks
+import ./tally { Facts, Tally }
+import ./tree { Obstacle, Tree }
+
+pub const batch_size = 256
+
+// Names that have been listed but not inspected. To save memory they're kept in one buffer, with a
+// slash between each two.
+pub type Batch { names: List<u8>, pub readonly count: Int }
+
+pub data Subfolder { name: List<u8>, facts: Facts }
+pub data LeftOut { name: List<u8>, obstacle: Obstacle }
+
+pub data Reading {
+  tally: Tally = Tally {},
+  subfolders: List<Subfolder> = [],
+  folder_batches: List<Batch> = [],
+  file_batches: List<Batch> = [],
+  left_out: List<LeftOut> = [],
+}
+
+// A signal arrived, or the time ran out.
+pub data Interrupted {}
+
+fn stop_if_interrupted() {
+  if not tasks.yield_now() { fail Interrupted {} }
+}
+
+pub fn Batch.size_in_bytes(self) -> Int { @names.size }
+
+fn add_name(edit batches: List<Batch>, name: [u8]) {
+  if edit batches.last() is some(batch) and batch.count < batch_size {
+    batch.names.push('/')
+    batch.names.extend(name)
+    batch.count += 1
+  } else {
+    batches.push(Batch { names: copy name, count: 1 })
+  }
+}
+
+fn Reading.leave_out(edit self, name: [u8], obstacle: Obstacle) {
+  claim @left_out.size == (old @left_out).size + 1
+  claim @tally.gaps == old @tally.gaps + if obstacle is :mount_point { 0 } else { 1 }
+
+  @left_out.push(LeftOut { name: copy name, obstacle })
+  if obstacle.is_gap() { @tally.gaps += 1 }
+}
+
+fn Reading.inspect(edit self, batch: Batch) {
+  for name in batch.names.split('/') {
+    stop_if_interrupted()
+    facts = Tree.inspect(name) catch Obstacle(obstacle) {
+      @leave_out(name, obstacle)
+      continue
+    }
+
+    if facts.kind is :folder {
+      @subfolders.push(Subfolder { name: copy name, facts })
+    } else {
+      @tally.add(Tally.of_file(facts))
+    }
+  }
+}
+
+// Reads a batch of the folder that the cursor is in.
+pub fn read_batch(batch: Batch) -> Reading {
+  var reading = Reading {}
+  reading.inspect(batch)
+  reading
+}
+
+// Lists the folder that the cursor is in, whose own facts are given. Subfolders are batched apart
+// from files, so that a few of them can't get lost among a million files.
+pub fn read_folder(facts: Facts) -> Reading {
+  var folders = List<Batch>(), files = List<Batch>(), from_start = true
+  loop {
+    stop_if_interrupted()
+    entries = Tree.list_more(from_start)
+    if entries.is_empty() { break }
+
+    from_start = false
+    for entry in entries {
+      add_name(edit if entry.kind is :folder { folders } else { files }, entry.name)
+    }
+  }
+
+  var reading = Reading { tally: Tally.of_folder(facts) }
+  if folders is [only] { reading.inspect(only) } else { reading.folder_batches = folders }
+  if files is [only] { reading.inspect(only) } else { reading.file_batches = files }
+  reading
+}
