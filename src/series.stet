@@ -1,0 +1,116 @@
+// Turns a series of descents into an estimate with a range, and says whether to trust it.
+//
+// Each descent gives an unbiased figure for the total: what had been counted before it, plus what
+// it found, divided by the odds of finding it. Later descents have less left to guess, so the nth
+// has weight n. The weights mustn't depend on what was found, or the mean would be biased.
+
+// With fewer descents than this, nothing is said about how high the total may be.
+const descents_for_a_range = 30
+
+// The range is meant to hold 95% of the time. It takes the normal distribution's 99% point, because
+// the figures are skewed, and because the run chooses when to stop by looking at them.
+const standard_errors = 2.58
+
+// A kind of descent that hasn't come up in n tries may still have odds of 3 in n. So the top of the
+// range has room for three more of the heaviest so far.
+const unseen_descents = 3.0
+
+// A few descents dominate if this many of them lift the estimate by more than this share of it.
+const few = 5
+const dominant_share = 0.05
+
+data Descent { weight: F64, figure: F64, weighted_find: F64 }
+
+pub type Series {
+  pub readonly count: Int = 0,
+  weights: F64 = 0.0,
+  mean: F64 = 0.0,
+
+  // The variance of a weighted mean needs the figures' moments under the squared weights.
+  squared_weights: F64 = 0.0,
+  squared_mean: F64 = 0.0,
+  squared_deviations: F64 = 0.0,
+
+  heaviest: List<Descent> = [],  // the few with the largest weighted finds, largest first
+}
+
+// Why an estimate is unsettled.
+pub type Doubt =
+  | too_few_descents
+  | dominated
+  | overtaken  // more has been counted than the descents had allowed for
+
+pub data Estimate { value: F64, low: F64, high: F64?, doubt: Doubt? }
+
+pub fn Estimate.exact(value: F64) -> Estimate {
+  Estimate { value, low: value, high: value, doubt: none }
+}
+
+// Whether it's settled, with both ends of its range within this fraction of its value.
+pub fn Estimate.is_within(self, fraction: F64) -> Bool {
+  claim if result { @doubt is none }
+
+  high = @high else return false
+  @doubt is none and max(high - @value, @value - @low) <= fraction * @value
+}
+
+// Adds a descent, whose find has already been divided by its odds.
+pub fn Series.add(edit self, counted_before: F64, find: F64) {
+  @count += 1
+  weight = F64(@count)
+  figure = counted_before + find
+  @weights += weight
+  @mean += (figure - @mean) * weight / @weights
+
+  squared = weight * weight
+  deviation = figure - @squared_mean
+  @squared_weights += squared
+  @squared_mean += deviation * squared / @squared_weights
+  @squared_deviations += squared * deviation * (figure - @squared_mean)
+
+  descent = Descent { weight, figure, weighted_find: weight * find }
+  rank = @heaviest.count(other => other.weighted_find >= descent.weighted_find)
+  @heaviest.insert(rank, descent)
+  @heaviest.truncate(few)
+}
+
+fn Series.standard_error(self) -> F64 {
+  offset = @squared_mean - @mean
+  (@squared_deviations + @squared_weights * offset * offset).sqrt() / @weights
+}
+
+pub fn Series.is_dominated(self) -> Bool {
+  lift = @heaviest.sum(descent => descent.weight * max(descent.figure - @mean, 0.0))
+  lift > dominant_share * @mean * @weights
+}
+
+// `counted` is all that has been counted by now, which the total can't be less than.
+pub fn Series.estimate(self, counted: F64, descents_to_settle: Int) -> Estimate {
+  claim if not counted.is_nan() { counted <= result.low <= result.value }
+  claim if result.high is some(high) and not counted.is_nan() { result.value <= high }
+  claim if @is_dominated() or @count < descents_to_settle { result.doubt is not none }
+
+  value = at_least(counted, @mean)
+  if @count < descents_for_a_range {
+    return Estimate { value, low: counted, high: none, doubt: :too_few_descents }
+  }
+
+  below = standard_errors * @standard_error()
+  above = below + unseen_descents * @heaviest[0].weighted_find / @weights
+  doubt: Doubt? = if @is_dominated() {
+    :dominated
+  } else if @count < descents_to_settle {
+    :too_few_descents
+  } else if counted > @mean + above {
+    :overtaken
+  } else {
+    none
+  }
+
+  low = if @mean - below < value { at_least(counted, @mean - below) } else { value }
+  Estimate { value, low, high: at_least(value, value + above), doubt }
+}
+
+fn at_least(floor: F64, number: F64) -> F64 {
+  if number > floor { number } else { floor }
+}

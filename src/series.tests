@@ -1,0 +1,65 @@
+import random
+
+fn series_of(finds: [F64]) -> Series {
+  var series = Series {}
+  for find in finds { series.add(0.0, find) }
+  series
+}
+
+fn is_close(a: F64, b: F64) -> Bool { (a - b).abs() <= 1e-6 * max(a.abs(), 1.0) }
+
+test "the running mean and error match the plain formulas" (first: u16, rest: List<u16>) {
+  finds = [F64(first)] + rest.map(find => F64(find))
+  var weights = 0.0, total = 0.0, squares = 0.0
+  for index, find in finds {
+    weights += F64(index + 1)
+    total += F64(index + 1) * find
+  }
+
+  for index, find in finds {
+    squares += (F64(index + 1) * (find - total / weights)).powi(2)
+  }
+
+  series = series_of(finds)
+  expect is_close(series.mean, total / weights)
+  expect is_close(series.standard_error(), squares.sqrt() / weights)
+}
+
+test "a handful of descents gives no top to the range" {
+  expect series_of(List.filled(each(0, 1, 29), 50.0)).estimate(50.0, 1)
+    == Estimate { value: 50.0, low: 50.0, high: none, doubt: :too_few_descents }
+}
+
+test "descents that all agree still leave room for what wasn't seen" {
+  estimate = series_of(List.filled(1000, 100.0)).estimate(10.0, 1000)
+  expect estimate.value == 100.0 and estimate.doubt is none
+  expect estimate.high is some(high) and 100.5 < high < 101.0
+  expect estimate.is_within(0.01) and not estimate.is_within(0.001)
+}
+
+test "a few descents that dominate unsettle it, until many more have been made" {
+  var series = series_of(List.filled(1000, 1.0) + List.filled(each(1, 3, 10), 500.0))
+  expect series.estimate(0.0, 1000).doubt == :dominated
+  expect not series.estimate(0.0, 1000).is_within(1000.0)
+
+  for _ in 0..10_000 { series.add(0.0, 1.0) }
+  expect series.estimate(0.0, 1000).doubt is none
+}
+
+test "a count that passes the range unsettles it, and lifts it" {
+  estimate = series_of(List.filled(1000, 100.0)).estimate(200.0, 1000)
+  expect estimate.doubt == :overtaken and estimate.low == 200.0 and estimate.value == 200.0
+}
+
+test "settled ranges hold the mean of a skewed distribution" {
+  var rng = random.new(1), settled = 0, held = 0
+  for _ in 0..200 {
+    estimate = series_of(List.filled_by(1000, _ => rng.normal().exp())).estimate(0.0, 1000)
+    if estimate.doubt is none and estimate.high is some(high) {
+      settled += 1
+      if estimate.low <= 0.5.exp() <= high { held += 1 }
+    }
+  }
+
+  expect settled >= 20 and held * 20 >= settled * 19
+}
