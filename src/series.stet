@@ -24,7 +24,7 @@ data Descent { weight: F64, figure: F64, weighted_find: F64 }
 pub type Series {
   pub readonly count: Int = 0,
   weights: F64 = 0.0,
-  mean: F64 = 0.0,
+  pub readonly mean: F64 = 0.0,
 
   // The variance of a weighted mean needs the figures' moments under the squared weights.
   squared_weights: F64 = 0.0,
@@ -33,6 +33,8 @@ pub type Series {
 
   heaviest: List<Descent> = [],  // the few with the largest weighted finds, largest first
 }
+
+pub fn Series.new() -> Series { Series {} }
 
 // Why an estimate is unsettled.
 pub type Doubt =

@@ -1,0 +1,135 @@
+// Random descents from the top of the tree, after Knuth's estimate of a search tree's size. Each
+// passes through the cache to something unread, and reads its way down from there to the bottom.
+import random
+import ./cache { Node }
+import ./reading { Interrupted, read_batch, read_folder }
+import ./series { Estimate, Series }
+import ./tally { Measure, Tally }
+import ./tree { Obstacle, Tree }
+
+// A rare heavy folder only shows up after many descents, however well the first few agree.
+pub const descents_to_settle_tree = 1000
+
+// The whole tree, or one branch of it.
+pub type Scope {
+  pub readonly counted: Tally = Tally {},
+  pub readonly is_finished: Bool = false,
+  series: [Series; 3] = [Series.new(), Series.new(), Series.new()],  // one for each Measure
+  descents_to_settle: Int,
+}
+
+pub fn Scope.descents(self) -> Int { @series[0].count }
+
+// Covers only what can be read. See `counted.gaps`.
+pub fn Scope.estimate(self, measure: Measure) -> Estimate {
+  counted = @counted.amount(measure)
+  if @is_finished { return Estimate.exact(counted) }
+  @series[Int(measure)].estimate(counted, @descents_to_settle)
+}
+
+// Catches up with the scope's node after a descent. One that was cut short has no finds.
+fn Scope.record(edit self, node: Node, finds: [F64; 3]?) {
+  if finds is some(amounts) {
+    for at, measure in Measure.all { @series[at].add(@counted.amount(measure), amounts[at]) }
+  }
+
+  @counted = node.counted()
+  @is_finished = node.is_finished()
+}
+
+// Something that's left out of the figures. Its path starts at the top, and is empty for the top.
+pub data Omission { path: List<u8>, obstacle: Obstacle }
+
+pub type Survey {
+  pub readonly whole: Scope = Scope { descents_to_settle: descents_to_settle_tree },
+  top: Node = Node.top(),
+  rng: random.Rng,
+}
+
+pub fn Survey.new(seed: Int) -> Survey { Survey { rng: random.new(seed) } }
+
+// A node that a descent has passed through.
+type Step {
+  node: Node,
+  odds: F64,     // of choosing it, from the step above
+  found: Tally,  // what was newly read at the node itself
+}
+
+fn join(folder: [u8], name: [u8]) -> List<u8> {
+  if folder.is_empty() { copy name } else { concat([folder, "/", name]) }
+}
+
+// Moves the cursor to the node, and reads it if it's new. `path` is the folder that the node is or
+// belongs to. Returns what was newly found.
+fn visit(edit node: Node, path: [u8], edit omissions: List<Omission>) -> Tally {
+  facts = match node.part {
+    :top => some(Tree.go_to_top())
+    :folder(name) => some(Tree.enter(name))
+    :group | :batch(_) => none
+  }
+
+  if node.is_read() { return Tally {} }
+
+  reading = if node.part is :batch(batch) {
+    read_batch(batch)
+  } else {
+    read_folder(facts else panic("a group is made with its contents"))
+  }
+
+  for left_out in reading.left_out {
+    omissions.push(Omission { path: join(path, left_out.name), obstacle: left_out.obstacle })
+  }
+
+  found = reading.tally
+  node.fill(reading)
+  found
+}
+
+// Gives up on a folder that can't be entered or listed, even if an earlier descent could.
+fn leave_out(edit node: Node, take omission: Omission, edit omissions: List<Omission>) {
+  claim omissions == old omissions + [old omission]
+
+  node.abandon(Tally { gaps: if omission.obstacle.is_gap() { 1 } else { 0 } })
+  omissions.push(omission)
+}
+
+// Makes one descent, and returns what it had to leave out. If it's interrupted, what it read is
+// counted, but isn't used as a sample.
+pub fn Survey.descend(edit self) -> List<Omission> {
+  require not @whole.is_finished
+
+  var trail = List<Step>(), omissions = List<Omission>(), path = List<u8>(), is_sample = true
+  var node = replace(edit @top, Node.top()), odds = 1.0
+  loop {
+    if node.part is :folder(name) { path = join(path, name) }
+    found = visit(edit node, path, edit omissions) catch failure {
+      match failure {
+        Obstacle(obstacle) => leave_out(edit node, Omission { path, obstacle }, edit omissions)
+        Interrupted(_) => is_sample = false
+      }
+
+      Tally {}
+    }
+
+    next = node.draw_child(edit @rng)
+    trail.push(Step { node, odds, found })
+    (node, odds) = next else break
+  }
+
+  @climb(trail, is_sample)
+  omissions
+}
+
+// Puts the trail's nodes back together from the bottom up, and weights each find by its odds.
+fn Survey.climb(edit self, take trail: List<Step>, is_sample: Bool) {
+  var finds = [0.0; 3]
+  while trail.pop() is some(step) {
+    for at, measure in Measure.all {
+      finds[at] = (finds[at] + step.found.amount(measure)) / step.odds
+    }
+
+    if edit trail.last() is some(above) { above.node.put_back(step.node) } else { @top = step.node }
+  }
+
+  @whole.record(@top, if is_sample { finds } else { none })
+}

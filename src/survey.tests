@@ -1,0 +1,121 @@
+import file_details
+import io
+import system { FakeDisk }
+import tasks
+import ./disk { DiskTree }
+
+with Fs, Disk, FileInfo, FileControl = FakeDisk.new()
+
+fn Survey.finish(edit self) -> List<Omission> {
+  var omissions = List<Omission>()
+  while not @whole.is_finished { omissions.append(@descend()) }
+  omissions
+}
+
+fn omission(path: Str, obstacle: Obstacle) -> Omission {
+  Omission { path: copy path.bytes, obstacle }
+}
+
+type Name = a | b | c
+data Planted { folders: List<Name>, size: u8, extra_names: List<List<Name>> }
+
+fn make_folders(names: [Name]) -> Path {
+  var path: Path = "top"
+  for name in names.first_items(4) { path = "{path}/{name.name}" }
+  io.make_folders(path, durable: false)
+  path
+}
+
+test "a tree that's read to the end gets its exact count" (files: List<Planted>, seed: Int) {
+  _ = make_folders([])
+  var names = 0, bytes = 0
+  for index, file in files.first_items(8) {
+    original: Path = "{make_folders(file.folders)}/{index}"
+    io.save(original, List.filled(Int(file.size), u8(0)), durable: false)
+    bytes += Int(file.size)
+    names += 1
+    for folders in file.extra_names.first_items(2) {
+      names += 1
+      file_details.make_hard_link(original, "{make_folders(folders)}/link{names}")
+    }
+  }
+
+  with Tree = DiskTree.open("top") {
+    var survey = Survey.new(seed)
+    expect survey.finish().is_empty()
+    expect survey.whole.estimate(:files) == Estimate.exact(F64(names))
+    expect survey.whole.estimate(:apparent).value.round() == F64(bytes)
+  }
+}
+
+test "over many seeds, the first few descents average to the true size of a lopsided tree" {
+  var path = "top", total = 0
+  for depth in 0..4 {
+    for side in 0..3 { Fs.write_file("{path}/side{side}/deeper/file", "x") }
+    Fs.write_file("{path}/file", "x".repeat(10.pow(depth)))
+    total += 3 + 10.pow(depth)
+    path += "/spine"
+  }
+
+  descents = each(1, 5)
+  with Tree = DiskTree.open("top") {
+    var means = List<F64>()
+    for seed in 0..1000 {
+      var survey = Survey.new(seed)
+      for _ in 0..descents { _ = survey.descend() }
+      means.push(survey.whole.series[Int(Measure.apparent)].mean)
+    }
+
+    average = means.sum() / 1000.0
+    standard_error = means.sum(mean => (mean - average).powi(2)).sqrt() / 1000.0
+    expect (average - F64(total)).abs() < 3.0 * standard_error
+    expect standard_error < 0.2 * F64(total)
+  }
+}
+
+test "a folder that vanishes is reported once, whether or not it had been entered" {
+  for name in ["x", "y", "z"] { Fs.write_file("top/a/{name}/file", "abc") }
+  for name in ["x", "y", "z"] { Fs.write_file("top/b/{name}/file", "abc") }
+  with Tree = DiskTree.open("top") {
+    var survey = Survey.new(each(0..8))
+    expect survey.descend().is_empty()
+    io.remove_tree("top/a")
+    expect survey.finish() == [omission("a", :vanished)]
+    expect survey.whole.counted.gaps == 1 and survey.whole.counted.files >= 3
+  }
+}
+
+test "a folder that's swapped for a link after it was listed isn't followed" {
+  for name in ["a/x", "a/y", "b/x", "b/y"] { Fs.write_file("top/{name}/file", "abc") }
+  for name in ["x", "y"] { Fs.write_file("outside/{name}/file", "x".repeat(1000)) }
+  with Tree = DiskTree.open("top") {
+    var survey = Survey.new(each(0..8))
+    _ = survey.descend()
+    io.remove_tree("top/a")
+    file_details.make_symlink("../outside", "top/a")
+    expect survey.finish() == [omission("a", :vanished)]
+    expect survey.whole.counted.amount(:apparent) <= 9.0
+  }
+}
+
+test "whichever call on the disk fails, the count is right or a gap is reported" {
+  for name in ["a/x", "a/y", "b"] { Fs.write_file("top/{name}/file", "abc") }
+  with Tree = DiskTree.open("top") {
+    Fs.failing_calls = [each(0..60)]
+    var survey = Survey.new(1)
+    omissions = survey.finish()
+    expect omissions.size == survey.whole.counted.gaps
+    expect survey.whole.counted.files == 3 or omissions.size == 1
+  }
+}
+
+test "an interrupted descent isn't a sample, and loses nothing" {
+  for name in ["a", "b", "c"] { Fs.write_file("top/{name}/file", "abc") }
+  with Tree = DiskTree.open("top") {
+    var survey = Survey.new(1)
+    _ = survey.descend()
+    _ = tasks.within(0s, () => survey.descend())
+    expect survey.whole.descents() == 1 and survey.whole.counted.files == 1
+    expect survey.finish().is_empty() and survey.whole.counted.files == 3
+  }
+}
