@@ -11,7 +11,7 @@ pub table Shape | summary: Str {
   heavy_branch  | "one of 40 branches holds nine tenths"
   homes         | "3,000 homes, a few of them huge"
   deep_spine    | "the bulk is 12 levels down, with five decoys at each"
-  giant_files   | "one file in 5,000 is a huge, sparse image"
+  giant_files   | "one file in 1,000 is a huge, sparse image"
   spool         | "one of 1,000 folders has most of the files"
   snapshots     | "30 snapshots, where most files have 30 links"
   needle        | "one file under one of 50,000 look-alikes holds half"
@@ -85,8 +85,8 @@ fn MadeUpTree.file(self, folder: Folder, index: Int) -> Facts {
   ordinary = Facts { kind: :file, size, blocks: size.ceil_div(4096) * 8, links: 1 }
   if folder.role is :with_needle and index == 0 {
     Facts { ..ordinary, size: @top.folders * 128_000, blocks: @top.folders * 250 }
-  } else if @shape is :giant_files and rng.below(5000) == 0 {
-    Facts { ..ordinary, size: size * 10_000, blocks: ordinary.blocks * 2000 }
+  } else if @shape is :giant_files and rng.below(1000) == 0 {
+    Facts { ..ordinary, size: size * 1000, blocks: ordinary.blocks * 300 }
   } else if @shape is :snapshots and rng.chance(0.9) {
     Facts { ..ordinary, links: snapshot_count }
   } else {

@@ -13,8 +13,10 @@ pub fn Obstacle.is_gap(self) -> Bool { self is not :mount_point }
 // on another file system fails with `mount_point`.
 pub port Tree {
   go_to_top() -> Facts fails Obstacle
+
   // Moves into a subfolder.
   enter(name: [u8]) -> Facts fails Obstacle
+
   // Returns some more of the folder's names, or none once they have all been returned.
   list_more(from_start: Bool) -> List<unix.Entry> fails Obstacle
   inspect(name: [u8]) -> Facts fails Obstacle

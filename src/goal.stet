@@ -1,0 +1,33 @@
+// Decides when a run has sampled enough.
+import ./survey { Scope }
+import ./tally { Measure }
+
+pub type Goal {
+  within: F64,             // how close each end of a range has to be, as a fraction of its estimate
+  met_since: Int? = none,  // a number of descents
+}
+
+// With 0, only a full count will do.
+pub fn Goal.new(within: F64) -> Goal { Goal { within } }
+
+// Call this after each descent. A range is narrowest just when the heavy descents happen not to
+// have come up, so the goal has to stay met for as many descents again as it took to meet it.
+pub fn Goal.is_reached(edit self, whole: Scope) -> Bool {
+  // A run never stops by itself on an unsettled estimate.
+  claim if result {
+    every measure: Measure { whole.estimate(measure).doubt is none }
+  }
+
+  claim if whole.is_finished { result }
+
+  if whole.is_finished { return true }
+  is_met = @within > 0.0 and Measure.all.all(measure => whole.estimate(measure).is_within(@within))
+  if not is_met {
+    @met_since = none
+    return false
+  }
+
+  since = @met_since else whole.descents()
+  @met_since = since
+  whole.descents() >= 2 * since
+}

@@ -1,0 +1,27 @@
+import ./made_up { MadeUpTree, Shape }
+import ./survey { Survey }
+import ./tree { Tree }
+
+// Returns the final scope, and the number of descents after which it was last not good enough.
+fn run(shape: Shape, folders: Int, within: F64) -> (Scope, Int) {
+  var survey = Survey.new(1), goal = Goal.new(within), last_unmet = 0
+  with Tree = MadeUpTree.new(shape, folders) {
+    while not goal.is_reached(survey.whole) {
+      if Measure.all.any(measure => not survey.whole.estimate(measure).is_within(within)) {
+        last_unmet = survey.whole.descents()
+      }
+
+      _ = survey.descend()
+    }
+  }
+
+  (survey.whole, last_unmet)
+}
+
+test "a huge tree is left once its estimate has stayed settled for as long again" {
+  (whole, last_unmet) = run(:even, 100_000_000, 0.2)
+  expect not whole.is_finished and whole.counted.folders < 1_000_000
+  expect last_unmet >= 999 and whole.descents() == 2 * (last_unmet + 1)
+}
+
+test "a goal of 0 counts everything" { expect run(:even, 5000, 0.0).0.is_finished }
