@@ -67,6 +67,21 @@ pub fn Node.is_finished(self) -> Bool {
 
 pub fn Node.counted(self) -> Tally { @contents?.counted else Tally {} }
 
+// Counts the subfolders of this node's own folder that no descent has read.
+pub fn Node.unread_subfolders(self) -> Int {
+  contents = @contents
+    else return if @part is :batch(batch) and batch.of_folders { batch.count } else { 0 }
+  contents.children.sum(child => {
+    if child.part is not :folder(_) {
+      child.unread_subfolders()
+    } else if child.is_read() {
+      0
+    } else {
+      1
+    }
+  })
+}
+
 pub fn Node.fill(edit self, take reading: Reading) {
   Reading { tally, subfolders, folder_batches, file_batches, .. } = take reading
   var children = List<Node>()

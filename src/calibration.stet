@@ -11,6 +11,8 @@ pub const full_size = 500_000  // folders in each tree
 // How often a run is looked at on its way, as if it had been interrupted, in descents.
 const look_every = 500
 
+const branches_checked = 5
+
 // Of some settled ranges, how many held the true figure. Exact counts are left out.
 pub data Score { ranges: Int = 0, held: Int = 0 }
 
@@ -18,9 +20,10 @@ pub data Outcome {
   shape: Shape,
   at_end: Score = Score {},
   on_the_way: Score = Score {},
-  descents: Int = 0,      // in all of the runs
-  files_read: F64 = 0.0,  // as a share of the tree's, added up over the runs
-  errors: F64 = 0.0,      // of the final estimates of allocated space, likewise
+  branches: Score = Score {},  // the biggest, at the end
+  descents: Int = 0,           // in all of the runs
+  files_read: F64 = 0.0,       // as a share of the tree's, added up over the runs
+  errors: F64 = 0.0,           // of the final estimates of allocated space, likewise
   runs: Int,
 }
 
@@ -38,18 +41,25 @@ fn Score.add_scope(edit self, scope: Scope, truths: [F64]) {
 
 fn Score.is_honest(self) -> Bool { @held * 20 >= @ranges * 19 }
 
-pub fn Outcome.is_honest(self) -> Bool { @at_end.is_honest() and @on_the_way.is_honest() }
+pub fn Outcome.is_honest(self) -> Bool {
+  @at_end.is_honest() and @on_the_way.is_honest() and @branches.is_honest()
+}
 
 pub fn check(shape: Shape, folders: Int, within: F64, runs: Int, seed: Int) -> Outcome {
   var tree = MadeUpTree.new(shape, folders), outcome = Outcome { shape, runs }
   truths = Measure.all.map(measure => tree.exact_total(measure))
   for run in 0..runs {
-    var survey = Survey.new(seed +% run), goal = Goal.new(within)
+    var survey = Survey.new(seed +% run, branches_checked), goal = Goal.new(within)
     while not goal.is_reached(survey.whole) {
       with Tree = edit tree { _ = survey.descend() }
       if survey.whole.descents() % look_every == 0 {
         outcome.on_the_way.add_scope(survey.whole, truths)
       }
+    }
+
+    for branch in survey.biggest_branches() {
+      branch_truths = Measure.all.map(measure => tree.exact_total(measure, branch.name))
+      outcome.branches.add_scope(branch.scope, branch_truths)
     }
 
     whole = survey.whole

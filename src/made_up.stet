@@ -101,9 +101,11 @@ fn MadeUpTree.folder_facts(self, folder: Folder) -> Facts {
   Facts { kind: :folder, size: pages * 4096, blocks: pages * 8, links: 2 + subfolders }
 }
 
-// The true total, by a plain walk that shares no code with the estimator.
-pub fn MadeUpTree.exact_total(self, measure: Measure) -> F64 {
-  var total = 0.0, waiting: List<Folder> = [@top]
+// The true total of one branch or of the whole tree, by a plain walk that shares no code with the
+// estimator.
+pub fn MadeUpTree.exact_total(self, measure: Measure, branch: [u8]? = none) -> F64 {
+  start = if branch is some(name) { @subfolder(@top, index_of(name)) } else { @top }
+  var total = 0.0, waiting: List<Folder> = [start]
   while waiting.pop() is some(folder) {
     if measure is :allocated { total += F64(@folder_facts(folder).blocks * 512) }
     for index in 0..@subfolder_count(folder) { waiting.push(@subfolder(folder, index)) }

@@ -1,6 +1,7 @@
 // Reads one folder. Inspecting a name is what takes the time, so a wide folder's names are put in
 // batches, which a descent chooses among just as it does among subfolders.
 import tasks
+import unix
 import ./tally { Facts, Tally }
 import ./tree { Obstacle, Tree }
 
@@ -8,7 +9,7 @@ pub const batch_size = 256
 
 // Names that have been listed but not inspected. To save memory they're kept in one buffer, with a
 // slash between each two.
-pub type Batch { names: List<u8>, pub readonly count: Int }
+pub type Batch { names: List<u8>, pub readonly count: Int, pub readonly of_folders: Bool }
 
 pub data Subfolder { name: List<u8>, facts: Facts }
 pub data LeftOut { name: List<u8>, obstacle: Obstacle }
@@ -30,13 +31,13 @@ fn stop_if_interrupted() {
 
 pub fn Batch.size_in_bytes(self) -> Int { @names.size }
 
-fn add_name(edit batches: List<Batch>, name: [u8]) {
+fn add_name(edit batches: List<Batch>, entry: unix.Entry) {
   if edit batches.last() is some(batch) and batch.count < batch_size {
     batch.names.push('/')
-    batch.names.extend(name)
+    batch.names.extend(entry.name)
     batch.count += 1
   } else {
-    batches.push(Batch { names: copy name, count: 1 })
+    batches.push(Batch { names: entry.name, count: 1, of_folders: entry.kind is :folder })
   }
 }
 
@@ -82,7 +83,7 @@ pub fn read_folder(facts: Facts) -> Reading {
 
     from_start = false
     for entry in entries {
-      add_name(edit if entry.kind is :folder { folders } else { files }, entry.name)
+      add_name(edit if entry.kind is :folder { folders } else { files }, entry)
     }
   }
 

@@ -8,7 +8,8 @@ import ./tally { Measure, Tally }
 import ./tree { Obstacle, Tree }
 
 // A rare heavy folder only shows up after many descents, however well the first few agree.
-pub const descents_to_settle_tree = 1000
+const descents_to_settle_tree = 1000
+const descents_to_settle_branch = 200
 
 // The whole tree, or one branch of it.
 pub type Scope {
@@ -40,13 +41,54 @@ fn Scope.record(edit self, node: Node, finds: [F64; 3]?) {
 // Something that's left out of the figures. Its path starts at the top, and is empty for the top.
 pub data Omission { path: List<u8>, obstacle: Obstacle }
 
+// A folder directly inside the top. Its estimate comes from just the descents that entered it.
+pub data Branch { name: List<u8>, scope: Scope }
+
 pub type Survey {
   pub readonly whole: Scope = Scope { descents_to_settle: descents_to_settle_tree },
   top: Node = Node.top(),
   rng: random.Rng,
+  branches_wanted: Size,
+  open_branches: Map<List<u8>, Scope> = Map(),
+  finished_branches: List<Branch> = [],  // only the biggest
 }
 
-pub fn Survey.new(seed: Int) -> Survey { Survey { rng: random.new(seed) } }
+pub fn Survey.new(seed: Int, branches_wanted: Size = 0) -> Survey {
+  Survey { rng: random.new(seed), branches_wanted }
+}
+
+// Adds a branch to a list of the biggest, if it belongs there.
+fn rank(edit biggest: List<Branch>, name: [u8], scope: Scope, wanted: Size) {
+  size = scope.estimate(:allocated).value
+  position = biggest.partition_point(other => other.scope.estimate(:allocated).value >= size)
+  if position < wanted {
+    biggest.insert(position, Branch { name: copy name, scope })
+    biggest.truncate(wanted)
+  }
+}
+
+// Returns them by allocated space, with the biggest first.
+pub fn Survey.biggest_branches(self) -> List<Branch> {
+  var biggest = @finished_branches
+  for name, scope in @open_branches { rank(edit biggest, name, scope, @branches_wanted) }
+  biggest
+}
+
+pub fn Survey.unread_branches(self) -> Int { @top.unread_subfolders() }
+
+fn Survey.record_branch(edit self, name: [u8], node: Node, finds: [F64; 3]?) {
+  // A branch that couldn't be read at all has no figure, and mustn't be listed as an empty one.
+  if node.counted().folders == 0 { return }
+
+  var scope = @open_branches.swap_remove(name)
+    else Scope { descents_to_settle: descents_to_settle_branch }
+  scope.record(node, finds)
+  if scope.is_finished {
+    rank(edit @finished_branches, name, scope, @branches_wanted)
+  } else {
+    @open_branches[name] = scope
+  }
+}
 
 // A node that a descent has passed through.
 type Step {
@@ -122,12 +164,15 @@ pub fn Survey.descend(edit self) -> List<Omission> {
 
 // Puts the trail's nodes back together from the bottom up, and weights each find by its odds.
 fn Survey.climb(edit self, take trail: List<Step>, is_sample: Bool) {
+  branch_level = trail.find_where(step => step.node.part is :folder(_))
   var finds = [0.0; 3]
   while trail.pop() is some(step) {
-    for at, measure in Measure.all {
-      finds[at] = (finds[at] + step.found.amount(measure)) / step.odds
+    for at, measure in Measure.all { finds[at] += step.found.amount(measure) }
+    if branch_level == trail.size and step.node.part is :folder(name) {
+      @record_branch(name, step.node, if is_sample { finds } else { none })
     }
 
+    for edit find in finds { find /= step.odds }
     if edit trail.last() is some(above) { above.node.put_back(step.node) } else { @top = step.node }
   }
 

@@ -119,3 +119,36 @@ test "an interrupted descent isn't a sample, and loses nothing" {
     expect survey.finish().is_empty() and survey.whole.counted.files == 3
   }
 }
+
+test "the biggest branches are listed in order, and an unreadable one isn't listed as empty" {
+  for name, size in Map.of_pairs([("small", 10), ("big", 90_000), ("middle", 20_000)]) {
+    for below in ["x", "y"] { Fs.write_file("top/{name}/{below}/file", "x".repeat(size)) }
+  }
+
+  Fs.write_file("top/locked/file", "abc")
+  file_details.chmod("top/locked", 0)
+  wanted = each(2, 9)
+  with Tree = DiskTree.open("top") {
+    var survey = Survey.new(each(0..4), wanted)
+    expect survey.finish() == [omission("locked", :unreadable(:denied))]
+    branches = survey.biggest_branches()
+    expect branches.map(branch => branch.name.utf8_lossy())
+      == ["big", "middle", "small"].first_items(wanted).map(name => copy name)
+    expect branches[0].scope.estimate(:apparent) == Estimate.exact(180_000.0)
+  }
+}
+
+test "a branch's estimate isn't scaled by the odds of choosing the branch" {
+  for branch in 0..each(3, 300) {
+    for below in 0..4 { io.make_folders("top/{branch}/{below}", durable: false) }
+  }
+
+  with Tree = DiskTree.open("top") {
+    var survey = Survey.new(1, 5)
+    _ = survey.descend()
+    [branch] = survey.biggest_branches() else panic("one has been entered")
+    folder_space = branch.scope.counted.amount(:allocated) / 2.0
+    expect folder_space > 0.0 and branch.scope.estimate(:allocated).value == 5.0 * folder_space
+    expect survey.unread_branches() == io.list_names("top").size - 1
+  }
+}
