@@ -12,7 +12,7 @@ const descents_for_a_range = 30
 const standard_errors = 2.58
 
 // A kind of descent that hasn't come up in n tries may still have odds of 3 in n. So the top of the
-// range has room for three more of the heaviest so far.
+// range has room for three more of the heaviest so far, and the bottom for three that find nothing.
 const unseen_descents = 3.0
 
 // A few descents dominate if this many of them lift the estimate by more than this share of it.
@@ -97,8 +97,9 @@ pub fn Series.estimate(self, counted: F64, descents_to_settle: Int) -> Estimate 
     return Estimate { value, low: counted, high: none, doubt: :too_few_descents }
   }
 
-  below = standard_errors * @standard_error()
-  above = below + unseen_descents * @heaviest[0].weighted_find / @weights
+  noise = standard_errors * @standard_error()
+  below = noise + unseen_descents * F64(@count) * (value - counted) / @weights
+  above = noise + unseen_descents * @heaviest[0].weighted_find / @weights
   doubt: Doubt? = if @is_dominated() {
     :dominated
   } else if @count < descents_to_settle {
