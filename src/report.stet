@@ -1,0 +1,168 @@
+// The running estimates and the final report.
+import unicode
+import ./series { Doubt }
+import ./survey { Omission, Scope, Survey }
+import ./tally { Measure }
+import ./wording { Style }
+
+// The report names this many gaps, and as many mount points. Standard error gets them all.
+const omissions_named = 10
+
+pub type Report {
+  top: List<u8>,  // as the user named it
+  style: Style,
+  gaps: List<Omission> = [],
+  mount_points: List<Omission> = [],
+  mount_point_count: Int = 0,
+}
+
+pub fn Report.new(top: [u8], style: Style) -> Report { Report { top: copy top, style } }
+
+pub fn Report.add(edit self, take omission: Omission) {
+  if omission.obstacle.is_gap() {
+    if @gaps.size < omissions_named { @gaps.push(omission) }
+  } else {
+    @mount_point_count += 1
+    if @mount_points.size < omissions_named { @mount_points.push(omission) }
+  }
+}
+
+fn Report.full_path(self, below: [u8]) -> Text {
+  separator = if below.is_empty() or @top.ends_with("/") { "" } else { "/" }
+  wording.name(concat([@top, separator, below]))
+}
+
+pub fn Report.describe(self, omission: Omission) -> Text {
+  reason: Text = match omission.obstacle {
+    :vanished => "vanished"
+    :unreadable(error) => "can't be read ({error})"
+    :mount_point => "another file system or mount, not entered"
+  }
+
+  "{@full_path(omission.path)}: {reason}"
+}
+
+table State           | label: Str {
+  exact               | "exact"
+  counted_with_gaps   | "counted, with gaps"
+  settled             | "settled"
+  settled_with_gaps   | "settled, with gaps"
+  unsettled           | "unsettled"
+  unsettled_with_gaps | "unsettled, with gaps"
+}
+
+fn has_doubt(scope: Scope, doubt: Doubt) -> Bool {
+  Measure.all.any(measure => scope.estimate(measure).doubt == doubt)
+}
+
+fn state_of(scope: Scope) -> State {
+  claim (result is :exact) == (scope.is_finished and scope.counted.gaps <= 0)
+  claim (scope.counted.gaps > 0)
+    == (result is :counted_with_gaps | :settled_with_gaps | :unsettled_with_gaps)
+  claim every measure: Measure {
+    if scope.estimate(measure).doubt is not none { result is :unsettled | :unsettled_with_gaps }
+  }
+
+  has_gaps = scope.counted.gaps > 0
+  if scope.is_finished {
+    if has_gaps { :counted_with_gaps } else { :exact }
+  } else if Measure.all.all(measure => scope.estimate(measure).doubt is none) {
+    if has_gaps { :settled_with_gaps } else { :settled }
+  } else {
+    if has_gaps { :unsettled_with_gaps } else { :unsettled }
+  }
+}
+
+fn Report.cell(self, scope: Scope, measure: Measure) -> Text {
+  estimate = scope.estimate(measure)
+  if scope.counted.folders == 0 { return "unknown" }
+  if not scope.is_finished { return wording.with_range(estimate, measure, @style) }
+
+  amount = wording.amount(estimate.value, measure, @style)
+  if scope.counted.gaps > 0 { "at least {amount}" } else { amount }
+}
+
+fn Report.row(self, scope: Scope, below: [u8]) -> List<Text> {
+  Measure.all.map(measure => @cell(scope, measure))
+    + [copy state_of(scope).label, @full_path(below)]
+}
+
+// Returns the estimates for the whole tree and its biggest branches, under a heading.
+pub fn Report.estimates(self, survey: Survey, heading: Str, elapsed: Duration) -> Text {
+  whole = survey.whole
+  var rows: List<List<Text>> = [["ALLOCATED", "APPARENT", "FILES", "STATE", "FOLDER"]]
+  rows.push(@row(whole, ""))
+  for branch in survey.biggest_branches() { rows.push(@row(branch.scope, branch.name)) }
+
+  descents = counted(whole.descents(), "descent")
+  seen = "{counted(whole.counted.files, "file")} in {counted(whole.counted.folders, "folder")}"
+  "{heading} after {Duration.from_seconds(elapsed.seconds())} and {descents}, having read {seen}.\n"
+    + unicode.format_table(rows, [])
+}
+
+fn counted(count: Int, noun: Str) -> Text {
+  "{count.with_commas()} {noun}{if count == 1 { "" } else { "s" }}"
+}
+
+// Returns why the whole tree's estimate is unsettled, if it is.
+pub fn unsettled_note(whole: Scope) -> Text? {
+  doubt = try Doubt.all.first_where(doubt => has_doubt(whole, doubt))
+  reason = match doubt {
+    :too_few_descents => "there have been too few descents"
+    :dominated => "a few descents dominate the total"
+    :overtaken => "more has been counted than the descents foresaw"
+  }
+
+  "The estimate is unsettled: {reason}."
+}
+
+const range_note = """
+  Ranges are in brackets. A settled one is meant to hold the true figure at least 95% of the
+  time, and an unsettled one may be far too low. No sample can rule out one huge folder among
+  many that look alike. Only a full count can (--within 0).
+  """
+
+const link_note = """
+  A hard-linked file's size is shared among its names. Its names outside the tree take their
+  shares with them, so links from outside pull the estimate down. The same goes for a branch,
+  so its size isn't what deleting it would free.
+  """
+
+fn Report.listing(self, named: [Omission], count: Int) -> Text {
+  var text = named.map(omission => "\n  {@describe(omission)}").join("")
+  if count > named.size {
+    text.add("\n  and {count - named.size} more, named on standard error")
+  }
+
+  text
+}
+
+// Returns the paragraphs that follow the final estimates.
+pub fn Report.notes(self, survey: Survey) -> List<Text> {
+  whole = survey.whole
+  var notes = List<Text>()
+  if unsettled_note(whole) is some(note) { notes.push(note) }
+  if whole.counted.gaps > 0 {
+    more = if whole.is_finished { "" } else { ", and unread parts may have more" }
+    notes.push(
+      "The figures leave out {counted(whole.counted.gaps, "gap")} of unknown size{more}:"
+        + @listing(@gaps, whole.counted.gaps)
+    )
+  }
+
+  if @mount_point_count > 0 {
+    notes.push("Skipped:" + @listing(@mount_points, @mount_point_count))
+  }
+
+  if survey.unread_branches() > 0 {
+    notes.push(
+      "No descent reached {counted(survey.unread_branches(), "top-level folder")}, so a big branch may not be listed."
+    )
+  }
+
+  if not whole.is_finished { notes.push(range_note) }
+  notes.push(
+    "Files read that have more than one name: {whole.counted.linked_files.with_commas()}.\n{link_note}"
+  )
+  notes
+}

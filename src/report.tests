@@ -1,0 +1,68 @@
+import file_details
+import system { FakeDisk }
+import ./disk { DiskTree }
+import ./made_up { MadeUpTree }
+import ./tree { Tree }
+
+with Fs, Disk, FileInfo, FileControl = FakeDisk.new()
+
+// Surveys the folder "top" to its end, and returns the estimates and the notes.
+fn report_on_disk() -> (Text, List<Text>) {
+  var survey = Survey.new(1, 5), report = Report.new("top", :plain)
+  with Tree = DiskTree.open("top") {
+    while not survey.whole.is_finished {
+      for omission in survey.descend() { report.add(omission) }
+    }
+  }
+
+  (report.estimates(survey, "Done", 61.5s), report.notes(survey))
+}
+
+test "a gap marks its branch and the whole tree, and no other branch" {
+  Fs.write_file("top/a/locked/file", "hidden")
+  Fs.write_file("top/b/file", "abc")
+  file_details.chmod("top/a/locked", 0)
+  (estimates, notes) = report_on_disk()
+  expect estimates == """
+    Done after 61s and 2 descents, having read 1 file in 3 folders.
+    ALLOCATED       APPARENT    FILES       STATE               FOLDER
+    at least 12800  at least 3  at least 1  counted, with gaps  top
+    4608            3           1           exact               top/b
+    at least 4096   at least 0  at least 0  counted, with gaps  top/a
+
+    """
+  expect notes[0]
+    == "The figures leave out 1 gap of unknown size:\n  top/a/locked: can't be read (access is denied)"
+}
+
+test "a top that can't be listed has no figure" {
+  Fs.write_file("top/file", "abc")
+  FileInfo.read_names.answer_next(:failed(:other))
+  expect report_on_disk().0
+    .lines()[2]
+    .starts_with("unknown    unknown   unknown  counted, with gaps")
+}
+
+test "many gaps are all counted, and the first few are named" {
+  for index in 0..12 {
+    Fs.write_file("top/{index}/file", "abc")
+    file_details.chmod("top/{index}", 0)
+  }
+
+  lines = report_on_disk().1[0].lines().map(line => copy line)
+  expect lines.size == 12 and lines[0] == "The figures leave out 12 gaps of unknown size:"
+  expect lines[11] == "  and 2 more, named on standard error"
+}
+
+test "the report says when a few descents dominate" {
+  var survey = Survey.new(1, 5)
+  with Tree = MadeUpTree.new(:homes, 10_000_000) {
+    for _ in 0..1000 { _ = survey.descend() }
+  }
+
+  report = Report.new("top", :rounded)
+  expect report.estimates(survey, "So far", 1s).lines()[2].ends_with("unsettled  top")
+  notes = report.notes(survey)
+  expect notes[0] == "The estimate is unsettled: a few descents dominate the total."
+  expect notes[1].starts_with("No descent reached 2,")
+}
