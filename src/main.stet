@@ -1,15 +1,18 @@
 // treesize FOLDER
 //
-// Exits with 0 for a whole answer, 1 if it has gaps, 2 if it couldn't start, and 3 if output was
-// lost.
+// Exits with 0 for a settled or exact answer, 1 if that has gaps, 2 if it couldn't start, 3 if the
+// report was lost, and 4 if the time ran out before it settled.
 import cli
 import io
+import sockets
 import system
+import tasks
 import unix { ProcessControl }
 import ./disk { DiskTree }
 import ./goal { Goal }
 import ./report { Report }
-import ./survey { Survey }
+import ./survey { Scope, Survey }
+import ./tally { Measure }
 import ./tree { Tree }
 import ./wording
 
@@ -19,13 +22,19 @@ type Percent = F64 where 0.0 <= it <= 100.0, "has to be from 0 to 100"
 data Options {
   folder: cli.File,
   within: Percent = 10.0,  // stop once the ranges are settled and this close; 0 counts everything
+  time_limit: Duration?,   // give the best answer after this long, such as 90m
   branches: Size = 10,     // how many of the biggest branches to list
   plain: Bool,             // print whole numbers of bytes and files
+  quiet: Bool,             // print no running estimates
   seed: Int?,              // make the same random choices as another run with this seed
 }
 
 Options is cli.Cli {
-  folder as "FOLDER", within as "-w --within PERCENT", branches as "-n --branches N"
+  folder as "FOLDER",
+  within as "-w --within PERCENT",
+  time_limit as "-t --time-limit TIME",
+  branches as "-n --branches N",
+  quiet as "-q --quiet"
 }
 
 // Linux derives the priority of a thread's disk reads from this too, unless ionice has set one.
@@ -35,14 +44,46 @@ fn lower_priority() {
   }
 }
 
-fn sample(edit survey: Survey, edit report: Report, options: Options) {
-  var goal = Goal.new(options.within / 100.0)
+// Running estimates come quickly at first, and then at gaps that double up to the longest.
+const first_progress = 1s
+const longest_progress_gap = 1m
+
+// A disk that hangs for longer than this after a signal costs the final report.
+const grace_period = 30s
+
+// Descends until the goal is reached, and returns false if it's canceled first.
+fn sample(
+  edit survey: Survey,
+  edit report: Report,
+  options: Options,
+  started: MonotonicTime,
+) -> Bool {
+  var goal = Goal.new(options.within / 100.0), next_progress = first_progress
   while not goal.is_reached(survey.whole) {
+    if not tasks.yield_now() { return false }
+
+    elapsed = Clock.monotonic() - started
+    if elapsed >= next_progress and not options.quiet {
+      io.print_error(report.progress(survey, elapsed))
+      next_progress = elapsed + min(elapsed, longest_progress_gap)
+    }
+
     for omission in survey.descend() {
       io.print_error("treesize: {report.describe(omission)}")
       report.add(omission)
     }
   }
+
+  true
+}
+
+fn exit_code(whole: Scope) -> u8 {
+  // A script never takes an unsettled or incomplete figure for a good one.
+  claim (result == 0)
+    == (whole.counted.gaps <= 0
+      and every measure: Measure { whole.estimate(measure).doubt is none })
+
+  if not whole.is_settled() { 4 } else if whole.counted.gaps > 0 { 1 } else { 0 }
 }
 
 fn estimate(options: Options) -> u8 {
@@ -54,15 +95,20 @@ fn estimate(options: Options) -> u8 {
 
   started = Clock.monotonic()
   var survey = Survey.new(options.seed else Random.below(Int.max_value()), options.branches)
-  var report = Report.new(top, if options.plain { :plain } else { :rounded })
-  with Tree = edit disk { sample(edit survey, edit report, options) }
+  var report = Report.new(top, if options.plain { :plain } else { :rounded }), is_done = false
+  (_, received) = sockets.until_signal([:int, :term, :hup], grace_period, () => {
+    tasks.within(options.time_limit else forever, () => {
+      with Tree = edit disk { is_done = sample(edit survey, edit report, options, started) }
+    })
+  })
 
-  estimates = report.estimates(survey, "Done", Clock.monotonic() - started)
-  io.write_stdout("{estimates}\n{report.notes(survey).join("\n\n")}\n") catch e {
+  heading = if is_done { "Done" } else if received is none { "Out of time" } else { "Interrupted" }
+  io.write_stdout(report.final(survey, heading, Clock.monotonic() - started)) catch e {
     return io.report(3, "treesize: the report was lost: {e}")
   }
 
-  if survey.whole.counted.gaps > 0 { 1 } else { 0 }
+  if received is some(signal) { Signals.exit_with_signal(signal) }
+  exit_code(survey.whole)
 }
 
 fn why_not_opened(reason: system.FsError) -> Text {

@@ -54,3 +54,11 @@ test "a wrong command line exits with 2" with scenarios {
     }
   })
 }
+
+test "with no time at all, it says that it has no figure" with scenarios {
+  with_tool(() => {
+    ran = run_command("top --time-limit 0s")
+    expect ran.exit_code == 4 and ran.stdout.starts_with("Out of time after 0s and 0 descents")
+    expect ran.stdout.lines()[2] == "unknown    unknown   unknown  unsettled  top"
+  })
+}

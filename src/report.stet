@@ -66,7 +66,7 @@ fn state_of(scope: Scope) -> State {
   has_gaps = scope.counted.gaps > 0
   if scope.is_finished {
     if has_gaps { :counted_with_gaps } else { :exact }
-  } else if Measure.all.all(measure => scope.estimate(measure).doubt is none) {
+  } else if scope.is_settled() {
     if has_gaps { :settled_with_gaps } else { :settled }
   } else {
     if has_gaps { :unsettled_with_gaps } else { :unsettled }
@@ -88,7 +88,7 @@ fn Report.row(self, scope: Scope, below: [u8]) -> List<Text> {
 }
 
 // Returns the estimates for the whole tree and its biggest branches, under a heading.
-pub fn Report.estimates(self, survey: Survey, heading: Str, elapsed: Duration) -> Text {
+fn Report.estimates(self, survey: Survey, heading: Str, elapsed: Duration) -> Text {
   whole = survey.whole
   var rows: List<List<Text>> = [["ALLOCATED", "APPARENT", "FILES", "STATE", "FOLDER"]]
   rows.push(@row(whole, ""))
@@ -105,7 +105,7 @@ fn counted(count: Int, noun: Str) -> Text {
 }
 
 // Returns why the whole tree's estimate is unsettled, if it is.
-pub fn unsettled_note(whole: Scope) -> Text? {
+fn unsettled_note(whole: Scope) -> Text? {
   doubt = try Doubt.all.first_where(doubt => has_doubt(whole, doubt))
   reason = match doubt {
     :too_few_descents => "there have been too few descents"
@@ -138,7 +138,7 @@ fn Report.listing(self, named: [Omission], count: Int) -> Text {
 }
 
 // Returns the paragraphs that follow the final estimates.
-pub fn Report.notes(self, survey: Survey) -> List<Text> {
+fn Report.notes(self, survey: Survey) -> List<Text> {
   whole = survey.whole
   var notes = List<Text>()
   if unsettled_note(whole) is some(note) { notes.push(note) }
@@ -165,4 +165,13 @@ pub fn Report.notes(self, survey: Survey) -> List<Text> {
     "Files read that have more than one name: {whole.counted.linked_files.with_commas()}.\n{link_note}"
   )
   notes
+}
+
+pub fn Report.progress(self, survey: Survey, elapsed: Duration) -> Text {
+  doubt = unsettled_note(survey.whole).map(note => "{note} Still sampling.\n") else ""
+  @estimates(survey, "So far,", elapsed) + doubt
+}
+
+pub fn Report.final(self, survey: Survey, heading: Str, elapsed: Duration) -> Text {
+  "{@estimates(survey, heading, elapsed)}\n{@notes(survey).join("\n\n")}\n"
 }

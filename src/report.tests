@@ -61,7 +61,8 @@ test "the report says when a few descents dominate" {
   }
 
   report = Report.new("top", :rounded)
-  expect report.estimates(survey, "So far", 1s).lines()[2].ends_with("unsettled  top")
+  expect report.progress(survey, 1s).lines()[2].ends_with("unsettled  top")
+  expect report.progress(survey, 1s).ends_with("dominate the total. Still sampling.\n")
   notes = report.notes(survey)
   expect notes[0] == "The estimate is unsettled: a few descents dominate the total."
   expect notes[1].starts_with("No descent reached 2,")

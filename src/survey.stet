@@ -28,6 +28,10 @@ pub fn Scope.estimate(self, measure: Measure) -> Estimate {
   @series[Int(measure)].estimate(counted, @descents_to_settle)
 }
 
+pub fn Scope.is_settled(self) -> Bool {
+  Measure.all.all(measure => @estimate(measure).doubt is none)
+}
+
 // Catches up with the scope's node after a descent. One that was cut short has no finds.
 fn Scope.record(edit self, node: Node, finds: [F64; 3]?) {
   if finds is some(amounts) {

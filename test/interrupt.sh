@@ -1,0 +1,48 @@
+#!/bin/sh
+# Checks the priority, the running estimates and the answer after a signal or a time limit.
+set -eu
+
+# This is quick to make, but takes many seconds to count, since each descent starts from the top.
+python3 - <<'END'
+import os
+os.mkdir("top")
+os.chdir("top")
+for _ in range(1500):
+    for name in "abcdefgh":
+        os.mkdir(name)
+    os.chdir("a")
+END
+
+fail() { echo "$1"; cat out err; exit 1; }
+
+# Waits up to 20 seconds for a command to succeed.
+await() {
+  for _ in $(seq 2000); do
+    if "$@"; then return; fi
+    sleep 0.01
+  done
+  kill -KILL "$pid"
+  fail "timed out waiting for: $*"
+}
+
+for signal in INT:130 TERM:143; do
+  : > err
+  # A script's background job would otherwise ignore SIGINT.
+  env --default-signal=INT "$PROGRAM" --within 0 top > out 2> err &
+  pid=$!
+  await grep -q '^So far' err
+  niceness=$(cut -d' ' -f19 "/proc/$pid/stat")
+  kill "-${signal%:*}" "$pid"
+  code=0
+  wait "$pid" || code=$?
+
+  [ "$niceness" = 19 ] || fail "it ran at niceness $niceness"
+  [ "$code" = "${signal#*:}" ] || fail "$signal: it exited with $code"
+  grep -q '^Interrupted after' out || fail "$signal: there's no report"
+  grep -q 'iB (.*settled  *top$' out || fail "$signal: there's no estimate"
+done
+
+code=0
+"$PROGRAM" --quiet --time-limit 5ms top > out 2> err || code=$?
+[ "$code" = 4 ] && [ ! -s err ] || fail "out of time, it exited with $code"
+grep -q '^Out of time' out && grep -q '^The estimate is unsettled' out || fail "wrong report"
