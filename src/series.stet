@@ -40,6 +40,7 @@ pub fn Series.new() -> Series { Series {} }
 pub type Doubt =
   | too_few_descents
   | dominated
+  | nothing_found
   | overtaken  // more has been counted than the descents had allowed for
 
 pub data Estimate { value: F64, low: F64, high: F64?, doubt: Doubt? }
@@ -100,18 +101,27 @@ pub fn Series.estimate(self, counted: F64, descents_to_settle: Int) -> Estimate 
   noise = standard_errors * @standard_error()
   below = noise + unseen_descents * F64(@count) * (value - counted) / @weights
   above = noise + unseen_descents * @heaviest[0].weighted_find / @weights
-  doubt: Doubt? = if @is_dominated() {
+  doubt: Doubt? = if counted > @mean + above {
+    :overtaken
+  } else if @heaviest[0].weighted_find == 0.0 {
+    :nothing_found
+  } else if @is_dominated() {
     :dominated
   } else if @count < descents_to_settle {
     :too_few_descents
-  } else if counted > @mean + above {
-    :overtaken
   } else {
     none
   }
 
+  // In these two cases the descents say nothing about how much is left.
+  high = if doubt == :overtaken or doubt == :nothing_found {
+    none
+  } else {
+    some(at_least(value, value + above))
+  }
+
   low = if @mean - below < value { at_least(counted, @mean - below) } else { value }
-  Estimate { value, low, high: at_least(value, value + above), doubt }
+  Estimate { value, low, high, doubt }
 }
 
 fn at_least(floor: F64, number: F64) -> F64 {

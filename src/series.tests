@@ -50,6 +50,12 @@ test "a few descents that dominate unsettle it, until many more have been made" 
 test "a count that passes the range unsettles it, and lifts it" {
   estimate = series_of(List.filled(1000, 100.0)).estimate(200.0, 1000)
   expect estimate.doubt == :overtaken and estimate.low == 200.0 and estimate.value == 200.0
+  expect estimate.high is none
+}
+
+test "descents that find nothing don't show that nothing is there" {
+  expect series_of(List.filled(5000, 0.0)).estimate(0.0, 1000)
+    == Estimate { value: 0.0, low: 0.0, high: none, doubt: :nothing_found }
 }
 
 test "settled ranges hold the mean of a skewed distribution" {
