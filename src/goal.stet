@@ -11,7 +11,7 @@ pub type Goal {
 pub fn Goal.new(within: F64) -> Goal { Goal { within } }
 
 // Call this after each descent. A range is narrowest just when the heavy descents happen not to
-// have come up, so the goal has to stay met for as many descents again as it took to meet it.
+// have come up, so it has to stay narrow for as many descents again as it took to get there.
 pub fn Goal.is_reached(edit self, whole: Scope) -> Bool {
   // A run never stops by itself on an unsettled estimate.
   claim if result {
@@ -29,5 +29,5 @@ pub fn Goal.is_reached(edit self, whole: Scope) -> Bool {
 
   since = @met_since else whole.descents()
   @met_since = since
-  whole.descents() >= 2 * since
+  whole.descents() >= 2 * since and whole.is_settled()
 }

@@ -18,10 +18,10 @@ fn run(shape: Shape, folders: Int, within: F64) -> (Scope, Int) {
   (survey.whole, last_unmet)
 }
 
-test "a huge tree is left once its estimate has stayed settled for as long again" {
-  (whole, last_unmet) = run(:even, 100_000_000, 0.2)
+test "a huge tree is left once it's settled, and its range has stayed narrow for as long again" {
+  (whole, last_unmet) = run(:even, 100_000_000, each(0.1, 1.0))
   expect not whole.is_finished and whole.counted.folders < 1_000_000
-  expect last_unmet >= 999 and whole.descents() == 2 * (last_unmet + 1)
+  expect whole.is_settled() and whole.descents() >= max(2000, 2 * (last_unmet + 1))
 }
 
 test "a goal of 0 counts everything" { expect run(:even, 5000, 0.0).0.is_finished }

@@ -110,6 +110,7 @@ fn unsettled_note(whole: Scope) -> Text? {
   reason = match doubt {
     :too_few_descents => "there have been too few descents"
     :dominated => "a few descents dominate the total"
+    :lately_dominated => "until lately, a few descents dominated the total"
     :nothing_found => "the descents have found nothing to scale up yet"
     :overtaken => "more has been counted than the descents foresaw"
   }

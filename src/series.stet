@@ -11,9 +11,10 @@ const descents_for_a_range = 30
 // the figures are skewed, and because the run chooses when to stop by looking at them.
 const standard_errors = 2.58
 
-// A kind of descent that hasn't come up in n tries may still have odds of 3 in n. So the top of the
-// range has room for three more of the heaviest so far, and the bottom for three that find nothing.
-const unseen_descents = 3.0
+// A kind of descent that hasn't come up in n tries may still have odds of 4.6 in n, at the same
+// 99%. So the top of the range has room for that many more of the heaviest so far, and the bottom
+// for that many that find nothing.
+const unseen_descents = 4.6
 
 // A few descents dominate if this many of them lift the estimate by more than this share of it.
 const few = 5
@@ -31,6 +32,7 @@ pub type Series {
   squared_mean: F64 = 0.0,
   squared_deviations: F64 = 0.0,
 
+  last_dominated: Int = 0,       // the count at that time
   heaviest: List<Descent> = [],  // the few with the largest weighted finds, largest first
 }
 
@@ -40,6 +42,7 @@ pub fn Series.new() -> Series { Series {} }
 pub type Doubt =
   | too_few_descents
   | dominated
+  | lately_dominated
   | nothing_found
   | overtaken  // more has been counted than the descents had allowed for
 
@@ -49,12 +52,10 @@ pub fn Estimate.exact(value: F64) -> Estimate {
   Estimate { value, low: value, high: value, doubt: none }
 }
 
-// Whether it's settled, with both ends of its range within this fraction of its value.
+// Whether both ends of its range are within this fraction of its value.
 pub fn Estimate.is_within(self, fraction: F64) -> Bool {
-  claim if result { @doubt is none }
-
   high = @high else return false
-  @doubt is none and max(high - @value, @value - @low) <= fraction * @value
+  max(high - @value, @value - @low) <= fraction * @value
 }
 
 // Adds a descent, whose find has already been divided by its odds.
@@ -75,6 +76,7 @@ pub fn Series.add(edit self, counted_before: F64, find: F64) {
   rank = @heaviest.count(other => other.weighted_find >= descent.weighted_find)
   @heaviest.insert(rank, descent)
   @heaviest.truncate(few)
+  if @is_dominated() { @last_dominated = @count }
 }
 
 fn Series.standard_error(self) -> F64 {
@@ -109,6 +111,10 @@ pub fn Series.estimate(self, counted: F64, descents_to_settle: Int) -> Estimate 
     :dominated
   } else if @count < descents_to_settle {
     :too_few_descents
+  } else if @count - @last_dominated < @last_dominated {
+    // The series that calm down soonest are those that have missed the heavy descents. So one has
+    // to stay calm for as long again.
+    :lately_dominated
   } else {
     none
   }

@@ -33,17 +33,19 @@ test "a handful of descents gives no top to the range" {
 test "descents that all agree still leave room for what wasn't seen" {
   estimate = series_of(List.filled(1000, 100.0)).estimate(10.0, 1000)
   expect estimate.value == 100.0 and estimate.doubt is none
-  expect estimate.high is some(high) and 100.5 < high < 101.0
-  expect 99.0 < estimate.low < 99.5
+  expect estimate.high is some(high) and 100.9 < high < 101.0
+  expect 99.1 < estimate.low < 99.2
   expect estimate.is_within(0.01) and not estimate.is_within(0.001)
 }
 
 test "a few descents that dominate unsettle it, until many more have been made" {
   var series = series_of(List.filled(1000, 1.0) + List.filled(each(1, 3, 10), 500.0))
   expect series.estimate(0.0, 1000).doubt == :dominated
-  expect not series.estimate(0.0, 1000).is_within(1000.0)
 
-  for _ in 0..10_000 { series.add(0.0, 1.0) }
+  while series.is_dominated() { series.add(0.0, 1.0) }
+  expect series.estimate(0.0, 1000).doubt == :lately_dominated
+
+  for _ in 0..series.count { series.add(0.0, 1.0) }
   expect series.estimate(0.0, 1000).doubt is none
 }
 
@@ -61,7 +63,7 @@ test "descents that find nothing don't show that nothing is there" {
 test "settled ranges hold the mean of a skewed distribution" {
   var rng = random.new(1), settled = 0, held = 0
   for _ in 0..200 {
-    estimate = series_of(List.filled_by(1000, _ => rng.normal().exp())).estimate(0.0, 1000)
+    estimate = series_of(List.filled_by(3000, _ => rng.normal().exp())).estimate(0.0, 1000)
     if estimate.doubt is none and estimate.high is some(high) {
       settled += 1
       if estimate.low <= 0.5.exp() <= high { held += 1 }

@@ -8,7 +8,7 @@ import ./tally { Measure, Tally }
 import ./tree { Obstacle, Tree }
 
 // A rare heavy folder only shows up after many descents, however well the first few agree.
-const descents_to_settle_tree = 1000
+const descents_to_settle_tree = 2000
 const descents_to_settle_branch = 200
 
 // The whole tree, or one branch of it.
