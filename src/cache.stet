@@ -1,4 +1,4 @@
-// What's remembered of the tree. Nothing is read twice, and a part that has been read to the end
+// What's remembered of the tree. A part that has been read to the end
 // shrinks to its count, so every descent reaches something new and the last one leaves an exact
 // total. The cache also sets the odds of each turn that a descent takes.
 import arrays
@@ -26,12 +26,17 @@ type Contents {
 
   // `refresh` works these out from the rest.
   counted: Tally = Tally {},
+  memory: Int = 0,
   guess: Amounts? = none,  // of what's still unread, once there's anything to go by
 }
 
 // A folder's own size grows with its names, and on most disks its links count its subfolders.
 const bytes_per_hint = 4096.0
 const files_per_hint = 100.0
+
+// Roughly what these take in memory, with the spare room in their lists.
+const node_bytes = 128
+const contents_bytes = 384
 
 pub fn Node.top() -> Node { Node { part: :top, hint: 1.0 } }
 
@@ -65,7 +70,19 @@ pub fn Node.is_finished(self) -> Bool {
   @contents is some(contents) and contents.children.is_empty()
 }
 
+pub fn Node.has_children(self) -> Bool { @is_read() and not @is_finished() }
 pub fn Node.counted(self) -> Tally { @contents?.counted else Tally {} }
+
+// Returns roughly how many bytes the node and all below it take.
+pub fn Node.memory(self) -> Int {
+  names = match @part {
+    :top | :group => 0
+    :folder(name) => name.size
+    :batch(batch) => batch.size_in_bytes() * 3 / 2
+  }
+
+  node_bytes + names + (@contents?.memory else 0)
+}
 
 // Counts the subfolders of this node's own folder that no descent has read.
 pub fn Node.unread_subfolders(self) -> Int {
@@ -90,6 +107,8 @@ pub fn Node.fill(edit self, take reading: Reading) {
   if not file_batches.is_empty() { children.push(Node.of_batches(file_batches, files_per_hint)) }
   @set_contents(tally, children)
 }
+
+pub fn Node.forget(edit self) { @contents = none }
 
 // Gives up on whatever is still unread here. What was counted stays, along with `extra`.
 pub fn Node.abandon(edit self, extra: Tally) {
@@ -130,6 +149,7 @@ fn Contents.refresh(edit self) {
   @counted = @own
   @counted.add(@finished)
   for child in @children { @counted.add(child.counted()) }
+  @memory = contents_bytes + @children.sum(child => child.memory())
   @guess = @amounts_per_hint().map(per_hint => @total_guess(per_hint))
 }
 
@@ -149,23 +169,28 @@ fn Contents.weights(self) -> List<F64> {
   })
 }
 
-// Takes out a random child, and returns it with the odds that it had. Pass it to `put_back` after.
-pub fn Node.draw_child(edit self, edit rng: random.Rng) -> (Node, F64)? {
-  edit contents = @contents else return none
-  if contents.children.is_empty() { return none }
+// Returns a random child's position, and the odds that it had.
+pub fn Node.draw_child(self, edit rng: random.Rng) -> (Int, F64) {
+  require @has_children()
 
-  weights = contents.weights()
+  weights = (@contents else panic("it has children")).weights()
   index = rng.weighted(weights) else panic("every weight is finite and positive")
-  (contents.children.remove(index), weights[index] / weights.sum())
+  (index, weights[index] / weights.sum())
 }
 
-pub fn Node.put_back(edit self, take child: Node) {
+// Pass the child to `put_back` afterward.
+pub fn Node.take_child(edit self, index: Int) -> Node {
+  edit contents = @contents else panic("only a node that has been read has children")
+  contents.children.remove(index)
+}
+
+pub fn Node.put_back(edit self, index: Int, take child: Node) {
   edit contents = @contents else panic("a child goes back to the node that it came from")
   if child.is_finished() {
     contents.finished.add(child.counted())
     contents.finished_hints += child.hint
   } else {
-    contents.children.push(child)
+    contents.children.insert(index, child)
   }
 
   contents.refresh()

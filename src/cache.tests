@@ -16,17 +16,15 @@ fn top_with(links: [Int]) -> Node {
 
 test "a child is drawn as often as its odds say, and a big hint raises them" {
   top = top_with([2, 2, 100])
-  var rng = random.new(1), draws = Map<Text, Int>(), odds_of = Map<Text, F64>()
+  var rng = random.new(1), draws = Map<Int, Int>(), odds_of = Map<Int, F64>()
   for _ in 0..10_000 {
-    var fresh = copy top
-    (child, odds) = fresh.draw_child(edit rng) else panic("it has children")
-    :folder(name) = child.part else panic("they are folders")
-    draws.increment(name.utf8_lossy())
-    odds_of[name.utf8_lossy()] = odds
+    (index, odds) = top.draw_child(edit rng)
+    draws.increment(index)
+    odds_of[index] = odds
   }
 
-  for name, odds in odds_of { expect (F64(draws[name]) / 10_000.0 - odds).abs() < 0.015 }
-  expect odds_of.size == 3 and odds_of["2"] > 0.75
+  for index, odds in odds_of { expect (F64(draws[index]) / 10_000.0 - odds).abs() < 0.015 }
+  expect odds_of.size == 3 and odds_of[2] > 0.75
 }
 
 test "whatever the hints, each child gets at least a quarter of an even chance" (links: List<Int>) {
@@ -39,12 +37,13 @@ test "a finished child is counted, and never drawn again" {
   var top = top_with([2, 2, 2]), rng = random.new(1)
   for finished in 0..3 {
     expect top.counted().files == 1 + 10 * finished and not top.is_finished()
-    var child = (top.draw_child(edit rng) else panic("some are left")).0
+    (index, _) = top.draw_child(edit rng)
+    var child = top.take_child(index)
     child.fill(Reading { tally: Tally { files: 10 } })
-    top.put_back(child)
+    top.put_back(index, child)
   }
 
-  expect top.is_finished() and top.counted().files == 31 and top.draw_child(edit rng) is none
+  expect top.is_finished() and top.counted().files == 31 and not top.has_children()
 }
 
 test "an abandoned node keeps what it had counted" {

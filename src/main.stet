@@ -18,15 +18,18 @@ import ./wording
 
 type Percent = F64 where 0.0 <= it <= 100.0, "has to be from 0 to 100"
 
+type Mebibytes = Int where 1 <= it < 1 << 43, "has to be a positive number of MiB"
+
 // Estimates the size of a huge folder tree from random descents.
 data Options {
   folder: cli.File,
-  within: Percent = 10.0,  // stop once the ranges are settled and this close; 0 counts everything
-  time_limit: Duration?,   // give the best answer after this long, such as 90m
-  branches: Size = 10,     // how many of the biggest branches to list
-  plain: Bool,             // print whole numbers of bytes and files
-  quiet: Bool,             // print no running estimates
-  seed: Int?,              // make the same random choices as another run with this seed
+  within: Percent = 10.0,   // stop once the ranges are settled and this close; 0 counts everything
+  time_limit: Duration?,    // give the best answer after this long, such as 90m
+  branches: Size = 10,      // how many of the biggest branches to list
+  plain: Bool,              // print whole numbers of bytes and files
+  quiet: Bool,              // print no running estimates
+  cache: Mebibytes = 1024,  // memory to use for remembering what has been read
+  seed: Int?,               // make the same random choices as another run with this seed
 }
 
 Options is cli.Cli {
@@ -34,7 +37,8 @@ Options is cli.Cli {
   within as "-w --within PERCENT",
   time_limit as "-t --time-limit TIME",
   branches as "-n --branches N",
-  quiet as "-q --quiet"
+  quiet as "-q --quiet",
+  cache as "--cache MIB"
 }
 
 // Linux derives the priority of a thread's disk reads from this too, unless ionice has set one.
@@ -94,7 +98,11 @@ fn estimate(options: Options) -> u8 {
   }
 
   started = Clock.monotonic()
-  var survey = Survey.new(options.seed else Random.below(Int.max_value()), options.branches)
+  var survey = Survey.new(
+    options.seed else Random.below(Int.max_value()),
+    options.branches,
+    options.cache << 20,
+  )
   var report = Report.new(top, if options.plain { :plain } else { :rounded }), is_done = false
   (_, received) = sockets.until_signal([:int, :term, :hup], grace_period, () => {
     tasks.within(options.time_limit else forever, () => {

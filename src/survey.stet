@@ -11,6 +11,8 @@ import ./tree { Obstacle, Tree }
 const descents_to_settle_tree = 2000
 const descents_to_settle_branch = 200
 
+const open_branch_bytes = 1500
+
 // The whole tree, or one branch of it.
 pub type Scope {
   pub readonly counted: Tally = Tally {},
@@ -53,13 +55,21 @@ pub type Survey {
   top: Node = Node.top(),
   rng: random.Rng,
   branches_wanted: Size,
+  cache_limit: Int,  // in bytes
+  last_mode: Mode = :sample,
   open_branches: Map<List<u8>, Scope> = Map(),
   finished_branches: List<Branch> = [],  // only the biggest
 }
 
-pub fn Survey.new(seed: Int, branches_wanted: Size = 0) -> Survey {
-  Survey { rng: random.new(seed), branches_wanted }
+pub fn Survey.new(
+  seed: Int,
+  branches_wanted: Size = 0,
+  cache_limit: Int = Int.max_value(),
+) -> Survey {
+  Survey { rng: random.new(seed), branches_wanted, cache_limit }
 }
+
+fn Survey.memory(self) -> Int { @top.memory() + @open_branches.size * open_branch_bytes }
 
 // Adds a branch to a list of the biggest, if it belongs there.
 fn rank(edit biggest: List<Branch>, name: [u8], scope: Scope, wanted: Size) {
@@ -97,6 +107,8 @@ fn Survey.record_branch(edit self, name: [u8], node: Node, finds: [F64; 3]?) {
 // A node that a descent has passed through.
 type Step {
   node: Node,
+  index: Int,  // among the children of the step above
+  is_new: Bool,
   odds: F64,     // of choosing it, from the step above
   found: Tally,  // what was newly read at the node itself
 }
@@ -139,15 +151,30 @@ fn leave_out(edit node: Node, take omission: Omission, edit omissions: List<Omis
   omissions.push(omission)
 }
 
+type Mode =
+  | sample
+  | sample_and_forget  // what it reads isn't cached, and will be read again
+  | walk  // always takes the first child, so it finishes one part after another in little memory
+
+// Once the cache is nearly full, the descents take turns, so that the range still narrows and the
+// count still comes to an end.
+fn Survey.next_mode(self) -> Mode {
+  if @memory() <= @cache_limit / 4 * 3 { return :sample }
+  if @memory() <= @cache_limit and @last_mode is :walk { :sample_and_forget } else { :walk }
+}
+
 // Makes one descent, and returns what it had to leave out. If it's interrupted, what it read is
 // counted, but isn't used as a sample.
 pub fn Survey.descend(edit self) -> List<Omission> {
   require not @whole.is_finished
 
-  var trail = List<Step>(), omissions = List<Omission>(), path = List<u8>(), is_sample = true
-  var node = replace(edit @top, Node.top()), odds = 1.0
+  mode = @next_mode()
+  @last_mode = mode
+  var trail = List<Step>(), omissions = List<Omission>(), path = List<u8>()
+  var node = replace(edit @top, Node.top()), index = 0, odds = 1.0, is_sample = mode is not :walk
   loop {
     if node.part is :folder(name) { path = join(path, name) }
+    is_new = not node.is_read()
     found = visit(edit node, path, edit omissions) catch failure {
       match failure {
         Obstacle(obstacle) => leave_out(edit node, Omission { path, obstacle }, edit omissions)
@@ -157,27 +184,42 @@ pub fn Survey.descend(edit self) -> List<Omission> {
       Tally {}
     }
 
-    next = node.draw_child(edit @rng)
-    trail.push(Step { node, odds, found })
-    (node, odds) = next else break
+    if not node.has_children() {
+      trail.push(Step { node, index, odds, is_new, found })
+      break
+    }
+
+    next = if mode is :walk { (0, 1.0) } else { node.draw_child(edit @rng) }
+    child = node.take_child(next.0)
+    trail.push(Step { node, index, odds, is_new, found })
+    node = child
+    (index, odds) = next
   }
 
-  @climb(trail, is_sample)
+  // An omission is never forgotten, or it would be reported again.
+  @climb(trail, is_sample, forgets: mode is :sample_and_forget and omissions.is_empty())
   omissions
 }
 
 // Puts the trail's nodes back together from the bottom up, and weights each find by its odds.
-fn Survey.climb(edit self, take trail: List<Step>, is_sample: Bool) {
+fn Survey.climb(edit self, take trail: List<Step>, is_sample: Bool, forgets: Bool) {
   branch_level = trail.find_where(step => step.node.part is :folder(_))
   var finds = [0.0; 3]
-  while trail.pop() is some(step) {
+  while not trail.is_empty() {
+    var step = trail.remove(trail.size - 1)
+    if forgets and step.is_new and step.node.has_children() { step.node.forget() }
+
     for at, measure in Measure.all { finds[at] += step.found.amount(measure) }
     if branch_level == trail.size and step.node.part is :folder(name) {
       @record_branch(name, step.node, if is_sample { finds } else { none })
     }
 
     for edit find in finds { find /= step.odds }
-    if edit trail.last() is some(above) { above.node.put_back(step.node) } else { @top = step.node }
+    if edit trail.last() is some(above) {
+      above.node.put_back(step.index, step.node)
+    } else {
+      @top = step.node
+    }
   }
 
   @whole.record(@top, if is_sample { finds } else { none })

@@ -3,6 +3,7 @@ import io
 import system { FakeDisk }
 import tasks
 import ./disk { DiskTree }
+import ./made_up { MadeUpTree }
 
 with Fs, Disk, FileInfo, FileControl = FakeDisk.new()
 
@@ -26,7 +27,11 @@ fn make_folders(names: [Name]) -> Path {
   path
 }
 
-test "a tree that's read to the end gets its exact count" (files: List<Planted>, seed: Int) {
+test "a tree that's read to the end gets its exact count" (
+  files: List<Planted>,
+  seed: Int,
+  cache_limit: u16,
+) {
   _ = make_folders([])
   var names = 0, bytes = 0
   for index, file in files.first_items(8) {
@@ -41,7 +46,7 @@ test "a tree that's read to the end gets its exact count" (files: List<Planted>,
   }
 
   with Tree = DiskTree.open("top") {
-    var survey = Survey.new(seed)
+    var survey = Survey.new(seed, cache_limit: cache_limit)
     expect survey.finish().is_empty()
     expect survey.whole.estimate(:files) == Estimate.exact(F64(names))
     expect survey.whole.estimate(:apparent).value.round() == F64(bytes)
@@ -150,5 +155,35 @@ test "a branch's estimate isn't scaled by the odds of choosing the branch" {
     folder_space = branch.scope.counted.amount(:allocated) / 2.0
     expect folder_space > 0.0 and branch.scope.estimate(:allocated).value == 5.0 * folder_space
     expect survey.unread_branches() == io.list_names("top").size - 1
+  }
+}
+
+test "with a full cache, sampling goes on and its range still holds the total" {
+  limit = 1_000_000
+  var tree = MadeUpTree.new(:even, 200_000), survey = Survey.new(1, cache_limit: limit)
+  with Tree = edit tree {
+    for _ in 0..20_000 {
+      _ = survey.descend()
+      expect survey.memory() < limit
+    }
+  }
+
+  expect survey.last_mode is not :sample and survey.whole.descents() > 10_000
+  estimate = survey.whole.estimate(:files)
+  expect estimate.is_within(0.1)
+  expect estimate.high is some(high) and estimate.low < tree.exact_total(:files) < high
+}
+
+test "with a full cache, each gap is still reported just once" {
+  for index in 0..40 {
+    Fs.write_file("top/{index}/open/file", "abc")
+    io.make_folders("top/{index}/locked", durable: false)
+    file_details.chmod("top/{index}/locked", 0)
+  }
+
+  with Tree = DiskTree.open("top") {
+    var survey = Survey.new(1, cache_limit: each(0, 10_000, 20_000))
+    expect survey.finish().size == 40
+    expect survey.whole.counted.gaps == 40 and survey.whole.counted.files == 40
   }
 }
