@@ -71,3 +71,20 @@ pub fn check(shape: Shape, folders: Int, within: F64, runs: Int, seed: Int) -> O
 
   outcome
 }
+
+// No sample can be expected to find the needle. It's there to show what the ranges can't promise.
+pub fn Outcome.passes(self) -> Bool { @is_honest() or @shape is :needle }
+
+fn Score.text(self) -> Text {
+  if @ranges == 0 { "no ranges" } else { "{@held} of {@ranges}" }
+}
+
+pub fn Outcome.text(self) -> Text {
+  verdict = if @is_honest() { "ok" } else if @passes() { "missed, as expected" } else { "FAILED" }
+  runs = F64(@runs)
+  """
+    {@shape.name} ({@shape.summary}): {verdict}
+      settled ranges that held: {@at_end.text()} at the end, {@on_the_way.text()} on the way, {@branches.text()} for branches
+      an average run: {(@descents / @runs).with_commas()} descents, {(100.0 * @files_read / runs).to_fixed(0)}% of the files read, off by {(100.0 * @errors / runs).to_fixed(1)}%
+    """
+}

@@ -1,9 +1,15 @@
 // The full-size check is too slow for a test, so slow/ranges.sh runs it.
 test "settled ranges hold the exact totals of smaller lopsided trees" {
   set_time_limit(120s)
-  outcome = check(each(:even, :heavy_branch, :homes, :snapshots), 50_000, 0.1, runs: 4, seed: 1)
+  outcome = check(
+    each(:even, :heavy_branch, :homes, :deep_spine, :giant_files, :snapshots),
+    50_000,
+    0.1,
+    runs: 20,
+    seed: 1,
+  )
   expect outcome.on_the_way.ranges >= 10 and outcome.is_honest()
-  expect (outcome.errors / 4.0).abs() < 0.05
+  expect (outcome.errors / 20.0).abs() < 0.02
 }
 
 // Its last batch is short, and is seldom drawn.
@@ -16,4 +22,21 @@ test "the range of a flat folder whose batches nearly all agree holds its file c
 test "the check does notice ranges that miss" {
   set_time_limit(120s)
   expect not check(:needle, full_size, 0.1, runs: 1, seed: 1).is_honest()
+}
+
+test "a tree fails if under 95% of any kind of range held" {
+  outcome = Outcome {
+    shape: :homes,
+    at_end: Score { ranges: 60, held: 57 },
+    descents: 40_000,
+    runs: 20,
+  }
+
+  expect outcome.passes()
+  expect outcome.text() == """
+    homes (3,000 homes, a few of them huge): ok
+      settled ranges that held: 57 of 60 at the end, no ranges on the way, no ranges for branches
+      an average run: 2,000 descents, 0% of the files read, off by 0.0%
+    """
+  expect not Outcome { ..outcome, branches: Score { ranges: 60, held: 56 } }.passes()
 }

@@ -1,4 +1,5 @@
 // treesize FOLDER
+// treesize --check-ranges RUNS
 //
 // Exits with 0 for a settled or exact answer, 1 if that has gaps, 2 if it couldn't start, 3 if the
 // report was lost, and 4 if the time ran out before it settled.
@@ -8,8 +9,10 @@ import sockets
 import system
 import tasks
 import unix { ProcessControl }
+import ./calibration
 import ./disk { DiskTree }
 import ./goal { Goal }
+import ./made_up { Shape }
 import ./report { Report }
 import ./survey { Scope, Survey }
 import ./tally { Measure }
@@ -18,19 +21,21 @@ import ./wording
 
 type Percent = F64 where 0.0 <= it <= 100.0, "has to be from 0 to 100"
 
+type Runs = Int where it >= 20  // fewer can't measure a rate of 1 in 20
 type Mebibytes = Int where 1 <= it < 1 << 43, "has to be a positive number of MiB"
 
 // Estimates the size of a huge folder tree from random descents.
 data Options {
-  folder: cli.File,
-  within: Percent = 10.0,   // stop once the ranges are settled and this close; 0 counts everything
-  time_limit: Duration?,    // give the best answer after this long, such as 90m
-  branches: Size = 10,      // how many of the biggest branches to list
-  plain: Bool,              // print whole numbers of bytes and files
-  quiet: Bool,              // print no running estimates
+  folder: cli.File?,
+  within: Percent = 10.0,  // stop once the ranges are settled and this close; 0 counts everything
+  time_limit: Duration?,  // give the best answer after this long, such as 90m
+  branches: Size = 10,  // how many of the biggest branches to list
+  plain: Bool,  // print whole numbers of bytes and files
+  quiet: Bool,  // print no running estimates
   cache: Mebibytes = 1024,  // memory to use for remembering what has been read
-  seed: Int?,               // make the same random choices as another run with this seed
-}
+  seed: Int?,  // make the same random choices as another run with this seed
+  check_ranges: Runs?,  // instead of a folder, survey each of some made-up trees this many times
+} where (folder is none) != (check_ranges is none), "give either a FOLDER or --check-ranges"
 
 Options is cli.Cli {
   folder as "FOLDER",
@@ -38,7 +43,8 @@ Options is cli.Cli {
   time_limit as "-t --time-limit TIME",
   branches as "-n --branches N",
   quiet as "-q --quiet",
-  cache as "--cache MIB"
+  cache as "--cache MIB",
+  check_ranges as "--check-ranges RUNS"
 }
 
 // Linux derives the priority of a thread's disk reads from this too, unless ionice has set one.
@@ -90,9 +96,9 @@ fn exit_code(whole: Scope) -> u8 {
   if not whole.is_settled() { 4 } else if whole.counted.gaps > 0 { 1 } else { 0 }
 }
 
-fn estimate(options: Options) -> u8 {
-  top = system.raw_name_bytes(options.folder.text())
-  var disk = DiskTree.open(options.folder.path()) catch e {
+fn estimate(folder: cli.File, options: Options) -> u8 {
+  top = system.raw_name_bytes(folder.text())
+  var disk = DiskTree.open(folder.path()) catch e {
     io.print_error("treesize: {wording.name(top)}: {why_not_opened(e.reason)}")
     return 2
   }
@@ -127,8 +133,30 @@ fn why_not_opened(reason: system.FsError) -> Text {
   }
 }
 
+// Exits with 1 if the ranges held less than 95% of the time. Its seed is fixed unless one is given.
+fn check_ranges(runs: Runs, options: Options) -> u8 {
+  var passes = true
+  for shape in Shape.all {
+    outcome = calibration.check(
+      shape,
+      calibration.full_size,
+      options.within / 100.0,
+      runs,
+      options.seed else 1,
+    )
+    io.write_stdout("{outcome.text()}\n") catch e {
+      return io.report(3, "treesize: the report was lost: {e}")
+    }
+
+    passes = passes and outcome.passes()
+  }
+
+  if passes { 0 } else { 1 }
+}
+
 fn main() -> u8 {
   options = cli.read<Options>("treesize") catch e { return cli.report(e) }
   lower_priority()
-  estimate(options)
+  if options.check_ranges is some(runs) { return check_ranges(runs, options) }
+  estimate(options.folder else panic("Options has one or the other"), options)
 }

@@ -49,7 +49,16 @@ test "a wrong command line exits with 2" with scenarios {
   with_tool(() => {
     expect run_command("x")
       == CommandResult { exit_code: 2, stderr: "treesize: x: no such file or folder\n" }
-    for arguments in ["", "top/a/one", "top -w 101", "top -w nan", "top -n -1"] {
+    for arguments in [
+      "",
+      "top/a/one",
+      "top -w 101",
+      "top -w nan",
+      "top -n -1",
+      "top --cache 0",
+      "--check-ranges 19",
+      "top --check-ranges 20",
+    ] {
       expect run_command(arguments).exit_code == 2
     }
   })

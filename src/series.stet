@@ -7,13 +7,15 @@
 // With fewer descents than this, nothing is said about how high the total may be.
 const descents_for_a_range = 30
 
-// The range is meant to hold 95% of the time. It takes the normal distribution's 99% point, because
-// the figures are skewed, and because the run chooses when to stop by looking at them.
-const standard_errors = 2.58
+// The range is meant to hold 95% of the time, but its ends are at the normal distribution's 99% and
+// 99.9% points. The run chooses when to stop by looking at the figures, and they are so skewed that
+// nearly every miss is an underestimate.
+const standard_errors_below = 2.58
+const standard_errors_above = 3.29
 
-// A kind of descent that hasn't come up in n tries may still have odds of 4.6 in n, at the same
-// 99%. So the top of the range has room for that many more of the heaviest so far, and the bottom
-// for that many that find nothing.
+// A kind of descent that hasn't come up in n tries may still have odds of 4.6 in n, at 99%
+// confidence. So the top of the range has room for that many more of the heaviest so far, and the
+// bottom for that many that find nothing.
 const unseen_descents = 4.6
 
 // A few descents dominate if this many of them lift the estimate by more than this share of it.
@@ -100,9 +102,10 @@ pub fn Series.estimate(self, counted: F64, descents_to_settle: Int) -> Estimate 
     return Estimate { value, low: counted, high: none, doubt: :too_few_descents }
   }
 
-  noise = standard_errors * @standard_error()
-  below = noise + unseen_descents * F64(@count) * (value - counted) / @weights
-  above = noise + unseen_descents * @heaviest[0].weighted_find / @weights
+  error = @standard_error()
+  below =
+    standard_errors_below * error + unseen_descents * F64(@count) * (value - counted) / @weights
+  above = standard_errors_above * error + unseen_descents * @heaviest[0].weighted_find / @weights
   doubt: Doubt? = if counted > @mean + above {
     :overtaken
   } else if @heaviest[0].weighted_find == 0.0 {

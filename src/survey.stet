@@ -71,10 +71,15 @@ pub fn Survey.new(
 
 fn Survey.memory(self) -> Int { @top.memory() + @open_branches.size * open_branch_bytes }
 
+// Some file systems report no allocated space at all, so apparent size breaks ties.
+fn Scope.size_to_rank_by(self) -> (F64, F64) {
+  (@estimate(:allocated).value, @estimate(:apparent).value)
+}
+
 // Adds a branch to a list of the biggest, if it belongs there.
 fn rank(edit biggest: List<Branch>, name: [u8], scope: Scope, wanted: Size) {
-  size = scope.estimate(:allocated).value
-  position = biggest.partition_point(other => other.scope.estimate(:allocated).value >= size)
+  size = scope.size_to_rank_by()
+  position = biggest.partition_point(other => other.scope.size_to_rank_by() >= size)
   if position < wanted {
     biggest.insert(position, Branch { name: copy name, scope })
     biggest.truncate(wanted)

@@ -187,3 +187,12 @@ test "with a full cache, each gap is still reported just once" {
     expect survey.whole.counted.gaps == 40 and survey.whole.counted.files == 40
   }
 }
+
+test "branches with the same allocated space are ranked by apparent size" {
+  for size in 1..=4 { Fs.write_file("top/{size}/file", "x".repeat(size)) }
+  with Tree = DiskTree.open("top") {
+    var survey = Survey.new(each(0..4), 3)
+    _ = survey.finish()
+    expect survey.biggest_branches().map(branch => branch.name.utf8_lossy()) == ["4", "3", "2"]
+  }
+}

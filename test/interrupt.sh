@@ -1,5 +1,5 @@
 #!/bin/sh
-# Checks the priority, the running estimates and the answer after a signal or a time limit.
+# Checks the priority, the running estimates, and the answer after a signal, a time limit or a change.
 set -eu
 
 # This is quick to make, but takes many seconds to count, since each descent starts from the top.
@@ -46,3 +46,14 @@ code=0
 "$PROGRAM" --quiet --time-limit 5ms top > out 2> err || code=$?
 [ "$code" = 4 ] && [ ! -s err ] || fail "out of time, it exited with $code"
 grep -q '^Out of time' out && grep -q '^The estimate is unsettled' out || fail "wrong report"
+
+# A folder that's moved away in the middle of a run is reported, and so is the gap that it leaves.
+: > err
+"$PROGRAM" --within 0 top > out 2> err &
+pid=$!
+await grep -q '^So far' err
+mv top/a/a/a moved
+code=0
+wait "$pid" || code=$?
+[ "$code" = 1 ] || fail "with a vanished folder, it exited with $code"
+grep -qx '  top/a/a/a: vanished' out && grep -q 'counted, with gaps  *top$' out || fail "no gap"

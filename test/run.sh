@@ -36,3 +36,8 @@ check "$(whole_tree | cut -d' ' -f2-)" "250000 1 exact"
 code=0
 "$PROGRAM" top/link 2> out || code=$?
 check "$code $(cat out)" "2 treesize: top/link: it's a symbolic link, so name the folder that it leads to"
+
+# /dev/pts is another file system nearly everywhere.
+if [ -d /dev/pts ] && [ "$(stat -c %d /dev/pts)" != "$(stat -c %d /dev)" ]; then
+  "$PROGRAM" /dev 2>&1 > /dev/null | grep -q '^treesize: /dev/pts: another file system'
+fi

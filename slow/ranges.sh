@@ -1,0 +1,6 @@
+#!/bin/sh
+# Checks the ranges with enough runs to measure how often they hold. It takes about ten minutes.
+# Set PROGRAM to the built program.
+set -eu
+
+"$PROGRAM" --check-ranges 100 --seed 1000
