@@ -96,7 +96,7 @@ fn Report.estimates(self, survey: Survey, heading: Str, elapsed: Duration) -> Te
 
   descents = counted(whole.descents(), "descent")
   seen = "{counted(whole.counted.files, "file")} in {counted(whole.counted.folders, "folder")}"
-  "{heading} after {Duration.from_seconds(elapsed.seconds())} and {descents}, having read {seen}.\n"
+  "{heading} after {wording.duration(elapsed)} and {descents}, having read {seen}.\n"
     + unicode.format_table(rows, [])
 }
 

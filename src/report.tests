@@ -24,7 +24,7 @@ test "a gap marks its branch and the whole tree, and no other branch" {
   file_details.chmod("top/a/locked", 0)
   (estimates, notes) = report_on_disk()
   expect estimates == """
-    Done after 61s and 2 descents, having read 1 file in 3 folders.
+    Done after 1m01s and 2 descents, having read 1 file in 3 folders.
     ALLOCATED       APPARENT    FILES       STATE               FOLDER
     at least 12800  at least 3  at least 1  counted, with gaps  top
     4608            3           1           exact               top/b

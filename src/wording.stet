@@ -58,6 +58,13 @@ pub fn with_range(estimate: Estimate, measure: Measure, style: Style) -> Text {
   "{amount(estimate.value, measure, style)} ({unit.digits(estimate.low, :down)}-{high})"
 }
 
+pub fn duration(elapsed: Duration) -> Text {
+  seconds = elapsed.seconds()
+  if seconds < 60 { return "{seconds}s" }
+  if seconds < 3600 { return "{seconds / 60}m{(seconds % 60).zero_pad(2)}s" }
+  "{seconds / 3600}h{(seconds / 60 % 60).zero_pad(2)}m"
+}
+
 // Escapes whatever isn't UTF-8 or would affect a terminal, so that a name can't forge a line.
 pub fn name(bytes: [u8]) -> Text {
   var text = "", at = 0

@@ -14,6 +14,8 @@ test "a range is rounded outward" {
   expect with_range(Estimate { ..estimate, high: none }, :files, :rounded) == "1.50k (1.49-?)"
 }
 
+expect [59.9s, 61s, 7384s].map(duration) == ["59s", "1m01s", "2h03m"]
+
 expect name("café/a b") == "café/a b"
 expect name([0x61, 0xff, 0x0a, 0x1b, 0x5c]) == `a\xff\x0a\x1b\x5c`
 
