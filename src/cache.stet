@@ -1,7 +1,6 @@
 // What's remembered of the tree. A part that has been read to the end
 // shrinks to its count, so every descent reaches something new and the last one leaves an exact
 // total. The cache also sets the odds of each turn that a descent takes.
-import arrays
 import random
 import ./reading { Batch, Reading, Subfolder }
 import ./tally { Measure, Tally }
@@ -129,11 +128,13 @@ fn Contents.amounts_per_hint(self) -> Amounts? {
   }
 
   if hints == 0.0 { return none }
-  arrays.map(Measure.all, measure => (tried.amount(measure) + guessed[Int(measure)]) / hints)
+  var per_hint = [0.0; 3]
+  for at, measure in Measure.all { per_hint[at] = (tried.amount(measure) + guessed[at]) / hints }
+  per_hint
 }
 
 fn Node.guess(self, per_hint: Amounts) -> Amounts {
-  @contents?.guess else arrays.map(per_hint, amount => amount * @hint)
+  @contents?.guess else [per_hint[0] * @hint, per_hint[1] * @hint, per_hint[2] * @hint]
 }
 
 fn Contents.total_guess(self, per_hint: Amounts) -> Amounts {

@@ -155,6 +155,8 @@ fn check_ranges(runs: Runs, options: Options) -> u8 {
 }
 
 fn main() -> u8 {
+  claim before DiskTree.open(_) { ProcessControl.nice(19) called }
+
   options = cli.read<Options>("treesize") catch e { return cli.report(e) }
   lower_priority()
   if options.check_ranges is some(runs) { return check_ranges(runs, options) }

@@ -37,6 +37,7 @@ pub type Series {
   last_dominated: Int = 0,       // the count at that time
   heaviest: List<Descent> = [],  // the few with the largest weighted finds, largest first
 }
+  claim 0 <= @last_dominated <= @count and @heaviest.size == min(@count, few)
 
 pub fn Series.new() -> Series { Series {} }
 

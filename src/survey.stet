@@ -25,6 +25,12 @@ pub fn Scope.descents(self) -> Int { @series[0].count }
 
 // Covers only what can be read. See `counted.gaps`.
 pub fn Scope.estimate(self, measure: Measure) -> Estimate {
+  claim if not @counted.amount(measure).is_nan() {
+    @counted.amount(measure) <= result.low <= result.value
+  }
+
+  claim if not @is_finished and @series[Int(measure)].is_dominated() { result.doubt is not none }
+
   counted = @counted.amount(measure)
   if @is_finished { return Estimate.exact(counted) }
   @series[Int(measure)].estimate(counted, @descents_to_settle)
