@@ -124,8 +124,9 @@ type Step {
   found: Tally,  // what was newly read at the node itself
 }
 
-fn join(folder: [u8], name: [u8]) -> List<u8> {
-  if folder.is_empty() { copy name } else { concat([folder, "/", name]) }
+fn add_name(edit path: List<u8>, name: [u8]) {
+  if not path.is_empty() { path.push('/') }
+  path.extend(name)
 }
 
 // Moves the cursor to the node, and reads it if it's new. `path` is the folder that the node is or
@@ -146,7 +147,9 @@ fn visit(edit node: Node, path: [u8], edit omissions: List<Omission>) -> Tally {
   }
 
   for left_out in reading.left_out {
-    omissions.push(Omission { path: join(path, left_out.name), obstacle: left_out.obstacle })
+    var omission = Omission { path: copy path, obstacle: left_out.obstacle }
+    add_name(edit omission.path, left_out.name)
+    omissions.push(omission)
   }
 
   found = reading.tally
@@ -184,7 +187,7 @@ pub fn Survey.descend(edit self) -> List<Omission> {
   var trail = List<Step>(), omissions = List<Omission>(), path = List<u8>()
   var node = replace(edit @top, Node.top()), index = 0, odds = 1.0, is_sample = mode is not :walk
   loop {
-    if node.part is :folder(name) { path = join(path, name) }
+    if node.part is :folder(name) { add_name(edit path, name) }
     is_new = not node.is_read()
     found = visit(edit node, path, edit omissions) catch failure {
       match failure {

@@ -196,3 +196,12 @@ test "branches with the same allocated space are ranked by apparent size" {
     expect survey.biggest_branches().map(branch => branch.name.utf8_lossy()) == ["4", "3", "2"]
   }
 }
+
+test "a name that's left out is reported by its whole path" {
+  Fs.write_file("top/a/b/other/file", "abc")
+  Fs.mount("top/a/b/other")
+  with Tree = DiskTree.open("top") {
+    var survey = Survey.new(1)
+    expect survey.finish() == [omission("a/b/other", :mount_point)]
+  }
+}
