@@ -8,9 +8,25 @@
 
 ## Rules that must always hold
 1. The estimate doesn't lean high or low, however lopsided the tree is, and a tree that's read to the end gets its exact count.
-2. A range that's called settled holds the true figure at least 19 times in 20, and no range goes below what has already been counted.
+2. A range that's called settled holds the true figure at least 19 times in 20, short of the hidden folder above, and no range goes below what has already been counted.
 3. While a few descents dominate the total, I'm told that it's unsettled, and the program doesn't stop by itself.
 4. A folder that vanished or couldn't be read is reported, and never passes for an empty one.
 5. Nothing behind a symbolic link or on another file system is counted, and nothing in my tree is changed.
 6. A hard-linked file is counted once in all, however many of its names are in the tree.
 7. It runs at low priority, and when I interrupt it, I get its best answer so far.
+
+## Other rules that a user would notice
+- A file is anything but a folder, so symbolic links, pipes and devices count, each at its own size.
+- Allocated space includes the folders' own blocks. Apparent size doesn't.
+- Each folder is counted as it was when it was read, even in an `exact` figure. Later changes to it are missed, and a folder that's moved during a run can be counted twice.
+- If a folder vanishes after part of it was read, that part stays counted, and the rest is a gap. A file that vanishes between being listed and being inspected is a gap too.
+- A mount point is named as skipped, and isn't a gap. That includes a bind mount of a folder, and anything with a device number of its own, such as a Btrfs subvolume.
+- The report names the first 10 gaps and the first 10 mount points. Standard error names them all, even with `--quiet`.
+- An estimate is unsettled until it has 2,000 descents (200 for a branch). It's also unsettled if its five heaviest descents lift it by over 5%, or did so at any time in the later half of its descents.
+- A range's top is `?` under 30 descents, if the count has overtaken the range, or if no descent has found any of that measure. So a tree with no allocated space at all never settles.
+- A run stops once the whole tree is settled, and its three ranges have been within `--within` for the later half of the descents. It doesn't wait for the branches.
+- Each branch is estimated separately, so the branches needn't add up to the whole.
+- Running estimates come after 1 s, and then at gaps that double up to a minute. They come only between descents.
+- `--cache` is approximate, and one folder's names are always held whole. From three quarters full, only every other descent is a sample, and over the limit none is. The others count toward the exact total.
+- If the disk hangs for 30 s after a signal, or at a second Ctrl-C, the program ends with no report.
+- `--check-ranges` needs at least 20 runs, and exits with 1 if under 95% of a tree's settled ranges held. With few runs, that can happen by chance.
