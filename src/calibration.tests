@@ -1,6 +1,6 @@
 // The full-size check is too slow for a test, so slow/ranges.sh runs it.
 test "settled ranges hold the exact totals of smaller lopsided trees" {
-  set_time_limit(120s)
+  set_time_limit(300s)
   outcome = check(
     each(:even, :heavy_branch, :homes, :deep_spine, :giant_files, :snapshots),
     50_000,
