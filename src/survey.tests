@@ -4,6 +4,7 @@ import system { FakeDisk }
 import tasks
 import ./disk { DiskTree }
 import ./made_up { MadeUpTree }
+import ./plain
 
 with Fs, Disk, FileInfo, FileControl = FakeDisk.new()
 
@@ -50,6 +51,35 @@ test "a tree that's read to the end gets its exact count" (
     expect survey.finish().is_empty()
     expect survey.whole.estimate(:files) == Estimate.exact(F64(names))
     expect survey.whole.estimate(:apparent).value.round() == F64(bytes)
+  }
+}
+
+test "the whole tree and each branch get the plain count" (seed: Int, size: u8, cache_limit: u16?) {
+  set_time_limit(120s)
+  folders = plain.plant(seed, Int(size) / 2)
+  var rng = random.new(seed)
+  for folder in reverse folders[1..] {
+    if rng.chance(0.02) { file_details.chmod(system.any_path(folder), 0) }
+  }
+
+  if rng.chance(0.5) {
+    Fs.write_file("top/mounted/file", "abc")
+    Fs.mount("top/mounted")
+  }
+
+  device = plain.device_of("top")
+  with Tree = DiskTree.open("top") {
+    var survey = Survey.new(seed, 1000, cache_limit.map(limit => Int(limit)) else Int.max_value())
+    gaps = survey.finish().count(omission => omission.obstacle.is_gap())
+    expect survey.whole.counted == plain.count("top", device) and survey.whole.counted.gaps == gaps
+
+    branches = survey.biggest_branches()
+    expect branches.size
+      == io.list_names("top").count(name => plain.count("top/{name}", device).folders > 0)
+    for branch in branches {
+      expect branch.scope.is_finished
+      expect branch.scope.counted == plain.count("top/{branch.name.utf8_lossy()}", device)
+    }
   }
 }
 
