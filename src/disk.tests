@@ -1,10 +1,12 @@
 import system { FakeDisk }
+import ./reading { read_folder }
 
 fn small_disk() -> FakeDisk {
   var disk = FakeDisk.new()
   disk.write_file("top/a/one", "12345")
   disk.write_file("top/mounted/two", "12")
   disk.write_file("outside/secret", "123")
+  disk.write_file("top/mounted/inner/three", "1")
   disk.mount("top/mounted")
   disk
 }
@@ -23,13 +25,30 @@ test "the cursor enters, lists and inspects" {
   }
 }
 
+test "the cursor enters several folders at once, and steps in and out" {
+  Fs.write_file("top/a/b/c/deep", "123")
+  with Tree = DiskTree.open("top") {
+    _ = Tree.enter("a/b")
+    expect Tree.step_in("c", each(none, some(Tree.inspect("c")))).kind == :folder
+    for _ in 0..2 {
+      expect Tree.list_more(true).map(entry => entry.text()) == ["deep"]
+    }
+
+    Tree.step_out()
+    expect Tree.list_more(true).map(entry => entry.text()) == ["c"]
+  }
+}
+
 test "a symbolic link is seen but never entered" {
+  io.make_folders("outside/inner")
   file_details.make_symlink("../outside", "top/link")
   expect DiskTree.open("top/link") fails io.Error { reason: :link, .. }
   expect DiskTree.open("top/link/") fails io.Error { reason: :link, .. }
   with Tree = DiskTree.open("top") {
     expect Tree.inspect("link").kind == :link
     expect Tree.enter("link") fails :vanished
+    expect Tree.step_in("link", Tree.inspect("a")) fails :vanished
+    expect Tree.enter("link/inner") fails :unreadable(:denied)
   }
 }
 
@@ -37,6 +56,8 @@ test "another file system is neither inspected nor entered" {
   with Tree = DiskTree.open("top") {
     expect Tree.inspect("mounted") fails :mount_point
     expect Tree.enter("mounted") fails :mount_point
+    expect Tree.enter("mounted/inner") fails :mount_point
+    expect Tree.step_in("mounted", Tree.inspect("a")) fails :mount_point
   }
 }
 
@@ -45,6 +66,10 @@ test "a bind mount of the same file system isn't entered" {
   with Tree = DiskTree.open("top") {
     FileInfo.id_of.answer_next(:ok(unix.FileIdentity { mount: 2, created: none }))
     expect Tree.enter("a") fails :mount_point
+
+    facts = Tree.inspect("a")
+    FileInfo.id_of.answer_next(:ok(unix.FileIdentity { mount: 2, created: none }))
+    expect Tree.step_in("a", facts) fails :mount_point
   }
 }
 
@@ -63,8 +88,8 @@ test "a folder that has become a file has vanished" {
 
 test "a folder that's removed while it's open isn't taken for an empty one" {
   with Tree = DiskTree.open("top") {
-    _ = Tree.enter("a")
+    facts = Tree.enter("a")
     io.remove_tree("top/a")
-    expect Tree.list_more(true) fails :vanished
+    expect read_folder(facts) fails Obstacle.vanished
   }
 }

@@ -22,7 +22,7 @@ type Role = top | plain | spine(levels: Int) | spool | above_needle | with_needl
 // `folders` is roughly how many folders are in it, including itself.
 data Folder { role: Role, folders: Int, seed: u64 }
 
-pub type MadeUpTree { shape: Shape, top: Folder, cursor: Folder }
+pub type MadeUpTree { shape: Shape, top: Folder, cursor: Folder, above: List<Folder> = [] }
 
 const snapshot_count = 30
 const spine_levels = 12
@@ -128,13 +128,23 @@ fn index_of(name: [u8]) -> Int { name[1..].to_int() else panic("names come from 
 pub MadeUpTree is Tree {
   fn go_to_top(edit self) -> Facts fails Obstacle {
     @cursor = @top
+    @above.clear()
     @folder_facts(@cursor)
   }
 
-  fn enter(edit self, name: [u8]) -> Facts fails Obstacle {
+  fn enter(edit self, names: [u8]) -> Facts fails Obstacle {
+    for name in names.split('/') { @cursor = @subfolder(@cursor, index_of(name)) }
+    @folder_facts(@cursor)
+  }
+
+  fn step_in(edit self, name: [u8], _inspected: Facts?) -> Facts fails Obstacle {
+    @above.push(@cursor)
     @cursor = @subfolder(@cursor, index_of(name))
     @folder_facts(@cursor)
   }
+
+  fn step_out(edit self) { @cursor = @above.pop() else panic("it has stepped in") }
+  fn confirm(self) fails Obstacle {}
 
   fn list_more(self, from_start: Bool) -> List<unix.Entry> fails Obstacle {
     if not from_start { return [] }

@@ -90,5 +90,8 @@ pub fn read_folder(facts: Facts) -> Reading {
   var reading = Reading { tally: Tally.of_folder(facts) }
   if folders is [only] { reading.inspect(only) } else { reading.folder_batches = folders }
   if files is [only] { reading.inspect(only) } else { reading.file_batches = files }
+
+  // If a name was still there after the listing had ended, then so was the folder.
+  if reading.tally.files == 0 and reading.subfolders.is_empty() { Tree.confirm() }
   reading
 }
