@@ -1,198 +1,302 @@
-// What's remembered of the tree. A part that has been read to the end
-// shrinks to its count, so every descent reaches something new and the last one leaves an exact
-// total. The cache also sets the odds of each turn that a descent takes.
+// What's remembered of the tree. A part that has been read to the end shrinks to its count, so
+// every descent reaches something new and the last one leaves an exact total. The cache also sets
+// the odds of each turn that a descent takes.
+//
+// It changes a round at a time: `fill` and `abandon` record what was read, and `tidy` then brings
+// each node that they touched up to date, just once. Until then, a Spot stays valid.
 import random
-import ./reading { Batch, Reading, Subfolder }
-import ./tally { Measure, Tally }
+import ./listing { Child, Listing, Part, draw_turns }
+import ./tally { Amounts }
 
-// Only a folder is a level of the real tree. A group holds a wide folder's batches.
-pub type Part = top | folder(name: List<u8>) | group | batch(Batch)
-
-// A number for each Measure.
-type Amounts = [F64; 3]
-
-pub type Node {
-  pub readonly part: Part,
-  hint: F64,  // how big it looked before it was read, where a small empty folder is about 1
-  contents: Box<Contents>? = none,
-}
-
-type Contents {
-  children: List<Node>,  // only those that aren't finished
-  own: Tally,            // what reading the node itself found
-  finished: Tally = Tally {},
+// A part that has been read, but not to the end.
+type Node {
+  listing: Listing,
+  own: Amounts,  // what reading the node itself found
+  finished: Amounts = [0.0; 3],
   finished_hints: F64 = 0.0,
 
   // `refresh` works these out from the rest.
-  counted: Tally = Tally {},
-  memory: Int = 0,
+  counted: Amounts = [0.0; 3],
   guess: Amounts? = none,  // of what's still unread, once there's anything to go by
+
+  name_at: Int = 0,    // in its parent's listing
+  path_size: Int = 0,  // of the folder that it is or belongs to, below the top
+  bytes: Int = 0,      // of memory
+  parent: u32 = 0,
+  depth: u32 = 0,
+  branch: u32? = none,  // the node of the top-level folder that it is or is in
+  is_stale: Bool = false,
+  is_abandoned: Bool = false,
 }
 
-// A folder's own size grows with its names, and on most disks its links count its subfolders.
-const bytes_per_hint = 4096.0
-const files_per_hint = 100.0
+// The root isn't a part of the tree. Its one child is the top.
+const root = 0
+
+pub type Cache {
+  nodes: List<Node>,
+  spare: List<u32> = [],  // places in `nodes` that can be used again
+  stale: List<u32> = [],
+  pub readonly memory: Int = 0,  // roughly, in bytes
+}
+
+// One of a node's children.
+pub data Spot { node: u32, position: Int }
 
 // Roughly what these take in memory, with the spare room in their lists.
-const node_bytes = 128
-const contents_bytes = 384
+const node_bytes = 320
+const child_bytes = 24
 
-pub fn Node.top() -> Node { Node { part: :top, hint: 1.0 } }
-
-fn Node.of_subfolder(take subfolder: Subfolder) -> Node {
-  facts = subfolder.facts
-  hint = 1.0 + F64(max(facts.size, 0)) / bytes_per_hint + F64(max(facts.links, 2) - 2)
-  Node { part: :folder(subfolder.name), hint }
+pub fn Cache.new() -> Cache {
+  Cache { nodes: [Node { listing: Listing.of_top(), own: [0.0; 3] }] }
 }
 
-fn Node.of_batches(take batches: List<Batch>, names_per_hint: F64) -> Node {
-  var children = List<Node>()
-  for batch in take batches {
-    hint = F64(batch.count) / names_per_hint
-    children.push(Node { part: :batch(batch), hint })
-  }
+pub fn Cache.is_finished(self) -> Bool { @nodes[root].listing.children.is_empty() }
+pub fn Cache.name(self, spot: Spot) -> [u8] { @nodes[spot.node].listing.name(spot.position) }
+pub fn Cache.branch(self, node: u32) -> u32? { @nodes[node].branch }
 
-  var group = Node { part: :group, hint: children.sum(child => child.hint) }
-  group.set_contents(Tally {}, children)
-  group
+// Returns none if it has been read.
+pub fn Cache.unread_part(self, spot: Spot) -> Part? {
+  :unread(part) = @nodes[spot.node].listing.children[spot.position].progress else return none
+  part
 }
 
-fn Node.set_contents(edit self, own: Tally, take children: List<Node>) {
-  var contents = Contents { children, own }
-  contents.refresh()
-  @contents = Box.of(contents)
-}
-
-pub fn Node.is_read(self) -> Bool { @contents is not none }
-
-pub fn Node.is_finished(self) -> Bool {
-  @contents is some(contents) and contents.children.is_empty()
-}
-
-pub fn Node.has_children(self) -> Bool { @is_read() and not @is_finished() }
-pub fn Node.counted(self) -> Tally { @contents?.counted else Tally {} }
-
-// Returns roughly how many bytes the node and all below it take.
-pub fn Node.memory(self) -> Int {
-  names = match @part {
-    :top | :group => 0
-    :folder(name) => name.size
-    :batch(batch) => batch.size_in_bytes() * 3 / 2
-  }
-
-  node_bytes + names + (@contents?.memory else 0)
-}
-
-// Counts the subfolders of this node's own folder that no descent has read.
-pub fn Node.unread_subfolders(self) -> Int {
-  contents = @contents
-    else return if @part is :batch(batch) and batch.of_folders { batch.count } else { 0 }
-  contents.children.sum(child => {
-    if child.part is not :folder(_) {
-      child.unread_subfolders()
-    } else if child.is_read() {
-      0
-    } else {
-      1
+// Returns the path of the folder that the node is or belongs to, which is empty for the top.
+pub fn Cache.path(self, node: u32) -> List<u8> {
+  var path = List<u8>.filled(@nodes[node].path_size, '/'), id = node
+  while @nodes[id].path_size > 0 {
+    below = @nodes[id]
+    above = @nodes[below.parent]
+    if below.path_size > above.path_size {
+      start = name_start(above.path_size)
+      name = above.listing.names[below.name_at..below.name_at + below.path_size - start]
+      path[start..below.path_size].copy_from(name)
     }
-  })
+
+    id = below.parent
+  }
+
+  path
 }
 
-pub fn Node.fill(edit self, take reading: Reading) {
-  Reading { tally, subfolders, folder_batches, file_batches, .. } = take reading
-  var children = List<Node>()
-  for subfolder in take subfolders { children.push(Node.of_subfolder(subfolder)) }
-  if not folder_batches.is_empty() { children.push(Node.of_batches(folder_batches, 1.0)) }
-  if not file_batches.is_empty() { children.push(Node.of_batches(file_batches, files_per_hint)) }
-  @set_contents(tally, children)
+// Where a name begins, when it's added to a path of this size.
+pub fn name_start(path_size: Int) -> Int {
+  if path_size == 0 { 0 } else { path_size + 1 }
 }
 
-pub fn Node.forget(edit self) { @contents = none }
+// Counts the folders directly inside the top that haven't been read.
+pub fn Cache.unread_branches(self) -> Int {
+  var count = 0, waiting: List<u32> = [root]
+  while waiting.pop() is some(id) {
+    listing = @nodes[id].listing
+    for position, child in listing.children {
+      match child.progress {
+        :unread(:folder) => count += 1
+        :unread(:folder_batch) => count += listing.name(position).split('/').count()
+        :open(below) if @nodes[below].path_size == 0 => waiting.push(below)
+        else => {}
+      }
+    }
+  }
 
-// Gives up on whatever is still unread here. What was counted stays, along with `extra`.
-pub fn Node.abandon(edit self, extra: Tally) {
-  var own = @counted()
-  own.add(extra)
-  @set_contents(own, [])
+  count
+}
+
+// Returns up to this many unread parts, in the order of a depth-first walk.
+pub fn Cache.first_unread(self, wanted: Int) -> List<Spot> {
+  var spots = List<Spot>(), waiting: List<Spot> = [Spot { node: root, position: 0 }]
+  while spots.size < wanted and waiting.pop() is some(spot) {
+    child = @nodes[spot.node].listing.children.get(spot.position) else continue
+    waiting.push(Spot { ..spot, position: spot.position + 1 })
+    if child.progress is :open(node) {
+      waiting.push(Spot { node, position: 0 })
+    } else {
+      spots.push(spot)
+    }
+  }
+
+  spots
+}
+
+// The odds of a descent's turns so far: all of them, and those that it took inside its branch.
+pub data Odds { whole: F64 = 1.0, branch: F64 = 1.0 }
+
+// Adds a turn that was taken in a folder whose path has this size.
+pub fn Odds.after(self, turn: F64, path_size: Int) -> Odds {
+  Odds { whole: @whole * turn, branch: if path_size > 0 { @branch * turn } else { @branch } }
+}
+
+// Some descents that came to the same unread part.
+pub data Arrival { spot: Spot, descents: Int, odds: Odds }
+
+// Takes this many independent descents from the top, as far as the cache goes.
+pub fn Cache.descend(self, descents: Int, edit rng: random.Rng) -> List<Arrival> {
+  require not @is_finished()
+
+  var arrivals = List<Arrival>(), waiting: List<(u32, Int, Odds)> = [(root, descents, Odds {})]
+  while waiting.pop() is some((id, count, odds_so_far)) {
+    node = @nodes[id]
+    for turn in draw_turns(@guesses(node), count, edit rng) {
+      odds = odds_so_far.after(turn.odds, node.path_size)
+      if node.listing.children[turn.position].progress is :open(below) {
+        waiting.push((below, turn.descents, odds))
+      } else {
+        spot = Spot { node: id, position: turn.position }
+        arrivals.push(Arrival { spot, descents: turn.descents, odds })
+      }
+    }
+  }
+
+  arrivals
+}
+
+fn add(edit total: Amounts, more: Amounts) {
+  for at, amount in more { total[at] += amount }
 }
 
 // Returns how much the children that have been tried hold for each unit of their hints.
-fn Contents.amounts_per_hint(self) -> Amounts? {
-  var tried = copy @finished, hints = @finished_hints, guessed = [0.0; 3]
-  for child in @children {
-    below = child.contents else continue
-    guess = below.guess else continue
-    tried.add(below.counted)
-    hints += child.hint
-    for at, amount in guess { guessed[at] += amount }
+fn Cache.amounts_per_hint(self, node: Node) -> Amounts? {
+  var tried = copy node.finished, hints = node.finished_hints
+  for child in node.listing.children {
+    :open(below) = child.progress else continue
+    guess = @nodes[below].guess else continue
+    add(edit tried, @nodes[below].counted)
+    add(edit tried, guess)
+    hints += F64(child.hint)
   }
 
-  if hints == 0.0 { return none }
-  var per_hint = [0.0; 3]
-  for at, measure in Measure.all { per_hint[at] = (tried.amount(measure) + guessed[at]) / hints }
-  per_hint
+  if hints == 0.0 { none } else { [tried[0] / hints, tried[1] / hints, tried[2] / hints] }
 }
 
-fn Node.guess(self, per_hint: Amounts) -> Amounts {
-  @contents?.guess else [per_hint[0] * @hint, per_hint[1] * @hint, per_hint[2] * @hint]
+fn Cache.guess(self, child: Child, per_hint: Amounts) -> Amounts {
+  if child.progress is :open(below) and @nodes[below].guess is some(guess) { return guess }
+  hint = F64(child.hint)
+  [per_hint[0] * hint, per_hint[1] * hint, per_hint[2] * hint]
 }
 
-fn Contents.total_guess(self, per_hint: Amounts) -> Amounts {
-  var total = [0.0; 3]
-  for child in @children {
-    for at, amount in child.guess(per_hint) { total[at] += amount }
+fn Cache.guesses(self, node: Node) -> List<Amounts> {
+  per_hint = @amounts_per_hint(node) else return node.listing.first_guesses()
+  node.listing.children.map(child => @guess(child, per_hint))
+}
+
+fn Cache.mark_stale(edit self, node: u32) {
+  var id = node
+  while not @nodes[id].is_stale {
+    @nodes[id].is_stale = true
+    @stale.push(id)
+    id = @nodes[id].parent
+  }
+}
+
+fn Node.finish_child(edit self, position: Int, counted: Amounts) {
+  edit child = @listing.children[position]
+  child.progress = :finished
+  @finished_hints += F64(child.hint)
+  add(edit @finished, counted)
+}
+
+// Records what was read at an unread spot. Returns its node, or its parent's if it has no more use
+// for one.
+pub fn Cache.fill(edit self, spot: Spot, own: Amounts, take listing: Listing) -> u32 {
+  is_folder = (@unread_part(spot) else panic("a part is filled only once")) is :folder
+  above = @nodes[spot.node]
+  is_branch = is_folder and above.path_size == 0
+  if listing.children.is_empty() and not is_branch {
+    @nodes[spot.node].finish_child(spot.position, own)
+    @mark_stale(spot.node)
+    return spot.node
   }
 
-  total
+  child = above.listing.children[spot.position]
+  id = @spare.last() else u32(@nodes.size)
+  bytes = node_bytes + listing.names.size + listing.children.size * child_bytes
+  node = Node {
+    listing,
+    own,
+    name_at: child.name_at,
+    path_size: if is_folder {
+      name_start(above.path_size) + Int(child.name_size)
+    } else {
+      above.path_size
+    },
+    bytes,
+    parent: spot.node,
+    depth: above.depth + 1,
+    branch: if is_branch { id } else { above.branch },
+  }
+
+  if @spare.pop() is none { @nodes.push(node) } else { @nodes[id] = node }
+  @nodes[spot.node].listing.children[spot.position].progress = :open(id)
+  @memory += bytes
+  @mark_stale(id)
+  id
 }
 
-fn Contents.refresh(edit self) {
-  @counted = @own
-  @counted.add(@finished)
-  for child in @children { @counted.add(child.counted()) }
-  @memory = contents_bytes + @children.sum(child => child.memory())
-  @guess = @amounts_per_hint().map(per_hint => @total_guess(per_hint))
-}
+// Gives up on whatever is still unread in the folder, at or above this node, whose path has this
+// size. Returns that folder's node, or none if it had already been given up.
+pub fn Cache.abandon(edit self, below: u32, path_size: Int) -> u32? {
+  var folder = below
+  while @nodes[folder].parent != root and @nodes[@nodes[folder].parent].path_size >= path_size {
+    folder = @nodes[folder].parent
+  }
 
-// Returns each child's weight in the draw. One share is spread evenly, so that nothing is ever
-// neglected, and one for each measure goes by what the children seem to have left. A bad guess only
-// widens the range, since a find is divided by its real odds.
-fn Contents.weights(self) -> List<F64> {
-  per_hint = @amounts_per_hint() else [1.0; 3]
-  total = @total_guess(per_hint)
-  @children.map(child => {
-    var weight = 1.0 / F64(@children.size)
-    for at, amount in child.guess(per_hint) {
-      if amount > 0.0 { weight += amount / total[at] }
+  if @nodes[folder].is_abandoned { return none }
+
+  // If it's the top, then no branch has been read to its end, and `tidy` mustn't say that it has.
+  branch = @nodes[folder].branch
+  var waiting: List<u32> = [folder]
+  while waiting.pop() is some(id) {
+    @mark_stale(id)
+    edit node = @nodes[id]
+    node.is_abandoned = true
+    node.branch = branch
+    for edit child in node.listing.children {
+      if child.progress is :open(inner) { waiting.push(inner) } else { child.progress = :finished }
     }
-
-    weight
-  })
-}
-
-// Returns a random child's position, and the odds that it had.
-pub fn Node.draw_child(self, edit rng: random.Rng) -> (Int, F64) {
-  require @has_children()
-
-  weights = (@contents else panic("it has children")).weights()
-  index = rng.weighted(weights) else panic("every weight is finite and positive")
-  (index, weights[index] / weights.sum())
-}
-
-// Pass the child to `put_back` afterward.
-pub fn Node.take_child(edit self, index: Int) -> Node {
-  edit contents = @contents else panic("only a node that has been read has children")
-  contents.children.remove(index)
-}
-
-pub fn Node.put_back(edit self, index: Int, take child: Node) {
-  edit contents = @contents else panic("a child goes back to the node that it came from")
-  if child.is_finished() {
-    contents.finished.add(child.counted())
-    contents.finished_hints += child.hint
-  } else {
-    contents.children.insert(index, child)
   }
 
-  contents.refresh()
+  folder
+}
+
+// Returns the nodes of the branches that are now finished. Their numbers will be used again.
+pub fn Cache.tidy(edit self) -> List<u32> {
+  var stale = replace(edit @stale, []), finished_branches = List<u32>()
+  stale.sort_by_int(id => Int(@nodes[id].depth))
+  for id in reverse stale {
+    @refresh(id)
+    node = @nodes[id]
+    if node.branch == id and node.listing.children.is_empty() { finished_branches.push(id) }
+  }
+
+  finished_branches
+}
+
+// Its children's nodes have to be up to date.
+fn Cache.refresh(edit self, id: u32) {
+  var unfinished = [0.0; 3]
+  for position in 0..@nodes[id].listing.children.size {
+    :open(below) = @nodes[id].listing.children[position].progress else continue
+    counted = copy @nodes[below].counted
+    if @nodes[below].listing.children.is_empty() {
+      @nodes[id].finish_child(position, counted)
+      @nodes[below].listing = Listing {}
+      @memory -= @nodes[below].bytes
+      @spare.push(below)
+    } else {
+      add(edit unfinished, counted)
+    }
+  }
+
+  @nodes[id].listing.children.retain(child => child.progress is not :finished)
+  guess = @amounts_per_hint(@nodes[id]).map(per_hint => {
+    var total = [0.0; 3]
+    for child in @nodes[id].listing.children { add(edit total, @guess(child, per_hint)) }
+    total
+  })
+
+  edit node = @nodes[id]
+  node.guess = guess
+  node.counted = unfinished
+  add(edit node.counted, node.own)
+  add(edit node.counted, node.finished)
+  node.is_stale = false
 }

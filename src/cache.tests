@@ -1,26 +1,35 @@
+import ./reading { Reading, Subfolder }
 import ./tally { Facts }
 
-// A top with a subfolder for each of these link counts, named by its position.
-fn top_with(links: [Int]) -> Node {
-  var top = Node.top()
-  top.fill(Reading {
-    tally: Tally { files: 1 },
+// A subfolder for each of these link counts, named by its position.
+fn listing_with(links: [Int]) -> Listing {
+  Listing.of_reading(Reading {
     subfolders: List.filled_by(links.size, index => Subfolder {
       name: copy "{index}".bytes,
       facts: Facts { kind: :folder, size: 4096, blocks: 8, links: links[index] },
     }),
   })
-
-  top
 }
 
+// Returns a cache whose top has one file and those subfolders, and the top's node.
+fn top_with(links: [Int]) -> (Cache, u32) {
+  var cache = Cache.new()
+  top = cache.fill(cache.first_unread(1)[0], [0.0, 0.0, 1.0], listing_with(links))
+  _ = cache.tidy()
+  (cache, top)
+}
+
+fn Cache.files(self) -> F64 { @nodes[root].counted[2] }
+
 test "a child is drawn as often as its odds say, and a big hint raises them" {
-  top = top_with([2, 2, 100])
+  (cache, _) = top_with([2, 2, 100])
+  at_once = each(1, 100)
   var rng = random.new(1), draws = Map<Int, Int>(), odds_of = Map<Int, F64>()
-  for _ in 0..10_000 {
-    (index, odds) = top.draw_child(edit rng)
-    draws.increment(index)
-    odds_of[index] = odds
+  for _ in 0..10_000 / at_once {
+    for arrival in cache.descend(at_once, edit rng) {
+      draws.get_or_insert(arrival.spot.position, 0) += arrival.descents
+      odds_of[arrival.spot.position] = arrival.odds.whole
+    }
   }
 
   for index, odds in odds_of { expect (F64(draws[index]) / 10_000.0 - odds).abs() < 0.015 }
@@ -28,26 +37,36 @@ test "a child is drawn as often as its odds say, and a big hint raises them" {
 }
 
 test "whatever the hints, each child gets at least a quarter of an even chance" (links: List<Int>) {
-  contents = top_with(links).contents else panic("it was filled")
-  weights = contents.weights()
+  weights = listing.weights(listing_with(links).first_guesses())
   expect weights.all(weight => weight / weights.sum() >= 0.2499 / F64(links.size))
 }
 
 test "a finished child is counted, and never drawn again" {
-  var top = top_with([2, 2, 2]), rng = random.new(1)
+  var cache = top_with([2, 2, 2]).0, rng = random.new(1)
   for finished in 0..3 {
-    expect top.counted().files == 1 + 10 * finished and not top.is_finished()
-    (index, _) = top.draw_child(edit rng)
-    var child = top.take_child(index)
-    child.fill(Reading { tally: Tally { files: 10 } })
-    top.put_back(index, child)
+    expect cache.files() == F64(1 + 10 * finished) and not cache.is_finished()
+    branch = cache.fill(cache.descend(1, edit rng)[0].spot, [0.0, 0.0, 10.0], Listing {})
+    expect cache.tidy() == [branch]
   }
 
-  expect top.is_finished() and top.counted().files == 31 and not top.has_children()
+  expect cache.is_finished() and cache.files() == 31.0 and cache.memory == 0
 }
 
-test "an abandoned node keeps what it had counted" {
-  var top = top_with([2, 2])
-  top.abandon(Tally { gaps: 1 })
-  expect top.is_finished() and top.counted() == Tally { files: 1, gaps: 1 }
+test "an abandoned node keeps what it had counted, and no branch in it passes for finished" {
+  (planted, top) = top_with([2, 2])
+  var cache = copy planted
+  branch = cache.fill(Spot { node: top, position: 1 }, [0.0, 0.0, 10.0], listing_with([2]))
+  expect cache.abandon(branch, 0) == top and cache.abandon(branch, 1) is none
+  expect cache.tidy().is_empty() and cache.is_finished() and cache.files() == 11.0
+}
+
+test "unread parts come depth first, each with its path" {
+  (planted, top) = top_with([2, 2, 2])
+  var cache = copy planted
+  branch = cache.fill(Spot { node: top, position: 1 }, [0.0; 3], listing_with([2, 2]))
+  _ = cache.fill(Spot { node: branch, position: 0 }, [0.0; 3], listing_with([2]))
+  _ = cache.tidy()
+  paths = cache.first_unread(9).map(spot => concat([cache.path(spot.node), ":", cache.name(spot)]))
+  expect paths.map(path => path.utf8_lossy()) == [":0", "1/0:0", "1:1", ":2"]
+  expect cache.first_unread(2).size == 2 and cache.unread_branches() == 2
 }

@@ -51,8 +51,9 @@ pub fn check(shape: Shape, folders: Int, within: F64, runs: Int, seed: Int) -> O
   for run in 0..runs {
     var survey = Survey.new(seed +% run, branches_checked), goal = Goal.new(within)
     while not goal.is_reached(survey.whole) {
-      with Tree = edit tree { _ = survey.descend() }
-      if survey.whole.descents() % look_every == 0 {
+      looks = survey.whole.descents() / look_every
+      with Tree = edit tree { _ = goal.advance(edit survey) }
+      if survey.whole.descents() / look_every > looks {
         outcome.on_the_way.add_scope(survey.whole, truths)
       }
     }

@@ -1,5 +1,6 @@
-// Decides when a run has sampled enough.
-import ./survey { Scope }
+// Decides how much to do in each round, and when a run has sampled enough.
+import ./exploring { Omission, explore }
+import ./survey { Pace, Scope, Survey }
 import ./tally { Measure }
 
 pub type Goal {
@@ -30,4 +31,20 @@ pub fn Goal.is_reached(edit self, whole: Scope) -> Bool {
   since = @met_since else whole.descents()
   @met_since = since
   whole.descents() >= 2 * since and whole.is_settled()
+}
+
+// A round's descents can't learn from each other, so they're a small share of those before it.
+const descents_per_new_one = 16
+const most_descents = 256
+
+pub fn Goal.pace(self, survey: Survey) -> Pace {
+  share = max(survey.whole.descents() / descents_per_new_one, 1)
+  Pace { descents: min(share, min(survey.room, most_descents)) }
+}
+
+// Does a round, one job after another, and returns what it had to leave out.
+pub fn Goal.advance(edit self, edit survey: Survey) -> List<Omission> {
+  round = survey.plan(@pace(survey))
+  findings = round.jobs.map(job => explore(survey.cache, job))
+  survey.take_in(round, findings, whole => { _ = @is_reached(whole) })
 }

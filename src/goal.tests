@@ -11,7 +11,7 @@ fn run(shape: Shape, folders: Int, within: F64) -> (Scope, Int) {
         last_unmet = survey.whole.descents()
       }
 
-      _ = survey.descend()
+      _ = goal.advance(edit survey)
     }
   }
 
@@ -25,3 +25,8 @@ test "a huge tree is left once it's settled, and its range has stayed narrow for
 }
 
 test "a goal of 0 counts everything" { expect run(:even, 5000, 0.0).0.is_finished }
+
+test "where there are few parts to choose from, most descents still see something new" {
+  (whole, _) = run(:deep_spine, 3000, 1e-9)
+  expect whole.is_finished and whole.descents() < whole.counted.folders
+}

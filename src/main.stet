@@ -78,7 +78,7 @@ fn sample(
       next_progress = elapsed + min(elapsed, longest_progress_gap)
     }
 
-    for omission in survey.descend() {
+    for omission in goal.advance(edit survey) {
       io.print_error("treesize: {report.describe(omission)}")
       report.add(omission)
     }

@@ -9,7 +9,11 @@ pub const batch_size = 256
 
 // Names that have been listed but not inspected. To save memory they're kept in one buffer, with a
 // slash between each two.
-pub type Batch { names: List<u8>, pub readonly count: Int, pub readonly of_folders: Bool }
+pub type Batch {
+  pub readonly names: List<u8>,
+  pub readonly count: Int,
+  pub readonly of_folders: Bool,
+}
 
 pub data Subfolder { name: List<u8>, facts: Facts }
 pub data LeftOut { name: List<u8>, obstacle: Obstacle }
@@ -17,8 +21,8 @@ pub data LeftOut { name: List<u8>, obstacle: Obstacle }
 pub data Reading {
   tally: Tally = Tally {},
   subfolders: List<Subfolder> = [],
-  folder_batches: List<Batch> = [],
-  file_batches: List<Batch> = [],
+  // the batches of subfolders, and those of files, if there are any
+  groups: List<List<Batch>> = [],
   left_out: List<LeftOut> = [],
 }
 
@@ -28,8 +32,6 @@ pub data Interrupted {}
 fn stop_if_interrupted() {
   if not tasks.yield_now() { fail Interrupted {} }
 }
-
-pub fn Batch.size_in_bytes(self) -> Int { @names.size }
 
 fn add_name(edit batches: List<Batch>, entry: unix.Entry) {
   if edit batches.last() is some(batch) and batch.count < batch_size {
@@ -49,8 +51,8 @@ fn Reading.leave_out(edit self, name: [u8], obstacle: Obstacle) {
   if obstacle.is_gap() { @tally.gaps += 1 }
 }
 
-fn Reading.inspect(edit self, batch: Batch) {
-  for name in batch.names.split('/') {
+fn Reading.inspect(edit self, names: [u8]) {
+  for name in names.split('/') {
     stop_if_interrupted()
     facts = Tree.inspect(name) catch Obstacle(obstacle) {
       @leave_out(name, obstacle)
@@ -65,10 +67,18 @@ fn Reading.inspect(edit self, batch: Batch) {
   }
 }
 
-// Reads a batch of the folder that the cursor is in.
-pub fn read_batch(batch: Batch) -> Reading {
+fn Reading.inspect_or_put_off(edit self, take batches: List<Batch>) {
+  if batches is [only] {
+    @inspect(only.names)
+  } else if not batches.is_empty() {
+    @groups.push(batches)
+  }
+}
+
+// Reads a batch of the names in the folder that the cursor is in.
+pub fn read_batch(names: [u8]) -> Reading {
   var reading = Reading {}
-  reading.inspect(batch)
+  reading.inspect(names)
   reading
 }
 
@@ -88,8 +98,8 @@ pub fn read_folder(facts: Facts) -> Reading {
   }
 
   var reading = Reading { tally: Tally.of_folder(facts) }
-  if folders is [only] { reading.inspect(only) } else { reading.folder_batches = folders }
-  if files is [only] { reading.inspect(only) } else { reading.file_batches = files }
+  reading.inspect_or_put_off(folders)
+  reading.inspect_or_put_off(files)
 
   // If a name was still there after the listing had ended, then so was the folder.
   if reading.tally.files == 0 and reading.subfolders.is_empty() { Tree.confirm() }

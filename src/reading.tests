@@ -17,7 +17,7 @@ test "a small folder is read at once, and a link counts as a file" {
     reading = read_folder(Tree.go_to_top())
     expect reading.tally.files == 3 and reading.tally.amount(:apparent) == 9.0
     expect reading.subfolders.map(subfolder => subfolder.name.utf8_lossy()) == ["sub"]
-    expect reading.file_batches.is_empty() and reading.left_out.is_empty()
+    expect reading.groups.is_empty() and reading.left_out.is_empty()
   }
 }
 
@@ -28,10 +28,10 @@ test "a wide folder's batches hold each file once, and its subfolders aren't amo
   with Tree = DiskTree.open("top") {
     reading = read_folder(Tree.go_to_top())
     expect reading.subfolders.size == 1
-    expect reading.file_batches.all(batch => batch.count <= batch_size)
+    expect reading.groups.flatten().all(batch => batch.count <= batch_size)
 
     var total = copy reading.tally
-    for batch in reading.file_batches { total.add(read_batch(batch).tally) }
+    for batch in reading.groups.flatten() { total.add(read_batch(batch.names).tally) }
     expect total.files == count
   }
 }
@@ -39,9 +39,9 @@ test "a wide folder's batches hold each file once, and its subfolders aren't amo
 test "a file that vanishes between the listing and its batch is a gap" {
   write_files(batch_size + 1)
   with Tree = DiskTree.open("top") {
-    batches = read_folder(Tree.go_to_top()).file_batches
+    batches = read_folder(Tree.go_to_top()).groups.flatten()
     io.remove("top/7")
-    readings = batches.map(read_batch)
+    readings = batches.map(batch => read_batch(batch.names))
     expect readings.sum(reading => reading.tally.files) == batch_size
     expect readings.sum(reading => reading.tally.gaps) == 1
     expect readings.flat_map(reading => copy reading.left_out)

@@ -1,7 +1,8 @@
 // The running estimates and the final report.
 import unicode
+import ./exploring { Omission }
 import ./series { Doubt }
-import ./survey { Omission, Scope, Survey }
+import ./survey { Scope, Survey }
 import ./tally { Measure }
 import ./wording { Style }
 

@@ -2,6 +2,7 @@ import file_details
 import system { FakeDisk }
 import ./disk { DiskTree }
 import ./made_up { MadeUpTree }
+import ./rounds { descend }
 import ./tree { Tree }
 
 with Fs, Disk, FileInfo, FileControl = FakeDisk.new()
@@ -11,7 +12,7 @@ fn report_on_disk() -> (Text, List<Text>) {
   var survey = Survey.new(1, 5), report = Report.new("top", :plain)
   with Tree = DiskTree.open("top") {
     while not survey.whole.is_finished {
-      for omission in survey.descend() { report.add(omission) }
+      for omission in descend(edit survey) { report.add(omission) }
     }
   }
 
@@ -57,7 +58,7 @@ test "many gaps are all counted, and the first few are named" {
 test "the report says when a few descents dominate" {
   var survey = Survey.new(1, 5)
   with Tree = MadeUpTree.new(:homes, 10_000_000) {
-    for _ in 0..1000 { _ = survey.descend() }
+    for _ in 0..1000 { _ = descend(edit survey) }
   }
 
   report = Report.new("top", :rounded)

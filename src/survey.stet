@@ -1,11 +1,14 @@
 // Random descents from the top of the tree, after Knuth's estimate of a search tree's size. Each
 // passes through the cache to something unread, and reads its way down from there to the bottom.
+//
+// They're made in rounds. All of a round's descents start from the same cache, so each gives an
+// unbiased figure, and they can be read in any order. A round may also sweep, which counts the
+// first unread parts outright.
 import random
-import ./cache { Node }
-import ./reading { Interrupted, read_batch, read_folder }
+import ./cache { Cache, Spot }
+import ./exploring { Findings, Finds, Holder, Job, Omission, Sample }
 import ./series { Estimate, Series }
-import ./tally { Measure, Tally }
-import ./tree { Obstacle, Tree }
+import ./tally { Amounts, Measure, Tally }
 
 // A rare heavy folder only shows up after many descents, however well the first few agree.
 const descents_to_settle_tree = 2000
@@ -40,31 +43,23 @@ pub fn Scope.is_settled(self) -> Bool {
   Measure.all.all(measure => @estimate(measure).doubt is none)
 }
 
-// Catches up with the scope's node after a descent. One that was cut short has no finds.
-fn Scope.record(edit self, node: Node, finds: [F64; 3]?) {
-  if finds is some(amounts) {
-    for at, measure in Measure.all { @series[at].add(@counted.amount(measure), amounts[at]) }
-  }
-
-  @counted = node.counted()
-  @is_finished = node.is_finished()
+// Adds a descent that began when the scope had counted what it has now.
+fn Scope.add_descent(edit self, finds: Amounts) {
+  for at, counted in @counted.amounts() { @series[at].add(counted, finds[at]) }
 }
-
-// Something that's left out of the figures. Its path starts at the top, and is empty for the top.
-pub data Omission { path: List<u8>, obstacle: Obstacle }
 
 // A folder directly inside the top. Its estimate comes from just the descents that entered it.
 pub data Branch { name: List<u8>, scope: Scope }
 
 pub type Survey {
   pub readonly whole: Scope = Scope { descents_to_settle: descents_to_settle_tree },
-  top: Node = Node.top(),
+  pub readonly cache: Cache = Cache.new(),
+  pub readonly room: Int = 1,  // how many descents the next round can have without crowding
   rng: random.Rng,
   branches_wanted: Size,
-  cache_limit: Int,  // in bytes
-  last_mode: Mode = :sample,
-  open_branches: Map<List<u8>, Scope> = Map(),
-  finished_branches: List<Branch> = [],  // only the biggest
+  cache_limit: Int,                         // in bytes
+  open_branches: Map<u32, Branch> = Map(),  // by their nodes
+  finished_branches: List<Branch> = [],     // only the biggest
 }
 
 pub fn Survey.new(
@@ -75,7 +70,7 @@ pub fn Survey.new(
   Survey { rng: random.new(seed), branches_wanted, cache_limit }
 }
 
-fn Survey.memory(self) -> Int { @top.memory() + @open_branches.size * open_branch_bytes }
+fn Survey.memory(self) -> Int { @cache.memory + @open_branches.size * open_branch_bytes }
 
 // Some file systems report no allocated space at all, so apparent size breaks ties.
 fn Scope.size_to_rank_by(self) -> (F64, F64) {
@@ -83,11 +78,11 @@ fn Scope.size_to_rank_by(self) -> (F64, F64) {
 }
 
 // Adds a branch to a list of the biggest, if it belongs there.
-fn rank(edit biggest: List<Branch>, name: [u8], scope: Scope, wanted: Size) {
-  size = scope.size_to_rank_by()
+fn rank(edit biggest: List<Branch>, branch: Branch, wanted: Size) {
+  size = branch.scope.size_to_rank_by()
   position = biggest.partition_point(other => other.scope.size_to_rank_by() >= size)
   if position < wanted {
-    biggest.insert(position, Branch { name: copy name, scope })
+    biggest.insert(position, branch)
     biggest.truncate(wanted)
   }
 }
@@ -95,146 +90,198 @@ fn rank(edit biggest: List<Branch>, name: [u8], scope: Scope, wanted: Size) {
 // Returns them by allocated space, with the biggest first.
 pub fn Survey.biggest_branches(self) -> List<Branch> {
   var biggest = @finished_branches
-  for name, scope in @open_branches { rank(edit biggest, name, scope, @branches_wanted) }
+  for _, branch in @open_branches { rank(edit biggest, branch, @branches_wanted) }
   biggest
 }
 
-pub fn Survey.unread_branches(self) -> Int { @top.unread_subfolders() }
+pub fn Survey.unread_branches(self) -> Int { @cache.unread_branches() }
 
-fn Survey.record_branch(edit self, name: [u8], node: Node, finds: [F64; 3]?) {
-  // A branch that couldn't be read at all has no figure, and mustn't be listed as an empty one.
-  if node.counted().folders == 0 { return }
+// How much to do in one round.
+pub data Pace { descents: Size, sweeping: Size = 0 }  // in the effort of inspecting one name
 
-  var scope = @open_branches.swap_remove(name)
-    else Scope { descents_to_settle: descents_to_settle_branch }
-  scope.record(node, finds)
-  if scope.is_finished {
-    rank(edit @finished_branches, name, scope, @branches_wanted)
-  } else {
-    @open_branches[name] = scope
-  }
+pub type Round {
+  pub readonly jobs: List<Job>,
+  forgets: Bool,  // what its descents read isn't cached, and will be read again
 }
 
-// A node that a descent has passed through.
-type Step {
-  node: Node,
-  index: Int,  // among the children of the step above
-  is_new: Bool,
-  odds: F64,     // of choosing it, from the step above
-  found: Tally,  // what was newly read at the node itself
+// A descent takes roughly this much effort.
+const descent_effort = 16
+
+// A sweep is shared out in jobs of at most this much effort, and this many parts.
+const job_effort = 2000
+const job_parts = 128
+
+// Descents that come to the same part are fair samples, but they see nothing new, and an estimate
+// mustn't settle on those. So rounds shrink whenever more than one in eight does.
+fn room_after(descents: Int, parts_reached: Int) -> Int {
+  if parts_reached * 8 < descents * 7 { descents / 2 } else { descents + descents / 4 + 1 }
 }
 
-fn add_name(edit path: List<u8>, name: [u8]) {
-  if not path.is_empty() { path.push('/') }
-  path.extend(name)
-}
+pub fn Survey.plan(edit self, pace: Pace) -> Round {
+  require not @cache.is_finished()
 
-// Moves the cursor to the node, and reads it if it's new. `path` is the folder that the node is or
-// belongs to. Returns what was newly found.
-fn visit(edit node: Node, path: [u8], edit omissions: List<Omission>) -> Tally {
-  facts = match node.part {
-    :top => some(Tree.go_to_top())
-    :folder(name) => some(Tree.enter(name))
-    :group | :batch(_) => none
-  }
+  // Once the cache is nearly full, sweeps get as much effort as descents, so that the range still
+  // narrows and the count still comes to an end. They finish one part after another, which makes
+  // room.
+  is_nearly_full = @memory() > @cache_limit / 4 * 3
+  is_full = @memory() > @cache_limit
+  sweeping = max(pace.sweeping, if is_nearly_full { pace.descents * descent_effort } else { 0 })
 
-  if node.is_read() { return Tally {} }
-
-  reading = if node.part is :batch(batch) {
-    read_batch(batch)
-  } else {
-    read_folder(facts else panic("a group is made with its contents"))
-  }
-
-  for left_out in reading.left_out {
-    var omission = Omission { path: copy path, obstacle: left_out.obstacle }
-    add_name(edit omission.path, left_out.name)
-    omissions.push(omission)
-  }
-
-  found = reading.tally
-  node.fill(reading)
-  found
-}
-
-// Gives up on a folder that can't be entered or listed, even if an earlier descent could.
-fn leave_out(edit node: Node, take omission: Omission, edit omissions: List<Omission>) {
-  claim omissions == old omissions + [old omission]
-
-  node.abandon(Tally { gaps: if omission.obstacle.is_gap() { 1 } else { 0 } })
-  omissions.push(omission)
-}
-
-type Mode =
-  | sample
-  | sample_and_forget  // what it reads isn't cached, and will be read again
-  | walk  // always takes the first child, so it finishes one part after another in little memory
-
-// Once the cache is nearly full, the descents take turns, so that the range still narrows and the
-// count still comes to an end.
-fn Survey.next_mode(self) -> Mode {
-  if @memory() <= @cache_limit / 4 * 3 { return :sample }
-  if @memory() <= @cache_limit and @last_mode is :walk { :sample_and_forget } else { :walk }
-}
-
-// Makes one descent, and returns what it had to leave out. If it's interrupted, what it read is
-// counted, but isn't used as a sample.
-pub fn Survey.descend(edit self) -> List<Omission> {
-  require not @whole.is_finished
-
-  mode = @next_mode()
-  @last_mode = mode
-  var trail = List<Step>(), omissions = List<Omission>(), path = List<u8>()
-  var node = replace(edit @top, Node.top()), index = 0, odds = 1.0, is_sample = mode is not :walk
-  loop {
-    if node.part is :folder(name) { add_name(edit path, name) }
-    is_new = not node.is_read()
-    found = visit(edit node, path, edit omissions) catch failure {
-      match failure {
-        Obstacle(obstacle) => leave_out(edit node, Omission { path, obstacle }, edit omissions)
-        Interrupted(_) => is_sample = false
-      }
-
-      Tally {}
+  var jobs = List<Job>()
+  if sweeping > 0 {
+    job_count = if is_full { 1 } else { sweeping.ceil_div(job_effort) }
+    effort = sweeping / job_count
+    spots = @cache.first_unread(job_count * min(effort, job_parts))
+    for some_spots in spots.chunks(spots.size.ceil_div(job_count)) {
+      jobs.push(:sweep(copy some_spots, effort))
     }
-
-    if not node.has_children() {
-      trail.push(Step { node, index, odds, is_new, found })
-      break
-    }
-
-    next = if mode is :walk { (0, 1.0) } else { node.draw_child(edit @rng) }
-    child = node.take_child(next.0)
-    trail.push(Step { node, index, odds, is_new, found })
-    node = child
-    (index, odds) = next
   }
+
+  if not is_full {
+    arrivals = @cache.descend(pace.descents, edit @rng)
+    for arrival in arrivals { jobs.push(:descend(arrival, @rng.next())) }
+    @room = room_after(pace.descents, arrivals.size)
+  }
+
+  Round { jobs, forgets: is_nearly_full }
+}
+
+// What a round found, sorted out by branch.
+data Harvest {
+  tallies: List<(u32?, Tally)> = [],
+  descents: List<(u32?, Finds)> = [],
+  losses: List<(u32, Omission)> = [],  // each with a node that's at or below it
+  omissions: List<Omission> = [],
+}
+
+fn Harvest.count(edit self, branch: u32?, tally: Tally) {
+  if edit @tallies.last() is some(last) and last.0 == branch {
+    last.1.add(tally)
+  } else {
+    @tallies.push((branch, tally))
+  }
+}
+
+// Whether to cache what some descents have read.
+fn Survey.keeps(self, spot: Spot, findings: Findings, forgets: Bool) -> Bool {
+  // A sweep may have read the same part, and it comes first.
+  if @cache.unread_part(spot) is none { return false }
 
   // An omission is never forgotten, or it would be reported again.
-  @climb(trail, is_sample, forgets: mode is :sample_and_forget and omissions.is_empty())
-  omissions
+  has_omissions = not (findings.omissions.is_empty() and findings.losses.is_empty())
+  is_finished = findings.visits.sum(visit => visit.listing.children.size) < findings.visits.size
+  not forgets or has_omissions or is_finished
 }
 
-// Puts the trail's nodes back together from the bottom up, and weights each find by its odds.
-fn Survey.climb(edit self, take trail: List<Step>, is_sample: Bool, forgets: Bool) {
-  branch_level = trail.find_where(step => step.node.part is :folder(_))
-  var finds = [0.0; 3]
-  while not trail.is_empty() {
-    var step = trail.remove(trail.size - 1)
-    if forgets and step.is_new and step.node.has_children() { step.node.forget() }
+fn node_of(holder: Holder, visited: [u32]) -> u32 {
+  match holder {
+    :cached(node) => node
+    :visit(index) => visited[index]
+  }
+}
 
-    for at, measure in Measure.all { finds[at] += step.found.amount(measure) }
-    if branch_level == trail.size and step.node.part is :folder(name) {
-      @record_branch(name, step.node, if is_sample { finds } else { none })
+// Puts a job's visits in the cache, and the rest of its findings in the harvest.
+fn Survey.gather(edit self, take findings: Findings, edit harvest: Harvest) {
+  Findings { visits, samples, omissions, losses, .. } = take findings
+  var visited = List<u32>()
+  for visit in take visits {
+    spot = Spot { node: node_of(visit.holder, visited), position: visit.position }
+    tally = visit.tally
+    node = @cache.fill(spot, tally.amounts(), take visit.listing)
+    visited.push(node)
+
+    // A branch that couldn't be read at all has no figure, and mustn't be listed as an empty one.
+    branch = @cache.branch(node)
+    if branch == node and tally.folders > 0 and not @open_branches.has(node) {
+      scope = Scope { descents_to_settle: descents_to_settle_branch }
+      @open_branches[node] = Branch { name: @cache.path(node), scope }
     }
 
-    for edit find in finds { find /= step.odds }
-    if edit trail.last() is some(above) {
-      above.node.put_back(step.index, step.node)
+    harvest.count(branch, tally)
+  }
+
+  for sample in samples {
+    harvest.add_sample(@cache.branch(node_of(sample.end, visited)), sample)
+  }
+
+  for loss in take losses {
+    harvest.losses.push((node_of(loss.holder, visited), loss.omission))
+  }
+
+  harvest.omissions.append(omissions)
+}
+
+fn Harvest.add_sample(edit self, branch: u32?, sample: Sample) {
+  for _ in 0..sample.descents { @descents.push((branch, sample.finds)) }
+}
+
+// Gives up on each folder that can't be entered any more, just once however many jobs found that.
+fn Survey.abandon_losses(edit self, edit harvest: Harvest) {
+  var losses = replace(edit harvest.losses, [])
+  losses.sort_by(loss => loss.1.path.size)
+  for (below, omission) in losses {
+    folder = @cache.abandon(below, omission.path.size) else continue
+    harvest.count(@cache.branch(folder), Tally {
+      gaps: if omission.obstacle.is_gap() { 1 } else { 0 },
+    })
+
+    harvest.omissions.push(omission)
+  }
+}
+
+// Takes in what each of a round's jobs found, and returns what they had to leave out. It calls
+// `after_descent` with the whole tree's scope as each descent is added. If the round was
+// interrupted, what it read is counted, but none of its descents is used as a sample, since those
+// that got to the end are likely to be the short ones.
+pub fn Survey.take_in(
+  edit self,
+  round: Round,
+  take all_findings: List<Findings>,
+  after_descent: fn(Scope),
+) -> List<Omission> {
+  require all_findings.size == round.jobs.size
+
+  is_interrupted = all_findings.any(findings => findings.is_interrupted)
+  var harvest = Harvest {}
+  for index, findings in take all_findings {
+    if round.jobs[index] is :descend(arrival, _)
+        and not @keeps(arrival.spot, findings, round.forgets) {
+      for sample in findings.samples {
+        harvest.add_sample(@cache.branch(arrival.spot.node), sample)
+      }
     } else {
-      @top = step.node
+      @gather(findings, edit harvest)
     }
   }
 
-  @whole.record(@top, if is_sample { finds } else { none })
+  @abandon_losses(edit harvest)
+
+  // A descent's weight goes by its place in the series, which mustn't depend on where it went.
+  if is_interrupted { harvest.descents.clear() }
+  @rng.shuffle(edit harvest.descents)
+  for (branch, finds) in harvest.descents {
+    if branch is some(node) and edit @open_branches.get(node) is some(open) {
+      open.scope.add_descent(finds.branch)
+    }
+
+    @whole.add_descent(finds.whole)
+    after_descent(@whole)
+  }
+
+  for (branch, tally) in harvest.tallies {
+    if branch is some(node) and edit @open_branches.get(node) is some(open) {
+      open.scope.counted.add(tally)
+    }
+
+    @whole.counted.add(tally)
+  }
+
+  for node in @cache.tidy() {
+    var branch = @open_branches.swap_remove(node) else continue
+    branch.scope.is_finished = true
+    rank(edit @finished_branches, branch, @branches_wanted)
+  }
+
+  @whole.is_finished = @cache.is_finished()
+  harvest.omissions
 }

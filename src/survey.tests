@@ -5,12 +5,24 @@ import tasks
 import ./disk { DiskTree }
 import ./made_up { MadeUpTree }
 import ./plain
+import ./rounds
+import ./tree { Obstacle, Tree }
 
 with Fs, Disk, FileInfo, FileControl = FakeDisk.new()
 
-fn Survey.finish(edit self) -> List<Omission> {
+fn Survey.descend(edit self) -> List<Omission> { rounds.descend(edit self) }
+
+// One descent at a time, many at once, and some with short and long sweeps.
+const paces = [
+  Pace { descents: 1 },
+  Pace { descents: 20 },
+  Pace { descents: 3, sweeping: 12 },
+  Pace { descents: 3, sweeping: 10_000 },
+]
+
+fn Survey.finish(edit self, pace: Pace = paces[0]) -> List<Omission> {
   var omissions = List<Omission>()
-  while not @whole.is_finished { omissions.append(@descend()) }
+  while not @whole.is_finished { omissions.append(rounds.advance(edit self, pace)) }
   omissions
 }
 
@@ -70,7 +82,7 @@ test "the whole tree and each branch get the plain count" (seed: Int, size: u8, 
   device = plain.device_of("top")
   with Tree = DiskTree.open("top") {
     var survey = Survey.new(seed, 1000, cache_limit.map(limit => Int(limit)) else Int.max_value())
-    gaps = survey.finish().count(omission => omission.obstacle.is_gap())
+    gaps = survey.finish(paces[rng.below(paces.size)]).count(omission => omission.obstacle.is_gap())
     expect survey.whole.counted == plain.count("top", device) and survey.whole.counted.gaps == gaps
 
     branches = survey.biggest_branches()
@@ -92,12 +104,12 @@ test "over many seeds, the first few descents average to the true size of a lops
     path += "/spine"
   }
 
-  descents = each(1, 5)
+  (round_count, pace) = each((1, paces[0]), (5, paces[0]), (2, Pace { descents: 4 }), (2, paces[2]))
   with Tree = DiskTree.open("top") {
     var means = List<F64>()
     for seed in 0..1000 {
       var survey = Survey.new(seed)
-      for _ in 0..descents { _ = survey.descend() }
+      for _ in 0..round_count { _ = rounds.advance(edit survey, pace) }
       means.push(survey.whole.series[Int(Measure.apparent)].mean)
     }
 
@@ -115,7 +127,7 @@ test "a folder that vanishes is reported once, whether or not it had been entere
     var survey = Survey.new(each(0..8))
     expect survey.descend().is_empty()
     io.remove_tree("top/a")
-    expect survey.finish() == [omission("a", :vanished)]
+    expect survey.finish(each(paces)) == [omission("a", :vanished)]
     expect survey.whole.counted.gaps == 1 and survey.whole.counted.files >= 3
   }
 }
@@ -128,7 +140,7 @@ test "a folder that's swapped for a link after it was listed isn't followed" {
     _ = survey.descend()
     io.remove_tree("top/a")
     file_details.make_symlink("../outside", "top/a")
-    expect survey.finish() == [omission("a", :vanished)]
+    expect survey.finish(each(paces)) == [omission("a", :vanished)]
     expect survey.whole.counted.amount(:apparent) <= 9.0
   }
 }
@@ -138,7 +150,7 @@ test "whichever call on the disk fails, the count is right or a gap is reported"
   with Tree = DiskTree.open("top") {
     Fs.failing_calls = [each(0..60)]
     var survey = Survey.new(1)
-    omissions = survey.finish()
+    omissions = survey.finish(each(paces))
     expect omissions.size == survey.whole.counted.gaps
     expect survey.whole.counted.files == 3 or omissions.size == 1
   }
@@ -149,7 +161,8 @@ test "an interrupted descent isn't a sample, and loses nothing" {
   with Tree = DiskTree.open("top") {
     var survey = Survey.new(1)
     _ = survey.descend()
-    _ = tasks.within(0s, () => survey.descend())
+    pace = each(paces)
+    _ = tasks.within(0s, () => rounds.advance(edit survey, pace))
     expect survey.whole.descents() == 1 and survey.whole.counted.files == 1
     expect survey.finish().is_empty() and survey.whole.counted.files == 3
   }
@@ -165,7 +178,7 @@ test "the biggest branches are listed in order, and an unreadable one isn't list
   wanted = each(2, 9)
   with Tree = DiskTree.open("top") {
     var survey = Survey.new(each(0..4), wanted)
-    expect survey.finish() == [omission("locked", :unreadable(:denied))]
+    expect survey.finish(each(paces)) == [omission("locked", :unreadable(:denied))]
     branches = survey.biggest_branches()
     expect branches.map(branch => branch.name.utf8_lossy())
       == ["big", "middle", "small"].first_items(wanted).map(name => copy name)
@@ -191,14 +204,16 @@ test "a branch's estimate isn't scaled by the odds of choosing the branch" {
 test "with a full cache, sampling goes on and its range still holds the total" {
   limit = 1_000_000
   var tree = MadeUpTree.new(:even, 200_000), survey = Survey.new(1, cache_limit: limit)
+  var most_memory = 0
   with Tree = edit tree {
     for _ in 0..20_000 {
       _ = survey.descend()
       expect survey.memory() < limit
+      most_memory = max(most_memory, survey.memory())
     }
   }
 
-  expect survey.last_mode is not :sample and survey.whole.descents() > 10_000
+  expect most_memory > limit / 4 * 3 and survey.whole.descents() > 10_000
   estimate = survey.whole.estimate(:files)
   expect estimate.is_within(0.1)
   expect estimate.high is some(high) and estimate.low < tree.exact_total(:files) < high
@@ -213,7 +228,7 @@ test "with a full cache, each gap is still reported just once" {
 
   with Tree = DiskTree.open("top") {
     var survey = Survey.new(1, cache_limit: each(0, 10_000, 20_000))
-    expect survey.finish().size == 40
+    expect survey.finish(each(paces)).size == 40
     expect survey.whole.counted.gaps == 40 and survey.whole.counted.files == 40
   }
 }
@@ -232,6 +247,6 @@ test "a name that's left out is reported by its whole path" {
   Fs.mount("top/a/b/other")
   with Tree = DiskTree.open("top") {
     var survey = Survey.new(1)
-    expect survey.finish() == [omission("a/b/other", :mount_point)]
+    expect survey.finish(each(paces)) == [omission("a/b/other", :mount_point)]
   }
 }

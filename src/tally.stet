@@ -15,6 +15,9 @@ pub data Facts {
 // The quantities that are estimated.
 pub type Measure = allocated | apparent | files
 
+// A number for each Measure.
+pub type Amounts = [F64; 3]
+
 pub data Tally {
   allocated: i128 = 0,    // in parts of a byte
   apparent: i128 = 0,     // in parts of a byte
@@ -83,3 +86,5 @@ pub fn Tally.amount(self, measure: Measure) -> F64 {
     :files => F64(@files)
   }
 }
+
+pub fn Tally.amounts(self) -> Amounts { [@amount(:allocated), @amount(:apparent), @amount(:files)] }

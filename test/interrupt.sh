@@ -2,15 +2,16 @@
 # Checks the priority, the running estimates, and the answer after a signal, a time limit or a change.
 set -eu
 
-# This is quick to make, but takes many seconds to count, since each descent starts from the top.
+# This is quick to make, but takes many seconds to count, since its paths are so long.
 python3 - <<'END'
 import os
 os.mkdir("top")
 os.chdir("top")
-for _ in range(1500):
-    for name in "abcdefgh":
-        os.mkdir(name)
-    os.chdir("a")
+for level in range(3000):
+    length = 1 if level < 3 else 250
+    for letter in "abcdefgh":
+        os.mkdir(letter * length)
+    os.chdir("a" * length)
 END
 
 fail() { echo "$1"; cat out err; exit 1; }

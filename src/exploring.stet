@@ -1,0 +1,381 @@
+// The reading that a round does, in jobs that each go on from unread parts of the cache. A job
+// changes nothing but its cursor, and returns what it found for the survey to take in.
+import random
+import ./cache { Arrival, Cache, Odds, Spot, name_start }
+import ./listing { Listing, Part, draw_turns }
+import ./reading { Batch, Interrupted, Reading, read_batch, read_folder }
+import ./tally { Amounts, Facts, Tally }
+import ./tree { Obstacle, Tree, longest_move }
+
+pub type Job =
+  | descend(Arrival, seed: u64)
+  | sweep(List<Spot>, effort: Int)  // counts these parts in order, until it has spent the effort
+
+// Something that's left out of the figures. Its path starts at the top, and is empty for the top.
+pub data Omission { path: List<u8>, obstacle: Obstacle }
+
+// A node of the cache, or one of the job's earlier visits.
+pub type Holder = cached(u32) | visit(Int)
+
+// A part that was read, which is the child at this position in its holder. If it was swept to its
+// end, the tally covers all that's below it.
+pub data Visit { holder: Holder, position: Int, tally: Tally, listing: Listing = Listing {} }
+
+// What a descent found, with each find divided by its odds.
+pub data Finds { whole: Amounts = [0.0; 3], branch: Amounts = [0.0; 3] }
+
+// Some descents that took the same turns all the way.
+pub data Sample { end: Holder, descents: Int, finds: Finds }
+
+// A folder that had been read, but can't be entered any more. It's at or above the holder.
+pub data Loss { holder: Holder, omission: Omission }
+
+pub data Findings {
+  visits: List<Visit> = [],  // each after its holder
+  samples: List<Sample> = [],
+  omissions: List<Omission> = [],
+  losses: List<Loss> = [],
+  is_interrupted: Bool = false,
+}
+
+// A sweep keeps each level's folder open. What's deeper than this is left for a later round.
+pub const deepest_sweep = 16
+
+// Opening and listing a folder takes about as much effort as inspecting this many names.
+const folder_effort = 4
+
+type Explorer {
+  findings: Findings = Findings {},
+  path: List<u8> = [],  // of the folder that's being read
+  effort_left: Int = 0,
+}
+
+pub fn explore(cache: Cache, job: Job) -> Findings {
+  var explorer = Explorer {}
+  match job {
+    :descend(arrival, seed) => explorer.descend(cache, arrival, seed)
+    :sweep(spots, effort) => explorer.sweep_spots(cache, spots, effort)
+  }
+
+  explorer.findings
+}
+
+// The folder whose path is this much of the one that was asked for can't be entered or listed.
+data Blocked { path_size: Int, obstacle: Obstacle }
+
+fn jump_to(path: [u8]) -> Facts {
+  var facts = Tree.go_to_top(), at = 0
+  while at < path.size {
+    rest = path[at..]
+    size = if rest.size <= longest_move {
+      rest.size
+    } else {
+      rest[..longest_move].find_last('/') else rest.find_or_end('/')
+    }
+
+    facts = Tree.enter(rest[..size])
+    at += size + 1
+  }
+
+  facts
+}
+
+// Takes one name at a time, to find which folder is in the way.
+fn walk_to(path: [u8]) -> Facts {
+  var facts = Tree.go_to_top() catch obstacle { fail Blocked { path_size: 0, obstacle } }
+  var path_size = 0
+  while path_size < path.size {
+    start = name_start(path_size)
+    path_size = start + path[start..].find_or_end('/')
+    facts = Tree.enter(path[start..path_size]) catch obstacle {
+      fail Blocked { path_size, obstacle }
+    }
+  }
+
+  facts
+}
+
+fn go_to(path: [u8]) -> Facts {
+  jump_to(path) catch _ { walk_to(path) }
+}
+
+fn add_name(edit path: List<u8>, name: [u8]) {
+  if not path.is_empty() { path.push('/') }
+  path.extend(name)
+}
+
+// Gives up on the folder at `path`, which has never been read.
+fn Explorer.leave_out(edit self, obstacle: Obstacle) -> Reading {
+  claim @findings.omissions == old @findings.omissions + [Omission { path: @path, obstacle }]
+
+  @findings.omissions.push(Omission { path: @path, obstacle })
+  Reading { tally: Tally { gaps: if obstacle.is_gap() { 1 } else { 0 } } }
+}
+
+fn Explorer.lose(edit self, holder: Holder, blocked: Blocked) {
+  omission = Omission { path: copy @path[..blocked.path_size], obstacle: blocked.obstacle }
+  @findings.losses.push(Loss { holder, omission })
+}
+
+// Reads the folder that the cursor is in if its facts are given, and otherwise a batch of its
+// names. Returns none if it's interrupted.
+fn Explorer.read(edit self, folder: Facts?, batch: [u8]) -> Reading? {
+  reading = (if folder is some(facts) {
+    read_folder(facts)
+  } else {
+    read_batch(batch)
+  }) catch failure {
+    match failure {
+      Obstacle(obstacle) => @leave_out(obstacle)
+      Interrupted(_) => {
+        @findings.is_interrupted = true
+        return none
+      }
+    }
+  }
+
+  for left_out in reading.left_out {
+    var omission = Omission { path: @path, obstacle: left_out.obstacle }
+    add_name(edit omission.path, left_out.name)
+    @findings.omissions.push(omission)
+  }
+
+  reading
+}
+
+// Returns its number.
+fn Explorer.add_visit(edit self, take visit: Visit) -> Int {
+  @findings.visits.push(visit)
+  @findings.visits.size - 1
+}
+
+// Some descents that are about to read the same part.
+data Party {
+  holder: Holder,
+  position: Int,
+  part: Part,
+  name: List<u8>,
+  path_size: Int,  // of the holder's folder
+  descents: Int,
+  odds: Odds,
+  finds: Finds,
+}
+
+// Takes the descents on to the bottom. While they keep together, they share what's read.
+fn Explorer.descend(edit self, cache: Cache, arrival: Arrival, seed: u64) {
+  spot = arrival.spot
+  @path = cache.path(spot.node)
+  var rng = random.new(seed), is_at_path = false
+  var waiting: List<Party> = [
+    Party {
+      holder: :cached(spot.node),
+      position: spot.position,
+      part: cache.unread_part(spot) else panic("a descent ends at something unread"),
+      name: copy cache.name(spot),
+      path_size: @path.size,
+      descents: arrival.descents,
+      odds: arrival.odds,
+      finds: Finds {},
+    },
+  ]
+
+  while waiting.pop() is some(party) {
+    is_in_holder = is_at_path and @path.size == party.path_size
+    @path.truncate(party.path_size)
+    if party.part is :folder { add_name(edit @path, party.name) }
+
+    is_at_path = true
+    is_folder = party.part is :folder | :top
+    reading = (@move_and_read(party, is_folder, is_in_holder) else return) catch blocked {
+      is_at_path = false
+      if not is_folder or blocked.path_size < @path.size {
+        @lose(party.holder, blocked)
+        sample = Sample { end: party.holder, descents: party.descents, finds: party.finds }
+        @findings.samples.push(sample)
+        continue
+      }
+
+      @leave_out(blocked.obstacle)
+    }
+
+    @divide(party, reading, edit waiting, edit rng)
+  }
+}
+
+fn Explorer.move_and_read(
+  edit self,
+  party: Party,
+  is_folder: Bool,
+  is_in_holder: Bool,
+) -> Reading? {
+  facts = if not is_in_holder {
+    some(go_to(@path))
+  } else if is_folder {
+    some(Tree.enter(party.name) catch obstacle { fail Blocked { path_size: @path.size, obstacle } })
+  } else {
+    none
+  }
+
+  @read(if is_folder { facts } else { none }, party.name)
+}
+
+// Records what a party has read, and has each of its descents choose where to go next.
+fn Explorer.divide(
+  edit self,
+  party: Party,
+  reading: Reading,
+  edit waiting: List<Party>,
+  edit rng: random.Rng,
+) {
+  var finds = party.finds
+  for at, amount in reading.tally.amounts() {
+    finds.whole[at] += amount / party.odds.whole
+    if not @path.is_empty() { finds.branch[at] += amount / party.odds.branch }
+  }
+
+  here = @add_visit(Visit {
+    holder: party.holder,
+    position: party.position,
+    tally: reading.tally,
+    listing: Listing.of_reading(reading),
+  })
+
+  for index, group in reading.groups {
+    position = reading.subfolders.size + index
+    listing = Listing.of_group(group)
+    _ = @add_visit(Visit { holder: :visit(here), position, tally: Tally {}, listing })
+  }
+
+  if reading.subfolders.is_empty() and reading.groups.is_empty() {
+    @findings.samples.push(Sample { end: :visit(here), descents: party.descents, finds })
+    return
+  }
+
+  var forks: List<(Int, Int, Odds)> = [(here, party.descents, party.odds)]
+  while forks.pop() is some((fork, descents, odds_so_far)) {
+    listing = @findings.visits[fork].listing
+    for turn in draw_turns(listing.first_guesses(), descents, edit rng) {
+      odds = odds_so_far.after(turn.odds, @path.size)
+      :unread(part) = listing.children[turn.position].progress else panic("it's a new listing")
+      if part is :group {
+        forks.push((here + 1 + turn.position - reading.subfolders.size, turn.descents, odds))
+      } else {
+        waiting.push(Party {
+          holder: :visit(fork),
+          position: turn.position,
+          part,
+          name: copy listing.name(turn.position),
+          path_size: @path.size,
+          descents: turn.descents,
+          odds,
+          finds,
+        })
+      }
+    }
+  }
+}
+
+fn Explorer.can_go_on(self) -> Bool { @effort_left > 0 and not @findings.is_interrupted }
+
+fn Explorer.sweep_spots(edit self, cache: Cache, spots: [Spot], effort: Int) {
+  @effort_left = effort
+  for siblings in spots.chunks_by(spot => spot.node) {
+    if not @can_go_on() { break }
+
+    holder: Holder = :cached(siblings[0].node)
+    @path = cache.path(siblings[0].node)
+    is_top = cache.unread_part(siblings[0]) == :top
+    facts = go_to(@path) catch blocked {
+      if is_top {
+        tally = @leave_out(blocked.obstacle).tally
+        _ = @add_visit(Visit { holder, position: 0, tally })
+      } else {
+        @lose(holder, blocked)
+      }
+
+      continue
+    }
+
+    for spot in siblings {
+      if not @can_go_on() { break }
+
+      name = cache.name(spot)
+      _ = if cache.unread_part(spot) == :folder {
+        @sweep_folder(holder, spot.position, name, none, 0)
+      } else {
+        @sweep(holder, spot.position, @read(if is_top { facts } else { none }, name), 0)
+      }
+    }
+  }
+}
+
+// This and the next two return whether they got to the end.
+fn Explorer.sweep_folder(
+  edit self,
+  holder: Holder,
+  position: Int,
+  name: [u8],
+  inspected: Facts?,
+  depth: Int,
+) -> Bool {
+  path_size = @path.size
+  add_name(edit @path, name)
+  facts = Tree.step_in(name, inspected) catch obstacle {
+    _ = @sweep(holder, position, @leave_out(obstacle), depth)
+    @path.truncate(path_size)
+    return true
+  }
+
+  is_finished = @sweep(holder, position, @read(facts, ""), depth + 1)
+  Tree.step_out()
+  @path.truncate(path_size)
+  is_finished
+}
+
+fn Explorer.sweep(edit self, holder: Holder, position: Int, read: Reading?, depth: Int) -> Bool {
+  reading = read else return false
+  here = @add_visit(Visit { holder, position, tally: reading.tally })
+  @effort_left -= folder_effort + reading.tally.files + reading.subfolders.size
+
+  var is_finished = true
+  for index, subfolder in reading.subfolders {
+    goes_on = @can_go_on() and depth < deepest_sweep
+    if not (goes_on
+        and @sweep_folder(:visit(here), index, subfolder.name, subfolder.facts, depth)) {
+      is_finished = false
+    }
+  }
+
+  for index, group in reading.groups {
+    if not @sweep_group(here, reading.subfolders.size + index, group, depth) { is_finished = false }
+  }
+
+  @close_visit(here, is_finished, () => Listing.of_reading(reading))
+  is_finished
+}
+
+fn Explorer.sweep_group(edit self, folder: Int, position: Int, group: [Batch], depth: Int) -> Bool {
+  here = @add_visit(Visit { holder: :visit(folder), position, tally: Tally {} })
+  var is_finished = true
+  for index, batch in group {
+    if not (@can_go_on() and @sweep(:visit(here), index, @read(none, batch.names), depth)) {
+      is_finished = false
+    }
+  }
+
+  @close_visit(here, is_finished, () => Listing.of_group(group))
+  is_finished
+}
+
+// A finished part needs only its tally, except in the top, whose branches are counted apart.
+fn Explorer.close_visit(edit self, here: Int, is_finished: Bool, listing: fn() -> Listing) {
+  edit visits = @findings.visits
+  if not is_finished or @path.is_empty() {
+    visits[here].listing = listing()
+    return
+  }
+
+  while visits.size > here + 1 and visits.pop() is some(below) {
+    visits[here].tally.add(below.tally)
+  }
+}

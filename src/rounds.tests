@@ -1,0 +1,11 @@
+// Rounds at a pace that a test chooses.
+import ./exploring { Omission, explore }
+import ./survey { Pace, Survey }
+
+pub fn advance(edit survey: Survey, pace: Pace) -> List<Omission> {
+  round = survey.plan(pace)
+  findings = round.jobs.map(job => explore(survey.cache, job))
+  survey.take_in(round, findings, _ => {})
+}
+
+pub fn descend(edit survey: Survey) -> List<Omission> { advance(edit survey, Pace { descents: 1 }) }
