@@ -1,4 +1,5 @@
 // Checks the ranges against exact counts, by surveying made-up trees many times.
+import ./exploring { explore_in_turn }
 import ./goal { Goal }
 import ./made_up { MadeUpTree, Shape }
 import ./series { Estimate }
@@ -52,7 +53,7 @@ pub fn check(shape: Shape, folders: Int, within: F64, runs: Int, seed: Int) -> O
     var survey = Survey.new(seed +% run, branches_checked), goal = Goal.new(within)
     while not goal.is_reached(survey.whole) {
       looks = survey.whole.descents() / look_every
-      with Tree = edit tree { _ = goal.advance(edit survey) }
+      with Tree = edit tree { _ = goal.advance(edit survey, explore_in_turn) }
       if survey.whole.descents() / look_every > looks {
         outcome.on_the_way.add_scope(survey.whole, truths)
       }

@@ -35,6 +35,11 @@ pub fn DiskTree.open(path: Path) -> DiskTree {
   DiskTree { top: top.handle.id(), owner: top, device: named.device, mount }
 }
 
+// Returns another cursor on the same tree, which works for as long as this one is alive.
+pub fn DiskTree.cursor(self) -> DiskTree {
+  DiskTree { top: @top, owner: none, device: @device, mount: @mount }
+}
+
 // A bind mount has the same device as its source, so only this tells it from a plain folder.
 // Returns none on a kernel that's too old to say.
 fn mount_of(folder: system.OpenFile) -> Int? {

@@ -60,6 +60,10 @@ pub fn explore(cache: Cache, job: Job) -> Findings {
   explorer.findings
 }
 
+pub fn explore_in_turn(cache: Cache, jobs: [Job]) -> List<Findings> {
+  jobs.map(job => explore(cache, job))
+}
+
 // The folder whose path is this much of the one that was asked for can't be entered or listed.
 data Blocked { path_size: Int, obstacle: Obstacle }
 

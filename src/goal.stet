@@ -1,5 +1,6 @@
 // Decides how much to do in each round, and when a run has sampled enough.
-import ./exploring { Omission, explore }
+import ./cache { Cache }
+import ./exploring { Findings, Job, Omission }
 import ./survey { Pace, Scope, Survey }
 import ./tally { Measure }
 
@@ -42,9 +43,13 @@ pub fn Goal.pace(self, survey: Survey) -> Pace {
   Pace { descents: min(share, min(survey.room, most_descents)) }
 }
 
-// Does a round, one job after another, and returns what it had to leave out.
-pub fn Goal.advance(edit self, edit survey: Survey) -> List<Omission> {
+// Does a round, and returns what it had to leave out.
+pub fn Goal.advance(
+  edit self,
+  edit survey: Survey,
+  explore_all: fn(Cache, [Job]) -> List<Findings>,
+) -> List<Omission> {
   round = survey.plan(@pace(survey))
-  findings = round.jobs.map(job => explore(survey.cache, job))
+  findings = explore_all(survey.cache, round.jobs)
   survey.take_in(round, findings, whole => { _ = @is_reached(whole) })
 }

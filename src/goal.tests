@@ -1,3 +1,4 @@
+import ./exploring { explore_in_turn }
 import ./made_up { MadeUpTree, Shape }
 import ./survey { Survey }
 import ./tree { Tree }
@@ -11,7 +12,7 @@ fn run(shape: Shape, folders: Int, within: F64) -> (Scope, Int) {
         last_unmet = survey.whole.descents()
       }
 
-      _ = goal.advance(edit survey)
+      _ = goal.advance(edit survey, explore_in_turn)
     }
   }
 

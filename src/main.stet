@@ -4,13 +4,16 @@
 // Exits with 0 for a settled or exact answer, 1 if that has gaps, 2 if it couldn't start, 3 if the
 // report was lost, and 4 if the time ran out before it settled.
 import cli
+import cores
 import io
 import sockets
 import system
 import tasks
-import unix { ProcessControl }
+import unix { Process, ProcessControl }
+import ./cache { Cache }
 import ./calibration
 import ./disk { DiskTree }
+import ./exploring { Findings, Job, deepest_sweep, explore }
 import ./goal { Goal }
 import ./made_up { Shape }
 import ./report { Report }
@@ -54,6 +57,25 @@ fn lower_priority() {
   }
 }
 
+// What a core may have open: a sweep's folders, the one that it's moving to, and the runtime's own.
+const files_per_core = deepest_sweep + 4
+const other_files = 16
+
+// A folder mustn't become a gap just because the other cores hold all the files that may be open.
+fn fit_cores_to_file_limit() {
+  :ok(limit, _) = Process.resource_limit(:files) else return
+  if limit != unix.unlimited {
+    cores.at_most(max((limit - other_files) / files_per_core, 1))
+  }
+}
+
+// The findings are the same on any number of cores.
+fn explore_on_cores(disk: DiskTree, cache: Cache, jobs: [Job]) -> List<Findings> {
+  cores.map(jobs, job => {
+    with Tree = disk.cursor() { explore(cache, job) }
+  })
+}
+
 // Running estimates come quickly at first, and then at gaps that double up to the longest.
 const first_progress = 1s
 const longest_progress_gap = 1m
@@ -63,6 +85,7 @@ const grace_period = 30s
 
 // Descends until the goal is reached, and returns false if it's canceled first.
 fn sample(
+  disk: DiskTree,
   edit survey: Survey,
   edit report: Report,
   options: Options,
@@ -78,7 +101,10 @@ fn sample(
       next_progress = elapsed + min(elapsed, longest_progress_gap)
     }
 
-    for omission in goal.advance(edit survey) {
+    for omission in goal.advance(
+      edit survey,
+      (cache, jobs) => explore_on_cores(disk, cache, jobs),
+    ) {
       io.print_error("treesize: {report.describe(omission)}")
       report.add(omission)
     }
@@ -98,7 +124,7 @@ fn exit_code(whole: Scope) -> u8 {
 
 fn estimate(folder: cli.File, options: Options) -> u8 {
   top = system.raw_name_bytes(folder.text())
-  var disk = DiskTree.open(folder.path()) catch e {
+  disk = DiskTree.open(folder.path()) catch e {
     io.print_error("treesize: {wording.name(top)}: {why_not_opened(e.reason)}")
     return 2
   }
@@ -112,7 +138,7 @@ fn estimate(folder: cli.File, options: Options) -> u8 {
   var report = Report.new(top, if options.plain { :plain } else { :rounded }), is_done = false
   (_, received) = sockets.until_signal([:int, :term, :hup], grace_period, () => {
     tasks.within(options.time_limit else forever, () => {
-      with Tree = edit disk { is_done = sample(edit survey, edit report, options, started) }
+      is_done = sample(disk, edit survey, edit report, options, started)
     })
   })
 
@@ -159,6 +185,7 @@ fn main() -> u8 {
 
   options = cli.read<Options>("treesize") catch e { return cli.report(e) }
   lower_priority()
+  fit_cores_to_file_limit()
   if options.check_ranges is some(runs) { return check_ranges(runs, options) }
   estimate(options.folder else panic("Options has one or the other"), options)
 }

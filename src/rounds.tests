@@ -1,10 +1,10 @@
 // Rounds at a pace that a test chooses.
-import ./exploring { Omission, explore }
+import ./exploring { Omission, explore_in_turn }
 import ./survey { Pace, Survey }
 
 pub fn advance(edit survey: Survey, pace: Pace) -> List<Omission> {
   round = survey.plan(pace)
-  findings = round.jobs.map(job => explore(survey.cache, job))
+  findings = explore_in_turn(survey.cache, round.jobs)
   survey.take_in(round, findings, _ => {})
 }
 

@@ -33,11 +33,14 @@ for signal in INT:130 TERM:143; do
   pid=$!
   await grep -q '^So far' err
   niceness=$(cut -d' ' -f19 "/proc/$pid/stat")
+  eager_threads=$(cut -d' ' -f19 "/proc/$pid"/task/*/stat | grep -cvx 19) || true
   kill "-${signal%:*}" "$pid"
   code=0
   wait "$pid" || code=$?
 
   [ "$niceness" = 19 ] || fail "it ran at niceness $niceness"
+  # The runtime starts one thread before main, which only waits for signals.
+  [ "$eager_threads" -le 1 ] || fail "$eager_threads threads weren't at niceness 19"
   [ "$code" = "${signal#*:}" ] || fail "$signal: it exited with $code"
   grep -q '^Interrupted after' out || fail "$signal: there's no report"
   grep -q 'iB (.*settled  *top$' out || fail "$signal: there's no estimate"

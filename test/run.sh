@@ -27,6 +27,11 @@ check "$(whole_tree)" "$allocated $apparent $files exact"
 grep -qF 'top/bad\xff\x0aname' out
 rm -r top/deep
 
+# A seed gives the same report on any number of cores.
+STET_CORES=1 "$PROGRAM" --seed 7 top | sed 's/after [0-9]*s//' > one
+STET_CORES=5 "$PROGRAM" --seed 7 top | sed 's/after [0-9]*s//' > out
+cmp one out
+
 # A name outside the tree takes its share with it.
 mkdir half
 ln outside/big half/big
