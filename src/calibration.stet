@@ -46,11 +46,11 @@ pub fn Outcome.is_honest(self) -> Bool {
   @at_end.is_honest() and @on_the_way.is_honest() and @branches.is_honest()
 }
 
-pub fn check(shape: Shape, folders: Int, within: F64, runs: Int, seed: Int) -> Outcome {
+pub fn check(shape: Shape, folders: Int, wanted: Goal, runs: Int, seed: Int) -> Outcome {
   var tree = MadeUpTree.new(shape, folders), outcome = Outcome { shape, runs }
   truths = Measure.all.map(measure => tree.exact_total(measure))
   for run in 0..runs {
-    var survey = Survey.new(seed +% run, branches_checked), goal = Goal.new(within)
+    var survey = Survey.new(seed +% run, branches_checked), goal = copy wanted
     while not goal.is_reached(survey.whole) {
       looks = survey.whole.descents() / look_every
       with Tree = edit tree { _ = goal.advance(edit survey, explore_in_turn) }

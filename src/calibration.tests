@@ -4,7 +4,7 @@ test "settled ranges hold the exact totals of smaller lopsided trees" {
   outcome = check(
     each(:even, :heavy_branch, :homes, :deep_spine, :giant_files, :snapshots),
     50_000,
-    0.1,
+    Goal.new(0.1, may_sweep: false),
     runs: 20,
     seed: 1,
   )
@@ -12,16 +12,23 @@ test "settled ranges hold the exact totals of smaller lopsided trees" {
   expect (outcome.errors / 20.0).abs() < 0.02
 }
 
+test "settled ranges hold while the tree is being swept" {
+  set_time_limit(300s)
+  outcome = check(each(:even, :heavy_branch), full_size, Goal.new(0.0), runs: 1, seed: 1)
+  expect outcome.on_the_way.ranges >= 10 and outcome.is_honest()
+  expect outcome.descents < 20_000 and outcome.errors.abs() < 1e-9
+}
+
 // Its last batch is short, and is seldom drawn.
 test "the range of a flat folder whose batches nearly all agree holds its file count" {
   set_time_limit(120s)
-  outcome = check(:spool, 150_000, 0.3, runs: 1, seed: 1)
+  outcome = check(:spool, 150_000, Goal.new(0.3), runs: 1, seed: 1)
   expect outcome.branches == Score { ranges: 3, held: 3 }
 }
 
 test "the check does notice ranges that miss" {
   set_time_limit(120s)
-  expect not check(:needle, full_size, 0.1, runs: 1, seed: 1).is_honest()
+  expect not check(:needle, full_size, Goal.new(0.1), runs: 1, seed: 1).is_honest()
 }
 
 test "a tree fails if under 95% of any kind of range held" {

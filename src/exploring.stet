@@ -22,7 +22,7 @@ pub type Holder = cached(u32) | visit(Int)
 pub data Visit { holder: Holder, position: Int, tally: Tally, listing: Listing = Listing {} }
 
 // What a descent found, with each find divided by its odds.
-pub data Finds { whole: Amounts = [0.0; 3], branch: Amounts = [0.0; 3] }
+pub data Finds { whole: Amounts = [0.0; 3], branch: Amounts = [0.0; 3], effort: F64 = 0.0 }
 
 // Some descents that took the same turns all the way.
 pub data Sample { end: Holder, descents: Int, finds: Finds }
@@ -40,9 +40,6 @@ pub data Findings {
 
 // A sweep keeps each level's folder open. What's deeper than this is left for a later round.
 pub const deepest_sweep = 16
-
-// Opening and listing a folder takes about as much effort as inspecting this many names.
-const folder_effort = 4
 
 type Explorer {
   findings: Findings = Findings {},
@@ -232,6 +229,7 @@ fn Explorer.divide(
   edit rng: random.Rng,
 ) {
   var finds = party.finds
+  finds.effort += F64(reading.tally.effort()) / party.odds.whole
   for at, amount in reading.tally.amounts() {
     finds.whole[at] += amount / party.odds.whole
     if not @path.is_empty() { finds.branch[at] += amount / party.odds.branch }
@@ -339,7 +337,7 @@ fn Explorer.sweep_folder(
 fn Explorer.sweep(edit self, holder: Holder, position: Int, read: Reading?, depth: Int) -> Bool {
   reading = read else return false
   here = @add_visit(Visit { holder, position, tally: reading.tally })
-  @effort_left -= folder_effort + reading.tally.files + reading.subfolders.size
+  @effort_left -= reading.tally.effort() + reading.subfolders.size + reading.left_out.size
 
   var is_finished = true
   for index, subfolder in reading.subfolders {

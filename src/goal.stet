@@ -1,16 +1,17 @@
 // Decides how much to do in each round, and when a run has sampled enough.
 import ./cache { Cache }
 import ./exploring { Findings, Job, Omission }
-import ./survey { Pace, Scope, Survey }
+import ./survey { Pace, Scope, Survey, descents_to_settle_tree }
 import ./tally { Measure }
 
 pub type Goal {
-  within: F64,             // how close each end of a range has to be, as a fraction of its estimate
+  within: F64,  // how close each end of a range has to be, as a fraction of its estimate
+  may_sweep: Bool,
   met_since: Int? = none,  // a number of descents
 }
 
 // With 0, only a full count will do.
-pub fn Goal.new(within: F64) -> Goal { Goal { within } }
+pub fn Goal.new(within: F64, may_sweep: Bool = true) -> Goal { Goal { within, may_sweep } }
 
 // Call this after each descent. A range is narrowest just when the heavy descents happen not to
 // have come up, so it has to stay narrow for as many descents again as it took to get there.
@@ -38,9 +39,53 @@ pub fn Goal.is_reached(edit self, whole: Scope) -> Bool {
 const descents_per_new_one = 16
 const most_descents = 256
 
+// Reading something in a descent takes about this many times as long as it does in a sweep.
+const descent_slowness = 2.0
+
+// Sweeping never begins before this many descents, or until they seem to have read this share of
+// the tree. So a long count has a good estimate to give if it's interrupted.
+const descents_before_sweeping = 200
+const share_before_sweeping = 0.01
+
+// Returns the most that it's worth sweeping, as a multiple of what the descents have read. That's
+// what they would still cost, if the ranges narrowed in proportion to them, which is hopeful.
+fn Goal.worth_sweeping(self, whole: Scope) -> F64 {
+  most = 1.0 / share_before_sweeping
+  var growth = F64(descents_to_settle_tree) / F64(whole.descents())
+  for measure in Measure.all {
+    estimate = whole.estimate(measure)
+    reach = estimate.reach() else return most
+    if @within * estimate.value <= 0.0 { return most }
+
+    // It has to stay calm and narrow for as long again.
+    if estimate.doubt == :dominated or estimate.doubt == :lately_dominated {
+      growth = max(growth, 2.0)
+    }
+
+    growth = max(growth, 2.0 * reach / (@within * estimate.value))
+  }
+
+  min(descent_slowness * (growth - 1.0), most)
+}
+
+// Whether counting the rest seems quicker than sampling until the goal is reached.
+fn Goal.prefers_sweeping(self, survey: Survey) -> Bool {
+  if not @may_sweep or survey.whole.descents() < descents_before_sweeping { return false }
+
+  survey.effort_left() <= @worth_sweeping(survey.whole) * F64(survey.descents_effort)
+}
+
+// Running estimates wait for the end of a round, so a round's sweeps have a limit.
+const most_sweeping = 128_000
+const sweeping_per_descent = 1000
+
 pub fn Goal.pace(self, survey: Survey) -> Pace {
   share = max(survey.whole.descents() / descents_per_new_one, 1)
-  Pace { descents: min(share, min(survey.room, most_descents)) }
+  descents = min(share, min(survey.room, most_descents))
+  if not @prefers_sweeping(survey) { return Pace { descents } }
+
+  sweeping = min(survey.whole.counted.effort(), most_sweeping)
+  Pace { descents: min(descents, sweeping.ceil_div(sweeping_per_descent)), sweeping }
 }
 
 // Does a round, and returns what it had to leave out.

@@ -4,8 +4,8 @@ import ./survey { Survey }
 import ./tree { Tree }
 
 // Returns the final scope, and the number of descents after which it was last not good enough.
-fn run(shape: Shape, folders: Int, within: F64) -> (Scope, Int) {
-  var survey = Survey.new(1), goal = Goal.new(within), last_unmet = 0
+fn run(shape: Shape, folders: Int, within: F64, may_sweep: Bool = true) -> (Scope, Int) {
+  var survey = Survey.new(1), goal = Goal.new(within, may_sweep), last_unmet = 0
   with Tree = MadeUpTree.new(shape, folders) {
     while not goal.is_reached(survey.whole) {
       if Measure.all.any(measure => not survey.whole.estimate(measure).is_within(within)) {
@@ -28,6 +28,20 @@ test "a huge tree is left once it's settled, and its range has stayed narrow for
 test "a goal of 0 counts everything" { expect run(:even, 5000, 0.0).0.is_finished }
 
 test "where there are few parts to choose from, most descents still see something new" {
-  (whole, _) = run(:deep_spine, 3000, 1e-9)
+  (whole, _) = run(:deep_spine, 3000, 0.0, may_sweep: false)
   expect whole.is_finished and whole.descents() < whole.counted.folders
+}
+
+test "a lopsided tree that's quicker to count than to sample is swept to its end" {
+  (whole, _) = run(each(:giant_files, :deep_spine), 50_000, each(0.1, 0.0))
+  expect whole.is_finished and 200 <= whole.descents() < 5000
+}
+
+test "a huge tree is only sampled at first, even if all of it is to be counted" {
+  var survey = Survey.new(1), goal = Goal.new(each(0.1, 0.0))
+  with Tree = MadeUpTree.new(:even, 100_000_000) {
+    while survey.whole.descents() < 5000 { _ = goal.advance(edit survey, explore_in_turn) }
+  }
+
+  expect survey.whole.counted.effort() == survey.descents_effort
 }

@@ -160,13 +160,14 @@ fn why_not_opened(reason: system.FsError) -> Text {
 }
 
 // Exits with 1 if the ranges held less than 95% of the time. Its seed is fixed unless one is given.
+// The made-up trees stand for ones that are too big to count, so they aren't swept.
 fn check_ranges(runs: Runs, options: Options) -> u8 {
   var passes = true
   for shape in Shape.all {
     outcome = calibration.check(
       shape,
       calibration.full_size,
-      options.within / 100.0,
+      Goal.new(options.within / 100.0, may_sweep: false),
       runs,
       options.seed else 1,
     )

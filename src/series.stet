@@ -55,10 +55,12 @@ pub fn Estimate.exact(value: F64) -> Estimate {
   Estimate { value, low: value, high: value, doubt: none }
 }
 
+// Returns how far the further end of its range is from its value.
+pub fn Estimate.reach(self) -> F64? { @high.map(high => max(high - @value, @value - @low)) }
+
 // Whether both ends of its range are within this fraction of its value.
 pub fn Estimate.is_within(self, fraction: F64) -> Bool {
-  high = @high else return false
-  max(high - @value, @value - @low) <= fraction * @value
+  @reach() is some(reach) and reach <= fraction * @value
 }
 
 // Adds a descent, whose find has already been divided by its odds.

@@ -11,7 +11,7 @@ import ./series { Estimate, Series }
 import ./tally { Amounts, Measure, Tally }
 
 // A rare heavy folder only shows up after many descents, however well the first few agree.
-const descents_to_settle_tree = 2000
+pub const descents_to_settle_tree = 2000
 const descents_to_settle_branch = 200
 
 const open_branch_bytes = 1500
@@ -55,6 +55,8 @@ pub type Survey {
   pub readonly whole: Scope = Scope { descents_to_settle: descents_to_settle_tree },
   pub readonly cache: Cache = Cache.new(),
   pub readonly room: Int = 1,  // how many descents the next round can have without crowding
+  pub readonly descents_effort: Int = 0,  // what the descents have read
+  whole_effort: Series = Series.new(),  // of reading the whole tree
   rng: random.Rng,
   branches_wanted: Size,
   cache_limit: Int,                         // in bytes
@@ -96,8 +98,13 @@ pub fn Survey.biggest_branches(self) -> List<Branch> {
 
 pub fn Survey.unread_branches(self) -> Int { @cache.unread_branches() }
 
+// Estimates the effort of reading the rest of the tree.
+pub fn Survey.effort_left(self) -> F64 {
+  max(@whole_effort.mean - F64(@whole.counted.effort()), 0.0)
+}
+
 // How much to do in one round.
-pub data Pace { descents: Size, sweeping: Size = 0 }  // in the effort of inspecting one name
+pub data Pace { descents: Size, sweeping: Size = 0 }  // sweeping is an effort, as in Tally.effort
 
 pub type Round {
   pub readonly jobs: List<Job>,
@@ -244,6 +251,10 @@ pub fn Survey.take_in(
   is_interrupted = all_findings.any(findings => findings.is_interrupted)
   var harvest = Harvest {}
   for index, findings in take all_findings {
+    if round.jobs[index] is :descend(_, _) {
+      @descents_effort += findings.visits.sum(visit => visit.tally.effort())
+    }
+
     if round.jobs[index] is :descend(arrival, _)
         and not @keeps(arrival.spot, findings, round.forgets) {
       for sample in findings.samples {
@@ -265,6 +276,7 @@ pub fn Survey.take_in(
     }
 
     @whole.add_descent(finds.whole)
+    @whole_effort.add(F64(@whole.counted.effort()), finds.effort)
     after_descent(@whole)
   }
 

@@ -87,4 +87,7 @@ pub fn Tally.amount(self, measure: Measure) -> F64 {
   }
 }
 
+// Roughly how long it took to read all this, where inspecting one name takes 1.
+pub fn Tally.effort(self) -> Int { @files + 5 * @folders + @gaps }
+
 pub fn Tally.amounts(self) -> Amounts { [@amount(:allocated), @amount(:apparent), @amount(:files)] }
