@@ -24,10 +24,13 @@ pub data Reading {
   // the batches of subfolders, and those of files, if there are any
   groups: List<List<Batch>> = [],
   left_out: List<LeftOut> = [],
+  inspected: Int = 0,  // names
 }
 
 // A signal arrived, or the time ran out.
 pub data Interrupted {}
+
+const names_between_pauses = 16
 
 fn stop_if_interrupted() {
   if not tasks.yield_now() { fail Interrupted {} }
@@ -51,57 +54,78 @@ fn Reading.leave_out(edit self, name: [u8], obstacle: Obstacle) {
   if obstacle.is_gap() { @tally.gaps += 1 }
 }
 
-fn Reading.inspect(edit self, names: [u8]) {
-  for name in names.split('/') {
-    stop_if_interrupted()
-    facts = Tree.inspect(name) catch Obstacle(obstacle) {
-      @leave_out(name, obstacle)
-      continue
-    }
+fn Reading.inspect(edit self, take name: List<u8>) {
+  // Asking takes a noticeable share of the time that a name in the kernel's cache does.
+  if @inspected % names_between_pauses == names_between_pauses - 1 { stop_if_interrupted() }
+  @inspected += 1
 
-    if facts.kind is :folder {
-      @subfolders.push(Subfolder { name: copy name, facts })
-    } else {
-      @tally.add(Tally.of_file(facts))
-    }
+  facts = Tree.inspect(name) catch Obstacle(obstacle) {
+    @leave_out(name, obstacle)
+    return
+  }
+
+  if facts.kind is :folder {
+    @subfolders.push(Subfolder { name, facts })
+  } else {
+    @tally.add(Tally.of_file(facts))
   }
 }
 
-fn Reading.inspect_or_put_off(edit self, take batches: List<Batch>) {
-  if batches is [only] {
-    @inspect(only.names)
-  } else if not batches.is_empty() {
-    @groups.push(batches)
-  }
+fn Reading.inspect_batch(edit self, names: [u8]) {
+  for name in names.split('/') { @inspect(copy name) }
 }
 
 // Reads a batch of the names in the folder that the cursor is in.
 pub fn read_batch(names: [u8]) -> Reading {
+  stop_if_interrupted()
   var reading = Reading {}
-  reading.inspect(names)
+  reading.inspect_batch(names)
   reading
 }
 
-// Lists the folder that the cursor is in, whose own facts are given. Subfolders are batched apart
-// from files, so that a few of them can't get lost among a million files.
+// Lists the folder that the cursor is in, whose own facts are given.
 pub fn read_folder(facts: Facts) -> Reading {
-  var folders = List<Batch>(), files = List<Batch>(), from_start = true
-  loop {
-    stop_if_interrupted()
-    entries = Tree.list_more(from_start)
-    if entries.is_empty() { break }
-
-    from_start = false
-    for entry in entries {
-      add_name(edit if entry.kind is :folder { folders } else { files }, entry)
-    }
+  stop_if_interrupted()
+  var reading = Reading { tally: Tally.of_folder(facts) }
+  var entries = Tree.list_more(true), has_ended = entries.is_empty()
+  while not has_ended and entries.size <= batch_size {
+    more = Tree.list_more(false)
+    has_ended = more.is_empty()
+    entries.append(more)
   }
 
-  var reading = Reading { tally: Tally.of_folder(facts) }
-  reading.inspect_or_put_off(folders)
-  reading.inspect_or_put_off(files)
+  if has_ended {
+    for entry in take entries { reading.inspect(take entry.name) }
+  } else {
+    reading.list_wide_folder(entries)
+  }
 
   // If a name was still there after the listing had ended, then so was the folder.
   if reading.tally.files == 0 and reading.subfolders.is_empty() { Tree.confirm() }
   reading
+}
+
+// Goes on from a wide folder's first entries. Subfolders are batched apart from files, so that a
+// few of them can't get lost among a million files.
+fn Reading.list_wide_folder(edit self, take first_entries: List<unix.Entry>) {
+  var folders = List<Batch>(), files = List<Batch>(), entries = first_entries
+  while not entries.is_empty() {
+    for entry in entries {
+      add_name(edit if entry.kind is :folder { folders } else { files }, entry)
+    }
+
+    stop_if_interrupted()
+    entries = Tree.list_more(false)
+  }
+
+  @inspect_or_put_off(folders)
+  @inspect_or_put_off(files)
+}
+
+fn Reading.inspect_or_put_off(edit self, take batches: List<Batch>) {
+  if batches is [only] {
+    @inspect_batch(only.names)
+  } else if not batches.is_empty() {
+    @groups.push(batches)
+  }
 }

@@ -34,7 +34,7 @@ fn share(bytes: i128, names: Int) -> i128 {
   // Together, a file's names hold all of its bytes, less under one part each, and never more.
   claim result * names <= bytes * parts_per_byte < (result + 1) * names
 
-  bytes * parts_per_byte / names
+  if names == 1 { bytes * parts_per_byte } else { bytes * parts_per_byte / names }
 }
 
 // Linux keeps sizes and block counts as unsigned numbers, so a huge one arrives as a negative Int.
