@@ -18,8 +18,14 @@ pub data Omission { path: List<u8>, obstacle: Obstacle }
 pub type Holder = cached(u32) | visit(Int)
 
 // A part that was read, which is the child at this position in its holder. If it was swept to its
-// end, the tally covers all that's below it.
-pub data Visit { holder: Holder, position: Int, tally: Tally, listing: Listing = Listing {} }
+// end, the tally covers all that's below it, and may cover the next few parts too.
+pub data Visit {
+  holder: Holder,
+  position: Int,
+  parts: Int = 1,
+  tally: Tally,
+  listing: Listing = Listing {},
+}
 
 // What a descent found, with each find divided by its odds.
 pub data Finds { whole: Amounts = [0.0; 3], branch: Amounts = [0.0; 3], effort: F64 = 0.0 }
@@ -353,6 +359,7 @@ fn Explorer.sweep(edit self, holder: Holder, position: Int, read: Reading?, dept
   }
 
   @close_visit(here, is_finished, () => Listing.of_reading(reading))
+  if is_finished and @path.has('/') { @join_last_visits() }
   is_finished
 }
 
@@ -380,4 +387,18 @@ fn Explorer.close_visit(edit self, here: Int, is_finished: Bool, listing: fn() -
   while visits.size > here + 1 and visits.pop() is some(below) {
     visits[here].tally.add(below.tally)
   }
+}
+
+// Finished parts that are side by side inside a branch need only one visit between them.
+fn Explorer.join_last_visits(edit self) {
+  edit visits = @findings.visits
+  [.., before, last] = visits else return
+  is_next = last.holder == before.holder and last.position == before.position + before.parts
+  if not (is_next and before.listing.children.is_empty()) { return }
+
+  tally = copy last.tally
+  visits.truncate(visits.size - 1)
+  edit joined = visits[visits.size - 1]
+  joined.parts += 1
+  joined.tally.add(tally)
 }

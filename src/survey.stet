@@ -7,6 +7,7 @@
 import random
 import ./cache { Cache, Spot }
 import ./exploring { Findings, Finds, Holder, Job, Omission, Sample }
+import ./listing { Listing }
 import ./series { Estimate, Series }
 import ./tally { Amounts, Measure, Tally }
 
@@ -116,7 +117,7 @@ const descent_effort = 16
 
 // A sweep is shared out in jobs of at most this much effort, and this many parts.
 const job_effort = 2000
-const job_parts = 128
+const job_parts = 64
 
 // Descents that come to the same part are fair samples, but they see nothing new, and an estimate
 // mustn't settle on those. So rounds shrink whenever more than one in eight does.
@@ -193,6 +194,10 @@ fn Survey.gather(edit self, take findings: Findings, edit harvest: Harvest) {
   var visited = List<u32>()
   for visit in take visits {
     spot = Spot { node: node_of(visit.holder, visited), position: visit.position }
+    for position in visit.position + 1..visit.position + visit.parts {
+      _ = @cache.fill(Spot { ..spot, position }, [0.0; 3], Listing {})
+    }
+
     tally = visit.tally
     node = @cache.fill(spot, tally.amounts(), take visit.listing)
     visited.push(node)
