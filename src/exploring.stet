@@ -329,9 +329,11 @@ fn Explorer.sweep_folder(
   path_size = @path.size
   add_name(edit @path, name)
   facts = Tree.step_in(name, inspected) catch obstacle {
-    _ = @sweep(holder, position, @leave_out(obstacle), depth)
+    // If it's this sweep that holds too many folders open, a later one can start from here.
+    is_put_off = depth > 0 and obstacle == :unreadable(:too_many)
+    if not is_put_off { _ = @sweep(holder, position, @leave_out(obstacle), depth) }
     @path.truncate(path_size)
-    return true
+    return not is_put_off
   }
 
   is_finished = @sweep(holder, position, @read(facts, ""), depth + 1)

@@ -25,7 +25,14 @@ files=$(find top ! -type d -printf . | wc -c)
 "$PROGRAM" --plain --within 0 top > out
 check "$(whole_tree)" "$allocated $apparent $files exact"
 grep -qF 'top/bad\xff\x0aname' out
-rm -r top/deep
+
+# It needs only a few open files, however deep the tree is.
+mkdir -p "forks/$(printf 'a/%.0s' $(seq 600))"
+find forks -type d -printf '%p/b\n%p/c\n' > names
+xargs mkdir < names
+(ulimit -n 20 && "$PROGRAM" --plain --within 0 forks > out)
+check "$(whole_tree)" "$(du -s -B1 forks | cut -f1) 0 0 exact"
+rm -r top/deep forks
 
 # A seed gives the same report on any number of cores.
 STET_CORES=1 "$PROGRAM" --seed 7 top | sed 's/after [0-9]*s//' > one
