@@ -60,6 +60,11 @@ pub fn Cache.unread_part(self, spot: Spot) -> Part? {
   part
 }
 
+// Whether it's an unread folder directly inside the top.
+pub fn Cache.is_branch(self, spot: Spot) -> Bool {
+  @unread_part(spot) == :folder and @nodes[spot.node].path_size == 0
+}
+
 // Returns the path of the folder that the node is or belongs to, which is empty for the top.
 pub fn Cache.path(self, node: u32) -> List<u8> {
   var path = List<u8>.filled(@nodes[node].path_size, '/'), id = node
@@ -194,13 +199,11 @@ fn Node.finish_child(edit self, position: Int, counted: Amounts) {
   add(edit @finished, counted)
 }
 
-// Records what was read at an unread spot. Returns its node, or its parent's if it has no more use
-// for one.
+// Records what was read at an unread spot. Returns its node, or its parent's if it's finished.
 pub fn Cache.fill(edit self, spot: Spot, own: Amounts, take listing: Listing) -> u32 {
   is_folder = (@unread_part(spot) else panic("a part is filled only once")) is :folder
   above = @nodes[spot.node]
-  is_branch = is_folder and above.path_size == 0
-  if listing.children.is_empty() and not is_branch {
+  if listing.children.is_empty() {
     @nodes[spot.node].finish_child(spot.position, own)
     @mark_stale(spot.node)
     return spot.node
@@ -221,7 +224,7 @@ pub fn Cache.fill(edit self, spot: Spot, own: Amounts, take listing: Listing) ->
     bytes,
     parent: spot.node,
     depth: above.depth + 1,
-    branch: if is_branch { id } else { above.branch },
+    branch: if @is_branch(spot) { id } else { above.branch },
   }
 
   if @spare.pop() is none { @nodes.push(node) } else { @nodes[id] = node }

@@ -45,7 +45,8 @@ test "a finished child is counted, and never drawn again" {
   var cache = top_with([2, 2, 2]).0, rng = random.new(1)
   for finished in 0..3 {
     expect cache.files() == F64(1 + 10 * finished) and not cache.is_finished()
-    branch = cache.fill(cache.descend(1, edit rng)[0].spot, [0.0, 0.0, 10.0], Listing {})
+    branch = cache.fill(cache.descend(1, edit rng)[0].spot, [0.0, 0.0, 4.0], listing_with([2]))
+    _ = cache.fill(Spot { node: branch, position: 0 }, [0.0, 0.0, 6.0], Listing {})
     expect cache.tidy() == [branch]
   }
 

@@ -3,7 +3,7 @@
 import random
 import ./cache { Arrival, Cache, Odds, Spot, name_start }
 import ./listing { Listing, Part, draw_turns }
-import ./reading { Batch, Interrupted, Reading, read_batch, read_folder }
+import ./reading { Group, Interrupted, Reading, read_batch, read_folder }
 import ./tally { Amounts, Facts, Tally }
 import ./tree { Obstacle, Tree, longest_move }
 
@@ -230,7 +230,7 @@ fn Explorer.move_and_read(
 fn Explorer.divide(
   edit self,
   party: Party,
-  reading: Reading,
+  take reading: Reading,
   edit waiting: List<Party>,
   edit rng: random.Rng,
 ) {
@@ -248,13 +248,14 @@ fn Explorer.divide(
     listing: Listing.of_reading(reading),
   })
 
-  for index, group in reading.groups {
-    position = reading.subfolders.size + index
+  subfolder_count = reading.subfolders.size
+  for index, group in take reading.groups {
+    position = subfolder_count + index
     listing = Listing.of_group(group)
     _ = @add_visit(Visit { holder: :visit(here), position, tally: Tally {}, listing })
   }
 
-  if reading.subfolders.is_empty() and reading.groups.is_empty() {
+  if @findings.visits[here].listing.children.is_empty() {
     @findings.samples.push(Sample { end: :visit(here), descents: party.descents, finds })
     return
   }
@@ -266,7 +267,7 @@ fn Explorer.divide(
       odds = odds_so_far.after(turn.odds, @path.size)
       :unread(part) = listing.children[turn.position].progress else panic("it's a new listing")
       if part is :group {
-        forks.push((here + 1 + turn.position - reading.subfolders.size, turn.descents, odds))
+        forks.push((here + 1 + turn.position - subfolder_count, turn.descents, odds))
       } else {
         waiting.push(Party {
           holder: :visit(fork),
@@ -342,8 +343,14 @@ fn Explorer.sweep_folder(
   is_finished
 }
 
-fn Explorer.sweep(edit self, holder: Holder, position: Int, read: Reading?, depth: Int) -> Bool {
-  reading = read else return false
+fn Explorer.sweep(
+  edit self,
+  holder: Holder,
+  position: Int,
+  take read: Reading?,
+  depth: Int,
+) -> Bool {
+  some(reading) = take read else return false
   here = @add_visit(Visit { holder, position, tally: reading.tally })
   @effort_left -= reading.tally.effort() + reading.subfolders.size + reading.left_out.size
 
@@ -356,36 +363,48 @@ fn Explorer.sweep(edit self, holder: Holder, position: Int, read: Reading?, dept
     }
   }
 
-  for index, group in reading.groups {
-    if not @sweep_group(here, reading.subfolders.size + index, group, depth) { is_finished = false }
+  // A group's names are moved and not copied, so the listing is made first, in case it's needed.
+  if not is_finished or not reading.groups.is_empty() or @path.is_empty() {
+    @findings.visits[here].listing = Listing.of_reading(reading)
   }
 
-  @close_visit(here, is_finished, () => Listing.of_reading(reading))
+  subfolder_count = reading.subfolders.size
+  for index, group in take reading.groups {
+    if not @sweep_group(here, subfolder_count + index, group, depth) { is_finished = false }
+  }
+
+  if is_finished { @collapse_visit(here) }
   if is_finished and @path.has('/') { @join_last_visits() }
   is_finished
 }
 
-fn Explorer.sweep_group(edit self, folder: Int, position: Int, group: [Batch], depth: Int) -> Bool {
+fn Explorer.sweep_group(
+  edit self,
+  folder: Int,
+  position: Int,
+  take group: Group,
+  depth: Int,
+) -> Bool {
   here = @add_visit(Visit { holder: :visit(folder), position, tally: Tally {} })
   var is_finished = true
-  for index, batch in group {
-    if not (@can_go_on() and @sweep(:visit(here), index, @read(none, batch.names), depth)) {
+  for index, batch in group.batches {
+    if not (@can_go_on()
+        and @sweep(:visit(here), index, @read(none, group.names_in(batch)), depth)) {
       is_finished = false
     }
   }
 
-  @close_visit(here, is_finished, () => Listing.of_group(group))
+  @findings.visits[here].listing = Listing.of_group(group)
+  if is_finished { @collapse_visit(here) }
   is_finished
 }
 
 // A finished part needs only its tally, except in the top, whose branches are counted apart.
-fn Explorer.close_visit(edit self, here: Int, is_finished: Bool, listing: fn() -> Listing) {
-  edit visits = @findings.visits
-  if not is_finished or @path.is_empty() {
-    visits[here].listing = listing()
-    return
-  }
+fn Explorer.collapse_visit(edit self, here: Int) {
+  if @path.is_empty() { return }
 
+  edit visits = @findings.visits
+  visits[here].listing = Listing {}
   while visits.size > here + 1 and visits.pop() is some(below) {
     visits[here].tally.add(below.tally)
   }

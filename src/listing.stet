@@ -1,6 +1,6 @@
 // What a folder that has been read still has in it, and the odds of turning to each of those parts.
 import random
-import ./reading { Batch, Reading }
+import ./reading { Batch, Group, Reading }
 import ./tally { Amounts }
 
 // Only a folder is a level of the real tree. A group holds a wide folder's batches.
@@ -33,8 +33,8 @@ fn Listing.add(edit self, part: Part, name: [u8], hint: F64) {
   @names.extend(name)
 }
 
-fn batch_hint(batch: Batch) -> F64 {
-  F64(batch.count) / if batch.of_folders { 1.0 } else { files_per_hint }
+fn batch_hint(group: Group, batch: Batch) -> F64 {
+  F64(batch.count) / if group.of_folders { 1.0 } else { files_per_hint }
 }
 
 pub fn Listing.of_top() -> Listing {
@@ -54,23 +54,22 @@ pub fn Listing.of_reading(reading: Reading) -> Listing {
     listing.add(:folder, subfolder.name, hint)
   }
 
-  for group in reading.groups { listing.add(:group, "", group.sum(batch_hint)) }
-  listing
-}
-
-pub fn Listing.of_group(batches: [Batch]) -> Listing {
-  var listing = Listing {}
-  listing.children.reserve(batches.size)
-  listing.names.reserve(batches.sum(batch => batch.names.size))
-  for batch in batches {
-    listing.add(
-      if batch.of_folders { :folder_batch } else { :file_batch },
-      batch.names,
-      batch_hint(batch),
-    )
+  for group in reading.groups {
+    listing.add(:group, "", group.batches.sum(batch => batch_hint(group, batch)))
   }
 
   listing
+}
+
+pub fn Listing.of_group(take group: Group) -> Listing {
+  children = group.batches.map(batch => Child {
+    progress: :unread(if group.of_folders { :folder_batch } else { :file_batch }),
+    hint: F32(batch_hint(group, batch)),
+    name_at: batch.start,
+    name_size: u32(batch.end - batch.start),
+  })
+
+  Listing { names: take group.names, children }
 }
 
 pub fn Listing.name(self, position: Int) -> [u8] {

@@ -7,13 +7,12 @@ import ./tree { Obstacle, Tree }
 
 pub const batch_size = 256
 
-// Names that have been listed but not inspected. To save memory they're kept in one buffer, with a
-// slash between each two.
-pub type Batch {
-  pub readonly names: List<u8>,
-  pub readonly count: Int,
-  pub readonly of_folders: Bool,
-}
+// A wide folder's names that have been listed but not inspected. To save memory they're kept in one
+// buffer, with a slash between each two of a batch.
+pub data Group { of_folders: Bool, names: List<u8> = [], batches: List<Batch> = [] }
+pub data Batch { start: Int, end: Int, count: Int }
+
+pub fn Group.names_in(self, batch: Batch) -> [u8] { @names[batch.start..batch.end] }
 
 pub data Subfolder { name: List<u8>, facts: Facts }
 pub data LeftOut { name: List<u8>, obstacle: Obstacle }
@@ -21,8 +20,7 @@ pub data LeftOut { name: List<u8>, obstacle: Obstacle }
 pub data Reading {
   tally: Tally = Tally {},
   subfolders: List<Subfolder> = [],
-  // the batches of subfolders, and those of files, if there are any
-  groups: List<List<Batch>> = [],
+  groups: List<Group> = [],  // at most one of subfolders and one of files
   left_out: List<LeftOut> = [],
   inspected: Int = 0,  // names
 }
@@ -36,14 +34,17 @@ fn stop_if_interrupted() {
   if not tasks.yield_now() { fail Interrupted {} }
 }
 
-fn add_name(edit batches: List<Batch>, entry: unix.Entry) {
-  if edit batches.last() is some(batch) and batch.count < batch_size {
-    batch.names.push('/')
-    batch.names.extend(entry.name)
-    batch.count += 1
+fn Group.add(edit self, name: [u8]) {
+  if @batches.last() is some(last) and last.count < batch_size {
+    @names.push('/')
   } else {
-    batches.push(Batch { names: entry.name, count: 1, of_folders: entry.kind is :folder })
+    @batches.push(Batch { start: @names.size, end: @names.size, count: 0 })
   }
+
+  @names.extend(name)
+  edit batch = @batches[@batches.size - 1]
+  batch.end = @names.size
+  batch.count += 1
 }
 
 fn Reading.leave_out(edit self, name: [u8], obstacle: Obstacle) {
@@ -108,10 +109,11 @@ pub fn read_folder(facts: Facts) -> Reading {
 // Goes on from a wide folder's first entries. Subfolders are batched apart from files, so that a
 // few of them can't get lost among a million files.
 fn Reading.list_wide_folder(edit self, take first_entries: List<unix.Entry>) {
-  var folders = List<Batch>(), files = List<Batch>(), entries = first_entries
+  var folders = Group { of_folders: true }, files = Group { of_folders: false }
+  var entries = first_entries
   while not entries.is_empty() {
     for entry in entries {
-      add_name(edit if entry.kind is :folder { folders } else { files }, entry)
+      if entry.kind is :folder { folders.add(entry.name) } else { files.add(entry.name) }
     }
 
     stop_if_interrupted()
@@ -122,10 +124,10 @@ fn Reading.list_wide_folder(edit self, take first_entries: List<unix.Entry>) {
   @inspect_or_put_off(files)
 }
 
-fn Reading.inspect_or_put_off(edit self, take batches: List<Batch>) {
-  if batches is [only] {
-    @inspect_batch(only.names)
-  } else if not batches.is_empty() {
-    @groups.push(batches)
+fn Reading.inspect_or_put_off(edit self, take group: Group) {
+  if group.batches.size == 1 {
+    @inspect_batch(group.names)
+  } else if group.batches.size > 1 {
+    @groups.push(group)
   }
 }

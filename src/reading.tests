@@ -28,10 +28,13 @@ test "a wide folder's batches hold each file once, and its subfolders aren't amo
   with Tree = DiskTree.open("top") {
     reading = read_folder(Tree.go_to_top())
     expect reading.subfolders.size == 1
-    expect reading.groups.flatten().all(batch => batch.count <= batch_size)
+    expect reading.groups.all(group => group.batches.all(batch => batch.count <= batch_size))
 
     var total = copy reading.tally
-    for batch in reading.groups.flatten() { total.add(read_batch(batch.names).tally) }
+    for group in reading.groups {
+      for batch in group.batches { total.add(read_batch(group.names_in(batch)).tally) }
+    }
+
     expect total.files == count
   }
 }
@@ -39,9 +42,9 @@ test "a wide folder's batches hold each file once, and its subfolders aren't amo
 test "a file that vanishes between the listing and its batch is a gap" {
   write_files(batch_size + 1)
   with Tree = DiskTree.open("top") {
-    batches = read_folder(Tree.go_to_top()).groups.flatten()
+    [group] = read_folder(Tree.go_to_top()).groups else panic("it has only files")
     io.remove("top/7")
-    readings = batches.map(batch => read_batch(batch.names))
+    readings = group.batches.map(batch => read_batch(group.names_in(batch)))
     expect readings.sum(reading => reading.tally.files) == batch_size
     expect readings.sum(reading => reading.tally.gaps) == 1
     expect readings.flat_map(reading => copy reading.left_out)

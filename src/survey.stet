@@ -138,7 +138,7 @@ pub fn Survey.plan(edit self, pace: Pace) -> Round {
   var jobs = List<Job>()
   if sweeping > 0 {
     job_count = if is_full { 1 } else { sweeping.ceil_div(job_effort) }
-    effort = sweeping / job_count
+    effort = if is_full { job_effort } else { sweeping / job_count }
     spots = @cache.first_unread(job_count * min(effort, job_parts))
     for some_spots in spots.chunks(spots.size.ceil_div(job_count)) {
       jobs.push(:sweep(copy some_spots, effort))
@@ -198,18 +198,23 @@ fn Survey.gather(edit self, take findings: Findings, edit harvest: Harvest) {
       _ = @cache.fill(Spot { ..spot, position }, [0.0; 3], Listing {})
     }
 
+    // A branch that couldn't be read at all has no figure, and mustn't be listed as an empty one.
     tally = visit.tally
+    is_branch = @cache.is_branch(spot) and tally.folders > 0
+    is_finished = visit.listing.children.is_empty()
     node = @cache.fill(spot, tally.amounts(), take visit.listing)
     visited.push(node)
+    harvest.count(@cache.branch(node), tally)
+    if not is_branch { continue }
 
-    // A branch that couldn't be read at all has no figure, and mustn't be listed as an empty one.
-    branch = @cache.branch(node)
-    if branch == node and tally.folders > 0 and not @open_branches.has(node) {
-      scope = Scope { descents_to_settle: descents_to_settle_branch }
-      @open_branches[node] = Branch { name: @cache.path(node), scope }
+    name = copy @cache.name(spot)
+    scope = Scope { descents_to_settle: descents_to_settle_branch }
+    if is_finished {
+      branch = Branch { name, scope: Scope { ..scope, counted: tally, is_finished } }
+      rank(edit @finished_branches, branch, @branches_wanted)
+    } else {
+      @open_branches[node] = Branch { name, scope }
     }
-
-    harvest.count(branch, tally)
   }
 
   for sample in samples {
