@@ -1,6 +1,6 @@
-# Makes the tree that the program is timed on: python3 slow/backup_tree.py FOLDER
+# Makes the tree that the program is timed on: python3 slow/backup_tree.py FOLDER [FILES]
 #
-# It has about a million files in 270,000 folders. Half is 200 homes of very uneven size and depth,
+# By default it has about a million files in 270,000 folders. Half is 200 homes of very uneven size and depth,
 # and half is 20 daily snapshots of one home, each sharing 98% of its files with the day before.
 # Files are given a sixteenth of their size in blocks, so that it all fits in a few GiB.
 import os
@@ -8,7 +8,8 @@ import random
 import sys
 
 HOMES, SNAPSHOTS = 200, 20
-FILES_IN_HALF, FILES_PER_FOLDER = 500_000, 3.7
+FILES_IN_HALF = int(sys.argv[2]) // 2 if len(sys.argv) > 2 else 500_000
+FILES_PER_FOLDER = 3.7
 rng = random.Random(1)
 
 

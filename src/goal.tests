@@ -45,3 +45,18 @@ test "a huge tree is only sampled at first, even if all of it is to be counted" 
 
   expect survey.whole.counted.effort() == survey.descents_effort
 }
+
+test "with a small cache, whole rounds stay near its limit, and the count still ends" {
+  limit = 1 << 20
+  var tree = MadeUpTree.new(each(:homes, :giant_files), 60_000), most_memory = 0
+  var survey = Survey.new(1, cache_limit: limit), goal = Goal.new(0.0, may_sweep: each(false, true))
+  with Tree = edit tree {
+    while not goal.is_reached(survey.whole) {
+      _ = goal.advance(edit survey, explore_in_turn)
+      most_memory = max(most_memory, survey.cache.memory)
+    }
+  }
+
+  expect most_memory < limit * 5 / 4
+  expect survey.whole.counted.amount(:files) == tree.exact_total(:files)
+}

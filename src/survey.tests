@@ -1,11 +1,14 @@
 import file_details
 import io
+import sim
 import system { FakeDisk }
 import tasks
+import unix
 import ./disk { DiskTree }
 import ./made_up { MadeUpTree }
 import ./plain
 import ./rounds
+import ./tally { Facts }
 import ./tree { Obstacle, Tree }
 
 with Fs, Disk, FileInfo, FileControl = FakeDisk.new()
@@ -249,4 +252,48 @@ test "a name that's left out is reported by its whole path" {
     var survey = Survey.new(1)
     expect survey.finish(each(paces)) == [omission("a/b/other", :mount_point)]
   }
+}
+
+test "wherever a sweep is interrupted, what it had read is kept and nothing is counted twice" {
+  _ = plain.plant(each(1, 2), 40)
+  limit = Duration.from_ms(each(2, 3, 7, 20))
+  with Tree = DiskTree.open("top") {
+    var survey = Survey.new(1), interruptions = 0
+    while not survey.whole.is_finished {
+      round = survey.plan(Pace { descents: 0, sweeping: 1000 })
+      findings = round.jobs.map(job => explore_slowly(survey.cache, job, limit))
+      interruptions += findings.count(job_findings => job_findings.is_interrupted)
+      expect survey.take_in(round, findings, _ => {}).is_empty()
+    }
+
+    expect interruptions > 0
+    expect survey.whole.counted == plain.count("top", plain.device_of("top"))
+  }
+}
+
+// Each folder takes a millisecond to step into.
+type SlowTree {}
+
+SlowTree is Tree {
+  fn go_to_top(self) -> Facts fails Obstacle { Tree.go_to_top() }
+  fn enter(self, names: [u8]) -> Facts fails Obstacle { Tree.enter(names) }
+  fn step_out(self) { Tree.step_out() }
+
+  fn list_more(self, from_start: Bool) -> List<unix.Entry> fails Obstacle {
+    Tree.list_more(from_start)
+  }
+
+  fn inspect(self, name: [u8]) -> Facts fails Obstacle { Tree.inspect(name) }
+  fn confirm(self) fails Obstacle { Tree.confirm() }
+
+  fn step_in(self, name: [u8], inspected: Facts?) -> Facts fails Obstacle {
+    sim.block_core(1ms)
+    Tree.step_in(name, inspected)
+  }
+}
+
+fn explore_slowly(cache: Cache, job: Job, limit: Duration) -> Findings {
+  tasks.limit_waits(limit, () => {
+    with Tree = SlowTree {} { exploring.explore(cache, job) }
+  })
 }

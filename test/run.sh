@@ -39,6 +39,14 @@ STET_CORES=1 "$PROGRAM" --seed 7 top | sed 's/after [0-9]*s//' > one
 STET_CORES=5 "$PROGRAM" --seed 7 top | sed 's/after [0-9]*s//' > out
 cmp one out
 
+# On several cores, it gets the same for a small backup tree and for each of its homes.
+python3 "$(dirname "$0")/../slow/backup_tree.py" backup 60000
+STET_CORES=4 "$PROGRAM" --plain --within 0 backup > out
+check "$(whole_tree | cut -d' ' -f1,3-)" "$(du -s -B1 backup | cut -f1) $(find backup -type f | wc -l) exact"
+STET_CORES=4 "$PROGRAM" --plain --within 0 --branches 200 backup/home > out
+check "$(awk '$5 ~ /user/ { print $1, $5 }' out | sort)" "$(du -s -B1 backup/home/* | tr '\t' ' ' | sort)"
+rm -r backup
+
 # A name outside the tree takes its share with it.
 mkdir half
 ln outside/big half/big
