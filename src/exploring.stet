@@ -1,6 +1,7 @@
 // The reading that a round does, in jobs that each go on from unread parts of the cache. A job
 // changes nothing but its cursor, and returns what it found for the survey to take in.
 import random
+import tasks
 import ./cache { Arrival, Cache, Odds, Spot, name_start }
 import ./listing { Listing, Part, draw_turns }
 import ./reading { Group, Interrupted, Reading, read_batch, read_folder }
@@ -54,6 +55,8 @@ type Explorer {
 }
 
 pub fn explore(cache: Cache, job: Job) -> Findings {
+  if tasks.is_canceled() { return Findings { is_interrupted: true } }
+
   var explorer = Explorer {}
   match job {
     :descend(arrival, seed) => explorer.descend(cache, arrival, seed)
