@@ -5,6 +5,7 @@
 - **What is a "branch"?** Taken as a folder directly inside the top one, ranked by allocated space.
 - **Is a file with three names one file or three?** The spec shares only its size, so it's taken as three.
 - **Is a top that's a symbolic link followed?** "Never follows" is taken strictly, so it's refused.
+- **May it count instead of sampling?** The spec asks for random descents, and they're made in every round. But taken as the builder's choice, a round also counts parts outright when that seems the quicker way to an answer.
 
 ## Rules that must always hold
 1. The estimate doesn't lean high or low, however lopsided the tree is, and a tree that's read to the end gets its exact count.
@@ -25,8 +26,10 @@
 - An estimate is unsettled until it has 2,000 descents (200 for a branch). It's also unsettled if its five heaviest descents lift it by over 5%, or did so at any time in the later half of its descents.
 - A range's top is `?` under 30 descents, if the count has overtaken the range, or if no descent has found any of that measure. So a tree with no allocated space at all never settles.
 - A run stops once the whole tree is settled, and its three ranges have been within `--within` for the later half of the descents. It doesn't wait for the branches.
+- After 200 descents, and once they seem to have read 1% of the tree, it also counts parts outright if that looks quicker than settling, as it always does with `--within 0`. Descents are then far fewer, and the number in the report leaves the counting out.
+- An interrupted round's descents aren't used as samples, though what they read is counted.
 - Each branch is estimated separately, so the branches needn't add up to the whole.
-- Running estimates come after 1 s, and then at gaps that double up to a minute. They come only between descents.
-- `--cache` is approximate, and one folder's names are always held whole. From three quarters full, only every other descent is a sample, and over the limit none is. The others count toward the exact total.
+- Running estimates come after 1 s, and then at gaps that double up to a minute. They come only between rounds, and a round reads up to about 128,000 names, so on a slow disk they can be late.
+- `--cache` is approximate, and one folder's names are always held whole. It leaves out the round in hand, which takes a few MiB. From three quarters full, descents are mostly forgotten and at least half the work is counting, and over the limit all of it is.
 - If the disk hangs for 30 s after a signal, or at a second Ctrl-C, the program ends with no report.
-- `--check-ranges` needs at least 20 runs, and exits with 1 if under 95% of a tree's settled ranges held. With few runs, that can happen by chance.
+- `--check-ranges` needs at least 20 runs, and exits with 1 if under 95% of a tree's settled ranges held. With few runs, that can happen by chance. It checks sampling alone, and never counts parts outright.

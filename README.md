@@ -6,9 +6,9 @@ Estimates the size of a huge, changing folder tree on Linux from random descents
     out/treesize /usr                      # samples until the ranges are settled and within 10%
     out/treesize --time-limit 90m /usr     # the same, but answers before lunch in any case
     out/treesize --within 0 --plain /usr   # counts everything, and prints whole numbers
-    out/treesize --check-ranges 20         # checks the ranges on made-up trees, in about 2 minutes
+    out/treesize --check-ranges 20         # checks the ranges on made-up trees, in about a minute
 
-Running estimates go to standard error, and the report to standard output. Ctrl-C gets the best answer so far. It runs at niceness 19; to have it use only idle disk time as well, start it under `ionice -c3`. `--help` lists the other options.
+Running estimates go to standard error, and the report to standard output. Ctrl-C gets the best answer so far. It uses every core (`STET_CORES=1` makes that one), at niceness 19; to have it use only idle disk time as well, start it under `ionice -c3`. `--help` lists the other options.
 
     Done after 2s and 16,644 descents, having read 971,750 files in 35,906 folders.
     ALLOCATED             APPARENT              FILES               STATE      FOLDER
@@ -29,7 +29,12 @@ It exits with 0 for a settled or exact answer, 1 if that has gaps, 2 if it could
 ## How it works
 Each descent takes random turns from the top, and divides what it finds by the odds of getting there. What has been read is cached and counted exactly, so only the rest is estimated, and a run that goes on long enough ends with a full count. The odds favor the parts that seem to have most left, and a wide folder's names are sampled in batches. src/series.stet has the statistics.
 
+Descents are made in rounds, whose reading is shared among the cores. When counting the rest looks quicker than sampling until the ranges settle, each round also sweeps some unread parts from end to end, and its descents estimate what's left. So a small or very lopsided tree often gets an exact answer. src/goal.stet decides that.
+
 **What no range can promise:** if one folder among many thousands of look-alikes holds most of the data, the descents can miss it and settle on a figure that's too low. The made-up tree `needle` shows this.
+
+## Speed
+slow/time.sh makes a backup tree of a million files in 270,000 folders, with homes and hard-linked snapshots, and times it. From a warm cache on 4 cores, the default survey and `--within 0` each count all of it in about 2 s and under 8 MB. One core takes 5 s, and `du` about 3 s. Nearly all of that time is in the kernel, and in the runtime's check of each call on a file.
 
 ## What's proved
 These are about single decisions. The code that feeds them and prints their answers is only tested.
@@ -42,7 +47,7 @@ These are about single decisions. The code that feeds them and prints their answ
 
 ## What's only tested, or checked as it runs
 - The runtime lets it read only the folder that you name, and change nothing.
-- Estimates average to the true size, and settled ranges hold it. slow/ranges.sh surveys eight made-up trees of about 500,000 folders, 100 times each. On each but `needle`, at least 97% of the settled ranges held.
-- Full counts match a model on generated trees, and `du` and `find` on a real one.
+- Estimates average to the true size, and settled ranges hold it. slow/ranges.sh surveys eight made-up trees of about 500,000 folders, 100 times each. On each but `needle`, at least 99% of the settled ranges held. That check doesn't sweep, and a smaller test checks the ranges during a sweep.
+- Full counts, of the whole tree and of each branch, match a plain walk on generated trees, and `du` and `find` on real ones. A seed gives the same report on one core as on five.
 - Links aren't followed, mounts aren't entered, and folders that vanish, are swapped or fail are reported. Denied folders and bind mounts are tested only on a simulated disk.
 - Signals, the time limit, the running estimates and the cache's limit.
