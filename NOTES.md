@@ -13,7 +13,7 @@
 3. While a few descents dominate the total, I'm told that it's unsettled, and the program doesn't stop by itself.
 4. A folder that vanished or couldn't be read is reported, and never passes for an empty one.
 5. Nothing behind a symbolic link or on another file system is counted, and nothing in my tree is changed.
-6. A hard-linked file is counted once in all, however many of its names are in the tree.
+6. Each name of a hard-linked file counts as one file, with an equal share of its size and its space. So those are never counted more than once, and are counted in full only if all of its names are in the tree and can be read.
 7. It runs at low priority, and when I interrupt it, I get its best answer so far.
 
 ## Other rules that a user would notice

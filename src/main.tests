@@ -17,9 +17,9 @@ test "a small tree gets its exact count, and the report explains hard links" wit
         4.50 KiB   5 B       1      exact  top/a
 
         Files read that have more than one name: 0.
-        A hard-linked file's size is shared among its names. Its names outside the tree take their
-        shares with them, so links from outside pull the estimate down. The same goes for a branch,
-        so its size isn't what deleting it would free.
+        Each name counts as a file, and a hard-linked file's size is shared among its names. Those
+        outside the tree take their shares with them, so links from outside pull the estimate down.
+        The same goes for a branch, so its size isn't what deleting it would free.
 
         """,
     }

@@ -126,9 +126,9 @@ const range_note = """
   """
 
 const link_note = """
-  A hard-linked file's size is shared among its names. Its names outside the tree take their
-  shares with them, so links from outside pull the estimate down. The same goes for a branch,
-  so its size isn't what deleting it would free.
+  Each name counts as a file, and a hard-linked file's size is shared among its names. Those
+  outside the tree take their shares with them, so links from outside pull the estimate down.
+  The same goes for a branch, so its size isn't what deleting it would free.
   """
 
 fn Report.listing(self, named: [Omission], count: Int) -> Text {

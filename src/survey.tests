@@ -69,6 +69,43 @@ test "a tree that's read to the end gets its exact count" (
   }
 }
 
+type Place = first_branch | second_branch | outside
+type Places = List<Place> where 1 <= it.size <= 6
+
+fn folder_of(place: Place) -> Path {
+  if place is :outside { "outside" } else { "top/{place.name}" }
+}
+
+test "each name counts as a file, and takes its share of the size to wherever it is" (
+  places: Places,
+  size: u16,
+  seed: Int,
+) {
+  for place in Place.all { io.make_folders(folder_of(place), durable: false) }
+  io.save("original", List.filled(Int(size), u8(0)), durable: false)
+  for at, place in places {
+    file_details.make_hard_link("original", "{folder_of(place)}/{at}")
+  }
+
+  io.remove("original")
+  with Tree = DiskTree.open("top") {
+    var survey = Survey.new(seed, 2)
+    expect survey.finish(paces[seed.floor_mod(paces.size)]).is_empty()
+    inside = places.count(place => place is not :outside)
+    var scopes: List<(Scope, Int)> = [(survey.whole, inside)]
+    for branch in survey.biggest_branches() {
+      scopes.push((branch.scope, places.count(place => place.name.bytes == branch.name)))
+    }
+
+    expect scopes.size == 3
+    for (scope, names) in scopes {
+      expect scope.estimate(:files) == Estimate.exact(F64(names))
+      share = F64(size) * F64(names) / F64(places.size)
+      expect (scope.estimate(:apparent).value - share).abs() < 1e-6
+    }
+  }
+}
+
 test "the whole tree and each branch get the plain count" (seed: Int, size: u8, cache_limit: u16?) {
   set_time_limit(120s)
   folders = plain.plant(seed, Int(size) / 2)

@@ -64,6 +64,18 @@ pub fn Tally.of_file(facts: Facts) -> Tally {
   }
 }
 
+// However many of a file's names are in the tree, it's never counted more than once. With all of
+// them it's counted in full, to within a part for each.
+pub proof fn a_file_counts_at_most_once(facts: Facts, names_inside: Int) {
+  require 1 <= names_inside <= facts.links, facts.size >= 0, facts.blocks >= 0
+  claim names_inside * Tally.of_file(facts).apparent <= facts.size * parts_per_byte
+  claim names_inside * Tally.of_file(facts).allocated <= facts.blocks * 512 * parts_per_byte
+  claim if names_inside == facts.links {
+    names_inside * (Tally.of_file(facts).apparent + 1) > facts.size * parts_per_byte
+      and names_inside * (Tally.of_file(facts).allocated + 1) > facts.blocks * 512 * parts_per_byte
+  }
+}
+
 // A folder's link count tells of its subfolders and not of other names, so its space isn't shared.
 pub fn Tally.of_folder(facts: Facts) -> Tally {
   Tally { allocated: share(unsigned(facts.blocks) * 512, 1), folders: 1 }

@@ -51,7 +51,8 @@ rm -r backup
 mkdir half
 ln outside/big half/big
 "$PROGRAM" --plain half > out
-check "$(whole_tree | cut -d' ' -f2-)" "250000 1 exact"
+space=$(($(du -s -B1 half | cut -f1) - $(du -B1 half/big | cut -f1) / 2))
+check "$(whole_tree)" "$space 250000 1 exact"
 
 code=0
 "$PROGRAM" top/link 2> out || code=$?
