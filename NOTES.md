@@ -5,7 +5,7 @@
 - **What is a "branch"?** Taken as a folder directly inside the top one, ranked by allocated space.
 - **Is a file with three names one file or three?** The spec shares only its size, so it's taken as three.
 - **Is a top that's a symbolic link followed?** "Never follows" is taken strictly, so it's refused.
-- **May it count instead of sampling?** The spec asks for random descents, and they're made in every round. But taken as the builder's choice, a round also counts parts outright when that seems the quicker way to an answer.
+- **May it count instead of sampling?** The spec asks for random descents, and they go on throughout a run, except in a long, thin chain of folders that's being counted. But taken as the builder's choice, a round also counts parts outright when that seems the quicker way to an answer.
 
 ## Rules that must always hold
 1. The estimate doesn't lean high or low, however lopsided the tree is, and a tree that's read to the end gets its exact count.

@@ -79,12 +79,20 @@ fn Goal.prefers_sweeping(self, survey: Survey) -> Bool {
 const most_sweeping = 128_000
 const sweeping_per_descent = 1000
 
+// With fewer unread parts than this, as in a long chain of folders, descents would keep taking the
+// only way down from the sweep, which goes much further in a round.
+const parts_to_share = 32
+
 pub fn Goal.pace(self, survey: Survey) -> Pace {
   share = max(survey.whole.descents() / descents_per_new_one, 1)
   descents = min(share, min(survey.room, most_descents))
   if not @prefers_sweeping(survey) { return Pace { descents } }
 
   sweeping = min(survey.whole.counted.effort(), most_sweeping)
+  if survey.cache.first_unread(parts_to_share).size < parts_to_share {
+    return Pace { descents: 0, sweeping }
+  }
+
   Pace { descents: min(descents, sweeping.ceil_div(sweeping_per_descent)), sweeping }
 }
 

@@ -3,9 +3,10 @@
 //
 // They're made in rounds. All of a round's descents start from the same cache, so each gives an
 // unbiased figure, and they can be read in any order. A round may also sweep, which counts the
-// first unread parts outright.
+// first unread parts outright. No two of its jobs are given the same part, so what one finds never
+// has to give way to another's findings.
 import random
-import ./cache { Cache, Spot }
+import ./cache { Arrival, Cache, Spot }
 import ./exploring { Findings, Finds, Holder, Job, Omission, Sample }
 import ./listing { Listing }
 import ./series { Estimate, Series }
@@ -110,6 +111,7 @@ pub data Pace { descents: Size, sweeping: Size = 0 }  // sweeping is an effort, 
 pub type Round {
   pub readonly jobs: List<Job>,
   forgets: Bool,  // what its descents read isn't cached, and will be read again
+  first_unread: Spot,
 }
 
 // A descent takes roughly this much effort.
@@ -135,23 +137,25 @@ pub fn Survey.plan(edit self, pace: Pace) -> Round {
   is_full = @memory() > @cache_limit
   sweeping = max(pace.sweeping, if is_nearly_full { pace.descents * descent_effort } else { 0 })
 
-  var jobs = List<Job>()
+  var jobs = List<Job>(), arrivals = List<Arrival>()
+  if not is_full {
+    arrivals = @cache.descend(pace.descents, edit @rng)
+    @room = room_after(pace.descents, arrivals.size)
+  }
+
   if sweeping > 0 {
     job_count = if is_full { 1 } else { sweeping.ceil_div(job_effort) }
     effort = if is_full { job_effort } else { sweeping / job_count }
-    spots = @cache.first_unread(job_count * min(effort, job_parts))
-    for some_spots in spots.chunks(spots.size.ceil_div(job_count)) {
+    taken = Set.of(arrivals.map(arrival => arrival.spot))
+    var spots = @cache.first_unread(job_count * min(effort, job_parts))
+    spots.retain(spot => not taken.has(spot))
+    for some_spots in spots.chunks(max(spots.size.ceil_div(job_count), 1)) {
       jobs.push(:sweep(copy some_spots, effort))
     }
   }
 
-  if not is_full {
-    arrivals = @cache.descend(pace.descents, edit @rng)
-    for arrival in arrivals { jobs.push(:descend(arrival, @rng.next())) }
-    @room = room_after(pace.descents, arrivals.size)
-  }
-
-  Round { jobs, forgets: is_nearly_full }
+  for arrival in arrivals { jobs.push(:descend(arrival, @rng.next())) }
+  Round { jobs, forgets: is_nearly_full, first_unread: @cache.first_unread(1)[0] }
 }
 
 // What a round found, sorted out by branch.
@@ -171,14 +175,14 @@ fn Harvest.count(edit self, branch: u32?, tally: Tally) {
 }
 
 // Whether to cache what some descents have read.
-fn Survey.keeps(self, spot: Spot, findings: Findings, forgets: Bool) -> Bool {
-  // A sweep may have read the same part, and it comes first.
-  if @cache.unread_part(spot) is none { return false }
+fn Round.keeps(self, spot: Spot, findings: Findings) -> Bool {
+  // The count would never end if descents kept this part from the sweeps, and then forgot it.
+  if not @forgets or spot == @first_unread { return true }
 
   // An omission is never forgotten, or it would be reported again.
   has_omissions = not (findings.omissions.is_empty() and findings.losses.is_empty())
   is_finished = findings.visits.sum(visit => visit.listing.children.size) < findings.visits.size
-  not forgets or has_omissions or is_finished
+  has_omissions or is_finished
 }
 
 fn node_of(holder: Holder, visited: [u32]) -> u32 {
@@ -265,8 +269,7 @@ pub fn Survey.take_in(
       @descents_effort += findings.visits.sum(visit => visit.tally.effort())
     }
 
-    if round.jobs[index] is :descend(arrival, _)
-        and not @keeps(arrival.spot, findings, round.forgets) {
+    if round.jobs[index] is :descend(arrival, _) and not round.keeps(arrival.spot, findings) {
       for sample in findings.samples {
         harvest.add_sample(@cache.branch(arrival.spot.node), sample)
       }
