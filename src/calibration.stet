@@ -1,11 +1,13 @@
 // Checks the ranges against exact counts, by surveying made-up trees many times.
+import arrays
+import cores
 import ./exploring { explore_in_turn }
 import ./goal { Goal }
 import ./made_up { MadeUpTree, Shape }
-import ./series { Estimate }
 import ./survey { Scope, Survey }
-import ./tally { Measure }
+import ./tally { Amounts, Measure }
 import ./tree { Tree }
+import ./verdict { Score, Verdict }
 
 pub const full_size = 500_000  // folders in each tree
 
@@ -14,79 +16,128 @@ const look_every = 500
 
 const branches_checked = 5
 
-// Of some settled ranges, how many held the true figure. Exact counts are left out.
-pub data Score { ranges: Int = 0, held: Int = 0 }
-
-pub data Outcome {
-  shape: Shape,
-  at_end: Score = Score {},
-  on_the_way: Score = Score {},
-  branches: Score = Score {},  // the biggest, at the end
-  descents: Int = 0,           // in all of the runs
-  files_read: F64 = 0.0,       // as a share of the tree's, added up over the runs
-  errors: F64 = 0.0,           // of the final estimates of allocated space, likewise
-  runs: Int,
+pub table Occasion | wording: Str {
+  at_end           | "at the end"
+  on_the_way       | "on the way"
+  branches         | "for branches"  // the biggest, at the end
 }
 
-fn Score.add(edit self, estimate: Estimate, truth: F64) {
-  if estimate.doubt is none and estimate.high is some(high) {
-    @ranges += 1
-    if estimate.low <= truth <= high { @held += 1 }
+// A settled range. Exact counts are left out.
+data Range { occasion: Occasion, measure: Measure, held: Bool }
+
+data Run {
+  ranges: List<Range> = [],
+  descents: Int = 0,
+  files_read: F64 = 0.0,  // as a share of the tree's
+  error: F64 = 0.0,       // of the final estimate of allocated space, likewise
+}
+
+fn Run.look_at(edit self, occasion: Occasion, scope: Scope, truths: Amounts) {
+  if scope.is_finished { return }
+  for at, measure in Measure.all {
+    estimate = scope.estimate(measure)
+    if estimate.doubt is none and estimate.high is some(high) {
+      @ranges.push(Range { occasion, measure, held: estimate.low <= truths[at] <= high })
+    }
   }
 }
 
-fn Score.add_scope(edit self, scope: Scope, truths: [F64]) {
-  if scope.is_finished { return }
-  for at, measure in Measure.all { @add(scope.estimate(measure), truths[at]) }
+fn exact_totals(tree: MadeUpTree, branch: [u8]? = none) -> Amounts {
+  arrays.map([Measure.allocated, :apparent, :files], measure => tree.exact_total(measure, branch))
 }
 
-fn Score.is_honest(self) -> Bool { @held * 20 >= @ranges * 19 }
+fn survey_once(take tree: MadeUpTree, truths: Amounts, wanted: Goal, seed: Int) -> Run {
+  var survey = Survey.new(seed, branches_checked), goal = copy wanted, run = Run {}
+  while not goal.is_reached(survey.whole) {
+    looks = survey.whole.descents() / look_every
+    with Tree = edit tree { _ = goal.advance(edit survey, explore_in_turn) }
+    if survey.whole.descents() / look_every > looks {
+      run.look_at(:on_the_way, survey.whole, truths)
+    }
+  }
 
-pub fn Outcome.is_honest(self) -> Bool {
-  @at_end.is_honest() and @on_the_way.is_honest() and @branches.is_honest()
+  for branch in survey.biggest_branches() {
+    if branch.scope.is_finished { continue }
+    run.look_at(:branches, branch.scope, exact_totals(tree, branch.name))
+  }
+
+  whole = survey.whole
+  run.look_at(:at_end, whole, truths)
+  run.descents = whole.descents()
+  run.files_read = whole.counted.amount(:files) / truths[Int(Measure.files)]
+  run.error = whole.estimate(:allocated).value / truths[Int(Measure.allocated)] - 1.0
+  run
 }
 
-pub fn check(shape: Shape, folders: Int, wanted: Goal, runs: Int, seed: Int) -> Outcome {
-  var tree = MadeUpTree.new(shape, folders), outcome = Outcome { shape, runs }
-  truths = Measure.all.map(measure => tree.exact_total(measure))
-  for run in 0..runs {
-    var survey = Survey.new(seed +% run, branches_checked), goal = copy wanted
-    while not goal.is_reached(survey.whole) {
-      looks = survey.whole.descents() / look_every
-      with Tree = edit tree { _ = goal.advance(edit survey, explore_in_turn) }
-      if survey.whole.descents() / look_every > looks {
-        outcome.on_the_way.add_scope(survey.whole, truths)
-      }
-    }
+pub type Outcome { shape: Shape, runs: List<Run> = [] }
 
-    for branch in survey.biggest_branches() {
-      branch_truths = Measure.all.map(measure => tree.exact_total(measure, branch.name))
-      outcome.branches.add_scope(branch.scope, branch_truths)
-    }
-
-    whole = survey.whole
-    outcome.at_end.add_scope(whole, truths)
-    outcome.descents += whole.descents()
-    outcome.files_read += whole.counted.amount(:files) / truths[Int(Measure.files)]
-    outcome.errors += whole.estimate(:allocated).value / truths[Int(Measure.allocated)] - 1.0
+// Makes at least this many runs, and more for as long as the misses could be down to chance.
+pub fn check(shape: Shape, folders: Int, goal: Goal, runs: Int, seed: Int) -> Outcome {
+  tree = MadeUpTree.new(shape, folders)
+  truths = exact_totals(tree)
+  var outcome = Outcome { shape }, more = runs
+  while more > 0 {
+    seeds = List.filled_by(more, index => seed +% (outcome.runs.size + index))
+    outcome.runs.append(cores.map(seeds, run_seed => survey_once(tree, truths, goal, run_seed)))
+    more = outcome.verdict().more_runs(outcome.runs.size)
   }
 
   outcome
 }
 
-// No sample can be expected to find the needle. It's there to show what the ranges can't promise.
-pub fn Outcome.passes(self) -> Bool { @is_honest() or @shape is :needle }
+// Returns one for each run. With no measure, they cover all three.
+fn Outcome.scores(self, occasion: Occasion, measure: Measure? = none) -> List<Score> {
+  @runs.map(run => {
+    ranges = run.ranges.filter(range => {
+      range.occasion == occasion and (measure is none or measure == range.measure)
+    })
 
-fn Score.text(self) -> Text {
-  if @ranges == 0 { "no ranges" } else { "{@held} of {@ranges}" }
+    Score { ranges: ranges.size, held: ranges.count(range => range.held) }
+  })
+}
+
+fn Outcome.total(self, occasion: Occasion) -> Score { verdict.total(@scores(occasion)) }
+
+// Each measure is judged by itself, so that two good ones can't cover for a bad one.
+fn Outcome.verdict(self) -> Verdict {
+  var worst: Verdict = :honest
+  for occasion in Occasion.all {
+    for measure in Measure.all {
+      judged = verdict.judge(@scores(occasion, measure))
+      if Int(judged) > Int(worst) { worst = judged }
+    }
+  }
+
+  worst
+}
+
+// No sample can be expected to find the needle. It's there to show what the ranges can't promise.
+pub fn Outcome.passes(self) -> Bool { @verdict() is :honest or @shape is :needle }
+
+fn Outcome.average(self, of: fn(Run) -> F64) -> F64 { @runs.sum(of) / F64(@runs.size) }
+
+fn Outcome.verdict_text(self) -> Str {
+  match @verdict() {
+    :honest => "ok"
+    _ if @passes() => "missed, as expected"
+    :undecided => "FAILED, though narrowly enough to be chance"
+    :dishonest => "FAILED"
+  }
 }
 
 pub fn Outcome.text(self) -> Text {
-  verdict = if @is_honest() { "ok" } else if @passes() { "missed, as expected" } else { "FAILED" }
-  runs = F64(@runs)
+  held = Occasion.all.map(occasion => {
+    score = @total(occasion)
+    share: Text = if score.ranges == 0 { "no ranges" } else { "{score.held} of {score.ranges}" }
+    "{share} {occasion.wording}"
+  })
+
+  descents = (@runs.sum(run => run.descents) / @runs.size).with_commas()
+  files_read = (100.0 * @average(run => run.files_read)).to_fixed(0)
+  error = (100.0 * @average(run => run.error)).to_fixed(1)
   """
-    {@shape.name} ({@shape.summary}): {verdict}
-      settled ranges that held: {@at_end.text()} at the end, {@on_the_way.text()} on the way, {@branches.text()} for branches
-      an average run: {(@descents / @runs).with_commas()} descents, {(100.0 * @files_read / runs).to_fixed(0)}% of the files read, off by {(100.0 * @errors / runs).to_fixed(1)}%
+    {@shape.name} ({@shape.summary}): {@verdict_text()}
+      settled ranges that held: {held.join(", ")}
+      the average of {@runs.size} runs: {descents} descents, {files_read}% of the files read, off by {error}%
     """
 }

@@ -8,42 +8,56 @@ test "settled ranges hold the exact totals of smaller lopsided trees" {
     runs: 20,
     seed: 1,
   )
-  expect outcome.on_the_way.ranges >= 10 and outcome.is_honest()
-  expect (outcome.errors / 20.0).abs() < 0.02
+  expect outcome.total(:on_the_way).ranges >= 10 and outcome.verdict() == :honest
+  expect outcome.average(run => run.error).abs() < 0.02
 }
 
 test "settled ranges hold while the tree is being swept" {
   set_time_limit(300s)
   outcome = check(each(:even, :heavy_branch), full_size, Goal.new(0.0), runs: 1, seed: 1)
-  expect outcome.on_the_way.ranges >= 10 and outcome.is_honest()
-  expect outcome.descents < 20_000 and outcome.errors.abs() < 1e-9
+  expect outcome.total(:on_the_way).ranges >= 10 and outcome.verdict() == :honest
+  expect outcome.runs.all(run => run.descents < 20_000 and run.error.abs() < 1e-9)
 }
 
 // Its last batch is short, and is seldom drawn.
 test "the range of a flat folder whose batches nearly all agree holds its file count" {
   set_time_limit(120s)
   outcome = check(:spool, 150_000, Goal.new(0.3), runs: 1, seed: 1)
-  expect outcome.branches == Score { ranges: 3, held: 3 }
+  expect outcome.total(:branches) == Score { ranges: 3, held: 3 }
 }
 
 test "the check does notice ranges that miss" {
   set_time_limit(120s)
-  expect not check(:needle, full_size, Goal.new(0.1), runs: 1, seed: 1).is_honest()
+  expect check(:needle, full_size, Goal.new(0.1), runs: 1, seed: 1).verdict() == :dishonest
 }
 
-test "a tree fails if under 95% of any kind of range held" {
-  outcome = Outcome {
+// Each run has a range for each measure, and in the first few, one of them misses.
+fn outcome_with(runs: Int, misses: Int, occasion: Occasion, missed: Measure) -> Outcome {
+  Outcome {
     shape: :homes,
-    at_end: Score { ranges: 60, held: 57 },
-    descents: 40_000,
-    runs: 20,
+    runs: List.filled_by(runs, run => Run {
+      ranges: Measure.all.map(measure => Range {
+        occasion,
+        measure,
+        held: run >= misses or measure != missed,
+      }),
+      descents: 2000,
+    }),
   }
+}
 
-  expect outcome.passes()
-  expect outcome.text() == """
+test "a tree fails if under 95% of any kind of range held, for any one measure" {
+  (occasion, measure) = (each(Occasion.all), each(Measure.all))
+  expect outcome_with(60, 3, occasion, measure).passes()
+  expect not outcome_with(60, 4, occasion, measure).passes()
+}
+
+test "the outcome is put in words" {
+  expect outcome_with(20, 1, :at_end, :files).text() == """
     homes (3,000 homes, a few of them huge): ok
-      settled ranges that held: 57 of 60 at the end, no ranges on the way, no ranges for branches
-      an average run: 2,000 descents, 0% of the files read, off by 0.0%
+      settled ranges that held: 59 of 60 at the end, no ranges on the way, no ranges for branches
+      the average of 20 runs: 2,000 descents, 0% of the files read, off by 0.0%
     """
-  expect not Outcome { ..outcome, branches: Score { ranges: 60, held: 56 } }.passes()
+  expect outcome_with(20, 2, :at_end, :files).verdict_text().ends_with("to be chance")
+  expect outcome_with(20, 15, :at_end, :files).verdict_text() == "FAILED"
 }

@@ -169,7 +169,7 @@ fn check_ranges(runs: Runs, options: Options) -> u8 {
       calibration.full_size,
       Goal.new(options.within / 100.0, may_sweep: false),
       runs,
-      options.seed else 1000,
+      options.seed else 1,
     )
     io.write_stdout("{outcome.text()}\n") catch e {
       return io.report(3, "treesize: the report was lost: {e}")
