@@ -1,7 +1,8 @@
 // Checks the ranges against exact counts, by surveying made-up trees many times.
 import arrays
 import cores
-import ./exploring { explore_in_turn }
+import random
+import ./exploring { Findings, explore_in_turn }
 import ./goal { Goal }
 import ./made_up { MadeUpTree, Shape }
 import ./survey { Scope, Survey }
@@ -16,10 +17,27 @@ const look_every = 500
 
 const branches_checked = 5
 
-pub table Occasion | wording: Str {
-  at_end           | "at the end"
-  on_the_way       | "on the way"
-  branches         | "for branches"  // the biggest, at the end
+// The ways in which each tree is surveyed.
+pub table Way | wording: Str {
+  usual       | "as usual"
+  counting    | "with --within 0"
+  sampling    | "by sampling alone"  // as a tree that's too big to count would be
+}
+
+fn Way.goal(self, within: F64) -> Goal {
+  match self {
+    :usual => Goal.new(within)
+    :counting => Goal.new(0.0)
+    :sampling => Goal.new(within, may_sweep: false)
+  }
+}
+
+table Occasion       | wording: Str {
+  at_end             | "at the end"
+  on_the_way         | "on the way"
+  branches           | "for branches"  // the biggest, at the end
+  cut_short          | "cut short in a sweep"
+  branches_cut_short | "for branches then"
 }
 
 // A settled range. Exact counts are left out.
@@ -42,40 +60,81 @@ fn Run.look_at(edit self, occasion: Occasion, scope: Scope, truths: Amounts) {
   }
 }
 
-fn exact_totals(tree: MadeUpTree, branch: [u8]? = none) -> Amounts {
+data Truths { whole: Amounts, branches: Map<List<u8>, Amounts> }
+
+fn exact_totals(tree: MadeUpTree, branch: [u8]?) -> Amounts {
   arrays.map([Measure.allocated, :apparent, :files], measure => tree.exact_total(measure, branch))
 }
 
-fn survey_once(take tree: MadeUpTree, truths: Amounts, wanted: Goal, seed: Int) -> Run {
+fn Truths.of(tree: MadeUpTree) -> Truths {
+  Truths {
+    whole: exact_totals(tree, none),
+    branches: Map.of(tree.branch_names(), name => (copy name, exact_totals(tree, name))),
+  }
+}
+
+fn Run.look_at_branches(edit self, occasion: Occasion, survey: Survey, truths: Truths) {
+  for branch in survey.biggest_branches() {
+    @look_at(occasion, branch.scope, truths.branches[branch.name])
+  }
+}
+
+// Looks at the answer that a run would have given if it had been interrupted in its next round,
+// after this many of the jobs that found these.
+fn Run.cut_short(
+  edit self,
+  take survey: Survey,
+  wanted: Goal,
+  findings: [Findings],
+  jobs_done: Int,
+  truths: Truths,
+) {
+  var goal = copy wanted
+  _ = goal.advance(edit survey, (_, jobs) => List.filled_by(jobs.size, index => {
+    if index < jobs_done { copy findings[index] } else { Findings { is_interrupted: true } }
+  }))
+
+  @look_at(:cut_short, survey.whole, truths.whole)
+  @look_at_branches(:branches_cut_short, survey, truths)
+}
+
+fn survey_once(take tree: MadeUpTree, truths: Truths, wanted: Goal, seed: Int) -> Run {
   var survey = Survey.new(seed, branches_checked), goal = copy wanted, run = Run {}
+  var rng = random.stream(seed, 1)
   while not goal.is_reached(survey.whole) {
     looks = survey.whole.descents() / look_every
-    with Tree = edit tree { _ = goal.advance(edit survey, explore_in_turn) }
+    before = if goal.pace(survey).sweeping > 0 { some((copy survey, copy goal)) } else { none }
+    _ = goal.advance(edit survey, (cache, jobs) => {
+      findings = with Tree = edit tree { explore_in_turn(cache, jobs) }
+      if before is some((earlier, earlier_goal)) {
+        run.cut_short(earlier, earlier_goal, findings, rng.below(jobs.size), truths)
+      }
+
+      findings
+    })
+
     if survey.whole.descents() / look_every > looks {
-      run.look_at(:on_the_way, survey.whole, truths)
+      run.look_at(:on_the_way, survey.whole, truths.whole)
     }
   }
 
-  for branch in survey.biggest_branches() {
-    if branch.scope.is_finished { continue }
-    run.look_at(:branches, branch.scope, exact_totals(tree, branch.name))
-  }
-
   whole = survey.whole
-  run.look_at(:at_end, whole, truths)
+  run.look_at(:at_end, whole, truths.whole)
+  run.look_at_branches(:branches, survey, truths)
   run.descents = whole.descents()
-  run.files_read = whole.counted.amount(:files) / truths[Int(Measure.files)]
-  run.error = whole.estimate(:allocated).value / truths[Int(Measure.allocated)] - 1.0
+  run.files_read = whole.counted.amount(:files) / truths.whole[Int(Measure.files)]
+  run.error = whole.estimate(:allocated).value / truths.whole[Int(Measure.allocated)] - 1.0
   run
 }
 
-pub type Outcome { shape: Shape, runs: List<Run> = [] }
+pub type Outcome { shape: Shape, way: Way, runs: List<Run> = [] }
 
 // Makes at least this many runs, and more for as long as the misses could be down to chance.
-pub fn check(shape: Shape, folders: Int, goal: Goal, runs: Int, seed: Int) -> Outcome {
+pub fn check(shape: Shape, folders: Int, way: Way, within: F64, runs: Int, seed: Int) -> Outcome {
+  goal = way.goal(within)
   tree = MadeUpTree.new(shape, folders)
-  truths = exact_totals(tree)
-  var outcome = Outcome { shape }, more = runs
+  truths = Truths.of(tree)
+  var outcome = Outcome { shape, way }, more = runs
   while more > 0 {
     seeds = List.filled_by(more, index => seed +% (outcome.runs.size + index))
     outcome.runs.append(cores.map(seeds, run_seed => survey_once(tree, truths, goal, run_seed)))
@@ -126,18 +185,17 @@ fn Outcome.verdict_text(self) -> Str {
 }
 
 pub fn Outcome.text(self) -> Text {
-  held = Occasion.all.map(occasion => {
+  held = Occasion.all.filter_map(occasion => {
     score = @total(occasion)
-    share: Text = if score.ranges == 0 { "no ranges" } else { "{score.held} of {score.ranges}" }
-    "{share} {occasion.wording}"
+    if score.ranges > 0 { some("{score.held} of {score.ranges} {occasion.wording}") } else { none }
   })
 
   descents = (@runs.sum(run => run.descents) / @runs.size).with_commas()
   files_read = (100.0 * @average(run => run.files_read)).to_fixed(0)
   error = (100.0 * @average(run => run.error)).to_fixed(1)
   """
-    {@shape.name} ({@shape.summary}): {@verdict_text()}
-      settled ranges that held: {held.join(", ")}
+    {@shape.name} ({@shape.summary}), {@way.wording}: {@verdict_text()}
+      settled ranges that held: {if held.is_empty() { "none was settled" } else { held.join(", ") }}
       the average of {@runs.size} runs: {descents} descents, {files_read}% of the files read, off by {error}%
     """
 }

@@ -4,7 +4,8 @@ test "settled ranges hold the exact totals of smaller lopsided trees" {
   outcome = check(
     each(:even, :heavy_branch, :homes, :deep_spine, :giant_files, :snapshots),
     50_000,
-    Goal.new(0.1, may_sweep: false),
+    :sampling,
+    0.1,
     runs: 20,
     seed: 1,
   )
@@ -14,27 +15,35 @@ test "settled ranges hold the exact totals of smaller lopsided trees" {
 
 test "settled ranges hold while the tree is being swept" {
   set_time_limit(300s)
-  outcome = check(each(:even, :heavy_branch), full_size, Goal.new(0.0), runs: 1, seed: 1)
+  outcome = check(each(:even, :heavy_branch), full_size, :counting, 0.1, runs: 1, seed: 1)
   expect outcome.total(:on_the_way).ranges >= 10 and outcome.verdict() == :honest
+  expect outcome.total(:cut_short).ranges >= 10
   expect outcome.runs.all(run => run.descents < 20_000 and run.error.abs() < 1e-9)
+}
+
+test "a usual run on a lopsided tree sweeps, and its ranges hold if it's cut short" {
+  set_time_limit(300s)
+  outcome = check(:giant_files, full_size, :usual, 0.1, runs: 2, seed: 1)
+  expect outcome.total(:cut_short).ranges >= 10 and outcome.verdict() == :honest
 }
 
 // Its last batch is short, and is seldom drawn.
 test "the range of a flat folder whose batches nearly all agree holds its file count" {
   set_time_limit(120s)
-  outcome = check(:spool, 150_000, Goal.new(0.3), runs: 1, seed: 1)
+  outcome = check(:spool, 150_000, :usual, 0.3, runs: 1, seed: 1)
   expect outcome.total(:branches) == Score { ranges: 3, held: 3 }
 }
 
 test "the check does notice ranges that miss" {
   set_time_limit(120s)
-  expect check(:needle, full_size, Goal.new(0.1), runs: 1, seed: 1).verdict() == :dishonest
+  expect check(:needle, full_size, :usual, 0.1, runs: 1, seed: 1).verdict() == :dishonest
 }
 
 // Each run has a range for each measure, and in the first few, one of them misses.
 fn outcome_with(runs: Int, misses: Int, occasion: Occasion, missed: Measure) -> Outcome {
   Outcome {
     shape: :homes,
+    way: :usual,
     runs: List.filled_by(runs, run => Run {
       ranges: Measure.all.map(measure => Range {
         occasion,
@@ -54,8 +63,8 @@ test "a tree fails if under 95% of any kind of range held, for any one measure" 
 
 test "the outcome is put in words" {
   expect outcome_with(20, 1, :at_end, :files).text() == """
-    homes (3,000 homes, a few of them huge): ok
-      settled ranges that held: 59 of 60 at the end, no ranges on the way, no ranges for branches
+    homes (3,000 homes, a few of them huge), as usual: ok
+      settled ranges that held: 59 of 60 at the end
       the average of 20 runs: 2,000 descents, 0% of the files read, off by 0.0%
     """
   expect outcome_with(20, 2, :at_end, :files).verdict_text().ends_with("to be chance")

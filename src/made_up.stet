@@ -122,6 +122,10 @@ pub fn MadeUpTree.exact_total(self, measure: Measure, branch: [u8]? = none) -> F
   total
 }
 
+pub fn MadeUpTree.branch_names(self) -> List<List<u8>> {
+  entries("d", :folder, @subfolder_count(@top)).map(entry => copy entry.name)
+}
+
 // Subfolders are named d0, d1 and so on, and files f0, f1 and so on.
 fn index_of(name: [u8]) -> Int { name[1..].to_int() else panic("names come from list_more") }
 

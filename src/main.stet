@@ -11,7 +11,7 @@ import system
 import tasks
 import unix { Process, ProcessControl }
 import ./cache { Cache }
-import ./calibration
+import ./calibration { Way }
 import ./disk { DiskTree }
 import ./exploring { Findings, Job, deepest_sweep, explore }
 import ./goal { Goal }
@@ -160,22 +160,19 @@ fn why_not_opened(reason: system.FsError) -> Text {
 }
 
 // Exits with 1 if the ranges held less than 95% of the time. Its seed is fixed unless one is given.
-// The made-up trees stand for ones that are too big to count, so they aren't swept.
 fn check_ranges(runs: Runs, options: Options) -> u8 {
+  within = options.within / 100.0
+  seed = options.seed else 1
   var passes = true
   for shape in Shape.all {
-    outcome = calibration.check(
-      shape,
-      calibration.full_size,
-      Goal.new(options.within / 100.0, may_sweep: false),
-      runs,
-      options.seed else 1,
-    )
-    io.write_stdout("{outcome.text()}\n") catch e {
-      return io.report(3, "treesize: the report was lost: {e}")
-    }
+    for way in Way.all {
+      outcome = calibration.check(shape, calibration.full_size, way, within, runs, seed)
+      io.write_stdout("{outcome.text()}\n") catch e {
+        return io.report(3, "treesize: the report was lost: {e}")
+      }
 
-    passes = passes and outcome.passes()
+      passes = passes and outcome.passes()
+    }
   }
 
   if passes { 0 } else { 1 }

@@ -309,6 +309,49 @@ test "wherever a sweep is interrupted, what it had read is kept and nothing is c
   }
 }
 
+test "over many seeds, a run that's interrupted in the middle of a sweep gives an honest answer" {
+  set_time_limit(300s)
+  var tree = MadeUpTree.new(each(:even, :heavy_branch, :snapshots), 40_000)
+  truths = Measure.all.map(measure => tree.exact_total(measure))
+  var settled = [0; 3], held = [0; 3], errors = [0.0; 3]
+  for seed in 0..40 {
+    var survey = Survey.new(seed), rng = random.stream(seed, 1)
+    with Tree = edit tree {
+      while not survey.whole.is_settled() {
+        _ = rounds.advance(edit survey, Pace { descents: 100 })
+      }
+
+      // The sweep gets anywhere up to half of the way through what's left.
+      pace = Pace { descents: 16, sweeping: 16_000 }
+      until = F64(survey.whole.counted.effort()) + rng.float() * survey.effort_left() / 2.0
+      while F64(survey.whole.counted.effort()) < until { _ = rounds.advance(edit survey, pace) }
+
+      before = copy survey.whole
+      round = survey.plan(pace)
+      limit = Duration.from_ms(2 + rng.below(100))
+      findings = round.jobs.map(job => explore_slowly(survey.cache, job, limit))
+      expect findings.any(job_findings => job_findings.is_interrupted)
+      _ = survey.take_in(round, findings, _ => {})
+      expect survey.whole.descents() == before.descents() and not survey.whole.is_finished
+      expect survey.whole.counted.files > before.counted.files
+    }
+
+    for at, measure in Measure.all {
+      estimate = survey.whole.estimate(measure)
+      errors[at] += estimate.value / truths[at] - 1.0
+      if estimate.doubt is none and estimate.high is some(high) {
+        settled[at] += 1
+        if estimate.low <= truths[at] <= high { held[at] += 1 }
+      }
+    }
+  }
+
+  for at in 0..3 {
+    expect settled[at] >= 30 and held[at] * 20 >= settled[at] * 19
+    expect (errors[at] / 40.0).abs() < 0.01
+  }
+}
+
 // Each folder takes a millisecond to step into.
 type SlowTree {}
 
