@@ -1,7 +1,8 @@
 # Notes
 
 ## Open questions about the spec
-- **How honest can a range be?** No sample can rule out one ordinary-looking folder, among many thousands, that holds most of the data. The program says so in its report, and `--within 0` counts everything.
+- **How honest can a range be?** It only allows for the kinds of thing that its descents have met several times. Large files or folders that are rarer than that, among ordinary-looking ones, can be left out of a settled figure, however many there are and whatever share they hold. On such a tree, every run that settles may miss. The program says so in its report, and `--within 0` counts everything.
+- **May an unsettled figure lean low?** Counting starts soonest in the runs that have missed the bulk, and descents are few after that. So on a very lopsided tree, a run that's cut short while it counts tends to be low, and says that it's unsettled. That falls short of rule 1. Mending it would take more descents, and so slow the count.
 - **What is a "branch"?** Taken as a folder directly inside the top one, ranked by allocated space.
 - **Is a file with three names one file or three?** The spec shares only its size, so it's taken as three.
 - **Is a top that's a symbolic link followed?** "Never follows" is taken strictly, so it's refused.
@@ -9,7 +10,7 @@
 
 ## Rules that must always hold
 1. The estimate doesn't lean high or low, however lopsided the tree is, and a tree that's read to the end gets its exact count.
-2. A range that's called settled holds the true figure at least 19 times in 20, short of the hidden folder above, and no range goes below what has already been counted.
+2. A range that's called settled holds the true figure at least 19 times in 20, unless some of the data is in places too rare for the descents to have met several times, as above, and no range goes below what has already been counted.
 3. While a few descents dominate the total, I'm told that it's unsettled, and the program doesn't stop by itself.
 4. A folder that vanished or couldn't be read is reported, and never passes for an empty one.
 5. Nothing behind a symbolic link or on another file system is counted, and nothing in my tree is changed.

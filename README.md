@@ -31,7 +31,7 @@ Each descent takes random turns from the top, and divides what it finds by the o
 
 Descents are made in rounds, whose reading is shared among the cores. When counting the rest looks quicker than sampling until the ranges settle, each round also sweeps some unread parts from end to end, and its descents estimate what's left. So a small or very lopsided tree often gets an exact answer. src/goal.stet decides that.
 
-**What no range can promise:** if one folder among many thousands of look-alikes holds most of the data, the descents can miss it and settle on a figure that's too low. The made-up tree `needle` shows this.
+**What no range can promise:** it only allows for the kinds of thing that its descents have met several times. Large files or folders that are rarer than that can be left out of a settled figure, however many there are and whatever share they hold. On such a tree, every run that settles may miss, as on the made-up `needle` (one file holds half) and `few_giants` (about 20 hold a fifth). In trials on an even tree of 200,000 folders, ranges held with a large file in one folder in 700, and could miss with one in 2,000, even where those files were only 5% of the bytes. A branch can settle on a tenth as many descents, so it can miss commoner things. If the tree may hold a few disk images or dumps, use `--within 0`.
 
 ## Speed
 slow/time.sh makes a backup tree of a million files in 270,000 folders, with homes and hard-linked snapshots, and times it. From a warm cache on 4 cores, the default survey and `--within 0` each count all of it in about 2 s and under 8 MB. One core takes 5 s, and `du` about 3 s. Nearly all of that time is in the kernel, and in the runtime's check of each call on a file.

@@ -138,7 +138,7 @@ pub fn check(shape: Shape, folders: Int, way: Way, within: F64, runs: Int, seed:
   while more > 0 {
     seeds = List.filled_by(more, index => seed +% (outcome.runs.size + index))
     outcome.runs.append(cores.map(seeds, run_seed => survey_once(tree, truths, goal, run_seed)))
-    more = outcome.verdict().more_runs(outcome.runs.size)
+    more = outcome.verdict_on_promises().more_runs(outcome.runs.size)
   }
 
   outcome
@@ -158,10 +158,10 @@ fn Outcome.scores(self, occasion: Occasion, measure: Measure? = none) -> List<Sc
 fn Outcome.total(self, occasion: Occasion) -> Score { verdict.total(@scores(occasion)) }
 
 // Each measure is judged by itself, so that two good ones can't cover for a bad one.
-fn Outcome.verdict(self) -> Verdict {
+fn Outcome.verdict(self, measures: [Measure] = Measure.all) -> Verdict {
   var worst: Verdict = :honest
   for occasion in Occasion.all {
-    for measure in Measure.all {
+    for measure in measures {
       judged = verdict.judge(@scores(occasion, measure))
       if Int(judged) > Int(worst) { worst = judged }
     }
@@ -170,15 +170,18 @@ fn Outcome.verdict(self) -> Verdict {
   worst
 }
 
-// No sample can be expected to find the needle. It's there to show what the ranges can't promise.
-pub fn Outcome.passes(self) -> Bool { @verdict() is :honest or @shape is :needle }
+// The trees that hide something are there to show what the ranges can't promise.
+fn Outcome.verdict_on_promises(self) -> Verdict {
+  @verdict(Measure.all.filter(measure => not @shape.hides(measure)))
+}
+
+pub fn Outcome.passes(self) -> Bool { @verdict_on_promises() is :honest }
 
 fn Outcome.average(self, of: fn(Run) -> F64) -> F64 { @runs.sum(of) / F64(@runs.size) }
 
 fn Outcome.verdict_text(self) -> Str {
-  match @verdict() {
-    :honest => "ok"
-    _ if @passes() => "missed, as expected"
+  match @verdict_on_promises() {
+    :honest => if @verdict() is :honest { "ok" } else { "missed, as expected" }
     :undecided => "FAILED, though narrowly enough to be chance"
     :dishonest => "FAILED"
   }

@@ -36,7 +36,14 @@ test "the range of a flat folder whose batches nearly all agree holds its file c
 
 test "the check does notice ranges that miss" {
   set_time_limit(120s)
-  expect check(:needle, full_size, :usual, 0.1, runs: 1, seed: 1).verdict() == :dishonest
+  expect check(:needle, full_size, :usual, 0.1, runs: 5, seed: 1).verdict() == :dishonest
+}
+
+// This is the limit that the report warns of.
+test "ranges can miss where many rare files hold just a fifth of the bytes" {
+  set_time_limit(120s)
+  outcome = check(:few_giants, full_size, :usual, 1.0, runs: 8, seed: 1)
+  expect outcome.verdict() == :dishonest and outcome.verdict_text() == "missed, as expected"
 }
 
 // Each run has a range for each measure, and in the first few, one of them misses.
@@ -59,6 +66,12 @@ test "a tree fails if under 95% of any kind of range held, for any one measure" 
   (occasion, measure) = (each(Occasion.all), each(Measure.all))
   expect outcome_with(60, 3, occasion, measure).passes()
   expect not outcome_with(60, 4, occasion, measure).passes()
+}
+
+test "a tree that hides some bytes still fails if its file count misses" {
+  shape: Shape = each(:needle, :few_giants)
+  expect Outcome { ..outcome_with(20, 20, :at_end, :apparent), shape }.passes()
+  expect not Outcome { ..outcome_with(20, 20, :at_end, :files), shape }.passes()
 }
 
 test "the outcome is put in words" {

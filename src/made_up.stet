@@ -15,6 +15,13 @@ pub table Shape | summary: Str {
   spool         | "one of 1,000 folders has most of the files"
   snapshots     | "30 snapshots, where most files have 30 links"
   needle        | "one file under one of 50,000 look-alikes holds half"
+  few_giants    | "about 20 files, anywhere at all, hold a fifth"
+}
+
+// Whether some of this measure is in places too rare for descents to meet, which no range allows
+// for.
+pub fn Shape.hides(self, measure: Measure) -> Bool {
+  self is :needle | :few_giants and measure is not :files
 }
 
 type Role = top | plain | spine(levels: Int) | spool | above_needle | with_needle
@@ -36,7 +43,7 @@ pub fn MadeUpTree.new(shape: Shape, folders: Int) -> MadeUpTree {
 fn MadeUpTree.subfolder_count(self, folder: Folder) -> Int {
   match folder.role {
     :top => match @shape {
-      :even | :giant_files => 8
+      :even | :giant_files | :few_giants => 8
       :heavy_branch => 40
       :homes => 3000
       :deep_spine => 1
@@ -85,6 +92,8 @@ fn MadeUpTree.file(self, folder: Folder, index: Int) -> Facts {
   ordinary = Facts { kind: :file, size, blocks: size.ceil_div(4096) * 8, links: 1 }
   if folder.role is :with_needle and index == 0 {
     Facts { ..ordinary, size: @top.folders * 128_000, blocks: @top.folders * 250 }
+  } else if @shape is :few_giants and rng.chance(4.3 / F64(@top.folders)) {
+    Facts { ..ordinary, size: @top.folders * 1536, blocks: @top.folders * 3 }
   } else if @shape is :giant_files and rng.below(1000) == 0 {
     Facts { ..ordinary, size: size * 1000, blocks: ordinary.blocks * 300 }
   } else if @shape is :snapshots and rng.chance(0.9) {

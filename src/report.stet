@@ -121,8 +121,10 @@ fn unsettled_note(whole: Scope) -> Text? {
 
 const range_note = """
   Ranges are in brackets. A settled one is meant to hold the true figure at least 95% of the
-  time, and an unsettled one may be far too low. No sample can rule out one huge folder among
-  many that look alike. Only a full count can (--within 0).
+  time, and an unsettled one may be far too low. But no range allows for large files or folders
+  that are so rare that the descents seldom or never met one. However many there are, and
+  whatever share they hold, a settled figure can be too low by all of it. Only a full count
+  rules that out (--within 0).
   """
 
 const link_note = """

@@ -67,4 +67,5 @@ test "the report says when a few descents dominate" {
   notes = report.notes(survey)
   expect notes[0] == "The estimate is unsettled: a few descents dominate the total."
   expect notes[1].starts_with("No descent reached 2,")
+  expect notes[2].contains("no range allows for large files or folders")
 }
