@@ -38,6 +38,29 @@ pub type Cache {
   stale: List<u32> = [],
   pub readonly memory: Int = 0,  // roughly, in bytes
 }
+  claim @nodes.size > 0 and every id in 1..@nodes.size { is_attached(@nodes, id) }
+
+// A node that has any parts left is one of its parent's, so it can be reached from the root.
+spec fn is_attached(nodes: [Node], id: Int) -> Bool {
+  node = nodes.get(id) else return true
+  if node.listing.children.is_empty() { return true }
+  parent = nodes.get(node.parent) else return false
+  parent.depth < node.depth and parent.listing.leads_to(id)
+}
+
+// How many parts are waiting to be read, in any node at all.
+pub spec fn Cache.unread(self) -> Int { @nodes.sum(node => node.listing.unread()) }
+
+proof fn empty_below_an_empty_root(cache: Cache, id: Int) {
+  require 0 <= id < cache.nodes.size, cache.nodes[root].listing.children.is_empty()
+  claim cache.nodes[id].listing.children.is_empty()
+  decreases cache.nodes[id].depth
+
+  if id != root and not cache.nodes[id].listing.children.is_empty() {
+    prove is_attached(cache.nodes, id)
+    empty_below_an_empty_root(cache, cache.nodes[id].parent)
+  }
+}
 
 // One of a node's children.
 pub data Spot { node: u32, position: Int }
@@ -50,7 +73,18 @@ pub fn Cache.new() -> Cache {
   Cache { nodes: [Node { listing: Listing.of_top(), own: [0.0; 3] }] }
 }
 
-pub fn Cache.is_finished(self) -> Bool { @nodes[root].listing.children.is_empty() }
+pub fn Cache.is_finished(self) -> Bool {
+  claim if result { @unread() == 0 }
+
+  prove every id in 0..@nodes.size {
+    if @nodes[root].listing.children.is_empty() { @nodes[id].listing.children.is_empty() }
+  } by {
+    empty_below_an_empty_root(self, id)
+  }
+
+  @nodes[root].listing.children.is_empty()
+}
+
 pub fn Cache.name(self, spot: Spot) -> [u8] { @nodes[spot.node].listing.name(spot.position) }
 pub fn Cache.branch(self, node: u32) -> u32? { @nodes[node].branch }
 
@@ -184,6 +218,9 @@ fn Cache.guesses(self, node: Node) -> List<Amounts> {
 }
 
 fn Cache.mark_stale(edit self, node: u32) {
+  claim @nodes.size == old @nodes.size and @unread() == (old self).unread()
+  claim every id in 0..@nodes.size { identical(@nodes[id].listing, (old @nodes)[id].listing) }
+
   var id = node
   while not @nodes[id].is_stale {
     @nodes[id].is_stale = true
@@ -201,6 +238,10 @@ fn Node.finish_child(edit self, position: Int, counted: Amounts) {
 
 // Records what was read at an unread spot. Returns its node, or its parent's if it's finished.
 pub fn Cache.fill(edit self, spot: Spot, own: Amounts, take listing: Listing) -> u32 {
+  // Just that part stops being unread, and all the parts that were found in it are now waiting.
+  claim (old self).unread_part(spot) is not none and @unread_part(spot) is none
+  claim @unread() == (old self).unread() - 1 + (old listing).unread()
+
   is_folder = (@unread_part(spot) else panic("a part is filled only once")) is :folder
   above = @nodes[spot.node]
   if listing.children.is_empty() {
@@ -227,7 +268,13 @@ pub fn Cache.fill(edit self, spot: Spot, own: Amounts, take listing: Listing) ->
     branch: if @is_branch(spot) { id } else { above.branch },
   }
 
-  if @spare.pop() is none { @nodes.push(node) } else { @nodes[id] = node }
+  if @spare.pop() is none {
+    @nodes.push(node)
+  } else {
+    if not @nodes[id].listing.children.is_empty() { panic("a spare node has no parts left") }
+    @nodes[id] = node
+  }
+
   @nodes[spot.node].listing.children[spot.position].progress = :open(id)
   @memory += bytes
   @mark_stale(id)
@@ -237,6 +284,8 @@ pub fn Cache.fill(edit self, spot: Spot, own: Amounts, take listing: Listing) ->
 // Gives up on whatever is still unread in the folder, at or above this node, whose path has this
 // size. Returns that folder's node, or none if it had already been given up.
 pub fn Cache.abandon(edit self, below: u32, path_size: Int) -> u32? {
+  claim if result is none { identical(self, old self) }
+
   var folder = below
   while @nodes[folder].parent != root and @nodes[@nodes[folder].parent].path_size >= path_size {
     folder = @nodes[folder].parent
@@ -262,6 +311,8 @@ pub fn Cache.abandon(edit self, below: u32, path_size: Int) -> u32? {
 
 // Returns the nodes of the branches that are now finished. Their numbers will be used again.
 pub fn Cache.tidy(edit self) -> List<u32> {
+  claim @unread() == (old self).unread()
+
   var stale = replace(edit @stale, []), finished_branches = List<u32>()
   stale.sort_by_int(id => Int(@nodes[id].depth))
   for id in reverse stale {
@@ -275,6 +326,8 @@ pub fn Cache.tidy(edit self) -> List<u32> {
 
 // Its children's nodes have to be up to date.
 fn Cache.refresh(edit self, id: u32) {
+  claim @unread() == (old self).unread()
+
   var unfinished = [0.0; 3]
   for position in 0..@nodes[id].listing.children.size {
     :open(below) = @nodes[id].listing.children[position].progress else continue

@@ -18,6 +18,12 @@ pub data Child {
 // The children's names are kept in one buffer. A batch's name is all of its names, with slashes.
 pub data Listing { names: List<u8> = [], children: List<Child> = [] }
 
+pub spec fn Listing.unread(self) -> Int { @children.count(child => child.progress is :unread(_)) }
+
+pub spec fn Listing.leads_to(self, node: Int) -> Bool {
+  any child in @children { child.progress is :open(below) and below == node }
+}
+
 // A folder's own size grows with its names, and on most disks its links count its subfolders.
 const bytes_per_hint = 4096.0
 const files_per_hint = 100.0
