@@ -5,7 +5,7 @@ import tasks
 import ./cache { Arrival, Cache, Odds, Spot, name_start }
 import ./listing { Listing, Part, draw_turns }
 import ./reading { Group, Interrupted, Reading, read_batch, read_folder }
-import ./tally { Amounts, Facts, Tally }
+import ./tally { Amounts, Facts, Field, Tally }
 import ./tree { Obstacle, Tree, longest_move }
 
 pub type Job =
@@ -44,6 +44,17 @@ pub data Findings {
   losses: List<Loss> = [],
   is_interrupted: Bool = false,
 }
+
+pub spec fn total(visits: [Visit], field: Field) -> Int {
+  visits.sum(visit => visit.tally.field(field))
+}
+
+pub spec fn gaps_in(omissions: [Omission]) -> Int {
+  omissions.count(omission => omission.obstacle is not :mount_point)
+}
+
+// Each gap that it counted is named, and each that it names is counted.
+pub spec fn Findings.names_its_gaps(self) -> Bool { total(@visits, :gaps) == gaps_in(@omissions) }
 
 // A sweep keeps each level's folder open. What's deeper than this is left for a later round.
 pub const deepest_sweep = 16

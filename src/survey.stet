@@ -7,10 +7,10 @@
 // has to give way to another's findings.
 import random
 import ./cache { Arrival, Cache, Spot }
-import ./exploring { Findings, Finds, Holder, Job, Omission, Sample }
+import ./exploring { Findings, Finds, Holder, Job, Omission, Sample, Visit, gaps_in, total }
 import ./listing { Listing }
 import ./series { Estimate, Series }
-import ./tally { Amounts, Measure, Tally }
+import ./tally { Amounts, Field, Measure, Tally }
 
 // A rare heavy folder only shows up after many descents, however well the first few agree.
 pub const descents_to_settle_tree = 2000
@@ -166,7 +166,13 @@ data Harvest {
   omissions: List<Omission> = [],
 }
 
+spec fn Harvest.total(self, field: Field) -> Int { @tallies.sum(entry => entry.1.field(field)) }
+
 fn Harvest.count(edit self, branch: u32?, tally: Tally) {
+  claim every field: Field {
+    @total(field) == (old self).total(field) + tally.field(field)
+  }
+
   if edit @tallies.last() is some(last) and last.0 == branch {
     last.1.add(tally)
   } else {
@@ -174,15 +180,40 @@ fn Harvest.count(edit self, branch: u32?, tally: Tally) {
   }
 }
 
-// Whether to cache what some descents have read.
-fn Round.keeps(self, spot: Spot, findings: Findings) -> Bool {
-  // The count would never end if descents kept this part from the sweeps, and then forgot it.
-  if not @forgets or spot == @first_unread { return true }
+// Whether a job's findings have to be kept. Only descents are ever forgotten, when the cache is
+// nearly full, and only if they left nothing out and finished nothing.
+pub spec fn Round.must_keep(self, index: Int, findings: Findings) -> Bool {
+  some(:descend(arrival, _)) = @jobs.get(index) else return true
+  not @forgets
+    or arrival.spot == @first_unread
+    or findings.omissions.size + findings.losses.size > 0
+    or findings.visits.sum(visit => visit.listing.children.size) < findings.visits.size
+}
 
-  // An omission is never forgotten, or it would be reported again.
+fn Round.keeps(self, index: Int, findings: Findings) -> Bool {
+  claim result == @must_keep(index, findings)
+
+  :descend(arrival, _) = @jobs[index] else return true
+
+  // The count would never end if descents kept this part from the sweeps, and then forgot it.
+  if not @forgets or arrival.spot == @first_unread { return true }
+
   has_omissions = not (findings.omissions.is_empty() and findings.losses.is_empty())
   is_finished = findings.visits.sum(visit => visit.listing.children.size) < findings.visits.size
   has_omissions or is_finished
+}
+
+// What the kept findings of a round's first few jobs add to a count, and to the unread parts.
+pub spec fn Round.kept_total(self, all_findings: [Findings], jobs: Int, field: Field) -> Int {
+  findings = all_findings.get(jobs - 1) else return 0
+  @kept_total(all_findings, jobs - 1, field)
+    + if @must_keep(jobs - 1, findings) { total(findings.visits, field) } else { 0 }
+}
+
+pub spec fn Round.kept_parts(self, all_findings: [Findings], jobs: Int) -> Int {
+  findings = all_findings.get(jobs - 1) else return 0
+  @kept_parts(all_findings, jobs - 1)
+    + if @must_keep(jobs - 1, findings) { parts_opened(findings.visits) } else { 0 }
 }
 
 fn node_of(holder: Holder, visited: [u32]) -> u32 {
@@ -192,13 +223,30 @@ fn node_of(holder: Holder, visited: [u32]) -> u32 {
   }
 }
 
+// How many more parts are waiting to be read after these visits than before them.
+spec fn parts_opened(visits: [Visit]) -> Int {
+  visits.sum(visit => visit.listing.unread() - max(visit.parts, 1))
+}
+
 // Puts a job's visits in the cache, and the rest of its findings in the harvest.
 fn Survey.gather(edit self, take findings: Findings, edit harvest: Harvest) {
+  claim every field: Field {
+    harvest.total(field) == (old harvest).total(field) + total((old findings).visits, field)
+  }
+
+  claim @cache.unread() == (old @cache).unread() + parts_opened((old findings).visits)
+  claim harvest.omissions == (old harvest).omissions + (old findings).omissions
+
   Findings { visits, samples, omissions, losses, .. } = take findings
   var visited = List<u32>()
-  for visit in take visits {
+  for done, visit in take visits {
+    invariant @cache.unread() == (old @cache).unread() + parts_opened((old findings).visits[..done])
+
+    spec unread = @cache.unread()
     spot = Spot { node: node_of(visit.holder, visited), position: visit.position }
     for position in visit.position + 1..visit.position + visit.parts {
+      invariant @cache.unread() == unread - (position - visit.position - 1)
+
       _ = @cache.fill(Spot { ..spot, position }, [0.0; 3], Listing {})
     }
 
@@ -238,6 +286,16 @@ fn Harvest.add_sample(edit self, branch: u32?, sample: Sample) {
 
 // Gives up on each folder that can't be entered any more, just once however many jobs found that.
 fn Survey.abandon_losses(edit self, edit harvest: Harvest) {
+  claim (old harvest).omissions.is_prefix_of(harvest.omissions)
+  claim harvest.total(:gaps) - gaps_in(harvest.omissions)
+    == (old harvest).total(:gaps) - gaps_in((old harvest).omissions)
+  claim every field: Field {
+    field is :gaps or harvest.total(field) == (old harvest).total(field)
+  }
+
+  // Nothing is given up without a word.
+  claim if harvest.omissions.size == (old harvest).omissions.size { identical(@cache, old @cache) }
+
   var losses = replace(edit harvest.losses, [])
   losses.sort_by(loss => loss.1.path.size)
   for (below, omission) in losses {
@@ -247,6 +305,78 @@ fn Survey.abandon_losses(edit self, edit harvest: Harvest) {
     })
 
     harvest.omissions.push(omission)
+  }
+}
+
+fn Survey.gather_all(edit self, round: Round, take all_findings: List<Findings>) -> Harvest {
+  require all_findings.size == round.jobs.size
+  claim every field: Field {
+    result.total(field) == round.kept_total(old all_findings, round.jobs.size, field)
+  }
+
+  claim @cache.unread()
+    == (old @cache).unread() + round.kept_parts(old all_findings, round.jobs.size)
+  claim result.omissions == (old all_findings).flat_map(findings => findings.omissions)
+  claim if every findings in old all_findings { findings.names_its_gaps() } {
+    result.total(:gaps) == gaps_in(result.omissions)
+  }
+
+  var harvest = Harvest {}
+  for index, findings in take all_findings {
+    invariant every field: Field {
+      harvest.total(field) == round.kept_total(old all_findings, index, field)
+    }
+
+    invariant @cache.unread() == (old @cache).unread() + round.kept_parts(old all_findings, index)
+    invariant harvest.omissions
+      == (old all_findings)[..index].flat_map(earlier => earlier.omissions)
+    invariant if every each in old all_findings { each.names_its_gaps() } {
+      harvest.total(:gaps) == gaps_in(harvest.omissions)
+    }
+
+    if round.jobs[index] is :descend(_, _) {
+      @descents_effort += findings.visits.sum(visit => visit.tally.effort())
+    }
+
+    if round.keeps(index, findings) {
+      @gather(findings, edit harvest)
+    } else if round.jobs[index] is :descend(arrival, _) {
+      for sample in findings.samples {
+        harvest.add_sample(@cache.branch(arrival.spot.node), sample)
+      }
+    }
+  }
+
+  harvest
+}
+
+fn Survey.add_descents(edit self, take descents: List<(u32?, Finds)>, after_descent: fn(Scope)) {
+  claim @whole.counted == old @whole.counted
+
+  // A descent's weight goes by its place in the series, which mustn't depend on where it went.
+  @rng.shuffle(edit descents)
+  for (branch, finds) in descents {
+    if branch is some(node) and edit @open_branches.get(node) is some(open) {
+      open.scope.add_descent(finds.branch)
+    }
+
+    @whole.add_descent(finds.whole)
+    @whole_effort.add(F64(@whole.counted.effort()), finds.effort)
+    after_descent(@whole)
+  }
+}
+
+fn Survey.add_tallies(edit self, harvest: Harvest) {
+  claim every field: Field {
+    @whole.counted.field(field) == (old @whole.counted).field(field) + harvest.total(field)
+  }
+
+  for (branch, tally) in harvest.tallies {
+    if branch is some(node) and edit @open_branches.get(node) is some(open) {
+      open.scope.counted.add(tally)
+    }
+
+    @whole.counted.add(tally)
   }
 }
 
@@ -262,45 +392,38 @@ pub fn Survey.take_in(
 ) -> List<Omission> {
   require all_findings.size == round.jobs.size
 
+  // What's kept is counted just once, and nothing else is.
+  claim every field: Field {
+    field is :gaps
+      or @whole.counted.field(field)
+        == (old @whole.counted).field(field)
+          + round.kept_total(old all_findings, round.jobs.size, field)
+  }
+
+  // All that any job left out is reported, and each gap that's reported is counted.
+  claim (old all_findings).flat_map(findings => findings.omissions).is_prefix_of(result)
+  claim if every findings in old all_findings { findings.names_its_gaps() } {
+    @whole.counted.gaps == old @whole.counted.gaps + gaps_in(result)
+  }
+
+  // Unless something is reported, a part stops waiting only by being counted.
+  claim if result.is_empty() {
+    @cache.unread() == (old @cache).unread() + round.kept_parts(old all_findings, round.jobs.size)
+  }
+
+  claim if @whole.is_finished { @cache.unread() == 0 }
+  claim if any findings in old all_findings { findings.is_interrupted } {
+    @whole.descents() == (old @whole).descents()
+  }
+
   is_interrupted = all_findings.any(findings => findings.is_interrupted)
-  var harvest = Harvest {}
-  for index, findings in take all_findings {
-    if round.jobs[index] is :descend(_, _) {
-      @descents_effort += findings.visits.sum(visit => visit.tally.effort())
-    }
-
-    if round.jobs[index] is :descend(arrival, _) and not round.keeps(arrival.spot, findings) {
-      for sample in findings.samples {
-        harvest.add_sample(@cache.branch(arrival.spot.node), sample)
-      }
-    } else {
-      @gather(findings, edit harvest)
-    }
-  }
-
+  var harvest = @gather_all(round, all_findings)
   @abandon_losses(edit harvest)
-
-  // A descent's weight goes by its place in the series, which mustn't depend on where it went.
-  if is_interrupted { harvest.descents.clear() }
-  @rng.shuffle(edit harvest.descents)
-  for (branch, finds) in harvest.descents {
-    if branch is some(node) and edit @open_branches.get(node) is some(open) {
-      open.scope.add_descent(finds.branch)
-    }
-
-    @whole.add_descent(finds.whole)
-    @whole_effort.add(F64(@whole.counted.effort()), finds.effort)
-    after_descent(@whole)
+  if not is_interrupted {
+    @add_descents(replace(edit harvest.descents, []), after_descent)
   }
 
-  for (branch, tally) in harvest.tallies {
-    if branch is some(node) and edit @open_branches.get(node) is some(open) {
-      open.scope.counted.add(tally)
-    }
-
-    @whole.counted.add(tally)
-  }
-
+  @add_tallies(harvest)
   for node in @cache.tidy() {
     var branch = @open_branches.swap_remove(node) else continue
     branch.scope.is_finished = true

@@ -27,6 +27,20 @@ pub data Tally {
   gaps: Int = 0,  // folders and files that vanished or couldn't be read
 }
 
+// Lets one claim speak of each of a Tally's numbers.
+pub type Field = allocated | apparent | files | linked_files | folders | gaps
+
+pub spec fn Tally.field(self, field: Field) -> Int {
+  match field {
+    :allocated => @allocated
+    :apparent => @apparent
+    :files => @files
+    :linked_files => @linked_files
+    :folders => @folders
+    :gaps => @gaps
+  }
+}
+
 // Returns one name's share of a file's bytes, in parts of a byte.
 fn share(bytes: i128, names: Int) -> i128 {
   require names >= 1, 0 <= bytes <= 1 << 73
@@ -82,6 +96,10 @@ pub fn Tally.of_folder(facts: Facts) -> Tally {
 }
 
 pub fn Tally.add(edit self, other: Tally) {
+  claim every field: Field {
+    @field(field) == (old self).field(field) + other.field(field)
+  }
+
   @allocated += other.allocated
   @apparent += other.apparent
   @files += other.files
