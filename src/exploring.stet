@@ -65,7 +65,16 @@ type Explorer {
   effort_left: Int = 0,
 }
 
+// How many more gaps its visits have counted than it has named.
+spec fn Explorer.unnamed_gaps(self) -> Int {
+  total(@findings.visits, :gaps) - gaps_in(@findings.omissions)
+}
+
+spec fn gaps_read(reading: Reading?) -> Int { reading?.tally.gaps else 0 }
+
 pub fn explore(cache: Cache, job: Job) -> Findings {
+  claim result.names_its_gaps()
+
   if tasks.is_canceled() { return Findings { is_interrupted: true } }
 
   var explorer = Explorer {}
@@ -141,6 +150,8 @@ fn Explorer.lose(edit self, holder: Holder, blocked: Blocked) {
 // Reads the folder that the cursor is in if its facts are given, and otherwise a batch of its
 // names. Returns none if it's interrupted.
 fn Explorer.read(edit self, folder: Facts?, batch: [u8]) -> Reading? {
+  claim @unnamed_gaps() + gaps_read(result) == (old self).unnamed_gaps()
+
   reading = (if folder is some(facts) {
     read_folder(facts)
   } else {
@@ -184,6 +195,8 @@ data Party {
 
 // Takes the descents on to the bottom. While they keep together, they share what's read.
 fn Explorer.descend(edit self, cache: Cache, arrival: Arrival, seed: u64) {
+  claim @unnamed_gaps() == (old self).unnamed_gaps()
+
   spot = arrival.spot
   @path = cache.path(spot.node)
   var rng = random.new(seed), is_at_path = false
@@ -248,6 +261,8 @@ fn Explorer.divide(
   edit waiting: List<Party>,
   edit rng: random.Rng,
 ) {
+  claim @unnamed_gaps() == (old self).unnamed_gaps() + (old reading).tally.gaps
+
   var finds = party.finds
   finds.effort += F64(reading.tally.effort()) / party.odds.whole
   for at, amount in reading.tally.amounts() {
@@ -301,8 +316,12 @@ fn Explorer.divide(
 fn Explorer.can_go_on(self) -> Bool { @effort_left > 0 and not @findings.is_interrupted }
 
 fn Explorer.sweep_spots(edit self, cache: Cache, spots: [Spot], effort: Int) {
+  claim @unnamed_gaps() == (old self).unnamed_gaps()
+
   @effort_left = effort
   for siblings in spots.chunks_by(spot => spot.node) {
+    invariant @unnamed_gaps() == (old self).unnamed_gaps()
+
     if not @can_go_on() { break }
 
     holder: Holder = :cached(siblings[0].node)
@@ -320,6 +339,8 @@ fn Explorer.sweep_spots(edit self, cache: Cache, spots: [Spot], effort: Int) {
     }
 
     for spot in siblings {
+      invariant @unnamed_gaps() == (old self).unnamed_gaps()
+
       if not @can_go_on() { break }
 
       name = cache.name(spot)
@@ -341,6 +362,8 @@ fn Explorer.sweep_folder(
   inspected: Facts?,
   depth: Int,
 ) -> Bool {
+  claim @unnamed_gaps() == (old self).unnamed_gaps()
+
   path_size = @path.size
   add_name(edit @path, name)
   facts = Tree.step_in(name, inspected) catch obstacle {
@@ -364,6 +387,8 @@ fn Explorer.sweep(
   take read: Reading?,
   depth: Int,
 ) -> Bool {
+  claim @unnamed_gaps() == (old self).unnamed_gaps() + gaps_read(old read)
+
   some(reading) = take read else return false
   here = @add_visit(Visit { holder, position, tally: reading.tally })
   @effort_left -= reading.tally.effort() + reading.subfolders.size + reading.left_out.size
@@ -399,6 +424,8 @@ fn Explorer.sweep_group(
   take group: Group,
   depth: Int,
 ) -> Bool {
+  claim @unnamed_gaps() == (old self).unnamed_gaps()
+
   here = @add_visit(Visit { holder: :visit(folder), position, tally: Tally {} })
   var is_finished = true
   for index, batch in group.batches {
@@ -415,6 +442,10 @@ fn Explorer.sweep_group(
 
 // A finished part needs only its tally, except in the top, whose branches are counted apart.
 fn Explorer.collapse_visit(edit self, here: Int) {
+  claim every field: Field {
+    total(@findings.visits, field) == total(old @findings.visits, field)
+  }
+
   if @path.is_empty() { return }
 
   edit visits = @findings.visits
@@ -426,6 +457,10 @@ fn Explorer.collapse_visit(edit self, here: Int) {
 
 // Finished parts that are side by side inside a branch need only one visit between them.
 fn Explorer.join_last_visits(edit self) {
+  claim every field: Field {
+    total(@findings.visits, field) == total(old @findings.visits, field)
+  }
+
   edit visits = @findings.visits
   [.., before, last] = visits else return
   is_next = last.holder == before.holder and last.position == before.position + before.parts

@@ -25,6 +25,13 @@ pub data Reading {
   inspected: Int = 0,  // names
 }
 
+// How many more gaps it has counted than it has named.
+pub spec fn Reading.unnamed_gaps(self) -> Int {
+  @tally.gaps - @left_out.count(each => each.obstacle is not :mount_point)
+}
+
+spec fn Reading.names_seen(self) -> Int { @tally.files + @subfolders.size + @left_out.size }
+
 // A signal arrived, or the time ran out.
 pub data Interrupted {}
 
@@ -56,6 +63,10 @@ fn Reading.leave_out(edit self, name: [u8], obstacle: Obstacle) {
 }
 
 fn Reading.inspect(edit self, take name: List<u8>) {
+  // A name that's inspected becomes a file, a subfolder or something that's left out.
+  claim if succeeds { @names_seen() == (old self).names_seen() + 1 }
+  claim @unnamed_gaps() == (old self).unnamed_gaps()
+
   // Asking takes a noticeable share of the time that a name in the kernel's cache does.
   if @inspected % names_between_pauses == names_between_pauses - 1 { stop_if_interrupted() }
   @inspected += 1
@@ -78,6 +89,8 @@ fn Reading.inspect_batch(edit self, names: [u8]) {
 
 // Reads a batch of the names in the folder that the cursor is in.
 pub fn read_batch(names: [u8]) -> Reading {
+  claim if succeeds { result.unnamed_gaps() == 0 }
+
   stop_if_interrupted()
   var reading = Reading {}
   reading.inspect_batch(names)
@@ -86,6 +99,8 @@ pub fn read_batch(names: [u8]) -> Reading {
 
 // Lists the folder that the cursor is in, whose own facts are given.
 pub fn read_folder(facts: Facts) -> Reading {
+  claim if succeeds { result.unnamed_gaps() == 0 }
+
   stop_if_interrupted()
   var reading = Reading { tally: Tally.of_folder(facts) }
   var entries = Tree.list_more(true), has_ended = entries.is_empty()
