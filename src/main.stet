@@ -123,6 +123,8 @@ fn exit_code(whole: Scope) -> u8 {
 }
 
 fn estimate(folder: cli.File, options: Options) -> u8 {
+  claim before Signals.exit_with_signal(_) { io.write_stdout returned _ }
+
   top = system.raw_name_bytes(folder.text())
   disk = DiskTree.open(folder.path()) catch e {
     io.print_error("treesize: {wording.name(top)}: {why_not_opened(e.reason)}")

@@ -49,6 +49,28 @@ test "a few descents that dominate unsettle it, until many more have been made" 
   expect series.estimate(0.0, 1000).doubt is none
 }
 
+// The rule in NOTES.md, worked out afresh from all of the descents.
+fn plainly_dominated(finds: [F64]) -> Bool {
+  weighted = List.filled_by(finds.size, index => (F64(index + 1), finds[index]))
+  weights = weighted.sum(((weight, _)) => weight)
+  mean = weighted.sum(((weight, find)) => weight * find) / weights
+  heaviest = weighted.sorted_by(((weight, find)) => -weight * find)
+  heaviest.first_items(5).sum(((weight, find)) => weight * max(find - mean, 0.0)) / weights
+    > 0.05 * mean
+}
+
+test "it's settled just when no few descents have dominated in its later half" (seed: Int) {
+  var rng = random.new(seed), finds = List<F64>(), series = Series {}, last_dominated = 0
+  spread = 1.5 * rng.float()
+  for count in 1..=300 {
+    find = (spread * rng.normal()).exp()
+    finds.push(find)
+    series.add(0.0, find)
+    if plainly_dominated(finds) { last_dominated = count }
+    expect (series.estimate(0.0, 50).doubt is none) == (count >= max(50, 2 * last_dominated))
+  }
+}
+
 test "a count that passes the range unsettles it, and lifts it" {
   estimate = series_of(List.filled(1000, 100.0)).estimate(200.0, 1000)
   expect estimate.doubt == :overtaken and estimate.low == 200.0 and estimate.value == 200.0
