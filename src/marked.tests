@@ -14,7 +14,8 @@ pub type MarkedTree {
   pub readonly files: List<Text> = [],      // the marked ones, and empty ones that widen a folder
   pub readonly refused: Set<Text> = Set(),  // the broken paths that a cursor has run into
   entries: Map<Text, List<unix.Entry>> = Map(),
-  broken: Map<Text, Obstacle> = Map(),
+  broken: Map<Text, (Obstacle, Int)> = Map(),  // each from this step on
+  steps: Int = 0,
   cursor: Text = "",
   above: List<Text> = [],
 }
@@ -60,15 +61,21 @@ pub fn MarkedTree.new(edit rng: random.Rng) -> MarkedTree {
   tree
 }
 
-// From now on, it fails as if it had vanished or been denied just after its folder was listed.
-pub fn MarkedTree.break_path(edit self, path: Str, obstacle: Obstacle) { @broken[path] = obstacle }
+// After this many more steps to any name, it fails as if it had vanished or been denied just after
+// its folder was listed.
+pub fn MarkedTree.break_path(edit self, path: Str, obstacle: Obstacle, delay: Int) {
+  if not @broken.has(path) { @broken[path] = (obstacle, @steps + delay) }
+}
 
 pub fn times_counted(tally: Tally, mark: Int) -> Int {
   Int((tally.apparent / parts_per_byte) >> (2 * mark)) % 4
 }
 
 fn MarkedTree.pass(edit self, path: Str) {
-  obstacle = copy (@broken.get(path) else return)
+  @steps += 1
+  (obstacle, from) = copy (@broken.get(path) else return)
+  if @steps < from { return }
+
   @refused.add(path)
   fail obstacle
 }

@@ -260,6 +260,18 @@ test "with a full cache, sampling goes on and its range still holds the total" {
   expect estimate.high is some(high) and estimate.low < tree.exact_total(:files) < high
 }
 
+test "with a nearly full cache, every round counts something, whatever its descents take" {
+  var survey = Survey.new(each(0..4))
+  with Tree = MadeUpTree.new(:deep_spine, 3000) {
+    while not survey.whole.is_finished {
+      survey.cache_limit = survey.memory()
+      effort = survey.whole.counted.effort()
+      _ = rounds.advance(edit survey, Pace { descents: 100 })
+      expect survey.whole.counted.effort() > effort
+    }
+  }
+}
+
 test "with a full cache, each gap is still reported just once" {
   for index in 0..40 {
     Fs.write_file("top/{index}/open/file", "abc")
@@ -428,7 +440,8 @@ fn survey_as_it_breaks(seed: Int) {
     while rng.chance(breakages) {
       path = copy (rng.choice(if rng.chance(0.8) { tree.folders } else { tree.marked }) else break)
       if path.is_empty() and survey.whole.descents() < 3 { continue }
-      tree.break_path(path, if rng.chance(0.5) { :vanished } else { :unreadable(:denied) })
+      obstacle: Obstacle = if rng.chance(0.5) { :vanished } else { :unreadable(:denied) }
+      tree.break_path(path, obstacle, delay: if rng.chance(0.5) { 0 } else { rng.below(40) })
     }
 
     with Tree = edit tree {
