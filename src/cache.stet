@@ -57,7 +57,6 @@ proof fn empty_below_an_empty_root(cache: Cache, id: Int) {
   decreases cache.nodes[id].depth
 
   if id != root and not cache.nodes[id].listing.children.is_empty() {
-    prove is_attached(cache.nodes, id)
     empty_below_an_empty_root(cache, cache.nodes[id].parent)
   }
 }

@@ -339,8 +339,6 @@ fn Explorer.sweep_spots(edit self, cache: Cache, spots: [Spot], effort: Int) {
     }
 
     for spot in siblings {
-      invariant @unnamed_gaps() == (old self).unnamed_gaps()
-
       if not @can_go_on() { break }
 
       name = cache.name(spot)

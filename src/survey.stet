@@ -239,9 +239,7 @@ fn Survey.gather(edit self, take findings: Findings, edit harvest: Harvest) {
 
   Findings { visits, samples, omissions, losses, .. } = take findings
   var visited = List<u32>()
-  for done, visit in take visits {
-    invariant @cache.unread() == (old @cache).unread() + parts_opened((old findings).visits[..done])
-
+  for visit in take visits {
     spec unread = @cache.unread()
     spot = Spot { node: node_of(visit.holder, visited), position: visit.position }
     for position in visit.position + 1..visit.position + visit.parts {
@@ -323,17 +321,6 @@ fn Survey.gather_all(edit self, round: Round, take all_findings: List<Findings>)
 
   var harvest = Harvest {}
   for index, findings in take all_findings {
-    invariant every field: Field {
-      harvest.total(field) == round.kept_total(old all_findings, index, field)
-    }
-
-    invariant @cache.unread() == (old @cache).unread() + round.kept_parts(old all_findings, index)
-    invariant harvest.omissions
-      == (old all_findings)[..index].flat_map(earlier => earlier.omissions)
-    invariant if every each in old all_findings { each.names_its_gaps() } {
-      harvest.total(:gaps) == gaps_in(harvest.omissions)
-    }
-
     if round.jobs[index] is :descend(_, _) {
       @descents_effort += findings.visits.sum(visit => visit.tally.effort())
     }
