@@ -28,6 +28,7 @@
 - A range's top is `?` under 30 descents, if the count has overtaken the range, or if no descent has found any of that measure. So a tree with no allocated space at all never settles.
 - A run stops once the whole tree is settled, and its three ranges have been within `--within` for the later half of the descents. It doesn't wait for the branches.
 - After 200 descents, and once they seem to have read 1% of the tree, it also counts parts outright if that looks quicker than settling, as it always does with `--within 0`. Descents are then far fewer, and the number in the report leaves the counting out.
+- Once over half of the tree seems to have been read, and it's counting, the top of the whole tree's range also covers what the newest round's descents say by themselves.
 - An interrupted round's descents aren't used as samples, though what they read is counted.
 - Each branch is estimated separately, so the branches needn't add up to the whole.
 - Running estimates come after 1 s, and then at gaps that double up to a minute. They come only between rounds, and a round reads up to about 128,000 names, so on a slow disk they can be late.

@@ -27,6 +27,14 @@ test "a usual run on a lopsided tree sweeps, and its ranges hold if it's cut sho
   expect outcome.total(:cut_short).ranges >= 10 and outcome.verdict() == :honest
 }
 
+// About 1 run in 30 settles on this tree before its count ends. These two had missed the big homes.
+test "ranges hold late in a sweep, when it has counted what the earlier descents missed" {
+  set_time_limit(120s)
+  tree = MadeUpTree.new(:homes, full_size)
+  run = survey_once(tree, Truths.of(tree), Goal.new(0.0), each(74, 332))
+  expect run.ranges.size >= 8 and run.ranges.all(range => range.held)
+}
+
 // Its last batch is short, and is seldom drawn.
 test "the range of a flat folder whose batches nearly all agree holds its file count" {
   set_time_limit(120s)

@@ -89,13 +89,25 @@ fn Series.standard_error(self) -> F64 {
   (@squared_deviations + @squared_weights * offset * offset).sqrt() / @weights
 }
 
+// How far the total may be above the mean. It needs at least one descent.
+pub fn Series.room_above(self) -> F64 {
+  standard_errors_above * @standard_error()
+    + unseen_descents * @heaviest[0].weighted_find / @weights
+}
+
 pub fn Series.is_dominated(self) -> Bool {
   lift = @heaviest.sum(descent => descent.weight * max(descent.figure - @mean, 0.0))
   lift > dominant_share * @mean * @weights
 }
 
-// `counted` is all that has been counted by now, which the total can't be less than.
-pub fn Series.estimate(self, counted: F64, descents_to_settle: Int) -> Estimate {
+// `counted` is all that has been counted by now, which the total can't be less than. The top
+// of the range is at least `least_top`.
+pub fn Series.estimate(
+  self,
+  counted: F64,
+  descents_to_settle: Int,
+  least_top: F64 = 0.0,
+) -> Estimate {
   claim if not counted.is_nan() { counted <= result.low <= result.value }
   claim if result.high is some(high) and not counted.is_nan() { result.value <= high }
   claim if @is_dominated() or @count < descents_to_settle { result.doubt is not none }
@@ -108,7 +120,7 @@ pub fn Series.estimate(self, counted: F64, descents_to_settle: Int) -> Estimate 
   error = @standard_error()
   below =
     standard_errors_below * error + unseen_descents * F64(@count) * (value - counted) / @weights
-  above = standard_errors_above * error + unseen_descents * @heaviest[0].weighted_find / @weights
+  above = @room_above()
   doubt: Doubt? = if counted > @mean + above {
     :overtaken
   } else if @heaviest[0].weighted_find == 0.0 {
@@ -129,7 +141,7 @@ pub fn Series.estimate(self, counted: F64, descents_to_settle: Int) -> Estimate 
   high = if doubt == :overtaken or doubt == :nothing_found {
     none
   } else {
-    some(at_least(value, value + above))
+    some(at_least(at_least(value, least_top), value + above))
   }
 
   low = if @mean - below < value { at_least(counted, @mean - below) } else { value }

@@ -23,6 +23,7 @@ pub type Scope {
   pub readonly counted: Tally = Tally {},
   pub readonly is_finished: Bool = false,
   series: [Series; 3] = [Series.new(), Series.new(), Series.new()],  // one for each Measure
+  least_tops: Amounts = [0.0; 3],  // of its ranges, late in a sweep
   descents_to_settle: Int,
 }
 
@@ -38,7 +39,7 @@ pub fn Scope.estimate(self, measure: Measure) -> Estimate {
 
   counted = @counted.amount(measure)
   if @is_finished { return Estimate.exact(counted) }
-  @series[Int(measure)].estimate(counted, @descents_to_settle)
+  @series[Int(measure)].estimate(counted, @descents_to_settle, @least_tops[Int(measure)])
 }
 
 pub fn Scope.is_settled(self) -> Bool {
@@ -337,11 +338,9 @@ fn Survey.gather_all(edit self, round: Round, take all_findings: List<Findings>)
   harvest
 }
 
-fn Survey.add_descents(edit self, take descents: List<(u32?, Finds)>, after_descent: fn(Scope)) {
+fn Survey.add_descents(edit self, descents: [(u32?, Finds)], after_descent: fn(Scope)) {
   claim @whole.counted == old @whole.counted
 
-  // A descent's weight goes by its place in the series, which mustn't depend on where it went.
-  @rng.shuffle(edit descents)
   for (branch, finds) in descents {
     if branch is some(node) and edit @open_branches.get(node) is some(open) {
       open.scope.add_descent(finds.branch)
@@ -350,6 +349,24 @@ fn Survey.add_descents(edit self, take descents: List<(u32?, Finds)>, after_desc
     @whole.add_descent(finds.whole)
     @whole_effort.add(F64(@whole.counted.effort()), finds.effort)
     after_descent(@whole)
+  }
+}
+
+// Late in a sweep, most of a series dates from when far less was known. If those descents missed
+// the heavy parts, and the sweep then counts them, the series calms down at a low figure. The
+// newest descents do see how much is left, so a range has to reach as high as theirs would by
+// itself.
+fn Survey.raise_tops(edit self, round: Round, descents: [(u32?, Finds)]) {
+  if descents.is_empty() { return }
+
+  @whole.least_tops = [0.0; 3]
+  is_late = @effort_left() < F64(@whole.counted.effort())
+  if not (is_late and round.jobs[0] is :sweep(_, _)) { return }
+
+  for at, counted in @whole.counted.amounts() {
+    var newest = Series.new()
+    for (_, finds) in descents { newest.add(counted, finds.whole[at]) }
+    @whole.least_tops[at] = newest.mean + newest.room_above()
   }
 }
 
@@ -407,7 +424,10 @@ pub fn Survey.take_in(
   var harvest = @gather_all(round, all_findings)
   @abandon_losses(edit harvest)
   if not is_interrupted {
-    @add_descents(replace(edit harvest.descents, []), after_descent)
+    // A descent's weight goes by its place in the series, which mustn't depend on where it went.
+    @rng.shuffle(edit harvest.descents)
+    @raise_tops(round, harvest.descents)
+    @add_descents(harvest.descents, after_descent)
   }
 
   @add_tallies(harvest)
