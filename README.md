@@ -6,7 +6,7 @@ Estimates the size of a huge, changing folder tree on Linux from random descents
     out/treesize /usr                      # samples until the ranges are settled and within 10%
     out/treesize --time-limit 90m /usr     # the same, but answers before lunch in any case
     out/treesize --within 0 --plain /usr   # counts everything, and prints whole numbers
-    out/treesize --check-ranges 20         # checks the ranges on made-up trees, in about a minute
+    out/treesize --check-ranges 20         # checks the ranges on made-up trees, in a few minutes
 
 Running estimates go to standard error, and the report to standard output. Ctrl-C gets the best answer so far. It uses every core (`STET_CORES=1` makes that one), at niceness 19; to have it use only idle disk time as well, start it under `ionice -c3`. `--help` lists the other options.
 
@@ -37,17 +37,32 @@ Descents are made in rounds, whose reading is shared among the cores. When count
 slow/time.sh makes a backup tree of a million files in 270,000 folders, with homes and hard-linked snapshots, and times it. From a warm cache on 4 cores, the default survey and `--within 0` each count all of it in about 2 s and under 8 MB. One core takes 5 s, and `du` about 3 s. Nearly all of that time is in the kernel, and in the runtime's check of each call on a file.
 
 ## What's proved
-These are about single decisions. The code that feeds them and prints their answers is only tested.
-- Each name of a hard-linked file gets an equal share of its size and its space, to within a billionth of a byte.
+**Single decisions.** The code that feeds them and prints their answers is only tested.
+- Each name of a hard-linked file counts as one file, and gets an equal share of its size and its space, to within a billionth of a byte. So those never count more than once, and count in full if all of its names are read. That takes the file system's link count as true.
 - The bottom of a range is never below what has been counted, or above the estimate, provided that the count is a valid float.
 - An estimate that the dominance test flags is unsettled, and the stopping rule never accepts an unsettled one. That the test flags the right estimates is only tested.
-- The state is `exact` only for a finished count with no gaps, and is `with gaps` whenever a gap was counted. The exit code for a result is 0 only if it's settled or exact, with no gaps. Noticing the gaps is only tested.
+- The state is `exact` only for a finished count with no gaps, and is `with gaps` whenever a gap was counted. The exit code for a result is 0 only if it's settled or exact, with no gaps.
 - The device check refuses any metadata from a device other than the one it's given.
-- It asks for niceness 19 before it opens the tree.
+- It asks for niceness 19 before it opens the tree, and when it ends itself by a signal, it has written the report first.
+- `--check-ranges` calls a set of ranges honest just when at least 95% of them held.
 
-## What's only tested, or checked as it runs
+**Merging what a round found.**
+- The whole tree's count grows by exactly what the round's jobs counted, with nothing twice and nothing dropped. The exception is a descent that's forgotten to save memory, which adds nothing, and is never one that found a gap.
+- A job names as many gaps as it counts. The round passes on every one of them to be reported, and counts as many gaps as it passes on.
+- Unless a round reports something, the number of parts waiting to be read changes just by those that it counted and those that it found in them. The whole tree is finished only when none is waiting.
+- Where a sweep folds its finished parts together, their total stays the same.
+- An interrupted round adds no descents to the whole tree's estimate.
+
+These proofs stop at what a job hands in. It's only tested that a job reads each name once and notices each gap, that a folder which goes after it was listed is reported, that findings go to the right branch, and that a branch is finished only when all of it has been read.
+
+## What's checked as it runs
 - The runtime lets it read only the folder that you name, and change nothing.
-- Estimates average to the true size, and settled ranges hold it. slow/ranges.sh surveys eight made-up trees of about 500,000 folders, 100 times each. On each but `needle`, at least 99% of the settled ranges held. That check doesn't sweep, and a smaller test checks the ranges during a sweep.
+- It stops with a panic if a part would be recorded twice, or if a place in the cache would be used again while it still has parts.
+
+## What's only tested
+- Estimates average to the true size for a given number of descents. An unsettled one is often far off, and one that's cut short while counting leans low on a very lopsided tree: by about 40% on `deep_spine` with `--within 0`.
+- Settled ranges hold the true figure. `--check-ranges` surveys nine made-up trees of about 500,000 folders as usual, with `--within 0`, and by sampling alone. It scores the ranges at the end, on the way, and as if each round of a sweep had been cut short. Each measure has to hold 95% of the time, except for the sizes of `needle` and `few_giants`. If fewer held but that could be chance, it makes more runs before it decides. slow/ranges.sh runs it 100 times over, and the tests run smaller versions, one of which really interrupts sweeps.
 - Full counts, of the whole tree and of each branch, match a plain walk on generated trees, and `du` and `find` on real ones. A seed gives the same report on one core as on five.
-- Links aren't followed, mounts aren't entered, and folders that vanish, are swapped or fail are reported. Denied folders and bind mounts are tested only on a simulated disk.
+- On trees that break during a survey, each round reports all the gaps that it met, no file is counted twice, and in the end each file is counted or is in a reported gap.
+- Links aren't followed, mounts aren't entered, and folders that vanish, are swapped, are denied or fail are reported. Bind mounts and failing calls are tested only on a simulated disk.
 - Signals, the time limit, the running estimates and the cache's limit.
