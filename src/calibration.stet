@@ -1,5 +1,4 @@
 // Checks the ranges against exact counts, by surveying made-up trees many times.
-import arrays
 import cores
 import random
 import ./exploring { Findings, explore_in_turn }
@@ -63,7 +62,9 @@ fn Run.look_at(edit self, occasion: Occasion, scope: Scope, truths: Amounts) {
 data Truths { whole: Amounts, branches: Map<List<u8>, Amounts> }
 
 fn exact_totals(tree: MadeUpTree, branch: [u8]?) -> Amounts {
-  arrays.map([Measure.allocated, :apparent, :files], measure => tree.exact_total(measure, branch))
+  var totals = [0.0; 3]
+  for at, measure in Measure.all { totals[at] = tree.exact_total(measure, branch) }
+  totals
 }
 
 fn Truths.of(tree: MadeUpTree) -> Truths {
