@@ -1,6 +1,8 @@
 import ./exploring { explore_in_turn }
 import ./made_up { MadeUpTree, Shape }
-import ./survey { Survey }
+import ./pruned { PrunedTree }
+import ./rounds
+import ./survey { Pace, Survey }
 import ./tree { Tree }
 
 // Returns the final scope, and the number of descents after which it was last not good enough.
@@ -59,4 +61,31 @@ test "with a small cache, whole rounds stay near its limit, and the count still 
 
   expect most_memory < limit * 5 / 4
   expect survey.whole.counted.amount(:files) == tree.exact_total(:files)
+}
+
+test "a run that loses half of the tree on its way leaves that out of its answer" {
+  var survey = Survey.new(1), goal = Goal.new(0.1, may_sweep: false), pruned = PrunedTree.new()
+  with Tree = MadeUpTree.new(:even, 100_000) {
+    while not goal.is_reached(survey.whole) {
+      if survey.whole.descents() > 1900 {
+        for branch in ["d0", "d1", "d2", "d3"] { pruned.prune(branch, :vanished) }
+      }
+
+      with Tree = edit pruned { _ = goal.advance(edit survey, explore_in_turn) }
+    }
+
+    answer = copy survey.whole
+    with Tree = edit pruned {
+      while not survey.whole.is_finished {
+        _ = rounds.advance(edit survey, Pace { descents: 0, sweeping: 100_000 })
+      }
+    }
+
+    expect answer.counted.gaps == 4 and not answer.is_finished
+    for measure in Measure.all {
+      estimate = answer.estimate(measure)
+      expect estimate.low <= survey.whole.counted.amount(measure)
+      expect estimate.high is some(high) and survey.whole.counted.amount(measure) <= high
+    }
+  }
 }
