@@ -5,12 +5,14 @@ import system { FakeDisk }
 import tasks
 import unix
 import ./disk { DiskTree }
-import ./made_up { MadeUpTree }
+import ./made_up { MadeUpTree, Shape }
 import ./marked { MarkedTree }
 import ./plain
+import ./pruned { PrunedTree }
 import ./rounds
 import ./tally { Facts }
 import ./tree { Obstacle, Tree }
+import ./verdict { Score }
 
 with Fs, Disk, FileInfo, FileControl = FakeDisk.new()
 
@@ -468,4 +470,79 @@ test "as a tree breaks, no file is counted twice, and each is counted or is in a
 test "a gap is reported in the round that finds it" {
   set_time_limit(120s)
   for seed in 0..300 { survey_as_it_breaks(seed) }
+}
+
+// What goes in the middle of a survey. Most of the last kind have been listed, but not read.
+type Pruning = big_branch | inside_big_branch | first_third_of_branches
+
+fn Survey.paths_to_prune(self, pruning: Pruning, tree: MadeUpTree) -> List<List<u8>> {
+  biggest = copy @biggest_branches()[0].name
+  match pruning {
+    :big_branch => [biggest]
+    :inside_big_branch => [concat([biggest, "/d0"]), concat([biggest, "/d2"])]
+    :first_third_of_branches => {
+      names = tree.branch_names()
+      copy names[..names.size.ceil_div(3)]
+    }
+  }
+}
+
+// The whole tree, whose name here is empty, and its biggest branches.
+fn Survey.scopes(self) -> List<Branch> {
+  [Branch { name: [], scope: @whole }] + @biggest_branches()
+}
+
+// Scores the settled ranges that follow the last report of something that went. The true figure is
+// what the survey comes to when it has read all that it still can.
+fn score_after_pruning(shape: Shape, pruning: Pruning, seed: Int) -> Score {
+  var tree = MadeUpTree.new(shape, 30_000), pruned = PrunedTree.new(), rng = random.new(seed)
+  var survey = Survey.new(seed, 3), looks = List<Branch>()
+  with Tree = edit tree {
+    for _ in 0..10 + rng.below(30) { _ = rounds.advance(edit survey, Pace { descents: 100 }) }
+  }
+
+  // Only a folder that vanishes can be told from one that was always out of reach, before it's
+  // read.
+  obstacles: List<Obstacle> = [:vanished, :unreadable(:denied), :mount_point]
+  is_unread = pruning is :first_third_of_branches
+  obstacle = obstacles[if is_unread { 0 } else { rng.below(3) }]
+  for path in survey.paths_to_prune(pruning, tree) { pruned.prune(path, obstacle) }
+
+  pace = Pace { descents: 100, sweeping: if is_unread or rng.chance(0.5) { 3000 } else { 0 } }
+  var round_count = 0
+  with Tree = edit tree {
+    with Tree = edit pruned {
+      while not survey.whole.is_finished {
+        round_count += 1
+        is_watched = round_count <= 50
+        next = if is_watched { pace } else { Pace { descents: 0, sweeping: 100_000 } }
+        if not rounds.advance(edit survey, next).is_empty() { looks.clear() }
+        if is_watched { looks.append(survey.scopes()) }
+      }
+    }
+  }
+
+  truths = Map.of(survey.scopes(), last => (copy last.name, last.scope.counted))
+  var ranges = 0, held = 0
+  for look in looks {
+    truth = truths.get(look.name) else continue
+    for measure in Measure.all {
+      estimate = look.scope.estimate(measure)
+      if not look.scope.is_finished and estimate.doubt is none and estimate.high is some(high) {
+        ranges += 1
+        if estimate.low <= truth.amount(measure) <= high { held += 1 }
+      }
+    }
+  }
+
+  Score { ranges, held }
+}
+
+test "whatever goes during a survey, settled ranges hold what's left once it has been reported" {
+  set_time_limit(120s)
+  pruning = each(Pruning.all)
+  shapes: List<Shape> = [:even, :heavy_branch, :homes, :deep_spine, :snapshots, :spool]
+  scores = List.filled_by(18, seed => score_after_pruning(shapes[seed % 6], pruning, seed))
+
+  expect verdict.judge(scores) == :honest and verdict.total(scores).ranges >= 500
 }
