@@ -12,7 +12,7 @@
 1. The estimate doesn't lean high or low, however lopsided the tree is, and a tree that's read to the end gets its exact count.
 2. A range that's called settled holds the true figure at least 19 times in 20, unless some of the data is in places too rare for the descents to have met several times, as above, and no range goes below what has already been counted.
 3. While a few descents dominate the total, I'm told that it's unsettled, and the program doesn't stop by itself.
-4. A folder that vanished or couldn't be read is reported, and never passes for an empty one.
+4. A folder that vanished or couldn't be read is reported, never passes for an empty one, and from then on is left out of the estimates.
 5. Nothing behind a symbolic link or on another file system is counted, and nothing in my tree is changed.
 6. Each name of a hard-linked file counts as one file, with an equal share of its size and its space. So those are never counted more than once, and are counted in full only if all of its names are in the tree and can be read.
 7. It runs at low priority, and when I interrupt it, I get its best answer so far.
@@ -22,6 +22,7 @@
 - Allocated space includes the folders' own blocks. Apparent size doesn't.
 - Each folder is counted as it was when it was read, even in an `exact` figure. Later changes to it are missed, and a folder that's moved during a run can be counted twice.
 - If a folder vanishes after part of it was read, that part stays counted, and the rest is a gap. A file that vanishes between being listed and being inspected is a gap too.
+- When a partly read folder is lost, or an unread one vanishes, a guess at what was left in it is taken off the estimate, and widens the range. If such losses pass a quarter of the range's upper half, that estimate starts again, and is unsettled until it has enough new descents. The report's number of descents still includes the old ones.
 - A mount point is named as skipped, and isn't a gap. That includes a bind mount of a folder, and anything with a device number of its own, such as a Btrfs subvolume.
 - The report names the first 10 gaps and the first 10 mount points. Standard error names them all, even with `--quiet`.
 - An estimate is unsettled until it has 2,000 descents (200 for a branch). It's also unsettled if its five heaviest descents lift it by over 5%, or did so at any time in the later half of its descents.

@@ -216,6 +216,23 @@ fn Cache.guesses(self, node: Node) -> List<Amounts> {
   node.listing.children.map(child => @guess(child, per_hint))
 }
 
+// Guesses how much is still unread in a node, as of the last `tidy`.
+pub fn Cache.guess_left(self, node: u32) -> Amounts { @nodes[node].guess else [0.0; 3] }
+
+// Guesses how much of an unread part is at these paths. A batch is shared evenly among its names.
+pub fn Cache.guess_at_paths(self, spot: Spot, paths: Set<List<u8>>) -> Amounts? {
+  folder = @path(spot.node)
+  separator = if folder.is_empty() { "" } else { "/" }
+  names = @name(spot).split('/').list()
+  matching = names.count(name => paths.has(concat([folder, separator, name])))
+  if matching == 0 { return none }
+
+  node = @nodes[spot.node]
+  var guess = @guess(node.listing.children[spot.position], try @amounts_per_hint(node))
+  for edit amount in guess { amount *= F64(matching) / F64(names.size) }
+  guess
+}
+
 fn Cache.mark_stale(edit self, node: u32) {
   claim @nodes.size == old @nodes.size and @unread() == (old self).unread()
   claim every id in 0..@nodes.size { identical(@nodes[id].listing, (old @nodes)[id].listing) }

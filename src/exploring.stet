@@ -12,6 +12,14 @@ pub type Job =
   | descend(Arrival, seed: u64)
   | sweep(List<Spot>, effort: Int)  // counts these parts in order, until it has spent the effort
 
+// Returns the unread parts that it goes on from.
+pub fn Job.spots(self) -> List<Spot> {
+  match self {
+    :descend(arrival, _) => [arrival.spot]
+    :sweep(spots, _) => spots
+  }
+}
+
 // Something that's left out of the figures. Its path starts at the top, and is empty for the top.
 pub data Omission { path: List<u8>, obstacle: Obstacle }
 

@@ -89,3 +89,23 @@ test "a run that loses half of the tree on its way leaves that out of its answer
     }
   }
 }
+
+test "a tree that keeps losing small folders settles about as soon as one that doesn't" {
+  set_time_limit(120s)
+  var survey = Survey.new(1), goal = Goal.new(0.1, may_sweep: false), pruned = PrunedTree.new()
+  with Tree = MadeUpTree.new(:even, 100_000_000) {
+    while not goal.is_reached(survey.whole) {
+      for spot in survey.cache.first_unread(200) {
+        folder = survey.cache.path(spot.node)
+        if folder.count(byte => byte == '/') >= 3 {
+          pruned.prune(concat([folder, "/", survey.cache.name(spot)]), :vanished)
+        }
+      }
+
+      with Tree = edit pruned { _ = goal.advance(edit survey, explore_in_turn) }
+    }
+  }
+
+  (unchanging, _) = run(:even, 100_000_000, 0.1, may_sweep: false)
+  expect survey.whole.counted.gaps >= 100 and survey.whole.descents() < 2 * unchanging.descents()
+}

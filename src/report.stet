@@ -110,6 +110,7 @@ fn unsettled_note(whole: Scope) -> Text? {
   doubt = try Doubt.all.first_where(doubt => has_doubt(whole, doubt))
   reason = match doubt {
     :too_few_descents => "there have been too few descents"
+    :too_few_since_loss => "there have been too few descents since part of the tree was lost"
     :dominated => "a few descents dominate the total"
     :lately_dominated => "until lately, a few descents dominated the total"
     :nothing_found => "the descents have found nothing to scale up yet"

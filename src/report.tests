@@ -2,6 +2,7 @@ import file_details
 import system { FakeDisk }
 import ./disk { DiskTree }
 import ./made_up { MadeUpTree }
+import ./pruned { PrunedTree }
 import ./rounds { descend }
 import ./tree { Tree }
 
@@ -68,4 +69,19 @@ test "the report says when a few descents dominate" {
   expect notes[0] == "The estimate is unsettled: a few descents dominate the total."
   expect notes[1].starts_with("No descent reached 2,")
   expect notes[2].contains("no range allows for large files or folders")
+}
+
+test "the report says when the estimate has had to start again" {
+  var survey = Survey.new(1), pruned = PrunedTree.new()
+  with Tree = MadeUpTree.new(:even, 100_000) {
+    for _ in 0..500 { _ = descend(edit survey) }
+    pruned.prune("d0", :vanished)
+    with Tree = edit pruned {
+      while survey.whole.counted.gaps == 0 { _ = descend(edit survey) }
+    }
+  }
+
+  expect survey.whole.descents() > 500
+  expect Report.new("top", :rounded).notes(survey)[0]
+    == "The estimate is unsettled: there have been too few descents since part of the tree was lost."
 }

@@ -3,6 +3,10 @@
 // Each descent gives an unbiased figure for the total: what had been counted before it, plus what
 // it found, divided by the odds of finding it. Later descents have less left to guess, so the nth
 // has weight n. The weights mustn't depend on what was found, or the mean would be biased.
+//
+// When part of the tree is lost, the descents before that are of a bigger tree, and there's only a
+// guess at how much bigger. A small loss is taken off, and widens the range. After a large one, the
+// series has to restart.
 
 // With fewer descents than this, nothing is said about how high the total may be.
 const descents_for_a_range = 30
@@ -22,12 +26,15 @@ const unseen_descents = 4.6
 const few = 5
 const dominant_share = 0.05
 
+// Losses are large once they come to this share of the room above the mean.
+const large_loss = 0.25
+
 data Descent { weight: F64, figure: F64, weighted_find: F64 }
 
 pub type Series {
   pub readonly count: Int = 0,
   weights: F64 = 0.0,
-  pub readonly mean: F64 = 0.0,
+  mean: F64 = 0.0,
 
   // The variance of a weighted mean needs the figures' moments under the squared weights.
   squared_weights: F64 = 0.0,
@@ -36,6 +43,9 @@ pub type Series {
 
   last_dominated: Int = 0,       // the count at that time
   heaviest: List<Descent> = [],  // the few with the largest weighted finds, largest first
+
+  weighted_losses: F64 = 0.0,  // each times the weights of the descents before it
+  carried_over: F64? = none,   // from before a restart, until there are descents enough
 }
   claim 0 <= @last_dominated <= @count and @heaviest.size == min(@count, few)
 
@@ -44,6 +54,7 @@ pub fn Series.new() -> Series { Series {} }
 // Why an estimate is unsettled.
 pub type Doubt =
   | too_few_descents
+  | too_few_since_loss
   | dominated
   | lately_dominated
   | nothing_found
@@ -84,6 +95,34 @@ pub fn Series.add(edit self, counted_before: F64, find: F64) {
   if @is_dominated() { @last_dominated = @count }
 }
 
+// Records that about this much of the tree, which hadn't been counted, can't be read any more.
+pub fn Series.take_off(edit self, lost: F64) {
+  claim @count == old @count
+
+  @weighted_losses += lost * @weights
+  @carried_over = @carried_over.map(value => value - lost)
+}
+
+// About how much of the mean has been lost. It fades as later descents outweigh the earlier ones.
+fn Series.losses(self) -> F64 {
+  if @count == 0 { 0.0 } else { @weighted_losses / @weights }
+}
+
+pub fn Series.needs_restart(self) -> Bool { @count > 0 and @losses() > large_loss * @room_above() }
+
+// Drops its descents, and keeps only their figure.
+pub fn Series.restart(edit self) {
+  claim @count == 0
+
+  self = Series { carried_over: @figure() }
+}
+
+// Its best figure for the total.
+pub fn Series.figure(self) -> F64 {
+  if @count < descents_for_a_range and @carried_over is some(value) { return value }
+  @mean - @losses()
+}
+
 fn Series.standard_error(self) -> F64 {
   offset = @squared_mean - @mean
   (@squared_deviations + @squared_weights * offset * offset).sqrt() / @weights
@@ -112,23 +151,26 @@ pub fn Series.estimate(
   claim if result.high is some(high) and not counted.is_nan() { result.value <= high }
   claim if @is_dominated() or @count < descents_to_settle { result.doubt is not none }
 
-  value = at_least(counted, @mean)
+  figure = @figure()
+  value = at_least(counted, figure)
+  too_few: Doubt = if @carried_over is none { :too_few_descents } else { :too_few_since_loss }
   if @count < descents_for_a_range {
-    return Estimate { value, low: counted, high: none, doubt: :too_few_descents }
+    return Estimate { value, low: counted, high: none, doubt: too_few }
   }
 
-  error = @standard_error()
-  below =
-    standard_errors_below * error + unseen_descents * F64(@count) * (value - counted) / @weights
-  above = @room_above()
-  doubt: Doubt? = if counted > @mean + above {
+  // What was lost may have been nothing, or twice the guess.
+  below = standard_errors_below * @standard_error()
+    + unseen_descents * F64(@count) * (value - counted) / @weights
+    + @losses()
+  above = @room_above() + @losses()
+  doubt: Doubt? = if counted > figure + above {
     :overtaken
   } else if @heaviest[0].weighted_find == 0.0 {
     :nothing_found
   } else if @is_dominated() {
     :dominated
   } else if @count < descents_to_settle {
-    :too_few_descents
+    too_few
   } else if @count - @last_dominated < @last_dominated {
     // The series that calm down soonest are those that have missed the heavy descents. So one has
     // to stay calm for as long again.
@@ -144,7 +186,7 @@ pub fn Series.estimate(
     some(at_least(at_least(value, least_top), value + above))
   }
 
-  low = if @mean - below < value { at_least(counted, @mean - below) } else { value }
+  low = if figure - below < value { at_least(counted, figure - below) } else { value }
   Estimate { value, low, high, doubt }
 }
 

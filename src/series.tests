@@ -94,3 +94,28 @@ test "settled ranges hold the mean of a skewed distribution" {
 
   expect settled >= 20 and held * 20 >= settled * 19
 }
+
+test "a small loss is taken off, and widens the range at both ends" {
+  var series = series_of(List.filled(1000, 100.0))
+  before = series.estimate(10.0, 1000)
+  series.take_off(0.2)
+  after = series.estimate(10.0, 1000)
+  expect not series.needs_restart() and after.doubt is none and is_close(after.value, 99.8)
+  expect after.low < before.low - 0.39 and is_close(after.high else 0.0, before.high else 1.0)
+}
+
+test "after a large loss, it gives what seems to be left until new descents can say" {
+  var series = series_of(List.filled(1000, 100.0))
+  series.take_off(25.0)
+  expect series.needs_restart()
+
+  series.restart()
+  for _ in 0..each(0, 29) { series.add(0.0, 60.0) }
+  series.take_off(5.0)
+  estimate = series.estimate(10.0, 1000)
+  expect is_close(estimate.value, 70.0) and estimate.high is none
+  expect estimate.doubt == :too_few_since_loss
+
+  for _ in 0..1000 { series.add(0.0, 55.0) }
+  expect series.estimate(10.0, 1000).doubt is none and (series.figure() - 55.0).abs() < 0.01
+}

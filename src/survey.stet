@@ -24,10 +24,11 @@ pub type Scope {
   pub readonly is_finished: Bool = false,
   series: [Series; 3] = [Series.new(), Series.new(), Series.new()],  // one for each Measure
   least_tops: Amounts = [0.0; 3],  // of its ranges, late in a sweep
+  descents_dropped: Int = 0,  // by restarts
   descents_to_settle: Int,
 }
 
-pub fn Scope.descents(self) -> Int { @series[0].count }
+pub fn Scope.descents(self) -> Int { @descents_dropped + @series[0].count }
 
 // Covers only what can be read. See `counted.gaps`.
 pub fn Scope.estimate(self, measure: Measure) -> Estimate {
@@ -49,6 +50,18 @@ pub fn Scope.is_settled(self) -> Bool {
 // Adds a descent that began when the scope had counted what it has now.
 fn Scope.add_descent(edit self, finds: Amounts) {
   for at, counted in @counted.amounts() { @series[at].add(counted, finds[at]) }
+}
+
+// Takes what has been lost out of its estimates. Returns whether they had to restart.
+fn Scope.take_off(edit self, lost: Amounts) -> Bool {
+  claim @counted == old @counted and @descents() == (old self).descents()
+
+  for at, amount in lost { @series[at].take_off(amount) }
+  if not @series.any(series => series.needs_restart()) { return false }
+
+  @descents_dropped = @descents()
+  for edit series in @series { series.restart() }
+  true
 }
 
 // A folder directly inside the top. Its estimate comes from just the descents that entered it.
@@ -103,7 +116,7 @@ pub fn Survey.unread_branches(self) -> Int { @cache.unread_branches() }
 
 // Estimates the effort of reading the rest of the tree.
 pub fn Survey.effort_left(self) -> F64 {
-  max(@whole_effort.mean - F64(@whole.counted.effort()), 0.0)
+  max(@whole_effort.figure() - F64(@whole.counted.effort()), 0.0)
 }
 
 // How much to do in one round.
@@ -165,6 +178,7 @@ data Harvest {
   descents: List<(u32?, Finds)> = [],
   losses: List<(u32, Omission)> = [],  // each with a node that's at or below it
   omissions: List<Omission> = [],
+  abandoned: List<(u32?, Amounts)> = [],  // a guess at what was still unread in each loss
 }
 
 spec fn Harvest.total(self, field: Field) -> Int { @tallies.sum(entry => entry.1.field(field)) }
@@ -304,6 +318,38 @@ fn Survey.abandon_losses(edit self, edit harvest: Harvest) {
     })
 
     harvest.omissions.push(omission)
+    harvest.abandoned.push((@cache.branch(folder), @cache.guess_left(folder)))
+  }
+}
+
+// Guesses what was in each unread part that has vanished, by branch. One that can't be read isn't
+// among them, since as far as anyone can tell, no earlier descent could have read it either.
+fn Survey.guess_vanished(self, round: Round, all_findings: [Findings]) -> List<(u32?, Amounts)> {
+  var guesses = List<(u32?, Amounts)>()
+  for index, findings in all_findings {
+    vanished = findings.omissions.filter(omission => omission.obstacle is :vanished)
+    if vanished.is_empty() { continue }
+
+    paths = Set.of(vanished.map(omission => copy omission.path))
+    for spot in round.jobs[index].spots() {
+      guess = @cache.guess_at_paths(spot, paths) else continue
+      guesses.push((@cache.branch(spot.node), guess))
+    }
+  }
+
+  guesses
+}
+
+// The earlier descents stood for these parts too, and the figures have to leave them out.
+fn Survey.take_off(edit self, lost: [(u32?, Amounts)]) {
+  claim @whole.counted == old @whole.counted and @whole.descents() == (old @whole).descents()
+
+  for (branch, amounts) in lost {
+    if branch is some(node) and edit @open_branches.get(node) is some(open) {
+      _ = open.scope.take_off(amounts)
+    }
+
+    if @whole.take_off(amounts) { @whole_effort.restart() }
   }
 }
 
@@ -366,7 +412,7 @@ fn Survey.raise_tops(edit self, round: Round, descents: [(u32?, Finds)]) {
   for at, counted in @whole.counted.amounts() {
     var newest = Series.new()
     for (_, finds) in descents { newest.add(counted, finds.whole[at]) }
-    @whole.least_tops[at] = newest.mean + newest.room_above()
+    @whole.least_tops[at] = newest.figure() + newest.room_above()
   }
 }
 
@@ -421,8 +467,10 @@ pub fn Survey.take_in(
   }
 
   is_interrupted = all_findings.any(findings => findings.is_interrupted)
+  vanished = @guess_vanished(round, all_findings)
   var harvest = @gather_all(round, all_findings)
   @abandon_losses(edit harvest)
+  @take_off(vanished + harvest.abandoned)
   if not is_interrupted {
     // A descent's weight goes by its place in the series, which mustn't depend on where it went.
     @rng.shuffle(edit harvest.descents)

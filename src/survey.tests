@@ -153,7 +153,7 @@ test "over many seeds, the first few descents average to the true size of a lops
     for seed in 0..1000 {
       var survey = Survey.new(seed)
       for _ in 0..round_count { _ = rounds.advance(edit survey, pace) }
-      means.push(survey.whole.series[Int(Measure.apparent)].mean)
+      means.push(survey.whole.series[Int(Measure.apparent)].figure())
     }
 
     average = means.sum() / 1000.0
