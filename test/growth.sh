@@ -1,9 +1,10 @@
 #!/bin/sh
-# Checks that the time for a full count stays in step with the size of the tree.
+# Checks that the time for a full count stays in step with the size of the tree, whatever its shape
+# and whatever is asked for.
 set -eu
 
 python3 - <<'END'
-import os, resource, subprocess
+import os, resource, subprocess, sys
 
 def seconds(*arguments):
     """Returns the time that a full count spends outside the kernel, which load hardly affects."""
@@ -12,16 +13,28 @@ def seconds(*arguments):
     subprocess.run(command, stdout=subprocess.DEVNULL, check=True)
     return resource.getrusage(resource.RUSAGE_CHILDREN).ru_utime - before
 
-def make_file(path, size):
-    with open(path, "w") as file:
-        file.truncate(size)
-
+# Each tree has this many files, and its shape says which folder each goes in.
 count = 60_000
-for index in range(count):
-    os.makedirs(f"homes/{index}")
-    make_file(f"homes/{index}/file", index * 7919 % count)
+shapes = {
+    "even": lambda index: "/".join(f"{index:05}"),
+    "homes": lambda index: f"{index}",
+    "spool": lambda index: "all",
+}
 
-limit = 1 + 5 * seconds("homes")
-taken = seconds("--branches", str(count), "homes")
-assert taken <= limit, f"listing every home took {taken:.1f} s, and the limit is {limit:.1f} s"
+for shape, folder_of in shapes.items():
+    for index in range(count):
+        os.makedirs(f"trees/{shape}/{folder_of(index)}", exist_ok=True)
+        with open(f"trees/{shape}/{folder_of(index)}/file{index}", "w") as file:
+            file.truncate(index * 7919 % count)
+
+limit = 1 + 5 * seconds("trees/even")
+is_slow = False
+for top in [f"trees/{shape}" for shape in shapes] + ["trees"]:
+    for options in [[], ["--branches", str(count // 2)], ["--branches", str(count)], ["--cache", "1"]]:
+        taken = seconds(*options, top)
+        if taken > limit:
+            print(*options, top, f"took {taken:.1f} s, and the limit is {limit:.1f} s")
+            is_slow = True
+
+sys.exit(is_slow)
 END
