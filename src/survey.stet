@@ -77,7 +77,7 @@ pub type Survey {
   branches_wanted: Size,
   cache_limit: Int,                         // in bytes
   open_branches: Map<u32, Branch> = Map(),  // by their nodes
-  finished_branches: List<Branch> = [],     // only the biggest
+  finished_branches: List<Branch> = [],     // a shortlist of the biggest
 }
 
 pub fn Survey.new(
@@ -90,25 +90,28 @@ pub fn Survey.new(
 
 fn Survey.memory(self) -> Int { @cache.memory + @open_branches.size * open_branch_bytes }
 
-// Some file systems report no allocated space at all, so apparent size breaks ties.
-fn Scope.size_to_rank_by(self) -> (F64, F64) {
-  (@estimate(:allocated).value, @estimate(:apparent).value)
+// Sorts them with the biggest first, and drops the rest. Some file systems report no allocated
+// space at all, so apparent size breaks ties.
+fn keep_biggest(edit branches: List<Branch>, wanted: Size) {
+  branches.sort_by(branch => {
+    (-branch.scope.estimate(:allocated).value, -branch.scope.estimate(:apparent).value)
+  })
+
+  branches.truncate(wanted)
 }
 
-// Adds a branch to a list of the biggest, if it belongs there.
-fn rank(edit biggest: List<Branch>, branch: Branch, wanted: Size) {
-  size = branch.scope.size_to_rank_by()
-  position = biggest.partition_point(other => other.scope.size_to_rank_by() >= size)
-  if position < wanted {
-    biggest.insert(position, branch)
-    biggest.truncate(wanted)
-  }
+// Adds a branch to a list that includes the biggest. It's sorted only once it has doubled, so that
+// a long list costs little more for each branch than a short one.
+fn shortlist(edit branches: List<Branch>, take branch: Branch, wanted: Size) {
+  branches.push(branch)
+  if branches.size > 2 * wanted { keep_biggest(edit branches, wanted) }
 }
 
 // Returns them by allocated space, with the biggest first.
 pub fn Survey.biggest_branches(self) -> List<Branch> {
   var biggest = @finished_branches
-  for _, branch in @open_branches { rank(edit biggest, branch, @branches_wanted) }
+  for _, branch in @open_branches { shortlist(edit biggest, branch, @branches_wanted) }
+  keep_biggest(edit biggest, @branches_wanted)
   biggest
 }
 
@@ -276,7 +279,7 @@ fn Survey.gather(edit self, take findings: Findings, edit harvest: Harvest) {
     scope = Scope { descents_to_settle: descents_to_settle_branch }
     if is_finished {
       branch = Branch { name, scope: Scope { ..scope, counted: tally, is_finished } }
-      rank(edit @finished_branches, branch, @branches_wanted)
+      shortlist(edit @finished_branches, branch, @branches_wanted)
     } else {
       @open_branches[node] = Branch { name, scope }
     }
@@ -482,7 +485,7 @@ pub fn Survey.take_in(
   for node in @cache.tidy() {
     var branch = @open_branches.swap_remove(node) else continue
     branch.scope.is_finished = true
-    rank(edit @finished_branches, branch, @branches_wanted)
+    shortlist(edit @finished_branches, branch, @branches_wanted)
   }
 
   @whole.is_finished = @cache.is_finished()

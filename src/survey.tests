@@ -297,6 +297,24 @@ test "branches with the same allocated space are ranked by apparent size" {
   }
 }
 
+type FileSizes = List<u8> where it.size <= 30
+
+test "however many branches are wanted, they're the biggest, in order" (
+  sizes: FileSizes,
+  wanted: u8,
+  seed: Int,
+) {
+  io.make_folders("top", durable: false)
+  for index, size in sizes { Fs.write_file("top/{index}/file", "x".repeat(Int(size))) }
+  count = Int(wanted) % (sizes.size + 2)
+  with Tree = DiskTree.open("top") {
+    var survey = Survey.new(seed, count)
+    _ = survey.finish(paces[seed.floor_mod(paces.size)])
+    expect survey.biggest_branches().map(branch => branch.scope.counted.amount(:apparent))
+      == sizes.sorted().reversed().first_items(count).map(size => F64(size))
+  }
+}
+
 test "a name that's left out is reported by its whole path" {
   Fs.write_file("top/a/b/other/file", "abc")
   Fs.mount("top/a/b/other")
