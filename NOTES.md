@@ -3,6 +3,8 @@
 ## Open questions about the spec
 - **How honest can a range be?** It only allows for the kinds of thing that its descents have met several times. Large files or folders that are rarer than that, among ordinary-looking ones, can be left out of a settled figure, however many there are and whatever share they hold. On such a tree, every run that settles may miss. The program says so in its report, and `--within 0` counts everything.
 - **May an unsettled figure lean low?** Counting starts soonest in the runs that have missed the bulk, and descents are few after that. So on a very lopsided tree, a run that's cut short while it counts tends to be low, and says that it's unsettled. That falls short of rule 1. Mending it would take more descents, and so slow the count.
+- **What is the true size of a tree that changes during a run?** Taken as what a full count would come to, with each folder as it was when it was read. A change that's reported is left out of the estimate. Any other gives a figure between the old size and the new, and a settled range may hold neither.
+- **May a hard-linked file's shares fail to add up, if its names come or go during a run?** Each share goes by the link count at that moment. So pruning snapshots during a run can count a file more than once or only in part, even in an `exact` figure. Mending it would mean remembering every linked file that has been read.
 - **What is a "branch"?** Taken as a folder directly inside the top one, ranked by allocated space.
 - **Is a file with three names one file or three?** The spec shares only its size, so it's taken as three.
 - **Is a top that's a symbolic link followed?** "Never follows" is taken strictly, so it's refused.
@@ -10,17 +12,17 @@
 
 ## Rules that must always hold
 1. The estimate doesn't lean high or low, however lopsided the tree is, and a tree that's read to the end gets its exact count.
-2. A range that's called settled holds the true figure at least 19 times in 20, unless some of the data is in places too rare for the descents to have met several times, as above, and no range goes below what has already been counted.
+2. A range that's called settled holds the true figure at least 19 times in 20, unless some of the data is in places too rare for the descents to have met several times, or the tree changes without a report, as above. No range goes below what has already been counted.
 3. While a few descents dominate the total, I'm told that it's unsettled, and the program doesn't stop by itself.
 4. A folder that vanished or couldn't be read is reported, never passes for an empty one, and from then on is left out of the estimates.
 5. Nothing behind a symbolic link or on another file system is counted, and nothing in my tree is changed.
-6. Each name of a hard-linked file counts as one file, with an equal share of its size and its space. So those are never counted more than once, and are counted in full only if all of its names are in the tree and can be read.
+6. Each name of a hard-linked file counts as one file, with an equal share of its size and its space. So while its number of names stays the same, those are never counted more than once, and are counted in full only if all of its names are in the tree and can be read.
 7. It runs at low priority, and when I interrupt it, I get its best answer so far.
 
 ## Other rules that a user would notice
 - A file is anything but a folder, so symbolic links, pipes and devices count, each at its own size.
 - Allocated space includes the folders' own blocks. Apparent size doesn't.
-- Each folder is counted as it was when it was read, even in an `exact` figure. Later changes to it are missed, and a folder that's moved during a run can be counted twice.
+- Each folder is counted as it was when it was read, even in an `exact` figure. Later changes to it are missed, and a folder that's moved or swapped during a run can be counted twice, or missed.
 - If a folder vanishes after part of it was read, that part stays counted, and the rest is a gap. A file that vanishes between being listed and being inspected is a gap too.
 - When a partly read folder is lost, or an unread one vanishes, a guess at what was left in it is taken off the estimate, and widens the range. If such losses pass a quarter of the range's upper half, that estimate starts again, and is unsettled until it has enough new descents. The report's number of descents still includes the old ones.
 - A mount point is named as skipped, and isn't a gap. That includes a bind mount of a folder, and anything with a device number of its own, such as a Btrfs subvolume.
@@ -32,7 +34,7 @@
 - Once over half of the tree seems to have been read, and it's counting, the top of the whole tree's range also covers what the newest round's descents say by themselves.
 - An interrupted round's descents aren't used as samples, though what they read is counted.
 - Each branch is estimated separately, so the branches needn't add up to the whole.
-- Running estimates come after 1 s, and then at gaps that double up to a minute. They come only between rounds, and a round reads up to about 128,000 names, so on a slow disk they can be late.
-- `--cache` is approximate, and one folder's names are always held whole. It leaves out the round in hand, which takes a few MiB. From three quarters full, descents are mostly forgotten and at least half the work is counting, and over the limit all of it is.
-- If the disk hangs for 30 s after a signal, or at a second Ctrl-C, the program ends with no report.
+- Running estimates come after 1 s, and then at gaps that double up to a minute. They come only between rounds, and a round inspects up to about 128,000 names, and may list more, so on a slow disk they can be late.
+- `--cache` is approximate, and one folder's names are always held whole. It leaves out the round in hand, which usually takes a few MiB, but holds the names of up to a few hundred wide folders. From three quarters full, descents are mostly forgotten and at least half the work is counting, and over the limit all of it is.
+- A call on the disk that hangs holds up `--time-limit` until it returns. If the disk hangs for 30 s after a signal, or at a second Ctrl-C, the program ends with no report.
 - `--check-ranges` needs at least 20 runs, and exits with 1 if under 95% of a tree's settled ranges held, for any one measure. While that could be chance, it doubles that tree's runs, until it has made 1,000 or more. Each tree is surveyed as usual, as with `--within 0`, and by sampling alone.

@@ -4,7 +4,7 @@ Estimates the size of a huge, changing folder tree on Linux from random descents
 
     stet release -o out/treesize           # builds it
     out/treesize /usr                      # samples until the ranges are settled and within 10%
-    out/treesize --time-limit 90m /usr     # the same, but answers before lunch in any case
+    out/treesize --time-limit 90m /usr     # the same, but answers before lunch, unless the disk hangs
     out/treesize --within 0 --plain /usr   # counts everything, and prints whole numbers
     out/treesize --check-ranges 20         # checks the ranges on made-up trees, in a few minutes
 
