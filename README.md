@@ -38,22 +38,21 @@ slow/time.sh makes a backup tree of a million files in 270,000 folders, with hom
 
 ## What's proved
 **Single decisions.** The code that feeds them and prints their answers is only tested.
-- Each name of a hard-linked file counts as one file, and gets an equal share of its size and its space, to within a billionth of a byte. So those never count more than once, and count in full if all of its names are read. That takes the file system's link count as true.
-- The bottom of a range is never below what has been counted, or above the estimate, provided that the count is a valid float.
-- An estimate that the dominance test flags is unsettled, and the stopping rule never accepts an unsettled one. That the test flags the right estimates is only tested.
+- Each name of a hard-linked file counts as one file, and gets an equal share of its size and its space, to within a billionth of a byte. So those never count more than once, and count in full if all of its names are read. That needs the file's link count to be true, and to stay the same during the run.
+- The bottom of a range is never below what has been counted, or above the estimate.
+- Once it judges that a few descents dominate, the estimate is unsettled, and the rule for stopping never accepts an unsettled one. Making that judgment is only tested.
 - The state is `exact` only for a finished count with no gaps, and is `with gaps` whenever a gap was counted. The exit code for a result is 0 only if it's settled or exact, with no gaps.
-- The device check refuses any metadata from a device other than the one it's given.
+- The check for another file system refuses anything with a different device number. Spotting a bind mount is only tested.
 - It asks for niceness 19 before it opens the tree, and when it ends itself by a signal, it has written the report first.
-- `--check-ranges` calls a set of ranges honest just when at least 95% of them held.
+- `--check-ranges` calls a set of settled ranges honest just when at least 95% of them held. So it also passes a tree on which none settled, and says so.
 
-**Merging what a round found.**
-- The whole tree's count grows by exactly what the round's jobs counted, with nothing twice and nothing dropped. The exception is a descent that's forgotten to save memory, which adds nothing, and is never one that found a gap.
-- A job names as many gaps as it counts. The round passes on every one of them to be reported, and counts as many gaps as it passes on.
-- Unless a round reports something, the number of parts waiting to be read changes just by those that it counted and those that it found in them. The whole tree is finished only when none is waiting.
-- Where a sweep folds its finished parts together, their total stays the same.
+**Adding up what was read.** Each round's reading is split into jobs, whose findings are then added up.
+- The whole tree's count grows by exactly what the jobs counted, with nothing twice and nothing dropped. The exception is a descent that's forgotten to save memory, which adds nothing, and is never one that found a gap.
+- Every gap that a job names is passed on to be reported, and the number of gaps is the number passed on.
+- The whole tree is finished only when nothing is waiting to be read. In a round that reports nothing, a part stops waiting only by being counted.
 - An interrupted round adds no descents to the whole tree's estimate.
 
-These proofs stop at what a job hands in. It's only tested that a job reads each name once and notices each gap, that a folder which goes after it was listed is reported, that findings go to the right branch, and that a branch is finished only when all of it has been read.
+These proofs stop at what a job hands in. It's only tested that a job reads each name once and notices each gap, that a folder which goes after it was listed is reported, that findings go to the right branch, and that a branch is finished only when all of it has been read. Nothing is proved about how often a range holds the true figure.
 
 ## What's checked as it runs
 - The runtime lets it read only the folder that you name, and change nothing.
@@ -66,4 +65,5 @@ These proofs stop at what a job hands in. It's only tested that a job reads each
 - On trees that break during a survey, each round reports all the gaps that it met, no file is counted twice, and in the end each file is counted or is in a reported gap.
 - Once a folder that went during a survey has been reported, settled ranges hold what's left.
 - Links aren't followed, mounts aren't entered, and folders that vanish, are swapped, are denied or fail are reported. Bind mounts and failing calls are tested only on a simulated disk.
+- A full count's time stays in step with the size of the tree, however many branches are listed.
 - Signals, the time limit, the running estimates and the cache's limit.
