@@ -564,3 +564,23 @@ test "whatever goes during a survey, settled ranges hold what's left once it has
 
   expect verdict.judge(scores) == :honest and verdict.total(scores).ranges >= 500
 }
+
+test "a settled range holds what's left after many unread homes have been closed" {
+  var survey = Survey.new(1), pruned = PrunedTree.new()
+  with Tree = MadeUpTree.new(:needle, 50_000) {
+    for _ in 0..25 { _ = rounds.advance(edit survey, Pace { descents: 100 }) }
+    for index in 0..10_000 { pruned.prune("d{index}", :unreadable(:denied)) }
+
+    with Tree = edit pruned {
+      while not rounds.advance(edit survey, Pace { descents: 20, sweeping: 20_000 }).is_empty() {}
+
+      answer = copy survey.whole
+      _ = survey.finish(Pace { descents: 0, sweeping: 100_000 })
+      files = answer.estimate(:files)
+      left = survey.whole.counted.amount(:files)
+      expect answer.counted.gaps == survey.whole.counted.gaps and not answer.is_finished
+      expect files.doubt is none and files.high is some(high) and left <= high
+      expect files.low <= left
+    }
+  }
+}
