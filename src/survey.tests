@@ -512,21 +512,19 @@ fn Survey.scopes(self) -> List<Branch> {
 
 // Scores the settled ranges that follow the last report of something that went. The true figure is
 // what the survey comes to when it has read all that it still can.
-fn score_after_pruning(shape: Shape, pruning: Pruning, seed: Int) -> Score {
+fn score_after_pruning(shape: Shape, pruning: Pruning, obstacle: Obstacle, seed: Int) -> Score {
   var tree = MadeUpTree.new(shape, 30_000), pruned = PrunedTree.new(), rng = random.new(seed)
   var survey = Survey.new(seed, 3), looks = List<Branch>()
   with Tree = edit tree {
     for _ in 0..10 + rng.below(30) { _ = rounds.advance(edit survey, Pace { descents: 100 }) }
   }
 
-  // Only a folder that vanishes can be told from one that was always out of reach, before it's
-  // read.
-  obstacles: List<Obstacle> = [:vanished, :unreadable(:denied), :mount_point]
-  is_unread = pruning is :first_third_of_branches
-  obstacle = obstacles[if is_unread { 0 } else { rng.below(3) }]
   for path in survey.paths_to_prune(pruning, tree) { pruned.prune(path, obstacle) }
 
-  pace = Pace { descents: 100, sweeping: if is_unread or rng.chance(0.5) { 3000 } else { 0 } }
+  // It takes a sweep to come to every unread branch while the survey is being watched.
+  sweeps = pruning is :first_third_of_branches or rng.chance(0.5)
+  sweeping = if sweeps { max(3000, tree.branch_names().size / 2) } else { 0 }
+  pace = Pace { descents: 100, sweeping }
   var round_count = 0
   with Tree = edit tree {
     with Tree = edit pruned {
@@ -545,6 +543,7 @@ fn score_after_pruning(shape: Shape, pruning: Pruning, seed: Int) -> Score {
   for look in looks {
     truth = truths.get(look.name) else continue
     for measure in Measure.all {
+      if shape.hides(measure) { continue }
       estimate = look.scope.estimate(measure)
       if not look.scope.is_finished and estimate.doubt is none and estimate.high is some(high) {
         ranges += 1
@@ -559,8 +558,10 @@ fn score_after_pruning(shape: Shape, pruning: Pruning, seed: Int) -> Score {
 test "whatever goes during a survey, settled ranges hold what's left once it has been reported" {
   set_time_limit(120s)
   pruning = each(Pruning.all)
-  shapes: List<Shape> = [:even, :heavy_branch, :homes, :deep_spine, :snapshots, :spool]
-  scores = List.filled_by(18, seed => score_after_pruning(shapes[seed % 6], pruning, seed))
+  obstacle = each(Obstacle.vanished, Obstacle.unreadable(:denied), Obstacle.mount_point)
+  shapes: List<Shape> = [:even, :heavy_branch, :homes, :deep_spine, :snapshots, :spool, :needle]
+  scores =
+    List.filled_by(21, seed => score_after_pruning(shapes[seed % 7], pruning, obstacle, seed))
 
   expect verdict.judge(scores) == :honest and verdict.total(scores).ranges >= 500
 }
