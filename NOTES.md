@@ -3,7 +3,7 @@
 ## Open questions about the spec
 - **How honest can a range be?** It only allows for the kinds of thing that its descents have met several times. Large files or folders that are rarer than that, among ordinary-looking ones, can be left out of a settled figure, however many there are and whatever share they hold. On such a tree, every run that settles may miss. The program says so in its report, and `--within 0` counts everything.
 - **May an unsettled figure lean low?** Counting starts soonest in the runs that have missed the bulk, and descents are few after that. So on a very lopsided tree, a run that's cut short while it counts tends to be low, and says that it's unsettled. That falls short of rule 1. Mending it would take more descents, and so slow the count.
-- **What is the true size of a tree that changes during a run?** Taken as what a full count would come to, with each folder as it was when it was read. A change that's reported is left out of the estimate. Any other gives a figure between the old size and the new, and a settled range may hold neither.
+- **What is the true size of a tree that changes during a run?** Taken as what a full count would come to, with each folder as it was when it was read. A settled range allows for each change that has been reported. Any other gives a figure between the old size and the new, and a settled range may hold neither.
 - **May a hard-linked file's shares fail to add up, if its names come or go during a run?** Each share goes by the link count at that moment. So pruning snapshots during a run can count a file more than once or only in part, even in an `exact` figure. Mending it would mean remembering every linked file that has been read.
 - **What is a "branch"?** Taken as a folder directly inside the top one, ranked by allocated space.
 - **Is a file with three names one file or three?** The spec shares only its size, so it's taken as three.
@@ -14,7 +14,7 @@
 1. The estimate doesn't lean high or low, however lopsided the tree is, and a tree that's read to the end gets its exact count.
 2. A range that's called settled holds the true figure at least 19 times in 20, unless some of the data is in places too rare for the descents to have met several times, or the tree changes without a report, as above. No range goes below what has already been counted.
 3. While a few descents dominate the total, I'm told that it's unsettled, and the program doesn't stop by itself.
-4. A folder that vanished or couldn't be read is reported, never passes for an empty one, and from then on is left out of the estimates.
+4. A folder that vanished or couldn't be read is reported, never passes for an empty one, and from then on a settled range is for the tree without it.
 5. Nothing behind a symbolic link or on another file system is counted, and nothing in my tree is changed.
 6. Each name of a hard-linked file counts as one file, with an equal share of its size and its space. So while its number of names stays the same, those are never counted more than once, and are counted in full only if all of its names are in the tree and can be read.
 7. It runs at low priority, and when I interrupt it, I get its best answer so far.
@@ -25,6 +25,7 @@
 - Each folder is counted as it was when it was read, even in an `exact` figure. Later changes to it are missed, and a folder that's moved or swapped during a run can be counted twice, or missed.
 - If a folder vanishes after part of it was read, that part stays counted, and the rest is a gap. A file that vanishes between being listed and being inspected is a gap too.
 - When a partly read folder is lost, or an unread one vanishes, a guess at what was left in it is taken off the estimate, and widens the range. If such losses pass a quarter of the range's upper half, that estimate starts again, and is unsettled until it has enough new descents. The report's number of descents still includes the old ones.
+- A folder that's denied or mounted over when it's first tried may have been so all along. So nothing is taken off for it, but the bottom of the range drops by up to twice a guess at its size. If many were closed during the run, the figure itself stays too high for a while.
 - A mount point is named as skipped, and isn't a gap. That includes a bind mount of a folder, and anything with a device number of its own, such as a Btrfs subvolume.
 - The report names the first 10 gaps and the first 10 mount points. Standard error names them all, even with `--quiet`.
 - An estimate is unsettled until it has 2,000 descents (200 for a branch). It's also unsettled if its five heaviest descents lift it by over 5%, or did so at any time in the later half of its descents.

@@ -109,3 +109,16 @@ test "a tree that keeps losing small folders settles about as soon as one that d
   (unchanging, _) = run(:even, 100_000_000, 0.1, may_sweep: false)
   expect survey.whole.counted.gaps >= 100 and survey.whole.descents() < 2 * unchanging.descents()
 }
+
+test "a tree with many homes that were always closed settles about as soon as an open one" {
+  var survey = Survey.new(1), goal = Goal.new(0.1, may_sweep: false), pruned = PrunedTree.new()
+  for index in 0..50_000 by 5 { pruned.prune("d{index}", :unreadable(:denied)) }
+  with Tree = MadeUpTree.new(:needle, 500_000) {
+    with Tree = edit pruned {
+      while not goal.is_reached(survey.whole) { _ = goal.advance(edit survey, explore_in_turn) }
+    }
+  }
+
+  (open, _) = run(:needle, 500_000, 0.1, may_sweep: false)
+  expect survey.whole.counted.gaps >= 100 and survey.whole.descents() < 2 * open.descents()
+}

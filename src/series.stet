@@ -6,7 +6,8 @@
 //
 // When part of the tree is lost, the descents before that are of a bigger tree, and there's only a
 // guess at how much bigger. A small loss is taken off, and widens the range. After a large one, the
-// series has to restart.
+// series has to restart. A part that's closed at the first try may have been so all along, and then
+// no descent stood for it. So that only lowers the bottom of the range.
 
 // With fewer descents than this, nothing is said about how high the total may be.
 const descents_for_a_range = 30
@@ -45,6 +46,7 @@ pub type Series {
   heaviest: List<Descent> = [],  // the few with the largest weighted finds, largest first
 
   weighted_losses: F64 = 0.0,  // each times the weights of the descents before it
+  weighted_closed: F64 = 0.0,  // likewise
   carried_over: F64? = none,   // from before a restart, until there are descents enough
 }
   claim 0 <= @last_dominated <= @count and @heaviest.size == min(@count, few)
@@ -108,6 +110,13 @@ fn Series.losses(self) -> F64 {
   if @count == 0 { 0.0 } else { @weighted_losses / @weights }
 }
 
+// Records that about this much of the tree can't be read, and perhaps never could.
+pub fn Series.allow_for(edit self, closed: F64) {
+  claim @count == old @count
+
+  @weighted_closed += closed * @weights
+}
+
 pub fn Series.needs_restart(self) -> Bool { @count > 0 and @losses() > large_loss * @room_above() }
 
 // Drops its descents, and keeps only their figure.
@@ -162,6 +171,7 @@ pub fn Series.estimate(
   below = standard_errors_below * @standard_error()
     + unseen_descents * F64(@count) * (value - counted) / @weights
     + @losses()
+    + 2.0 * @weighted_closed / @weights
   above = @room_above() + @losses()
   doubt: Doubt? = if counted > figure + above {
     :overtaken

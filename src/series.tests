@@ -119,3 +119,12 @@ test "after a large loss, it gives what seems to be left until new descents can 
   for _ in 0..1000 { series.add(0.0, 55.0) }
   expect series.estimate(10.0, 1000).doubt is none and (series.figure() - 55.0).abs() < 0.01
 }
+
+test "a closed part lowers the bottom of the range, and changes nothing else" {
+  var series = series_of(List.filled(1000, 100.0))
+  before = series.estimate(10.0, 1000)
+  series.allow_for(25.0)
+  after = series.estimate(10.0, 1000)
+  expect not series.needs_restart() and is_close(after.low, before.low - 50.0)
+  expect after == Estimate { ..before, low: after.low }
+}

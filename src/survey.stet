@@ -11,6 +11,7 @@ import ./exploring { Findings, Finds, Holder, Job, Omission, Sample, Visit, gaps
 import ./listing { Listing }
 import ./series { Estimate, Series }
 import ./tally { Amounts, Field, Measure, Tally }
+import ./tree { Obstacle }
 
 // A rare heavy folder only shows up after many descents, however well the first few agree.
 pub const descents_to_settle_tree = 2000
@@ -62,6 +63,12 @@ fn Scope.take_off(edit self, lost: Amounts) -> Bool {
   @descents_dropped = @descents()
   for edit series in @series { series.restart() }
   true
+}
+
+fn Scope.allow_for(edit self, closed: Amounts) {
+  claim @counted == old @counted and @descents() == (old self).descents()
+
+  for at, amount in closed { @series[at].allow_for(amount) }
 }
 
 // A folder directly inside the top. Its estimate comes from just the descents that entered it.
@@ -325,15 +332,19 @@ fn Survey.abandon_losses(edit self, edit harvest: Harvest) {
   }
 }
 
-// Guesses what was in each unread part that has vanished, by branch. One that can't be read isn't
-// among them, since as far as anyone can tell, no earlier descent could have read it either.
-fn Survey.guess_vanished(self, round: Round, all_findings: [Findings]) -> List<(u32?, Amounts)> {
+// Guesses what was in each unread part that met an obstacle of this kind, by branch.
+fn Survey.guess_left_out(
+  self,
+  round: Round,
+  all_findings: [Findings],
+  is_of_kind: fn(Obstacle) -> Bool,
+) -> List<(u32?, Amounts)> {
   var guesses = List<(u32?, Amounts)>()
   for index, findings in all_findings {
-    vanished = findings.omissions.filter(omission => omission.obstacle is :vanished)
-    if vanished.is_empty() { continue }
+    left_out = findings.omissions.filter(omission => is_of_kind(omission.obstacle))
+    if left_out.is_empty() { continue }
 
-    paths = Set.of(vanished.map(omission => copy omission.path))
+    paths = Set.of(left_out.map(omission => copy omission.path))
     for spot in round.jobs[index].spots() {
       guess = @cache.guess_at_paths(spot, paths) else continue
       guesses.push((@cache.branch(spot.node), guess))
@@ -353,6 +364,19 @@ fn Survey.take_off(edit self, lost: [(u32?, Amounts)]) {
     }
 
     if @whole.take_off(amounts) { @whole_effort.restart() }
+  }
+}
+
+// The earlier descents stood for these parts only if they were open then, which nobody can tell.
+fn Survey.allow_for(edit self, closed: [(u32?, Amounts)]) {
+  claim @whole.counted == old @whole.counted and @whole.descents() == (old @whole).descents()
+
+  for (branch, amounts) in closed {
+    if branch is some(node) and edit @open_branches.get(node) is some(open) {
+      open.scope.allow_for(amounts)
+    }
+
+    @whole.allow_for(amounts)
   }
 }
 
@@ -470,10 +494,12 @@ pub fn Survey.take_in(
   }
 
   is_interrupted = all_findings.any(findings => findings.is_interrupted)
-  vanished = @guess_vanished(round, all_findings)
+  vanished = @guess_left_out(round, all_findings, obstacle => obstacle is :vanished)
+  closed = @guess_left_out(round, all_findings, obstacle => obstacle is not :vanished)
   var harvest = @gather_all(round, all_findings)
   @abandon_losses(edit harvest)
   @take_off(vanished + harvest.abandoned)
+  @allow_for(closed)
   if not is_interrupted {
     // A descent's weight goes by its place in the series, which mustn't depend on where it went.
     @rng.shuffle(edit harvest.descents)
