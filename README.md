@@ -63,7 +63,7 @@ These proofs stop at what a job hands in. It's only tested that a job reads each
 - Settled ranges hold the true figure. `--check-ranges` surveys nine made-up trees of about 500,000 folders as usual, with `--within 0`, and by sampling alone. It scores the ranges at the end, on the way, and as if each round of a sweep had been cut short. Each measure has to hold 95% of the time, except for the sizes of `needle` and `few_giants`. If fewer held but that could be chance, it makes more runs before it decides. slow/ranges.sh runs it 100 times over, and the tests run smaller versions, one of which really interrupts sweeps.
 - Full counts, of the whole tree and of each branch, match a plain walk on generated trees, and `du` and `find` on real ones. A seed gives the same report on one core as on five.
 - On trees that break during a survey, each round reports all the gaps that it met, no file is counted twice, and in the end each file is counted or is in a reported gap.
-- Once a folder that went during a survey has been reported, settled ranges hold what's left.
+- Once all the folders that went during a survey have been reported, settled ranges hold what's left. Until then, they can be too high.
 - Links aren't followed, mounts aren't entered, and folders that vanish, are swapped, are denied or fail are reported. Bind mounts and failing calls are tested only on a simulated disk.
 - A full count's time stays in step with the size of the tree, however many branches are listed.
 - Signals, the time limit, the running estimates and the cache's limit.
