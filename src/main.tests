@@ -16,6 +16,8 @@ test "a small tree gets its exact count, and the report explains hard links" wit
         9.00 KiB   3 B       2      exact  top/b
         4.50 KiB   5 B       1      exact  top/a
 
+        Each folder is counted as it was when it was read. Anything moved, linked, removed or resized during the run can be missed or counted twice.
+
         Files read that have more than one name: 0.
         Each name counts as a file, and a hard-linked file's size is shared among its names. Those
         outside the tree take their shares with them, so links from outside pull the estimate down.
