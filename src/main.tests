@@ -73,3 +73,14 @@ test "with no time at all, it says that it has no figure" with scenarios {
     expect ran.stdout.lines()[2] == "unknown    unknown   unknown  unsettled  top"
   })
 }
+
+const change_warning = "Each folder is counted as it was when it was read. Anything moved, linked, removed or resized during the run can be missed or counted twice."
+
+test "every final report warns of changes, however the run ends" with scenarios {
+  with_tool(() => {
+    if each(false, true) { main_host().edit_disk(disk => disk.denied.push("top/b/c")) }
+    for options in ["", "-w 0 --plain", "-q -n 0", "-t 0s"] {
+      expect run_command("top {options}").stdout.contains(change_warning)
+    }
+  })
+}
