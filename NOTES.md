@@ -1,14 +1,13 @@
 # Notes
 
 ## Open questions about the spec
-- **How honest can a range be?** It only allows for the kinds of thing that its descents have met several times. Large files or folders that are rarer than that, among ordinary-looking ones, can be left out of a settled figure, however many there are and whatever share they hold. On such a tree, every run that settles may miss. The program says so in its report, and `--within 0` counts everything.
-- **May an unsettled figure lean low?** Counting starts soonest in the runs that have missed the bulk, and descents are few after that. So on a very lopsided tree, a run that's cut short while it counts tends to be low, and says that it's unsettled. That falls short of rule 1. Mending it would take more descents, and so slow the count.
-- **What is the true size of a tree that changes during a run?** Taken as what a full count would come to, with each folder as it was when it was read. A settled range allows for each change that has been reported. Any other gives a figure between the old size and the new, and a settled range may hold neither.
-- **May a hard-linked file's shares fail to add up, if its names come or go during a run?** Each share goes by the link count at that moment. So pruning snapshots during a run can count a file more than once or only in part, even in an `exact` figure. Mending it would mean remembering every linked file that has been read.
-- **What is a "branch"?** Taken as a folder directly inside the top one, ranked by allocated space.
-- **Is a file with three names one file or three?** The spec shares only its size, so it's taken as three.
-- **Is a top that's a symbolic link followed?** "Never follows" is taken strictly, so it's refused.
-- **May it count instead of sampling?** The spec asks for random descents, and they go on throughout a run, except in a long, thin chain of folders that's being counted. But taken as the builder's choice, a round also counts parts outright when that seems the quicker way to an answer.
+None is open. The owner has decided these, and README.md gives the limits.
+- An unsettled figure may not lean low. Rule 1 stands.
+- A settled range may miss rare large files, and the report warns of that. The default is `--within 10`.
+- The true size of a changing tree is what a full count would come to, with each folder as it was when it was read. Unreported changes, and hard links that come or go, are limits, as rules 2 and 6 word them.
+- Wide folders may take it past `--cache`.
+- A branch is a folder directly inside the top, ranked by allocated space. Three names are three files. A top that's a symbolic link is refused.
+- It may count parts outright, so long as rule 1 holds.
 
 ## Rules that must always hold
 1. The estimate doesn't lean high or low, however lopsided the tree is, and a tree that's read to the end gets its exact count.
@@ -22,7 +21,7 @@
 ## Other rules that a user would notice
 - A file is anything but a folder, so symbolic links, pipes and devices count, each at its own size.
 - Allocated space includes the folders' own blocks. Apparent size doesn't.
-- Each folder is counted as it was when it was read, even in an `exact` figure. Later changes to it are missed, and a folder that's moved or swapped during a run can be counted twice, or missed.
+- Each folder is counted as it was when it was read, even in an `exact` figure, and every final report says so.
 - If a folder vanishes after part of it was read, that part stays counted, and the rest is a gap. A file that vanishes between being listed and being inspected is a gap too.
 - When a partly read folder is lost, or an unread one vanishes, a guess at what was left in it is taken off the estimate, and widens the range. If such losses pass a quarter of the range's upper half, that estimate starts again, and is unsettled until it has enough new descents. The report's number of descents still includes the old ones.
 - A folder that's denied or mounted over when it's first tried may have been so all along. So nothing is taken off for it, but the bottom of the range drops by up to twice a guess at its size. If many were closed during the run, the figure itself stays too high for a while.

@@ -128,6 +128,8 @@ const range_note = """
   rules that out (--within 0).
   """
 
+const change_note = "Each folder is counted as it was when it was read. Anything moved, linked, removed or resized during the run can be missed or counted twice."
+
 const link_note = """
   Each name counts as a file, and a hard-linked file's size is shared among its names. Those
   outside the tree take their shares with them, so links from outside pull the estimate down.
@@ -167,6 +169,7 @@ fn Report.notes(self, survey: Survey) -> List<Text> {
   }
 
   if not whole.is_finished { notes.push(range_note) }
+  notes.push(change_note)
   notes.push(
     "Files read that have more than one name: {whole.counted.linked_files.with_commas()}.\n{link_note}"
   )
