@@ -91,3 +91,12 @@ test "the outcome is put in words" {
   expect outcome_with(20, 2, :at_end, :files).verdict_text().ends_with("to be chance")
   expect outcome_with(20, 15, :at_end, :files).verdict_text() == "FAILED"
 }
+
+fn outcome_with_nothing_settled() -> Outcome {
+  Outcome { shape: :homes, way: :counting, runs: List.filled(20, Run {}) }
+}
+
+test "a check in which no range settled says that it wasn't checked" {
+  expect outcome_with_nothing_settled().text().lines()[0]
+    == "homes (3,000 homes, a few of them huge), with --within 0: not checked"
+}
