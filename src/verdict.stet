@@ -27,8 +27,10 @@ pub fn total(runs: [Score]) -> Score {
 
 // Takes one score for each run.
 pub fn judge(runs: [Score]) -> Verdict {
-  // Chance is never a reason to pass ranges that held less than 95% of the time.
-  claim (result is :honest) == (100 * runs.sum(run => run.held) >= 95 * runs.sum(run => run.ranges))
+  // Chance is never a reason to pass ranges that held less than 95% of the time, and nor is a lack
+  // of ranges.
+  claim (result is :honest)
+    == (100 * runs.sum(run => run.held) >= 95 * runs.sum(run => run.ranges) > 0)
 
   sum = total(runs)
   if sum.held * 20 >= sum.ranges * 19 { return :honest }
