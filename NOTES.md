@@ -37,4 +37,4 @@ None is open. The owner has decided these, and README.md gives the limits.
 - Running estimates come after 1 s, and then at gaps that double up to a minute. They come only between rounds, and a round inspects up to about 128,000 names, and may list more, so on a slow disk they can be late.
 - `--cache` is approximate, and one folder's names are always held whole. It leaves out the round in hand, which usually takes a few MiB, but holds the names of up to a few hundred wide folders. From three quarters full, descents are mostly forgotten and at least half the work is counting, and over the limit all of it is.
 - A call on the disk that hangs holds up `--time-limit` until it returns. If the disk hangs for 30 s after a signal, or at a second Ctrl-C, the program ends with no report.
-- `--check-ranges` needs at least 20 runs, and exits with 1 if under 95% of a tree's settled ranges held, for any one measure. While that could be chance, it doubles that tree's runs, until it has made 1,000 or more. Each tree is surveyed as usual, as with `--within 0`, and by sampling alone.
+- `--check-ranges` needs at least 20 runs, and exits with 1 if under 95% of a tree's settled ranges held, for any one measure. While that could be chance, it doubles that tree's runs, until it has made 1,000 or more. Each tree is surveyed as usual, as with `--within 0`, and by sampling alone. A check with no settled range says "not checked", which makes it exit with 1 only if all three of a tree's checks say so.

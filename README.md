@@ -44,7 +44,7 @@ slow/time.sh makes a backup tree of a million files in 270,000 folders, with hom
 - The state is `exact` only for a finished count with no gaps, and is `with gaps` whenever a gap was counted. The exit code for a result is 0 only if it's settled or exact, with no gaps.
 - The check for another file system refuses anything with a different device number. Spotting a bind mount is only tested.
 - It asks for niceness 19 before it opens the tree, and when it ends itself by a signal, it has written the report first.
-- `--check-ranges` calls a set of settled ranges honest just when at least 95% of them held. So it also passes a tree on which none settled, and says so.
+- `--check-ranges` calls a set of settled ranges honest just when there are some and at least 95% of them held. Several verdicts together pass just when one is honest, and each of the rest is honest or had no ranges.
 
 **Adding up what was read.** Each round's reading is split into jobs, whose findings are then added up.
 - The whole tree's count grows by exactly what the jobs counted, with nothing twice and nothing dropped. The exception is a descent that's forgotten to save memory, which adds nothing, and is never one that found a gap.

@@ -160,15 +160,9 @@ fn Outcome.total(self, occasion: Occasion) -> Score { verdict.total(@scores(occa
 
 // Each measure is judged by itself, so that two good ones can't cover for a bad one.
 fn Outcome.verdict(self, measures: [Measure] = Measure.all) -> Verdict {
-  var worst: Verdict = :honest
-  for occasion in Occasion.all {
-    for measure in measures {
-      judged = verdict.judge(@scores(occasion, measure))
-      if Int(judged) > Int(worst) { worst = judged }
-    }
-  }
-
-  worst
+  verdict.overall(Occasion.all.flat_map(occasion => {
+    measures.map(measure => verdict.judge(@scores(occasion, measure)))
+  }))
 }
 
 // The trees that hide something are there to show what the ranges can't promise.
@@ -176,12 +170,16 @@ fn Outcome.verdict_on_promises(self) -> Verdict {
   @verdict(Measure.all.filter(measure => not @shape.hides(measure)))
 }
 
-pub fn Outcome.passes(self) -> Bool { @verdict_on_promises() is :honest }
+// Takes all of one tree's checks. One that had no settled range neither passes nor fails it.
+pub fn tree_passes(outcomes: [Outcome]) -> Bool {
+  verdict.overall(outcomes.map(outcome => outcome.verdict_on_promises())) is :honest
+}
 
 fn Outcome.average(self, of: fn(Run) -> F64) -> F64 { @runs.sum(of) / F64(@runs.size) }
 
 fn Outcome.verdict_text(self) -> Str {
   match @verdict_on_promises() {
+    :unchecked => "not checked"
     :honest => if @verdict() is :honest { "ok" } else { "missed, as expected" }
     :undecided => "FAILED, though narrowly enough to be chance"
     :dishonest => "FAILED"

@@ -70,6 +70,8 @@ fn outcome_with(runs: Int, misses: Int, occasion: Occasion, missed: Measure) -> 
   }
 }
 
+fn Outcome.passes(self) -> Bool { tree_passes([self]) }
+
 test "a tree fails if under 95% of any kind of range held, for any one measure" {
   (occasion, measure) = (each(Occasion.all), each(Measure.all))
   expect outcome_with(60, 3, occasion, measure).passes()
@@ -99,4 +101,13 @@ fn outcome_with_nothing_settled() -> Outcome {
 test "a check in which no range settled says that it wasn't checked" {
   expect outcome_with_nothing_settled().text().lines()[0]
     == "homes (3,000 homes, a few of them huge), with --within 0: not checked"
+}
+
+test "a tree passes with some checks that weren't made, but not with all three" {
+  (nothing, honest) = (outcome_with_nothing_settled(), outcome_with(20, 0, :at_end, :files))
+  expect [honest, nothing, honest].map(outcome => copy outcome.verdict_text())
+    == ["ok", "not checked", "ok"]
+  expect tree_passes([honest, nothing, honest]) and tree_passes([nothing, nothing, honest])
+  expect not tree_passes([nothing, nothing, nothing])
+  expect not tree_passes([honest, nothing, outcome_with(20, each(2, 15), :at_end, :files)])
 }

@@ -161,20 +161,24 @@ fn why_not_opened(reason: system.FsError) -> Text {
   }
 }
 
-// Exits with 1 if the ranges held less than 95% of the time. Its seed is fixed unless one is given.
+// Exits with 1 if a tree's ranges held less than 95% of the time, or none of them settled. Its seed
+// is fixed unless one is given.
 fn check_ranges(runs: Runs, options: Options) -> u8 {
   within = options.within / 100.0
   seed = options.seed else 1
   var passes = true
   for shape in Shape.all {
+    var outcomes = List<calibration.Outcome>()
     for way in Way.all {
       outcome = calibration.check(shape, calibration.full_size, way, within, runs, seed)
       io.write_stdout("{outcome.text()}\n") catch e {
         return io.report(3, "treesize: the report was lost: {e}")
       }
 
-      passes = passes and outcome.passes()
+      outcomes.push(outcome)
     }
+
+    passes = passes and calibration.tree_passes(outcomes)
   }
 
   if passes { 0 } else { 1 }

@@ -3,8 +3,9 @@
 // Of some settled ranges, how many held the true figure.
 pub data Score { ranges: Int = 0, held: Int = 0 } where 0 <= held <= ranges
 
-// From best to worst.
+// Of several verdicts, the one that comes last here stands for them all.
 pub type Verdict =
+  | unchecked  // there were no ranges
   | honest     // at least 95% held
   | undecided  // fewer did, but that could be chance, and more runs would tell
   | dishonest
@@ -31,10 +32,26 @@ pub fn judge(runs: [Score]) -> Verdict {
   // of ranges.
   claim (result is :honest)
     == (100 * runs.sum(run => run.held) >= 95 * runs.sum(run => run.ranges) > 0)
+  claim (result is :unchecked) == (runs.sum(run => run.ranges) == 0)
 
   sum = total(runs)
+  if sum.ranges == 0 { return :unchecked }
   if sum.held * 20 >= sum.ranges * 19 { return :honest }
   if odds_by_chance(runs) < too_unlikely { :dishonest } else { :undecided }
+}
+
+pub fn overall(verdicts: [Verdict]) -> Verdict {
+  // It takes one honest record to pass, and no number of them makes up for a bad one.
+  claim (result is :honest)
+    == (verdicts.has(:honest) and not verdicts.has(:undecided) and not verdicts.has(:dishonest))
+  claim (result is :unchecked) == every verdict in verdicts { verdict is :unchecked }
+
+  var worst: Verdict = :unchecked
+  for verdict in verdicts {
+    if Int(verdict) > Int(worst) { worst = verdict }
+  }
+
+  worst
 }
 
 // Returns an upper limit on the odds that honest ranges would miss this often, by Chernoff's bound.

@@ -16,7 +16,7 @@ test "under 95% never passes, and is only called dishonest if chance can't expla
 }
 
 test "runs with no settled range aren't evidence either way" {
-  expect judge(record(20, 0, ranges: 0)) == :honest
+  expect judge(record(20, 0, ranges: 0)) == :unchecked
   expect judge(record(5, 5) + record(500, 0, ranges: 0)) == :dishonest
 }
 
