@@ -122,3 +122,41 @@ test "a tree with many homes that were always closed settles about as soon as an
   (open, _) = run(:needle, 500_000, 0.1, may_sweep: false)
   expect survey.whole.counted.gaps >= 100 and survey.whole.descents() < 2 * open.descents()
 }
+
+// The whole tree's scope in each run, as it was when it had first read each of these shares of the
+// files. A run that stops by itself before then keeps its last answer.
+fn cut_short(tree: MadeUpTree, within: F64, runs: Int, shares: [F64]) -> List<List<Scope>> {
+  files = tree.exact_total(:files)
+  var answers = shares.map(_ => List<Scope>())
+  for seed in 0..runs {
+    var survey = Survey.new(seed), goal = Goal.new(within)
+    with Tree = copy tree {
+      for at, share in shares {
+        while F64(survey.whole.counted.files) < share * files
+            and not goal.is_reached(survey.whole) {
+          _ = goal.advance(edit survey, explore_in_turn)
+        }
+
+        answers[at].push(survey.whole)
+      }
+    }
+  }
+
+  answers
+}
+
+// How far the average figure is from the true one, as a share of it.
+fn lean(answers: [Scope], measure: Measure, truth: F64) -> F64 {
+  answers.sum(answer => answer.estimate(measure).value) / F64(answers.size) / truth - 1.0
+}
+
+// The sooner it's cut short, the more runs it takes to rule out chance.
+test "a full count of deep_spine doesn't lean, wherever it's cut short" {
+  set_time_limit(300s)
+  tree = MadeUpTree.new(:deep_spine, 200_000)
+  (share, runs) = each((0.1, 40), (0.33, 10), (0.67, 4))
+  answers = cut_short(tree, 0.0, runs, [share])[0]
+  for measure in Measure.all {
+    expect lean(answers, measure, tree.exact_total(measure)).abs() < 0.1
+  }
+}
