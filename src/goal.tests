@@ -160,3 +160,32 @@ test "a full count of deep_spine doesn't lean, wherever it's cut short" {
     expect lean(answers, measure, tree.exact_total(measure)).abs() < 0.1
   }
 }
+
+fn median(numbers: [F64]) -> F64 { numbers.sorted_by(number => number)[numbers.size / 2] }
+
+// The median error and the median width of the ranges, as shares of the true figure.
+fn error_and_width(answers: [Scope], measure: Measure, truth: F64) -> (F64, F64) {
+  estimates = answers.map(answer => answer.estimate(measure))
+  errors = estimates.map(estimate => (estimate.value - truth).abs())
+  widths = estimates.map(estimate => (estimate.high else F64.infinity()) - estimate.low)
+  (median(errors) / truth, median(widths) / truth)
+}
+
+test "on any lopsided tree, the answer gets better as it reads, and doesn't lean" {
+  set_time_limit(300s)
+  shape: Shape = each(:heavy_branch, :homes, :deep_spine, :giant_files, :snapshots, :spool)
+  tree = MadeUpTree.new(shape, 40_000)
+  [early, late] = cut_short(tree, each(0.1, 0.0), 9, [0.37, 0.67]) else panic("one for each share")
+  for measure in Measure.all {
+    truth = tree.exact_total(measure)
+    expect lean(early, measure, truth).abs() < 0.1 and lean(late, measure, truth).abs() < 0.1
+
+    (early_error, early_width) = error_and_width(early, measure, truth)
+    (late_error, late_width) = error_and_width(late, measure, truth)
+    expect late_width <= early_width
+    if measure is :allocated {
+      expect early_error <= 0.12 and early_width <= 0.5
+      expect late_error <= 0.06 and late_width <= 0.35
+    }
+  }
+}
