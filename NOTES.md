@@ -10,7 +10,7 @@ None is open. The owner has decided these, and README.md gives the limits.
 - It may count parts outright, so long as rule 1 holds.
 
 ## Rules that must always hold
-1. The estimate doesn't lean high or low, however lopsided the tree is, and a tree that's read to the end gets its exact count.
+1. The estimate doesn't lean high or low, however lopsided the tree is and wherever the run is cut short. It tends to get better the more has been read, and a tree that's read to the end gets its exact count.
 2. A range that's called settled holds the true figure at least 19 times in 20, unless some of the data is in places too rare for the descents to have met several times, or the tree changes without a report, as above. No range goes below what has already been counted.
 3. While a few descents dominate the total, I'm told that it's unsettled, and the program doesn't stop by itself.
 4. A folder that vanished or couldn't be read is reported, never passes for an empty one, and from then on a settled range is for the tree without it.
@@ -30,8 +30,7 @@ None is open. The owner has decided these, and README.md gives the limits.
 - An estimate is unsettled until it has 2,000 descents (200 for a branch). It's also unsettled if its five heaviest descents lift it by over 5%, or did so at any time in the later half of its descents.
 - A range's top is `?` under 30 descents, if the count has overtaken the range, or if no descent has found any of that measure. So a tree with no allocated space at all never settles.
 - A run stops once the whole tree is settled, and its three ranges have been within `--within` for the later half of the descents. It doesn't wait for the branches.
-- After 200 descents, and once they seem to have read 1% of the tree, it also counts parts outright if that looks quicker than settling, as it always does with `--within 0`. Descents are then far fewer, and the number in the report leaves the counting out.
-- Once over half of the tree seems to have been read, and it's counting, the top of the whole tree's range also covers what the newest round's descents say by themselves.
+- After 200 descents, and once they seem to have read half of the tree, it also counts parts outright if that looks quicker than settling, as it always does with `--within 0`. Descents still do about a third of the reading, and the number in the report leaves the counting out.
 - An interrupted round's descents aren't used as samples, though what they read is counted.
 - Each branch is estimated separately, so the branches needn't add up to the whole.
 - Running estimates come after 1 s, and then at gaps that double up to a minute. They come only between rounds, and a round inspects up to about 128,000 names, and may list more, so on a slow disk they can be late.

@@ -14,6 +14,9 @@ pub const full_size = 500_000  // folders in each tree
 // How often a run is looked at on its way, as if it had been interrupted, in descents.
 const look_every = 500
 
+// The share of a sweep's rounds that are also cut short, each of which needs a copy of the survey.
+const share_cut_short = 0.1
+
 const branches_checked = 5
 
 // The ways in which each tree is surveyed.
@@ -104,7 +107,8 @@ fn survey_once(take tree: MadeUpTree, truths: Truths, wanted: Goal, seed: Int) -
   var rng = random.stream(seed, 1)
   while not goal.is_reached(survey.whole) {
     looks = survey.whole.descents() / look_every
-    before = if goal.pace(survey).sweeping > 0 { some((copy survey, copy goal)) } else { none }
+    is_cut_short = goal.pace(survey).sweeping > 0 and rng.chance(share_cut_short)
+    before = if is_cut_short { some((copy survey, copy goal)) } else { none }
     _ = goal.advance(edit survey, (cache, jobs) => {
       findings = with Tree = edit tree { explore_in_turn(cache, jobs) }
       if before is some((earlier, earlier_goal)) {

@@ -18,7 +18,7 @@ test "settled ranges hold while the tree is being swept" {
   outcome = check(each(:even, :heavy_branch), full_size, :counting, 0.1, runs: 1, seed: 1)
   expect outcome.total(:on_the_way).ranges >= 10 and outcome.verdict() == :honest
   expect outcome.total(:cut_short).ranges >= 10
-  expect outcome.runs.all(run => run.descents < 20_000 and run.error.abs() < 1e-9)
+  expect outcome.runs.all(run => run.descents < full_size / 2 and run.error.abs() < 1e-9)
 }
 
 test "a usual run on a lopsided tree sweeps, and its ranges hold if it's cut short" {
@@ -27,7 +27,7 @@ test "a usual run on a lopsided tree sweeps, and its ranges hold if it's cut sho
   expect outcome.total(:cut_short).ranges >= 10 and outcome.verdict() == :honest
 }
 
-// About 1 run in 30 settles on this tree before its count ends. These two had missed the big homes.
+// If descents are scarce during the sweep, these two settle without having met the big homes.
 test "ranges hold late in a sweep, when it has counted what the earlier descents missed" {
   set_time_limit(120s)
   tree = MadeUpTree.new(:homes, full_size)

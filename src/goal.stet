@@ -43,14 +43,15 @@ const most_descents = 256
 const descent_slowness = 2.0
 
 // Sweeping never begins before this many descents, or until they seem to have read this share of
-// the tree. So a long count has a good estimate to give if it's interrupted.
+// the tree. Only descents make the estimate better, and a low one makes sweeping look quick. So a
+// run that swept early would be left with a poor estimate, and most often a low one.
 const descents_before_sweeping = 200
-const share_before_sweeping = 0.01
+const share_before_sweeping = 0.5
 
 // Returns the most that it's worth sweeping, as a multiple of what the descents have read. That's
 // what they would still cost, if the ranges narrowed in proportion to them, which is hopeful.
 fn Goal.worth_sweeping(self, whole: Scope) -> F64 {
-  most = 1.0 / share_before_sweeping
+  most = 1.0 / share_before_sweeping - 1.0
   var growth = F64(descents_to_settle_tree) / F64(whole.descents())
   for measure in Measure.all {
     estimate = whole.estimate(measure)
@@ -75,25 +76,24 @@ fn Goal.prefers_sweeping(self, survey: Survey) -> Bool {
   survey.effort_left() <= @worth_sweeping(survey.whole) * F64(survey.descents_effort)
 }
 
-// Running estimates wait for the end of a round, so a round's sweeps have a limit.
-const most_sweeping = 128_000
-const sweeping_per_descent = 1000
+// This leaves descents about a third of the reading, so the estimate keeps improving to the end.
+const sweeping_per_descent = 32
 
 // With fewer unread parts than this, as in a long chain of folders, descents would keep taking the
 // only way down from the sweep, which goes much further in a round.
 const parts_to_share = 32
+const most_sweeping = 128_000
 
 pub fn Goal.pace(self, survey: Survey) -> Pace {
   share = max(survey.whole.descents() / descents_per_new_one, 1)
   descents = min(share, min(survey.room, most_descents))
   if not @prefers_sweeping(survey) { return Pace { descents } }
 
-  sweeping = min(survey.whole.counted.effort(), most_sweeping)
   if survey.cache.first_unread(parts_to_share).size < parts_to_share {
-    return Pace { descents: 0, sweeping }
+    return Pace { descents: 0, sweeping: min(survey.whole.counted.effort(), most_sweeping) }
   }
 
-  Pace { descents: min(descents, sweeping.ceil_div(sweeping_per_descent)), sweeping }
+  Pace { descents, sweeping: descents * sweeping_per_descent }
 }
 
 // Does a round, and returns what it had to leave out.

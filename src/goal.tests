@@ -35,8 +35,11 @@ test "where there are few parts to choose from, most descents still see somethin
 }
 
 test "a lopsided tree that's quicker to count than to sample is swept to its end" {
-  (whole, _) = run(each(:giant_files, :deep_spine), 50_000, each(0.1, 0.0))
-  expect whole.is_finished and 200 <= whole.descents() < 5000
+  set_time_limit(120s)
+  shape: Shape = each(:giant_files, :deep_spine)
+  (whole, _) = run(shape, 50_000, each(0.1, 0.0))
+  (unswept, _) = run(shape, 50_000, 0.0, may_sweep: false)
+  expect whole.is_finished and 200 <= whole.descents() < unswept.descents()
 }
 
 test "a huge tree is only sampled at first, even if all of it is to be counted" {

@@ -138,7 +138,7 @@ fn Series.standard_error(self) -> F64 {
 }
 
 // How far the total may be above the mean. It needs at least one descent.
-pub fn Series.room_above(self) -> F64 {
+fn Series.room_above(self) -> F64 {
   standard_errors_above * @standard_error()
     + unseen_descents * @heaviest[0].weighted_find / @weights
 }
@@ -148,14 +148,8 @@ pub fn Series.is_dominated(self) -> Bool {
   lift > dominant_share * @mean * @weights
 }
 
-// `counted` is all that has been counted by now, which the total can't be less than. The top
-// of the range is at least `least_top`.
-pub fn Series.estimate(
-  self,
-  counted: F64,
-  descents_to_settle: Int,
-  least_top: F64 = 0.0,
-) -> Estimate {
+// `counted` is all that has been counted by now, which the total can't be less than.
+pub fn Series.estimate(self, counted: F64, descents_to_settle: Int) -> Estimate {
   claim if not counted.is_nan() { counted <= result.low <= result.value }
   claim if result.high is some(high) and not counted.is_nan() { result.value <= high }
   claim if @is_dominated() or @count < descents_to_settle { result.doubt is not none }
@@ -193,7 +187,7 @@ pub fn Series.estimate(
   high = if doubt == :overtaken or doubt == :nothing_found {
     none
   } else {
-    some(at_least(at_least(value, least_top), value + above))
+    some(at_least(value, value + above))
   }
 
   low = if figure - below < value { at_least(counted, figure - below) } else { value }

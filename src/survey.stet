@@ -24,8 +24,7 @@ pub type Scope {
   pub readonly counted: Tally = Tally {},
   pub readonly is_finished: Bool = false,
   series: [Series; 3] = [Series.new(), Series.new(), Series.new()],  // one for each Measure
-  least_tops: Amounts = [0.0; 3],  // of its ranges, late in a sweep
-  descents_dropped: Int = 0,  // by restarts
+  descents_dropped: Int = 0,                                         // by restarts
   descents_to_settle: Int,
 }
 
@@ -41,7 +40,7 @@ pub fn Scope.estimate(self, measure: Measure) -> Estimate {
 
   counted = @counted.amount(measure)
   if @is_finished { return Estimate.exact(counted) }
-  @series[Int(measure)].estimate(counted, @descents_to_settle, @least_tops[Int(measure)])
+  @series[Int(measure)].estimate(counted, @descents_to_settle)
 }
 
 pub fn Scope.is_settled(self) -> Bool {
@@ -425,24 +424,6 @@ fn Survey.add_descents(edit self, descents: [(u32?, Finds)], after_descent: fn(S
   }
 }
 
-// Late in a sweep, most of a series dates from when far less was known. If those descents missed
-// the heavy parts, and the sweep then counts them, the series calms down at a low figure. The
-// newest descents do see how much is left, so a range has to reach as high as theirs would by
-// itself.
-fn Survey.raise_tops(edit self, round: Round, descents: [(u32?, Finds)]) {
-  if descents.is_empty() { return }
-
-  @whole.least_tops = [0.0; 3]
-  is_late = @effort_left() < F64(@whole.counted.effort())
-  if not (is_late and round.jobs[0] is :sweep(_, _)) { return }
-
-  for at, counted in @whole.counted.amounts() {
-    var newest = Series.new()
-    for (_, finds) in descents { newest.add(counted, finds.whole[at]) }
-    @whole.least_tops[at] = newest.figure() + newest.room_above()
-  }
-}
-
 fn Survey.add_tallies(edit self, harvest: Harvest) {
   claim every field: Field {
     @whole.counted.field(field) == (old @whole.counted).field(field) + harvest.total(field)
@@ -503,7 +484,6 @@ pub fn Survey.take_in(
   if not is_interrupted {
     // A descent's weight goes by its place in the series, which mustn't depend on where it went.
     @rng.shuffle(edit harvest.descents)
-    @raise_tops(round, harvest.descents)
     @add_descents(harvest.descents, after_descent)
   }
 
