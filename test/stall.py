@@ -1,0 +1,86 @@
+#!/usr/bin/env python3
+# Has strace hold up calls on a real disk, and checks that the estimates and the report come on time.
+# It makes a small backup tree unless it's given one: test/stall.py [BACKUP_TREE]
+import os
+import re
+import signal
+import subprocess
+import sys
+import time
+from concurrent.futures import ThreadPoolExecutor
+
+STRACE = "strace -f -o /dev/null --seccomp-bpf".split()
+LISTING, INSPECTION = "getdents64", "newfstatat"
+
+if subprocess.run(" ".join(STRACE) + " -e trace=none true", shell=True, capture_output=True).returncode != 0:
+    with open(os.environ["SKIP_FILE"], "w") as file:
+        file.write("strace can't be used here\n")
+    sys.exit()
+
+top = os.path.abspath(sys.argv[1] if len(sys.argv) > 1 else "backup")
+if len(sys.argv) == 1:
+    subprocess.run([sys.executable, f"{sys.path[0]}/../slow/backup_tree.py", top, "20000"], check=True)
+
+leaf = next(path for path, folders, files in os.walk(f"{top}/snapshots") if files and not folders)
+
+
+def stall(call, folder, seconds):
+    return ["-P", folder, "-e", f"trace={call}", "-e", f"inject={call}:delay_enter={seconds}s:when=1"]
+
+
+class Run:
+    def __init__(self, delays, options, cores=4, terminate_at=None):
+        command = [*STRACE, *delays, os.environ["PROGRAM"], *options.split(), top]
+        environment = {**os.environ, "STET_CORES": str(cores)}
+        tracer = subprocess.Popen(command, env=environment, text=True, stdout=subprocess.PIPE, stderr=subprocess.PIPE)
+        started = time.monotonic()
+        if terminate_at:
+            time.sleep(terminate_at)
+            with open(f"/proc/{tracer.pid}/task/{tracer.pid}/children") as children:
+                os.kill(int(children.read()), signal.SIGTERM)
+
+        self.report = tracer.stdout.readline()
+        self.seconds = time.monotonic() - started
+        self.report += tracer.stdout.read()
+        self.errors = tracer.stderr.read()
+        self.code = tracer.wait()
+        self.estimate_times = [int(seconds) for seconds in re.findall(r"^So far, after (\d+)s", self.errors, re.M)]
+
+    def row(self, path):
+        return next((line for line in self.report.splitlines() if line.endswith(f"  {path}")), "")
+
+    def expect(self, holds):
+        assert holds, f"after {self.seconds:.1f} s, it exited with {self.code}:\n{self.report}\n{self.errors}"
+
+
+def out_of_time():
+    run = Run(stall(LISTING, f"{top}/home", 8), "-t 1s")
+    run.expect(run.seconds <= 3 and run.report.startswith("Out of time"))
+    run.expect(run.row(top).split()[-2] == "unsettled" and run.code == 4)
+
+
+def interrupted(delays, cores):
+    run = Run(delays, "-w 0", cores, terminate_at=10)
+    run.expect(run.estimate_times == [1, 2, 4, 8])
+    run.expect(run.seconds <= 12 and run.report.startswith("Interrupted") and run.code == -signal.SIGTERM)
+    run.expect(run.row(top) and "exact" not in run.row(top) + run.row(f"{top}/snapshots"))
+    run.expect("gap" not in run.report)
+
+
+def waits():
+    run = Run(stall(LISTING, leaf, 8), "-w 0 --plain")
+    allocated = subprocess.check_output(["du", "-s", "-B1", top], text=True).split()[0]
+    files = sum(len(files) for _, _, files in os.walk(top))
+    run.expect(run.seconds >= 8 and run.code == 0 and "gap" not in run.report)
+    run.expect(re.fullmatch(rf"{allocated} +\d+ +{files} +exact +\S+", run.row(top)))
+    run.expect("Each folder is counted as it was when it was read. Anything moved" in run.report)
+
+
+slow_disk = ["-e", f"trace={INSPECTION}", "-e", f"inject={INSPECTION}:delay_enter=5ms"]
+with ThreadPoolExecutor(8) as pool:
+    checks = [pool.submit(out_of_time), pool.submit(waits), pool.submit(interrupted, slow_disk, 1)]
+    for call in LISTING, INSPECTION:
+        checks += [pool.submit(interrupted, stall(call, leaf, 20), cores) for cores in (1, 4)]
+
+for check in checks:
+    check.result()
