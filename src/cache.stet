@@ -116,6 +116,14 @@ pub fn Cache.path(self, node: u32) -> List<u8> {
   path
 }
 
+// An unread part, with all that it takes to read it without the cache.
+pub data Unread { spot: Spot, part: Part, name: List<u8>, holder_path: List<u8> }
+
+pub fn Cache.unread_at(self, spot: Spot) -> Unread {
+  part = @unread_part(spot) else panic("only an unread part is given to a job")
+  Unread { spot, part, name: copy @name(spot), holder_path: @path(spot.node) }
+}
+
 // Where a name begins, when it's added to a path of this size.
 pub fn name_start(path_size: Int) -> Int {
   if path_size == 0 { 0 } else { path_size + 1 }

@@ -2,21 +2,21 @@
 // changes nothing but its cursor, and returns what it found for the survey to take in.
 import random
 import tasks
-import ./cache { Arrival, Cache, Odds, Spot, name_start }
+import ./cache { Arrival, Odds, Spot, Unread, name_start }
 import ./listing { Listing, Part, draw_turns }
 import ./reading { Group, Interrupted, Reading, read_batch, read_folder }
 import ./tally { Amounts, Facts, Field, Tally }
 import ./tree { Obstacle, Tree, longest_move }
 
 pub type Job =
-  | descend(Arrival, seed: u64)
-  | sweep(List<Spot>, effort: Int)  // counts these parts in order, until it has spent the effort
+  | descend(Arrival, Unread, seed: u64)
+  | sweep(List<Unread>, effort: Int)  // counts these parts in order, until it has spent the effort
 
 // Returns the unread parts that it goes on from.
 pub fn Job.spots(self) -> List<Spot> {
   match self {
-    :descend(arrival, _) => [arrival.spot]
-    :sweep(spots, _) => spots
+    :descend(arrival, _, _) => [arrival.spot]
+    :sweep(parts, _) => parts.map(unread => unread.spot)
   }
 }
 
@@ -80,23 +80,21 @@ spec fn Explorer.unnamed_gaps(self) -> Int {
 
 spec fn gaps_read(reading: Reading?) -> Int { reading?.tally.gaps else 0 }
 
-pub fn explore(cache: Cache, job: Job) -> Findings {
+pub fn explore(job: Job) -> Findings {
   claim result.names_its_gaps()
 
   if tasks.is_canceled() { return Findings { is_interrupted: true } }
 
   var explorer = Explorer {}
   match job {
-    :descend(arrival, seed) => explorer.descend(cache, arrival, seed)
-    :sweep(spots, effort) => explorer.sweep_spots(cache, spots, effort)
+    :descend(arrival, unread, seed) => explorer.descend(arrival, unread, seed)
+    :sweep(parts, effort) => explorer.sweep_parts(parts, effort)
   }
 
   explorer.findings
 }
 
-pub fn explore_in_turn(cache: Cache, jobs: [Job]) -> List<Findings> {
-  jobs.map(job => explore(cache, job))
-}
+pub fn explore_in_turn(jobs: [Job]) -> List<Findings> { jobs.map(job => explore(job)) }
 
 // The folder whose path is this much of the one that was asked for can't be entered or listed.
 data Blocked { path_size: Int, obstacle: Obstacle }
@@ -202,18 +200,18 @@ data Party {
 }
 
 // Takes the descents on to the bottom. While they keep together, they share what's read.
-fn Explorer.descend(edit self, cache: Cache, arrival: Arrival, seed: u64) {
+fn Explorer.descend(edit self, arrival: Arrival, unread: Unread, seed: u64) {
   claim @unnamed_gaps() == (old self).unnamed_gaps()
 
   spot = arrival.spot
-  @path = cache.path(spot.node)
+  @path = unread.holder_path
   var rng = random.new(seed), is_at_path = false
   var waiting: List<Party> = [
     Party {
       holder: :cached(spot.node),
       position: spot.position,
-      part: cache.unread_part(spot) else panic("a descent ends at something unread"),
-      name: copy cache.name(spot),
+      part: unread.part,
+      name: unread.name,
       path_size: @path.size,
       descents: arrival.descents,
       odds: arrival.odds,
@@ -323,18 +321,18 @@ fn Explorer.divide(
 
 fn Explorer.can_go_on(self) -> Bool { @effort_left > 0 and not @findings.is_interrupted }
 
-fn Explorer.sweep_spots(edit self, cache: Cache, spots: [Spot], effort: Int) {
+fn Explorer.sweep_parts(edit self, parts: [Unread], effort: Int) {
   claim @unnamed_gaps() == (old self).unnamed_gaps()
 
   @effort_left = effort
-  for siblings in spots.chunks_by(spot => spot.node) {
+  for siblings in parts.chunks_by(unread => unread.spot.node) {
     invariant @unnamed_gaps() == (old self).unnamed_gaps()
 
     if not @can_go_on() { break }
 
-    holder: Holder = :cached(siblings[0].node)
-    @path = cache.path(siblings[0].node)
-    is_top = cache.unread_part(siblings[0]) == :top
+    holder: Holder = :cached(siblings[0].spot.node)
+    @path = siblings[0].holder_path
+    is_top = siblings[0].part is :top
     facts = go_to(@path) catch blocked {
       if is_top {
         tally = @leave_out(blocked.obstacle).tally
@@ -346,11 +344,11 @@ fn Explorer.sweep_spots(edit self, cache: Cache, spots: [Spot], effort: Int) {
       continue
     }
 
-    for spot in siblings {
+    for unread in siblings {
       if not @can_go_on() { break }
 
-      name = cache.name(spot)
-      _ = if cache.unread_part(spot) == :folder {
+      Unread { spot, part, name, .. } = unread
+      _ = if part is :folder {
         @sweep_folder(holder, spot.position, name, none, 0)
       } else {
         @sweep(holder, spot.position, @read(if is_top { facts } else { none }, name), 0)

@@ -1,5 +1,4 @@
 // Decides how much to do in each round, and when a run has sampled enough.
-import ./cache { Cache }
 import ./exploring { Findings, Job, Omission }
 import ./survey { Pace, Scope, Survey, descents_to_settle_tree }
 import ./tally { Measure }
@@ -100,9 +99,9 @@ pub fn Goal.pace(self, survey: Survey) -> Pace {
 pub fn Goal.advance(
   edit self,
   edit survey: Survey,
-  explore_all: fn(Cache, [Job]) -> List<Findings>,
+  explore_all: fn([Job]) -> List<Findings>,
 ) -> List<Omission> {
   round = survey.plan(@pace(survey))
-  findings = explore_all(survey.cache, round.jobs)
+  findings = explore_all(round.jobs)
   survey.take_in(round, findings, whole => { _ = @is_reached(whole) })
 }

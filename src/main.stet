@@ -10,7 +10,6 @@ import sockets
 import system
 import tasks
 import unix { Process, ProcessControl }
-import ./cache { Cache }
 import ./calibration { Way }
 import ./disk { DiskTree }
 import ./exploring { Findings, Job, deepest_sweep, explore }
@@ -70,9 +69,9 @@ fn fit_cores_to_file_limit() {
 }
 
 // The findings are the same on any number of cores.
-fn explore_on_cores(disk: DiskTree, cache: Cache, jobs: [Job]) -> List<Findings> {
+fn explore_on_cores(disk: DiskTree, jobs: [Job]) -> List<Findings> {
   cores.map(jobs, job => {
-    with Tree = disk.cursor() { explore(cache, job) }
+    with Tree = disk.cursor() { explore(job) }
   })
 }
 
@@ -101,10 +100,7 @@ fn sample(
       next_progress = elapsed + min(elapsed, longest_progress_gap)
     }
 
-    for omission in goal.advance(
-      edit survey,
-      (cache, jobs) => explore_on_cores(disk, cache, jobs),
-    ) {
+    for omission in goal.advance(edit survey, jobs => explore_on_cores(disk, jobs)) {
       io.print_error("treesize: {report.describe(omission)}")
       report.add(omission)
     }

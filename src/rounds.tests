@@ -4,7 +4,7 @@ import ./survey { Pace, Survey }
 
 pub fn advance(edit survey: Survey, pace: Pace) -> List<Omission> {
   round = survey.plan(pace)
-  findings = explore_in_turn(survey.cache, round.jobs)
+  findings = explore_in_turn(round.jobs)
   survey.take_in(round, findings, _ => {})
 }
 

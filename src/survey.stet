@@ -173,11 +173,14 @@ pub fn Survey.plan(edit self, pace: Pace) -> Round {
     var spots = @cache.first_unread(job_count * min(effort, job_parts))
     spots.retain(spot => not taken.has(spot))
     for some_spots in spots.chunks(max(spots.size.ceil_div(job_count), 1)) {
-      jobs.push(:sweep(copy some_spots, effort))
+      jobs.push(:sweep(some_spots.map(spot => @cache.unread_at(spot)), effort))
     }
   }
 
-  for arrival in arrivals { jobs.push(:descend(arrival, @rng.next())) }
+  for arrival in arrivals {
+    jobs.push(:descend(arrival, @cache.unread_at(arrival.spot), @rng.next()))
+  }
+
   Round { jobs, forgets: is_nearly_full, first_unread: @cache.first_unread(1)[0] }
 }
 
@@ -207,7 +210,7 @@ fn Harvest.count(edit self, branch: u32?, tally: Tally) {
 // Whether a job's findings have to be kept. Only descents are ever forgotten, when the cache is
 // nearly full, and only if they left nothing out and finished nothing.
 pub spec fn Round.must_keep(self, index: Int, findings: Findings) -> Bool {
-  some(:descend(arrival, _)) = @jobs.get(index) else return true
+  some(:descend(arrival, _, _)) = @jobs.get(index) else return true
   not @forgets
     or arrival.spot == @first_unread
     or findings.omissions.size + findings.losses.size > 0
@@ -217,7 +220,7 @@ pub spec fn Round.must_keep(self, index: Int, findings: Findings) -> Bool {
 fn Round.keeps(self, index: Int, findings: Findings) -> Bool {
   claim result == @must_keep(index, findings)
 
-  :descend(arrival, _) = @jobs[index] else return true
+  :descend(arrival, _, _) = @jobs[index] else return true
 
   // The count would never end if descents kept this part from the sweeps, and then forgot it.
   if not @forgets or arrival.spot == @first_unread { return true }
@@ -394,13 +397,13 @@ fn Survey.gather_all(edit self, round: Round, take all_findings: List<Findings>)
 
   var harvest = Harvest {}
   for index, findings in take all_findings {
-    if round.jobs[index] is :descend(_, _) {
+    if round.jobs[index] is :descend(_, _, _) {
       @descents_effort += findings.visits.sum(visit => visit.tally.effort())
     }
 
     if round.keeps(index, findings) {
       @gather(findings, edit harvest)
-    } else if round.jobs[index] is :descend(arrival, _) {
+    } else if round.jobs[index] is :descend(arrival, _, _) {
       for sample in findings.samples {
         harvest.add_sample(@cache.branch(arrival.spot.node), sample)
       }

@@ -331,7 +331,7 @@ test "wherever a sweep is interrupted, what it had read is kept and nothing is c
     var survey = Survey.new(1), interruptions = 0
     while not survey.whole.is_finished {
       round = survey.plan(Pace { descents: 0, sweeping: 1000 })
-      findings = round.jobs.map(job => explore_slowly(survey.cache, job, limit))
+      findings = round.jobs.map(job => explore_slowly(job, limit))
       interruptions += findings.count(job_findings => job_findings.is_interrupted)
       expect survey.take_in(round, findings, _ => {}).is_empty()
     }
@@ -361,7 +361,7 @@ test "over many seeds, a run that's interrupted in the middle of a sweep gives a
       before = copy survey.whole
       round = survey.plan(pace)
       limit = Duration.from_ms(2 + rng.below(100))
-      findings = round.jobs.map(job => explore_slowly(survey.cache, job, limit))
+      findings = round.jobs.map(job => explore_slowly(job, limit))
       expect findings.any(job_findings => job_findings.is_interrupted)
       _ = survey.take_in(round, findings, _ => {})
       expect survey.whole.descents() == before.descents() and not survey.whole.is_finished
@@ -405,9 +405,9 @@ SlowTree is Tree {
   }
 }
 
-fn explore_slowly(cache: Cache, job: Job, limit: Duration) -> Findings {
+fn explore_slowly(job: Job, limit: Duration) -> Findings {
   tasks.limit_waits(limit, () => {
-    with Tree = SlowTree {} { exploring.explore(cache, job) }
+    with Tree = SlowTree {} { exploring.explore(job) }
   })
 }
 
@@ -420,11 +420,7 @@ fn Survey.any_round(edit self, edit rng: random.Rng) -> List<Omission> {
 
   round = @plan(pace)
   findings = round.jobs.map(job => {
-    if rng.chance(0.05) {
-      Findings { is_interrupted: true }
-    } else {
-      exploring.explore(@cache, job)
-    }
+    if rng.chance(0.05) { Findings { is_interrupted: true } } else { exploring.explore(job) }
   })
 
   @take_in(round, findings, _ => {})
