@@ -11,6 +11,7 @@ from concurrent.futures import ThreadPoolExecutor
 
 STRACE = "strace -f -o /dev/null --seccomp-bpf".split()
 LISTING, INSPECTION = "getdents64", "newfstatat"
+CALLS = [LISTING, INSPECTION, "openat2", "statx", "close"]  # all that reading a folder makes
 
 if subprocess.run(" ".join(STRACE) + " -e trace=none true", shell=True, capture_output=True).returncode != 0:
     with open(os.environ["SKIP_FILE"], "w") as file:
@@ -21,7 +22,8 @@ top = os.path.abspath(sys.argv[1] if len(sys.argv) > 1 else "backup")
 if len(sys.argv) == 1:
     subprocess.run([sys.executable, f"{sys.path[0]}/../slow/backup_tree.py", top, "20000"], check=True)
 
-leaf = next(path for path, folders, files in os.walk(f"{top}/snapshots") if files and not folders)
+snapshots = f"{top}/snapshots"
+leaf = next(path for path, folders, files in os.walk(snapshots) if files and not folders)
 
 
 def stall(call, folder, seconds):
@@ -53,8 +55,8 @@ class Run:
         assert holds, f"after {self.seconds:.1f} s, it exited with {self.code}:\n{self.report}\n{self.errors}"
 
 
-def out_of_time():
-    run = Run(stall(LISTING, f"{top}/home", 8), "-t 1s")
+def out_of_time(delays, cores):
+    run = Run(delays, "-t 1s", cores)
     run.expect(run.seconds <= 3 and run.report.startswith("Out of time"))
     run.expect(run.row(top).split()[-2] == "unsettled" and run.code == 4)
 
@@ -63,7 +65,7 @@ def interrupted(delays, cores):
     run = Run(delays, "-w 0", cores, terminate_at=10)
     run.expect(run.estimate_times == [1, 2, 4, 8])
     run.expect(run.seconds <= 12 and run.report.startswith("Interrupted") and run.code == -signal.SIGTERM)
-    run.expect(run.row(top) and "exact" not in run.row(top) + run.row(f"{top}/snapshots"))
+    run.expect(run.row(top) and "exact" not in run.row(top) + run.row(snapshots))
     run.expect("gap" not in run.report)
 
 
@@ -77,10 +79,13 @@ def waits():
 
 
 slow_disk = ["-e", f"trace={INSPECTION}", "-e", f"inject={INSPECTION}:delay_enter=5ms"]
-with ThreadPoolExecutor(8) as pool:
-    checks = [pool.submit(out_of_time), pool.submit(waits), pool.submit(interrupted, slow_disk, 1)]
-    for call in LISTING, INSPECTION:
-        checks += [pool.submit(interrupted, stall(call, leaf, 20), cores) for cores in (1, 4)]
+with ThreadPoolExecutor(32) as pool:
+    checks = [pool.submit(waits), pool.submit(interrupted, slow_disk, 1)]
+    for cores in 1, 4:
+        checks += [pool.submit(interrupted, stall(call, leaf, 15), cores) for call in (LISTING, INSPECTION)]
+        for call in CALLS:
+            checks.append(pool.submit(out_of_time, stall(call, snapshots, 8), cores))
+            checks.append(pool.submit(interrupted, stall(call, snapshots, 15), cores))
 
 for check in checks:
     check.result()
