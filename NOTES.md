@@ -16,7 +16,7 @@ None is open. The owner has decided these, and README.md gives the limits.
 4. A folder that vanished or couldn't be read is reported, never passes for an empty one, and from then on a settled range is for the tree without it.
 5. Nothing behind a symbolic link or on another file system is counted, and nothing in my tree is changed.
 6. Each name of a hard-linked file counts as one file, with an equal share of its size and its space. So while its number of names stays the same, those are never counted more than once, and are counted in full only if all of its names are in the tree and can be read.
-7. It runs at low priority, and when I interrupt it, I get its best answer so far.
+7. It runs at low priority, and once the top is open, a signal or the time limit gets me its best answer so far within 2 s, even if the disk hangs.
 
 ## Other rules that a user would notice
 - A file is anything but a folder, so symbolic links, pipes and devices count, each at its own size.
@@ -33,7 +33,8 @@ None is open. The owner has decided these, and README.md gives the limits.
 - After 200 descents, and once they seem to have read half of the tree, it also counts parts outright if that looks quicker than settling, as it always does with `--within 0`. Descents still do about a third of the reading, and the number in the report leaves the counting out.
 - An interrupted round's descents aren't used as samples, though what they read is counted.
 - Each branch is estimated separately, so the branches needn't add up to the whole.
-- Running estimates come after 1 s, and then at gaps that double up to a minute. They come only between rounds, and a round inspects up to about 128,000 names, and may list more, so on a slow disk they can be late.
+- Running estimates come after 1 s, and then at gaps that double up to a minute. They keep that schedule to within 2 s, even while a call hangs. Their figures change only between rounds, so on a slow disk they may repeat.
 - `--cache` is approximate, and one folder's names are always held whole. It leaves out the round in hand, which usually takes a few MiB, but holds the names of up to a few hundred wide folders. From three quarters full, descents are mostly forgotten and at least half the work is counting, and over the limit all of it is.
-- A call on the disk that hangs holds up `--time-limit` until it returns. If the disk hangs for 30 s after a signal, or at a second Ctrl-C, the program ends with no report.
+- With no signal or time limit, it waits for a call that hangs, and reads no more than the rest of that round meanwhile. After one, it waits half a second more. The job that made the call is then left behind, and all of its parts stay unread: they aren't gaps, and nothing that contains them is `exact`.
+- A second Ctrl-C ends the program with no report, and so does an output that takes nothing for 30 s after a signal.
 - `--check-ranges` needs at least 20 runs, and exits with 1 if under 95% of a tree's settled ranges held, for any one measure. While that could be chance, it doubles that tree's runs, until it has made 1,000 or more. Each tree is surveyed as usual, as with `--within 0`, and by sampling alone. A check with no settled range says "not checked", which makes it exit with 1 only if all three of a tree's checks say so.

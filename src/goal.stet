@@ -1,6 +1,6 @@
 // Decides how much to do in each round, and when a run has sampled enough.
 import ./exploring { Findings, Job, Omission }
-import ./survey { Pace, Scope, Survey, descents_to_settle_tree }
+import ./survey { Pace, Round, Scope, Survey, descents_to_settle_tree }
 import ./tally { Measure }
 
 pub type Goal {
@@ -95,13 +95,22 @@ pub fn Goal.pace(self, survey: Survey) -> Pace {
   Pace { descents, sweeping: descents * sweeping_per_descent }
 }
 
-// Does a round, and returns what it had to leave out.
+// Ends a round, and returns what it had to leave out.
+pub fn Goal.take_in(
+  edit self,
+  edit survey: Survey,
+  round: Round,
+  take findings: List<Findings>,
+) -> List<Omission> {
+  survey.take_in(round, findings, whole => { _ = @is_reached(whole) })
+}
+
+// Does a whole round.
 pub fn Goal.advance(
   edit self,
   edit survey: Survey,
   explore_all: fn([Job]) -> List<Findings>,
 ) -> List<Omission> {
   round = survey.plan(@pace(survey))
-  findings = explore_all(round.jobs)
-  survey.take_in(round, findings, whole => { _ = @is_reached(whole) })
+  @take_in(edit survey, round, explore_all(round.jobs))
 }

@@ -11,6 +11,7 @@ import system
 import tasks
 import unix { Process, ProcessControl }
 import ./calibration { Way }
+import ./crew { Board, Jobs }
 import ./disk { DiskTree }
 import ./exploring { Findings, Job, deepest_sweep, explore }
 import ./goal { Goal }
@@ -68,23 +69,12 @@ fn fit_cores_to_file_limit() {
   }
 }
 
-// The findings are the same on any number of cores.
-fn explore_on_cores(disk: DiskTree, jobs: [Job]) -> List<Findings> {
-  cores.map(jobs, job => {
-    with Tree = disk.cursor() { explore(job) }
-  })
-}
-
 // Running estimates come quickly at first, and then at gaps that double up to the longest.
 const first_progress = 1s
 const longest_progress_gap = 1m
 
-// A disk that hangs for longer than this after a signal costs the final report.
-const grace_period = 30s
-
 // Descends until the goal is reached, and returns false if it's canceled first.
 fn sample(
-  disk: DiskTree,
   edit survey: Survey,
   edit report: Report,
   options: Options,
@@ -94,13 +84,17 @@ fn sample(
   while not goal.is_reached(survey.whole) {
     if not tasks.yield_now() { return false }
 
-    elapsed = Clock.monotonic() - started
-    if elapsed >= next_progress and not options.quiet {
-      io.print_error(report.progress(survey, elapsed))
-      next_progress = elapsed + min(elapsed, longest_progress_gap)
-    }
+    round = survey.plan(goal.pace(survey))
+    findings = crew.explore(round.jobs, () => {
+      if options.quiet { return forever }
 
-    for omission in goal.advance(edit survey, jobs => explore_on_cores(disk, jobs)) {
+      elapsed = Clock.monotonic() - started
+      if elapsed >= next_progress { io.print_error(report.progress(survey, elapsed)) }
+      while next_progress <= elapsed { next_progress += min(next_progress, longest_progress_gap) }
+      next_progress - elapsed
+    })
+
+    for omission in goal.take_in(edit survey, round, findings) {
       io.print_error("treesize: {report.describe(omission)}")
       report.add(omission)
     }
@@ -118,35 +112,75 @@ fn exit_code(whole: Scope) -> u8 {
   if not whole.is_settled() { 4 } else if whole.counted.gaps > 0 { 1 } else { 0 }
 }
 
-fn estimate(folder: cli.File, options: Options) -> u8 {
+const stop_signals: List<unix.SignalKind> = [:int, :term, :hup]
+
+// An output that takes nothing for this long after a signal costs the final report.
+const grace_period = 30s
+
+// Returns the signal that has canceled this task, if one has. It's the last in the queue, since an
+// earlier one may have been ignored.
+fn stopping_signal(signals: sockets.SignalQueue) -> unix.SignalKind? {
+  if tasks.cancel_reason() is none | some(:timed_out) { return none }
+
+  var last: unix.SignalKind? = none
+  tasks.uncanceled(forever, () => {
+    while signals.next(wait: 0s) is some(signal) { last = signal }
+  })
+
+  last
+}
+
+// Surveys the tree through the crew, and prints the report. Returns the exit code.
+fn answer(top: [u8], options: Options, started: MonotonicTime, signals: sockets.SignalQueue) -> u8 {
   claim before Signals.exit_with_signal(_) { io.write_stdout returned _ }
 
+  // A disk that hangs can't hold this up.
+  claim never uses files
+
+  var survey = Survey.new(
+    options.seed else Random.below(Int.max_value()),
+    options.branches,
+    options.cache << 20,
+  )
+  var report = Report.new(top, if options.plain { :plain } else { :rounded })
+  is_done = sample(edit survey, edit report, options, started)
+  received = stopping_signal(signals)
+  heading = if is_done { "Done" } else if received is none { "Out of time" } else { "Interrupted" }
+  text = report.final(survey, heading, Clock.monotonic() - started)
+  tasks.uncanceled(forever, () => io.write_stdout(text)) catch e {
+    return io.report(3, "treesize: the report was lost: {e}")
+  }
+
+  if received is some(signal) { Signals.exit_with_signal(signal) }
+  exit_code(survey.whole)
+}
+
+// This ends the program from inside `until_signal`, so it needs a queue to learn which signal came.
+fn answer_and_quit(top: [u8], options: Options, do_job: concurrent fn(Job) -> Findings) -> never {
+  started = Clock.monotonic()
+  with Jobs = Board.new() {
+    _ = sockets.until_signal(stop_signals, grace_period, () => {
+      sockets.receive_signals(stop_signals, signals => {
+        tasks.limit_waits(options.time_limit else forever, () => {
+          crew.run(do_job, () => answer(top, options, started, signals))
+        })
+      })
+    })
+  }
+
+  panic("the crew ends the program")
+}
+
+fn estimate(folder: cli.File, options: Options) -> u8 {
   top = system.raw_name_bytes(folder.text())
   disk = DiskTree.open(folder.path()) catch e {
     io.print_error("treesize: {wording.name(top)}: {why_not_opened(e.reason)}")
     return 2
   }
 
-  started = Clock.monotonic()
-  var survey = Survey.new(
-    options.seed else Random.below(Int.max_value()),
-    options.branches,
-    options.cache << 20,
-  )
-  var report = Report.new(top, if options.plain { :plain } else { :rounded }), is_done = false
-  (_, received) = sockets.until_signal([:int, :term, :hup], grace_period, () => {
-    tasks.within(options.time_limit else forever, () => {
-      is_done = sample(disk, edit survey, edit report, options, started)
-    })
+  answer_and_quit(top, options, job => {
+    with Tree = disk.cursor() { explore(job) }
   })
-
-  heading = if is_done { "Done" } else if received is none { "Out of time" } else { "Interrupted" }
-  io.write_stdout(report.final(survey, heading, Clock.monotonic() - started)) catch e {
-    return io.report(3, "treesize: the report was lost: {e}")
-  }
-
-  if received is some(signal) { Signals.exit_with_signal(signal) }
-  exit_code(survey.whole)
 }
 
 fn why_not_opened(reason: system.FsError) -> Text {

@@ -1,5 +1,7 @@
 // These tests run the real main on a simulated machine.
-import server/scenarios { CommandResult, main_host, run_command }
+import tasks
+import server/scenarios { CommandResult, HostProcess, main_host, run_command, start_command }
+import ./made_up { MadeUpTree }
 
 fn with_tool(scene: fn()) {
   files: List<(Str, [u8])> = [("top/a/one", "12345"), ("top/b/two", "12"), ("top/b/c/three", "1")]
@@ -82,5 +84,73 @@ test "every final report warns of changes, however the run ends" with scenarios 
     for options in ["", "-w 0 --plain", "-q -n 0", "-t 0s"] {
       expect run_command("top {options}").stdout.contains(change_warning)
     }
+  })
+}
+
+locked port Hang = Countdown { is_due }
+
+type Countdown { jobs_before: Int }
+
+fn Countdown.is_due(edit self) -> Bool {
+  @jobs_before -= 1
+  @jobs_before == -1
+}
+
+const tree_folders = 500
+
+// Surveys a made-up tree. One job hangs for five minutes, and the seed is also that job's number.
+// A scene's stalled disk would stop the whole scene, so test/stall.py tries calls that really
+// block.
+fn main_with_a_hang() -> u8 {
+  options = cli.read<Options>("treesize") catch e { return cli.report(e) }
+  with Hang = Countdown { jobs_before: options.seed else 0 } {
+    answer_and_quit("top", options, job => {
+      if Hang.is_due() { _ = tasks.uncanceled(forever, () => tasks.sleep(5m)) }
+      with Tree = MadeUpTree.new(:even, tree_folders) { explore(job) }
+    })
+  }
+}
+
+// The last two are in rounds that have other jobs too.
+fn with_a_hang(options: Str, scene: fn(HostProcess)) {
+  job = each(0, 1, 100, 215)
+  scenarios.run(main_with_a_hang, autostart: false, () => {
+    scene(start_command("top --seed {job} {options}"))
+  })
+}
+
+fn expect_left_unread(report: Str) {
+  expect report.lines()[2].ends_with("unsettled  top") and not report.contains("gap")
+}
+
+test "whichever job hangs, the time limit gets a report within 2 s" with scenarios {
+  with_a_hang(each("-t 5s", "-t 5s -q"), run => {
+    expect run.wait_for_exit(7s) == 4 and run.stdout().starts_with("Out of time after 5s")
+    expect_left_unread(run.stdout())
+  })
+}
+
+test "whichever job hangs, a signal gets a report within 2 s" with scenarios {
+  signal: unix.SignalKind = each(:int, :term, :hup)
+  with_a_hang(each("", "-t 1h"), run => {
+    expect run.wait_for_exit(10s) is none
+    run.signal(signal)
+    expect run.wait_for_exit(2s) == Int(signal.exit_code())
+    expect run.stdout().starts_with("Interrupted after 10s")
+    expect_left_unread(run.stdout())
+  })
+}
+
+test "whichever job hangs, it keeps its schedule, and waits for the exact count" with scenarios {
+  files = MadeUpTree.new(:even, tree_folders).exact_total(:files)
+  with_a_hang("--plain", run => {
+    expect run.wait_for_exit(6m) == 0 and run.stdout().starts_with("Done after 5m")
+    expect run.stdout().lines()[2].words().list()[2..] == ["{files}", "exact", "top"]
+
+    times = run.stderr().lines().filter_map(line => {
+      line.strip_prefix("So far, after ").map(rest => copy rest.cut(' ').0)
+    })
+
+    expect times == ["1s", "2s", "4s", "8s", "16s", "32s", "1m04s", "2m04s", "3m04s", "4m04s"]
   })
 }

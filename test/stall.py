@@ -63,7 +63,8 @@ def out_of_time(delays, cores):
 
 def interrupted(delays, cores):
     run = Run(delays, "-w 0", cores, terminate_at=10)
-    run.expect(run.estimate_times == [1, 2, 4, 8])
+    run.expect(len(run.estimate_times) == 4)
+    run.expect(all(due <= seconds < due + 2 for due, seconds in zip([1, 2, 4, 8], run.estimate_times)))
     run.expect(run.seconds <= 12 and run.report.startswith("Interrupted") and run.code == -signal.SIGTERM)
     run.expect(run.row(top) and "exact" not in run.row(top) + run.row(snapshots))
     run.expect("gap" not in run.report)
