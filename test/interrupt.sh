@@ -46,6 +46,15 @@ for signal in INT:130 TERM:143; do
   grep -q 'iB (.*settled  *top$' out || fail "$signal: there's no estimate"
 done
 
+# A shell can't tell an end by a signal from an exit with that signal's code.
+python3 - <<'END'
+import os, signal, subprocess
+run = subprocess.Popen([os.environ["PROGRAM"], "--within", "0", "top"], stdout=subprocess.PIPE, stderr=subprocess.PIPE)
+run.stderr.readline()
+run.terminate()
+assert run.communicate()[0].startswith(b"Interrupted") and run.returncode == -signal.SIGTERM
+END
+
 code=0
 "$PROGRAM" --quiet --time-limit 5ms top > out 2> err || code=$?
 [ "$code" = 4 ] && [ ! -s err ] || fail "out of time, it exited with $code"

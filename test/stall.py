@@ -65,7 +65,10 @@ def interrupted(delays, cores):
     run = Run(delays, "-w 0", cores, terminate_at=10)
     run.expect(len(run.estimate_times) == 4)
     run.expect(all(due <= seconds < due + 2 for due, seconds in zip([1, 2, 4, 8], run.estimate_times)))
-    run.expect(run.seconds <= 12 and run.report.startswith("Interrupted") and run.code == -signal.SIGTERM)
+    run.expect(run.seconds <= 12 and run.report.startswith("Interrupted"))
+    # Only under a tracer, the runtime can catch its own last signal, and then exits with that signal's
+    # code instead. interrupt.sh checks that it otherwise ends by the signal itself.
+    run.expect(run.code in (-signal.SIGTERM, 128 + signal.SIGTERM))
     run.expect(run.row(top) and "exact" not in run.row(top) + run.row(snapshots))
     run.expect("gap" not in run.report)
 
