@@ -128,3 +128,14 @@ test "a closed part lowers the bottom of the range, and changes nothing else" {
   expect not series.needs_restart() and is_close(after.low, before.low - 50.0)
   expect after == Estimate { ..before, low: after.low }
 }
+
+// Each descent reads one of a flat folder's batches, and takes all that are left to be as full.
+test "to the very end, a range leaves room for a light batch that no descent has drawn" {
+  (batches, light) = (each(300, 3000), each(0.0, 100.0, 255.0))
+  truth = 256.0 * F64(batches - 1) + light
+  var series = Series.new()
+  for read in 0..batches - 1 {
+    series.add(256.0 * F64(read), 256.0 * F64(batches - read))
+    expect series.estimate(256.0 * F64(read + 1), 200).low <= truth
+  }
+}
