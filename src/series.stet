@@ -20,7 +20,7 @@ const standard_errors_above = 3.29
 
 // A kind of descent that hasn't come up in n tries may still have odds of 4.6 in n, at 99%
 // confidence. So the top of the range has room for that many more of the heaviest so far, and the
-// bottom for that many that find nothing.
+// bottom for that many that find nothing in place of an average find.
 const unseen_descents = 4.6
 
 // A few descents dominate if this many of them lift the estimate by more than this share of it.
@@ -36,6 +36,7 @@ pub type Series {
   pub readonly count: Int = 0,
   weights: F64 = 0.0,
   mean: F64 = 0.0,
+  mean_find: F64 = 0.0,
 
   // The variance of a weighted mean needs the figures' moments under the squared weights.
   squared_weights: F64 = 0.0,
@@ -83,6 +84,7 @@ pub fn Series.add(edit self, counted_before: F64, find: F64) {
   figure = counted_before + find
   @weights += weight
   @mean += (figure - @mean) * weight / @weights
+  @mean_find += (find - @mean_find) * weight / @weights
 
   squared = weight * weight
   deviation = figure - @squared_mean
@@ -163,7 +165,7 @@ pub fn Series.estimate(self, counted: F64, descents_to_settle: Int) -> Estimate 
 
   // What was lost may have been nothing, or twice the guess.
   below = standard_errors_below * @standard_error()
-    + unseen_descents * F64(@count) * (value - counted) / @weights
+    + unseen_descents * F64(@count) * @mean_find / @weights
     + @losses()
     + 2.0 * @weighted_closed / @weights
   above = @room_above() + @losses()

@@ -34,7 +34,7 @@ test "descents that all agree still leave room for what wasn't seen" {
   estimate = series_of(List.filled(1000, 100.0)).estimate(10.0, 1000)
   expect estimate.value == 100.0 and estimate.doubt is none
   expect estimate.high is some(high) and 100.9 < high < 101.0
-  expect 99.1 < estimate.low < 99.2
+  expect 99.0 < estimate.low < 99.1
   expect estimate.is_within(0.01) and not estimate.is_within(0.001)
 }
 
