@@ -1,7 +1,9 @@
 # Notes
 
 ## Open questions about the spec
-None is open. The owner has decided these, and README.md gives the limits.
+- **May a figure lean high once the count has overtaken it?** Rule 2 keeps a figure from being below what has been counted. Where one rare file holds half of the tree, that lifts the runs that had it too low and not those that had it too high, so late in a count the average is up to a fifth high. Rule 2 is taken to outrank rule 1 there.
+
+The owner has decided these, and README.md gives the limits.
 - An unsettled figure may not lean low. Rule 1 stands.
 - A settled range may miss rare large files, and the report warns of that. The default is `--within 10`.
 - The true size of a changing tree is what a full count would come to, with each folder as it was when it was read. Unreported changes, and hard links that come or go, are limits, as rules 2 and 6 word them.
@@ -30,11 +32,11 @@ None is open. The owner has decided these, and README.md gives the limits.
 - An estimate is unsettled until it has 2,000 descents (200 for a branch). It's also unsettled if its five heaviest descents lift it by over 5%, or did so at any time in the later half of its descents.
 - A range's top is `?` under 30 descents, if the count has overtaken the range, or if no descent has found any of that measure. So a tree with no allocated space at all never settles.
 - A run stops once the whole tree is settled, and its three ranges have been within `--within` for the later half of the descents. It doesn't wait for the branches.
-- After 200 descents, and once they seem to have read half of the tree, it also counts parts outright if that looks quicker than settling, as it always does with `--within 0`. Descents still do about a third of the reading, and the number in the report leaves the counting out.
+- After 200 descents, and once they seem to have read half of the tree, it also counts parts outright if that looks quicker than settling, as it always does with `--within 0`. Descents still do about a third of the reading, except in a long, thin chain of folders, and the number in the report leaves the counting out.
 - An interrupted round's descents aren't used as samples, though what they read is counted.
 - Each branch is estimated separately, so the branches needn't add up to the whole.
 - Running estimates come after 1 s, and then at gaps that double up to a minute. They keep that schedule to within 2 s, even while a call hangs. Their figures change only between rounds, so on a slow disk they may repeat.
 - `--cache` is approximate, and one folder's names are always held whole. It leaves out the round in hand, which usually takes a few MiB, but holds the names of up to a few hundred wide folders. From three quarters full, descents are mostly forgotten and at least half the work is counting, and over the limit all of it is.
-- With no signal or time limit, it waits for a call that hangs, and reads no more than the rest of that round meanwhile. After one, it waits half a second more. The job that made the call is then left behind, and all of its parts stay unread: they aren't gaps, and nothing that contains them is `exact`.
+- With no signal or time limit, it waits for a call that hangs, and reads no more than the rest of that round meanwhile. After a signal or the limit, it waits only half a second more. The job that made the call is then left behind, and all of its parts stay unread: they aren't gaps, and nothing that contains them is `exact`.
 - A second Ctrl-C ends the program with no report, and so does an output that takes nothing for 30 s after a signal.
 - `--check-ranges` needs at least 20 runs, and exits with 1 if under 95% of a tree's settled ranges held, for any one measure. While that could be chance, it doubles that tree's runs, until it has made 1,000 or more. Each tree is surveyed as usual, as with `--within 0`, and by sampling alone. A check with no settled range says "not checked", which makes it exit with 1 only if all three of a tree's checks say so.

@@ -4,11 +4,11 @@ Estimates the size of a huge, changing folder tree on Linux from random descents
 
     stet release -o out/treesize           # builds it
     out/treesize /usr                      # samples until the ranges are settled and within 10%
-    out/treesize --time-limit 90m /usr     # the same, but answers before lunch, unless the disk hangs
+    out/treesize --time-limit 90m /usr     # the same, but answers before lunch, even if the disk hangs
     out/treesize --within 0 --plain /usr   # counts everything, and prints whole numbers
-    out/treesize --check-ranges 20         # checks the ranges on made-up trees, in a few minutes
+    out/treesize --check-ranges 20         # checks the ranges on made-up trees, in about five minutes
 
-Running estimates go to standard error, and the report to standard output. Ctrl-C gets the best answer so far. It uses every core (`STET_CORES=1` makes that one), at niceness 19; to have it use only idle disk time as well, start it under `ionice -c3`. `--help` lists the other options.
+Running estimates go to standard error, and the report to standard output. Ctrl-C or the time limit gets the best answer so far within 2 s, and whatever a hung disk was holding up stays unread. It uses every core (`STET_CORES=1` makes that one), at niceness 19; to have it use only idle disk time as well, start it under `ionice -c3`. `--help` lists the other options.
 
     Done after 2s and 16,644 descents, having read 971,750 files in 35,906 folders.
     ALLOCATED             APPARENT              FILES               STATE      FOLDER
@@ -29,12 +29,27 @@ It exits with 0 for a settled or exact answer, 1 if that has gaps, 2 if it could
 ## How it works
 Each descent takes random turns from the top, and divides what it finds by the odds of getting there. What has been read is cached and counted exactly, so only the rest is estimated, and a run that goes on long enough ends with a full count. The odds favor the parts that seem to have most left, and a wide folder's names are sampled in batches. src/series.stet has the statistics.
 
-Descents are made in rounds, whose reading is shared among the cores. When counting the rest looks quicker than sampling until the ranges settle, each round also sweeps some unread parts from end to end, and its descents estimate what's left. So a small or very lopsided tree often gets an exact answer. src/goal.stet decides that.
+Descents are made in rounds, whose reading is shared among a thread for each core, while another keeps time and prints (src/crew.stet). Once half of the tree seems to have been read, if counting the rest looks quicker than sampling until the ranges settle, each round also sweeps some unread parts from end to end, and its descents estimate what's left. So a small or very lopsided tree often gets an exact answer. src/goal.stet decides that.
 
+## Limits
 **What no range can promise:** it only allows for the kinds of thing that its descents have met several times. Large files or folders that are rarer than that can be left out of a settled figure, however many there are and whatever share they hold. On such a tree, every run that settles may miss, as on the made-up `needle` (one file holds half) and `few_giants` (about 20 hold a fifth). In trials on an even tree of 200,000 folders, ranges held with a large file in one folder in 700, and could miss with one in 2,000, even where those files were only 5% of the bytes. A branch can settle on a tenth as many descents, so it can miss commoner things. If the tree may hold a few disk images or dumps, use `--within 0`.
 
+- **No figure is below what has been counted.** So if one rare file holds much of the tree, runs that have already counted it lean high on average: by up to a fifth on `needle`, in the last quarter of a count.
+- **Each folder is counted as it was when it was read,** even in an `exact` figure. Anything moved, linked, removed or resized during the run can be missed or counted twice, and a range allows only for the changes that were reported.
+- **A hard-linked file's shares go by its number of names** when each is read. If names come or go during the run, it can count for more or less than its size. Three names are three files.
+- **Wide folders can take it past `--cache`,** since a round holds all the names of each folder that it lists.
+- A branch is a folder directly inside the top. A top that's a symbolic link is refused.
+- Opening the top can still hang. After a later hang the report is on time, but the process is only gone once the kernel lets go of that call.
+
 ## Speed
-slow/time.sh makes a backup tree of a million files in 270,000 folders, with homes and hard-linked snapshots, and times it. From a warm cache on 4 cores, the default survey and `--within 0` each count all of it in about 2 s and under 8 MB. One core takes 5 s, and `du` about 3 s. Nearly all of that time is in the kernel, and in the runtime's check of each call on a file.
+slow/time.sh makes a backup tree of a million files in 270,000 folders, with homes and hard-linked snapshots, and times it. From a warm cache on 4 cores, the default survey and `--within 0` each count all of it in about 3 s and under 20 MB. One core takes 6 s, and `du` about 3 s. Most of that time is in the kernel, and in the runtime's check of each call on a file.
+
+slow/cut_short.py cuts runs on that tree short. These are medians for its allocated space, as shares of the true figure.
+
+| Files read | Error | Range's width |
+|-|-|-|
+| 35-40% | 6% | 38% |
+| 65-70% | 3% | 23% |
 
 ## What's proved
 **Single decisions.** The code that feeds them and prints their answers is only tested.
@@ -44,6 +59,7 @@ slow/time.sh makes a backup tree of a million files in 270,000 folders, with hom
 - The state is `exact` only for a finished count with no gaps, and is `with gaps` whenever a gap was counted. The exit code for a result is 0 only if it's settled or exact, with no gaps.
 - The check for another file system refuses anything with a different device number. Spotting a bind mount is only tested.
 - It asks for niceness 19 before it opens the tree, and when it ends itself by a signal, it has written the report first.
+- The code that keeps time and writes the report makes no call on the tree's files. That it's on time is only tested.
 - `--check-ranges` calls a set of settled ranges honest just when there are some and at least 95% of them held. Several verdicts together pass just when one is honest, and each of the rest is honest or had no ranges.
 
 **Adding up what was read.** Each round's reading is split into jobs, whose findings are then added up.
@@ -59,11 +75,12 @@ These proofs stop at what a job hands in. It's only tested that a job reads each
 - It stops with a panic if a part would be recorded twice, or if a place in the cache would be used again while it still has parts.
 
 ## What's only tested
-- Estimates average to the true size for a given number of descents. An unsettled one is often far off, and one that's cut short while counting leans low on a very lopsided tree: by about 40% on `deep_spine` with `--within 0`.
-- Settled ranges hold the true figure. `--check-ranges` surveys nine made-up trees of about 500,000 folders as usual, with `--within 0`, and by sampling alone. It scores the ranges at the end, on the way, and as if each round of a sweep had been cut short. Each measure has to hold 95% of the time, except for the sizes of `needle` and `few_giants`. If fewer held but that could be chance, it makes more runs before it decides. slow/ranges.sh runs it 100 times over, and the tests run smaller versions, one of which really interrupts sweeps.
+- Estimates average to the true size for a given number of descents. On the made-up trees that hide nothing, they also do when a run is cut short, and the ranges narrow as it reads. An early one is often far off, and is more often too low than too high, since rare high ones make up the average.
+- Settled ranges hold the true figure. `--check-ranges` surveys nine made-up trees of about 500,000 folders as usual, with `--within 0`, and by sampling alone. It scores the ranges at the end, on the way, and as if a tenth of the rounds that sweep had been cut short. Each measure has to hold 95% of the time, except for the sizes of `needle` and `few_giants`. If fewer held but that could be chance, it makes more runs before it decides. A check with no settled range says "not checked", and a tree fails if all three do. slow/ranges.sh runs it 100 times over, and the tests run smaller versions, one of which really interrupts sweeps.
 - Full counts, of the whole tree and of each branch, match a plain walk on generated trees, and `du` and `find` on real ones. A seed gives the same report on one core as on five.
 - On trees that break during a survey, each round reports all the gaps that it met, no file is counted twice, and in the end each file is counted or is in a reported gap.
 - Once all the folders that went during a survey have been reported, settled ranges hold what's left. Until then, they can be too high.
 - Links aren't followed, mounts aren't entered, and folders that vanish, are swapped, are denied or fail are reported. Bind mounts and failing calls are tested only on a simulated disk.
 - A full count's time stays in step with the size of the tree, however many branches are listed.
-- Signals, the time limit, the running estimates and the cache's limit.
+- Signals, the time limit and the running estimates, even while a job hangs on a simulated machine, or strace holds up each kind of call on a real disk.
+- The cache's limit.

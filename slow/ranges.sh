@@ -1,5 +1,5 @@
 #!/bin/sh
-# Checks the ranges with enough runs to measure how often they hold. It takes about ten minutes.
+# Checks the ranges with enough runs to measure how often they hold. It takes about half an hour.
 # Set PROGRAM to the built program.
 set -eu
 
