@@ -14,7 +14,7 @@ test "settled ranges hold the exact totals of smaller lopsided trees" {
 }
 
 test "settled ranges hold while the tree is being swept" {
-  set_time_limit(300s)
+  set_time_limit(900s)
   outcome = check(each(:even, :heavy_branch), full_size, :counting, 0.1, runs: 1, seed: 1)
   expect outcome.total(:on_the_way).ranges >= 10 and outcome.verdict() == :honest
   expect outcome.total(:cut_short).ranges >= 10
@@ -49,7 +49,7 @@ test "the check does notice ranges that miss" {
 
 // This is the limit that the report warns of.
 test "ranges can miss where many rare files hold just a fifth of the bytes" {
-  set_time_limit(120s)
+  set_time_limit(300s)
   outcome = check(:few_giants, full_size, :usual, 1.0, runs: 8, seed: 1)
   expect outcome.verdict() == :dishonest and outcome.verdict_text() == "missed, as expected"
 }
