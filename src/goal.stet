@@ -1,5 +1,6 @@
 // Decides how much to do in each round, and when a run has sampled enough.
 import ./exploring { Findings, Job, Omission }
+import ./reading { batch_size }
 import ./survey { Pace, Round, Scope, Survey, descents_to_settle_tree }
 import ./tally { Measure }
 
@@ -78,6 +79,9 @@ fn Goal.prefers_sweeping(self, survey: Survey) -> Bool {
 // This leaves descents about a third of the reading, so the estimate keeps improving to the end.
 const sweeping_per_descent = 32
 
+// A descent that's forgotten may have inspected a whole batch, and brings the end no nearer.
+const sweeping_per_forgotten_descent = batch_size
+
 // With fewer unread parts than this, as in a long chain of folders, descents would keep taking the
 // only way down from the sweep, which goes much further in a round.
 const parts_to_share = 32
@@ -92,7 +96,13 @@ pub fn Goal.pace(self, survey: Survey) -> Pace {
     return Pace { descents: 0, sweeping: min(survey.whole.counted.effort(), most_sweeping) }
   }
 
-  Pace { descents, sweeping: descents * sweeping_per_descent }
+  per_descent = if survey.is_nearly_full() {
+    sweeping_per_forgotten_descent
+  } else {
+    sweeping_per_descent
+  }
+
+  Pace { descents, sweeping: descents * per_descent }
 }
 
 // Ends a round, and returns what it had to leave out.

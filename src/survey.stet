@@ -96,6 +96,9 @@ pub fn Survey.new(
 
 fn Survey.memory(self) -> Int { @cache.memory + @open_branches.size * open_branch_bytes }
 
+// From then on, what descents read is mostly forgotten.
+pub fn Survey.is_nearly_full(self) -> Bool { @memory() > @cache_limit / 4 * 3 }
+
 // Sorts them with the biggest first, and drops the rest. Some file systems report no allocated
 // space at all, so apparent size breaks ties.
 fn keep_biggest(edit branches: List<Branch>, wanted: Size) {
@@ -156,7 +159,7 @@ pub fn Survey.plan(edit self, pace: Pace) -> Round {
   // Once the cache is nearly full, sweeps get as much effort as descents, so that the range still
   // narrows and the count still comes to an end. They finish one part after another, which makes
   // room.
-  is_nearly_full = @memory() > @cache_limit / 4 * 3
+  is_nearly_full = @is_nearly_full()
   is_full = @memory() > @cache_limit
   sweeping = max(pace.sweeping, if is_nearly_full { pace.descents * descent_effort } else { 0 })
 
@@ -404,6 +407,8 @@ fn Survey.gather_all(edit self, round: Round, take all_findings: List<Findings>)
     if round.keeps(index, findings) {
       @gather(findings, edit harvest)
     } else if round.jobs[index] is :descend(arrival, _, _) {
+      // The subfolders that it inspected will have to be inspected again.
+      @descents_effort += findings.visits.sum(visit => visit.listing.children.size)
       for sample in findings.samples {
         harvest.add_sample(@cache.branch(arrival.spot.node), sample)
       }
