@@ -1,24 +1,30 @@
 # Notes
 
 ## Open questions about the spec
-- **May a figure lean high once the count has overtaken it?** Rule 2 keeps a figure from being below what has been counted. Where one rare file holds half of the tree, that lifts the runs that had it too low and not those that had it too high, so late in a count the average is up to a fifth high. Rule 2 is taken to outrank rule 1 there.
+None.
 
 The owner has decided these, and README.md gives the limits.
 - An unsettled figure may not lean low. Rule 1 stands.
+- No figure goes below what has been counted, even where that lifts the average.
 - A settled range may miss rare large files, and the report warns of that. The default is `--within 10`.
 - The true size of a changing tree is what a full count would come to, with each folder as it was when it was read. Unreported changes, and hard links that come or go, are limits, as rules 2 and 6 word them.
 - Wide folders may take it past `--cache`.
-- A branch is a folder directly inside the top, ranked by allocated space. Three names are three files. A top that's a symbolic link is refused.
+- A branch is a folder from 1 to `--depth` levels below the top. One that isn't listed may be bigger than one that is, and a listed figure that's unsettled tends to be high.
+- Three names are three files. A top that's a symbolic link is refused.
 - It may count parts outright, so long as rule 1 holds.
 
 ## Rules that must always hold
-1. The estimate doesn't lean high or low, however lopsided the tree is and wherever the run is cut short. It tends to get better the more has been read, and a tree that's read to the end gets its exact count.
+1. The estimate doesn't lean high or low, however lopsided the tree is and wherever the run is cut short, except that no figure goes below what has been counted, even where that lifts the average. It tends to get better the more has been read, and a tree that's read to the end gets its exact count.
 2. A range that's called settled holds the true figure at least 19 times in 20, unless some of the data is in places too rare for the descents to have met several times, or the tree changes without a report, as above. No range goes below what has already been counted.
 3. While a few descents dominate the total, I'm told that it's unsettled, and the program doesn't stop by itself.
 4. A folder that vanished or couldn't be read is reported, never passes for an empty one, and from then on a settled range is for the tree without it.
 5. Nothing behind a symbolic link or on another file system is counted, and nothing in my tree is changed.
 6. Each name of a hard-linked file counts as one file, with an equal share of its size and its space. So while its number of names stays the same, those are never counted more than once, and are counted in full only if all of its names are in the tree and can be read.
 7. It runs at low priority, and once the top is open, a signal or the time limit gets me its best answer so far within 2 s, even if the disk hangs.
+8. Once read to its end, a row has just the figures that a full count of that folder alone would give.
+9. At every level, listed rows that are settled hold their true figures 19 times in 20, with rule 2's exceptions, even though they were picked for looking biggest.
+10. A gap marks every listed folder that it takes something from, and no other. That includes a partly read folder inside one that vanishes.
+11. With `--settle-branches`, "Done" never comes with an unsettled row. The extra reading doesn't make the whole tree's figure lean, or its range less honest, and a branch that's lost doesn't keep it waiting.
 
 ## Other rules that a user would notice
 - A file is anything but a folder, so symbolic links, pipes and devices count, each at its own size.
@@ -31,7 +37,10 @@ The owner has decided these, and README.md gives the limits.
 - The report names the first 10 gaps and the first 10 mount points. Standard error names them all, even with `--quiet`.
 - An estimate is unsettled until it has 2,000 descents (200 for a branch). It's also unsettled if its five heaviest descents lift it by over 5%, or did so at any time in the later half of its descents.
 - A range's top is `?` under 30 descents, if the count has overtaken the range, or if no descent has found any of that measure. So a tree with no allocated space at all never settles.
-- A run stops once the whole tree is settled, and its three ranges have been within `--within` for the later half of the descents. It doesn't wait for the branches.
+- A run stops once the whole tree is settled, and its three ranges have been within `--within` for the later half of the descents. It waits for the branches only with `--settle-branches`: until each listed row has been read to its end or is settled and within `--within`, and every folder that could have been listed has been reached or reported.
+- If a listed branch is unsettled when a `--settle-branches` run is cut short, the report says how many are, and a run that's out of time exits with 4.
+- Folders side by side go by allocated space, then by apparent size, and then by the bytes of the name. Links, mount points and folders that couldn't be read at all get no row.
+- "No descent reached" counts the unreached folders directly inside the top, or inside a listed branch above the deepest level.
 - After 200 descents, and once they seem to have read half of the tree, it also counts parts outright if that looks quicker than settling, as it always does with `--within 0`. Descents still do about a third of the reading, except in a long, thin chain of folders, and the number in the report leaves the counting out.
 - An interrupted round's descents aren't used as samples, though what they read is counted.
 - Each branch is estimated separately, so the branches needn't add up to the whole.
