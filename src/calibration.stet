@@ -4,7 +4,8 @@ import random
 import ./exploring { Findings, explore_in_turn }
 import ./goal { Goal }
 import ./made_up { MadeUpTree, Shape }
-import ./survey { Scope, Survey }
+import ./scope { Scope }
+import ./survey { Survey }
 import ./tally { Amounts, Measure }
 import ./tree { Tree }
 import ./verdict { Score, Verdict }

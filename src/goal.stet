@@ -1,7 +1,8 @@
 // Decides how much to do in each round, and when a run has sampled enough.
 import ./exploring { Findings, Job, Omission }
 import ./reading { batch_size }
-import ./survey { Pace, Round, Scope, Survey, descents_to_settle_tree }
+import ./scope { Scope }
+import ./survey { Pace, Round, Survey, descents_to_settle_tree }
 import ./tally { Measure }
 
 pub type Goal {

@@ -17,7 +17,8 @@ import ./exploring { Findings, Job, deepest_sweep, explore }
 import ./goal { Goal }
 import ./made_up { Shape }
 import ./report { Report }
-import ./survey { Scope, Survey }
+import ./scope { Scope }
+import ./survey { Survey }
 import ./tally { Measure }
 import ./tree { Tree }
 import ./wording

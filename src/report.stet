@@ -2,7 +2,8 @@
 import unicode
 import ./exploring { Omission }
 import ./series { Doubt }
-import ./survey { Scope, Survey }
+import ./scope { Scope }
+import ./survey { Survey }
 import ./tally { Measure }
 import ./wording { Style }
 

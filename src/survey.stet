@@ -9,8 +9,9 @@ import random
 import ./cache { Arrival, Cache, Spot }
 import ./exploring { Findings, Finds, Holder, Job, Omission, Sample, Visit, gaps_in, total }
 import ./listing { Listing }
-import ./series { Estimate, Series }
-import ./tally { Amounts, Field, Measure, Tally }
+import ./scope { Scope }
+import ./series { Series }
+import ./tally { Amounts, Field, Tally }
 import ./tree { Obstacle }
 
 // A rare heavy folder only shows up after many descents, however well the first few agree.
@@ -19,62 +20,11 @@ const descents_to_settle_branch = 200
 
 const open_branch_bytes = 1500
 
-// The whole tree, or one branch of it.
-pub type Scope {
-  pub readonly counted: Tally = Tally {},
-  pub readonly is_finished: Bool = false,
-  series: [Series; 3] = [Series.new(), Series.new(), Series.new()],  // one for each Measure
-  descents_dropped: Int = 0,                                         // by restarts
-  descents_to_settle: Int,
-}
-
-pub fn Scope.descents(self) -> Int { @descents_dropped + @series[0].count }
-
-// Covers only what can be read. See `counted.gaps`.
-pub fn Scope.estimate(self, measure: Measure) -> Estimate {
-  claim if not @counted.amount(measure).is_nan() {
-    @counted.amount(measure) <= result.low <= result.value
-  }
-
-  claim if not @is_finished and @series[Int(measure)].is_dominated() { result.doubt is not none }
-
-  counted = @counted.amount(measure)
-  if @is_finished { return Estimate.exact(counted) }
-  @series[Int(measure)].estimate(counted, @descents_to_settle)
-}
-
-pub fn Scope.is_settled(self) -> Bool {
-  Measure.all.all(measure => @estimate(measure).doubt is none)
-}
-
-// Adds a descent that began when the scope had counted what it has now.
-fn Scope.add_descent(edit self, finds: Amounts) {
-  for at, counted in @counted.amounts() { @series[at].add(counted, finds[at]) }
-}
-
-// Takes what has been lost out of its estimates. Returns whether they had to restart.
-fn Scope.take_off(edit self, lost: Amounts) -> Bool {
-  claim @counted == old @counted and @descents() == (old self).descents()
-
-  for at, amount in lost { @series[at].take_off(amount) }
-  if not @series.any(series => series.needs_restart()) { return false }
-
-  @descents_dropped = @descents()
-  for edit series in @series { series.restart() }
-  true
-}
-
-fn Scope.allow_for(edit self, closed: Amounts) {
-  claim @counted == old @counted and @descents() == (old self).descents()
-
-  for at, amount in closed { @series[at].allow_for(amount) }
-}
-
 // A folder directly inside the top. Its estimate comes from just the descents that entered it.
 pub data Branch { name: List<u8>, scope: Scope }
 
 pub type Survey {
-  pub readonly whole: Scope = Scope { descents_to_settle: descents_to_settle_tree },
+  pub readonly whole: Scope = Scope.new(descents_to_settle_tree),
   pub readonly cache: Cache = Cache.new(),
   pub readonly room: Int = 1,  // how many descents the next round can have without crowding
   pub readonly descents_effort: Int = 0,  // what the descents have read
@@ -288,10 +238,11 @@ fn Survey.gather(edit self, take findings: Findings, edit harvest: Harvest) {
     if not is_branch { continue }
 
     name = copy @cache.name(spot)
-    scope = Scope { descents_to_settle: descents_to_settle_branch }
+    var scope = Scope.new(descents_to_settle_branch)
     if is_finished {
-      branch = Branch { name, scope: Scope { ..scope, counted: tally, is_finished } }
-      shortlist(edit @finished_branches, branch, @branches_wanted)
+      scope.count(tally)
+      scope.finish()
+      shortlist(edit @finished_branches, Branch { name, scope }, @branches_wanted)
     } else {
       @open_branches[node] = Branch { name, scope }
     }
@@ -439,10 +390,10 @@ fn Survey.add_tallies(edit self, harvest: Harvest) {
 
   for (branch, tally) in harvest.tallies {
     if branch is some(node) and edit @open_branches.get(node) is some(open) {
-      open.scope.counted.add(tally)
+      open.scope.count(tally)
     }
 
-    @whole.counted.add(tally)
+    @whole.count(tally)
   }
 }
 
@@ -498,10 +449,10 @@ pub fn Survey.take_in(
   @add_tallies(harvest)
   for node in @cache.tidy() {
     var branch = @open_branches.swap_remove(node) else continue
-    branch.scope.is_finished = true
+    branch.scope.finish()
     shortlist(edit @finished_branches, branch, @branches_wanted)
   }
 
-  @whole.is_finished = @cache.is_finished()
+  if @cache.is_finished() { @whole.finish() }
   harvest.omissions
 }

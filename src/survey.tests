@@ -10,7 +10,8 @@ import ./marked { MarkedTree }
 import ./plain
 import ./pruned { PrunedTree }
 import ./rounds
-import ./tally { Facts }
+import ./series { Estimate }
+import ./tally { Facts, Measure }
 import ./tree { Obstacle, Tree }
 import ./verdict { Score }
 

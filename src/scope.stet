@@ -1,0 +1,59 @@
+// What has been counted of the whole tree or of one branch, and the estimates of all of it.
+import ./series { Estimate, Series }
+import ./tally { Amounts, Measure, Tally }
+
+// The whole tree, or one branch of it.
+pub type Scope {
+  pub readonly counted: Tally = Tally {},
+  pub readonly is_finished: Bool = false,
+  pub readonly series: [Series; 3] = [Series.new(), Series.new(), Series.new()],  // by Measure
+  descents_dropped: Int = 0,                                                      // by restarts
+  descents_to_settle: Int,
+}
+
+pub fn Scope.new(descents_to_settle: Int) -> Scope { Scope { descents_to_settle } }
+
+pub fn Scope.descents(self) -> Int { @descents_dropped + @series[0].count }
+
+// Covers only what can be read. See `counted.gaps`.
+pub fn Scope.estimate(self, measure: Measure) -> Estimate {
+  claim if not @counted.amount(measure).is_nan() {
+    @counted.amount(measure) <= result.low <= result.value
+  }
+
+  claim if not @is_finished and @series[Int(measure)].is_dominated() { result.doubt is not none }
+
+  counted = @counted.amount(measure)
+  if @is_finished { return Estimate.exact(counted) }
+  @series[Int(measure)].estimate(counted, @descents_to_settle)
+}
+
+pub fn Scope.is_settled(self) -> Bool {
+  Measure.all.all(measure => @estimate(measure).doubt is none)
+}
+
+pub fn Scope.count(edit self, tally: Tally) { @counted.add(tally) }
+pub fn Scope.finish(edit self) { @is_finished = true }
+
+// Adds a descent that began when the scope had counted what it has now.
+pub fn Scope.add_descent(edit self, finds: Amounts) {
+  for at, counted in @counted.amounts() { @series[at].add(counted, finds[at]) }
+}
+
+// Takes what has been lost out of its estimates. Returns whether they had to restart.
+pub fn Scope.take_off(edit self, lost: Amounts) -> Bool {
+  claim @counted == old @counted and @descents() == (old self).descents()
+
+  for at, amount in lost { @series[at].take_off(amount) }
+  if not @series.any(series => series.needs_restart()) { return false }
+
+  @descents_dropped = @descents()
+  for edit series in @series { series.restart() }
+  true
+}
+
+pub fn Scope.allow_for(edit self, closed: Amounts) {
+  claim @counted == old @counted and @descents() == (old self).descents()
+
+  for at, amount in closed { @series[at].allow_for(amount) }
+}
