@@ -79,8 +79,8 @@ fn Truths.of(tree: MadeUpTree) -> Truths {
 }
 
 fn Run.look_at_branches(edit self, occasion: Occasion, survey: Survey, truths: Truths) {
-  for branch in survey.biggest_branches() {
-    @look_at(occasion, branch.scope, truths.branches[branch.name])
+  for branch in survey.branches.listed() {
+    @look_at(occasion, branch.scope, truths.branches[branch.path])
   }
 }
 

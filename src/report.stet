@@ -94,7 +94,7 @@ fn Report.estimates(self, survey: Survey, heading: Str, elapsed: Duration) -> Te
   whole = survey.whole
   var rows: List<List<Text>> = [["ALLOCATED", "APPARENT", "FILES", "STATE", "FOLDER"]]
   rows.push(@row(whole, ""))
-  for branch in survey.biggest_branches() { rows.push(@row(branch.scope, branch.name)) }
+  for branch in survey.branches.listed() { rows.push(@row(branch.scope, branch.path)) }
 
   descents = counted(whole.descents(), "descent")
   seen = "{counted(whole.counted.files, "file")} in {counted(whole.counted.folders, "folder")}"

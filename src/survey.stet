@@ -6,6 +6,7 @@
 // first unread parts outright. No two of its jobs are given the same part, so what one finds never
 // has to give way to another's findings.
 import random
+import ./branches { Branches }
 import ./cache { Arrival, Cache, Spot }
 import ./exploring { Findings, Finds, Holder, Job, Omission, Sample, Visit, gaps_in, total }
 import ./listing { Listing }
@@ -16,24 +17,16 @@ import ./tree { Obstacle }
 
 // A rare heavy folder only shows up after many descents, however well the first few agree.
 pub const descents_to_settle_tree = 2000
-const descents_to_settle_branch = 200
-
-const open_branch_bytes = 1500
-
-// A folder directly inside the top. Its estimate comes from just the descents that entered it.
-pub data Branch { name: List<u8>, scope: Scope }
 
 pub type Survey {
   pub readonly whole: Scope = Scope.new(descents_to_settle_tree),
   pub readonly cache: Cache = Cache.new(),
+  pub readonly branches: Branches,
   pub readonly room: Int = 1,  // how many descents the next round can have without crowding
   pub readonly descents_effort: Int = 0,  // what the descents have read
   whole_effort: Series = Series.new(),  // of reading the whole tree
   rng: random.Rng,
-  branches_wanted: Size,
-  cache_limit: Int,                         // in bytes
-  open_branches: Map<u32, Branch> = Map(),  // by their nodes
-  finished_branches: List<Branch> = [],     // a shortlist of the biggest
+  cache_limit: Int,  // in bytes
 }
 
 pub fn Survey.new(
@@ -41,38 +34,13 @@ pub fn Survey.new(
   branches_wanted: Size = 0,
   cache_limit: Int = Int.max_value(),
 ) -> Survey {
-  Survey { rng: random.new(seed), branches_wanted, cache_limit }
+  Survey { branches: Branches.new(branches_wanted), rng: random.new(seed), cache_limit }
 }
 
-fn Survey.memory(self) -> Int { @cache.memory + @open_branches.size * open_branch_bytes }
+fn Survey.memory(self) -> Int { @cache.memory + @branches.memory() }
 
 // From then on, what descents read is mostly forgotten.
 pub fn Survey.is_nearly_full(self) -> Bool { @memory() > @cache_limit / 4 * 3 }
-
-// Sorts them with the biggest first, and drops the rest. Some file systems report no allocated
-// space at all, so apparent size breaks ties.
-fn keep_biggest(edit branches: List<Branch>, wanted: Size) {
-  branches.sort_by(branch => {
-    (-branch.scope.estimate(:allocated).value, -branch.scope.estimate(:apparent).value)
-  })
-
-  branches.truncate(wanted)
-}
-
-// Adds a branch to a list that includes the biggest. It's sorted only once it has doubled, so that
-// a long list costs little more for each branch than a short one.
-fn shortlist(edit branches: List<Branch>, take branch: Branch, wanted: Size) {
-  branches.push(branch)
-  if branches.size > 2 * wanted { keep_biggest(edit branches, wanted) }
-}
-
-// Returns them by allocated space, with the biggest first.
-pub fn Survey.biggest_branches(self) -> List<Branch> {
-  var biggest = @finished_branches
-  for _, branch in @open_branches { shortlist(edit biggest, branch, @branches_wanted) }
-  keep_biggest(edit biggest, @branches_wanted)
-  biggest
-}
 
 pub fn Survey.unread_branches(self) -> Int { @cache.unread_branches() }
 
@@ -238,14 +206,7 @@ fn Survey.gather(edit self, take findings: Findings, edit harvest: Harvest) {
     if not is_branch { continue }
 
     name = copy @cache.name(spot)
-    var scope = Scope.new(descents_to_settle_branch)
-    if is_finished {
-      scope.count(tally)
-      scope.finish()
-      shortlist(edit @finished_branches, Branch { name, scope }, @branches_wanted)
-    } else {
-      @open_branches[node] = Branch { name, scope }
-    }
+    if is_finished { @branches.add_finished(name, tally) } else { @branches.add_open(node, name) }
   }
 
   for sample in samples {
@@ -315,10 +276,7 @@ fn Survey.take_off(edit self, lost: [(u32?, Amounts)]) {
   claim @whole.counted == old @whole.counted and @whole.descents() == (old @whole).descents()
 
   for (branch, amounts) in lost {
-    if branch is some(node) and edit @open_branches.get(node) is some(open) {
-      _ = open.scope.take_off(amounts)
-    }
-
+    @branches.take_off(branch, amounts)
     if @whole.take_off(amounts) { @whole_effort.restart() }
   }
 }
@@ -328,10 +286,7 @@ fn Survey.allow_for(edit self, closed: [(u32?, Amounts)]) {
   claim @whole.counted == old @whole.counted and @whole.descents() == (old @whole).descents()
 
   for (branch, amounts) in closed {
-    if branch is some(node) and edit @open_branches.get(node) is some(open) {
-      open.scope.allow_for(amounts)
-    }
-
+    @branches.allow_for(branch, amounts)
     @whole.allow_for(amounts)
   }
 }
@@ -373,10 +328,7 @@ fn Survey.add_descents(edit self, descents: [(u32?, Finds)], after_descent: fn(S
   claim @whole.counted == old @whole.counted
 
   for (branch, finds) in descents {
-    if branch is some(node) and edit @open_branches.get(node) is some(open) {
-      open.scope.add_descent(finds.branch)
-    }
-
+    @branches.add_descent(branch, finds.branch)
     @whole.add_descent(finds.whole)
     @whole_effort.add(F64(@whole.counted.effort()), finds.effort)
     after_descent(@whole)
@@ -389,10 +341,7 @@ fn Survey.add_tallies(edit self, harvest: Harvest) {
   }
 
   for (branch, tally) in harvest.tallies {
-    if branch is some(node) and edit @open_branches.get(node) is some(open) {
-      open.scope.count(tally)
-    }
-
+    @branches.count(branch, tally)
     @whole.count(tally)
   }
 }
@@ -447,12 +396,7 @@ pub fn Survey.take_in(
   }
 
   @add_tallies(harvest)
-  for node in @cache.tidy() {
-    var branch = @open_branches.swap_remove(node) else continue
-    branch.scope.finish()
-    shortlist(edit @finished_branches, branch, @branches_wanted)
-  }
-
+  for node in @cache.tidy() { @branches.finish(node) }
   if @cache.is_finished() { @whole.finish() }
   harvest.omissions
 }

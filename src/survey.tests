@@ -4,6 +4,7 @@ import sim
 import system { FakeDisk }
 import tasks
 import unix
+import ./branches { Branch }
 import ./disk { DiskTree }
 import ./made_up { MadeUpTree, Shape }
 import ./marked { MarkedTree }
@@ -97,8 +98,8 @@ test "each name counts as a file, and takes its share of the size to wherever it
     expect survey.finish(paces[seed.floor_mod(paces.size)]).is_empty()
     inside = places.count(place => place is not :outside)
     var scopes: List<(Scope, Int)> = [(survey.whole, inside)]
-    for branch in survey.biggest_branches() {
-      scopes.push((branch.scope, places.count(place => place.name.bytes == branch.name)))
+    for branch in survey.branches.listed() {
+      scopes.push((branch.scope, places.count(place => place.name.bytes == branch.path)))
     }
 
     expect scopes.size == 3
@@ -129,12 +130,12 @@ test "the whole tree and each branch get the plain count" (seed: Int, size: u8, 
     gaps = survey.finish(paces[rng.below(paces.size)]).count(omission => omission.obstacle.is_gap())
     expect survey.whole.counted == plain.count("top", device) and survey.whole.counted.gaps == gaps
 
-    branches = survey.biggest_branches()
+    branches = survey.branches.listed()
     expect branches.size
       == io.list_names("top").count(name => plain.count("top/{name}", device).folders > 0)
     for branch in branches {
       expect branch.scope.is_finished
-      expect branch.scope.counted == plain.count("top/{branch.name.utf8_lossy()}", device)
+      expect branch.scope.counted == plain.count("top/{branch.path.utf8_lossy()}", device)
     }
   }
 }
@@ -223,8 +224,8 @@ test "the biggest branches are listed in order, and an unreadable one isn't list
   with Tree = DiskTree.open("top") {
     var survey = Survey.new(each(0..4), wanted)
     expect survey.finish(each(paces)) == [omission("locked", :unreadable(:denied))]
-    branches = survey.biggest_branches()
-    expect branches.map(branch => branch.name.utf8_lossy())
+    branches = survey.branches.listed()
+    expect branches.map(branch => branch.path.utf8_lossy())
       == ["big", "middle", "small"].first_items(wanted).map(name => copy name)
     expect branches[0].scope.estimate(:apparent) == Estimate.exact(180_000.0)
   }
@@ -238,7 +239,7 @@ test "a branch's estimate isn't scaled by the odds of choosing the branch" {
   with Tree = DiskTree.open("top") {
     var survey = Survey.new(1, 5)
     _ = survey.descend()
-    [branch] = survey.biggest_branches() else panic("one has been entered")
+    [branch] = survey.branches.listed() else panic("one has been entered")
     folder_space = branch.scope.counted.amount(:allocated) / 2.0
     expect folder_space > 0.0 and branch.scope.estimate(:allocated).value == 5.0 * folder_space
     expect survey.unread_branches() == io.list_names("top").size - 1
@@ -294,7 +295,28 @@ test "branches with the same allocated space are ranked by apparent size" {
   with Tree = DiskTree.open("top") {
     var survey = Survey.new(each(0..4), 3)
     _ = survey.finish()
-    expect survey.biggest_branches().map(branch => branch.name.utf8_lossy()) == ["4", "3", "2"]
+    expect survey.branches.listed().map(branch => branch.path.utf8_lossy()) == ["4", "3", "2"]
+  }
+}
+
+test "branches that tie go by the bytes of their names, which also decide the list" {
+  for name in ["b", "é", "ab", "B", "a"] { Fs.write_file("top/{name}/inner/file", "abc") }
+  wanted = each(1, 2, 5)
+  with Tree = DiskTree.open("top") {
+    var survey = Survey.new(each(0..4), wanted)
+    _ = survey.finish(each(paces))
+    expect survey.branches.listed().map(branch => branch.path.utf8_lossy())
+      == ["B", "a", "ab", "b", "é"].first_items(wanted).map(name => copy name)
+  }
+}
+
+test "a file's three shares tie with a whole file of its size" {
+  for name in ["a", "b"] { Fs.write_file("top/{name}/file", "x".repeat(100)) }
+  for name in ["second", "third"] { file_details.make_hard_link("top/a/file", "top/a/{name}") }
+  with Tree = DiskTree.open("top") {
+    var survey = Survey.new(1, 2)
+    _ = survey.finish()
+    expect survey.branches.listed().map(branch => branch.path.utf8_lossy()) == ["a", "b"]
   }
 }
 
@@ -311,7 +333,7 @@ test "however many branches are wanted, they're the biggest, in order" (
   with Tree = DiskTree.open("top") {
     var survey = Survey.new(seed, count)
     _ = survey.finish(paces[seed.floor_mod(paces.size)])
-    expect survey.biggest_branches().map(branch => branch.scope.counted.amount(:apparent))
+    expect survey.branches.listed().map(branch => branch.scope.counted.amount(:apparent))
       == sizes.sorted().reversed().first_items(count).map(size => F64(size))
   }
 }
@@ -469,8 +491,8 @@ fn survey_as_it_breaks(seed: Int) {
     expect tree.refused.all(path => is_in_any(path, gaps))
     expect Set.of(gaps).size == gaps.size and gaps.all(gap => tree.refused.has(gap))
     expect_true_count(survey.whole, "", tree, gaps)
-    for branch in survey.biggest_branches() {
-      expect_true_count(branch.scope, branch.name.utf8_lossy(), tree, gaps)
+    for branch in survey.branches.listed() {
+      expect_true_count(branch.scope, branch.path.utf8_lossy(), tree, gaps)
     }
   }
 }
@@ -491,7 +513,7 @@ test "a gap is reported in the round that finds it" {
 type Pruning = big_branch | inside_big_branch | first_third_of_branches
 
 fn Survey.paths_to_prune(self, pruning: Pruning, tree: MadeUpTree) -> List<List<u8>> {
-  biggest = copy @biggest_branches()[0].name
+  biggest = copy @branches.listed()[0].path
   match pruning {
     :big_branch => [biggest]
     :inside_big_branch => [concat([biggest, "/d0"]), concat([biggest, "/d2"])]
@@ -502,10 +524,8 @@ fn Survey.paths_to_prune(self, pruning: Pruning, tree: MadeUpTree) -> List<List<
   }
 }
 
-// The whole tree, whose name here is empty, and its biggest branches.
-fn Survey.scopes(self) -> List<Branch> {
-  [Branch { name: [], scope: @whole }] + @biggest_branches()
-}
+// The whole tree, whose path here is empty, and its biggest branches.
+fn Survey.scopes(self) -> List<Branch> { [Branch { path: [], scope: @whole }] + @branches.listed() }
 
 // Scores the settled ranges that follow the last report of something that went. The true figure is
 // what the survey comes to when it has read all that it still can.
@@ -535,10 +555,10 @@ fn score_after_pruning(shape: Shape, pruning: Pruning, obstacle: Obstacle, seed:
     }
   }
 
-  truths = Map.of(survey.scopes(), last => (copy last.name, last.scope.counted))
+  truths = Map.of(survey.scopes(), last => (copy last.path, last.scope.counted))
   var ranges = 0, held = 0
   for look in looks {
-    truth = truths.get(look.name) else continue
+    truth = truths.get(look.path) else continue
     for measure in Measure.all {
       if shape.hides(measure) { continue }
       estimate = look.scope.estimate(measure)
