@@ -1,12 +1,15 @@
 // The figures for each branch, and which of them are listed. A branch that's been read to its end
 // shrinks to its count, and is only kept while it may still make the list.
+import ./cache { Levels, most_levels }
+import ./exploring { Finds }
 import ./scope { Scope }
 import ./tally { Amounts, Tally }
 
 const descents_to_settle_branch = 200
 
-// Roughly what this takes in memory.
-const open_branch_bytes = 1500
+// Roughly what these take in memory, with the spare room in their lists.
+pub const open_branch_bytes = 1500
+const finished_branch_bytes = 300
 
 // A folder that's listed. Its estimate comes from just the descents that entered it.
 pub data Branch { path: List<u8>, scope: Scope }
@@ -24,32 +27,65 @@ fn entry<T>(scope: Scope, take name: List<u8>, take item: T) -> Entry<T> {
   }
 }
 
-// Sorts them with the biggest first, and drops the rest. Some file systems report no allocated
-// space at all, so apparent size breaks ties.
-fn keep_biggest<T>(edit entries: List<Entry<T>>, wanted: Size) {
+// Sorts them with the biggest first, and returns those that it drops. Some file systems report no
+// allocated space at all, so apparent size breaks ties.
+fn keep_biggest<T>(edit entries: List<Entry<T>>, wanted: Size) -> List<Entry<T>> {
   entries.sort_by(entry => (-entry.allocated, -entry.apparent, entry.name[..]))
-  entries.truncate(wanted)
+  entries.split_off(min(wanted, entries.size))
 }
 
-// Adds to a list that includes the biggest. It's sorted only once it has doubled, so that a long
-// list costs little more for each entry than a short one.
-fn shortlist<T>(edit entries: List<Entry<T>>, take entry: Entry<T>, wanted: Size) {
+// Adds to a list that includes the biggest, and returns any that it drops. It's sorted only once it
+// has doubled, so that a long list costs little more for each entry than a short one.
+fn shortlist<T>(
+  edit entries: List<Entry<T>>,
+  take entry: Entry<T>,
+  wanted: Size,
+) -> List<Entry<T>> {
   entries.push(entry)
-  if entries.size > 2 * wanted { keep_biggest(edit entries, wanted) }
+  if entries.size > 2 * wanted { keep_biggest(edit entries, wanted) } else { [] }
+}
+
+data Finished {
+  counted: Tally,
+  inside: List<Entry<Finished>>,  // the biggest, in order
+  bytes: Int,                     // of memory, for itself and those
+}
+
+fn bytes_of(entries: [Entry<Finished>]) -> Int { entries.sum(entry => entry.item.bytes) }
+
+// The branches that are directly inside a folder.
+data Inside {
+  open: Set<u32> = Set(),
+  finished: List<Entry<Finished>> = [],  // a shortlist of the biggest
 }
 
 // A branch that has been read, but not to the end.
-data Open { name: List<u8>, scope: Scope }
+data Open {
+  name: List<u8>,
+  scope: Scope,
+  level: Int,
+  outer: u32?,
+  inside: Inside = Inside {},
+  is_mounted_over: Bool = false,
+}
 
+// An open branch is known by its node in the cache. Where that's optional, none is the top.
 pub type Branches {
-  wanted: Size,
-  open: Map<u32, Open> = Map(),       // by their nodes in the cache
-  finished: List<Entry<Tally>> = [],  // a shortlist of the biggest
+  wanted: Size,  // in each folder
+  open: Map<u32, Open> = Map(),
+  top: Inside = Inside {},
+  finished_bytes: Int = 0,
 }
 
 pub fn Branches.new(wanted: Size) -> Branches { Branches { wanted } }
 
-pub fn Branches.memory(self) -> Int { @open.size * open_branch_bytes }
+pub fn Branches.memory(self) -> Int { @open.size * open_branch_bytes + @finished_bytes }
+
+fn Branches.level(self, folder: u32?) -> Int { folder.map(node => @open[node].level) else 0 }
+
+fn Branches.inside(self, folder: u32?) -> edit Inside {
+  if folder is some(node) { @open[node].inside } else { @top }
+}
 
 fn finished_scope(counted: Tally) -> Scope {
   var scope = Scope.new(descents_to_settle_branch)
@@ -58,64 +94,128 @@ fn finished_scope(counted: Tally) -> Scope {
   scope
 }
 
-pub fn Branches.add_open(edit self, node: u32, take name: List<u8>) {
-  @open[node] = Open { name, scope: Scope.new(descents_to_settle_branch) }
+pub fn Branches.add_open(edit self, outer: u32?, node: u32, take name: List<u8>) {
+  scope = Scope.new(descents_to_settle_branch)
+  @open[node] = Open { name, scope, level: @level(outer) + 1, outer }
+  @inside(outer).open.add(node)
 }
 
-pub fn Branches.add_finished(edit self, take name: List<u8>, counted: Tally) {
-  shortlist(edit @finished, entry(finished_scope(counted), name, counted), @wanted)
+pub fn Branches.add_finished(
+  edit self,
+  outer: u32?,
+  take name: List<u8>,
+  counted: Tally,
+  take inside: List<Entry<Finished>> = [],
+) {
+  // The cache's limit doesn't cover the shortlist of top-level folders.
+  own_bytes = if outer is none { 0 } else { finished_branch_bytes + name.size }
+  finished = Finished { counted, bytes: own_bytes + bytes_of(inside), inside }
+  wanted = @wanted
+  dropped =
+    shortlist(edit @inside(outer).finished, entry(finished_scope(counted), name, finished), wanted)
+  @finished_bytes += own_bytes - bytes_of(dropped)
 }
 
+// The branches inside it have to be finished already.
 pub fn Branches.finish(edit self, node: u32) {
-  branch = @open.swap_remove(node) else return
-  @add_finished(branch.name, branch.scope.counted)
+  var branch = @open.swap_remove(node) else panic("each branch in the cache is open")
+  _ = @inside(branch.outer).open.swap_remove(node)
+  if branch.is_mounted_over {
+    @finished_bytes -= bytes_of(branch.inside.finished)
+    return
+  }
+
+  @finished_bytes -= bytes_of(keep_biggest(edit branch.inside.finished, @wanted))
+  @add_finished(branch.outer, take branch.name, branch.scope.counted, take branch.inside.finished)
 }
 
-fn Branches.edit_scope(edit self, branch: u32?, change: fn(edit Scope)) {
-  if branch is some(node) and edit @open.get(node) is some(open) { change(edit open.scope) }
+// Records that it has lost a part to a gap that's outside it.
+pub fn Branches.add_outer_gap(edit self, node: u32) { @open[node].scope.count(Tally { gaps: 1 }) }
+
+// A mount isn't a gap, so what was read before it would pass for the whole branch. It gets no row.
+pub fn Branches.mount_over(edit self, node: u32) { @open[node].is_mounted_over = true }
+
+// Changes this branch, and each that it's in.
+fn Branches.edit_outward(edit self, innermost: u32?, change: fn(edit Open)) {
+  var next = innermost
+  while next is some(node) {
+    edit open = @open[node]
+    change(edit open)
+    next = open.outer
+  }
 }
 
 pub fn Branches.count(edit self, branch: u32?, tally: Tally) {
-  @edit_scope(branch, scope => scope.count(tally))
+  @edit_outward(branch, open => open.scope.count(tally))
 }
 
-pub fn Branches.add_descent(edit self, branch: u32?, finds: Amounts) {
-  @edit_scope(branch, scope => scope.add_descent(finds))
+pub fn Branches.add_descent(edit self, branch: u32?, finds: Finds) {
+  @edit_outward(branch, open => open.scope.add_descent(finds.by_level[open.level]))
 }
 
 pub fn Branches.take_off(edit self, branch: u32?, lost: Amounts) {
-  @edit_scope(branch, scope => { _ = scope.take_off(lost) })
+  @edit_outward(branch, open => { _ = open.scope.take_off(lost) })
 }
 
 pub fn Branches.allow_for(edit self, branch: u32?, closed: Amounts) {
-  @edit_scope(branch, scope => scope.allow_for(closed))
+  @edit_outward(branch, open => open.scope.allow_for(closed))
 }
 
 // An open branch's node, or a finished one's position in its shortlist.
 type Place = open(u32) | finished(Int)
 
-fn Branches.biggest(self) -> List<Entry<Place>> {
+fn Branches.biggest(self, inside: Inside) -> List<Entry<Place>> {
   var biggest = List<Entry<Place>>()
-  for position, finished in @finished {
+  for position, finished in inside.finished {
     Entry { allocated, apparent, name, .. } = finished
     biggest.push(Entry { allocated, apparent, name, item: Place.finished(position) })
   }
 
-  for node, open in @open {
-    shortlist(edit biggest, entry(open.scope, open.name, Place.open(node)), @wanted)
+  for node in inside.open {
+    open = @open[node]
+    _ = shortlist(edit biggest, entry(open.scope, open.name, Place.open(node)), @wanted)
   }
 
-  keep_biggest(edit biggest, @wanted)
+  _ = keep_biggest(edit biggest, @wanted)
   biggest
 }
 
-// Returns them in the report's order.
-pub fn Branches.listed(self) -> List<Branch> {
-  @biggest().map(entry => Branch {
-    path: entry.name,
-    scope: match entry.item {
-      :open(node) => @open[node].scope
-      :finished(position) => finished_scope(@finished[position].item)
-    },
+// Returns them in the report's order, down to this level.
+pub fn Branches.listed(self, levels: Levels = most_levels) -> List<Branch> {
+  var listed = List<Branch>()
+  @list_inside(@top, "", levels, edit listed)
+  listed
+}
+
+fn Branches.list_inside(
+  self,
+  inside: Inside,
+  prefix: [u8],
+  levels: Int,
+  edit listed: List<Branch>,
+) {
+  if levels == 0 { return }
+
+  for entry in @biggest(inside) {
+    match entry.item {
+      :finished(position) => list_finished(inside.finished[position], prefix, levels, edit listed)
+      :open(node) => {
+        open = @open[node]
+        listed.push(Branch { path: concat([prefix, open.name]), scope: open.scope })
+        @list_inside(open.inside, concat([prefix, open.name, "/"]), levels - 1, edit listed)
+      }
+    }
+  }
+}
+
+fn list_finished(entry: Entry<Finished>, prefix: [u8], levels: Int, edit listed: List<Branch>) {
+  if levels == 0 { return }
+
+  listed.push(Branch {
+    path: concat([prefix, entry.name]),
+    scope: finished_scope(entry.item.counted),
   })
+
+  inner_prefix = concat([prefix, entry.name, "/"])
+  for inner in entry.item.inside { list_finished(inner, inner_prefix, levels - 1, edit listed) }
 }

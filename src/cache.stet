@@ -8,6 +8,10 @@ import random
 import ./listing { Child, Listing, Part, draw_turns }
 import ./tally { Amounts }
 
+// A folder's level is how far it is below the top, and a branch is a folder down to some level.
+pub const most_levels = 8
+pub type Levels = Int where 1 <= it <= most_levels, "has to be a whole number from 1 to 8"
+
 // A part that has been read, but not to the end.
 type Node {
   listing: Listing,
@@ -21,10 +25,11 @@ type Node {
 
   name_at: Int = 0,    // in its parent's listing
   path_size: Int = 0,  // of the folder that it is or belongs to, below the top
+  level: Int = 0,      // of that folder
   bytes: Int = 0,      // of memory
   parent: u32 = 0,
   depth: u32 = 0,
-  branch: u32? = none,  // the node of the top-level folder that it is or is in
+  branch: u32? = none,  // the node of the innermost branch that it is or is in
   is_stale: Bool = false,
   is_abandoned: Bool = false,
 }
@@ -33,6 +38,7 @@ type Node {
 const root = 0
 
 pub type Cache {
+  pub readonly levels: Levels,  // of branches
   nodes: List<Node>,
   spare: List<u32> = [],  // places in `nodes` that can be used again
   stale: List<u32> = [],
@@ -68,8 +74,8 @@ pub data Spot { node: u32, position: Int }
 const node_bytes = 320
 const child_bytes = 24
 
-pub fn Cache.new() -> Cache {
-  Cache { nodes: [Node { listing: Listing.of_top(), own: [0.0; 3] }] }
+pub fn Cache.new(levels: Levels = 1) -> Cache {
+  Cache { levels, nodes: [Node { listing: Listing.of_top(), own: [0.0; 3] }] }
 }
 
 pub fn Cache.is_finished(self) -> Bool {
@@ -93,9 +99,9 @@ pub fn Cache.unread_part(self, spot: Spot) -> Part? {
   part
 }
 
-// Whether it's an unread folder directly inside the top.
+// Whether it's an unread folder at one of the branches' levels.
 pub fn Cache.is_branch(self, spot: Spot) -> Bool {
-  @unread_part(spot) == :folder and @nodes[spot.node].path_size == 0
+  @unread_part(spot) == :folder and @nodes[spot.node].level < @levels
 }
 
 // Returns the path of the folder that the node is or belongs to, which is empty for the top.
@@ -163,12 +169,15 @@ pub fn Cache.first_unread(self, wanted: Int) -> List<Spot> {
   spots
 }
 
-// The odds of a descent's turns so far: all of them, and those that it took inside its branch.
-pub data Odds { whole: F64 = 1.0, branch: F64 = 1.0 }
+// The odds of the turns that a descent has taken inside its folder at each level. So the first are
+// those of all its turns.
+pub data Odds { by_level: [F64; most_levels + 1] = [1.0; most_levels + 1] }
 
-// Adds a turn that was taken in a folder whose path has this size.
-pub fn Odds.after(self, turn: F64, path_size: Int) -> Odds {
-  Odds { whole: @whole * turn, branch: if path_size > 0 { @branch * turn } else { @branch } }
+// Adds a turn that was taken in a folder at this level.
+pub fn Odds.after(self, turn: F64, level: Int) -> Odds {
+  var by_level = @by_level
+  for outer in 0..=min(level, most_levels) { by_level[outer] *= turn }
+  Odds { by_level }
 }
 
 // Some descents that came to the same unread part.
@@ -182,7 +191,7 @@ pub fn Cache.descend(self, descents: Int, edit rng: random.Rng) -> List<Arrival>
   while waiting.pop() is some((id, count, odds_so_far)) {
     node = @nodes[id]
     for turn in draw_turns(@guesses(node), count, edit rng) {
-      odds = odds_so_far.after(turn.odds, node.path_size)
+      odds = odds_so_far.after(turn.odds, node.level)
       if node.listing.children[turn.position].progress is :open(below) {
         waiting.push((below, turn.descents, odds))
       } else {
@@ -286,6 +295,7 @@ pub fn Cache.fill(edit self, spot: Spot, own: Amounts, take listing: Listing) ->
     } else {
       above.path_size
     },
+    level: if is_folder { above.level + 1 } else { above.level },
     bytes,
     parent: spot.node,
     depth: above.depth + 1,
@@ -305,9 +315,12 @@ pub fn Cache.fill(edit self, spot: Spot, own: Amounts, take listing: Listing) ->
   id
 }
 
+// A folder that was given up, and the branches at or below it that still had something unread.
+pub data Abandoned { folder: u32, cut_short: Set<u32> }
+
 // Gives up on whatever is still unread in the folder, at or above this node, whose path has this
-// size. Returns that folder's node, or none if it had already been given up.
-pub fn Cache.abandon(edit self, below: u32, path_size: Int) -> u32? {
+// size. Returns none if it had already been given up.
+pub fn Cache.abandon(edit self, below: u32, path_size: Int) -> Abandoned? {
   claim if result is none { identical(self, old self) }
 
   var folder = below
@@ -317,23 +330,34 @@ pub fn Cache.abandon(edit self, below: u32, path_size: Int) -> u32? {
 
   if @nodes[folder].is_abandoned { return none }
 
-  // If it's the top, then no branch has been read to its end, and `tidy` mustn't say that it has.
-  branch = @nodes[folder].branch
-  var waiting: List<u32> = [folder]
+  var cut_short = Set<u32>(), waiting: List<u32> = [folder]
   while waiting.pop() is some(id) {
+    if @nodes[id].listing.children.any(child => child.progress is :unread(_)) {
+      @add_branches_between(id, folder, edit cut_short)
+    }
+
     @mark_stale(id)
     edit node = @nodes[id]
     node.is_abandoned = true
-    node.branch = branch
     for edit child in node.listing.children {
       if child.progress is :open(inner) { waiting.push(inner) } else { child.progress = :finished }
     }
   }
 
-  folder
+  Abandoned { folder, cut_short }
 }
 
-// Returns the nodes of the branches that are now finished. Their numbers will be used again.
+// Adds the branches that this node is or is in, as far out as that folder.
+fn Cache.add_branches_between(self, node: u32, folder: u32, edit branches: Set<u32>) {
+  var next = @branch(node)
+  while next is some(branch) and @nodes[branch].depth >= @nodes[folder].depth {
+    branches.add(branch)
+    next = @branch(@nodes[branch].parent)
+  }
+}
+
+// Returns the nodes of the branches that are now finished, each before those that it's in. Their
+// numbers will be used again.
 pub fn Cache.tidy(edit self) -> List<u32> {
   claim @unread() == (old self).unread()
 

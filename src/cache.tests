@@ -28,7 +28,7 @@ test "a child is drawn as often as its odds say, and a big hint raises them" {
   for _ in 0..10_000 / at_once {
     for arrival in cache.descend(at_once, edit rng) {
       draws.get_or_insert(arrival.spot.position, 0) += arrival.descents
-      odds_of[arrival.spot.position] = arrival.odds.whole
+      odds_of[arrival.spot.position] = arrival.odds.by_level[0]
     }
   }
 
@@ -53,12 +53,17 @@ test "a finished child is counted, and never drawn again" {
   expect cache.is_finished() and cache.files() == 31.0 and cache.memory == 0
 }
 
-test "an abandoned node keeps what it had counted, and no branch in it passes for finished" {
+test "an abandoned node keeps what it had counted, and says which branches it cut short" {
   (planted, top) = top_with([2, 2])
   var cache = copy planted
   branch = cache.fill(Spot { node: top, position: 1 }, [0.0, 0.0, 10.0], listing_with([2]))
-  expect cache.abandon(branch, 0) == top and cache.abandon(branch, 1) is none
-  expect cache.tidy().is_empty() and cache.is_finished() and cache.files() == 11.0
+  read_just_now = cache.fill(Spot { node: top, position: 0 }, [0.0; 3], listing_with([2]))
+  _ = cache.fill(Spot { node: read_just_now, position: 0 }, [0.0; 3], Listing {})
+  expect cache.abandon(branch, 0) == Abandoned { folder: top, cut_short: Set.of([branch]) }
+  expect cache.abandon(branch, 1) is none
+  expect cache.tidy().sorted() == [branch, read_just_now]
+    and cache.is_finished()
+    and cache.files() == 11.0
 }
 
 test "unread parts come depth first, each with its path" {

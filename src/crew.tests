@@ -2,7 +2,7 @@ import ./exploring { Omission }
 
 test "a job that's left behind or called off found nothing, and the others' findings are kept" {
   var board = Board.new()
-  board.post(List.filled_by(3, effort => Job.sweep([], effort)))
+  board.post(List.filled_by(3, effort => Job.sweep([], effort, 1)))
   expect board.take_next()?.0 == 0 and board.take_next()?.0 == 1
 
   found = Findings { omissions: [Omission { path: [], obstacle: :vanished }] }

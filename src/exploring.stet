@@ -2,7 +2,7 @@
 // changes nothing but its cursor, and returns what it found for the survey to take in.
 import random
 import tasks
-import ./cache { Arrival, Odds, Spot, Unread, name_start }
+import ./cache { Arrival, Levels, Odds, Spot, Unread, most_levels, name_start }
 import ./listing { Listing, Part, draw_turns }
 import ./reading { Group, Interrupted, Reading, read_batch, read_folder }
 import ./tally { Amounts, Facts, Field, Tally }
@@ -10,13 +10,14 @@ import ./tree { Obstacle, Tree, longest_move }
 
 pub type Job =
   | descend(Arrival, Unread, seed: u64)
-  | sweep(List<Unread>, effort: Int)  // counts these parts in order, until it has spent the effort
+  // counts these in order, until it has spent the effort
+  | sweep(List<Unread>, effort: Int, Levels)
 
 // Returns the unread parts that it goes on from.
 pub fn Job.spots(self) -> List<Spot> {
   match self {
     :descend(arrival, _, _) => [arrival.spot]
-    :sweep(parts, _) => parts.map(unread => unread.spot)
+    :sweep(parts, _, _) => parts.map(unread => unread.spot)
   }
 }
 
@@ -36,8 +37,11 @@ pub data Visit {
   listing: Listing = Listing {},
 }
 
-// What a descent found, with each find divided by its odds.
-pub data Finds { whole: Amounts = [0.0; 3], branch: Amounts = [0.0; 3], effort: F64 = 0.0 }
+// What a descent found in its folder at each level, with each find divided by its odds there.
+pub data Finds {
+  by_level: [Amounts; most_levels + 1] = [[0.0; 3]; most_levels + 1],
+  effort: F64 = 0.0,  // in the whole tree
+}
 
 // Some descents that took the same turns all the way.
 pub data Sample { end: Holder, descents: Int, finds: Finds }
@@ -71,7 +75,23 @@ type Explorer {
   findings: Findings = Findings {},
   path: List<u8> = [],  // of the folder that's being read
   effort_left: Int = 0,
+  levels: Levels = 1,  // of the branches that a sweep counts apart
 }
+
+// Returns the level of the folder that's being read, if that's no more than `most`. A path may be
+// very long, so it looks no further.
+fn Explorer.level_up_to(self, most: Int) -> Int {
+  var level = 0, at = 0
+  while level < most and at < @path.size {
+    at += @path[at..].find_or_end('/') + 1
+    level += 1
+  }
+
+  level
+}
+
+fn Explorer.holds_branches(self) -> Bool { @level_up_to(@levels) < @levels }
+fn Explorer.is_below_branches(self) -> Bool { @level_up_to(@levels + 1) > @levels }
 
 // How many more gaps its visits have counted than it has named.
 spec fn Explorer.unnamed_gaps(self) -> Int {
@@ -88,7 +108,7 @@ pub fn explore(job: Job) -> Findings {
   var explorer = Explorer {}
   match job {
     :descend(arrival, unread, seed) => explorer.descend(arrival, unread, seed)
-    :sweep(parts, effort) => explorer.sweep_parts(parts, effort)
+    :sweep(parts, effort, levels) => explorer.sweep_parts(parts, effort, levels)
   }
 
   explorer.findings
@@ -270,10 +290,12 @@ fn Explorer.divide(
   claim @unnamed_gaps() == (old self).unnamed_gaps() + (old reading).tally.gaps
 
   var finds = party.finds
-  finds.effort += F64(reading.tally.effort()) / party.odds.whole
+  finds.effort += F64(reading.tally.effort()) / party.odds.by_level[0]
+  level = @level_up_to(most_levels)
   for at, amount in reading.tally.amounts() {
-    finds.whole[at] += amount / party.odds.whole
-    if not @path.is_empty() { finds.branch[at] += amount / party.odds.branch }
+    for outer in 0..=level {
+      finds.by_level[outer][at] += amount / party.odds.by_level[outer]
+    }
   }
 
   here = @add_visit(Visit {
@@ -299,7 +321,7 @@ fn Explorer.divide(
   while forks.pop() is some((fork, descents, odds_so_far)) {
     listing = @findings.visits[fork].listing
     for turn in draw_turns(listing.first_guesses(), descents, edit rng) {
-      odds = odds_so_far.after(turn.odds, @path.size)
+      odds = odds_so_far.after(turn.odds, level)
       :unread(part) = listing.children[turn.position].progress else panic("it's a new listing")
       if part is :group {
         forks.push((here + 1 + turn.position - subfolder_count, turn.descents, odds))
@@ -321,10 +343,11 @@ fn Explorer.divide(
 
 fn Explorer.can_go_on(self) -> Bool { @effort_left > 0 and not @findings.is_interrupted }
 
-fn Explorer.sweep_parts(edit self, parts: [Unread], effort: Int) {
+fn Explorer.sweep_parts(edit self, parts: [Unread], effort: Int, levels: Levels) {
   claim @unnamed_gaps() == (old self).unnamed_gaps()
 
   @effort_left = effort
+  @levels = levels
   for siblings in parts.chunks_by(unread => unread.spot.node) {
     invariant @unnamed_gaps() == (old self).unnamed_gaps()
 
@@ -407,7 +430,7 @@ fn Explorer.sweep(
   }
 
   // A group's names are moved and not copied, so the listing is made first, in case it's needed.
-  if not is_finished or not reading.groups.is_empty() or @path.is_empty() {
+  if not is_finished or not reading.groups.is_empty() or @holds_branches() {
     @findings.visits[here].listing = Listing.of_reading(reading)
   }
 
@@ -417,7 +440,7 @@ fn Explorer.sweep(
   }
 
   if is_finished { @collapse_visit(here) }
-  if is_finished and @path.has('/') { @join_last_visits() }
+  if is_finished and @is_below_branches() { @join_last_visits() }
   is_finished
 }
 
@@ -444,13 +467,13 @@ fn Explorer.sweep_group(
   is_finished
 }
 
-// A finished part needs only its tally, except in the top, whose branches are counted apart.
+// A finished part needs only its tally, unless it holds branches, which are counted apart.
 fn Explorer.collapse_visit(edit self, here: Int) {
   claim every field: Field {
     total(@findings.visits, field) == total(old @findings.visits, field)
   }
 
-  if @path.is_empty() { return }
+  if @holds_branches() { return }
 
   edit visits = @findings.visits
   visits[here].listing = Listing {}
@@ -459,7 +482,7 @@ fn Explorer.collapse_visit(edit self, here: Int) {
   }
 }
 
-// Finished parts that are side by side inside a branch need only one visit between them.
+// Finished parts that are side by side below the branches need only one visit between them.
 fn Explorer.join_last_visits(edit self) {
   claim every field: Field {
     total(@findings.visits, field) == total(old @findings.visits, field)

@@ -90,7 +90,7 @@ const most_sweeping = 128_000
 
 pub fn Goal.pace(self, survey: Survey) -> Pace {
   share = max(survey.whole.descents() / descents_per_new_one, 1)
-  descents = min(share, min(survey.room, most_descents))
+  descents = min(share, min(survey.most_descents(), most_descents))
   if not @prefers_sweeping(survey) { return Pace { descents } }
 
   if survey.cache.first_unread(parts_to_share).size < parts_to_share {

@@ -66,6 +66,28 @@ test "with a small cache, whole rounds stay near its limit, and the count still 
   expect survey.whole.counted.amount(:files) == tree.exact_total(:files)
 }
 
+test "the cache's limit covers the deeper branches, and changes none of their rows" {
+  limit = 1 << 20
+  tree = MadeUpTree.new(each(:homes, :even), 30_000)
+  [small, large] = [limit, 1 << 30].map(cache_limit => {
+    var survey = Survey.new(1, 2, cache_limit, levels: 5), goal = Goal.new(0.0), most_memory = 0
+    with Tree = copy tree {
+      while not goal.is_reached(survey.whole) {
+        _ = goal.advance(edit survey, explore_in_turn)
+        most_memory = max(most_memory, survey.cache.memory + survey.branches.memory())
+      }
+    }
+
+    (survey.branches.listed(), most_memory, survey.branches.memory())
+  }) else panic("one for each limit")
+
+  expect small.0 == large.0
+  expect small.1 < limit * 5 / 4 and large.1 > 2 * limit
+
+  // In the end it holds little but the rows, which aren't free.
+  expect 200 * small.0.size < small.2 < 1000 * small.0.size
+}
+
 test "a run that loses half of the tree on its way leaves that out of its answer" {
   var survey = Survey.new(1), goal = Goal.new(0.1, may_sweep: false), pruned = PrunedTree.new()
   with Tree = MadeUpTree.new(:even, 100_000) {

@@ -113,7 +113,11 @@ fn MadeUpTree.folder_facts(self, folder: Folder) -> Facts {
 // The true total of one branch or of the whole tree, by a plain walk that shares no code with the
 // estimator.
 pub fn MadeUpTree.exact_total(self, measure: Measure, branch: [u8]? = none) -> F64 {
-  start = if branch is some(name) { @subfolder(@top, index_of(name)) } else { @top }
+  var start = @top
+  if branch is some(path) {
+    for name in path.split('/') { start = @subfolder(start, index_of(name)) }
+  }
+
   var total = 0.0, waiting: List<Folder> = [start]
   while waiting.pop() is some(folder) {
     if measure is :allocated { total += F64(@folder_facts(folder).blocks * 512) }

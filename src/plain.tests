@@ -25,6 +25,22 @@ pub fn count(path: Path, device: Int) -> Tally {
   total
 }
 
+// The paths and counts that a report lists below this folder, in order.
+pub fn rows(folder: Str, device: Int, wanted: Int, levels: Int) -> List<(Text, Tally)> {
+  if levels == 0 { return [] }
+
+  var inside = io.list_names(system.any_path(folder)).map(name => {
+    ("{folder}/{name}", count(system.any_path("{folder}/{name}"), device))
+  })
+
+  inside.retain(((_, tally)) => tally.folders > 0)
+  inside.sort_by(((path, tally)) => {
+    (-tally.amount(:allocated).round(), -tally.amount(:apparent).round(), path[..])
+  })
+
+  inside.first_items(wanted).flat_map(row => [copy row] + rows(row.0, device, wanted, levels - 1))
+}
+
 pub fn device_of(path: Path) -> Int {
   file_details.metadata(path, follow: false)?.device else panic("it has been made")
 }

@@ -6,8 +6,8 @@
 // first unread parts outright. No two of its jobs are given the same part, so what one finds never
 // has to give way to another's findings.
 import random
-import ./branches { Branches }
-import ./cache { Arrival, Cache, Spot }
+import ./branches { Branches, open_branch_bytes }
+import ./cache { Abandoned, Arrival, Cache, Levels, Spot }
 import ./exploring { Findings, Finds, Holder, Job, Omission, Sample, Visit, gaps_in, total }
 import ./listing { Listing }
 import ./scope { Scope }
@@ -20,11 +20,11 @@ pub const descents_to_settle_tree = 2000
 
 pub type Survey {
   pub readonly whole: Scope = Scope.new(descents_to_settle_tree),
-  pub readonly cache: Cache = Cache.new(),
+  pub readonly cache: Cache,
   pub readonly branches: Branches,
-  pub readonly room: Int = 1,  // how many descents the next round can have without crowding
   pub readonly descents_effort: Int = 0,  // what the descents have read
   whole_effort: Series = Series.new(),  // of reading the whole tree
+  room: Int = 1,  // how many descents the next round can have without crowding
   rng: random.Rng,
   cache_limit: Int,  // in bytes
 }
@@ -33,14 +33,27 @@ pub fn Survey.new(
   seed: Int,
   branches_wanted: Size = 0,
   cache_limit: Int = Int.max_value(),
+  levels: Levels = 1,
 ) -> Survey {
-  Survey { branches: Branches.new(branches_wanted), rng: random.new(seed), cache_limit }
+  Survey {
+    cache: Cache.new(levels),
+    branches: Branches.new(branches_wanted),
+    rng: random.new(seed),
+    cache_limit,
+  }
 }
 
 fn Survey.memory(self) -> Int { @cache.memory + @branches.memory() }
 
 // From then on, what descents read is mostly forgotten.
 pub fn Survey.is_nearly_full(self) -> Bool { @memory() > @cache_limit / 4 * 3 }
+
+// Returns how many descents the next round can have. Each may open a branch at every level, and the
+// deeper ones have to fit in the cache.
+pub fn Survey.most_descents(self) -> Int {
+  if @cache.levels == 1 or @is_nearly_full() { return @room }
+  min(@room, 1 + (@cache_limit - @memory()) / (@cache.levels * open_branch_bytes))
+}
 
 pub fn Survey.unread_branches(self) -> Int { @cache.unread_branches() }
 
@@ -94,7 +107,7 @@ pub fn Survey.plan(edit self, pace: Pace) -> Round {
     var spots = @cache.first_unread(job_count * min(effort, job_parts))
     spots.retain(spot => not taken.has(spot))
     for some_spots in spots.chunks(max(spots.size.ceil_div(job_count), 1)) {
-      jobs.push(:sweep(some_spots.map(spot => @cache.unread_at(spot)), effort))
+      jobs.push(:sweep(some_spots.map(spot => @cache.unread_at(spot)), effort, @cache.levels))
     }
   }
 
@@ -105,7 +118,7 @@ pub fn Survey.plan(edit self, pace: Pace) -> Round {
   Round { jobs, forgets: is_nearly_full, first_unread: @cache.first_unread(1)[0] }
 }
 
-// What a round found, sorted out by branch.
+// What a round found, sorted out by innermost branch.
 data Harvest {
   tallies: List<(u32?, Tally)> = [],
   descents: List<(u32?, Finds)> = [],
@@ -206,7 +219,12 @@ fn Survey.gather(edit self, take findings: Findings, edit harvest: Harvest) {
     if not is_branch { continue }
 
     name = copy @cache.name(spot)
-    if is_finished { @branches.add_finished(name, tally) } else { @branches.add_open(node, name) }
+    outer = @cache.branch(spot.node)
+    if is_finished {
+      @branches.add_finished(outer, name, tally)
+    } else {
+      @branches.add_open(outer, node, name)
+    }
   }
 
   for sample in samples {
@@ -239,7 +257,15 @@ fn Survey.abandon_losses(edit self, edit harvest: Harvest) {
   var losses = replace(edit harvest.losses, [])
   losses.sort_by(loss => loss.1.path.size)
   for (below, omission) in losses {
-    folder = @cache.abandon(below, omission.path.size) else continue
+    Abandoned { folder, cut_short } = @cache.abandon(below, omission.path.size) else continue
+    for branch in cut_short {
+      if not omission.obstacle.is_gap() {
+        @branches.mount_over(branch)
+      } else if branch != folder {
+        @branches.add_outer_gap(branch)
+      }
+    }
+
     harvest.count(@cache.branch(folder), Tally {
       gaps: if omission.obstacle.is_gap() { 1 } else { 0 },
     })
@@ -328,8 +354,8 @@ fn Survey.add_descents(edit self, descents: [(u32?, Finds)], after_descent: fn(S
   claim @whole.counted == old @whole.counted
 
   for (branch, finds) in descents {
-    @branches.add_descent(branch, finds.branch)
-    @whole.add_descent(finds.whole)
+    @branches.add_descent(branch, finds)
+    @whole.add_descent(finds.by_level[0])
     @whole_effort.add(F64(@whole.counted.effort()), finds.effort)
     after_descent(@whole)
   }

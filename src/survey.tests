@@ -111,10 +111,9 @@ test "each name counts as a file, and takes its share of the size to wherever it
   }
 }
 
-test "the whole tree and each branch get the plain count" (seed: Int, size: u8, cache_limit: u16?) {
-  set_time_limit(120s)
-  folders = plain.plant(seed, Int(size) / 2)
-  var rng = random.new(seed)
+// Plants a tree in which some folders are closed, and one may be a mount point.
+fn plant_with_obstacles(seed: Int, folder_count: Int, edit rng: random.Rng) {
+  folders = plain.plant(seed, folder_count)
   for folder in reverse folders[1..] {
     if rng.chance(0.02) { file_details.chmod(system.any_path(folder), 0) }
   }
@@ -123,7 +122,12 @@ test "the whole tree and each branch get the plain count" (seed: Int, size: u8, 
     Fs.write_file("top/mounted/file", "abc")
     Fs.mount("top/mounted")
   }
+}
 
+test "the whole tree and each branch get the plain count" (seed: Int, size: u8, cache_limit: u16?) {
+  set_time_limit(120s)
+  var rng = random.new(seed)
+  plant_with_obstacles(seed, Int(size) / 2, edit rng)
   device = plain.device_of("top")
   with Tree = DiskTree.open("top") {
     var survey = Survey.new(seed, 1000, cache_limit.map(limit => Int(limit)) else Int.max_value())
@@ -137,6 +141,27 @@ test "the whole tree and each branch get the plain count" (seed: Int, size: u8, 
       expect branch.scope.is_finished
       expect branch.scope.counted == plain.count("top/{branch.path.utf8_lossy()}", device)
     }
+  }
+}
+
+test "at any depth, a full count lists just the rows that a plain walk does" (
+  seed: Int,
+  size: u8,
+  levels: Levels,
+  cache_limit: u16?,
+) {
+  set_time_limit(120s)
+  var rng = random.new(seed)
+  plant_with_obstacles(seed, Int(size) / 4, edit rng)
+  wanted = [0, 1, 2, 3, 1000][rng.below(5)]
+  with Tree = DiskTree.open("top") {
+    limit = cache_limit.map(limit => Int(limit)) else Int.max_value()
+    var survey = Survey.new(seed, wanted, limit, levels)
+    _ = survey.finish(paces[rng.below(paces.size)])
+    listed = survey.branches.listed()
+    expect listed.all(branch => branch.scope.is_finished)
+    expect listed.map(branch => ("top/{branch.path.utf8_lossy()}", copy branch.scope.counted))
+      == plain.rows("top", plain.device_of("top"), wanted, levels)
   }
 }
 
@@ -243,6 +268,21 @@ test "a branch's estimate isn't scaled by the odds of choosing the branch" {
     folder_space = branch.scope.counted.amount(:allocated) / 2.0
     expect folder_space > 0.0 and branch.scope.estimate(:allocated).value == 5.0 * folder_space
     expect survey.unread_branches() == io.list_names("top").size - 1
+  }
+}
+
+test "at every level, a branch's estimate is scaled by just the turns inside it" {
+  for index in 0..3 * 3 * 3 * 3 {
+    io.make_folders("top/{index / 27}/{index / 9 % 3}/{index / 3 % 3}/{index % 3}", durable: false)
+  }
+
+  with Tree = DiskTree.open("top") {
+    var survey = Survey.new(each(0..4), 5, levels: 8)
+    _ = survey.descend()
+    folder_space = survey.whole.counted.amount(:allocated) / 5.0
+    expect survey.branches.listed().map(branch => {
+      (branch.scope.estimate(:allocated).value / folder_space).round()
+    }) == [40.0, 13.0, 4.0, 1.0]
   }
 }
 
@@ -455,7 +495,6 @@ fn is_in_any(path: Str, folders: [Text]) -> Bool {
 
 // What has to be so after every round, of the whole tree or of the branch at this path.
 fn expect_true_count(scope: Scope, path: Str, tree: MarkedTree, gaps: [Text]) {
-  expect scope.counted.gaps == gaps.count(gap => marked.is_within(gap, path))
   for mark, file in tree.marked {
     times = marked.times_counted(scope.counted, mark)
     is_inside = marked.is_within(file, path)
@@ -466,14 +505,21 @@ fn expect_true_count(scope: Scope, path: Str, tree: MarkedTree, gaps: [Text]) {
   files = tree.files.count(file => marked.is_within(file, path))
   folders = tree.folders.count(folder => marked.is_within(folder, path))
   expect scope.counted.files <= files and scope.counted.folders <= folders
-  if scope.is_finished and scope.counted.gaps == 0 {
-    expect scope.counted.files == files and scope.counted.folders == folders
-  }
+  is_whole = scope.counted.files == files and scope.counted.folders == folders
+  if scope.is_finished and scope.counted.gaps == 0 { expect is_whole }
+
+  // A gap that it's inside marks it too, unless it had been read to its end.
+  gaps_inside = gaps.count(gap => marked.is_within(gap, path))
+  is_in_gap = gaps.any(gap => gap != path and marked.is_within(path, gap))
+  if is_in_gap { expect scope.is_finished }
+  expect scope.counted.gaps == gaps_inside
+    or (is_in_gap and not is_whole and scope.counted.gaps == gaps_inside + 1)
 }
 
 fn survey_as_it_breaks(seed: Int) {
   var rng = random.new(seed), tree = MarkedTree.new(edit rng), gaps = List<Text>()
-  var survey = Survey.new(seed, 8, [0, 3000, 1 << 30, 1 << 30][rng.below(4)])
+  cache_limit = [0, 3000, 1 << 30, 1 << 30][rng.below(4)]
+  var survey = Survey.new(seed, 8, cache_limit, [1, 1, 2, 3, 8][rng.below(5)])
   breakages = [0.0, 0.2, 0.9][rng.below(3)]
   while not survey.whole.is_finished {
     while rng.chance(breakages) {
@@ -507,6 +553,47 @@ test "as a tree breaks, no file is counted twice, and each is counted or is in a
 test "a gap is reported in the round that finds it" {
   set_time_limit(120s)
   for seed in 0..300 { survey_as_it_breaks(seed) }
+}
+
+test "a branch that vanishes marks the partly read folders in it, and no others" {
+  for day in ["one", "two"] {
+    for index in 0..20 { Fs.write_file("top/snapshots/{day}/{index}/file", "abc") }
+  }
+
+  for folder in ["snapshots/small", "home/user"] { Fs.write_file("top/{folder}/file", "abc") }
+  with Tree = DiskTree.open("top") {
+    var survey = Survey.new(each(1, 2, 3), 9, levels: 2)
+    while survey.branches.listed().size < 6 { _ = survey.descend() }
+    expect survey.branches.listed().count(branch => not branch.scope.is_finished) == 3
+
+    io.rename("top/snapshots", "moved")
+    expect survey.finish(each(paces)) == [omission("snapshots", :vanished)]
+    gaps = survey.branches.listed().map(row => (row.path.utf8_lossy(), row.scope.counted.gaps))
+    expect gaps.sorted() == [
+      ("home", 0),
+      ("home/user", 0),
+      ("snapshots", 1),
+      ("snapshots/one", 1),
+      ("snapshots/small", 0),
+      ("snapshots/two", 1),
+    ]
+  }
+}
+
+test "a branch that's mounted over when it's partly read gets no row" {
+  var survey = Survey.new(1, 9, levels: each(1, 3)), pruned = PrunedTree.new()
+  with Tree = MadeUpTree.new(:even, 3000) {
+    _ = rounds.advance(edit survey, Pace { descents: 100 })
+    expect survey.branches.listed(1).size == 8
+
+    pruned.prune("d0", :mount_point)
+    with Tree = edit pruned {
+      expect survey.finish(paces[3]) == [omission("d0", :mount_point)]
+    }
+
+    expect survey.branches.listed(1).size == 7
+    expect survey.branches.listed().all(branch => not branch.path.starts_with("d0"))
+  }
 }
 
 // What goes in the middle of a survey. Most of the last kind have been listed, but not read.
