@@ -180,42 +180,53 @@ fn Branches.biggest(self, inside: Inside) -> List<Entry<Place>> {
   biggest
 }
 
-// Returns them in the report's order, down to this level.
-pub fn Branches.listed(self, levels: Levels = most_levels) -> List<Branch> {
-  var listed = List<Branch>()
-  @list_inside(@top, "", levels, edit listed)
+// Returns the listed branches that are still open, down to this level.
+pub fn Branches.listed_open(self, levels: Int) -> List<u32> {
+  var listed = List<u32>(), waiting: List<u32?> = [none]
+  while waiting.pop() is some(folder) {
+    if @level(folder) >= levels { continue }
+
+    for entry in @biggest(@inside(folder)) {
+      :open(node) = entry.item else continue
+      listed.push(node)
+      waiting.push(node)
+    }
+  }
+
   listed
 }
 
-fn Branches.list_inside(
-  self,
-  inside: Inside,
-  prefix: [u8],
-  levels: Int,
-  edit listed: List<Branch>,
-) {
+// Passes on each listed branch's path and scope in the report's order, down to this level.
+pub fn Branches.each_listed(self, levels: Levels, add: fn([u8], Scope)) {
+  @list_inside(@top, "", levels, add)
+}
+
+pub fn Branches.listed(self, levels: Levels = most_levels) -> List<Branch> {
+  var listed = List<Branch>()
+  @each_listed(levels, (path, scope) => listed.push(Branch { path: copy path, scope }))
+  listed
+}
+
+fn Branches.list_inside(self, inside: Inside, prefix: [u8], levels: Int, add: fn([u8], Scope)) {
   if levels == 0 { return }
 
   for entry in @biggest(inside) {
     match entry.item {
-      :finished(position) => list_finished(inside.finished[position], prefix, levels, edit listed)
+      :finished(position) => list_finished(inside.finished[position], prefix, levels, add)
       :open(node) => {
         open = @open[node]
-        listed.push(Branch { path: concat([prefix, open.name]), scope: open.scope })
-        @list_inside(open.inside, concat([prefix, open.name, "/"]), levels - 1, edit listed)
+        path = concat([prefix, open.name])
+        add(path, open.scope)
+        @list_inside(open.inside, concat([path, "/"]), levels - 1, add)
       }
     }
   }
 }
 
-fn list_finished(entry: Entry<Finished>, prefix: [u8], levels: Int, edit listed: List<Branch>) {
+fn list_finished(entry: Entry<Finished>, prefix: [u8], levels: Int, add: fn([u8], Scope)) {
   if levels == 0 { return }
 
-  listed.push(Branch {
-    path: concat([prefix, entry.name]),
-    scope: finished_scope(entry.item.counted),
-  })
-
-  inner_prefix = concat([prefix, entry.name, "/"])
-  for inner in entry.item.inside { list_finished(inner, inner_prefix, levels - 1, edit listed) }
+  path = concat([prefix, entry.name])
+  add(path, finished_scope(entry.item.counted))
+  for inner in entry.item.inside { list_finished(inner, concat([path, "/"]), levels - 1, add) }
 }

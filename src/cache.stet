@@ -135,16 +135,17 @@ pub fn name_start(path_size: Int) -> Int {
   if path_size == 0 { 0 } else { path_size + 1 }
 }
 
-// Counts the folders directly inside the top that haven't been read.
-pub fn Cache.unread_branches(self) -> Int {
-  var count = 0, waiting: List<u32> = [root]
+// Counts the unread folders directly inside this branch, or inside the top if it's none.
+pub fn Cache.unread_folders_in(self, branch: u32?) -> Int {
+  folder = branch else root
+  var count = 0, waiting: List<u32> = [folder]
   while waiting.pop() is some(id) {
     listing = @nodes[id].listing
     for position, child in listing.children {
       match child.progress {
         :unread(:folder) => count += 1
         :unread(:folder_batch) => count += listing.name(position).split('/').count()
-        :open(below) if @nodes[below].path_size == 0 => waiting.push(below)
+        :open(below) if @nodes[below].level == @nodes[folder].level => waiting.push(below)
         else => {}
       }
     }

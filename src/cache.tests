@@ -74,5 +74,6 @@ test "unread parts come depth first, each with its path" {
   _ = cache.tidy()
   paths = cache.first_unread(9).map(spot => concat([cache.path(spot.node), ":", cache.name(spot)]))
   expect paths.map(path => path.utf8_lossy()) == [":0", "1/0:0", "1:1", ":2"]
-  expect cache.first_unread(2).size == 2 and cache.unread_branches() == 2
+  expect cache.first_unread(2).size == 2 and cache.unread_folders_in(none) == 2
+  expect cache.unread_folders_in(branch) == 1
 }

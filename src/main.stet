@@ -10,6 +10,7 @@ import sockets
 import system
 import tasks
 import unix { Process, ProcessControl }
+import ./cache { Levels }
 import ./calibration { Way }
 import ./crew { Board, Jobs }
 import ./disk { DiskTree }
@@ -33,7 +34,8 @@ data Options {
   folder: cli.File?,
   within: Percent = 10.0,  // stop once the ranges are settled and this close; 0 counts everything
   time_limit: Duration?,  // give the best answer after this long, such as 90m
-  branches: Size = 10,  // how many of the biggest branches to list
+  branches: Size = 10,  // how many of the biggest branches to list in each folder
+  depth: Levels = 1,  // how many levels of branches to list, from 1 to 8
   plain: Bool,  // print whole numbers of bytes and files
   quiet: Bool,  // print no running estimates
   cache: Mebibytes = 1024,  // memory to use for remembering what has been read
@@ -46,6 +48,7 @@ Options is cli.Cli {
   within as "-w --within PERCENT",
   time_limit as "-t --time-limit TIME",
   branches as "-n --branches N",
+  depth as "-d --depth N",
   quiet as "-q --quiet",
   cache as "--cache MIB",
   check_ranges as "--check-ranges RUNS"
@@ -142,6 +145,7 @@ fn answer(top: [u8], options: Options, started: MonotonicTime, signals: sockets.
     options.seed else Random.below(Int.max_value()),
     options.branches,
     options.cache << 20,
+    options.depth,
   )
   var report = Report.new(top, if options.plain { :plain } else { :rounded })
   is_done = sample(edit survey, edit report, options, started)

@@ -1,5 +1,6 @@
 // The running estimates and the final report.
 import unicode
+import ./cache { Levels }
 import ./exploring { Omission }
 import ./series { Doubt }
 import ./scope { Scope }
@@ -89,12 +90,12 @@ fn Report.row(self, scope: Scope, below: [u8]) -> List<Text> {
     + [copy state_of(scope).label, @full_path(below)]
 }
 
-// Returns the estimates for the whole tree and its biggest branches, under a heading.
-fn Report.estimates(self, survey: Survey, heading: Str, elapsed: Duration) -> Text {
+// Returns the estimates for the whole tree and its branches down to this level, under a heading.
+fn Report.estimates(self, survey: Survey, levels: Levels, heading: Str, elapsed: Duration) -> Text {
   whole = survey.whole
   var rows: List<List<Text>> = [["ALLOCATED", "APPARENT", "FILES", "STATE", "FOLDER"]]
   rows.push(@row(whole, ""))
-  for branch in survey.branches.listed() { rows.push(@row(branch.scope, branch.path)) }
+  survey.branches.each_listed(levels, (path, scope) => rows.push(@row(scope, path)))
 
   descents = counted(whole.descents(), "descent")
   seen = "{counted(whole.counted.files, "file")} in {counted(whole.counted.folders, "folder")}"
@@ -163,10 +164,10 @@ fn Report.notes(self, survey: Survey) -> List<Text> {
     notes.push("Skipped:" + @listing(@mount_points, @mount_point_count))
   }
 
-  if survey.unread_branches() > 0 {
-    notes.push(
-      "No descent reached {counted(survey.unread_branches(), "top-level folder")}, so a big branch may not be listed."
-    )
+  unread = survey.unread_branches()
+  if unread > 0 {
+    noun = if survey.cache.levels == 1 { "top-level folder" } else { "folder" }
+    notes.push("No descent reached {counted(unread, noun)}, so a big branch may not be listed.")
   }
 
   if not whole.is_finished { notes.push(range_note) }
@@ -179,9 +180,9 @@ fn Report.notes(self, survey: Survey) -> List<Text> {
 
 pub fn Report.progress(self, survey: Survey, elapsed: Duration) -> Text {
   doubt = unsettled_note(survey.whole).map(note => "{note} Still sampling.\n") else ""
-  @estimates(survey, "So far,", elapsed) + doubt
+  @estimates(survey, 1, "So far,", elapsed) + doubt
 }
 
 pub fn Report.final(self, survey: Survey, heading: Str, elapsed: Duration) -> Text {
-  "{@estimates(survey, heading, elapsed)}\n{@notes(survey).join("\n\n")}\n"
+  "{@estimates(survey, survey.cache.levels, heading, elapsed)}\n{@notes(survey).join("\n\n")}\n"
 }

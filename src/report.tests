@@ -1,4 +1,5 @@
 import file_details
+import io
 import system { FakeDisk }
 import ./disk { DiskTree }
 import ./made_up { MadeUpTree }
@@ -17,7 +18,7 @@ fn report_on_disk() -> (Text, List<Text>) {
     }
   }
 
-  (report.estimates(survey, "Done", 61.5s), report.notes(survey))
+  (report.estimates(survey, 1, "Done", 61.5s), report.notes(survey))
 }
 
 test "a gap marks its branch and the whole tree, and no other branch" {
@@ -84,4 +85,49 @@ test "the report says when the estimate has had to start again" {
   expect survey.whole.descents() > 500
   expect Report.new("top", :rounded).notes(survey)[0]
     == "The estimate is unsettled: there have been too few descents since part of the tree was lost."
+}
+
+// Returns the paths in a report's rows.
+fn paths_in(text: Str) -> List<Text> {
+  lines = text.lines()[2..].filter(line => line.contains("  top"))
+  lines.map(line => copy (line.words().last() else panic("it has some words")))
+}
+
+test "only the final report lists the deeper levels, and its note counts what they could have had" {
+  for index in 0..3 * 4 * 5 * 6 {
+    io.make_folders(
+      "top/{index / 120}/{index / 30 % 4}/{index / 6 % 5}/{index % 6}",
+      durable: false,
+    )
+  }
+
+  (levels, wanted, rows, unreached) = each(
+    (1, 5, 2, "2 top-level folders"),
+    (2, 5, 3, "5 folders"),
+    (3, 5, 4, "9 folders"),
+    (3, 0, 1, "2 folders"),
+  )
+  var survey = Survey.new(1, wanted, levels: levels)
+  with Tree = DiskTree.open("top") { _ = descend(edit survey) }
+
+  report = Report.new("top", :plain)
+  expect paths_in(report.progress(survey, 1s)).size == min(rows, 2)
+  expect paths_in(report.final(survey, "Done", 1s)).size == rows
+  expect report.notes(survey)[1]
+    == "No descent reached {unreached}, so a big branch may not be listed."
+}
+
+test "the note leaves out the unreached folders in a branch that isn't listed" {
+  for index in 0..2 * 300 {
+    io.make_folders("top/{index / 300}/{index % 300}", durable: false)
+  }
+
+  var survey = Survey.new(each(0..3), 1, levels: 2)
+  with Tree = DiskTree.open("top") {
+    _ = descend(edit survey)
+    while survey.cache.unread_folders_in(none) > 0 { _ = descend(edit survey) }
+  }
+
+  folders_read = survey.branches.listed()[0].scope.counted.folders
+  expect survey.unread_branches() == 301 - folders_read
 }

@@ -55,7 +55,11 @@ pub fn Survey.most_descents(self) -> Int {
   min(@room, 1 + (@cache_limit - @memory()) / (@cache.levels * open_branch_bytes))
 }
 
-pub fn Survey.unread_branches(self) -> Int { @cache.unread_branches() }
+// Counts the unread folders that could have been listed.
+pub fn Survey.unread_branches(self) -> Int {
+  @cache.unread_folders_in(none)
+    + @branches.listed_open(@cache.levels - 1).sum(node => @cache.unread_folders_in(node))
+}
 
 // Estimates the effort of reading the rest of the tree.
 pub fn Survey.effort_left(self) -> F64 {

@@ -30,7 +30,8 @@ for shape, folder_of in shapes.items():
 limit = 1 + 5 * seconds("trees/even")
 is_slow = False
 for top in [f"trees/{shape}" for shape in shapes] + ["trees"]:
-    for options in [[], ["--branches", str(count // 2)], ["--branches", str(count)], ["--cache", "1"]]:
+    for options in [[], ["--branches", str(count // 2)], ["--branches", str(count)], ["--cache", "1"],
+                    ["--depth", "8"], ["--depth", "3", "--branches", str(count)]]:
         taken = seconds(*options, top)
         if taken > limit:
             print(*options, top, f"took {taken:.1f} s, and the limit is {limit:.1f} s")

@@ -45,6 +45,13 @@ STET_CORES=4 "$PROGRAM" --plain --within 0 backup > out
 check "$(whole_tree | cut -d' ' -f1,3-)" "$(du -s -B1 backup | cut -f1) $(find backup -type f | wc -l) exact"
 STET_CORES=4 "$PROGRAM" --plain --within 0 --branches 200 backup/home > out
 check "$(awk '$5 ~ /user/ { print $1, $5 }' out | sort)" "$(du -s -B1 backup/home/* | tr '\t' ' ' | sort)"
+
+# At depth 3, each row is what a full count of its folder alone gives, whatever the cache.
+rows() { "$PROGRAM" --quiet --plain --within 0 "$@" | awk '$4 == "exact" { print $1, $2, $3, $5 }'; }
+rows -d 3 -n 3 backup > out
+check "$(wc -l < out)" 27
+check "$(rows -d 3 -n 3 --cache 1 backup)" "$(cat out)"
+check "$(for folder in $(cut -d' ' -f4 out); do rows -n 0 "$folder"; done)" "$(cat out)"
 rm -r backup
 
 # A name outside the tree takes its share with it.
