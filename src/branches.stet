@@ -57,6 +57,7 @@ fn bytes_of(entries: [Entry<Finished>]) -> Int { entries.sum(entry => entry.item
 data Inside {
   open: Set<u32> = Set(),
   finished: List<Entry<Finished>> = [],  // a shortlist of the biggest
+  tried: Int = 0,                        // how many have been aimed at
 }
 
 // A branch that has been read, but not to the end.
@@ -67,11 +68,12 @@ data Open {
   outer: u32?,
   inside: Inside = Inside {},
   is_mounted_over: Bool = false,
+  room: Int? = none,  // how many descents can be aimed at it without crowding, once any have been
 }
 
 // An open branch is known by its node in the cache. Where that's optional, none is the top.
 pub type Branches {
-  wanted: Size,  // in each folder
+  pub readonly wanted: Size,  // in each folder
   open: Map<u32, Open> = Map(),
   top: Inside = Inside {},
   finished_bytes: Int = 0,
@@ -81,10 +83,21 @@ pub fn Branches.new(wanted: Size) -> Branches { Branches { wanted } }
 
 pub fn Branches.memory(self) -> Int { @open.size * open_branch_bytes + @finished_bytes }
 
-fn Branches.level(self, folder: u32?) -> Int { folder.map(node => @open[node].level) else 0 }
+pub fn Branches.open_count(self) -> Int { @open.size }
+pub fn Branches.scope(self, node: u32) -> read Scope { @open[node].scope }
+pub fn Branches.level(self, folder: u32?) -> Int { folder.map(node => @open[node].level) else 0 }
 
 fn Branches.inside(self, folder: u32?) -> edit Inside {
   if folder is some(node) { @open[node].inside } else { @top }
+}
+
+pub fn Branches.tried_in(self, folder: u32?) -> Int { @inside(folder).tried }
+pub fn Branches.room(self, node: u32) -> Int { @open[node].room else 1 }
+
+// Records that descents have been aimed at it, and how many the next round can have.
+pub fn Branches.record_aim(edit self, node: u32, room: Int) {
+  outer = @open[node].outer
+  if replace(edit @open[node].room, room) is none { @inside(outer).tried += 1 }
 }
 
 fn finished_scope(counted: Tally) -> Scope {
@@ -150,7 +163,9 @@ pub fn Branches.count(edit self, branch: u32?, tally: Tally) {
 }
 
 pub fn Branches.add_descent(edit self, branch: u32?, finds: Finds) {
-  @edit_outward(branch, open => open.scope.add_descent(finds.by_level[open.level]))
+  @edit_outward(branch, open => {
+    if open.level >= finds.from_level { open.scope.add_descent(finds.by_level[open.level]) }
+  })
 }
 
 pub fn Branches.take_off(edit self, branch: u32?, lost: Amounts) {
@@ -164,7 +179,7 @@ pub fn Branches.allow_for(edit self, branch: u32?, closed: Amounts) {
 // An open branch's node, or a finished one's position in its shortlist.
 type Place = open(u32) | finished(Int)
 
-fn Branches.biggest(self, inside: Inside) -> List<Entry<Place>> {
+fn Branches.biggest(self, inside: Inside, wanted: Size) -> List<Entry<Place>> {
   var biggest = List<Entry<Place>>()
   for position, finished in inside.finished {
     Entry { allocated, apparent, name, .. } = finished
@@ -173,11 +188,18 @@ fn Branches.biggest(self, inside: Inside) -> List<Entry<Place>> {
 
   for node in inside.open {
     open = @open[node]
-    _ = shortlist(edit biggest, entry(open.scope, open.name, Place.open(node)), @wanted)
+    _ = shortlist(edit biggest, entry(open.scope, open.name, Place.open(node)), wanted)
   }
 
-  _ = keep_biggest(edit biggest, @wanted)
+  _ = keep_biggest(edit biggest, wanted)
   biggest
+}
+
+// Returns a folder's list and this many runners-up, in order. A finished branch is none.
+pub fn Branches.ranked_in(self, folder: u32?, runners_up: Int = 0) -> List<u32?> {
+  inside = @inside(folder)
+  wanted = min(@wanted + runners_up, inside.open.size + inside.finished.size)
+  @biggest(inside, wanted).map(entry => if entry.item is :open(node) { some(node) } else { none })
 }
 
 // Returns the listed branches that are still open, down to this level.
@@ -186,8 +208,8 @@ pub fn Branches.listed_open(self, levels: Int) -> List<u32> {
   while waiting.pop() is some(folder) {
     if @level(folder) >= levels { continue }
 
-    for entry in @biggest(@inside(folder)) {
-      :open(node) = entry.item else continue
+    for branch in @ranked_in(folder) {
+      node = branch else continue
       listed.push(node)
       waiting.push(node)
     }
@@ -210,7 +232,7 @@ pub fn Branches.listed(self, levels: Levels = most_levels) -> List<Branch> {
 fn Branches.list_inside(self, inside: Inside, prefix: [u8], levels: Int, add: fn([u8], Scope)) {
   if levels == 0 { return }
 
-  for entry in @biggest(inside) {
+  for entry in @biggest(inside, @wanted) {
     match entry.item {
       :finished(position) => list_finished(inside.finished[position], prefix, levels, add)
       :open(node) => {

@@ -135,23 +135,27 @@ pub fn name_start(path_size: Int) -> Int {
   if path_size == 0 { 0 } else { path_size + 1 }
 }
 
-// Counts the unread folders directly inside this branch, or inside the top if it's none.
-pub fn Cache.unread_folders_in(self, branch: u32?) -> Int {
+// Returns up to this many of the unread folders and batches of folders that are directly inside
+// this branch, or inside the top if it's none.
+pub fn Cache.unreached_in(self, branch: u32?, wanted: Int = Int.max_value()) -> List<Spot> {
   folder = branch else root
-  var count = 0, waiting: List<u32> = [folder]
-  while waiting.pop() is some(id) {
-    listing = @nodes[id].listing
-    for position, child in listing.children {
+  var spots = List<Spot>(), waiting: List<u32> = [folder]
+  while spots.size < wanted and waiting.pop() is some(node) {
+    for position, child in @nodes[node].listing.children {
       match child.progress {
-        :unread(:folder) => count += 1
-        :unread(:folder_batch) => count += listing.name(position).split('/').count()
+        :unread(:folder | :folder_batch) => spots.push(Spot { node, position })
         :open(below) if @nodes[below].level == @nodes[folder].level => waiting.push(below)
         else => {}
       }
     }
   }
 
-  count
+  spots.truncate(wanted)
+  spots
+}
+
+pub fn Cache.unread_folders_in(self, branch: u32?) -> Int {
+  @unreached_in(branch).sum(spot => @name(spot).split('/').count())
 }
 
 // Returns up to this many unread parts, in the order of a depth-first walk.
@@ -181,14 +185,20 @@ pub fn Odds.after(self, turn: F64, level: Int) -> Odds {
   Odds { by_level }
 }
 
-// Some descents that came to the same unread part.
-pub data Arrival { spot: Spot, descents: Int, odds: Odds }
+// Some descents that came to the same unread part. They're samples of the folders that they pass
+// through from this level down.
+pub data Arrival { spot: Spot, descents: Int, odds: Odds, from_level: Int }
 
-// Takes this many independent descents from the top, as far as the cache goes.
-pub fn Cache.descend(self, descents: Int, edit rng: random.Rng) -> List<Arrival> {
+// One descent that goes straight to a folder, or to a batch of folders.
+pub fn Cache.reach(self, spot: Spot) -> Arrival {
+  Arrival { spot, descents: 1, odds: Odds {}, from_level: @nodes[spot.node].level + 1 }
+}
+
+// Takes this many independent descents from the top or from a branch, as far as the cache goes.
+pub fn Cache.descend(self, descents: Int, edit rng: random.Rng, from: u32 = root) -> List<Arrival> {
   require not @is_finished()
 
-  var arrivals = List<Arrival>(), waiting: List<(u32, Int, Odds)> = [(root, descents, Odds {})]
+  var arrivals = List<Arrival>(), waiting: List<(u32, Int, Odds)> = [(from, descents, Odds {})]
   while waiting.pop() is some((id, count, odds_so_far)) {
     node = @nodes[id]
     for turn in draw_turns(@guesses(node), count, edit rng) {
@@ -197,7 +207,12 @@ pub fn Cache.descend(self, descents: Int, edit rng: random.Rng) -> List<Arrival>
         waiting.push((below, turn.descents, odds))
       } else {
         spot = Spot { node: id, position: turn.position }
-        arrivals.push(Arrival { spot, descents: turn.descents, odds })
+        arrivals.push(Arrival {
+          spot,
+          descents: turn.descents,
+          odds,
+          from_level: @nodes[from].level,
+        })
       }
     }
   }

@@ -39,6 +39,7 @@ pub data Visit {
 
 // What a descent found in its folder at each level, with each find divided by its odds there.
 pub data Finds {
+  from_level: Int,  // it's no sample of the folders above this
   by_level: [Amounts; most_levels + 1] = [[0.0; 3]; most_levels + 1],
   effort: F64 = 0.0,  // in the whole tree
 }
@@ -235,7 +236,7 @@ fn Explorer.descend(edit self, arrival: Arrival, unread: Unread, seed: u64) {
       path_size: @path.size,
       descents: arrival.descents,
       odds: arrival.odds,
-      finds: Finds {},
+      finds: Finds { from_level: arrival.from_level },
     },
   ]
 

@@ -1,18 +1,23 @@
 // Decides how much to do in each round, and when a run has sampled enough.
+import ./aiming
 import ./exploring { Findings, Job, Omission }
 import ./reading { batch_size }
 import ./scope { Scope }
-import ./survey { Pace, Round, Survey, descents_to_settle_tree }
+import ./survey { Aim, Pace, Round, Survey, descents_to_settle_tree }
 import ./tally { Measure }
 
 pub type Goal {
   within: F64,  // how close each end of a range has to be, as a fraction of its estimate
   may_sweep: Bool,
+  settles_branches: Bool,
   met_since: Int? = none,  // a number of descents
+  aims: List<Aim> = [],    // for the next round
 }
 
 // With 0, only a full count will do.
-pub fn Goal.new(within: F64, may_sweep: Bool = true) -> Goal { Goal { within, may_sweep } }
+pub fn Goal.new(within: F64, may_sweep: Bool = true, settles_branches: Bool = false) -> Goal {
+  Goal { within, may_sweep, settles_branches }
+}
 
 // Call this after each descent. A range is narrowest just when the heavy descents happen not to
 // have come up, so it has to stay narrow for as many descents again as it took to get there.
@@ -25,7 +30,7 @@ pub fn Goal.is_reached(edit self, whole: Scope) -> Bool {
   claim if whole.is_finished { result }
 
   if whole.is_finished { return true }
-  is_met = @within > 0.0 and Measure.all.all(measure => whole.estimate(measure).is_within(@within))
+  is_met = @within > 0.0 and whole.is_within(@within)
   if not is_met {
     @met_since = none
     return false
@@ -36,9 +41,32 @@ pub fn Goal.is_reached(edit self, whole: Scope) -> Bool {
   whole.descents() >= 2 * since and whole.is_settled()
 }
 
-// A round's descents can't learn from each other, so they're a small share of those before it.
-const descents_per_new_one = 16
-const most_descents = 256
+// Call this before each round. If only the branches are left to settle, it chooses that round's
+// aims.
+pub fn Goal.is_done(edit self, survey: Survey) -> Bool {
+  claim if result {
+    every measure: Measure { survey.whole.estimate(measure).doubt is none }
+  }
+
+  // If it's to settle the branches, it never stops with a row that's unsettled or too wide, or
+  // with a folder that could have been listed still unreached.
+  claim if result and @settles_branches {
+    survey.unread_branches() == 0 and every branch in survey.branches.listed() {
+      branch.scope.is_finished or every measure: Measure {
+        branch.scope.estimate(measure).doubt is none
+          and branch.scope.estimate(measure).is_within(@within)
+      }
+    }
+  }
+
+  if not @is_reached(survey.whole) { return false }
+  if not @settles_branches { return true }
+
+  @aims = aiming.choose(survey, @within)
+  @aims.is_empty()
+    and survey.unread_branches() == 0
+    and survey.branches.listed().all(branch => aiming.is_good(branch.scope, @within))
+}
 
 // Reading something in a descent takes about this many times as long as it does in a sweep.
 const descent_slowness = 2.0
@@ -89,8 +117,16 @@ const parts_to_share = 32
 const most_sweeping = 128_000
 
 pub fn Goal.pace(self, survey: Survey) -> Pace {
-  share = max(survey.whole.descents() / descents_per_new_one, 1)
-  descents = min(share, min(survey.most_descents(), most_descents))
+  if not @aims.is_empty() {
+    per_descent = if survey.is_nearly_full() { sweeping_per_forgotten_descent } else { 0 }
+    return Pace {
+      descents: 0,
+      sweeping: per_descent * @aims.sum(aim => aim.descents()),
+      aims: @aims,
+    }
+  }
+
+  descents = survey.next_descents()
   if not @prefers_sweeping(survey) { return Pace { descents } }
 
   if survey.cache.first_unread(parts_to_share).size < parts_to_share {
@@ -113,6 +149,7 @@ pub fn Goal.take_in(
   round: Round,
   take findings: List<Findings>,
 ) -> List<Omission> {
+  @aims.clear()
   survey.take_in(round, findings, whole => { _ = @is_reached(whole) })
 }
 

@@ -36,6 +36,7 @@ data Options {
   time_limit: Duration?,  // give the best answer after this long, such as 90m
   branches: Size = 10,  // how many of the biggest branches to list in each folder
   depth: Levels = 1,  // how many levels of branches to list, from 1 to 8
+  settle_branches: Bool,  // go on until each listed branch is settled and as close too
   plain: Bool,  // print whole numbers of bytes and files
   quiet: Bool,  // print no running estimates
   cache: Mebibytes = 1024,  // memory to use for remembering what has been read
@@ -84,8 +85,9 @@ fn sample(
   options: Options,
   started: MonotonicTime,
 ) -> Bool {
-  var goal = Goal.new(options.within / 100.0), next_progress = first_progress
-  while not goal.is_reached(survey.whole) {
+  var goal = Goal.new(options.within / 100.0, settles_branches: options.settle_branches)
+  var next_progress = first_progress
+  while not goal.is_done(survey) {
     if not tasks.yield_now() { return false }
 
     round = survey.plan(goal.pace(survey))

@@ -163,7 +163,7 @@ test "each listed branch is followed by its own biggest subfolders" with scenari
 test "a deep gap marks the rows that it's in, and has none of its own" with scenarios {
   with_tree_t(() => {
     main_host().edit_disk(disk => disk.denied.push("t/a/y/deep"))
-    ran = run_command("--plain -w 0 -d 3 -n 3 t")
+    ran = run_command("--plain -w 0 -d 3 -n 3 {each("", "--settle-branches ")}t")
     expect ran.exit_code == 1
     expect ran.stdout.contains("1 gap of unknown size:\n  t/a/y/deep: can't be read")
     expect rows_of(ran.stdout)

@@ -97,7 +97,7 @@ fn Report.estimates(self, survey: Survey, levels: Levels, heading: Str, elapsed:
   rows.push(@row(whole, ""))
   survey.branches.each_listed(levels, (path, scope) => rows.push(@row(scope, path)))
 
-  descents = counted(whole.descents(), "descent")
+  descents = counted(survey.descents(), "descent")
   seen = "{counted(whole.counted.files, "file")} in {counted(whole.counted.folders, "folder")}"
   "{heading} after {wording.duration(elapsed)} and {descents}, having read {seen}.\n"
     + unicode.format_table(rows, [])

@@ -32,6 +32,10 @@ pub fn Scope.is_settled(self) -> Bool {
   Measure.all.all(measure => @estimate(measure).doubt is none)
 }
 
+pub fn Scope.is_within(self, fraction: F64) -> Bool {
+  Measure.all.all(measure => @estimate(measure).is_within(fraction))
+}
+
 pub fn Scope.count(edit self, tally: Tally) { @counted.add(tally) }
 pub fn Scope.finish(edit self) { @is_finished = true }
 

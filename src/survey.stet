@@ -3,8 +3,9 @@
 //
 // They're made in rounds. All of a round's descents start from the same cache, so each gives an
 // unbiased figure, and they can be read in any order. A round may also sweep, which counts the
-// first unread parts outright. No two of its jobs are given the same part, so what one finds never
-// has to give way to another's findings.
+// first unread parts outright. Its descents start from the top, or else are all aimed at branches.
+// No two of its jobs are given the same part, so what one finds never has to give way to another's
+// findings.
 import random
 import ./branches { Branches, open_branch_bytes }
 import ./cache { Abandoned, Arrival, Cache, Levels, Spot }
@@ -23,6 +24,7 @@ pub type Survey {
   pub readonly cache: Cache,
   pub readonly branches: Branches,
   pub readonly descents_effort: Int = 0,  // what the descents have read
+  aimed_descents: Int = 0,
   whole_effort: Series = Series.new(),  // of reading the whole tree
   room: Int = 1,  // how many descents the next round can have without crowding
   rng: random.Rng,
@@ -43,16 +45,31 @@ pub fn Survey.new(
   }
 }
 
+pub fn Survey.descents(self) -> Int { @whole.descents() + @aimed_descents }
+
 fn Survey.memory(self) -> Int { @cache.memory + @branches.memory() }
 
 // From then on, what descents read is mostly forgotten.
 pub fn Survey.is_nearly_full(self) -> Bool { @memory() > @cache_limit / 4 * 3 }
 
-// Returns how many descents the next round can have. Each may open a branch at every level, and the
-// deeper ones have to fit in the cache.
-pub fn Survey.most_descents(self) -> Int {
-  if @cache.levels == 1 or @is_nearly_full() { return @room }
-  min(@room, 1 + (@cache_limit - @memory()) / (@cache.levels * open_branch_bytes))
+// Each descent may open a branch at every level.
+pub fn Survey.descents_that_fit(self) -> Int {
+  max((@cache_limit - @memory()) / (@cache.levels * open_branch_bytes), 0) + 1
+}
+
+// A round's descents can't learn from each other, so they're a small share of those before it.
+pub const descents_per_new_one = 16
+pub const most_descents = 256
+
+// Returns how many descents from the top the next round can have.
+pub fn Survey.next_descents(self) -> Int {
+  share = max(@whole.descents() / descents_per_new_one, 1)
+  descents = min(share, min(@room, most_descents))
+  if @cache.levels == 1 or @is_nearly_full() {
+    descents
+  } else {
+    min(descents, @descents_that_fit())
+  }
 }
 
 // Counts the unread folders that could have been listed.
@@ -66,8 +83,19 @@ pub fn Survey.effort_left(self) -> F64 {
   max(@whole_effort.figure() - F64(@whole.counted.effort()), 0.0)
 }
 
+// Some descents from an open branch, or one into a folder that none has reached.
+pub type Aim = branch(node: u32, descents: Int) | unreached(Spot)
+
+pub fn Aim.descents(self) -> Int {
+  if self is :branch(_, descents) { descents } else { 1 }
+}
+
 // How much to do in one round.
-pub data Pace { descents: Size, sweeping: Size = 0 }  // sweeping is an effort, as in Tally.effort
+pub data Pace {
+  descents: Size,        // from the top
+  sweeping: Size = 0,    // an effort, as in Tally.effort
+  aims: List<Aim> = [],  // none of which is inside another
+} where descents == 0 or aims.is_empty()
 
 pub type Round {
   pub readonly jobs: List<Job>,
@@ -88,6 +116,17 @@ fn room_after(descents: Int, parts_reached: Int) -> Int {
   if parts_reached * 8 < descents * 7 { descents / 2 } else { descents + descents / 4 + 1 }
 }
 
+fn Survey.arrivals_for(edit self, aim: Aim) -> List<Arrival> {
+  match aim {
+    :unreached(spot) => [@cache.reach(spot)]
+    :branch(node, descents) => {
+      arrivals = @cache.descend(descents, edit @rng, from: node)
+      @branches.record_aim(node, room_after(descents, arrivals.size))
+      arrivals
+    }
+  }
+}
+
 pub fn Survey.plan(edit self, pace: Pace) -> Round {
   require not @cache.is_finished()
 
@@ -99,7 +138,9 @@ pub fn Survey.plan(edit self, pace: Pace) -> Round {
   sweeping = max(pace.sweeping, if is_nearly_full { pace.descents * descent_effort } else { 0 })
 
   var jobs = List<Job>(), arrivals = List<Arrival>()
-  if not is_full {
+  if not is_full and not pace.aims.is_empty() {
+    for aim in pace.aims { arrivals.append(@arrivals_for(aim)) }
+  } else if not is_full {
     arrivals = @cache.descend(pace.descents, edit @rng)
     @room = room_after(pace.descents, arrivals.size)
   }
@@ -119,7 +160,9 @@ pub fn Survey.plan(edit self, pace: Pace) -> Round {
     jobs.push(:descend(arrival, @cache.unread_at(arrival.spot), @rng.next()))
   }
 
-  Round { jobs, forgets: is_nearly_full, first_unread: @cache.first_unread(1)[0] }
+  // A folder that was forgotten would still be unreached.
+  forgets = is_nearly_full and not pace.aims.any(aim => aim is :unreached(_))
+  Round { jobs, forgets, first_unread: @cache.first_unread(1)[0] }
 }
 
 // What a round found, sorted out by innermost branch.
@@ -359,6 +402,11 @@ fn Survey.add_descents(edit self, descents: [(u32?, Finds)], after_descent: fn(S
 
   for (branch, finds) in descents {
     @branches.add_descent(branch, finds)
+    if finds.from_level > 0 {
+      @aimed_descents += 1
+      continue
+    }
+
     @whole.add_descent(finds.by_level[0])
     @whole_effort.add(F64(@whole.counted.effort()), finds.effort)
     after_descent(@whole)

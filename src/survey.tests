@@ -4,6 +4,7 @@ import sim
 import system { FakeDisk }
 import tasks
 import unix
+import ./aiming
 import ./branches { Branch }
 import ./disk { DiskTree }
 import ./made_up { MadeUpTree, Shape }
@@ -476,9 +477,11 @@ fn explore_slowly(job: Job, limit: Duration) -> Findings {
 
 // Does a round at any pace, in which a job may find that the run has been interrupted.
 fn Survey.any_round(edit self, edit rng: random.Rng) -> List<Omission> {
+  aims = if rng.chance(0.3) { aiming.choose(self, 0.1) } else { [] }
   pace = Pace {
-    descents: [1, 3, 20][rng.below(3)],
+    descents: if aims.is_empty() { [1, 3, 20][rng.below(3)] } else { 0 },
     sweeping: [0, 0, 6, 12, 40, 4000][rng.below(6)],
+    aims,
   }
 
   round = @plan(pace)
