@@ -218,6 +218,10 @@ pub fn Branches.listed_open(self, levels: Int) -> List<u32> {
   listed
 }
 
+pub fn Branches.listed_unsettled(self) -> Size {
+  @listed_open(most_levels).count(node => not @scope(node).is_settled())
+}
+
 // Passes on each listed branch's path and scope in the report's order, down to this level.
 pub fn Branches.each_listed(self, levels: Levels, add: fn([u8], Scope)) {
   @list_inside(@top, "", levels, add)

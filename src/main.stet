@@ -109,13 +109,21 @@ fn sample(
   true
 }
 
-fn exit_code(whole: Scope) -> u8 {
+fn exit_code(whole: Scope, unsettled_branches: Size) -> u8 {
   // A script never takes an unsettled or incomplete figure for a good one.
   claim (result == 0)
     == (whole.counted.gaps <= 0
+      and unsettled_branches == 0
       and every measure: Measure { whole.estimate(measure).doubt is none })
+  claim if unsettled_branches > 0 { result == 4 }
 
-  if not whole.is_settled() { 4 } else if whole.counted.gaps > 0 { 1 } else { 0 }
+  if not whole.is_settled() or unsettled_branches > 0 {
+    4
+  } else if whole.counted.gaps > 0 {
+    1
+  } else {
+    0
+  }
 }
 
 const stop_signals: List<unix.SignalKind> = [:int, :term, :hup]
@@ -153,13 +161,14 @@ fn answer(top: [u8], options: Options, started: MonotonicTime, signals: sockets.
   is_done = sample(edit survey, edit report, options, started)
   received = stopping_signal(signals)
   heading = if is_done { "Done" } else if received is none { "Out of time" } else { "Interrupted" }
-  text = report.final(survey, heading, Clock.monotonic() - started)
+  unsettled_branches = if options.settle_branches { survey.branches.listed_unsettled() } else { 0 }
+  text = report.final(survey, heading, Clock.monotonic() - started, unsettled_branches)
   tasks.uncanceled(forever, () => io.write_stdout(text)) catch e {
     return io.report(3, "treesize: the report was lost: {e}")
   }
 
   if received is some(signal) { Signals.exit_with_signal(signal) }
-  exit_code(survey.whole)
+  exit_code(survey.whole, unsettled_branches)
 }
 
 // This ends the program from inside `until_signal`, so it needs a queue to learn which signal came.

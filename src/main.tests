@@ -3,6 +3,7 @@ import file_details
 import tasks
 import server/scenarios { CommandResult, HostProcess, main_host, run_command, start_command }
 import ./made_up { MadeUpTree }
+import ./mail { MailTree }
 
 fn with_tool(scene: fn()) {
   files: List<(Str, [u8])> = [("top/a/one", "12345"), ("top/b/two", "12"), ("top/b/c/three", "1")]
@@ -241,5 +242,51 @@ test "whichever job hangs, it keeps its schedule, and waits for the exact count"
     })
 
     expect times == ["1s", "2s", "4s", "8s", "16s", "32s", "1m04s", "2m04s", "3m04s", "4m04s"]
+  })
+}
+
+// Surveys the mail tree, and hangs once the whole of it is settled: in its 3,000th job, or sooner
+// in one that's aimed at a branch.
+fn main_with_a_late_hang() -> u8 {
+  options = cli.read<Options>("treesize") catch e { return cli.report(e) }
+  tree = MailTree.new(mail.usual_users())
+  with Hang = Countdown { jobs_before: 3000 } {
+    answer_and_quit("top", options, job => {
+      is_aimed = job is :descend(arrival, _, _) and arrival.from_level > 0
+      if Hang.is_due() or is_aimed { _ = tasks.uncanceled(forever, () => tasks.sleep(5m)) }
+      with Tree = copy tree { explore(job) }
+    })
+  }
+}
+
+test "unsettled branches are counted, and make it exit with 4, only if it was to settle them"
+    with scenarios {
+  set_time_limit(120s)
+  (options, paragraph, code) = each(
+    ("-n 3 --settle-branches", "Listed branches that are unsettled: 3.", 4),
+    ("-n 3 -w 1 --settle-branches", "Listed branches that are unsettled: 3.", 4),
+    ("-n 1 -d 2 --settle-branches", "Listed branches that are unsettled: 2.", 4),
+    ("-n 0 -w 1 --settle-branches", "Ranges are in brackets.", 0),
+    ("-n 3 -w 1", "Ranges are in brackets.", 0),
+  )
+
+  scenarios.run(main_with_a_late_hang, autostart: false, () => {
+    run = start_command("top --seed 1 -t 5s {options}")
+    expect run.wait_for_exit(7s) == code and run.stdout().starts_with("Out of time after 5s")
+    expect rows_of(run.stdout())[0].ends_with(" settled top")
+    expect run.stdout().contains("\n\n{paragraph}")
+    expect run.stdout().contains("Listed branches") == (code == 4)
+    expect not run.stderr().contains("Listed branches")
+  })
+}
+
+test "a signal gets a report within 2 s while it's settling the branches" with scenarios {
+  set_time_limit(120s)
+  scenarios.run(main_with_a_late_hang, autostart: false, () => {
+    run = start_command("top --seed 1 -n 3 --settle-branches")
+    expect run.wait_for_exit(10s) is none
+    run.signal(:int)
+    expect run.wait_for_exit(2s) == 130 and run.stdout().starts_with("Interrupted after 10s")
+    expect run.stdout().contains("\n\nListed branches that are unsettled: 3.\n\n")
   })
 }

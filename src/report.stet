@@ -148,10 +148,14 @@ fn Report.listing(self, named: [Omission], count: Int) -> Text {
 }
 
 // Returns the paragraphs that follow the final estimates.
-fn Report.notes(self, survey: Survey) -> List<Text> {
+fn Report.notes(self, survey: Survey, unsettled_branches: Size = 0) -> List<Text> {
   whole = survey.whole
   var notes = List<Text>()
   if unsettled_note(whole) is some(note) { notes.push(note) }
+  if unsettled_branches > 0 {
+    notes.push("Listed branches that are unsettled: {unsettled_branches.with_commas()}.")
+  }
+
   if whole.counted.gaps > 0 {
     more = if whole.is_finished { "" } else { ", and unread parts may have more" }
     notes.push(
@@ -183,6 +187,13 @@ pub fn Report.progress(self, survey: Survey, elapsed: Duration) -> Text {
   @estimates(survey, 1, "So far,", elapsed) + doubt
 }
 
-pub fn Report.final(self, survey: Survey, heading: Str, elapsed: Duration) -> Text {
-  "{@estimates(survey, survey.cache.levels, heading, elapsed)}\n{@notes(survey).join("\n\n")}\n"
+// `unsettled_branches` counts only those that the run was meant to settle.
+pub fn Report.final(
+  self,
+  survey: Survey,
+  heading: Str,
+  elapsed: Duration,
+  unsettled_branches: Size = 0,
+) -> Text {
+  "{@estimates(survey, survey.cache.levels, heading, elapsed)}\n{@notes(survey, unsettled_branches).join("\n\n")}\n"
 }
