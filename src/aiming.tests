@@ -92,6 +92,21 @@ test "the whole tree's figures are those of a run that doesn't settle its branch
   }
 }
 
+// Without the option, most of these runs never meet that user, and their ranges miss.
+test "the whole tree's range allows for a big user that only an aimed descent has met" {
+  set_time_limit(300s)
+  big = User { mail_folders: each(20_000, 100_000), subfolders: 1 }
+  tree = MailTree.new(List.filled(3000, User { mail_folders: 60 }) + [big])
+  truths = tree.exact_totals("")
+  for seed in 0..6 {
+    whole = with Tree = copy tree { settle(Survey.new(seed, 1)).whole }
+    for at, measure in Measure.all {
+      estimate = whole.estimate(measure)
+      expect estimate.high is some(high) and estimate.low <= truths[at] <= high
+    }
+  }
+}
+
 test "settled rows hold their true figures at every level of a lopsided tree" {
   set_time_limit(300s)
   tree = MadeUpTree.new(each(:even, :heavy_branch, :homes), 300_000)

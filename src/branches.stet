@@ -69,6 +69,7 @@ data Open {
   inside: Inside = Inside {},
   is_mounted_over: Bool = false,
   room: Int? = none,  // how many descents can be aimed at it without crowding, once any have been
+  figures_before_aims: Amounts? = none,  // until `take_rise` has passed on the change
 }
 
 // An open branch is known by its node in the cache. Where that's optional, none is the top.
@@ -129,17 +130,33 @@ pub fn Branches.add_finished(
   @finished_bytes += own_bytes - bytes_of(dropped)
 }
 
+// How much more a branch holds than the descents from outside it had seen, and the folder it's in.
+pub data Rise { outer: u32?, amounts: Amounts }
+
+// Returns what the descents that were aimed at it have added to its figures, once it has settled.
+pub fn Branches.take_rise(edit self, node: u32) -> Rise? {
+  edit open = @open[node]
+  if open.figures_before_aims is none or not open.scope.is_settled() { return none }
+
+  var amounts = open.scope.figures()
+  for at, before in try open.figures_before_aims.take() { amounts[at] -= before }
+  Rise { outer: open.outer, amounts }
+}
+
 // The branches inside it have to be finished already.
-pub fn Branches.finish(edit self, node: u32) {
+pub fn Branches.finish(edit self, node: u32) -> Rise? {
+  @open[node].scope.finish()
+  rise = @take_rise(node)
   var branch = @open.swap_remove(node) else panic("each branch in the cache is open")
   _ = @inside(branch.outer).open.swap_remove(node)
   if branch.is_mounted_over {
     @finished_bytes -= bytes_of(branch.inside.finished)
-    return
+    return none
   }
 
   @finished_bytes -= bytes_of(keep_biggest(edit branch.inside.finished, @wanted))
   @add_finished(branch.outer, take branch.name, branch.scope.counted, take branch.inside.finished)
+  rise
 }
 
 // Records that it has lost a part to a gap that's outside it.
@@ -164,6 +181,10 @@ pub fn Branches.count(edit self, branch: u32?, tally: Tally) {
 
 pub fn Branches.add_descent(edit self, branch: u32?, finds: Finds) {
   @edit_outward(branch, open => {
+    if open.level == finds.from_level and open.figures_before_aims is none {
+      open.figures_before_aims = open.scope.figures()
+    }
+
     if open.level >= finds.from_level { open.scope.add_descent(finds.by_level[open.level]) }
   })
 }
@@ -174,6 +195,10 @@ pub fn Branches.take_off(edit self, branch: u32?, lost: Amounts) {
 
 pub fn Branches.allow_for(edit self, branch: u32?, closed: Amounts) {
   @edit_outward(branch, open => open.scope.allow_for(closed))
+}
+
+pub fn Branches.allow_for_missed(edit self, rise: Rise) {
+  @edit_outward(rise.outer, open => open.scope.allow_for_missed(rise.amounts))
 }
 
 // An open branch's node, or a finished one's position in its shortlist.

@@ -28,6 +28,10 @@ pub fn Scope.estimate(self, measure: Measure) -> Estimate {
   @series[Int(measure)].estimate(counted, @descents_to_settle)
 }
 
+pub fn Scope.figures(self) -> Amounts {
+  [@estimate(:allocated).value, @estimate(:apparent).value, @estimate(:files).value]
+}
+
 pub fn Scope.is_settled(self) -> Bool {
   Measure.all.all(measure => @estimate(measure).doubt is none)
 }
@@ -60,4 +64,10 @@ pub fn Scope.allow_for(edit self, closed: Amounts) {
   claim @counted == old @counted and @descents() == (old self).descents()
 
   for at, amount in closed { @series[at].allow_for(amount) }
+}
+
+pub fn Scope.allow_for_missed(edit self, missed: Amounts) {
+  claim @counted == old @counted and @descents() == (old self).descents()
+
+  for at, amount in missed { @series[at].allow_for_missed(amount) }
 }

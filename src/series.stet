@@ -8,6 +8,10 @@
 // guess at how much bigger. A small loss is taken off, and widens the range. After a large one, the
 // series has to restart. A part that's closed at the first try may have been so all along, and then
 // no descent stood for it. So that only lowers the bottom of the range.
+//
+// Descents that are aimed at a branch may show that these had missed much of it. That only raises
+// the top of the range. Other runs met it too often, so adding it to the figure would make that
+// lean.
 
 // With fewer descents than this, nothing is said about how high the total may be.
 const descents_for_a_range = 30
@@ -27,7 +31,8 @@ const unseen_descents = 4.6
 const few = 5
 const dominant_share = 0.05
 
-// Losses are large once they come to this share of the room above the mean.
+// Losses, or a part that was missed, are large once they come to this share of the room above the
+// mean.
 const large_loss = 0.25
 
 data Descent { weight: F64, figure: F64, weighted_find: F64 }
@@ -48,6 +53,7 @@ pub type Series {
 
   weighted_losses: F64 = 0.0,  // each times the weights of the descents before it
   weighted_closed: F64 = 0.0,  // likewise
+  weighted_missed: F64 = 0.0,  // likewise
   carried_over: F64? = none,   // from before a restart, until there are descents enough
 }
   claim 0 <= @last_dominated <= @count and @heaviest.size == min(@count, few)
@@ -119,6 +125,14 @@ pub fn Series.allow_for(edit self, closed: F64) {
   @weighted_closed += closed * @weights
 }
 
+// Records that one branch holds about this much more than the descents so far had seen. The range
+// already allows for the many small parts that they haven't met.
+pub fn Series.allow_for_missed(edit self, missed: F64) {
+  claim @count == old @count and identical(@figure(), (old self).figure())
+
+  if @count > 0 and missed > large_loss * @room_above() { @weighted_missed += missed * @weights }
+}
+
 pub fn Series.needs_restart(self) -> Bool { @count > 0 and @losses() > large_loss * @room_above() }
 
 // Drops its descents, and keeps only their figure.
@@ -168,7 +182,7 @@ pub fn Series.estimate(self, counted: F64, descents_to_settle: Int) -> Estimate 
     + unseen_descents * F64(@count) * @mean_find / @weights
     + @losses()
     + 2.0 * @weighted_closed / @weights
-  above = @room_above() + @losses()
+  above = @room_above() + @losses() + @weighted_missed / @weights
   doubt: Doubt? = if counted > figure + above {
     :overtaken
   } else if @heaviest[0].weighted_find == 0.0 {

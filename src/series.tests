@@ -129,6 +129,22 @@ test "a closed part lowers the bottom of the range, and changes nothing else" {
   expect after == Estimate { ..before, low: after.low }
 }
 
+test "a large part that was missed raises the top of the range, until later descents outweigh it" {
+  var series = series_of(List.filled(1000, 100.0))
+  before = series.estimate(10.0, 1000)
+  series.allow_for_missed(each(-25.0, 0.1))
+  expect series.estimate(10.0, 1000) == before
+
+  series.allow_for_missed(25.0)
+  expect series.estimate(10.0, 1000)
+    == Estimate { ..before, high: series.estimate(10.0, 1000).high }
+  for _ in 0..9000 {
+    expect series.estimate(10.0, 1000).high is some(high)
+      and is_close(high, 125.0 + series.room_above())
+    series.add(0.0, 125.0)
+  }
+}
+
 // Each descent reads one of a flat folder's batches, and takes all that are left to be as full.
 test "to the very end, a range leaves room for a light batch that no descent has drawn" {
   (batches, light) = (each(300, 3000), each(0.0, 100.0, 255.0))

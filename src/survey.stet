@@ -7,7 +7,7 @@
 // No two of its jobs are given the same part, so what one finds never has to give way to another's
 // findings.
 import random
-import ./branches { Branches, open_branch_bytes }
+import ./branches { Branches, Rise, open_branch_bytes }
 import ./cache { Abandoned, Arrival, Cache, Levels, Spot }
 import ./exploring { Findings, Finds, Holder, Job, Omission, Sample, Visit, gaps_in, total }
 import ./listing { Listing }
@@ -101,6 +101,7 @@ pub type Round {
   pub readonly jobs: List<Job>,
   forgets: Bool,  // what its descents read isn't cached, and will be read again
   first_unread: Spot,
+  aims: List<Aim>,
 }
 
 // A descent takes roughly this much effort.
@@ -162,7 +163,7 @@ pub fn Survey.plan(edit self, pace: Pace) -> Round {
 
   // A folder that was forgotten would still be unreached.
   forgets = is_nearly_full and not pace.aims.any(aim => aim is :unreached(_))
-  Round { jobs, forgets, first_unread: @cache.first_unread(1)[0] }
+  Round { jobs, forgets, first_unread: @cache.first_unread(1)[0], aims: pace.aims }
 }
 
 // What a round found, sorted out by innermost branch.
@@ -364,6 +365,14 @@ fn Survey.allow_for(edit self, closed: [(u32?, Amounts)]) {
   }
 }
 
+// The earlier descents from outside a branch didn't stand for all that it has turned out to hold.
+fn Survey.allow_for_missed(edit self, rise: Rise) {
+  claim @whole.counted == old @whole.counted and @whole.descents() == (old @whole).descents()
+
+  @branches.allow_for_missed(rise)
+  @whole.allow_for_missed(rise.amounts)
+}
+
 fn Survey.gather_all(edit self, round: Round, take all_findings: List<Findings>) -> Harvest {
   require all_findings.size == round.jobs.size
   claim every field: Field {
@@ -404,6 +413,12 @@ fn Survey.add_descents(edit self, descents: [(u32?, Finds)], after_descent: fn(S
     @branches.add_descent(branch, finds)
     if finds.from_level > 0 {
       @aimed_descents += 1
+
+      // A folder that it reached may have been finished at once, and never have been open.
+      if @branches.level(branch) < finds.from_level {
+        @allow_for_missed(Rise { outer: branch, amounts: finds.by_level[finds.from_level] })
+      }
+
       continue
     }
 
@@ -474,7 +489,16 @@ pub fn Survey.take_in(
   }
 
   @add_tallies(harvest)
-  for node in @cache.tidy() { @branches.finish(node) }
+  for aim in round.aims {
+    if aim is :branch(node, _) and @branches.take_rise(node) is some(rise) {
+      @allow_for_missed(rise)
+    }
+  }
+
+  for node in @cache.tidy() {
+    if @branches.finish(node) is some(rise) { @allow_for_missed(rise) }
+  }
+
   if @cache.is_finished() { @whole.finish() }
   harvest.omissions
 }
