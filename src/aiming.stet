@@ -3,6 +3,7 @@
 // A descent that's aimed at a branch starts there. It's a fair sample of that branch and of those
 // inside it, and isn't used as a sample of anything outside. So the whole tree's figure stays as
 // its own descents left it.
+import ./branches { Contender }
 import ./scope { Scope }
 import ./survey { Aim, Survey, descents_per_new_one, most_descents }
 
@@ -40,15 +41,17 @@ pub fn choose(survey: Survey, within: F64) -> List<Aim> {
     for rank, branch in branches.ranked_in(folder, runners_up) {
       if good == branches.wanted or left == 0 { break }
 
-      if branch is some(node) and not is_good(branches.scope(node), within) {
-        share = max(branches.scope(node).descents() / descents_per_new_one, 1)
+      if branch is some(Contender { node, scope }) and not is_good(scope, within) {
+        share = max(scope.descents() / descents_per_new_one, 1)
         descents = min(share, min(branches.room(node), left))
         aims.push(:branch(node, descents))
         left -= descents
       } else {
         good += 1
-        is_listed = branch is not none and rank < branches.wanted
-        if is_listed and branches.level(branch) < survey.cache.levels { waiting.push(branch) }
+        node = branch?.node else continue
+        if rank < branches.wanted and branches.level(node) < survey.cache.levels {
+          waiting.push(node)
+        }
       }
     }
   }

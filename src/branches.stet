@@ -85,7 +85,6 @@ pub fn Branches.new(wanted: Size) -> Branches { Branches { wanted } }
 pub fn Branches.memory(self) -> Int { @open.size * open_branch_bytes + @finished_bytes }
 
 pub fn Branches.open_count(self) -> Int { @open.size }
-pub fn Branches.scope(self, node: u32) -> read Scope { @open[node].scope }
 pub fn Branches.level(self, folder: u32?) -> Int { folder.map(node => @open[node].level) else 0 }
 
 fn Branches.inside(self, folder: u32?) -> edit Inside {
@@ -220,11 +219,35 @@ fn Branches.biggest(self, inside: Inside, wanted: Size) -> List<Entry<Place>> {
   biggest
 }
 
+// Returns how many settled branches could have taken the place of each settled one in this list.
+fn Branches.rivals_per_row(self, inside: Inside, list: [Entry<Place>]) -> F64 {
+  lows = list.filter_map(entry => {
+    :open(node) = entry.item else return none
+    scope = @open[node].scope
+    if scope.is_settled() { some(scope.estimate(:allocated).low) } else { none }
+  })
+
+  lowest = lows.min_by(low => low) else return 1.0
+  rivals = inside.open.count(node => {
+    scope = @open[node].scope
+    scope.is_settled() and scope.estimate(:allocated).high is some(high) and high >= lowest
+  })
+
+  F64(rivals) / F64(lows.size)
+}
+
+// An open branch, with the figures that its row would have.
+pub data Contender { node: u32, scope: Scope }
+
 // Returns a folder's list and this many runners-up, in order. A finished branch is none.
-pub fn Branches.ranked_in(self, folder: u32?, runners_up: Int = 0) -> List<u32?> {
+pub fn Branches.ranked_in(self, folder: u32?, runners_up: Int = 0) -> List<Contender?> {
   inside = @inside(folder)
-  wanted = min(@wanted + runners_up, inside.open.size + inside.finished.size)
-  @biggest(inside, wanted).map(entry => if entry.item is :open(node) { some(node) } else { none })
+  biggest = @biggest(inside, min(@wanted + runners_up, inside.open.size + inside.finished.size))
+  rivals = @rivals_per_row(inside, biggest.first_items(@wanted))
+  biggest.map(entry => {
+    :open(node) = entry.item else return none
+    some(Contender { node, scope: @open[node].scope.picked_among(rivals) })
+  })
 }
 
 // Returns the listed branches that are still open, down to this level.
@@ -233,8 +256,8 @@ pub fn Branches.listed_open(self, levels: Int) -> List<u32> {
   while waiting.pop() is some(folder) {
     if @level(folder) >= levels { continue }
 
-    for branch in @ranked_in(folder) {
-      node = branch else continue
+    for entry in @biggest(@inside(folder), @wanted) {
+      :open(node) = entry.item else continue
       listed.push(node)
       waiting.push(node)
     }
@@ -244,7 +267,7 @@ pub fn Branches.listed_open(self, levels: Int) -> List<u32> {
 }
 
 pub fn Branches.listed_unsettled(self) -> Size {
-  @listed_open(most_levels).count(node => not @scope(node).is_settled())
+  @listed_open(most_levels).count(node => not @open[node].scope.is_settled())
 }
 
 // Passes on each listed branch's path and scope in the report's order, down to this level.
@@ -261,13 +284,15 @@ pub fn Branches.listed(self, levels: Levels = most_levels) -> List<Branch> {
 fn Branches.list_inside(self, inside: Inside, prefix: [u8], levels: Int, add: fn([u8], Scope)) {
   if levels == 0 { return }
 
-  for entry in @biggest(inside, @wanted) {
+  list = @biggest(inside, @wanted)
+  rivals = @rivals_per_row(inside, list)
+  for entry in list {
     match entry.item {
       :finished(position) => list_finished(inside.finished[position], prefix, levels, add)
       :open(node) => {
         open = @open[node]
         path = concat([prefix, open.name])
-        add(path, open.scope)
+        add(path, open.scope.picked_among(rivals))
         @list_inside(open.inside, concat([path, "/"]), levels - 1, add)
       }
     }

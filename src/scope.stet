@@ -9,6 +9,7 @@ pub type Scope {
   pub readonly series: [Series; 3] = [Series.new(), Series.new(), Series.new()],  // by Measure
   descents_dropped: Int = 0,                                                      // by restarts
   descents_to_settle: Int,
+  rivals: F64 = 1.0,
 }
 
 pub fn Scope.new(descents_to_settle: Int) -> Scope { Scope { descents_to_settle } }
@@ -25,7 +26,7 @@ pub fn Scope.estimate(self, measure: Measure) -> Estimate {
 
   counted = @counted.amount(measure)
   if @is_finished { return Estimate.exact(counted) }
-  @series[Int(measure)].estimate(counted, @descents_to_settle)
+  @series[Int(measure)].estimate(counted, @descents_to_settle, @rivals)
 }
 
 pub fn Scope.figures(self) -> Amounts {
@@ -38,6 +39,11 @@ pub fn Scope.is_settled(self) -> Bool {
 
 pub fn Scope.is_within(self, fraction: F64) -> Bool {
   Measure.all.all(measure => @estimate(measure).is_within(fraction))
+}
+
+// Returns it as a row that was picked as the biggest of this many.
+pub fn Scope.picked_among(self, rivals: F64) -> Scope {
+  if @is_settled() { Scope { ..self, rivals } } else { self }
 }
 
 pub fn Scope.count(edit self, tally: Tally) { @counted.add(tally) }

@@ -22,6 +22,16 @@ const descents_for_a_range = 30
 const standard_errors_below = 2.58
 const standard_errors_above = 3.29
 
+// The rows of a list are picked for looking biggest. So if any of their rivals is too high for its
+// range, which one in 200 is, it's likely to be listed. That's 4% of the rows with this many each.
+const rivals_allowed_for = 8.0
+
+// With more rivals, this many standard errors below keeps it to 4%.
+fn standard_errors_among(rivals: F64) -> F64 {
+  if rivals <= rivals_allowed_for { return 0.0 }
+  (standard_errors_below.powi(2) + 2.0 * (rivals / rivals_allowed_for).ln()).sqrt()
+}
+
 // A kind of descent that hasn't come up in n tries may still have odds of 4.6 in n, at 99%
 // confidence. So the top of the range has room for that many more of the heaviest so far, and the
 // bottom for that many that find nothing in place of an average find.
@@ -165,7 +175,7 @@ pub fn Series.is_dominated(self) -> Bool {
 }
 
 // `counted` is all that has been counted by now, which the total can't be less than.
-pub fn Series.estimate(self, counted: F64, descents_to_settle: Int) -> Estimate {
+pub fn Series.estimate(self, counted: F64, descents_to_settle: Int, rivals: F64 = 1.0) -> Estimate {
   claim if not counted.is_nan() { counted <= result.low <= result.value }
   claim if result.high is some(high) and not counted.is_nan() { result.value <= high }
   claim if @is_dominated() or @count < descents_to_settle { result.doubt is not none }
@@ -177,9 +187,11 @@ pub fn Series.estimate(self, counted: F64, descents_to_settle: Int) -> Estimate 
     return Estimate { value, low: counted, high: none, doubt: too_few }
   }
 
-  // What was lost may have been nothing, or twice the guess.
-  below = standard_errors_below * @standard_error()
+  by_chance = standard_errors_below * @standard_error()
     + unseen_descents * F64(@count) * @mean_find / @weights
+
+  // What was lost may have been nothing, or twice the guess.
+  below = max(by_chance, standard_errors_among(rivals) * @standard_error())
     + @losses()
     + 2.0 * @weighted_closed / @weights
   above = @room_above() + @losses() + @weighted_missed / @weights

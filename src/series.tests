@@ -145,6 +145,20 @@ test "a large part that was missed raises the top of the range, until later desc
   }
 }
 
+test "the biggest-looking of many series that are alike still has an honest range" {
+  set_time_limit(120s)
+  var rng = random.new(1), misses = 0, misses_if_ignored = 0
+  for _ in 0..200 {
+    alike = List.filled_by(60, _ => series_of(List.filled_by(2000, _ => 200.0 * rng.float())))
+    biggest = alike.max_by(series => series.figure()) else panic("it isn't empty")
+    if biggest.estimate(0.0, 200, rivals: 60.0).low > 100.0 { misses += 1 }
+    if biggest.estimate(0.0, 200).low > 100.0 { misses_if_ignored += 1 }
+    expect biggest.estimate(0.0, 200, rivals: 8.0) == biggest.estimate(0.0, 200)
+  }
+
+  expect misses <= 10 and misses_if_ignored > 10
+}
+
 // Each descent reads one of a flat folder's batches, and takes all that are left to be as full.
 test "to the very end, a range leaves room for a light batch that no descent has drawn" {
   (batches, light) = (each(300, 3000), each(0.0, 100.0, 255.0))
