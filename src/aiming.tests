@@ -185,3 +185,13 @@ test "folders that can't be read count as reached once they're reported" {
     with Tree = edit pruned { expect settle(Survey.new(1, 10)).whole.counted.gaps == 30 }
   }
 }
+
+test "every user is reached even if the listing doesn't say which names are folders" {
+  set_time_limit(120s)
+
+  // The last batch has just one name, so descents from the top seldom draw it.
+  users = List.filled(256 * 200, User { mail_folders: 2, subfolders: 1 })
+  with Tree = MailTree.new(users + [User { mail_folders: 20, subfolders: 1 }], :unknown) {
+    expect settle(Survey.new(each(0..3), 1)).branches.listed()[0].path == "d{users.size}".bytes
+  }
+}

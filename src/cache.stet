@@ -135,15 +135,15 @@ pub fn name_start(path_size: Int) -> Int {
   if path_size == 0 { 0 } else { path_size + 1 }
 }
 
-// Returns up to this many of the unread folders and batches of folders that are directly inside
-// this branch, or inside the top if it's none.
+// Returns up to this many of the unread folders and batches that may have folders, which are
+// directly inside this branch, or inside the top if it's none.
 pub fn Cache.unreached_in(self, branch: u32?, wanted: Int = Int.max_value()) -> List<Spot> {
   folder = branch else root
   var spots = List<Spot>(), waiting: List<u32> = [folder]
   while spots.size < wanted and waiting.pop() is some(node) {
     for position, child in @nodes[node].listing.children {
       match child.progress {
-        :unread(:folder | :folder_batch) => spots.push(Spot { node, position })
+        :unread(:folder | :folder_batch | :unknown_batch) => spots.push(Spot { node, position })
         :open(below) if @nodes[below].level == @nodes[folder].level => waiting.push(below)
         else => {}
       }
@@ -154,8 +154,11 @@ pub fn Cache.unreached_in(self, branch: u32?, wanted: Int = Int.max_value()) -> 
   spots
 }
 
+// Counts just the names that are known to be folders.
 pub fn Cache.unread_folders_in(self, branch: u32?) -> Int {
-  @unreached_in(branch).sum(spot => @name(spot).split('/').count())
+  @unreached_in(branch).sum(spot => {
+    if @unread_part(spot) == :unknown_batch { 0 } else { @name(spot).split('/').count() }
+  })
 }
 
 // Returns up to this many unread parts, in the order of a depth-first walk.

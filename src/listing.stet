@@ -4,7 +4,7 @@ import ./reading { Batch, Group, Reading }
 import ./tally { Amounts }
 
 // Only a folder is a level of the real tree. A group holds a wide folder's batches.
-pub type Part = top | folder | group | folder_batch | file_batch
+pub type Part = top | folder | group | folder_batch | file_batch | unknown_batch
 
 pub type Progress = unread(Part) | open(node: u32) | finished
 
@@ -68,8 +68,16 @@ pub fn Listing.of_reading(reading: Reading) -> Listing {
 }
 
 pub fn Listing.of_group(take group: Group) -> Listing {
+  part: Part = if group.of_folders {
+    :folder_batch
+  } else if group.has_unknown_kinds {
+    :unknown_batch
+  } else {
+    :file_batch
+  }
+
   children = group.batches.map(batch => Child {
-    progress: :unread(if group.of_folders { :folder_batch } else { :file_batch }),
+    progress: :unread(part),
     hint: F32(batch_hint(group, batch)),
     name_at: batch.start,
     name_size: u32(batch.end - batch.start),

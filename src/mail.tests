@@ -9,9 +9,17 @@ import ./tree { Obstacle, Tree }
 pub data User { mail_folders: Int, subfolders: Int = 6 }
 
 // A folder is known by its number at each level.
-pub type MailTree { users: List<User>, cursor: List<Int> = [], above: List<List<Int>> = [] }
+pub type MailTree {
+  users: List<User>,
+  folder_kind: system.FileKind,
+  cursor: List<Int> = [],
+  above: List<List<Int>> = [],
+}
 
-pub fn MailTree.new(take users: List<User>) -> MailTree { MailTree { users } }
+// Some file systems list every name as `unknown`.
+pub fn MailTree.new(take users: List<User>, folder_kind: system.FileKind = :folder) -> MailTree {
+  MailTree { users, folder_kind }
+}
 
 // These have about 850,000 files.
 pub fn usual_users() -> List<User> {
@@ -90,7 +98,7 @@ pub MailTree is Tree {
 
   fn list_more(self, from_start: Bool) -> List<unix.Entry> fails Obstacle {
     if not from_start { return [] }
-    entries("d", :folder, @subfolder_count(@cursor)) + entries("f", :file, file_count(@cursor))
+    entries("d", @folder_kind, @subfolder_count(@cursor)) + entries("f", :file, file_count(@cursor))
   }
 
   fn inspect(self, name: [u8]) -> Facts fails Obstacle {

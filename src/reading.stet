@@ -9,7 +9,13 @@ pub const batch_size = 256
 
 // A wide folder's names that have been listed but not inspected. To save memory they're kept in one
 // buffer, with a slash between each two of a batch.
-pub data Group { of_folders: Bool, names: List<u8> = [], batches: List<Batch> = [] }
+pub data Group {
+  of_folders: Bool,
+  has_unknown_kinds: Bool = false,  // so some of its files may turn out to be folders
+  names: List<u8> = [],
+  batches: List<Batch> = [],
+}
+
 pub data Batch { start: Int, end: Int, count: Int }
 
 pub fn Group.names_in(self, batch: Batch) -> [u8] { @names[batch.start..batch.end] }
@@ -129,6 +135,7 @@ fn Reading.list_wide_folder(edit self, take first_entries: List<unix.Entry>) {
   while not entries.is_empty() {
     for entry in entries {
       if entry.kind is :folder { folders.add(entry.name) } else { files.add(entry.name) }
+      if entry.kind is :unknown { files.has_unknown_kinds = true }
     }
 
     stop_if_interrupted()
