@@ -21,7 +21,7 @@ pub fn MailTree.new(take users: List<User>, folder_kind: system.FileKind = :fold
   MailTree { users, folder_kind }
 }
 
-// These have about 850,000 files.
+// These have about 800,000 files.
 pub fn usual_users() -> List<User> {
   var rng = random.new(1)
   List.filled_by(300, _ => User {

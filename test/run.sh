@@ -39,6 +39,22 @@ STET_CORES=1 "$PROGRAM" --seed 7 top | sed 's/after [0-9]*s//' > one
 STET_CORES=5 "$PROGRAM" --seed 7 top | sed 's/after [0-9]*s//' > out
 cmp one out
 
+# So does one that settles its branches, which it does without reading everything.
+python3 - <<'END'
+import os
+for user in range(200):
+    for box in range(20 + user):
+        os.makedirs(f"mail/{user}/{box % 6}/{box}")
+        with open(f"mail/{user}/{box % 6}/{box}/file", "w") as file:
+            file.write("x" * (100 + box % 7))
+END
+STET_CORES=1 "$PROGRAM" --seed 7 -d 2 --settle-branches mail | sed 's/after [0-9]*s//' > one
+STET_CORES=5 "$PROGRAM" --seed 7 -d 2 --settle-branches mail | sed 's/after [0-9]*s//' > out
+cmp one out
+check "$(grep -cE ' (exact|settled) +mail/' out)" 70
+check "$(grep -cE '^Done| settled +mail$' out) $(grep -c '^No descent' out)" "2 0"
+rm -r mail
+
 # On several cores, it gets the same for a small backup tree and for each of its homes.
 python3 "$(dirname "$0")/../slow/backup_tree.py" backup 60000
 STET_CORES=4 "$PROGRAM" --plain --within 0 backup > out
