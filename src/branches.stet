@@ -103,7 +103,7 @@ pub fn Branches.record_aim(edit self, node: u32, room: Int) {
 fn finished_scope(counted: Tally) -> Scope {
   var scope = Scope.new(descents_to_settle_branch)
   scope.count(counted)
-  scope.finish()
+  scope.set_finished(true)
   scope
 }
 
@@ -144,7 +144,7 @@ pub fn Branches.take_rise(edit self, node: u32) -> Rise? {
 
 // The branches inside it have to be finished already.
 pub fn Branches.finish(edit self, node: u32) -> Rise? {
-  @open[node].scope.finish()
+  @open[node].scope.set_finished(true)
   rise = @take_rise(node)
   var branch = @open.swap_remove(node) else panic("each branch in the cache is open")
   _ = @inside(branch.outer).open.swap_remove(node)

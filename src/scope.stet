@@ -47,7 +47,7 @@ pub fn Scope.picked_among(self, rivals: F64) -> Scope {
 }
 
 pub fn Scope.count(edit self, tally: Tally) { @counted.add(tally) }
-pub fn Scope.finish(edit self) { @is_finished = true }
+pub fn Scope.set_finished(edit self, is_finished: Bool) { @is_finished = is_finished }
 
 // Adds a descent that began when the scope had counted what it has now.
 pub fn Scope.add_descent(edit self, finds: Amounts) {

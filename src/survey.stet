@@ -499,6 +499,6 @@ pub fn Survey.take_in(
     if @branches.finish(node) is some(rise) { @allow_for_missed(rise) }
   }
 
-  if @cache.is_finished() { @whole.finish() }
+  @whole.set_finished(@cache.is_finished())
   harvest.omissions
 }
