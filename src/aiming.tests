@@ -107,17 +107,40 @@ test "the whole tree's range allows for a big user that only an aimed descent ha
   }
 }
 
+fn exact_totals(tree: MadeUpTree, path: [u8]) -> Amounts {
+  [
+    tree.exact_total(:allocated, path),
+    tree.exact_total(:apparent, path),
+    tree.exact_total(:files, path),
+  ]
+}
+
+test "with no aims, deep rows that are settled hold their true figures when a count is cut short" {
+  set_time_limit(300s)
+  tree = MadeUpTree.new(each(:even, :heavy_branch), 150_000)
+  files = tree.exact_total(:files)
+  var runs = List<List<Score>>()
+  for seed in 0..9 {
+    var survey = Survey.new(seed, 2, levels: 3), goal = Goal.new(0.0)
+    with Tree = copy tree {
+      while F64(survey.whole.counted.files) < [0.3, 0.5, 0.7][seed % 3] * files {
+        _ = goal.advance(edit survey, explore_in_turn)
+      }
+    }
+
+    runs.push(scores(survey, path => exact_totals(tree, path)))
+  }
+
+  expect_honest(runs, 30)
+}
+
 test "settled rows hold their true figures at every level of a lopsided tree" {
   set_time_limit(300s)
   tree = MadeUpTree.new(each(:even, :heavy_branch, :homes), 300_000)
   var runs = List<List<Score>>()
   for seed in 0..8 {
     survey = with Tree = copy tree { settle(Survey.new(seed, 2, levels: 3)) }
-    runs.push(scores(survey, path => [
-      tree.exact_total(:allocated, path),
-      tree.exact_total(:apparent, path),
-      tree.exact_total(:files, path),
-    ]))
+    runs.push(scores(survey, path => exact_totals(tree, path)))
   }
 
   expect_honest(runs, 30)

@@ -621,7 +621,7 @@ fn Survey.scopes(self) -> List<Branch> { [Branch { path: [], scope: @whole }] + 
 // what the survey comes to when it has read all that it still can.
 fn score_after_pruning(shape: Shape, pruning: Pruning, obstacle: Obstacle, seed: Int) -> Score {
   var tree = MadeUpTree.new(shape, 30_000), pruned = PrunedTree.new(), rng = random.new(seed)
-  var survey = Survey.new(seed, 3), looks = List<Branch>()
+  var survey = Survey.new(seed, 3, levels: [1, 2][seed % 2]), looks = List<Branch>()
   with Tree = edit tree {
     for _ in 0..10 + rng.below(30) { _ = rounds.advance(edit survey, Pace { descents: 100 }) }
   }
