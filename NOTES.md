@@ -1,7 +1,7 @@
 # Notes
 
 ## Open questions about the spec
-None.
+- **May a run with neither option give a wider range than before?** The ticket asks for the same report, and also that listed rows hold 19 times in 20 though they were picked for looking biggest. With 100 equal branches and `-n 1`, the old ranges missed 7 times in 100. Rule 9 is taken to outrank the same report. So where over eight settled folders could have taken each settled row's place, the bottom of its range may be lower.
 
 The owner has decided these, and README.md gives the limits.
 - An unsettled figure may not lean low. Rule 1 stands.
@@ -39,13 +39,15 @@ The owner has decided these, and README.md gives the limits.
 - A range's top is `?` under 30 descents, if the count has overtaken the range, or if no descent has found any of that measure. So a tree with no allocated space at all never settles.
 - A run stops once the whole tree is settled, and its three ranges have been within `--within` for the later half of the descents. It waits for the branches only with `--settle-branches`: until each listed row has been read to its end or is settled and within `--within`, and every folder that could have been listed has been reached or reported.
 - If a listed branch is unsettled when a `--settle-branches` run is cut short, the report says how many are, and a run that's out of time exits with 4.
-- Folders side by side go by allocated space, then by apparent size, and then by the bytes of the name. Links, mount points and folders that couldn't be read at all get no row.
-- "No descent reached" counts the unreached folders directly inside the top, or inside a listed branch above the deepest level.
+- `--settle-branches` runs as usual until the whole tree meets its rule, and only then turns to the branches, from the top down. Those descents are in the report's number, but they don't move the figures of the folders that they start inside. If they show that a branch holds much more than was seen, the top of those folders' ranges rises, and they may need more descents of their own. A branch that goes after it has settled may not be noticed.
+- With `--settle-branches` it reaches every top-level folder even with `-n 0`. If it runs out of time with every row settled, it exits as it would without the option, even if some are too wide or some folders are unreached.
+- Folders side by side go by allocated space, then by apparent size, both in whole bytes, and then by the bytes of the name. Links, mount points and folders that couldn't be read at all get no row, and nor does a folder that's mounted over when it's partly read.
+- "No descent reached" counts the unreached folders directly inside the top, or inside a listed branch above the deepest level. Where a wide folder's listing doesn't say which names are folders, it leaves out those that haven't been inspected, though `--settle-branches` reaches them.
 - After 200 descents, and once they seem to have read half of the tree, it also counts parts outright if that looks quicker than settling, as it always does with `--within 0`. Descents still do about a third of the reading, except in a long, thin chain of folders, and the number in the report leaves the counting out.
 - An interrupted round's descents aren't used as samples, though what they read is counted.
 - Each branch is estimated separately, so the branches needn't add up to the whole.
 - Running estimates come after 1 s, and then at gaps that double up to a minute. They keep that schedule to within 2 s, even while a call hangs. Their figures change only between rounds, so on a slow disk they may repeat.
-- `--cache` is approximate, and one folder's names are always held whole. It leaves out the round in hand, which usually takes a few MiB, but holds the names of up to a few hundred wide folders. From three quarters full, descents are mostly forgotten and at least half the work is counting, and over the limit all of it is. Counting may then begin before half of the tree has been read, and descents are fewer, so the estimate improves more slowly.
+- `--cache` is approximate, and one folder's names are always held whole. It leaves out the round in hand, which usually takes a few MiB, but holds the names of up to a few hundred wide folders. From three quarters full, descents are mostly forgotten and at least half the work is counting, and over the limit all of it is. Counting may then begin before half of the tree has been read, and descents are fewer, so the estimate improves more slowly. It covers the deeper branches, but those that may be listed are always kept.
 - With no signal or time limit, it waits for a call that hangs, and reads no more than the rest of that round meanwhile. After a signal or the limit, it waits only half a second more. The job that made the call is then left behind, and all of its parts stay unread: they aren't gaps, and nothing that contains them is `exact`.
 - A second Ctrl-C ends the program with no report, and so does an output that takes nothing for 30 s after a signal.
 - `--check-ranges` needs at least 20 runs, and exits with 1 if under 95% of a tree's settled ranges held, for any one measure. While that could be chance, it doubles that tree's runs, until it has made 1,000 or more. Each tree is surveyed as usual, as with `--within 0`, and by sampling alone. A check with no settled range says "not checked", which makes it exit with 1 only if all three of a tree's checks say so.

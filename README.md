@@ -6,6 +6,8 @@ Estimates the size of a huge, changing folder tree on Linux from random descents
     out/treesize /usr                      # samples until the ranges are settled and within 10%
     out/treesize --time-limit 90m /usr     # the same, but answers before lunch, even if the disk hangs
     out/treesize --within 0 --plain /usr   # counts everything, and prints whole numbers
+    out/treesize -d 3 -n 5 /usr            # lists the five biggest subfolders, three levels down
+    out/treesize --settle-branches /home   # goes on until each listed branch is within 10% too
     out/treesize --check-ranges 20         # checks the ranges on made-up trees, in about five minutes
 
 Running estimates go to standard error, and the report to standard output. Ctrl-C or the time limit gets the best answer so far within 2 s, and whatever a hung disk was holding up stays unread. It uses every core (`STET_CORES=1` makes that one), at niceness 19; to have it use only idle disk time as well, start it under `ionice -c3`. `--help` lists the other options.
@@ -24,12 +26,18 @@ Running estimates go to standard error, and the report to standard output. Ctrl-
 | unsettled | A few descents dominate, or there have been too few. It may be far too low. |
 | with gaps | Something in it vanished or couldn't be read. That's named, and the figures leave it out. |
 
-It exits with 0 for a settled or exact answer, 1 if that has gaps, 2 if it couldn't start, 3 if the report was lost, and 4 if the time ran out before it settled. After a signal it prints the report, and then ends by that signal.
+A branch is a folder from 1 to `--depth` levels below the top, which is 1 by default and 8 at most. In the final report, each listed branch is followed by its own `--branches` biggest subfolders, and a row covers everything in its folder, listed or not. Running estimates list only level 1.
+
+A run doesn't wait for its branches unless you pass `--settle-branches`. Then it stops only once each row has been read to its end or is settled and within `--within`, and every folder that could have been listed has been reached or reported.
+
+It exits with 0 for a settled or exact answer, 1 if that has gaps, 2 if it couldn't start, 3 if the report was lost, and 4 if the time ran out before it settled. With `--settle-branches`, that includes the listed branches. After a signal it prints the report, and then ends by that signal.
 
 ## How it works
 Each descent takes random turns from the top, and divides what it finds by the odds of getting there. What has been read is cached and counted exactly, so only the rest is estimated, and a run that goes on long enough ends with a full count. The odds favor the parts that seem to have most left, and a wide folder's names are sampled in batches. src/series.stet has the statistics.
 
 Descents are made in rounds, whose reading is shared among a thread for each core, while another keeps time and prints (src/crew.stet). Once half of the tree seems to have been read, if counting the rest looks quicker than sampling until the ranges settle, each round also sweeps some unread parts from end to end, and its descents estimate what's left. So a small or very lopsided tree often gets an exact answer. src/goal.stet decides that.
+
+A branch's estimate comes from the descents that entered it (src/branches.stet). With `--settle-branches`, once the whole tree has met its goal, descents start from the branches that still need them, and one goes into each unreached folder (src/aiming.stet). They aren't used as samples of anything outside, so they can't make the whole tree's figure lean.
 
 ## Limits
 **What no range can promise:** it only allows for the kinds of thing that its descents have met several times. Large files or folders that are rarer than that can be left out of a settled figure, however many there are and whatever share they hold. On such a tree, every run that settles may miss, as on the made-up `needle` (one file holds half) and `few_giants` (about 20 hold a fifth). In trials on an even tree of 200,000 folders, ranges held with a large file in one folder in 700, and could miss with one in 2,000, even where those files were only 5% of the bytes. A branch can settle on a tenth as many descents, so it can miss commoner things. If the tree may hold a few disk images or dumps, use `--within 0`.
@@ -38,11 +46,16 @@ Descents are made in rounds, whose reading is shared among a thread for each cor
 - **Each folder is counted as it was when it was read,** even in an `exact` figure. Anything moved, linked, removed or resized during the run can be missed or counted twice, and a range allows only for the changes that were reported.
 - **A hard-linked file's shares go by its number of names** when each is read. If names come or go during the run, it can count for more or less than its size. Three names are three files.
 - **Wide folders can take it past `--cache`,** since a round holds all the names of each folder that it lists.
-- A branch is a folder directly inside the top. A top that's a symbolic link is refused.
+- **A folder that isn't listed may be bigger than one that is,** since the list goes by estimates. That's so even with `--settle-branches`, which may have given it only one descent.
+- **Listed figures that are unsettled tend to be high,** since they're picked for looking big.
+- **A very long list can take it past `--cache`.** The rows to be listed are always kept, and take about 1 KB each as the report is written. With a cache that's too small to hold every folder that could be listed, `--settle-branches` may count most of the tree.
+- A top that's a symbolic link is refused.
 - Opening the top can still hang. After a later hang the report is on time, but the process is only gone once the kernel lets go of that call.
 
 ## Speed
 slow/time.sh makes a backup tree of a million files in 270,000 folders, with homes and hard-linked snapshots, and times it. From a warm cache on 4 cores, the default survey and `--within 0` each count all of it in about 3 s and under 20 MB. One core takes 6 s, and `du` about 3 s. Most of that time is in the kernel, and in the runtime's check of each call on a file.
+
+With `--depth 3` a full count takes about as long. On slow/mail_tree.py's 300 users, a default run reads about 12% of the files, and `--settle-branches` about 21%. slow/branches.py checks both options on those two trees.
 
 slow/cut_short.py cuts runs on that tree short. These are medians for its allocated space, as shares of the true figure.
 
@@ -56,7 +69,8 @@ slow/cut_short.py cuts runs on that tree short. These are medians for its alloca
 - Each name of a hard-linked file counts as one file, and gets an equal share of its size and its space, to within a billionth of a byte. So those never count more than once, and count in full if all of its names are read. That needs the file's link count to be true, and to stay the same during the run.
 - The bottom of a range is never below what has been counted, or above the estimate.
 - Once it judges that a few descents dominate, the estimate is unsettled, and the rule for stopping never accepts an unsettled one. Making that judgment is only tested.
-- The state is `exact` only for a finished count with no gaps, and is `with gaps` whenever a gap was counted. The exit code for a result is 0 only if it's settled or exact, with no gaps.
+- With `--settle-branches`, the rule for stopping accepts no listed row that's unsettled or wider than `--within`, and no unreached folder that could have been listed. It checks that each time before it stops. Making the list, counting those folders and getting there are only tested.
+- The state is `exact` only for a finished count with no gaps, and is `with gaps` whenever a gap was counted. The exit code for a result is 0 only if it's settled or exact, with no gaps, and is 4 if any branches were counted as unsettled.
 - The check for another file system refuses anything with a different device number. Spotting a bind mount is only tested.
 - It asks for niceness 19 before it opens the tree, and when it ends itself by a signal, it has written the report first.
 - The code that keeps time and writes the report makes no call on the tree's files. That it's on time is only tested.
@@ -77,8 +91,10 @@ These proofs stop at what a job hands in. It's only tested that a job reads each
 ## What's only tested
 - Estimates average to the true size for a given number of descents. On the made-up trees that hide nothing, they also do when a run is cut short, and the ranges narrow as it reads. An early one is often far off, and is more often too low than too high, since rare high ones make up the average.
 - Settled ranges hold the true figure. `--check-ranges` surveys nine made-up trees of about 500,000 folders as usual, with `--within 0`, and by sampling alone. It scores the ranges at the end, on the way, and as if a tenth of the rounds that sweep had been cut short. Each measure has to hold 95% of the time, except for the sizes of `needle` and `few_giants`. If fewer held but that could be chance, it makes more runs before it decides. A check with no settled range says "not checked", and a tree fails if all three do. slow/ranges.sh runs it 100 times over, and the tests run smaller versions, one of which really interrupts sweeps.
-- Full counts, of the whole tree and of each branch, match a plain walk on generated trees, and `du` and `find` on real ones. A seed gives the same report on one core as on five.
-- On trees that break during a survey, each round reports all the gaps that it met, no file is counted twice, and in the end each file is counted or is in a reported gap.
+- Settled rows hold their true figures at the deeper levels too, and when they're picked from many that look alike. `--check-ranges` covers only level 1, without `--settle-branches`.
+- On the mail tree, `--settle-branches` leaves the whole tree's figure as it was, and makes its range no narrower. The range allows for a big user that only the extra descents met.
+- Full counts, of the whole tree and of each branch at any depth, and the order of the rows, match a plain walk on generated trees. Totals match `du` and `find` on real ones. A seed gives the same report on one core as on five.
+- On trees that break during a survey, each round reports all the gaps that it met, no file is counted twice, and in the end each file is counted or is in a reported gap. A gap marks just the rows that it takes something from.
 - Once all the folders that went during a survey have been reported, settled ranges hold what's left. Until then, they can be too high.
 - Links aren't followed, mounts aren't entered, and folders that vanish, are swapped, are denied or fail are reported. Bind mounts and failing calls are tested only on a simulated disk.
 - A full count's time stays in step with the size of the tree, however many branches are listed.

@@ -2,7 +2,8 @@
 // treesize --check-ranges RUNS
 //
 // Exits with 0 for a settled or exact answer, 1 if that has gaps, 2 if it couldn't start, 3 if the
-// report was lost, and 4 if the time ran out before it settled.
+// report was lost, and 4 if the time ran out before it settled, along with any branches it was to
+// settle.
 import cli
 import cores
 import io
