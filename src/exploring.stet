@@ -9,14 +9,14 @@ import ./tally { Amounts, Facts, Field, Tally }
 import ./tree { Obstacle, Tree, longest_move }
 
 pub type Job =
-  | descend(Arrival, Unread, seed: u64)
+  | descend(Arrival, Unread, seed: u64, Levels)
   // counts these in order, until it has spent the effort
   | sweep(List<Unread>, effort: Int, Levels)
 
 // Returns the unread parts that it goes on from.
 pub fn Job.spots(self) -> List<Spot> {
   match self {
-    :descend(arrival, _, _) => [arrival.spot]
+    :descend(arrival, _, _, _) => [arrival.spot]
     :sweep(parts, _, _) => parts.map(unread => unread.spot)
   }
 }
@@ -37,7 +37,8 @@ pub data Visit {
   listing: Listing = Listing {},
 }
 
-// What a descent found in its folder at each level, with each find divided by its odds there.
+// What a descent found in its folder at each of the branches' levels, and in the top, with each
+// find divided by its odds there.
 pub data Finds {
   from_level: Int,  // it's no sample of the folders above this
   by_level: [Amounts; most_levels + 1] = [[0.0; 3]; most_levels + 1],
@@ -76,7 +77,7 @@ type Explorer {
   findings: Findings = Findings {},
   path: List<u8> = [],  // of the folder that's being read
   effort_left: Int = 0,
-  levels: Levels = 1,  // of the branches that a sweep counts apart
+  levels: Levels = 1,  // of branches
 }
 
 // Returns the level of the folder that's being read, if that's no more than `most`. A path may be
@@ -108,7 +109,7 @@ pub fn explore(job: Job) -> Findings {
 
   var explorer = Explorer {}
   match job {
-    :descend(arrival, unread, seed) => explorer.descend(arrival, unread, seed)
+    :descend(arrival, unread, seed, levels) => explorer.descend(arrival, unread, seed, levels)
     :sweep(parts, effort, levels) => explorer.sweep_parts(parts, effort, levels)
   }
 
@@ -221,10 +222,11 @@ data Party {
 }
 
 // Takes the descents on to the bottom. While they keep together, they share what's read.
-fn Explorer.descend(edit self, arrival: Arrival, unread: Unread, seed: u64) {
+fn Explorer.descend(edit self, arrival: Arrival, unread: Unread, seed: u64, levels: Levels) {
   claim @unnamed_gaps() == (old self).unnamed_gaps()
 
   spot = arrival.spot
+  @levels = levels
   @path = unread.holder_path
   var rng = random.new(seed), is_at_path = false
   var waiting: List<Party> = [
@@ -292,7 +294,7 @@ fn Explorer.divide(
 
   var finds = party.finds
   finds.effort += F64(reading.tally.effort()) / party.odds.by_level[0]
-  level = @level_up_to(most_levels)
+  level = @level_up_to(@levels)
   for at, amount in reading.tally.amounts() {
     for outer in 0..=level {
       finds.by_level[outer][at] += amount / party.odds.by_level[outer]

@@ -252,7 +252,7 @@ fn main_with_a_late_hang() -> u8 {
   tree = MailTree.new(mail.usual_users())
   with Hang = Countdown { jobs_before: 3000 } {
     answer_and_quit("top", options, job => {
-      is_aimed = job is :descend(arrival, _, _) and arrival.from_level > 0
+      is_aimed = job is :descend(arrival, _, _, _) and arrival.from_level > 0
       if Hang.is_due() or is_aimed { _ = tasks.uncanceled(forever, () => tasks.sleep(5m)) }
       with Tree = copy tree { explore(job) }
     })

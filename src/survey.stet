@@ -158,7 +158,7 @@ pub fn Survey.plan(edit self, pace: Pace) -> Round {
   }
 
   for arrival in arrivals {
-    jobs.push(:descend(arrival, @cache.unread_at(arrival.spot), @rng.next()))
+    jobs.push(:descend(arrival, @cache.unread_at(arrival.spot), @rng.next(), @cache.levels))
   }
 
   // A folder that was forgotten would still be unreached.
@@ -192,7 +192,7 @@ fn Harvest.count(edit self, branch: u32?, tally: Tally) {
 // Whether a job's findings have to be kept. Only descents are ever forgotten, when the cache is
 // nearly full, and only if they left nothing out and finished nothing.
 pub spec fn Round.must_keep(self, index: Int, findings: Findings) -> Bool {
-  some(:descend(arrival, _, _)) = @jobs.get(index) else return true
+  some(:descend(arrival, _, _, _)) = @jobs.get(index) else return true
   not @forgets
     or arrival.spot == @first_unread
     or findings.omissions.size + findings.losses.size > 0
@@ -202,7 +202,7 @@ pub spec fn Round.must_keep(self, index: Int, findings: Findings) -> Bool {
 fn Round.keeps(self, index: Int, findings: Findings) -> Bool {
   claim result == @must_keep(index, findings)
 
-  :descend(arrival, _, _) = @jobs[index] else return true
+  :descend(arrival, _, _, _) = @jobs[index] else return true
 
   // The count would never end if descents kept this part from the sweeps, and then forgot it.
   if not @forgets or arrival.spot == @first_unread { return true }
@@ -388,13 +388,13 @@ fn Survey.gather_all(edit self, round: Round, take all_findings: List<Findings>)
 
   var harvest = Harvest {}
   for index, findings in take all_findings {
-    if round.jobs[index] is :descend(_, _, _) {
+    if round.jobs[index] is :descend(_, _, _, _) {
       @descents_effort += findings.visits.sum(visit => visit.tally.effort())
     }
 
     if round.keeps(index, findings) {
       @gather(findings, edit harvest)
-    } else if round.jobs[index] is :descend(arrival, _, _) {
+    } else if round.jobs[index] is :descend(arrival, _, _, _) {
       // The subfolders that it inspected will have to be inspected again.
       @descents_effort += findings.visits.sum(visit => visit.listing.children.size)
       for sample in findings.samples {
