@@ -1,7 +1,7 @@
 # Notes
 
 ## Open questions about the spec
-- **May a run with neither option give a wider range than before?** The ticket asks for the same report, and also that listed rows hold 19 times in 20 though they were picked for looking biggest. With 100 equal branches and `-n 1`, the old ranges missed 7 times in 100. Rule 9 is taken to outrank the same report. So where over eight settled folders could have taken each settled row's place, the bottom of its range may be lower.
+- **May `--save` write inside the tree that's being surveyed?** The ticket allows any regular file or new name, but rule 5 says that nothing in the tree is changed. Rule 5 is taken to outrank it. So such a FILE is refused with exit code 2, as in `treesize --save report.txt .`. One on another file system below the top isn't in the tree, and is allowed.
 
 The owner has decided these, and README.md gives the limits.
 - An unsettled figure may not lean low. Rule 1 stands.
@@ -12,6 +12,7 @@ The owner has decided these, and README.md gives the limits.
 - A branch is a folder from 1 to `--depth` levels below the top. One that isn't listed may be bigger than one that is, and a listed figure that's unsettled tends to be high.
 - Three names are three files. A top that's a symbolic link is refused.
 - It may count parts outright, so long as rule 1 holds.
+- A run with neither `--depth` nor `--settle-branches` may give a wider range than it used to, where rule 9 needs that.
 
 ## Rules that must always hold
 1. The estimate doesn't lean high or low, however lopsided the tree is and wherever the run is cut short, except that no figure goes below what has been counted, even where that lifts the average. It tends to get better the more has been read, and a tree that's read to the end gets its exact count.
@@ -25,6 +26,8 @@ The owner has decided these, and README.md gives the limits.
 9. At every level, listed rows that are settled hold their true figures 19 times in 20, with rule 2's exceptions, even though they were picked for looking biggest.
 10. A gap marks every listed folder that it takes something from, and no other. That includes a partly read folder inside one that vanishes.
 11. With `--settle-branches`, "Done" never comes with an unsettled row. The extra reading doesn't make the whole tree's figure lean, or its range less honest, and a branch that's lost doesn't keep it waiting.
+12. At any moment, even after `kill -9`, the FILE of `--save` is as it was before the run, or holds this run's whole report, in the same bytes as standard output. When one of the two fails, the other still gets the report.
+13. Without `--save`, it writes no file.
 
 ## Other rules that a user would notice
 - A file is anything but a folder, so symbolic links, pipes and devices count, each at its own size.
@@ -40,6 +43,7 @@ The owner has decided these, and README.md gives the limits.
 - A run stops once the whole tree is settled, and its three ranges have been within `--within` for the later half of the descents. It waits for the branches only with `--settle-branches`: until each listed row has been read to its end or is settled and within `--within`, and every folder that could have been listed has been reached or reported.
 - If a listed branch is unsettled when a `--settle-branches` run is cut short, the report says how many are, and a run that's out of time exits with 4.
 - `--settle-branches` runs as usual until the whole tree meets its rule, and only then turns to the branches, from the top down. Those descents are in the report's number, but they don't move the figures of the folders that they start inside. If they show that a branch holds much more than was seen, the top of those folders' ranges rises, and they may need more descents of their own. A branch that goes after it has settled may not be noticed.
+- Where over eight settled folders could have taken each settled row's place, the bottom of its range may be lower.
 - With `--settle-branches` it reaches every top-level folder even with `-n 0`. If it runs out of time with every row settled, it exits as it would without the option, even if some are too wide or some folders are unreached.
 - Folders side by side go by allocated space, then by apparent size, both in whole bytes, and then by the bytes of the name. Links, mount points and folders that couldn't be read at all get no row, and nor does a folder that's mounted over when it's partly read.
 - "No descent reached" counts the unreached folders directly inside the top, or inside a listed branch above the deepest level. Where a wide folder's listing doesn't say which names are folders, it leaves out those that haven't been inspected, though `--settle-branches` reaches them.
@@ -50,4 +54,9 @@ The owner has decided these, and README.md gives the limits.
 - `--cache` is approximate, and one folder's names are always held whole. It leaves out the round in hand, which usually takes a few MiB, but holds the names of up to a few hundred wide folders. From three quarters full, descents are mostly forgotten and at least half the work is counting, and over the limit all of it is. Counting may then begin before half of the tree has been read, and descents are fewer, so the estimate improves more slowly. It covers the deeper branches, but those that may be listed are always kept.
 - With no signal or time limit, it waits for a call that hangs, and reads no more than the rest of that round meanwhile. After a signal or the limit, it waits only half a second more. The job that made the call is then left behind, and all of its parts stay unread: they aren't gaps, and nothing that contains them is `exact`.
 - A second Ctrl-C ends the program with no report, and so does an output that takes nothing for 30 s after a signal.
+- `--save` tries FILE before the top is opened, by writing a hidden file beside it and removing that. It refuses a FILE that this user may not write, or whose group can't be kept. It also refuses one that's mounted by itself, or that's another user's in a sticky folder, since those can't be replaced.
+- FILE is looked up by its name again at the end, and the save fails if it's no longer a regular file or a new name. A failed save exits with 3 even after a signal.
+- The saved report is a new file, so other hard links to the old one keep the old report. Another user's file becomes this user's, unless that's root.
+- Standard output and FILE don't wait for each other, but the program ends only when both are done. So if FILE's disk hangs, the report is printed on time, and the program then waits: past the time limit, or for 30 s after a signal.
+- A run that's killed as it tries or saves FILE may leave a hidden file beside it, which the next run removes.
 - `--check-ranges` needs at least 20 runs, and exits with 1 if under 95% of a tree's settled ranges held, for any one measure. While that could be chance, it doubles that tree's runs, until it has made 1,000 or more. Each tree is surveyed as usual, as with `--within 0`, and by sampling alone. A check with no settled range says "not checked", which makes it exit with 1 only if all three of a tree's checks say so.
