@@ -1,8 +1,10 @@
 // The threads that do a round's jobs. A call on the disk can hang, and nothing can interrupt it. So
 // the thread that keeps time and reports never makes one, and can leave a job behind.
+import cli
 import cores
 import tasks
 import ./exploring { Findings, Job }
+import ./saving
 
 pub type Board {
   waiting: Deque<(Int, Job)> = Deque(),  // each with its place in the round
@@ -42,14 +44,17 @@ fn Board.is_done(self) -> Bool { @in_hand == 0 and @waiting.is_empty() }
 fn Board.call_off(edit self) { @waiting.clear() }
 fn Board.collect(edit self) -> List<Findings> { replace(edit @findings, []) }
 
-// `cores.each` starts at most 256 threads.
-const most_workers = 255
+// `cores.each` starts no more than this.
+const most_threads = 256
 
 // Runs `lead` on this thread, and has a worker for each core do the jobs that it posts. The program
-// then ends with the code that `lead` returns, since a worker may never come back.
-pub fn run(do_job: concurrent fn(Job) -> Findings, lead: concurrent fn() -> u8) {
-  cores.each(min(cores.count(), most_workers) + 1, thread => {
+// then ends with the code that `lead` returns, since a worker may never come back. If the report is
+// to be saved, one more thread does that.
+pub fn run(do_job: concurrent fn(Job) -> Findings, save: cli.File?, lead: concurrent fn() -> u8) {
+  first_worker = if save is none { 1 } else { 2 }
+  cores.each(min(first_worker + cores.count(), most_threads), thread => {
     if thread == 0 { tasks.quit(lead()) }
+    if thread == 1 and save is some(file) { return saving.serve(file) }
     while posted.wait_for_item(() => Jobs.take_next()) is :ok((index, job)) {
       Jobs.hand_in(index, do_job(job))
     }

@@ -2,8 +2,8 @@
 // treesize --check-ranges RUNS
 //
 // Exits with 0 for a settled or exact answer, 1 if that has gaps, 2 if it couldn't start, 3 if the
-// report was lost, and 4 if the time ran out before it settled, along with any branches it was to
-// settle.
+// report was lost or wasn't saved, and 4 if the time ran out before it settled, along with any
+// branches it was to settle.
 import cli
 import cores
 import io
@@ -19,6 +19,7 @@ import ./exploring { Findings, Job, deepest_sweep, explore }
 import ./goal { Goal }
 import ./made_up { Shape }
 import ./report { Report }
+import ./saving { Saves, Tray }
 import ./scope { Scope }
 import ./survey { Survey }
 import ./tally { Measure }
@@ -40,10 +41,13 @@ data Options {
   settle_branches: Bool,  // go on until each listed branch is settled and as close too
   plain: Bool,  // print whole numbers of bytes and files
   quiet: Bool,  // print no running estimates
+  save: cli.File?,  // also save the final report in this file, which is replaced whole
   cache: Mebibytes = 1024,  // memory to use for remembering what has been read
   seed: Int?,  // make the same random choices as another run with this seed
   check_ranges: Runs?,  // instead of a folder, survey each of some made-up trees this many times
-} where (folder is none) != (check_ranges is none), "give either a FOLDER or --check-ranges"
+}
+  where (folder is none) != (check_ranges is none), "give either a FOLDER or --check-ranges",
+    save is none or check_ranges is none, "--save can't be used with --check-ranges"
 
 Options is cli.Cli {
   folder as "FOLDER",
@@ -52,6 +56,7 @@ Options is cli.Cli {
   branches as "-n --branches N",
   depth as "-d --depth N",
   quiet as "-q --quiet",
+  save as "--save FILE",
   cache as "--cache MIB",
   check_ranges as "--check-ranges RUNS"
 }
@@ -145,7 +150,21 @@ fn stopping_signal(signals: sockets.SignalQueue) -> unix.SignalKind? {
   last
 }
 
-// Surveys the tree through the crew, and prints the report. Returns the exit code.
+// Prints the report while it's being saved, if it's to be. Returns false if either of those fails.
+fn deliver(text: Str, is_to_be_saved: Bool) -> Bool {
+  if is_to_be_saved { saving.begin(text) }
+
+  var is_printed = true
+  tasks.uncanceled(forever, () => io.write_stdout(text)) catch e {
+    _ = io.report(3, "treesize: the report was lost: {e}")
+    is_printed = false
+  }
+
+  is_saved = not is_to_be_saved or saving.finish()
+  is_printed and is_saved
+}
+
+// Surveys the tree through the crew, and delivers the report. Returns the exit code.
 fn answer(top: [u8], options: Options, started: MonotonicTime, signals: sockets.SignalQueue) -> u8 {
   claim before Signals.exit_with_signal(_) { io.write_stdout returned _ }
 
@@ -164,9 +183,7 @@ fn answer(top: [u8], options: Options, started: MonotonicTime, signals: sockets.
   heading = if is_done { "Done" } else if received is none { "Out of time" } else { "Interrupted" }
   unsettled_branches = if options.settle_branches { survey.branches.listed_unsettled() } else { 0 }
   text = report.final(survey, heading, Clock.monotonic() - started, unsettled_branches)
-  tasks.uncanceled(forever, () => io.write_stdout(text)) catch e {
-    return io.report(3, "treesize: the report was lost: {e}")
-  }
+  if not deliver(text, options.save is not none) { return 3 }
 
   if received is some(signal) { Signals.exit_with_signal(signal) }
   exit_code(survey.whole, unsettled_branches)
@@ -175,11 +192,11 @@ fn answer(top: [u8], options: Options, started: MonotonicTime, signals: sockets.
 // This ends the program from inside `until_signal`, so it needs a queue to learn which signal came.
 fn answer_and_quit(top: [u8], options: Options, do_job: concurrent fn(Job) -> Findings) -> never {
   started = Clock.monotonic()
-  with Jobs = Board.new() {
+  with Jobs = Board.new(), Saves = Tray.new() {
     _ = sockets.until_signal(stop_signals, grace_period, () => {
       sockets.receive_signals(stop_signals, signals => {
         tasks.limit_waits(options.time_limit else forever, () => {
-          crew.run(do_job, () => answer(top, options, started, signals))
+          crew.run(do_job, options.save, () => answer(top, options, started, signals))
         })
       })
     })

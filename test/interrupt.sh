@@ -60,6 +60,39 @@ code=0
 [ "$code" = 4 ] && [ ! -s err ] || fail "out of time, it exited with $code"
 grep -q '^Out of time' out && grep -q '^The estimate is unsettled' out || fail "wrong report"
 
+# Starts a run that will save its report over an old one, and returns when it's part way through.
+start_saving() {
+  : > err
+  mkdir -p saved
+  echo old > saved/r.txt
+  "$PROGRAM" --within 0 --save saved/r.txt top > out 2> err &
+  pid=$!
+  await grep -q '^So far' err
+}
+end_by() { kill "-$1" "$pid"; code=0; wait "$pid" || code=$?; }
+saved() { ls -A saved; cat saved/r.txt; }
+
+start_saving
+[ "$(saved | xargs)" = "r.txt old" ] || fail "it touched the old report during the run"
+end_by KILL
+[ "$(saved | xargs)" = "r.txt old" ] || fail "the old report didn't survive a kill"
+
+start_saving
+end_by TERM
+[ "$code" = 143 ] && grep -q '^Interrupted' out || fail "with --save, it exited with $code"
+[ "$(saved)" = "$(echo r.txt; cat out)" ] || fail "the interrupted report wasn't saved"
+
+code=0
+"$PROGRAM" --within 0 --time-limit 20ms --save saved/r.txt top > out 2> err || code=$?
+[ "$code" = 4 ] && grep -q '^Out of time' out || fail "with --save, it exited with $code"
+cmp out saved/r.txt
+
+start_saving
+rm -r saved
+end_by TERM
+[ "$code" = 3 ] && grep -q '^Interrupted' out || fail "with its folder gone, it exited with $code"
+grep -qx "treesize: saved/r.txt: the report wasn't saved: no such file or folder" err || fail "no word"
+
 # A folder that's moved away in the middle of a run is reported, and so is the gap that it leaves.
 : > err
 "$PROGRAM" --within 0 top > out 2> err &

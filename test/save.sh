@@ -1,0 +1,48 @@
+#!/bin/sh
+# Checks --save on a real disk. interrupt.sh has the runs that are disturbed part way through.
+set -eu
+
+check() { [ "$1" = "$2" ] || { echo "expected '$2', but got '$1'"; cat printed err; exit 1; }; }
+survey() { code=0; "$PROGRAM" --plain "$@" > printed 2> err || code=$?; }
+whole_tree() { awk 'NR == 3 { print $2, $3, $4, $5 }' "$1"; }
+saved_alone() { cmp printed out/r.txt; check "$(ls -A out)" r.txt; }
+
+mkdir -p t/a t/b out
+head -c 3000 /dev/zero > t/a/f
+head -c 5000 /dev/zero > t/b/g
+
+# Colleagues can read a new report, as far as the umask lets them.
+umask 022
+survey --save out/r.txt t
+check "$code $(whole_tree printed) $(stat -c %a out/r.txt)" "0 8000 2 exact t 644"
+saved_alone
+
+head -c 100000 /dev/zero | tr '\0' x > out/r.txt
+chmod 640 out/r.txt
+survey --save out/r.txt t
+check "$code $(stat -c %a out/r.txt)" "0 640"
+saved_alone
+
+rm out/r.txt
+code=0
+"$PROGRAM" --plain --save out/r.txt t > /dev/full 2> err || code=$?
+check "$code" 3
+grep -q '^treesize: the report was lost: .*standard output' err
+saved_alone
+
+# The saving thread has room beside the most workers, and with few files open.
+rm out/r.txt
+STET_CORES=256 "$PROGRAM" --save out/r.txt t > printed
+saved_alone
+(ulimit -n 20 && "$PROGRAM" --plain --save out/r.txt t > printed)
+saved_alone
+
+# A long report is saved even while nobody reads it from standard output.
+mkdir wide
+(cd wide && seq 5000 | xargs mkdir)
+rm out/r.txt
+"$PROGRAM" -q -w 0 -n 5000 --save out/r.txt wide | {
+  timeout 20 sh -c 'until [ -e out/r.txt ]; do sleep 0.01; done'
+  cat > printed
+}
+saved_alone
