@@ -334,6 +334,31 @@ test "a run that can't start leaves the old report" with scenarios {
   })
 }
 
+test "a place that can't take the report is refused before the survey" with scenarios {
+  with_out(() => {
+    scenarios.write_file("out/r.txt", "old")
+    (file, why) = each(
+      ("out", "it's a folder"),
+      ("nowhere/r.txt", "no such file or folder"),
+      ("out/r.txt/x", "it isn't a folder"),
+      ("out/denied", "access is denied"),
+      ("out/r.txt", "the disk is full"),
+    )
+
+    main_host().edit_disk(disk => {
+      disk.denied = ["out/denied", "t/b"]  // A survey would name this gap.
+      disk.free_bytes = 0
+    })
+
+    expect run_command("--save {file} t") == CommandResult {
+      exit_code: 2,
+      stderr: "treesize: {file}: the report can't be saved there: {why}\n",
+    }
+
+    expect files_in_out() == [("out/r.txt", "old")]
+  })
+}
+
 test "without --save, it changes nothing on the disk" with scenarios {
   with_out(() => {
     before = main_host().edit_disk(disk => disk.changes_tried)

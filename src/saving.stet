@@ -1,9 +1,12 @@
 // Saves the final report to a file. That has a thread of its own, so neither the file nor standard
 // output can hold up the other.
 import cli
+import file_changes
+import file_details
 import io
 import system
 import tasks
+import unix { Metadata }
 import ./wording
 
 pub type Tray {
@@ -52,12 +55,62 @@ pub fn serve(file: cli.File) {
 
 // If it returns false, it has said why.
 fn save(file: cli.File, report: Str) -> Bool {
-  io.save(file.path(), report) catch e {
-    io.print_error("treesize: {name_of(file)}: the report wasn't saved: {e.reason}")
+  replace_with(file.path(), report) catch e {
+    complain(file, "the report wasn't saved: {why(e.reason)}")
     return false
   }
 
   true
 }
 
-fn name_of(file: cli.File) -> Text { wording.name(system.raw_name_bytes(file.text())) }
+// The name is looked at again, since a save would follow a link that has been put there.
+fn replace_with(path: Path, report: Str) {
+  _ = old_report(path)
+  io.save(path, report)
+}
+
+// Returns none for a new name, and fails for anything but a regular file.
+fn old_report(path: Path) -> Metadata? {
+  named = try file_details.metadata(path, follow: false)
+  match named.kind {
+    :file => named
+    :folder => fail io.error(path, :is_folder)
+    :link => fail io.error(path, :link)
+    else => fail io.error(path, :not_file)
+  }
+}
+
+// Finds out whether a report could be saved, and leaves the file as it is. If it returns false, it
+// has said why.
+pub fn is_possible(file: cli.File) -> Bool {
+  rehearse(file.path()) catch e {
+    complain(file, "the report can't be saved there: {why(e.reason)}")
+    return false
+  }
+
+  true
+}
+
+type Rehearsed {}
+
+// Takes a save as far as its last step, and then calls it off. Only a write finds a full disk.
+fn rehearse(path: Path) {
+  _ = old_report(path)
+  file_changes.save_by_writer(path, draft => {
+    draft.add("\n")
+    draft.sync()
+    fail Rehearsed {}
+  }) catch Rehearsed(_) {}
+}
+
+fn why(reason: system.FsError) -> Text {
+  match reason {
+    :link => "it's a symbolic link"
+    :not_file => "it isn't a regular file"
+    else => "{reason}"
+  }
+}
+
+fn complain(file: cli.File, problem: Str) {
+  io.print_error("treesize: {wording.name(system.raw_name_bytes(file.text()))}: {problem}")
+}

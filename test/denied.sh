@@ -45,6 +45,25 @@ check "$(row top/closed)" ""
 survey top/closed
 check "$code $(cat out err)" "2 treesize: top/closed: access is denied"
 
+# A saved report names the gaps too. It isn't saved where this user may not write.
+mkdir saved
+survey --save saved/r.txt top
+check "$code $(cat saved/r.txt)" "1 $(cat out)"
+echo old > saved/r.txt
+refused() {
+  survey --save "$1" top
+  # The runtime may first explain a denial in a line of its own.
+  check "$code $(cat out; tail -1 err)" "2 treesize: $1: the report can't be saved there: access is denied"
+  check "$(ls -A saved) $(cat saved/r.txt)" "r.txt old"
+}
+
+chmod 555 saved
+refused saved/r.txt
+refused saved/new.txt
+chmod 755 saved
+chmod 444 saved/r.txt
+refused saved/r.txt
+
 # This one is big enough to be swept, so descents and sweeps both meet its closed folders.
 python3 - <<'END'
 import itertools, os

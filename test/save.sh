@@ -30,6 +30,26 @@ check "$code" 3
 grep -q '^treesize: the report was lost: .*standard output' err
 saved_alone
 
+# Whatever can't take the report is refused, and nothing is created or changed.
+contents() { find out t -mindepth 1 -printf '%p %y %m %i %s %T@\n' | sort; }
+refused() {
+  before=$(contents)
+  survey --save "$1" t
+  check "$code $(cat printed err)" "2 treesize: $1: the report can't be saved there: $2"
+  check "$(contents)" "$before"
+}
+
+ln -s r.txt out/link
+ln -s nothing out/dangling
+mkfifo out/pipe
+refused out "it's a folder"
+refused nowhere/r.txt "no such file or folder"
+refused out/link "it's a symbolic link"
+refused out/dangling "it's a symbolic link"
+refused out/new/ "the path or the operation is invalid"
+for file in out/pipe /dev/null; do refused $file "it isn't a regular file"; done
+rm out/link out/dangling out/pipe
+
 # The saving thread has room beside the most workers, and with few files open.
 rm out/r.txt
 STET_CORES=256 "$PROGRAM" --save out/r.txt t > printed
