@@ -206,10 +206,11 @@ fn answer_and_quit(top: [u8], options: Options, do_job: concurrent fn(Job) -> Fi
 }
 
 fn estimate(folder: cli.File, options: Options) -> u8 {
-  if options.save is some(file) and not saving.is_possible(file) { return 2 }
-
   top = system.raw_name_bytes(folder.text())
-  disk = DiskTree.open(folder.path()) catch e {
+  disk = {
+    if options.save is some(file) and not saving.is_possible(file, folder.path()) { return 2 }
+    DiskTree.open(folder.path())
+  } catch e {
     io.print_error("treesize: {wording.name(top)}: {why_not_opened(e.reason)}")
     return 2
   }

@@ -359,6 +359,29 @@ test "a place that can't take the report is refused before the survey" with scen
   })
 }
 
+test "a report isn't saved inside the tree, which is left untouched" with scenarios {
+  with_out(() => {
+    (file, top) = each(("t/r.txt", "t"), ("t/a/f", "t/"), ("out/../t/a/r", "t"), ("r.txt", "."))
+    before = main_host().edit_disk(disk => disk.changes_tried)
+    expect run_command("--save {file} {top}") == CommandResult {
+      exit_code: 2,
+      stderr: "treesize: {file}: the report can't be saved there: it's inside the tree, which a survey never changes\n",
+    }
+
+    expect main_host().edit_disk(disk => disk.changes_tried) == before
+  })
+}
+
+test "a report can be saved beside the top, or on another file system below it" with scenarios {
+  with_out(() => {
+    main_host().edit_disk(disk => disk.mount("t/b"))
+    file = each("t.txt", "t/../r.txt", "t/b/r.txt")
+    ran = run_command("--plain --save {file} t")
+    expect ran.exit_code == 0 and rows_of(ran.stdout)[0] == "3000 1 exact t"
+    expect scenarios.read_file(file.trim_prefix("t/../")) == ran.stdout
+  })
+}
+
 test "without --save, it changes nothing on the disk" with scenarios {
   with_out(() => {
     before = main_host().edit_disk(disk => disk.changes_tried)

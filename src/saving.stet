@@ -6,7 +6,7 @@ import file_details
 import io
 import system
 import tasks
-import unix { Metadata }
+import unix { FileInfo, Metadata }
 import ./wording
 
 pub type Tray {
@@ -80,22 +80,48 @@ fn old_report(path: Path) -> Metadata? {
   }
 }
 
-// Finds out whether a report could be saved, and leaves the file as it is. If it returns false, it
-// has said why.
-pub fn is_possible(file: cli.File) -> Bool {
-  rehearse(file.path()) catch e {
-    complain(file, "the report can't be saved there: {why(e.reason)}")
+// Finds out whether a report on the tree at `top` could be saved, and leaves the file as it is. If
+// it returns false, it has said why. It fails if the fault is with `top`.
+pub fn is_possible(file: cli.File, top: Path) -> Bool {
+  tree = file_details.metadata(top, follow: true) else fail io.error(top, :missing)
+  check(file.path(), top, tree.device) catch e {
+    problem = match e {
+      Refusal(refusal) => copy refusal.why
+      io.Error(error) => why(error.reason)
+    }
+
+    complain(file, "the report can't be saved there: {problem}")
     return false
   }
 
   true
 }
 
+table Refusal | why: Str {
+  in_tree     | "it's inside the tree, which a survey never changes"
+}
+
+fn check(path: Path, top: Path, tree_device: Int) {
+  _ = old_report(path)
+  folder = file_details.metadata_of(open_folder_of(path))
+
+  // Another file system isn't part of the tree, even if it's mounted below the top.
+  if folder.device == tree_device and io.is_within(path, top) { fail Refusal.in_tree }
+
+  rehearse(path)
+}
+
+fn open_folder_of(path: Path) -> system.OpenFile {
+  match FileInfo.open_parent(path, :read) {
+    :ok(folder) => folder
+    :failed(reason) => fail io.error(path, reason)
+  }
+}
+
 type Rehearsed {}
 
 // Takes a save as far as its last step, and then calls it off. Only a write finds a full disk.
 fn rehearse(path: Path) {
-  _ = old_report(path)
   file_changes.save_by_writer(path, draft => {
     draft.add("\n")
     draft.sync()

@@ -48,7 +48,15 @@ refused out/link "it's a symbolic link"
 refused out/dangling "it's a symbolic link"
 refused out/new/ "the path or the operation is invalid"
 for file in out/pipe /dev/null; do refused $file "it isn't a regular file"; done
-rm out/link out/dangling out/pipe
+ln -s ../t/a out/way-in
+for file in t/r.txt "$PWD/t/a/f" out/way-in/r.txt; do
+  refused "$file" "it's inside the tree, which a survey never changes"
+done
+rm out/link out/dangling out/pipe out/way-in
+
+# A fault in the top isn't blamed on FILE.
+survey --save out/r.txt missing
+check "$code $(cat printed err)" "2 treesize: missing: no such file or folder"
 
 # The saving thread has room beside the most workers, and with few files open.
 rm out/r.txt
