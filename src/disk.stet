@@ -42,7 +42,7 @@ pub fn DiskTree.cursor(self) -> DiskTree {
 
 // A bind mount has the same device as its source, so only this tells it from a plain folder.
 // Returns none on a kernel that's too old to say.
-fn mount_of(folder: system.OpenFile) -> Int? {
+pub fn mount_of(folder: system.OpenFile) -> Int? {
   match FileInfo.id_of(folder) {
     :ok(identity) => identity.mount
     :unsupported => none

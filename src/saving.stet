@@ -6,7 +6,8 @@ import file_details
 import io
 import system
 import tasks
-import unix { FileInfo, Metadata }
+import unix { FileInfo, Metadata, Process }
+import ./disk { mount_of }
 import ./wording
 
 pub type Tray {
@@ -99,16 +100,43 @@ pub fn is_possible(file: cli.File, top: Path) -> Bool {
 
 table Refusal | why: Str {
   in_tree     | "it's inside the tree, which a survey never changes"
+  mounted     | "it's mounted there, so it can't be replaced"
+  not_ours    | "it's another user's file in a sticky folder, so it can't be replaced"
 }
 
 fn check(path: Path, top: Path, tree_device: Int) {
-  _ = old_report(path)
-  folder = file_details.metadata_of(open_folder_of(path))
+  existing = old_report(path)
+  parent = open_folder_of(path)
+  folder = file_details.metadata_of(parent)
 
   // Another file system isn't part of the tree, even if it's mounted below the top.
   if folder.device == tree_device and io.is_within(path, top) { fail Refusal.in_tree }
 
+  // These would only stop a save's last step, which a rehearsal leaves out.
+  if existing is some(file) {
+    if not may_replace(Process.user(), file.user, folder) { fail Refusal.not_ours }
+    if is_mounted(path, parent) { fail Refusal.mounted }
+  }
+
   rehearse(path)
+}
+
+const sticky_bit = 0o1000
+const root = 0
+
+fn may_replace(user: Int, file_owner: Int, folder: Metadata) -> Bool {
+  folder.mode & sticky_bit == 0 or [root, file_owner, folder.user].has(user)
+}
+
+// A container is often given a single file this way.
+fn is_mounted(path: Path, parent: system.OpenFile) -> Bool {
+  match Disk.open(:path(path), :read, :default) {
+    :ok(file) => {
+      (mount_of(file) != mount_of(parent)) catch reason { fail io.error(path, reason) }
+    }
+    :failed(:denied) => false  // There's no telling, and it needn't be readable to be replaced.
+    :failed(reason) => fail io.error(path, reason)
+  }
 }
 
 fn open_folder_of(path: Path) -> system.OpenFile {

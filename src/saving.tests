@@ -6,7 +6,7 @@ fn disk_with_a_report() -> FakeDisk {
   disk
 }
 
-with Fs, Disk, FileInfo, FileControl = disk_with_a_report()
+with Fs, Disk, FileInfo, FileControl = disk_with_a_report(), Process = unix.FakeProcess.new()
 
 test "a rehearsal leaves the folder as it was" {
   rehearse(each("out/r.txt", "out/new.txt"))
@@ -18,4 +18,38 @@ test "a link that's put there during the run is neither followed nor replaced" {
   file_details.make_symlink("r.txt", "out/link")
   expect replace_with("out/link", "new") fails io.Error { reason: :link, .. }
   expect io.read_text("out/link") == "old" and io.read_text("out/r.txt") == "old"
+}
+
+fn check_the_report() { check("out/r.txt", "top", 0) }
+
+test "in a sticky folder, only root and the two owners may replace a file" {
+  file_details.chmod("out/r.txt", 0o666)
+  file_details.chown("out/r.txt", 1, none)
+  file_details.chown("out", 2, none)
+  (mode, user, is_refused) = each(
+    (0o1775, 0, false),
+    (0o1775, 1, false),
+    (0o1775, 2, false),
+    (0o1775, 3, true),
+    (0o775, 3, false),
+  )
+
+  file_details.chmod("out", mode)
+  Process.user.answer_next(user)
+  if is_refused { expect check_the_report() fails Refusal.not_ours } else { check_the_report() }
+}
+
+test "a file that's mounted by itself is refused" {
+  for mount in [1, 2] {
+    FileInfo.id_of.answer_next(:ok(unix.FileIdentity { mount, created: none }))
+  }
+
+  expect check_the_report() fails Refusal.mounted
+}
+
+test "a file that can be written but not read is accepted" {
+  file_details.chmod("out/r.txt", 0o200)
+  check_the_report()
+  replace_with("out/r.txt", "new")
+  expect Fs.files["out/r.txt"] == "new".bytes
 }
