@@ -435,3 +435,14 @@ test "if the printing fails, the report is still saved, and it exits with 3" wit
     expect (scenarios.read_file("r.txt") else "").contains(change_warning)
   })
 }
+
+test "two runs that save at once both succeed, and the file holds one whole report" with scenarios {
+  with_out(() => {
+    // This tries orders and delays. saving.tests has the kills and the failing disks.
+    simulate(except: [:crash, :power_loss, :error], () => {
+      runs = ["t/a", "t/b"].map(top => start_command("--save out/r.txt {top}"))
+      expect runs.all(run => run.wait_for_exit(1m) == 0)
+      expect runs.any(run => files_in_out() == [("out/r.txt", run.stdout())])
+    })
+  })
+}

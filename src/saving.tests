@@ -1,3 +1,4 @@
+import sim
 import system { FakeDisk }
 
 fn disk_with_a_report() -> FakeDisk {
@@ -52,4 +53,36 @@ test "a file that can be written but not read is accepted" {
   check_the_report()
   replace_with("out/r.txt", "new")
   expect Fs.files["out/r.txt"] == "new".bytes
+}
+
+const long_report = "a line of the report\n".repeat(1000)
+
+fn is_old_or_whole() -> Bool {
+  Fs.files.get("out/r.txt") is some(held) and (held == "old".bytes or held == long_report.bytes)
+}
+
+test "whatever fails, and wherever it's killed, the file is the old report or the whole new one" {
+  always(is_old_or_whole, () => {
+    simulate(() => sim.with_crashes(() => {
+      {
+        rehearse("out/r.txt")
+        replace_with("out/r.txt", long_report)
+      } catch _ {}
+    }))
+
+    Disk.restart(Sim.below(9))
+  })
+}
+
+test "a save that fails at any step leaves no other file" {
+  Fs.failing_changes = [each(0..8)]
+  is_saved = {
+    replace_with("out/r.txt", long_report)
+    true
+  } catch _ {
+    false
+  }
+
+  expect io.list_names("out") == ["r.txt"] and is_old_or_whole()
+  if is_saved { expect io.read_text("out/r.txt") == long_report }
 }

@@ -6,12 +6,15 @@ import re
 import signal
 import subprocess
 import sys
+import tempfile
 import time
 from concurrent.futures import ThreadPoolExecutor
+from pathlib import Path
 
 STRACE = "strace -f -o /dev/null --seccomp-bpf".split()
 LISTING, INSPECTION = "getdents64", "newfstatat"
 CALLS = [LISTING, INSPECTION, "openat2", "statx", "close"]  # all that reading a folder makes
+RENAMES = "/^rename"
 
 if subprocess.run(" ".join(STRACE) + " -e trace=none true", shell=True, capture_output=True).returncode != 0:
     with open(os.environ["SKIP_FILE"], "w") as file:
@@ -35,7 +38,7 @@ class Run:
         command = [*STRACE, *delays, os.environ["PROGRAM"], *options.split(), top]
         environment = {**os.environ, "STET_CORES": str(cores)}
         tracer = subprocess.Popen(command, env=environment, text=True, stdout=subprocess.PIPE, stderr=subprocess.PIPE)
-        started = time.monotonic()
+        started, self.start_time = time.monotonic(), time.time()
         if terminate_at:
             time.sleep(terminate_at)
             with open(f"/proc/{tracer.pid}/task/{tracer.pid}/children") as children:
@@ -82,12 +85,34 @@ def waits():
     run.expect("Each folder is counted as it was when it was read. Anything moved" in run.report)
 
 
+def saves_despite_a_hung_tree(call, cores):
+    file = f"{out}/{call}-{cores}.txt"
+    run = Run(stall(call, snapshots, 8), f"-t 1s --save {file}", cores)
+    run.expect(run.seconds <= 3 and run.report.startswith("Out of time") and run.code == 4)
+    run.expect(Path(file).read_text() == run.report and os.stat(file).st_mtime <= run.start_time + 3)
+
+
+def prints_despite_a_hung_save(options, terminate_at, heading, codes):
+    file = f"{out}/{heading[:3]}.txt"
+    hung_save = ["-e", f"trace={RENAMES},{INSPECTION}", "-e", f"inject={RENAMES}:delay_enter=8s"]
+    slow_tree = ["-e", f"inject={INSPECTION}:delay_enter=5ms"]
+    run = Run(hung_save + slow_tree, f"{options} --save {file}", 1, terminate_at)
+    run.expect(run.seconds <= 5 and run.report.startswith(heading) and run.code in codes)
+    run.expect(Path(file).read_text() == run.report and time.time() >= run.start_time + 10)
+
+
+out = tempfile.mkdtemp(dir=".")
 slow_disk = ["-e", f"trace={INSPECTION}", "-e", f"inject={INSPECTION}:delay_enter=5ms"]
-with ThreadPoolExecutor(32) as pool:
+with ThreadPoolExecutor(48) as pool:
     checks = [pool.submit(waits), pool.submit(interrupted, slow_disk, 1)]
+    checks += [
+        pool.submit(prints_despite_a_hung_save, "-w 0 -t 3s", None, "Out of time", [4]),
+        pool.submit(prints_despite_a_hung_save, "-w 0", 3, "Interrupted", [-signal.SIGTERM, 128 + signal.SIGTERM]),
+    ]
     for cores in 1, 4:
         checks += [pool.submit(interrupted, stall(call, leaf, 15), cores) for call in (LISTING, INSPECTION)]
         for call in CALLS:
+            checks.append(pool.submit(saves_despite_a_hung_tree, call, cores))
             checks.append(pool.submit(out_of_time, stall(call, snapshots, 8), cores))
             checks.append(pool.submit(interrupted, stall(call, snapshots, 15), cores))
 
