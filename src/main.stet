@@ -152,6 +152,13 @@ fn stopping_signal(signals: sockets.SignalQueue) -> unix.SignalKind? {
 
 // Prints the report while it's being saved, if it's to be. Returns false if either of those fails.
 fn deliver(text: Str, is_to_be_saved: Bool) -> Bool {
+  // Each gets the same bytes, whatever becomes of the other.
+  claim io.write_stdout(text.bytes) called and io.write_stdout.calls.size == 1
+  claim before saving.begin(saved) { is_to_be_saved and saved == text }
+  claim if is_to_be_saved { saving.begin called and saving.finish called }
+  claim result
+    == (io.write_stdout returned _ and (not is_to_be_saved or saving.finish returned true))
+
   if is_to_be_saved { saving.begin(text) }
 
   var is_printed = true
@@ -167,6 +174,8 @@ fn deliver(text: Str, is_to_be_saved: Bool) -> Bool {
 // Surveys the tree through the crew, and delivers the report. Returns the exit code.
 fn answer(top: [u8], options: Options, started: MonotonicTime, signals: sockets.SignalQueue) -> u8 {
   claim before Signals.exit_with_signal(_) { io.write_stdout returned _ }
+  claim before Signals.exit_with_signal(_) { options.save is none or saving.finish returned true }
+  claim if saving.finish returned false { result == 3 }
 
   // A disk that hangs can't hold this up.
   claim never uses files
@@ -206,6 +215,8 @@ fn answer_and_quit(top: [u8], options: Options, do_job: concurrent fn(Job) -> Fi
 }
 
 fn estimate(folder: cli.File, options: Options) -> u8 {
+  claim before DiskTree.open(_) { options.save is none or saving.is_possible returned true }
+
   top = system.raw_name_bytes(folder.text())
   disk = {
     if options.save is some(file) and not saving.is_possible(file, folder.path()) { return 2 }

@@ -56,6 +56,11 @@ pub fn serve(file: cli.File) {
 
 // If it returns false, it has said why.
 fn save(file: cli.File, report: Str) -> Bool {
+  // The file is only ever replaced in one step, by the whole report.
+  claim never uses files except [files.read, io.save]
+  claim before io.save(_, bytes, _) { bytes == report.bytes }
+  claim result == (io.save returned _)
+
   replace_with(file.path(), report) catch e {
     complain(file, "the report wasn't saved: {why(e.reason)}")
     return false
