@@ -8,6 +8,7 @@ Estimates the size of a huge, changing folder tree on Linux from random descents
     out/treesize --within 0 --plain /usr   # counts everything, and prints whole numbers
     out/treesize -d 3 -n 5 /usr            # lists the five biggest subfolders, three levels down
     out/treesize --settle-branches /home   # goes on until each listed branch is within 10% too
+    out/treesize --save usr.txt /usr       # also replaces usr.txt with the final report
     out/treesize --check-ranges 20         # checks the ranges on made-up trees, in about five minutes
 
 Running estimates go to standard error, and the report to standard output. Ctrl-C or the time limit gets the best answer so far within 2 s, and whatever a hung disk was holding up stays unread. It uses every core (`STET_CORES=1` makes that one), at niceness 19; to have it use only idle disk time as well, start it under `ionice -c3`. `--help` lists the other options.
@@ -30,7 +31,9 @@ A branch is a folder from 1 to `--depth` levels below the top, which is 1 by def
 
 A run doesn't wait for its branches unless you pass `--settle-branches`. Then it stops only once each row has been read to its end or is settled and within `--within`, and every folder that could have been listed has been reached or reported.
 
-It exits with 0 for a settled or exact answer, 1 if that has gaps, 2 if it couldn't start, 3 if the report was lost, and 4 if the time ran out before it settled. With `--settle-branches`, that includes the listed branches. After a signal it prints the report, and then ends by that signal.
+With `--save FILE`, the final report goes to FILE as well as standard output, in the same bytes, whether the run is done, out of time or interrupted. FILE is replaced in one step and keeps its permissions, so even after `kill -9` it's as it was, or holds the whole new report. It has to be a regular file or a new name in a folder that exists, and to be outside the tree. That's tried before the survey, and if it can't be used, the program says why and exits with 2. If one of the two outputs fails at the end, the other still gets the report. `--save` can't be used with `--check-ranges`.
+
+It exits with 0 for a settled or exact answer, 1 if that has gaps, 2 if it couldn't start, 3 if the report was lost or wasn't saved, and 4 if the time ran out before it settled. With `--settle-branches`, that includes the listed branches. After a signal it prints the report, and then ends by that signal.
 
 ## How it works
 Each descent takes random turns from the top, and divides what it finds by the odds of getting there. What has been read is cached and counted exactly, so only the rest is estimated, and a run that goes on long enough ends with a full count. The odds favor the parts that seem to have most left, and a wide folder's names are sampled in batches. src/series.stet has the statistics.
@@ -50,7 +53,9 @@ A branch's estimate comes from the descents that entered it (src/branches.stet).
 - **Listed figures that are unsettled tend to be high,** since they're picked for looking big.
 - **A very long list can take it past `--cache`.** The rows to be listed are always kept, and take about 1 KB each as the report is written. With a cache that's too small to hold every folder that could be listed, `--settle-branches` may count most of the tree.
 - A top that's a symbolic link is refused.
-- Opening the top can still hang. After a later hang the report is on time, but the process is only gone once the kernel lets go of that call.
+- **`--save` refuses a FILE inside the tree,** since a survey never changes the tree. Another file system below the top is outside it. That's judged at the start, by paths and device numbers, so a bind mount of the same file system counts as inside if it's below the top, and as outside if it isn't.
+- A save can still fail at the end, as when the disk has filled up, or never had room for a long report. If FILE's disk hangs, the report is printed on time, but the program waits for the save.
+- Opening the top can still hang, and so can trying FILE. After a later hang the report is on time, but the process is only gone once the kernel lets go of that call.
 
 ## Speed
 slow/time.sh makes a backup tree of a million files in 270,000 folders, with homes and hard-linked snapshots, and times it. From a warm cache on 4 cores, the default survey and `--within 0` each count all of it in about 3 s and under 20 MB. One core takes 6 s, and `du` about 3 s. Most of that time is in the kernel, and in the runtime's check of each call on a file.
@@ -73,6 +78,8 @@ slow/cut_short.py cuts runs on that tree short. These are medians for its alloca
 - The state is `exact` only for a finished count with no gaps, and is `with gaps` whenever a gap was counted. The exit code for a result is 0 only if it's settled or exact, with no gaps, and is 4 if any branches were counted as unsettled.
 - The check for another file system refuses anything with a different device number. Spotting a bind mount is only tested.
 - It asks for niceness 19 before it opens the tree, and when it ends itself by a signal, it has written the report first.
+- With `--save`, it opens the tree only once FILE has passed its trial. The text that it prints is the text that it hands over to be saved, whichever of the two fails. If it hears that the save failed, it exits with 3, and not by a signal. The trial itself, and passing the text and the outcome between the threads, are only tested.
+- The final save changes files only through the library's all-or-nothing save, with all of the text that it was given, and counts as a success just when that succeeded.
 - The code that keeps time and writes the report makes no call on the tree's files. That it's on time is only tested.
 - `--check-ranges` calls a set of settled ranges honest just when there are some and at least 95% of them held. Several verdicts together pass just when one is honest, and each of the rest is honest or had no ranges.
 
@@ -85,7 +92,7 @@ slow/cut_short.py cuts runs on that tree short. These are medians for its alloca
 These proofs stop at what a job hands in. It's only tested that a job reads each name once and notices each gap, that a folder which goes after it was listed is reported, that findings go to the right branch, and that a branch is finished only when all of it has been read. Nothing is proved about how often a range holds the true figure.
 
 ## What's checked as it runs
-- The runtime lets it read only the folder that you name, and change nothing.
+- The runtime lets it read only the folder that you name and the FILE of `--save`. It can change nothing but that FILE, and the hidden draft beside it.
 - It stops with a panic if a part would be recorded twice, or if a place in the cache would be used again while it still has parts.
 
 ## What's only tested
@@ -99,4 +106,6 @@ These proofs stop at what a job hands in. It's only tested that a job reads each
 - Links aren't followed, mounts aren't entered, and folders that vanish, are swapped, are denied or fail are reported. Bind mounts and failing calls are tested only on a simulated disk.
 - A full count's time stays in step with the size of the tree, however many branches are listed.
 - Signals, the time limit and the running estimates, even while a job hangs on a simulated machine, or strace holds up each kind of call on a real disk.
+- The saved file is the old report or the whole new one, through kills, power cuts and disk errors on a simulated disk, and with two runs at once. It keeps its mode, and no other file is left. A hung tree or an unread output doesn't hold up the save, and a hung save doesn't hold up the printing.
+- A FILE that can't be used, or is inside the tree, is refused. Sticky folders, mounts and a full disk are tested only on a simulated disk.
 - The cache's limit.

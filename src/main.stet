@@ -41,7 +41,7 @@ data Options {
   settle_branches: Bool,  // go on until each listed branch is settled and as close too
   plain: Bool,  // print whole numbers of bytes and files
   quiet: Bool,  // print no running estimates
-  save: cli.File?,  // also save the final report in this file, which is replaced whole
+  save: cli.File?,  // also save the final report in this file outside the tree, replacing it whole
   cache: Mebibytes = 1024,  // memory to use for remembering what has been read
   seed: Int?,  // make the same random choices as another run with this seed
   check_ranges: Runs?,  // instead of a folder, survey each of some made-up trees this many times
