@@ -28,3 +28,27 @@ The first three were already named in NOTES.md or README.md, which now say the r
 - **A call that hangs holds up the time limit.** With one listing stalled for 8 s, `-t 1s` answered after 8 s, with a warning from the runtime on standard error. So a dead network mount could mean no answer, though the README promised one "in any case". The alternative is to read in a second process that can be left behind.
 - **Hard links that are removed during a run upset the shares.** A 1 TB file had eight names, and seven were removed in the middle of a count. It counted as 1.5 TB in one run and 0.125 TB in another, both `exact` with exit code 0. The alternative is to remember every linked file that has been read, which takes memory for each, and can't help with those that are only estimated.
 - **`--check-ranges` passes a tree on which nothing settled.** With 20 runs, that happened in 2 of its 27 checks: `homes` and `deep_spine` with `--within 0`. It does print "none was settled". The alternative is more runs, which would take far longer than its three minutes.
+
+## 2027-01-07, an independent review after `--depth`, `--settle-branches` and `--save`
+Tried on the built program. For `--save`: odd names, links, modes and owners, closed and full outputs, failing calls, pairs of signals, a hangup, 40 runs at once, and FILE or its folder swapped during a run. FILE was always the old report or a whole new one. For branches: depths up to 8, small caches and a million rows allowed, on seven trees of up to 1.4 million files. Every `exact` row that was compared matched a plain walk, and settled ranges held well over 95% of the time, except as below. In 249 runs with folders moved, replaced or closed on the way, nothing panicked, and each gap marked the rows above it and no unrelated one. Mounts and other users weren't tried.
+
+### Bugs
+1. **A standard error that isn't being read stops the time limit, and can lose the report.** `den` has 2,000 folders that can't be read, and takes under 0.1 s to survey. Run `treesize -q -t 1s --save out/r.txt den > printed`, with standard error on a pipe that nobody reads yet. Rule 7 promises a report within 2 s of the limit or of a signal, and README.md says that an unread output doesn't hold up the save. After 8 s, `printed` was empty and FILE still held "old". After a SIGTERM it ended 30 s later with no report in either, though both could have taken it. `2>&1 | { sleep 8; cat; }`, which is what a pager does, gave "Out of time after 8s". So does Ctrl-S on its terminal, with no gaps at all: with `-w 0 -t 1500ms` on the backup tree, nothing was saved until Ctrl-Q. NOTES.md names only the 30 s.
+2. **A FILE that's locked by `chattr` passes the trial, and fails only after the whole survey.** As root on ext4, run `chattr +i out/r.txt`, and then `treesize --save out/r.txt backup`. The report can't be saved there, so the ticket asks for exit code 2, with no survey and no report. It surveyed the whole tree, printed the report, said "the report wasn't saved: access is denied", and exited with 3. It does the same after `chattr +a out/r.txt`, or `chattr +a out`. With the last, each such run also left two hidden `.saving~` files in `out`, though "a run that ends with a report leaves no other file behind".
+3. **A signal just as the survey starts is reported as "Out of time".** Start `treesize -w 0 backup`, with no time limit, and send SIGTERM within the first 4 ms. It should end by that signal, and any report should begin "Interrupted". In 11 of 1,500 runs it printed "Out of time" and exited with 4. With `--save` it was 12 of 1,500. Later signals were always handled rightly.
+
+### What the claims permit
+These slips were made together in a copy, and every claim was still proved. README.md now names the first two as only tested, and already named the third.
+- A range counts as within `--within` when it's three times as wide. The claim on `--settle-branches` shares `Estimate.is_within` with the code.
+- No listed branch is ever counted as unsettled, so a run that's cut short doesn't exit with 4 for them.
+- A failed save is passed back from its thread as a success.
+
+### For the owner to decide
+NOTES.md or README.md already names each of these.
+- **One huge home among many small ones is missed, with exit code 0.** With 20,000 small homes and one that held three quarters of the files, 29 of 30 default runs settled, and all 29 missed on every measure. With `--settle-branches`, none of 30 missed, and it read 19% of the files in place of 4%. The alternative is to reach every top-level folder by default.
+- **`--settle-branches` can exit with 0 when it hasn't done its job.** With `-n 0 -t 400ms` on 150,000 homes, it ran out of time with most of them unreached. The report says so, but a script sees success. The alternative is exit code 4.
+- **A big branch can be missing from a settled list.** On the mail tree, 2 of 40 `--settle-branches` runs left one of the three biggest users out of their ten rows. The alternative is more descents for each runner-up.
+- **A branch that goes late in a run can stay listed as settled.** The biggest was moved away about 70% of the way through 20 `--settle-branches` runs. Two kept its row and exited with 0. The alternative is to look at each listed folder once more before the report.
+- **A hung save outlasts the time limit.** With the rename stalled for 6 s, `-t 500ms` printed on time, but ended 6 s later. So nightly runs could pile up on a dead mount. The alternative is to give up after a while, with exit code 3.
+- **Another hard link to FILE keeps the old report,** with no warning, so a colleague who reads it by that name never sees a new one. The alternative is to refuse a FILE that has other names.
+- **Whether FILE is inside the tree is judged only at the start.** When `out` was replaced by a link to a folder during a run, the report was saved in that folder, which could be in the tree. The alternative is to judge it again before the save.
