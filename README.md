@@ -74,13 +74,15 @@ slow/cut_short.py cuts runs on that tree short. These are medians for its alloca
 - Each name of a hard-linked file counts as one file, and gets an equal share of its size and its space, to within a billionth of a byte. So those never count more than once, and count in full if all of its names are read. That needs the file's link count to be true, and to stay the same during the run.
 - The bottom of a range is never below what has been counted, or above the estimate.
 - Once it judges that a few descents dominate, the estimate is unsettled, and the rule for stopping never accepts an unsettled one. Making that judgment is only tested.
-- With `--settle-branches`, the rule for stopping accepts no listed row that's unsettled or wider than `--within`, and no unreached folder that could have been listed. It checks that each time before it stops. Making the list, counting those folders and getting there are only tested.
-- The state is `exact` only for a finished count with no gaps, and is `with gaps` whenever a gap was counted. The exit code for a result is 0 only if it's settled or exact, with no gaps, and is 4 if any branches were counted as unsettled.
+- With `--settle-branches`, the rule for stopping says "not yet" while a listed row is unsettled or judged wider than `--within`, or a folder that could have been listed is unreached. Judging a row's width, making the list, counting those folders and ever getting there are only tested.
+- A row is `exact` only for a finished count with no gaps, and is `with gaps` whenever a gap was counted in it.
+- A survey's exit code is 0 only if the whole tree is settled or exact, with no gaps. Its branches may still be unsettled. With `--settle-branches`, the code is 4 if any listed ones were found to be. Finding them is only tested.
 - The check for another file system refuses anything with a different device number. Spotting a bind mount is only tested.
-- It asks for niceness 19 before it opens the tree, and when it ends itself by a signal, it has written the report first.
-- With `--save`, it opens the tree only once FILE has passed its trial. The text that it prints is the text that it hands over to be saved, whichever of the two fails. If it hears that the save failed, it exits with 3, and not by a signal. The trial itself, and passing the text and the outcome between the threads, are only tested.
-- The final save changes files only through the library's all-or-nothing save, with all of the text that it was given, and counts as a success just when that succeeded.
-- The code that keeps time and writes the report makes no call on the tree's files. That it's on time is only tested.
+- It asks for niceness 19 before it opens the tree.
+- When it answers a signal, it prints the report before it ends by that signal. That it gets to answer is only tested: a second Ctrl-C, or an output that's blocked for 30 s, ends it with no report.
+- With `--save`, it tries FILE first, and opens the tree only if that trial passes. What the trial catches is only tested, and a FILE that passes can still fail at the end.
+- It sends the same text to be printed and to be saved, even if one of the two fails. The text is saved whole or not at all, by Stet's own all-or-nothing save. If told that the save failed, it exits with 3, even after a signal. The save has its own thread, and passing the text there and the outcome back is only tested.
+- The code that keeps time and writes the report makes no call on the tree's files. That it's on time is only tested, and a standard error that nobody reads can hold it up.
 - `--check-ranges` calls a set of settled ranges honest just when there are some and at least 95% of them held. Several verdicts together pass just when one is honest, and each of the rest is honest or had no ranges.
 
 **Adding up what was read.** Each round's reading is split into jobs, whose findings are then added up.
