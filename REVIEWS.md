@@ -52,3 +52,39 @@ NOTES.md or README.md already names each of these.
 - **A hung save outlasts the time limit.** With the rename stalled for 6 s, `-t 500ms` printed on time, but ended 6 s later. So nightly runs could pile up on a dead mount. The alternative is to give up after a while, with exit code 3.
 - **Another hard link to FILE keeps the old report,** with no warning, so a colleague who reads it by that name never sees a new one. The alternative is to refuse a FILE that has other names.
 - **Whether FILE is inside the tree is judged only at the start.** When `out` was replaced by a link to a folder during a run, the report was saved in that folder, which could be in the tree. The alternative is to judge it again before the save.
+
+## 2027-01-07, a second review, of a busy machine, wide folders and deep trees
+Tried on a release build, on 4 cores and a warm disk cache, looking where the last review didn't. Its three bugs weren't tried again. These all held:
+- On 40 random trees on ext4 and tmpfs, with hard links inside and outside and folders of about 256 and 512 names, all 466,764 rows matched a plain walk. Half of the runs had `openat2` and `statx` refused, as on an old kernel.
+- In 300 runs with a folder and a symbolic link being swapped, nothing behind the link was counted. In 40 runs with temporary folders coming and going, every range for the tree's files held.
+- The mounts that were already here were named and skipped. A run took 375,000 gaps in under 3 s, and a stopped run answered once it was continued.
+- `--save` kept ACLs and attributes, and under `ulimit -f` it failed as the ticket asks. FILE was refused when it was inside the tree by way of a link or `..`.
+- `--check-ranges 20 --seed 777 -w 100` passed.
+
+New mounts, network file systems and other users still weren't tried. Besides the backup tree, the bugs use these trees.
+
+| Tree | What's in it |
+|-|-|
+| `homes` | 150,000 homes, each with three folders of one file |
+| `spool` | 1,000 homes, each with 20 folders of one file, and one flat folder of 1,500,000 files |
+| `wide` | 20 folders of 75,000 files, with names of 34 bytes |
+| `mail` | 60 hard-linked snapshots of a mail folder of 300,000 files, with names of about 60 bytes |
+
+### Bugs
+1. **When the machine gets busy, the answer is late, or is lost.** Rule 7 promises low priority and also an answer within 2 s of a signal or the time limit. Start a run, and 2 or 3 s later start some `while :; do :; done` loops from the same shell, at the usual priority. Send SIGTERM 2 s after that. The table has the time from the signal to the report. In a lost run it ended after 31 s, with nothing on standard output, though that was being read. With `--save`, FILE still held "old". The time limit is late too: with 4 loops, `-t 4s --settle-branches homes` ended after 12 s, and `-t 4s -w 0 -d 8 -n 100 backup` after 28 s. Runs that had read little, or had few branches, were on time.
+
+   | Run | No loops | 4 loops | 8 loops |
+   |-|-|-|-|
+   | `-w 0 homes` | 0.02 s | 2 s | 5 s |
+   | `--settle-branches homes` | 0.2 s | 7 and 11 s | 24 s |
+   | `-w 0 -d 8 -n 100 backup` | 0.2 s | 16 and 17 s | lost, 3 times in 3 |
+
+2. **A run that's cut short while it lists a wide folder leaves that folder out, and so leans low.** Run `treesize --plain -n 0 -t 300ms --seed N spool`, for N from 0 to 59. By rule 1 the figures should average 1,520,000 files wherever the run is cut short, and the owner has decided that this covers unsettled ones. They averaged 1.3% of that, and the highest was 3.4%. With `-t 600ms` they averaged 71%, and with `-t 1s`, 100%. So it lasts as long as the listing does. With each `getdents64` slowed by 5 ms, three runs with `-t 10s` each gave about 20,000 files, after at most 7 descents. No call hung, and the folder isn't a rare find, since each of those met it within 8 descents. The figure is called unsettled, but the only reason given is "too few descents".
+3. **Once wide folders fill the cache, a run takes minutes where seconds would do.** `treesize --cache 128 mail` took 117 s to estimate, and had counted 0.6% of the files. That's longer than counting all 18,000,000, which took 86 s with `--cache 1`. With no options it took 59 s, and with `--cache 4096` it took 9 s. On `wide`, `--cache 16` took 25 s in place of 1 s, and 48 s in place of 2 s with `-w 0`, though `--cache 1` counts it all in 5 s. Each size that was tried from 3 to 48 took 14 s or more. NOTES.md allows a slower estimate from a full cache, but a sample shouldn't cost several full counts, and more cache shouldn't make a count ten times slower.
+4. **The report says that no descent reached folders which many did.** `treesize --cache 16 --seed 1 -n 20 wide` ends with "No descent reached 14 top-level folders", and gives them no rows. strace shows that each of the 14 was opened 87 times or more. Of 2,000 descents among 20 equal folders, it should say that they were forgotten for lack of cache, or list them. As it is, a user would think that more descents are needed. With no options, `mail` says the same of 16 folders.
+
+### For the owner to decide
+- **A full count that runs out of time can exit with 0.** `-w 0 -t 3s homes` did so with a fifth of the files read, since the estimate had settled. README.md allows that, but it also advises `--within 0` against rare large files, and a script can't tell that it didn't get one. The alternative is exit code 4 whenever `--within` wasn't met.
+- **A very deep tree takes time in the square of its depth.** With three small folders beside each level, 5,000 levels took 5 s, and 20,000 took 70 s, where `du` took under 1 s. The counts were right. It isn't listed as a bug, since only a runaway copy would make such a tree. The alternative is to keep a deep folder open between rounds.
+- **A survey updates the access times of the folders that it reads,** as `du` does, though rule 5 says that nothing in the tree is changed. Files' times aren't touched. It could upset a job that clears out folders by when they were last used. The alternative is `O_NOATIME`, where the user is allowed it.
+- **`--check-ranges` ignores `--time-limit` without a word.** With `-t 1s` it was still running after 8 s, and it takes minutes. The alternative is to refuse the pair, as with `--save`.
