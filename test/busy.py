@@ -1,0 +1,70 @@
+#!/usr/bin/env python3
+# Starts busy loops part way through a run, and checks that the report still comes on time. All of it
+# is kept to one processor, to leave the others to the scripts that run beside this one.
+import contextlib
+import os
+import signal
+import subprocess
+import time
+from pathlib import Path
+
+for user in range(30_000):
+    for folder in "ab":
+        os.makedirs(f"homes/{user}/{folder}")
+        Path(f"homes/{user}/{folder}/file").write_text("x")
+
+os.sched_setaffinity(0, [max(os.sched_getaffinity(0))])
+
+
+def processor_time(run):
+    fields = Path(f"/proc/{run.pid}/stat").read_text().split()
+    return (int(fields[13]) + int(fields[14])) / os.sysconf("SC_CLK_TCK")
+
+
+def start(options):
+    with open("printed", "w") as printed:
+        return subprocess.Popen([os.environ["PROGRAM"], "-q", "--seed", "1", *options.split(), "homes"], stdout=printed)
+
+
+@contextlib.contextmanager
+def part_way(options, share):
+    """Yields a run that has done about this share of its work."""
+    usage = os.wait4(start(options).pid, 0)[2]
+    run = start(options)
+    try:
+        while run.poll() is None and processor_time(run) < share * (usage.ru_utime + usage.ru_stime):
+            time.sleep(0.01)
+        yield run
+    finally:
+        run.kill()
+        run.wait()
+
+
+@contextlib.contextmanager
+def busy_loops(count):
+    loops = [subprocess.Popen(["timeout", "--foreground", "60", "sh", "-c", "while :; do :; done"]) for _ in range(count)]
+    try:
+        yield
+    finally:
+        for loop in loops:
+            loop.terminate()
+            loop.wait()
+
+
+def expect_report(heading, deadline):
+    def has_come():
+        report = Path("printed").read_text()
+        return report.startswith(heading) and os.path.exists("r.txt") and Path("r.txt").read_text() == report
+
+    while not has_come():
+        assert time.monotonic() < deadline, f"no report that begins {heading} was printed and saved in time"
+        time.sleep(0.05)
+    os.remove("r.txt")
+
+
+for options in ["-w 0 -d 8 -n 30000", "--settle-branches"]:
+    with part_way(f"{options} --save r.txt", 0.5) as run, busy_loops(2):
+        time.sleep(1)
+        run.terminate()
+        expect_report("Interrupted", time.monotonic() + 2)
+        assert run.wait(10) == -signal.SIGTERM
