@@ -177,8 +177,9 @@ fn answer(top: [u8], options: Options, started: MonotonicTime, signals: sockets.
   claim before Signals.exit_with_signal(_) { options.save is none or saving.finish returned true }
   claim if saving.finish returned false { result == 3 }
 
-  // A disk that hangs can't hold this up.
+  // A disk that hangs can't hold this up, and nor can a low priority.
   claim never uses files
+  claim never uses ProcessControl
 
   var survey = Survey.new(
     options.seed else Random.below(Int.max_value()),
@@ -264,6 +265,9 @@ fn check_ranges(runs: Runs, options: Options) -> u8 {
 
 fn main() -> u8 {
   claim before DiskTree.open(_) { ProcessControl.nice(19) called }
+
+  // The thread that answers keeps its starting priority, which it could never get back.
+  claim before estimate(_, _) { ProcessControl.nice never called }
 
   options = cli.read<Options>("treesize") catch e { return cli.report(e) }
   lower_priority()

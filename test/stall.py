@@ -1,5 +1,6 @@
 #!/usr/bin/env python3
 # Has strace hold up calls on a real disk, and checks that the estimates and the report come on time.
+# It also checks the priority that each call is made at.
 # It makes a small backup tree unless it's given one: test/stall.py [BACKUP_TREE]
 import os
 import re
@@ -101,6 +102,22 @@ def prints_despite_a_hung_save(options, terminate_at, heading, codes):
     run.expect(Path(file).read_text() == run.report and time.time() >= run.start_time + 10)
 
 
+def reads_at_low_priority(cores):
+    log = f"{out}/calls-{cores}"
+    run = Run(["-o", log, "-y", "-e", f"trace=setpriority,{LISTING},{INSPECTION}"], f"-w 0 --save {log}.txt", cores)
+    lowered, readers = set(), set()
+    for line in Path(log).read_text().splitlines():
+        thread, call = line.split(maxsplit=1)
+        if call.startswith("setpriority(PRIO_PROCESS, 0, 19"):
+            lowered.add(thread)
+        # A call with no name is about the open folder itself.
+        elif re.match(rf'\w+\(\d+<{re.escape(top)}[/>]', call) and '>, "",' not in call:
+            assert thread in lowered, line
+            readers.add(thread)
+
+    run.expect(run.code == 0 and readers)
+
+
 out = tempfile.mkdtemp(dir=".")
 slow_disk = ["-e", f"trace={INSPECTION}", "-e", f"inject={INSPECTION}:delay_enter=5ms"]
 with ThreadPoolExecutor(48) as pool:
@@ -110,6 +127,7 @@ with ThreadPoolExecutor(48) as pool:
         pool.submit(prints_despite_a_hung_save, "-w 0", 3, "Interrupted", [-signal.SIGTERM, 128 + signal.SIGTERM]),
     ]
     for cores in 1, 4:
+        checks.append(pool.submit(reads_at_low_priority, cores))
         checks += [pool.submit(interrupted, stall(call, leaf, 15), cores) for call in (LISTING, INSPECTION)]
         for call in CALLS:
             checks.append(pool.submit(saves_despite_a_hung_tree, call, cores))
