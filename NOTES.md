@@ -21,7 +21,7 @@ The owner has decided these, and README.md gives the limits.
 4. A folder that vanished or couldn't be read is reported, never passes for an empty one, and from then on a settled range is for the tree without it.
 5. Nothing behind a symbolic link or on another file system is counted, and nothing in my tree is changed.
 6. Each name of a hard-linked file counts as one file, with an equal share of its size and its space. So while its number of names stays the same, those are never counted more than once, and are counted in full only if all of its names are in the tree and can be read.
-7. It runs at low priority, and once the top is open, a signal or the time limit gets me its best answer so far within 2 s, even if the disk hangs.
+7. All reading of the tree is at niceness 19, and busy programs lose at most 5% of their processor time to it. Once the top is open, a signal or the time limit gets me its best answer so far within 2 s, even if the disk hangs or the machine is busy.
 8. Once read to its end, a row has just the figures that a full count of that folder alone would give.
 9. At every level, listed rows that are settled hold their true figures 19 times in 20, with rule 2's exceptions, even though they were picked for looking biggest.
 10. A gap marks every listed folder that it takes something from, and no other. That includes a partly read folder inside one that vanishes.
@@ -53,6 +53,7 @@ The owner has decided these, and README.md gives the limits.
 - Running estimates come after 1 s, and then at gaps that double up to a minute. They keep that schedule to within 2 s, even while a call hangs. Their figures change only between rounds, so on a slow disk they may repeat.
 - `--cache` is approximate, and one folder's names are always held whole. It leaves out the round in hand, which usually takes a few MiB, but holds the names of up to a few hundred wide folders. From three quarters full, descents are mostly forgotten and at least half the work is counting, and over the limit all of it is. Counting may then begin before half of the tree has been read, and descents are fewer, so the estimate improves more slowly. It covers the deeper branches, but those that may be listed are always kept.
 - With no signal or time limit, it waits for a call that hangs, and reads no more than the rest of that round meanwhile. After a signal or the limit, it waits only half a second more. The job that made the call is then left behind, and all of its parts stay unread: they aren't gaps, and nothing that contains them is `exact`.
+- Opening the top, adding up what was read, and writing and saving the report keep the starting priority. If the adding up has to share a processor, the run rests between rounds, so that it takes about a sixtieth of the machine's time.
 - A second Ctrl-C ends the program with no report, and so does an output that takes nothing for 30 s after a signal.
 - `--save` tries FILE before the top is opened, by writing a hidden file beside it and removing that. It refuses a FILE that this user may not write, or whose group can't be kept. It also refuses one that's mounted by itself, or that's another user's in a sticky folder, since those can't be replaced.
 - FILE is looked up by its name again at the end, and the save fails if it's no longer a regular file or a new name. A failed save exits with 3 even after a signal.

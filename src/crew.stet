@@ -2,8 +2,11 @@
 // the thread that keeps time and reports never makes one, and can leave a job behind.
 import cli
 import cores
+import io
 import tasks
+import unix { ProcessControl }
 import ./exploring { Findings, Job }
+import ./priority { Meter }
 import ./saving
 
 pub type Board {
@@ -55,10 +58,17 @@ pub fn run(do_job: concurrent fn(Job) -> Findings, save: cli.File?, lead: concur
   cores.each(min(first_worker + cores.count(), most_threads), thread => {
     if thread == 0 { tasks.quit(lead()) }
     if thread == 1 and save is some(file) { return saving.serve(file) }
-    while posted.wait_for_item(() => Jobs.take_next()) is :ok((index, job)) {
-      Jobs.hand_in(index, do_job(job))
-    }
+    work(do_job, is_first: thread == first_worker)
   })
+}
+
+fn work(do_job: concurrent fn(Job) -> Findings, is_first: Bool) {
+  claim before Jobs.take_next() { ProcessControl.nice(19) called }
+
+  if priority.lower() is some(complaint) and is_first { io.print_error(complaint) }
+  while posted.wait_for_item(() => Jobs.take_next()) is :ok((index, job)) {
+    Jobs.hand_in(index, do_job(job))
+  }
 }
 
 // After an interruption, the workers have this long to hand in what they have read.
@@ -67,7 +77,12 @@ const time_to_hand_in = 500ms
 // Has the workers do these jobs, and returns the findings of each, which are the same on any number
 // of cores. While it waits it calls `keep_time`, which returns how soon to call it again. A job
 // that hangs after an interruption has found nothing, so its parts stay unread.
-pub fn explore(jobs: [Job], keep_time: fn() -> Duration) -> List<Findings> {
+pub fn explore(jobs: [Job], edit meter: Meter, keep_time: fn() -> Duration) -> List<Findings> {
+  rest_end = meter.pause()
+  while Clock.monotonic() < rest_end and not tasks.is_canceled() {
+    _ = tasks.sleep(min(keep_time(), rest_end - Clock.monotonic()))
+  }
+
   Jobs.post(copy jobs)
   while not done.wait_until(keep_time(), () => Jobs.is_done()) {
     if tasks.is_canceled() {
@@ -77,5 +92,6 @@ pub fn explore(jobs: [Job], keep_time: fn() -> Duration) -> List<Findings> {
     }
   }
 
+  meter.resume()
   Jobs.collect()
 }

@@ -18,6 +18,7 @@ import ./disk { DiskTree }
 import ./exploring { Findings, Job, deepest_sweep, explore }
 import ./goal { Goal }
 import ./made_up { Shape }
+import ./priority { Meter }
 import ./report { Report }
 import ./saving { Saves, Tray }
 import ./scope { Scope }
@@ -61,13 +62,6 @@ Options is cli.Cli {
   check_ranges as "--check-ranges RUNS"
 }
 
-// Linux derives the priority of a thread's disk reads from this too, unless ionice has set one.
-fn lower_priority() {
-  if ProcessControl.nice(19) is :failed(reason) {
-    io.print_error("treesize: couldn't lower its priority: {reason}")
-  }
-}
-
 // What a core may have open: a sweep's folders, the one that it's moving to, and the runtime's own.
 const files_per_core = deepest_sweep + 4
 const other_files = 16
@@ -92,12 +86,12 @@ fn sample(
   started: MonotonicTime,
 ) -> Bool {
   var goal = Goal.new(options.within / 100.0, settles_branches: options.settle_branches)
-  var next_progress = first_progress
+  var next_progress = first_progress, meter = Meter.new()
   while not goal.is_done(survey) {
     if not tasks.yield_now() { return false }
 
     round = survey.plan(goal.pace(survey))
-    findings = crew.explore(round.jobs, () => {
+    findings = crew.explore(round.jobs, edit meter, () => {
       if options.quiet { return forever }
 
       elapsed = Clock.monotonic() - started
@@ -243,6 +237,8 @@ fn why_not_opened(reason: system.FsError) -> Text {
 // Exits with 1 if a tree's ranges held less than 95% of the time, or none of them settled. Its seed
 // is fixed unless one is given.
 fn check_ranges(runs: Runs, options: Options) -> u8 {
+  if priority.lower() is some(complaint) { io.print_error(complaint) }
+
   within = options.within / 100.0
   seed = options.seed else 1
   var passes = true
@@ -264,13 +260,10 @@ fn check_ranges(runs: Runs, options: Options) -> u8 {
 }
 
 fn main() -> u8 {
-  claim before DiskTree.open(_) { ProcessControl.nice(19) called }
-
   // The thread that answers keeps its starting priority, which it could never get back.
   claim before estimate(_, _) { ProcessControl.nice never called }
 
   options = cli.read<Options>("treesize") catch e { return cli.report(e) }
-  lower_priority()
   fit_cores_to_file_limit()
   if options.check_ranges is some(runs) { return check_ranges(runs, options) }
   estimate(options.folder else panic("Options has one or the other"), options)

@@ -29,18 +29,17 @@ await() {
 for signal in INT:130 TERM:143; do
   : > err
   # A script's background job would otherwise ignore SIGINT.
-  env --default-signal=INT "$PROGRAM" --within 0 top > out 2> err &
+  env --default-signal=INT STET_CORES=3 "$PROGRAM" --within 0 top > out 2> err &
   pid=$!
   await grep -q '^So far' err
   niceness=$(cut -d' ' -f19 "/proc/$pid/stat")
-  eager_threads=$(cut -d' ' -f19 "/proc/$pid"/task/*/stat | grep -cvx 19) || true
+  workers=$(cut -d' ' -f19 "/proc/$pid"/task/*/stat | grep -cx 19) || true
   kill "-${signal%:*}" "$pid"
   code=0
   wait "$pid" || code=$?
 
-  [ "$niceness" = 19 ] || fail "it ran at niceness $niceness"
-  # The runtime starts one thread before main, which only waits for signals.
-  [ "$eager_threads" -le 1 ] || fail "$eager_threads threads weren't at niceness 19"
+  [ "$niceness" = "$(nice)" ] || fail "the thread that answers was at niceness $niceness"
+  [ "$workers" = 3 ] || [ "$niceness" = 19 ] || fail "$workers of 3 workers were at niceness 19"
   [ "$code" = "${signal#*:}" ] || fail "$signal: it exited with $code"
   grep -q '^Interrupted after' out || fail "$signal: there's no report"
   grep -q 'iB (.*settled  *top$' out || fail "$signal: there's no estimate"
