@@ -64,6 +64,7 @@ pub fn run(do_job: concurrent fn(Job) -> Findings, save: cli.File?, lead: concur
 
 fn work(do_job: concurrent fn(Job) -> Findings, is_first: Bool) {
   claim before Jobs.take_next() { ProcessControl.nice(19) called }
+  claim never uses Log  // which may wait for a reader
 
   if priority.lower() is some(complaint) and is_first { io.print_error(complaint) }
   while posted.wait_for_item(() => Jobs.take_next()) is :ok((index, job)) {

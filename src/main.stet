@@ -171,8 +171,9 @@ fn answer(top: [u8], options: Options, started: MonotonicTime, signals: sockets.
   claim before Signals.exit_with_signal(_) { options.save is none or saving.finish returned true }
   claim if saving.finish returned false { result == 3 }
 
-  // A disk that hangs can't hold this up, and nor can a low priority.
+  // A disk that hangs can't hold this up, and nor can an unread standard error or a low priority.
   claim never uses files
+  claim never uses Log
   claim never uses ProcessControl
 
   var survey = Survey.new(

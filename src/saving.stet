@@ -50,6 +50,8 @@ pub fn finish() -> Bool { wait_for(() => Saves.outcome()) }
 
 // The saving thread runs this.
 pub fn serve(file: cli.File) {
+  claim never uses Log  // which may wait for a reader
+
   report = wait_for(() => Saves.posted())
   Saves.finish(tasks.uncanceled(forever, () => save(file, report)))
 }
