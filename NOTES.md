@@ -21,7 +21,7 @@ The owner has decided these, and README.md gives the limits.
 4. A folder that vanished or couldn't be read is reported, never passes for an empty one, and from then on a settled range is for the tree without it.
 5. Nothing behind a symbolic link or on another file system is counted, and nothing in my tree is changed.
 6. Each name of a hard-linked file counts as one file, with an equal share of its size and its space. So while its number of names stays the same, those are never counted more than once, and are counted in full only if all of its names are in the tree and can be read.
-7. All reading of the tree is at niceness 19, and busy programs lose at most 5% of their processor time to it. Once the top is open, a signal or the time limit gets me its best answer so far within 2 s, even if the disk hangs or the machine is busy.
+7. All reading of the tree is at niceness 19, and busy programs lose at most 5% of their processor time to it. Once the top is open, a signal or the time limit gets me its best answer so far within 2 s, even if the disk hangs, the machine is busy or nobody reads standard error.
 8. Once read to its end, a row has just the figures that a full count of that folder alone would give.
 9. At every level, listed rows that are settled hold their true figures 19 times in 20, with rule 2's exceptions, even though they were picked for looking biggest.
 10. A gap marks every listed folder that it takes something from, and no other. That includes a partly read folder inside one that vanishes.
@@ -59,5 +59,7 @@ The owner has decided these, and README.md gives the limits.
 - FILE is looked up by its name again at the end, and the save fails if it's no longer a regular file or a new name. A failed save exits with 3 even after a signal.
 - The saved report is a new file, so other hard links to the old one keep the old report. Another user's file becomes this user's, unless that's root.
 - Standard output and FILE don't wait for each other, but the program ends only when both are done. So if FILE's disk hangs, the report is printed on time, and the program then waits: past the time limit, or for 30 s after a signal.
+- Standard error holds up neither the survey nor the save. The report comes after all that was sent there, unless it takes nothing for a second, or a signal or the time limit has come. Then the report goes ahead, so under a pager that's given both outputs, it can be among the gaps.
+- What standard error hasn't taken waits in memory, outside `--cache`, and the program ends only once it's written, or 30 s after a signal. A running estimate is skipped while the last one is still waiting.
 - A run that's killed as it tries or saves FILE may leave a hidden file beside it, which the next run removes.
 - `--check-ranges` needs at least 20 runs, and exits with 1 if under 95% of a tree's settled ranges held, for any one measure. While that could be chance, it doubles that tree's runs, until it has made 1,000 or more. Each tree is surveyed as usual, as with `--within 0`, and by sampling alone. A check with no settled range says "not checked", which makes it exit with 1 only if all three of a tree's checks say so.

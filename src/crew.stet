@@ -2,10 +2,10 @@
 // the thread that keeps time and reports never makes one, and can leave a job behind.
 import cli
 import cores
-import io
 import tasks
 import unix { ProcessControl }
 import ./exploring { Findings, Job }
+import ./notices { Notices }
 import ./priority { Meter }
 import ./saving
 
@@ -51,13 +51,14 @@ fn Board.collect(edit self) -> List<Findings> { replace(edit @findings, []) }
 const most_threads = 256
 
 // Runs `lead` on this thread, and has a worker for each core do the jobs that it posts. The program
-// then ends with the code that `lead` returns, since a worker may never come back. If the report is
-// to be saved, one more thread does that.
+// then ends with the code that `lead` returns, since a worker may never come back. One more thread
+// writes to standard error, and another saves the report, if it's to be saved.
 pub fn run(do_job: concurrent fn(Job) -> Findings, save: cli.File?, lead: concurrent fn() -> u8) {
-  first_worker = if save is none { 1 } else { 2 }
+  first_worker = if save is none { 2 } else { 3 }
   cores.each(min(first_worker + cores.count(), most_threads), thread => {
     if thread == 0 { tasks.quit(lead()) }
-    if thread == 1 and save is some(file) { return saving.serve(file) }
+    if thread == 1 { return notices.serve() }
+    if thread == 2 and save is some(file) { return saving.serve(file) }
     work(do_job, is_first: thread == first_worker)
   })
 }
@@ -66,7 +67,7 @@ fn work(do_job: concurrent fn(Job) -> Findings, is_first: Bool) {
   claim before Jobs.take_next() { ProcessControl.nice(19) called }
   claim never uses Log  // which may wait for a reader
 
-  if priority.lower() is some(complaint) and is_first { io.print_error(complaint) }
+  if priority.lower() is some(complaint) and is_first { Notices.add(complaint) }
   while posted.wait_for_item(() => Jobs.take_next()) is :ok((index, job)) {
     Jobs.hand_in(index, do_job(job))
   }

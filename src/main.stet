@@ -18,6 +18,7 @@ import ./disk { DiskTree }
 import ./exploring { Findings, Job, deepest_sweep, explore }
 import ./goal { Goal }
 import ./made_up { Shape }
+import ./notices { Backlog, Notices }
 import ./priority { Meter }
 import ./report { Report }
 import ./saving { Saves, Tray }
@@ -64,7 +65,7 @@ Options is cli.Cli {
 
 // What a core may have open: a sweep's folders, the one that it's moving to, and the runtime's own.
 const files_per_core = deepest_sweep + 4
-const other_files = 16
+const other_files = 18
 
 // A folder mustn't become a gap just because the other cores hold all the files that may be open.
 fn fit_cores_to_file_limit() {
@@ -95,13 +96,13 @@ fn sample(
       if options.quiet { return forever }
 
       elapsed = Clock.monotonic() - started
-      if elapsed >= next_progress { io.print_error(report.progress(survey, elapsed)) }
+      if elapsed >= next_progress { Notices.add_estimate(report.progress(survey, elapsed)) }
       while next_progress <= elapsed { next_progress += min(next_progress, longest_progress_gap) }
       next_progress - elapsed
     })
 
     for omission in goal.take_in(edit survey, round, findings) {
-      io.print_error("treesize: {report.describe(omission)}")
+      Notices.add("treesize: {report.describe(omission)}")
       report.add(omission)
     }
   }
@@ -156,11 +157,13 @@ fn deliver(text: Str, is_to_be_saved: Bool) -> Bool {
   if is_to_be_saved { saving.begin(text) }
 
   var is_printed = true
+  notices.make_way()
   tasks.uncanceled(forever, () => io.write_stdout(text)) catch e {
-    _ = io.report(3, "treesize: the report was lost: {e}")
+    Notices.add("treesize: the report was lost: {e}")
     is_printed = false
   }
 
+  notices.resume()
   is_saved = not is_to_be_saved or saving.finish()
   is_printed and is_saved
 }
@@ -170,6 +173,10 @@ fn answer(top: [u8], options: Options, started: MonotonicTime, signals: sockets.
   claim before Signals.exit_with_signal(_) { io.write_stdout returned _ }
   claim before Signals.exit_with_signal(_) { options.save is none or saving.finish returned true }
   claim if saving.finish returned false { result == 3 }
+
+  // It doesn't end with a gap still to be named.
+  claim if succeeds { notices.finish called }
+  claim before Signals.exit_with_signal(_) { notices.finish called }
 
   // A disk that hangs can't hold this up, and nor can an unread standard error or a low priority.
   claim never uses files
@@ -188,7 +195,9 @@ fn answer(top: [u8], options: Options, started: MonotonicTime, signals: sockets.
   heading = if is_done { "Done" } else if received is none { "Out of time" } else { "Interrupted" }
   unsettled_branches = if options.settle_branches { survey.branches.listed_unsettled() } else { 0 }
   text = report.final(survey, heading, Clock.monotonic() - started, unsettled_branches)
-  if not deliver(text, options.save is not none) { return 3 }
+  is_delivered = deliver(text, options.save is not none)
+  notices.finish()
+  if not is_delivered { return 3 }
 
   if received is some(signal) { Signals.exit_with_signal(signal) }
   exit_code(survey.whole, unsettled_branches)
@@ -197,7 +206,7 @@ fn answer(top: [u8], options: Options, started: MonotonicTime, signals: sockets.
 // This ends the program from inside `until_signal`, so it needs a queue to learn which signal came.
 fn answer_and_quit(top: [u8], options: Options, do_job: concurrent fn(Job) -> Findings) -> never {
   started = Clock.monotonic()
-  with Jobs = Board.new(), Saves = Tray.new() {
+  with Jobs = Board.new(), Saves = Tray.new(), Notices = Backlog.new() {
     _ = sockets.until_signal(stop_signals, grace_period, () => {
       sockets.receive_signals(stop_signals, signals => {
         tasks.limit_waits(options.time_limit else forever, () => {

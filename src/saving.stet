@@ -8,6 +8,7 @@ import system
 import tasks
 import unix { FileInfo, Metadata, Process }
 import ./disk { mount_of }
+import ./notices { Notices }
 import ./wording
 
 pub type Tray {
@@ -64,7 +65,7 @@ fn save(file: cli.File, report: Str) -> Bool {
   claim result == (io.save returned _)
 
   replace_with(file.path(), report) catch e {
-    complain(file, "the report wasn't saved: {why(e.reason)}")
+    Notices.add(complaint(file, "the report wasn't saved: {why(e.reason)}"))
     return false
   }
 
@@ -98,7 +99,7 @@ pub fn is_possible(file: cli.File, top: Path) -> Bool {
       io.Error(error) => why(error.reason)
     }
 
-    complain(file, "the report can't be saved there: {problem}")
+    io.print_error(complaint(file, "the report can't be saved there: {problem}"))
     return false
   }
 
@@ -172,6 +173,6 @@ fn why(reason: system.FsError) -> Text {
   }
 }
 
-fn complain(file: cli.File, problem: Str) {
-  io.print_error("treesize: {wording.name(system.raw_name_bytes(file.text()))}: {problem}")
+fn complaint(file: cli.File, problem: Str) -> Text {
+  "treesize: {wording.name(system.raw_name_bytes(file.text()))}: {problem}"
 }
