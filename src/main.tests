@@ -1,9 +1,12 @@
 // These tests run the real main on a simulated machine.
 import file_details
+import sim
 import tasks
 import server/scenarios { CommandResult, HostProcess, main_host, run_command, start_command }
 import ./made_up { MadeUpTree }
 import ./mail { MailTree }
+import ./tally { Facts }
+import ./tree { Obstacle }
 
 fn with_tool(scene: fn()) {
   files: List<(Str, [u8])> = [("top/a/one", "12345"), ("top/b/two", "12"), ("top/b/c/three", "1")]
@@ -444,5 +447,89 @@ test "two runs that save at once both succeed, and the file holds one whole repo
       expect runs.all(run => run.wait_for_exit(1m) == 0)
       expect runs.any(run => files_in_out() == [("out/r.txt", run.stdout())])
     })
+  })
+}
+
+// The surrounding tree, but with this many names in any folder that's listed, and then more.
+type FloodedTree { names_left: Int, hangs: Bool }
+
+FloodedTree is Tree {
+  fn go_to_top(self) -> Facts fails Obstacle { Tree.go_to_top() }
+  fn enter(self, names: [u8]) -> Facts fails Obstacle { Tree.enter(names) }
+
+  fn step_in(self, name: [u8], inspected: Facts?) -> Facts fails Obstacle {
+    Tree.step_in(name, inspected)
+  }
+
+  fn step_out(self) { Tree.step_out() }
+  fn inspect(self, name: [u8]) -> Facts fails Obstacle { Tree.inspect(name) }
+  fn confirm(self) fails Obstacle { Tree.confirm() }
+
+  // The last of those names come just as the run is cut short, or else the next call hangs.
+  fn list_more(edit self, _from_start: Bool) -> List<unix.Entry> fails Obstacle {
+    if @names_left == 0 { sim.block_core(5m) }
+    count = min(@names_left, 1000)
+    @names_left -= count
+    if @names_left == 0 and not @hangs { sim.block_core(5.1s) }
+    List.filled(count, unix.Entry { name: copy "f0".bytes, kind: :file })
+  }
+}
+
+// Surveys the mail tree, in which the first folder that one job lists is flooded.
+fn main_with_a_flood() -> u8 {
+  options = cli.read<Options>("treesize") catch e { return cli.report(e) }
+  top = system.raw_name_bytes((options.folder else panic("it's given")).text())
+  [job_number, names, hangs] = top.split(',').map(word => word.to_int() else panic("a number"))
+    else panic("the folder's name gives these")
+
+  tree = MailTree.new(mail.usual_users())
+  with Hang = Countdown { jobs_before: job_number } {
+    answer_and_quit("top", options, job => {
+      with Tree = copy tree {
+        if not Hang.is_due() { return explore(job) }
+        with Tree = FloodedTree { names_left: names, hangs: hangs == 1 } { explore(job) }
+      }
+    })
+  }
+}
+
+fn report_on_flood(job_number: Int, names: Int, hangs: Bool) -> (Text, Int?) {
+  options = "-q --plain -w 1 -d 3 -n 1000 -t 5s --seed 1"
+  run = start_command("{options} {job_number},{names},{if hangs { 1 } else { 0 }}")
+  code = run.wait_for_exit(7s)
+  (run.stdout(), code)
+}
+
+fn table_of(report: Str) -> List<List<Text>> {
+  report.cut_text("\n\n").0.lines()[2..].map(line => line.words().map(word => copy word))
+}
+
+// The whole tree has about 800,000 files, and has settled by the last of these jobs.
+test "from 10,000 names, a partly listed folder is named, and unsettles just the rows that it's 5% of"
+    with scenarios {
+  set_time_limit(300s)
+  job_number = each(1, 40, 700, 3000)
+  scenarios.run(main_with_a_flood, autostart: false, () => {
+    (unnamed, unnamed_code) = report_on_flood(job_number, 9_999, false)
+    expect not unnamed.contains("may leave") and (unnamed_code == 0) == (job_number == 3000)
+
+    for (names, hangs) in [(10_000, false), (12_000, true), (60_000, false)] {
+      (report, code) = report_on_flood(job_number, names, hangs)
+      (_, some(rest)) = report.cut_text("{names.with_commas()} names of ") else panic("no note")
+      (folder, some(warning)) = rest.lines()[0].cut(',') else panic("no warning")
+      expect warning.ends_with("the figures may leave it out.") and not report.contains("gap")
+
+      var rows = table_of(unnamed)
+      for edit row in rows {
+        if row.size < 8 or not "{folder}/".starts_with("{row[7]}/") { continue }
+        if row[4].to_int() is some(files) and names * 20 <= files { continue }
+
+        for at in [1, 3, 5] { row[at] = "{row[at].cut('-').0}-?)" }
+        row[6] = "unsettled"
+      }
+
+      expect table_of(report) == rows
+      expect (code == 0) == (job_number == 3000 and names < 40_000) and (code == 0 or code == 4)
+    }
   })
 }
