@@ -1,6 +1,7 @@
 # Notes
 
 ## Open questions about the spec
+- **Is a folder named if its listing hangs after 10,000 names?** The ticket says that a partly listed folder is named, and that a call that hangs is treated as before. A hung worker can't be told from one that a busy machine has starved, so the folder is named in both cases. The rest is as before: the job is left behind, and isn't a gap.
 - **May `--save` write inside the tree that's being surveyed?** The ticket allows any regular file or new name, but rule 5 says that nothing in the tree is changed. Rule 5 is taken to outrank it. So such a FILE is refused with exit code 2, as in `treesize --save report.txt .`. One on another file system below the top isn't in the tree, and is allowed.
 
 The owner has decided these, and README.md gives the limits.
@@ -15,7 +16,7 @@ The owner has decided these, and README.md gives the limits.
 - A run with neither `--depth` nor `--settle-branches` may give a wider range than it used to, where rule 9 needs that.
 
 ## Rules that must always hold
-1. The estimate doesn't lean high or low, however lopsided the tree is and wherever the run is cut short, except that no figure goes below what has been counted, even where that lifts the average. It tends to get better the more has been read, and a tree that's read to the end gets its exact count.
+1. The estimate doesn't lean high or low, however lopsided the tree is and wherever the run is cut short, except that no figure goes below what has been counted, even where that lifts the average, and that a folder whose listing is cut short may be left out. From 10,000 listed names, the report names such a folder and gives that number. It tends to get better the more has been read, and a tree that's read to the end gets its exact count.
 2. A range that's called settled holds the true figure at least 19 times in 20, unless some of the data is in places too rare for the descents to have met several times, or the tree changes without a report, as above. No range goes below what has already been counted.
 3. While a few descents dominate the total, I'm told that it's unsettled, and the program doesn't stop by itself.
 4. A folder that vanished or couldn't be read is reported, never passes for an empty one, and from then on a settled range is for the tree without it.
@@ -48,6 +49,7 @@ The owner has decided these, and README.md gives the limits.
 - Folders side by side go by allocated space, then by apparent size, both in whole bytes, and then by the bytes of the name. Links, mount points and folders that couldn't be read at all get no row, and nor does a folder that's mounted over when it's partly read.
 - "No descent reached" counts the unreached folders directly inside the top, or inside a listed branch above the deepest level. Where a wide folder's listing doesn't say which names are folders, it leaves out those that haven't been inspected, though `--settle-branches` reaches them.
 - After 200 descents, and once they seem to have read half of the tree, it also counts parts outright if that looks quicker than settling, as it always does with `--within 0`. Descents still do about a third of the reading, except in a long, thin chain of folders, and the number in the report leaves the counting out.
+- A partly listed folder that the report names isn't a gap, and isn't among those that no descent reached. If its listed names are over 5% of the files estimated for a row that contains it, that row is unsettled, and its ranges end in `?`. Each such folder is judged by itself. If it's the top, the figures are "unknown".
 - An interrupted round's descents aren't used as samples, though what they read is counted.
 - Each branch is estimated separately, so the branches needn't add up to the whole.
 - Running estimates come after 1 s, and then at gaps that double up to a minute. They keep that schedule to within 2 s, even while a call hangs. Their figures change only between rounds, so on a slow disk they may repeat.

@@ -200,6 +200,16 @@ pub fn Branches.allow_for_missed(edit self, rise: Rise) {
   @edit_outward(rise.outer, open => open.scope.allow_for_missed(rise.amounts))
 }
 
+// Tells each open branch that's above the folder at this path.
+pub fn Branches.allow_for_part_listed(edit self, path: [u8], names: Int) {
+  var folder: u32? = none
+  for name in path.split('/') {
+    node = @inside(folder).open.keys().first_where(node => @open[node].name == name) else return
+    @open[node].scope.allow_for_part_listed(names)
+    folder = node
+  }
+}
+
 // An open branch's node, or a finished one's position in its shortlist.
 type Place = open(u32) | finished(Int)
 

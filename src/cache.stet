@@ -161,6 +161,23 @@ pub fn Cache.unread_folders_in(self, branch: u32?) -> Int {
   })
 }
 
+// Passes on the path of each of those names, and whether it's known to be a folder's.
+pub fn Cache.each_unread_name_in(self, branch: u32?, add: fn([u8], Bool)) {
+  for siblings in @unreached_in(branch).chunks_by(spot => spot.node) {
+    var path = @path(siblings[0].node)
+    if not path.is_empty() { path.push('/') }
+
+    start = path.size
+    for spot in siblings {
+      for name in @name(spot).split('/') {
+        path.truncate(start)
+        path.extend(name)
+        add(path, @unread_part(spot) != :unknown_batch)
+      }
+    }
+  }
+}
+
 // Returns up to this many unread parts, in the order of a depth-first walk.
 pub fn Cache.first_unread(self, wanted: Int) -> List<Spot> {
   var spots = List<Spot>(), waiting: List<Spot> = [Spot { node: root, position: 0 }]

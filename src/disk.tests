@@ -90,6 +90,6 @@ test "a folder that's removed while it's open isn't taken for an empty one" {
   with Tree = DiskTree.open("top") {
     facts = Tree.enter("a")
     io.remove_tree("top/a")
-    expect read_folder(facts) fails Obstacle.vanished
+    expect read_folder(facts, "") fails Obstacle.vanished
   }
 }

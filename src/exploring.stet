@@ -181,7 +181,7 @@ fn Explorer.read(edit self, folder: Facts?, batch: [u8]) -> Reading? {
   claim @unnamed_gaps() + gaps_read(result) == (old self).unnamed_gaps()
 
   reading = (if folder is some(facts) {
-    read_folder(facts)
+    read_folder(facts, @path)
   } else {
     read_batch(batch)
   }) catch failure {

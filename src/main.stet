@@ -17,6 +17,7 @@ import ./crew { Board, Jobs }
 import ./disk { DiskTree }
 import ./exploring { Findings, Job, deepest_sweep, explore }
 import ./goal { Goal }
+import ./listings { Listings }
 import ./made_up { Shape }
 import ./notices { Backlog, Notices }
 import ./priority { Meter }
@@ -105,6 +106,8 @@ fn sample(
       Notices.add("treesize: {report.describe(omission)}")
       report.add(omission)
     }
+
+    survey.allow_for_part_listed(Listings.unfinished())
   }
 
   true

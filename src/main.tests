@@ -451,7 +451,7 @@ test "two runs that save at once both succeed, and the file holds one whole repo
 }
 
 // The surrounding tree, but with this many names in any folder that's listed, and then more.
-type FloodedTree { names_left: Int, hangs: Bool }
+type FloodedTree { names_left: Int }
 
 FloodedTree is Tree {
   fn go_to_top(self) -> Facts fails Obstacle { Tree.go_to_top() }
@@ -465,17 +465,17 @@ FloodedTree is Tree {
   fn inspect(self, name: [u8]) -> Facts fails Obstacle { Tree.inspect(name) }
   fn confirm(self) fails Obstacle { Tree.confirm() }
 
-  // The last of those names come just as the run is cut short, or else the next call hangs.
+  // The last of those names come just after the time limit.
   fn list_more(edit self, _from_start: Bool) -> List<unix.Entry> fails Obstacle {
-    if @names_left == 0 { sim.block_core(5m) }
     count = min(@names_left, 1000)
     @names_left -= count
-    if @names_left == 0 and not @hangs { sim.block_core(5.1s) }
+    if @names_left == 0 { sim.block_core(4.1s) }
     List.filled(count, unix.Entry { name: copy "f0".bytes, kind: :file })
   }
 }
 
-// Surveys the mail tree, in which the first folder that one job lists is flooded.
+// Surveys the mail tree, in which the first folder that one job lists is flooded. That job may
+// then hang.
 fn main_with_a_flood() -> u8 {
   options = cli.read<Options>("treesize") catch e { return cli.report(e) }
   top = system.raw_name_bytes((options.folder else panic("it's given")).text())
@@ -487,7 +487,11 @@ fn main_with_a_flood() -> u8 {
     answer_and_quit("top", options, job => {
       with Tree = copy tree {
         if not Hang.is_due() { return explore(job) }
-        with Tree = FloodedTree { names_left: names, hangs: hangs == 1 } { explore(job) }
+
+        _ = tasks.sleep(1s)  // The rest of the round goes first, so that each run reads the same.
+        findings = with Tree = FloodedTree { names_left: names } { explore(job) }
+        if hangs == 1 { _ = tasks.uncanceled(forever, () => tasks.sleep(5m)) }
+        findings
       }
     })
   }
@@ -508,12 +512,12 @@ fn table_of(report: Str) -> List<List<Text>> {
 test "from 10,000 names, a partly listed folder is named, and unsettles just the rows that it's 5% of"
     with scenarios {
   set_time_limit(300s)
-  job_number = each(1, 40, 700, 3000)
+  (job_number, hangs) = each((1, false), (40, true), (700, false), (3000, false), (3000, true))
   scenarios.run(main_with_a_flood, autostart: false, () => {
-    (unnamed, unnamed_code) = report_on_flood(job_number, 9_999, false)
+    (unnamed, unnamed_code) = report_on_flood(job_number, 9_999, hangs)
     expect not unnamed.contains("may leave") and (unnamed_code == 0) == (job_number == 3000)
 
-    for (names, hangs) in [(10_000, false), (12_000, true), (60_000, false)] {
+    for names in [10_000, 12_000, 60_000] {
       (report, code) = report_on_flood(job_number, names, hangs)
       (_, some(rest)) = report.cut_text("{names.with_commas()} names of ") else panic("no note")
       (folder, some(warning)) = rest.lines()[0].cut(',') else panic("no warning")

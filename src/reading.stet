@@ -2,6 +2,7 @@
 // batches, which a descent chooses among just as it does among subfolders.
 import tasks
 import unix
+import ./listings { Listings }
 import ./tally { Facts, Tally }
 import ./tree { Obstacle, Tree }
 
@@ -103,8 +104,8 @@ pub fn read_batch(names: [u8]) -> Reading {
   reading
 }
 
-// Lists the folder that the cursor is in, whose own facts are given.
-pub fn read_folder(facts: Facts) -> Reading {
+// Lists the folder that the cursor is in, whose own facts and path are given.
+pub fn read_folder(facts: Facts, path: [u8]) -> Reading {
   claim if succeeds { result.unnamed_gaps() == 0 }
 
   stop_if_interrupted()
@@ -119,7 +120,7 @@ pub fn read_folder(facts: Facts) -> Reading {
   if has_ended {
     for entry in take entries { reading.inspect(take entry.name) }
   } else {
-    reading.list_wide_folder(entries)
+    reading.list_wide_folder(entries, path)
   }
 
   // If a name was still there after the listing had ended, then so was the folder.
@@ -129,19 +130,25 @@ pub fn read_folder(facts: Facts) -> Reading {
 
 // Goes on from a wide folder's first entries. Subfolders are batched apart from files, so that a
 // few of them can't get lost among a million files.
-fn Reading.list_wide_folder(edit self, take first_entries: List<unix.Entry>) {
+fn Reading.list_wide_folder(edit self, take first_entries: List<unix.Entry>, path: [u8]) {
   var folders = Group { of_folders: true }, files = Group { of_folders: false }
-  var entries = first_entries
+  var entries = first_entries, listed = 0
   while not entries.is_empty() {
     for entry in entries {
       if entry.kind is :folder { folders.add(entry.name) } else { files.add(entry.name) }
       if entry.kind is :unknown { files.has_unknown_kinds = true }
     }
 
+    listed += entries.size
+    Listings.record(path, listed)
     stop_if_interrupted()
-    entries = Tree.list_more(false)
+    entries = Tree.list_more(false) catch obstacle {
+      Listings.end(path)
+      fail obstacle
+    }
   }
 
+  Listings.end(path)
   @inspect_or_put_off(folders)
   @inspect_or_put_off(files)
 }

@@ -14,7 +14,7 @@ test "a small folder is read at once, and a link counts as a file" {
   Fs.write_file("top/sub/deeper", "not read yet")
   file_details.make_symlink("sub", "top/link")
   with Tree = DiskTree.open("top") {
-    reading = read_folder(Tree.go_to_top())
+    reading = read_folder(Tree.go_to_top(), "")
     expect reading.tally.files == 3 and reading.tally.amount(:apparent) == 9.0
     expect reading.subfolders.map(subfolder => subfolder.name.utf8_lossy()) == ["sub"]
     expect reading.groups.is_empty() and reading.left_out.is_empty()
@@ -26,7 +26,7 @@ test "a wide folder's batches hold each file once, and its subfolders aren't amo
   write_files(count)
   io.make_folders("top/sub")
   with Tree = DiskTree.open("top") {
-    reading = read_folder(Tree.go_to_top())
+    reading = read_folder(Tree.go_to_top(), "")
     expect reading.subfolders.size == 1
     expect reading.groups.all(group => group.batches.all(batch => batch.count <= batch_size))
 
@@ -42,7 +42,7 @@ test "a wide folder's batches hold each file once, and its subfolders aren't amo
 test "a file that vanishes between the listing and its batch is a gap" {
   write_files(batch_size + 1)
   with Tree = DiskTree.open("top") {
-    [group] = read_folder(Tree.go_to_top()).groups else panic("it has only files")
+    [group] = read_folder(Tree.go_to_top(), "").groups else panic("it has only files")
     io.remove("top/7")
     readings = group.batches.map(batch => read_batch(group.names_in(batch)))
     expect readings.sum(reading => reading.tally.files) == batch_size
@@ -56,7 +56,7 @@ test "a mount point is reported, but isn't a gap" {
   Fs.write_file("top/other/file", "abc")
   Fs.mount("top/other")
   with Tree = DiskTree.open("top") {
-    reading = read_folder(Tree.go_to_top())
+    reading = read_folder(Tree.go_to_top(), "")
     expect reading.left_out == [LeftOut { name: copy "other".bytes, obstacle: :mount_point }]
     expect reading.subfolders.is_empty() and reading.tally.gaps == 0
   }
@@ -65,6 +65,17 @@ test "a mount point is reported, but isn't a gap" {
 test "reading stops when the time has run out" {
   write_files(1)
   with Tree = DiskTree.open("top") {
-    expect tasks.within(0s, () => read_folder(Tree.go_to_top())) fails Interrupted {}
+    expect tasks.within(0s, () => read_folder(Tree.go_to_top(), "")) fails Interrupted {}
+  }
+}
+
+test "a long listing that ends or fails isn't taken for one that was cut short" {
+  entries = List.filled(10_000, unix.Entry { name: copy "file".bytes, kind: :file })
+  Fs.write_file("top/file", "abc")
+  with Tree = DiskTree.open("top") {
+    FileInfo.read_names.answer_next(:ok(entries))
+    FileInfo.read_names.answer_next(each(:ok([]), :failed(:other)))
+    _ = read_folder(Tree.go_to_top(), "") catch _ {}
+    expect FileInfo.read_names.calls.size == 2 and Listings.unfinished().is_empty()
   }
 }

@@ -111,6 +111,7 @@ fn counted(count: Int, noun: Str) -> Text {
 fn unsettled_note(whole: Scope) -> Text? {
   doubt = try Doubt.all.first_where(doubt => has_doubt(whole, doubt))
   reason = match doubt {
+    :part_listed => "a big folder was only partly listed"
     :too_few_descents => "there have been too few descents"
     :too_few_since_loss => "there have been too few descents since part of the tree was lost"
     :dominated => "a few descents dominate the total"
@@ -156,6 +157,11 @@ fn Report.notes(self, survey: Survey, unsettled_branches: Size = 0) -> List<Text
     notes.push("Listed branches that are unsettled: {unsettled_branches.with_commas()}.")
   }
 
+  for folder in survey.part_listed {
+    names = "{counted(folder.names, "name")} of {@full_path(folder.path)}"
+    notes.push("The run ended after listing {names}, but not all, so the figures may leave it out.")
+  }
+
   if whole.counted.gaps > 0 {
     more = if whole.is_finished { "" } else { ", and unread parts may have more" }
     notes.push(
@@ -168,10 +174,10 @@ fn Report.notes(self, survey: Survey, unsettled_branches: Size = 0) -> List<Text
     notes.push("Skipped:" + @listing(@mount_points, @mount_point_count))
   }
 
-  unread = survey.unread_branches()
-  if unread > 0 {
+  unreached = survey.unreached_branches()
+  if unreached > 0 {
     noun = if survey.cache.levels == 1 { "top-level folder" } else { "folder" }
-    notes.push("No descent reached {counted(unread, noun)}, so a big branch may not be listed.")
+    notes.push("No descent reached {counted(unreached, noun)}, so a big branch may not be listed.")
   }
 
   if not whole.is_finished { notes.push(range_note) }

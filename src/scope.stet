@@ -10,6 +10,7 @@ pub type Scope {
   descents_dropped: Int = 0,                                                      // by restarts
   descents_to_settle: Int,
   rivals: F64 = 1.0,
+  is_in_doubt: Bool = false,  // since a big folder in it was only partly listed
 }
 
 pub fn Scope.new(descents_to_settle: Int) -> Scope { Scope { descents_to_settle } }
@@ -23,10 +24,13 @@ pub fn Scope.estimate(self, measure: Measure) -> Estimate {
   }
 
   claim if not @is_finished and @series[Int(measure)].is_dominated() { result.doubt is not none }
+  claim if not @is_finished and @is_in_doubt { result.doubt is not none and result.high is none }
 
   counted = @counted.amount(measure)
   if @is_finished { return Estimate.exact(counted) }
-  @series[Int(measure)].estimate(counted, @descents_to_settle, @rivals)
+
+  estimate = @series[Int(measure)].estimate(counted, @descents_to_settle, @rivals)
+  if @is_in_doubt { Estimate { ..estimate, high: none, doubt: :part_listed } } else { estimate }
 }
 
 pub fn Scope.figures(self) -> Amounts {
@@ -76,4 +80,10 @@ pub fn Scope.allow_for_missed(edit self, missed: Amounts) {
   claim @counted == old @counted and @descents() == (old self).descents()
 
   for at, amount in missed { @series[at].allow_for_missed(amount) }
+}
+
+// Records that the run ended when this many names of a folder in it had been listed. No descent
+// stands for that folder, so if they're over 5% of the files, there's no saying how big it all is.
+pub fn Scope.allow_for_part_listed(edit self, names: Int) {
+  if F64(names) * 20.0 > @estimate(:files).value { @is_in_doubt = true }
 }

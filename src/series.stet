@@ -72,6 +72,7 @@ pub fn Series.new() -> Series { Series {} }
 
 // Why an estimate is unsettled.
 pub type Doubt =
+  | part_listed  // the run ended while a big folder was being listed
   | too_few_descents
   | too_few_since_loss
   | dominated

@@ -11,6 +11,7 @@ import ./branches { Branches, Rise, open_branch_bytes }
 import ./cache { Abandoned, Arrival, Cache, Levels, Spot }
 import ./exploring { Findings, Finds, Holder, Job, Omission, Sample, Visit, gaps_in, total }
 import ./listing { Listing }
+import ./listings { PartListed }
 import ./scope { Scope }
 import ./series { Series }
 import ./tally { Amounts, Field, Tally }
@@ -23,7 +24,8 @@ pub type Survey {
   pub readonly whole: Scope = Scope.new(descents_to_settle_tree),
   pub readonly cache: Cache,
   pub readonly branches: Branches,
-  pub readonly descents_effort: Int = 0,  // what the descents have read
+  pub readonly descents_effort: Int = 0,            // what the descents have read
+  pub readonly part_listed: List<PartListed> = [],  // when the run was cut short
   aimed_descents: Int = 0,
   whole_effort: Series = Series.new(),  // of reading the whole tree
   room: Int = 1,  // how many descents the next round can have without crowding
@@ -72,10 +74,38 @@ pub fn Survey.next_descents(self) -> Int {
   }
 }
 
+// Returns the top, as none, and the open branches whose subfolders are listed.
+fn Survey.folders_with_lists(self) -> List<u32?> {
+  var folders: List<u32?> = [none]
+  for node in @branches.listed_open(@cache.levels - 1) { folders.push(node) }
+  folders
+}
+
 // Counts the unread folders that could have been listed.
 pub fn Survey.unread_branches(self) -> Int {
-  @cache.unread_folders_in(none)
-    + @branches.listed_open(@cache.levels - 1).sum(node => @cache.unread_folders_in(node))
+  @folders_with_lists().sum(folder => @cache.unread_folders_in(folder))
+}
+
+// Counts those of them that no descent has reached.
+pub fn Survey.unreached_branches(self) -> Int {
+  var unreached = 0
+  for folder in @folders_with_lists() {
+    @cache.each_unread_name_in(folder, (path, is_folder) => {
+      if is_folder and not @part_listed.any(inner => inner.is_within(path)) { unreached += 1 }
+    })
+  }
+
+  unreached
+}
+
+// Records the listings that were cut short. Call it after the round has been taken in.
+pub fn Survey.allow_for_part_listed(edit self, take folders: List<PartListed>) {
+  for folder in folders {
+    @whole.allow_for_part_listed(folder.names)
+    @branches.allow_for_part_listed(folder.path, folder.names)
+  }
+
+  @part_listed = folders
 }
 
 // Estimates the effort of reading the rest of the tree.

@@ -30,11 +30,13 @@ make_files("spool/queue", 100_000)
 
 # Each call lists about 150 names, so all of them would take 7 s.
 slow_queue = ["-P", os.path.abspath("spool/queue"), "-e", "trace=getdents64", "-e", "inject=getdents64:delay_enter=10ms"]
-report, code = survey("-t 5s spool", STRACE + slow_queue)
+report, code = survey("-t 5s -n 101 spool", STRACE + slow_queue)
 note = re.search(r"([\d,]+) names of spool/queue\b.* the figures may leave it out", report)
 assert note and 10_000 <= int(note[1].replace(",", "")) < 100_000, report
 assert re.fullmatch(r"(\d+ \(\d+-\?\) +){3}unsettled +spool", report.splitlines()[2]), report
 assert "gap" not in report and "too few descents" not in report and code == 4, report
+rows = len(re.findall(r" spool/user\d+$", report, re.M))
+assert f"No descent reached {100 - rows} top-level folders" in report, report
 
 report, code = survey("-w 0 spool")
 assert report.splitlines()[2].split()[2:] == ["100100", "exact", "spool"], report
