@@ -4,6 +4,7 @@ import ./pruned { PrunedTree }
 import ./rounds
 import ./survey { Pace, Survey }
 import ./tree { Tree }
+import ./wide { WideTree }
 
 // Returns the final scope, and the number of descents after which it was last not good enough.
 fn run(shape: Shape, folders: Int, within: F64, may_sweep: Bool = true) -> (Scope, Int) {
@@ -213,4 +214,22 @@ test "on any lopsided tree, the answer gets better as it reads, and doesn't lean
       expect late_error <= 0.06 and late_width <= 0.35
     }
   }
+}
+
+// Returns what a run's reading cost, and checks its count if it makes one.
+fn cost_of_run(take tree: WideTree, files: Int, take survey: Survey, take goal: Goal) -> Int {
+  with Tree = edit tree {
+    while not goal.is_done(survey) { _ = goal.advance(edit survey, explore_in_turn) }
+  }
+
+  if survey.whole.is_finished { expect survey.whole.counted.files == files }
+  tree.cost()
+}
+
+test "wide folders that fill the cache don't make a run cost over twice a plain count" {
+  set_time_limit(120s)
+  tree = WideTree.new([20], 20_000)
+  count = cost_of_run(tree, 400_000, Survey.new(1, 20, 0), Goal.new(0.0))
+  expect cost_of_run(tree, 400_000, Survey.new(1, 20, 4 << 20), Goal.new(each(0.1, 0.0)))
+    <= 2 * count
 }
