@@ -1,3 +1,4 @@
+import random
 import ./exploring { explore_in_turn }
 import ./made_up { MadeUpTree, Shape }
 import ./pruned { PrunedTree }
@@ -232,4 +233,25 @@ test "wide folders that fill the cache don't make a run cost over twice a plain 
   count = cost_of_run(tree, 400_000, Survey.new(1, 20, 0), Goal.new(0.0))
   expect cost_of_run(tree, 400_000, Survey.new(1, 20, 4 << 20), Goal.new(each(0.1, 0.0)))
     <= 2 * count
+}
+
+// The folders at any level may be the wide ones, and the cache holds from none to all of the names.
+test "whatever the tree's shape and the cache's size, no run costs over twice a plain count" {
+  set_time_limit(300s)
+  seed = each(0..40)
+  var rng = random.new(seed), subfolders = List<Int>(), files = 60_000
+  while files >= 4 and (subfolders.is_empty() or rng.chance(0.5)) {
+    width = min([2, 5, 12, 40, 600, 6000][rng.below(6)], files / 2)
+    subfolders.push(width)
+    files /= width
+  }
+
+  var total = files
+  for width in subfolders { total *= width }
+
+  tree = WideTree.new(subfolders, files)
+  count = cost_of_run(tree, total, Survey.new(seed, 10, 0), Goal.new(0.0))
+  survey = Survey.new(seed, 10, 20_000 << rng.below(8), levels: [1, 3][rng.below(2)])
+  goal = Goal.new([0.1, 0.0][rng.below(2)], settles_branches: rng.chance(0.3))
+  expect cost_of_run(tree, total, survey, goal) <= 2 * count
 }
