@@ -53,7 +53,7 @@ The owner has decided these, and README.md gives the limits.
 - An interrupted round's descents aren't used as samples, though what they read is counted.
 - Each branch is estimated separately, so the branches needn't add up to the whole.
 - Running estimates come after 1 s, and then at gaps that double up to a minute. They keep that schedule to within 2 s, even while a call hangs. Their figures change only between rounds, so on a slow disk they may repeat.
-- `--cache` is approximate, and one folder's names are always held whole. It leaves out the round in hand, which usually takes a few MiB, but holds the names of up to a few hundred wide folders. From three quarters full, descents are mostly forgotten and at least half the work is counting, and over the limit all of it is. Counting may then begin before half of the tree has been read, and descents are fewer, so the estimate improves more slowly. It covers the deeper branches, but those that may be listed are always kept.
+- `--cache` is approximate, and one folder's names are always held whole. It leaves out the round in hand, which usually takes a few MiB, but holds the names of up to a few hundred wide folders. From three quarters full, descents are mostly forgotten and each round also counts, and over the limit it only counts. It also only counts while the forgotten reading, with its listing, comes to over half of a full count plus a quarter of what has been counted. So no cache size takes over twice as long as a count with `--cache 1`. Counting may then begin before half of the tree has been read, and descents are fewer, so the estimate improves more slowly. It covers the deeper branches, but those that may be listed are always kept.
 - With no signal or time limit, it waits for a call that hangs, and reads no more than the rest of that round meanwhile. After a signal or the limit, it waits only half a second more. The job that made the call is then left behind, and all of its parts stay unread: they aren't gaps, and nothing that contains them is `exact`.
 - Opening the top, adding up what was read, and writing and saving the report keep the starting priority. If the adding up has to share a processor, the run rests between rounds, so that it takes about a sixtieth of the machine's time.
 - A second Ctrl-C ends the program with no report, and so does an output that takes nothing for 30 s after a signal.

@@ -116,7 +116,22 @@ const sweeping_per_forgotten_descent = batch_size
 const parts_to_share = 32
 const most_sweeping = 128_000
 
+// Reading that's forgotten brings the end no nearer, and a descent may list a whole wide folder. So
+// it may come to half of a full count, and to another quarter of what has been counted. That lets
+// most estimates settle unhindered, and keeps a whole run under twice the effort of a count.
+fn has_forgotten_too_much(survey: Survey) -> Bool {
+  counted = F64(survey.whole.counted.effort())
+  F64(survey.forgotten_effort) > (counted + survey.effort_left()) / 2.0 + counted / 4.0
+}
+
+// Each of a sweep's jobs may add a wide folder's names to the cache, so this makes just a few.
+const sweeping_to_catch_up = 16_000
+
 pub fn Goal.pace(self, survey: Survey) -> Pace {
+  if survey.is_nearly_full() and has_forgotten_too_much(survey) {
+    return Pace { descents: 0, sweeping: sweeping_to_catch_up }
+  }
+
   if not @aims.is_empty() {
     per_descent = if survey.is_nearly_full() { sweeping_per_forgotten_descent } else { 0 }
     return Pace {

@@ -1,6 +1,6 @@
 // What a folder that has been read still has in it, and the odds of turning to each of those parts.
 import random
-import ./reading { Batch, Group, Reading }
+import ./reading { Batch, Group, Reading, batch_size }
 import ./tally { Amounts }
 
 // Only a folder is a level of the real tree. A group holds a wide folder's batches.
@@ -89,6 +89,17 @@ pub fn Listing.of_group(take group: Group) -> Listing {
 pub fn Listing.name(self, position: Int) -> [u8] {
   child = @children[position]
   @names[child.name_at..child.name_at + Int(child.name_size)]
+}
+
+// Listing this many names takes no longer than inspecting one.
+const listed_per_inspected = 8
+
+// Roughly how long it took to find its children, as in Tally.effort.
+pub fn Listing.effort(self) -> Int {
+  @children.sum(child => {
+    is_batch = child.progress is :unread(:folder_batch | :file_batch | :unknown_batch)
+    if is_batch { batch_size / listed_per_inspected } else { 1 }
+  })
 }
 
 // Returns each child's weight in the draw, given what each seems to have left. One share is spread

@@ -25,6 +25,7 @@ pub type Survey {
   pub readonly cache: Cache,
   pub readonly branches: Branches,
   pub readonly descents_effort: Int = 0,            // what the descents have read
+  pub readonly forgotten_effort: Int = 0,           // of reading that will have to be done again
   pub readonly part_listed: List<PartListed> = [],  // when the run was cut short
   aimed_descents: Int = 0,
   whole_effort: Series = Series.new(),  // of reading the whole tree
@@ -427,6 +428,9 @@ fn Survey.gather_all(edit self, round: Round, take all_findings: List<Findings>)
     } else if round.jobs[index] is :descend(arrival, _, _, _) {
       // The subfolders that it inspected will have to be inspected again.
       @descents_effort += findings.visits.sum(visit => visit.listing.children.size)
+      @forgotten_effort += findings.visits.sum(
+        visit => visit.tally.effort() + visit.listing.effort()
+      )
       for sample in findings.samples {
         harvest.add_sample(@cache.branch(arrival.spot.node), sample)
       }
