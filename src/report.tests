@@ -2,10 +2,13 @@ import file_details
 import io
 import system { FakeDisk }
 import ./disk { DiskTree }
+import ./exploring { explore_in_turn }
+import ./goal { Goal }
 import ./made_up { MadeUpTree }
 import ./pruned { PrunedTree }
 import ./rounds { descend }
 import ./tree { Tree }
+import ./wide { WideTree }
 
 with Fs, Disk, FileInfo, FileControl = FakeDisk.new()
 
@@ -130,4 +133,27 @@ test "the note leaves out the unreached folders in a branch that isn't listed" {
 
   folders_read = survey.branches.listed()[0].scope.counted.folders
   expect survey.unread_branches() == 301 - folders_read
+}
+
+// Returns the numbers of folders that the report says no descent reached, and says were forgotten.
+fn folders_without_rows(survey: Survey) -> (Int, Int) {
+  var unreached = 0, forgotten = 0
+  for note in Report.new("top", :plain).notes(survey) {
+    number = note.words().filter_map(word => word.replace(",", "").to_int()).first() else continue
+    if note.starts_with("No descent reached") { unreached = number }
+    if note.contains("forgotten") and note.contains("a larger --cache") { forgotten = number }
+  }
+
+  (unreached, forgotten)
+}
+
+test "wide folders that a full cache has forgotten aren't called unreached" {
+  var survey = Survey.new(each(0..10), 20, 1 << 20), goal = Goal.new(0.1)
+  var tree = WideTree.new([20], 5000)
+  while tree.folders_listed.size < 21 {
+    with Tree = edit tree { _ = goal.advance(edit survey, explore_in_turn) }
+  }
+
+  rows = survey.branches.listed().size
+  expect rows < 20 and folders_without_rows(survey) == (0, 20 - rows)
 }
