@@ -1,5 +1,6 @@
 import file_details
 import io
+import random
 import system { FakeDisk }
 import ./disk { DiskTree }
 import ./exploring { explore_in_turn }
@@ -156,4 +157,36 @@ test "wide folders that a full cache has forgotten aren't called unreached" {
 
   rows = survey.branches.listed().size
   expect rows < 20 and folders_without_rows(survey) == (0, 20 - rows)
+}
+
+// The tree itself knows which folders have been read, whatever the cache has kept of them.
+test "at any time, each folder that could be listed has a row, or is rightly called unreached or forgotten" {
+  set_time_limit(120s)
+  var rng = random.new(each(0..30))
+  widths = [[4, 4, 4], [600, 2, 2], [3, 600, 2], [20, 10, 3]][rng.below(4)]
+  levels: Levels = [1, 2, 3][rng.below(3)]
+  var tree = WideTree.new(copy widths[..], if widths.has(600) { 2 } else { 600 })
+  var survey = Survey.new(rng.below(1000), 1000, 20_000 << rng.below(6), levels)
+  var goal = Goal.new(0.0)
+  while not survey.whole.is_finished {
+    with Tree = edit tree { _ = goal.advance(edit survey, explore_in_turn) }
+    if not rng.chance(0.1) { continue }
+
+    rows = Set.of(survey.branches.listed().map(row => "/{row.path.utf8_lossy()}"))
+    var unreached = 0, forgotten = 0
+    for parent in [""] + rows.keys() {
+      level = parent.count("/")
+      if level == levels { continue }
+
+      for folder in List.filled_by(widths[level], index => "{parent}/d{index}") {
+        if not tree.folders_listed.has(folder) {
+          unreached += 1
+        } else if not rows.has(folder) {
+          forgotten += 1
+        }
+      }
+    }
+
+    expect folders_without_rows(survey) == (unreached, forgotten)
+  }
 }
