@@ -47,7 +47,7 @@ The owner has decided these, and README.md gives the limits.
 - Where over eight settled folders could have taken each settled row's place, the bottom of its range may be lower.
 - With `--settle-branches` it reaches every top-level folder even with `-n 0`. If it runs out of time with every row settled, it exits as it would without the option, even if some are too wide or some folders are unreached.
 - Folders side by side go by allocated space, then by apparent size, both in whole bytes, and then by the bytes of the name. Links, mount points and folders that couldn't be read at all get no row, and nor does a folder that's mounted over when it's partly read.
-- "No descent reached" counts the unreached folders directly inside the top, or inside a listed branch above the deepest level. Where a wide folder's listing doesn't say which names are folders, it leaves out those that haven't been inspected, though `--settle-branches` reaches them.
+- "No descent reached" counts the unreached folders directly inside the top, or inside a listed branch above the deepest level. Where a wide folder's listing doesn't say which names are folders, it leaves out those that haven't been inspected, though `--settle-branches` reaches them. A folder that a descent read, and that a full cache then forgot, is counted in another sentence, which suggests a larger `--cache`. One whose reading was interrupted or left behind counts as unreached, unless the report names it or a folder in it as partly listed.
 - After 200 descents, and once they seem to have read half of the tree, it also counts parts outright if that looks quicker than settling, as it always does with `--within 0`. Descents still do about a third of the reading, except in a long, thin chain of folders, and the number in the report leaves the counting out.
 - A partly listed folder that the report names isn't a gap, and isn't among those that no descent reached. If its listed names are over 5% of the files estimated for a row that contains it, that row is unsettled, and its ranges end in `?`. Each such folder is judged by itself. If it's the top, the figures are "unknown".
 - An interrupted round's descents aren't used as samples, though what they read is counted.

@@ -2,7 +2,7 @@
 // changes nothing but its cursor, and returns what it found for the survey to take in.
 import random
 import tasks
-import ./cache { Arrival, Levels, Odds, Spot, Unread, most_levels, name_start }
+import ./cache { Arrival, Levels, Odds, PathHash, Spot, Unread, most_levels, name_start }
 import ./listing { Listing, Part, draw_turns }
 import ./reading { Group, Interrupted, Reading, read_batch, read_folder }
 import ./tally { Amounts, Facts, Field, Tally }
@@ -56,6 +56,7 @@ pub data Findings {
   samples: List<Sample> = [],
   omissions: List<Omission> = [],
   losses: List<Loss> = [],
+  branches_reached: List<PathHash> = [],  // by its descents
   is_interrupted: Bool = false,
 }
 
@@ -291,6 +292,10 @@ fn Explorer.divide(
   edit rng: random.Rng,
 ) {
   claim @unnamed_gaps() == (old self).unnamed_gaps() + (old reading).tally.gaps
+
+  if party.part is :folder and not @is_below_branches() {
+    @findings.branches_reached.push(PathHash.of(@path))
+  }
 
   var finds = party.finds
   finds.effort += F64(reading.tally.effort()) / party.odds.by_level[0]

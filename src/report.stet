@@ -4,7 +4,7 @@ import ./cache { Levels }
 import ./exploring { Omission }
 import ./series { Doubt }
 import ./scope { Scope }
-import ./survey { Survey }
+import ./survey { Rowless, Survey }
 import ./tally { Measure }
 import ./wording { Style }
 
@@ -174,10 +174,17 @@ fn Report.notes(self, survey: Survey, unsettled_branches: Size = 0) -> List<Text
     notes.push("Skipped:" + @listing(@mount_points, @mount_point_count))
   }
 
-  unreached = survey.unreached_branches()
+  Rowless { unreached, forgotten } = survey.rowless()
+  noun = if survey.cache.levels == 1 { "top-level folder" } else { "folder" }
   if unreached > 0 {
-    noun = if survey.cache.levels == 1 { "top-level folder" } else { "folder" }
     notes.push("No descent reached {counted(unreached, noun)}, so a big branch may not be listed.")
+  }
+
+  if forgotten > 0 {
+    were = "{counted(forgotten, noun)} {if forgotten == 1 { "was" } else { "were" }}"
+    notes.push(
+      "{were} forgotten to save memory, so a big branch may not be listed. Try a larger --cache."
+    )
   }
 
   if not whole.is_finished { notes.push(range_note) }

@@ -8,7 +8,7 @@
 // findings.
 import random
 import ./branches { Branches, Rise, open_branch_bytes }
-import ./cache { Abandoned, Arrival, Cache, Levels, Spot }
+import ./cache { Abandoned, Arrival, Cache, Levels, PathHash, Spot }
 import ./exploring { Findings, Finds, Holder, Job, Omission, Sample, Visit, gaps_in, total }
 import ./listing { Listing }
 import ./listings { PartListed }
@@ -27,6 +27,7 @@ pub type Survey {
   pub readonly descents_effort: Int = 0,            // what the descents have read
   pub readonly forgotten_effort: Int = 0,           // of reading that will have to be done again
   pub readonly part_listed: List<PartListed> = [],  // when the run was cut short
+  forgotten_branches: Set<PathHash> = Set(),        // that descents have read, and are unread again
   aimed_descents: Int = 0,
   whole_effort: Series = Series.new(),  // of reading the whole tree
   room: Int = 1,  // how many descents the next round can have without crowding
@@ -50,7 +51,12 @@ pub fn Survey.new(
 
 pub fn Survey.descents(self) -> Int { @whole.descents() + @aimed_descents }
 
-fn Survey.memory(self) -> Int { @cache.memory + @branches.memory() }
+// Roughly what one takes in memory, with the spare room in its set.
+const forgotten_branch_bytes = 24
+
+fn Survey.memory(self) -> Int {
+  @cache.memory + @branches.memory() + @forgotten_branches.size * forgotten_branch_bytes
+}
 
 // From then on, what descents read is mostly forgotten.
 pub fn Survey.is_nearly_full(self) -> Bool { @memory() > @cache_limit / 4 * 3 }
@@ -87,16 +93,23 @@ pub fn Survey.unread_branches(self) -> Int {
   @folders_with_lists().sum(folder => @cache.unread_folders_in(folder))
 }
 
-// Counts those of them that no descent has reached.
-pub fn Survey.unreached_branches(self) -> Int {
-  var unreached = 0
+// The unread folders that could have been listed, by why they have no row.
+pub data Rowless { unreached: Int, forgotten: Int }
+
+// Descents have reached each folder that was partly listed, and the folders above it.
+pub fn Survey.rowless(self) -> Rowless {
+  var unreached = 0, forgotten = 0
   for folder in @folders_with_lists() {
     @cache.each_unread_name_in(folder, (path, is_folder) => {
-      if is_folder and not @part_listed.any(inner => inner.is_within(path)) { unreached += 1 }
+      if @forgotten_branches.has(PathHash.of(path)) {
+        forgotten += 1
+      } else if is_folder and not @part_listed.any(inner => inner.is_within(path)) {
+        unreached += 1
+      }
     })
   }
 
-  unreached
+  Rowless { unreached, forgotten }
 }
 
 // Records the listings that were cut short. Call it after the round has been taken in.
@@ -288,6 +301,10 @@ fn Survey.gather(edit self, take findings: Findings, edit harvest: Harvest) {
       _ = @cache.fill(Spot { ..spot, position }, [0.0; 3], Listing {})
     }
 
+    if not @forgotten_branches.is_empty() and @cache.is_branch(spot) {
+      _ = @forgotten_branches.swap_remove(@cache.path_hash(spot))
+    }
+
     // A branch that couldn't be read at all has no figure, and mustn't be listed as an empty one.
     tally = visit.tally
     is_branch = @cache.is_branch(spot) and tally.folders > 0
@@ -431,6 +448,7 @@ fn Survey.gather_all(edit self, round: Round, take all_findings: List<Findings>)
       @forgotten_effort += findings.visits.sum(
         visit => visit.tally.effort() + visit.listing.effort()
       )
+      @forgotten_branches.extend(findings.branches_reached)
       for sample in findings.samples {
         harvest.add_sample(@cache.branch(arrival.spot.node), sample)
       }
