@@ -92,6 +92,29 @@ end_by TERM
 [ "$code" = 3 ] && grep -q '^Interrupted' out || fail "with its folder gone, it exited with $code"
 grep -qx "treesize: saved/r.txt: the report wasn't saved: no such file or folder" err || fail "no word"
 
+# FILE's folder is swapped for a link into the tree, whose top may have been renamed too.
+for tree in top renamed; do
+  start_saving
+  [ "$tree" = top ] || mv top "$tree"
+  rm -r saved
+  ln -s "$tree/b" saved
+  modified=$(stat -c %y "$tree/b")
+  end_by TERM
+  [ "$code" = 3 ] && grep -q '^Interrupted' out || fail "with FILE in $tree, it exited with $code"
+  grep -q "^treesize: saved/r.txt: the report wasn't saved: it's inside the tree" err || fail "no word"
+  [ "$(ls -A "$tree/b")$(stat -c %y "$tree/b")" = "$modified" ] || fail "it wrote in $tree"
+  rm saved
+done
+mv renamed top
+
+# A link to anywhere else is followed, even if that name begins with the top's.
+start_saving
+mv saved top2
+ln -s top2 saved
+end_by TERM
+[ "$code" = 143 ] || fail "with FILE outside the tree, it exited with $code"
+cmp out top2/r.txt
+
 # A folder that's moved away in the middle of a run is reported, and so is the gap that it leaves.
 : > err
 "$PROGRAM" --within 0 top > out 2> err &
