@@ -64,6 +64,10 @@ fn save(file: cli.File, report: Str) -> Bool {
   claim before io.save(_, bytes, _) { bytes == report.bytes }
   claim result == (io.save returned _)
 
+  // However long ago it was tried, it's written only if it has just been found to be outside the
+  // tree.
+  claim before io.save(saved, _, _) { is_in_tree(path: saved) returned false }
+
   replace_with(file.path(), report) catch e {
     Notices.add(complaint(file, "the report wasn't saved: {why(e.reason)}"))
     return false
@@ -112,13 +116,19 @@ table Refusal | why: Str {
   not_ours    | "it's another user's file in a sticky folder, so it can't be replaced"
 }
 
+// Another file system isn't part of the tree, even if it's mounted below the top.
+fn is_in_tree(path: Path, top: Path, tree_device: Int) -> Bool {
+  file_details.metadata_of(open_folder_of(path)).device == tree_device and io.is_within(path, top)
+}
+
 fn check(path: Path, top: Path, tree_device: Int) {
+  claim before rehearse(tried) { is_in_tree(path: tried) returned false }
+
   existing = old_report(path)
   parent = open_folder_of(path)
   folder = file_details.metadata_of(parent)
 
-  // Another file system isn't part of the tree, even if it's mounted below the top.
-  if folder.device == tree_device and io.is_within(path, top) { fail Refusal.in_tree }
+  if is_in_tree(path, top, tree_device) { fail Refusal.in_tree }
 
   // These would only stop a save's last step, which a rehearsal leaves out.
   if existing is some(file) {
