@@ -2,7 +2,6 @@
 
 ## Open questions about the spec
 - **Is a folder named if its listing hangs after 10,000 names?** The ticket says that a partly listed folder is named, and that a call that hangs is treated as before. A hung worker can't be told from one that a busy machine has starved, so the folder is named in both cases. The rest is as before: the job is left behind, and isn't a gap.
-- **May `--save` write inside the tree that's being surveyed?** The ticket allows any regular file or new name, but rule 5 says that nothing in the tree is changed. Rule 5 is taken to outrank it. So such a FILE is refused with exit code 2, as in `treesize --save report.txt .`. One on another file system below the top isn't in the tree, and is allowed.
 
 The owner has decided these, and README.md gives the limits.
 - An unsettled figure may not lean low. Rule 1 stands.
@@ -14,6 +13,8 @@ The owner has decided these, and README.md gives the limits.
 - Three names are three files. A top that's a symbolic link is refused.
 - It may count parts outright, so long as rule 1 holds.
 - A run with neither `--depth` nor `--settle-branches` may give a wider range than it used to, where rule 9 needs that.
+- Rule 5 outranks `--save`, so a FILE inside the tree is refused, as in `treesize --save report.txt .`. One on another file system below the top isn't in the tree, and is allowed.
+- The reviews' other findings stay as limits.
 
 ## Rules that must always hold
 1. The estimate doesn't lean high or low, however lopsided the tree is and wherever the run is cut short, except that no figure goes below what has been counted, even where that lifts the average, and that a folder whose listing is cut short may be left out. From 10,000 listed names, the report names such a folder and gives that number. It tends to get better the more has been read, and a tree that's read to the end gets its exact count.
@@ -58,7 +59,7 @@ The owner has decided these, and README.md gives the limits.
 - Opening the top, adding up what was read, and writing and saving the report keep the starting priority. If the adding up has to share a processor, the run rests between rounds, so that it takes about a sixtieth of the machine's time.
 - A second Ctrl-C ends the program with no report, and so does an output that takes nothing for 30 s after a signal.
 - `--save` tries FILE before the top is opened, by writing a hidden file beside it and removing that. It refuses a FILE that this user may not write, or whose group can't be kept. It also refuses one that's mounted by itself, or that's another user's in a sticky folder, since those can't be replaced.
-- FILE is looked up by its name again at the end, and the save fails if it's no longer a regular file or a new name. A failed save exits with 3 even after a signal.
+- FILE is looked up by its name again at the end, and the save fails if it's no longer a regular file or a new name, or is now inside the tree, even if the top has been moved. A failed save exits with 3 even after a signal.
 - The saved report is a new file, so other hard links to the old one keep the old report. Another user's file becomes this user's, unless that's root.
 - Standard output and FILE don't wait for each other, but the program ends only when both are done. So if FILE's disk hangs, the report is printed on time, and the program then waits: past the time limit, or for 30 s after a signal.
 - Standard error holds up neither the survey nor the save. The report comes after all that was sent there, unless it takes nothing for a second, or a signal or the time limit has come. Then the report goes ahead, so under a pager that's given both outputs, it can be among the gaps.

@@ -7,7 +7,7 @@ import unix { ProcessControl }
 import ./exploring { Findings, Job }
 import ./notices { Notices }
 import ./priority { Meter }
-import ./saving
+import ./saving { Top }
 
 pub type Board {
   waiting: Deque<(Int, Job)> = Deque(),  // each with its place in the round
@@ -53,12 +53,17 @@ const most_threads = 256
 // Runs `lead` on this thread, and has a worker for each core do the jobs that it posts. The program
 // then ends with the code that `lead` returns, since a worker may never come back. One more thread
 // writes to standard error, and another saves the report, if it's to be saved.
-pub fn run(do_job: concurrent fn(Job) -> Findings, save: cli.File?, lead: concurrent fn() -> u8) {
+pub fn run(
+  do_job: concurrent fn(Job) -> Findings,
+  save: cli.File?,
+  top: Top,
+  lead: concurrent fn() -> u8,
+) {
   first_worker = if save is none { 2 } else { 3 }
   cores.each(min(first_worker + cores.count(), most_threads), thread => {
     if thread == 0 { tasks.quit(lead()) }
     if thread == 1 { return notices.serve() }
-    if thread == 2 and save is some(file) { return saving.serve(file) }
+    if thread == 2 and save is some(file) { return saving.serve(file, top) }
     work(do_job, is_first: thread == first_worker)
   })
 }

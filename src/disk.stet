@@ -15,9 +15,9 @@ type Place {
 }
 
 pub type DiskTree {
-  top: system.FileId,
+  pub readonly top: system.FileId,
   owner: io.Folder?,  // keeps the top open
-  device: Int,
+  pub readonly device: Int,
   mount: Int?,
   here: Place = Place {},
   above: List<Place> = [],  // where it will step out to

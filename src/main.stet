@@ -22,7 +22,7 @@ import ./made_up { Shape }
 import ./notices { Backlog, Notices }
 import ./priority { Meter }
 import ./report { Report }
-import ./saving { Saves, Tray }
+import ./saving { Saves, Top, Tray }
 import ./scope { Scope }
 import ./survey { Survey }
 import ./tally { Measure }
@@ -207,13 +207,18 @@ fn answer(top: [u8], options: Options, started: MonotonicTime, signals: sockets.
 }
 
 // This ends the program from inside `until_signal`, so it needs a queue to learn which signal came.
-fn answer_and_quit(top: [u8], options: Options, do_job: concurrent fn(Job) -> Findings) -> never {
+fn answer_and_quit(
+  top_name: [u8],
+  top: Top,
+  options: Options,
+  do_job: concurrent fn(Job) -> Findings,
+) -> never {
   started = Clock.monotonic()
   with Jobs = Board.new(), Saves = Tray.new(), Notices = Backlog.new() {
     _ = sockets.until_signal(stop_signals, grace_period, () => {
       sockets.receive_signals(stop_signals, signals => {
         tasks.limit_waits(options.time_limit else forever, () => {
-          crew.run(do_job, options.save, () => answer(top, options, started, signals))
+          crew.run(do_job, options.save, top, () => answer(top_name, options, started, signals))
         })
       })
     })
@@ -225,16 +230,17 @@ fn answer_and_quit(top: [u8], options: Options, do_job: concurrent fn(Job) -> Fi
 fn estimate(folder: cli.File, options: Options) -> u8 {
   claim before DiskTree.open(_) { options.save is none or saving.is_possible returned true }
 
-  top = system.raw_name_bytes(folder.text())
+  top_name = system.raw_name_bytes(folder.text())
   disk = {
     if options.save is some(file) and not saving.is_possible(file, folder.path()) { return 2 }
     DiskTree.open(folder.path())
   } catch e {
-    io.print_error("treesize: {wording.name(top)}: {why_not_opened(e.reason)}")
+    io.print_error("treesize: {wording.name(top_name)}: {why_not_opened(e.reason)}")
     return 2
   }
 
-  answer_and_quit(top, options, job => {
+  top = Top { path: folder.path(), device: disk.device, handle: disk.top }
+  answer_and_quit(top_name, top, options, job => {
     with Tree = disk.cursor() { explore(job) }
   })
 }

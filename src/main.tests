@@ -191,13 +191,15 @@ fn Countdown.is_due(edit self) -> Bool {
 
 const tree_folders = 500
 
+fn made_up_top() -> Top { Top { path: "top", device: -1 } }
+
 // Surveys a made-up tree. One job hangs for five minutes, and the seed is also that job's number.
 // A scene's stalled disk would stop the whole scene, so test/stall.py tries calls that really
 // block.
 fn main_with_a_hang() -> u8 {
   options = cli.read<Options>("treesize") catch e { return cli.report(e) }
   with Hang = Countdown { jobs_before: options.seed else 0 } {
-    answer_and_quit("top", options, job => {
+    answer_and_quit("top", made_up_top(), options, job => {
       if Hang.is_due() { _ = tasks.uncanceled(forever, () => tasks.sleep(5m)) }
       with Tree = MadeUpTree.new(:even, tree_folders) { explore(job) }
     })
@@ -254,7 +256,7 @@ fn main_with_a_late_hang() -> u8 {
   options = cli.read<Options>("treesize") catch e { return cli.report(e) }
   tree = MailTree.new(mail.usual_users())
   with Hang = Countdown { jobs_before: 3000 } {
-    answer_and_quit("top", options, job => {
+    answer_and_quit("top", made_up_top(), options, job => {
       is_aimed = job is :descend(arrival, _, _, _) and arrival.from_level > 0
       if Hang.is_due() or is_aimed { _ = tasks.uncanceled(forever, () => tasks.sleep(5m)) }
       with Tree = copy tree { explore(job) }
@@ -484,7 +486,7 @@ fn main_with_a_flood() -> u8 {
 
   tree = MailTree.new(mail.usual_users())
   with Hang = Countdown { jobs_before: job_number } {
-    answer_and_quit("top", options, job => {
+    answer_and_quit("top", made_up_top(), options, job => {
       with Tree = copy tree {
         if not Hang.is_due() { return explore(job) }
 

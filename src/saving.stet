@@ -11,6 +11,13 @@ import ./disk { mount_of }
 import ./notices { Notices }
 import ./wording
 
+// The top of the tree, which a report is never saved in.
+pub data Top {
+  path: Path,
+  device: Int,
+  handle: system.FileId? = none,  // once it's open
+}
+
 pub type Tray {
   report: Text? = none,
   is_saved: Bool? = none,  // none until the save has ended
@@ -50,15 +57,15 @@ pub fn begin(report: Str) { Saves.post(report) }
 pub fn finish() -> Bool { wait_for(() => Saves.outcome()) }
 
 // The saving thread runs this.
-pub fn serve(file: cli.File) {
+pub fn serve(file: cli.File, top: Top) {
   claim never uses Log  // which may wait for a reader
 
   report = wait_for(() => Saves.posted())
-  Saves.finish(tasks.uncanceled(forever, () => save(file, report)))
+  Saves.finish(tasks.uncanceled(forever, () => save(file, top, report)))
 }
 
 // If it returns false, it has said why.
-fn save(file: cli.File, report: Str) -> Bool {
+fn save(file: cli.File, top: Top, report: Str) -> Bool {
   // The file is only ever replaced in one step, by the whole report.
   claim never uses files except [files.read, io.save]
   claim before io.save(_, bytes, _) { bytes == report.bytes }
@@ -68,17 +75,24 @@ fn save(file: cli.File, report: Str) -> Bool {
   // tree.
   claim before io.save(saved, _, _) { is_in_tree(path: saved) returned false }
 
-  replace_with(file.path(), report) catch e {
-    Notices.add(complaint(file, "the report wasn't saved: {why(e.reason)}"))
+  replace_with(file.path(), top, report) catch e {
+    problem = match e {
+      Refusal(refusal) => copy refusal.why
+      io.Error(error) => why(error.reason)
+    }
+
+    Notices.add(complaint(file, "the report wasn't saved: {problem}"))
     return false
   }
 
   true
 }
 
-// The name is looked at again, since a save would follow a link that has been put there.
-fn replace_with(path: Path, report: Str) {
+// The name is looked at again, since a save would follow a link that has been put there, or in
+// place of a folder on the way.
+fn replace_with(path: Path, top: Top, report: Str) {
   _ = old_report(path)
+  if is_in_tree(path, top) { fail Refusal.in_tree }
   io.save(path, report)
 }
 
@@ -97,7 +111,7 @@ fn old_report(path: Path) -> Metadata? {
 // it returns false, it has said why. It fails if the fault is with `top`.
 pub fn is_possible(file: cli.File, top: Path) -> Bool {
   tree = file_details.metadata(top, follow: true) else fail io.error(top, :missing)
-  check(file.path(), top, tree.device) catch e {
+  check(file.path(), Top { path: top, device: tree.device }) catch e {
     problem = match e {
       Refusal(refusal) => copy refusal.why
       io.Error(error) => why(error.reason)
@@ -116,19 +130,29 @@ table Refusal | why: Str {
   not_ours    | "it's another user's file in a sticky folder, so it can't be replaced"
 }
 
-// Another file system isn't part of the tree, even if it's mounted below the top.
-fn is_in_tree(path: Path, top: Path, tree_device: Int) -> Bool {
-  file_details.metadata_of(open_folder_of(path)).device == tree_device and io.is_within(path, top)
+fn is_in_tree(path: Path, top: Top) -> Bool {
+  // Another file system isn't part of the tree, even if it's mounted below the top.
+  parent = open_folder_of(path)
+  if file_details.metadata_of(parent).device != top.device { return false }
+
+  // The open top's path is right even if it has been moved, and needs no call on the tree's disk.
+  if top.handle is some(handle)
+      and FileInfo.real_path_of(handle) is :ok(tree)
+      and FileInfo.real_path_of(parent) is :ok(folder) {
+    return "{folder}/".starts_with("{tree.trim_suffix("/")}/")
+  }
+
+  io.is_within(path, top.path)
 }
 
-fn check(path: Path, top: Path, tree_device: Int) {
+fn check(path: Path, top: Top) {
   claim before rehearse(tried) { is_in_tree(path: tried) returned false }
 
   existing = old_report(path)
   parent = open_folder_of(path)
   folder = file_details.metadata_of(parent)
 
-  if is_in_tree(path, top, tree_device) { fail Refusal.in_tree }
+  if is_in_tree(path, top) { fail Refusal.in_tree }
 
   // These would only stop a save's last step, which a rehearsal leaves out.
   if existing is some(file) {

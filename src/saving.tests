@@ -9,6 +9,8 @@ fn disk_with_a_report() -> FakeDisk {
 
 with Fs, Disk, FileInfo, FileControl = disk_with_a_report(), Process = unix.FakeProcess.new()
 
+fn other_tree() -> Top { Top { path: "top", device: 0 } }
+
 test "a rehearsal leaves the folder as it was" {
   rehearse(each("out/r.txt", "out/new.txt"))
   expect io.list_names("out") == ["r.txt"] and io.read_text("out/r.txt") == "old"
@@ -17,11 +19,27 @@ test "a rehearsal leaves the folder as it was" {
 test "a link that's put there during the run is neither followed nor replaced" {
   rehearse("out/link")
   file_details.make_symlink("r.txt", "out/link")
-  expect replace_with("out/link", "new") fails io.Error { reason: :link, .. }
+  expect replace_with("out/link", other_tree(), "new") fails io.Error { reason: :link, .. }
   expect io.read_text("out/link") == "old" and io.read_text("out/r.txt") == "old"
 }
 
-fn check_the_report() { check("out/r.txt", "top", 0) }
+test "a folder that has come to lead into the tree isn't saved in, whatever the top is called by then" {
+  Fs.write_file("top/user/file", "abc")
+  opened = io.Folder.open_to_read("top")
+  (is_open, name) = each((false, "top"), (true, "top"), (true, "moved"))
+  handle = if is_open { some(opened.handle.id()) } else { none }
+  top = Top { path: "top", device: file_details.metadata_of(opened).device, handle }
+  replace_with("out/r.txt", top, "outside")
+
+  if name != "top" { io.rename("top", "./{name}") }
+  io.remove_tree("out")
+  file_details.make_symlink(system.any_path(name + each("", "/user")), "out")
+  changes = Fs.changes_tried
+  expect replace_with("out/r.txt", top, "new") fails Refusal.in_tree
+  expect Fs.changes_tried == changes
+}
+
+fn check_the_report() { check("out/r.txt", other_tree()) }
 
 test "in a sticky folder, only root and the two owners may replace a file" {
   file_details.chmod("out/r.txt", 0o666)
@@ -51,7 +69,7 @@ test "a file that's mounted by itself is refused" {
 test "a file that can be written but not read is accepted" {
   file_details.chmod("out/r.txt", 0o200)
   check_the_report()
-  replace_with("out/r.txt", "new")
+  replace_with("out/r.txt", other_tree(), "new")
   expect Fs.files["out/r.txt"] == "new".bytes
 }
 
@@ -66,7 +84,7 @@ test "whatever fails, and wherever it's killed, the file is the old report or th
     simulate(() => sim.with_crashes(() => {
       {
         rehearse("out/r.txt")
-        replace_with("out/r.txt", long_report)
+        replace_with("out/r.txt", other_tree(), long_report)
       } catch _ {}
     }))
 
@@ -77,7 +95,7 @@ test "whatever fails, and wherever it's killed, the file is the old report or th
 test "a save that fails at any step leaves no other file" {
   Fs.failing_changes = [each(0..8)]
   is_saved = {
-    replace_with("out/r.txt", long_report)
+    replace_with("out/r.txt", other_tree(), long_report)
     true
   } catch _ {
     false
