@@ -33,6 +33,7 @@ The first three were already named in NOTES.md or README.md, which now say the r
 Tried on the built program. For `--save`: odd names, links, modes and owners, closed and full outputs, failing calls, pairs of signals, a hangup, 40 runs at once, and FILE or its folder swapped during a run. FILE was always the old report or a whole new one. For branches: depths up to 8, small caches and a million rows allowed, on seven trees of up to 1.4 million files. Every `exact` row that was compared matched a plain walk, and settled ranges held well over 95% of the time, except as below. In 249 runs with folders moved, replaced or closed on the way, nothing panicked, and each gap marked the rows above it and no unrelated one. Mounts and other users weren't tried.
 
 ### Bugs
+The first has been fixed, and the owner has kept the others as limits.
 1. **A standard error that isn't being read stops the time limit, and can lose the report.** `den` has 2,000 folders that can't be read, and takes under 0.1 s to survey. Run `treesize -q -t 1s --save out/r.txt den > printed`, with standard error on a pipe that nobody reads yet. Rule 7 promises a report within 2 s of the limit or of a signal, and README.md says that an unread output doesn't hold up the save. After 8 s, `printed` was empty and FILE still held "old". After a SIGTERM it ended 30 s later with no report in either, though both could have taken it. `2>&1 | { sleep 8; cat; }`, which is what a pager does, gave "Out of time after 8s". So does Ctrl-S on its terminal, with no gaps at all: with `-w 0 -t 1500ms` on the backup tree, nothing was saved until Ctrl-Q. NOTES.md names only the 30 s.
 2. **A FILE that's locked by `chattr` passes the trial, and fails only after the whole survey.** As root on ext4, run `chattr +i out/r.txt`, and then `treesize --save out/r.txt backup`. The report can't be saved there, so the ticket asks for exit code 2, with no survey and no report. It surveyed the whole tree, printed the report, said "the report wasn't saved: access is denied", and exited with 3. It does the same after `chattr +a out/r.txt`, or `chattr +a out`. With the last, each such run also left two hidden `.saving~` files in `out`, though "a run that ends with a report leaves no other file behind".
 3. **A signal just as the survey starts is reported as "Out of time".** Start `treesize -w 0 backup`, with no time limit, and send SIGTERM within the first 4 ms. It should end by that signal, and any report should begin "Interrupted". In 11 of 1,500 runs it printed "Out of time" and exited with 4. With `--save` it was 12 of 1,500. Later signals were always handled rightly.
@@ -51,7 +52,7 @@ NOTES.md or README.md already names each of these.
 - **A branch that goes late in a run can stay listed as settled.** The biggest was moved away about 70% of the way through 20 `--settle-branches` runs. Two kept its row and exited with 0. The alternative is to look at each listed folder once more before the report.
 - **A hung save outlasts the time limit.** With the rename stalled for 6 s, `-t 500ms` printed on time, but ended 6 s later. So nightly runs could pile up on a dead mount. The alternative is to give up after a while, with exit code 3.
 - **Another hard link to FILE keeps the old report,** with no warning, so a colleague who reads it by that name never sees a new one. The alternative is to refuse a FILE that has other names.
-- **Whether FILE is inside the tree is judged only at the start.** When `out` was replaced by a link to a folder during a run, the report was saved in that folder, which could be in the tree. The alternative is to judge it again before the save.
+- **Whether FILE is inside the tree is judged only at the start.** When `out` was replaced by a link to a folder during a run, the report was saved in that folder, which could be in the tree. The alternative is to judge it again before the save, which it now does.
 
 ## 2027-01-07, a second review, of a busy machine, wide folders and deep trees
 Tried on a release build, on 4 cores and a warm disk cache, looking where the last review didn't. Its three bugs weren't tried again. These all held:
@@ -71,6 +72,7 @@ New mounts, network file systems and other users still weren't tried. Besides th
 | `mail` | 60 hard-linked snapshots of a mail folder of 300,000 files, with names of about 60 bytes |
 
 ### Bugs
+The second now gets a warning in the report, as the owner asked, and the others have been fixed.
 1. **When the machine gets busy, the answer is late, or is lost.** Rule 7 promises low priority and also an answer within 2 s of a signal or the time limit. Start a run, and 2 or 3 s later start some `while :; do :; done` loops from the same shell, at the usual priority. Send SIGTERM 2 s after that. The table has the time from the signal to the report. In a lost run it ended after 31 s, with nothing on standard output, though that was being read. With `--save`, FILE still held "old". The time limit is late too: with 4 loops, `-t 4s --settle-branches homes` ended after 12 s, and `-t 4s -w 0 -d 8 -n 100 backup` after 28 s. Runs that had read little, or had few branches, were on time.
 
    | Run | No loops | 4 loops | 8 loops |
