@@ -59,20 +59,20 @@ pub fn run(
   top: Top,
   lead: concurrent fn() -> u8,
 ) {
-  first_worker = if save is none { 2 } else { 3 }
-  cores.each(min(first_worker + cores.count(), most_threads), thread => {
+  other_threads = if save is none { 2 } else { 3 }
+  cores.each(min(other_threads + cores.count(), most_threads), thread => {
     if thread == 0 { tasks.quit(lead()) }
     if thread == 1 { return notices.serve() }
     if thread == 2 and save is some(file) { return saving.serve(file, top) }
-    work(do_job, is_first: thread == first_worker)
+    work(do_job)
   })
 }
 
-fn work(do_job: concurrent fn(Job) -> Findings, is_first: Bool) {
+fn work(do_job: concurrent fn(Job) -> Findings) {
   claim before Jobs.take_next() { ProcessControl.nice(19) called }
   claim never uses Log  // which may wait for a reader
 
-  if priority.lower() is some(complaint) and is_first { Notices.add(complaint) }
+  if priority.lower() is some(complaint) { Notices.add_once(complaint) }
   while posted.wait_for_item(() => Jobs.take_next()) is :ok((index, job)) {
     Jobs.hand_in(index, do_job(job))
   }

@@ -8,6 +8,7 @@ pub type Backlog {
   taken: Int = 0,                 // pieces
   written: Int = 0,
   estimate_end: Int = 0,  // how many will have been written once the last running estimate has
+  said_once: Set<Text> = Set(),
   is_held: Bool = false,  // while the report is printed
 }
 
@@ -15,6 +16,7 @@ pub fn Backlog.new() -> Backlog { Backlog {} }
 
 pub locked port Notices = Backlog {
   add,
+  add_once,
   add_estimate,
   take_next,
   mark_written,
@@ -40,6 +42,14 @@ fn Backlog.add(edit self, text: Str) {
   }
 
   changed.wake_all()
+}
+
+// For what each worker may have to say.
+fn Backlog.add_once(edit self, text: Str) {
+  if @said_once.has(text) { return }
+
+  @said_once.add(text)
+  @add(text)
 }
 
 // It's skipped if the last one is still waiting.

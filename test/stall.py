@@ -118,6 +118,11 @@ def reads_at_low_priority(cores):
     run.expect(run.code == 0 and readers)
 
 
+def says_once_that_it_kept_its_priority(cores):
+    run = Run(["-e", "trace=setpriority", "-e", "inject=setpriority:error=EPERM"], "-q", cores)
+    run.expect(run.code == 0 and run.errors.count("treesize: couldn't lower its priority") == 1)
+
+
 out = tempfile.mkdtemp(dir=".")
 slow_disk = ["-e", f"trace={INSPECTION}", "-e", f"inject={INSPECTION}:delay_enter=5ms"]
 with ThreadPoolExecutor(48) as pool:
@@ -128,6 +133,7 @@ with ThreadPoolExecutor(48) as pool:
     ]
     for cores in 1, 4:
         checks.append(pool.submit(reads_at_low_priority, cores))
+        checks.append(pool.submit(says_once_that_it_kept_its_priority, cores))
         checks += [pool.submit(interrupted, stall(call, leaf, 15), cores) for call in (LISTING, INSPECTION)]
         for call in CALLS:
             checks.append(pool.submit(saves_despite_a_hung_tree, call, cores))
