@@ -1,7 +1,7 @@
 # Notes
 
 ## Open questions about the spec
-- **Is a folder named if its listing hangs after 10,000 names?** The ticket says that a partly listed folder is named, and that a call that hangs is treated as before. A hung worker can't be told from one that a busy machine has starved, so the folder is named in both cases. The rest is as before: the job is left behind, and isn't a gap.
+There are none.
 
 The owner has decided these, and README.md gives the limits.
 - An unsettled figure may not lean low. Rule 1 stands.
@@ -17,7 +17,7 @@ The owner has decided these, and README.md gives the limits.
 - The reviews' other findings stay as limits.
 
 ## Rules that must always hold
-1. The estimate doesn't lean high or low, however lopsided the tree is and wherever the run is cut short, except that no figure goes below what has been counted, even where that lifts the average, and that a folder whose listing is cut short may be left out. From 10,000 listed names, the report names such a folder and gives that number. It tends to get better the more has been read, and a tree that's read to the end gets its exact count.
+1. The estimate doesn't lean high or low, however lopsided the tree is and wherever the run is cut short, except that no figure goes below what has been counted, even where that lifts the average, and that a folder whose listing is cut short may be left out. From 10,000 listed names, the report names such a folder and gives that number, even if its listing has hung. It tends to get better the more has been read, and a tree that's read to the end gets its exact count.
 2. A range that's called settled holds the true figure at least 19 times in 20, unless some of the data is in places too rare for the descents to have met several times, or the tree changes without a report, as above. No range goes below what has already been counted.
 3. While a few descents dominate the total, I'm told that it's unsettled, and the program doesn't stop by itself.
 4. A folder that vanished or couldn't be read is reported, never passes for an empty one, and from then on a settled range is for the tree without it.
