@@ -54,6 +54,51 @@ test "a mount point is named, and isn't an error" with scenarios {
   })
 }
 
+test "an empty folder has one exact row, with just its own space" with scenarios {
+  with_tool(() => {
+    main_host().edit_disk(disk => { disk.folders["empty"] = true })
+    ran = run_command("--plain empty")
+    expect ran.exit_code == 0 and ran.stderr == ""
+    expect ran.stdout.cut_text("\n\n").0 == """
+      Done after 0s and 1 descent, having read 0 files in 1 folder.
+      ALLOCATED  APPARENT  FILES  STATE  FOLDER
+      4096       0         0      exact  empty
+      """
+  })
+}
+
+test "the report names ten mount points, and standard error names them all" with scenarios {
+  mounts = List.filled_by(12, index => "many/{index}")
+  described = mounts.map(mount => "{mount}: another file system or mount, not entered")
+  with_tool(() => {
+    for mount in mounts {
+      scenarios.write_file("{mount}/file", "abc")
+      main_host().edit_disk(disk => disk.mount(mount))
+    }
+
+    ran = run_command("--plain many")
+    expect ran.exit_code == 0 and rows_of(ran.stdout) == ["0 0 exact many"]
+    expect ran.stderr.lines().map(line => copy line).sorted()
+      == described.map(line => "treesize: {line}").sorted()
+
+    skipped = ran.stdout.split_text("\n\n")[1].lines()
+    expect skipped.size == 12 and skipped[0] == "Skipped:"
+    expect described.count(line => skipped.has("  {line}")) == 10
+    expect skipped[11] == "  and 2 more, named on standard error"
+  })
+}
+
+test "a top that's missing or isn't a folder gets one line, and no report" with scenarios {
+  (top, complaint) = each(
+    ("'no\nsuch'", `no\x0asuch: no such file or folder`),
+    ("top/a/one", "top/a/one: it isn't a folder"),
+  )
+
+  with_tool(() => {
+    expect run_command(top) == CommandResult { exit_code: 2, stderr: "treesize: {complaint}\n" }
+  })
+}
+
 test "a wrong command line exits with 2" with scenarios {
   with_tool(() => {
     expect run_command("x")

@@ -159,6 +159,27 @@ test "wide folders that a full cache has forgotten aren't called unreached" {
   expect rows < 20 and folders_without_rows(survey) == (0, 20 - rows)
 }
 
+test "the report says how many folders a full cache forgot, and what to do about it" {
+  (levels, forgotten, words): (Levels, Int, Str) = each(
+    (1, 6, "6 top-level folders were"),
+    (1, 1, "1 top-level folder was"),
+    (2, 6, "6 folders were"),
+    (2, 1, "1 folder was"),
+  )
+
+  var survey = Survey.new(1, 20, 1 << 20, levels), goal = Goal.new(0.1)
+  var tree = WideTree.new([20], 5000)
+  while tree.folders_listed.size - 1 - survey.branches.listed().size != forgotten {
+    with Tree = edit tree { _ = goal.advance(edit survey, explore_in_turn) }
+  }
+
+  expect Report.new("top", :plain)
+    .final(survey, "Out of time", 1s)
+    .contains(
+      "\n\n{words} forgotten to save memory, so a big branch may not be listed. Try a larger --cache.\n\n"
+    )
+}
+
 // The tree itself knows which folders have been read, whatever the cache has kept of them.
 test "at any time, each folder that could be listed has a row, or is rightly called unreached or forgotten" {
   set_time_limit(120s)

@@ -77,6 +77,16 @@ ln outside/big half/big
 space=$(($(du -s -B1 half | cut -f1) - $(du -B1 half/big | cut -f1) / 2))
 check "$(whole_tree)" "$space 250000 1 exact"
 
+# Each branch gets the share of the names that are in it.
+mkdir -p t/a t/b
+head -c 6000 /dev/zero > outside/shared
+ln outside/shared t/a/f
+ln outside/shared t/b/g
+head -c 500 /dev/zero > t/b/k
+"$PROGRAM" --plain t > out
+check "$(awk '$4 == "exact" { print $2, $3, $5 }' out | xargs)" "4500 3 t 2500 2 t/b 2000 1 t/a"
+grep -qx 'Files read that have more than one name: 2\.' out
+
 code=0
 "$PROGRAM" top/link 2> out || code=$?
 check "$code $(cat out)" "2 treesize: top/link: it's a symbolic link, so name the folder that it leads to"

@@ -30,6 +30,15 @@ check "$code" 3
 grep -q '^treesize: the report was lost: .*standard output' err
 saved_alone
 
+# A report with no figures is saved too. It's a new file, so the old one's other names keep theirs.
+echo old > out/r.txt
+ln out/r.txt out/other
+survey -t 0s --save out/r.txt t
+check "$code $(awk 'NR == 3' printed | xargs)" "4 unknown unknown unknown unsettled t"
+check "$(cat out/other)" old
+rm out/other
+saved_alone
+
 # Whatever can't take the report is refused, and nothing is created or changed.
 contents() { find out t -mindepth 1 -printf '%p %y %m %i %s %T@\n' | sort; }
 refused() {

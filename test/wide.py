@@ -4,6 +4,7 @@ import os
 import re
 import subprocess
 import sys
+import time
 from pathlib import Path
 
 STRACE = "strace -f -o /dev/null --seccomp-bpf".split()
@@ -41,3 +42,35 @@ assert f"No descent reached {100 - rows} top-level folders" in report, report
 report, code = survey("-w 0 spool")
 assert report.splitlines()[2].split()[2:] == ["100100", "exact", "spool"], report
 assert "may leave" not in report and code == 0, report
+
+
+def names_listed(log):
+    """Counts the names that the calls in strace's log got without a long wait, less . and .."""
+    return sum(int(count) for count in re.findall(r"/\* (\d+) entries \*/.* = \d+$", Path(log).read_text(), re.M)) - 2
+
+
+def warning(names, folder):
+    return f"The run ended after listing {names:,} names of {folder}, but not all, so the figures may leave it out."
+
+
+# If that folder is the top, there's no figure at all.
+os.chdir("spool")
+report, code = survey("-t 3s queue", STRACE + slow_queue)
+os.chdir("..")
+table, reason, note, *_ = report.split("\n\n")
+names = int(re.search(r"[\d,]+", note)[0].replace(",", ""))
+assert [row.split() for row in table.splitlines()[2:]] == [["unknown"] * 3 + ["unsettled", "queue"]], report
+assert reason == "The estimate is unsettled: a big folder was only partly listed.", report
+assert note == warning(names, "queue") and 10_000 < names < 100_000 and code == 4, report
+
+# A listing that hangs is named too, since a hung worker can't be told from a starved one.
+os.mkdir("two")
+os.rename("spool/queue", "two/queue")
+hang = ["-o", "calls", "-P", os.path.abspath("two/queue"), "-e", "trace=getdents64", "-e", "inject=getdents64:delay_enter=8s:when=100"]
+began = time.monotonic()
+run = subprocess.Popen([*STRACE, *hang, os.environ["PROGRAM"], "-q", "-t", "3s", "two"], stdout=subprocess.PIPE, text=True)
+report = run.stdout.readline()
+seconds = time.monotonic() - began
+report += run.stdout.read()
+assert run.wait() == 4 and seconds <= 5 and "gap" not in report, (seconds, report)
+assert names_listed("calls") > 10_000 and warning(names_listed("calls"), "two/queue") in report.split("\n\n"), report
