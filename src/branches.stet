@@ -4,6 +4,7 @@ import ./cache { Levels, most_levels }
 import ./exploring { Finds }
 import ./scope { Scope }
 import ./tally { Amounts, Tally }
+import ./tree_path { joined }
 
 const descents_to_settle_branch = 200
 
@@ -291,28 +292,28 @@ pub fn Branches.listed(self, levels: Levels = most_levels) -> List<Branch> {
   listed
 }
 
-fn Branches.list_inside(self, inside: Inside, prefix: [u8], levels: Int, add: fn([u8], Scope)) {
+fn Branches.list_inside(self, inside: Inside, folder: [u8], levels: Int, add: fn([u8], Scope)) {
   if levels == 0 { return }
 
   list = @biggest(inside, @wanted)
   rivals = @rivals_per_row(inside, list)
   for entry in list {
     match entry.item {
-      :finished(position) => list_finished(inside.finished[position], prefix, levels, add)
+      :finished(position) => list_finished(inside.finished[position], folder, levels, add)
       :open(node) => {
         open = @open[node]
-        path = concat([prefix, open.name])
+        path = joined(folder, open.name)
         add(path, open.scope.picked_among(rivals))
-        @list_inside(open.inside, concat([path, "/"]), levels - 1, add)
+        @list_inside(open.inside, path, levels - 1, add)
       }
     }
   }
 }
 
-fn list_finished(entry: Entry<Finished>, prefix: [u8], levels: Int, add: fn([u8], Scope)) {
+fn list_finished(entry: Entry<Finished>, folder: [u8], levels: Int, add: fn([u8], Scope)) {
   if levels == 0 { return }
 
-  path = concat([prefix, entry.name])
+  path = joined(folder, entry.name)
   add(path, finished_scope(entry.item.counted))
-  for inner in entry.item.inside { list_finished(inner, concat([path, "/"]), levels - 1, add) }
+  for inner in entry.item.inside { list_finished(inner, path, levels - 1, add) }
 }

@@ -5,9 +5,9 @@
 // It changes a round at a time: `fill` and `abandon` record what was read, and `tidy` then brings
 // each node that they touched up to date, just once. Until then, a Spot stays valid.
 import random
-import xxh
 import ./listing { Child, Listing, Part, draw_turns }
 import ./tally { Amounts }
+import ./tree_path { PathHash, add_name, joined, name_start }
 
 // A folder's level is how far it is below the top, and a branch is a folder down to some level.
 pub const most_levels = 8
@@ -123,20 +123,8 @@ pub fn Cache.path(self, node: u32) -> List<u8> {
   path
 }
 
-// Stands for a path in little memory. Of a million, two are the same once in 30 million runs.
-pub data PathHash { bits: u64 }
-
-pub fn PathHash.of(path: [u8]) -> PathHash { PathHash { bits: xxh.xxh64(path) } }
-
-// Returns what the paths of the names in a node's folder begin with.
-fn Cache.prefix(self, node: u32) -> List<u8> {
-  var path = @path(node)
-  if not path.is_empty() { path.push('/') }
-  path
-}
-
 pub fn Cache.path_hash(self, spot: Spot) -> PathHash {
-  PathHash.of(concat([@prefix(spot.node), @name(spot)]))
+  PathHash.of(joined(@path(spot.node), @name(spot)))
 }
 
 // An unread part, with all that it takes to read it without the cache.
@@ -145,11 +133,6 @@ pub data Unread { spot: Spot, part: Part, name: List<u8>, holder_path: List<u8> 
 pub fn Cache.unread_at(self, spot: Spot) -> Unread {
   part = @unread_part(spot) else panic("only an unread part is given to a job")
   Unread { spot, part, name: copy @name(spot), holder_path: @path(spot.node) }
-}
-
-// Where a name begins, when it's added to a path of this size.
-pub fn name_start(path_size: Int) -> Int {
-  if path_size == 0 { 0 } else { path_size + 1 }
 }
 
 // Returns up to this many of the unread folders and batches that may have folders, which are
@@ -181,12 +164,12 @@ pub fn Cache.unread_folders_in(self, branch: u32?) -> Int {
 // Passes on the path of each of those names, and whether it's known to be a folder's.
 pub fn Cache.each_unread_name_in(self, branch: u32?, add: fn([u8], Bool)) {
   for siblings in @unreached_in(branch).chunks_by(spot => spot.node) {
-    var path = @prefix(siblings[0].node)
-    start = path.size
+    var path = @path(siblings[0].node)
+    folder_size = path.size
     for spot in siblings {
       for name in @name(spot).split('/') {
-        path.truncate(start)
-        path.extend(name)
+        path.truncate(folder_size)
+        add_name(edit path, name)
         add(path, @unread_part(spot) != :unknown_batch)
       }
     }
@@ -289,9 +272,9 @@ pub fn Cache.guess_left(self, node: u32) -> Amounts { @nodes[node].guess else [0
 
 // Guesses how much of an unread part is at these paths. A batch is shared evenly among its names.
 pub fn Cache.guess_at_paths(self, spot: Spot, paths: Set<List<u8>>) -> Amounts? {
-  prefix = @prefix(spot.node)
+  folder = @path(spot.node)
   names = @name(spot).split('/').list()
-  matching = names.count(name => paths.has(concat([prefix, name])))
+  matching = names.count(name => paths.has(joined(folder, name)))
   if matching == 0 { return none }
 
   node = @nodes[spot.node]

@@ -2,11 +2,12 @@
 // changes nothing but its cursor, and returns what it found for the survey to take in.
 import random
 import tasks
-import ./cache { Arrival, Levels, Odds, PathHash, Spot, Unread, most_levels, name_start }
+import ./cache { Arrival, Levels, Odds, Spot, Unread, most_levels }
 import ./listing { Listing, Part, draw_turns }
 import ./reading { Group, Interrupted, Reading, read_batch, read_folder }
 import ./tally { Amounts, Facts, Field, Tally }
 import ./tree { Obstacle, Tree, longest_move }
+import ./tree_path { PathHash, add_name, joined, name_start }
 
 pub type Job =
   | descend(Arrival, Unread, seed: u64, Levels)
@@ -158,11 +159,6 @@ fn go_to(path: [u8]) -> Facts {
   jump_to(path) catch _ { walk_to(path) }
 }
 
-fn add_name(edit path: List<u8>, name: [u8]) {
-  if not path.is_empty() { path.push('/') }
-  path.extend(name)
-}
-
 // Gives up on the folder at `path`, which has never been read.
 fn Explorer.leave_out(edit self, obstacle: Obstacle) -> Reading {
   claim @findings.omissions == old @findings.omissions + [Omission { path: @path, obstacle }]
@@ -196,9 +192,8 @@ fn Explorer.read(edit self, folder: Facts?, batch: [u8]) -> Reading? {
   }
 
   for left_out in reading.left_out {
-    var omission = Omission { path: @path, obstacle: left_out.obstacle }
-    add_name(edit omission.path, left_out.name)
-    @findings.omissions.push(omission)
+    path = joined(@path, left_out.name)
+    @findings.omissions.push(Omission { path, obstacle: left_out.obstacle })
   }
 
   reading

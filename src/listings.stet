@@ -25,8 +25,3 @@ fn UnderWay.unfinished(self) -> List<PartListed> {
     .map((path, names) => PartListed { path, names })
     .sorted_by(folder => (-folder.names, folder.path[..]))
 }
-
-// Whether it's the folder at this path, or is inside that one.
-pub fn PartListed.is_within(self, folder: [u8]) -> Bool {
-  @path.strip_prefix(folder) is some(rest) and (rest.is_empty() or rest.starts_with("/"))
-}

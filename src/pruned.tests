@@ -2,6 +2,7 @@
 import unix
 import ./tally { Facts }
 import ./tree { Obstacle, Tree }
+import ./tree_path { add_name }
 
 // Paths start at the top, as an Omission's does.
 pub type PrunedTree {
@@ -18,8 +19,7 @@ pub fn PrunedTree.prune(edit self, path: [u8], obstacle: Obstacle) { @gone[copy 
 fn PrunedTree.pass(self, names: [u8]) -> List<u8> {
   var path = copy @cursor
   for name in names.split('/') {
-    if not path.is_empty() { path.push('/') }
-    path.extend(name)
+    add_name(edit path, name)
     if @gone.get(path) is some(obstacle) { fail obstacle }
   }
 

@@ -8,7 +8,7 @@
 // findings.
 import random
 import ./branches { Branches, Rise, open_branch_bytes }
-import ./cache { Abandoned, Arrival, Cache, Levels, PathHash, Spot }
+import ./cache { Abandoned, Arrival, Cache, Levels, Spot }
 import ./exploring { Findings, Finds, Holder, Job, Omission, Sample, Visit, gaps_in, total }
 import ./listing { Listing }
 import ./listings { PartListed }
@@ -16,6 +16,7 @@ import ./scope { Scope }
 import ./series { Series }
 import ./tally { Amounts, Field, Tally }
 import ./tree { Obstacle }
+import ./tree_path { PathHash, is_within }
 
 // A rare heavy folder only shows up after many descents, however well the first few agree.
 pub const descents_to_settle_tree = 2000
@@ -103,7 +104,7 @@ pub fn Survey.rowless(self) -> Rowless {
     @cache.each_unread_name_in(folder, (path, is_folder) => {
       if @forgotten_branches.has(PathHash.of(path)) {
         forgotten += 1
-      } else if is_folder and not @part_listed.any(inner => inner.is_within(path)) {
+      } else if is_folder and not @part_listed.any(inner => is_within(inner.path, path)) {
         unreached += 1
       }
     })
