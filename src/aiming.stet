@@ -29,10 +29,10 @@ pub fn choose(survey: Survey, within: F64) -> List<Aim> {
   var aims = List<Aim>(), waiting: List<u32?> = [none]
   while left > 0 and waiting.pop() is some(folder) {
     // The list may change as these are reached, so they come first.
-    unreached = survey.cache.unreached_in(folder, left)
-    if not unreached.is_empty() {
-      aims.append(unreached.map(spot => Aim.unreached(spot)))
-      left -= unreached.size
+    unread = survey.cache.unread_in(folder, left)
+    if not unread.is_empty() {
+      aims.append(unread.map(spot => Aim.unread(spot)))
+      left -= unread.size
       continue
     }
 

@@ -193,8 +193,8 @@ pub fn Branches.take_off(edit self, branch: u32?, lost: Amounts) {
   @edit_outward(branch, open => { _ = open.scope.take_off(lost) })
 }
 
-pub fn Branches.allow_for(edit self, branch: u32?, closed: Amounts) {
-  @edit_outward(branch, open => open.scope.allow_for(closed))
+pub fn Branches.allow_for_closed(edit self, branch: u32?, closed: Amounts) {
+  @edit_outward(branch, open => open.scope.allow_for_closed(closed))
 }
 
 pub fn Branches.allow_for_missed(edit self, rise: Rise) {

@@ -136,8 +136,8 @@ pub fn Cache.unread_at(self, spot: Spot) -> Unread {
 }
 
 // Returns up to this many of the unread folders and batches that may have folders, which are
-// directly inside this branch, or inside the top if it's none.
-pub fn Cache.unreached_in(self, branch: u32?, wanted: Int = Int.max_value()) -> List<Spot> {
+// directly inside this branch, or inside the top if it's none. What was forgotten is unread again.
+pub fn Cache.unread_in(self, branch: u32?, wanted: Int = Int.max_value()) -> List<Spot> {
   folder = branch else root
   var spots = List<Spot>(), waiting: List<u32> = [folder]
   while spots.size < wanted and waiting.pop() is some(node) {
@@ -154,16 +154,9 @@ pub fn Cache.unreached_in(self, branch: u32?, wanted: Int = Int.max_value()) -> 
   spots
 }
 
-// Counts just the names that are known to be folders.
-pub fn Cache.unread_folders_in(self, branch: u32?) -> Int {
-  @unreached_in(branch).sum(spot => {
-    if @unread_part(spot) == :unknown_batch { 0 } else { @name(spot).split('/').count() }
-  })
-}
-
-// Passes on the path of each of those names, and whether it's known to be a folder's.
+// Passes on the path of each name in those parts, and whether it's known to be a folder's.
 pub fn Cache.each_unread_name_in(self, branch: u32?, add: fn([u8], Bool)) {
-  for siblings in @unreached_in(branch).chunks_by(spot => spot.node) {
+  for siblings in @unread_in(branch).chunks_by(spot => spot.node) {
     var path = @path(siblings[0].node)
     folder_size = path.size
     for spot in siblings {

@@ -21,6 +21,15 @@ fn top_with(links: [Int]) -> (Cache, u32) {
 
 fn Cache.files(self) -> F64 { @nodes[root].counted[2] }
 
+fn Cache.unread_folders_in(self, branch: u32?) -> List<Text> {
+  var paths = List<Text>()
+  @each_unread_name_in(branch, (path, is_folder) => {
+    if is_folder { paths.push(path.utf8_lossy()) }
+  })
+
+  paths
+}
+
 test "a child is drawn as often as its odds say, and a big hint raises them" {
   (cache, _) = top_with([2, 2, 100])
   at_once = each(1, 100)
@@ -74,6 +83,6 @@ test "unread parts come depth first, each with its path" {
   _ = cache.tidy()
   paths = cache.first_unread(9).map(spot => concat([cache.path(spot.node), ":", cache.name(spot)]))
   expect paths.map(path => path.utf8_lossy()) == [":0", "1/0:0", "1:1", ":2"]
-  expect cache.first_unread(2).size == 2 and cache.unread_folders_in(none) == 2
-  expect cache.unread_folders_in(branch) == 1
+  expect cache.first_unread(2).size == 2 and cache.unread_folders_in(none) == ["0", "2"]
+  expect cache.unread_folders_in(branch) == ["1/1"]
 }

@@ -49,7 +49,7 @@ pub fn Goal.is_done(edit self, survey: Survey) -> Bool {
   }
 
   // If it's to settle the branches, it never stops with a row that's unsettled or too wide, or
-  // with a folder that could have been listed still unreached.
+  // with a folder that could have been listed still unread.
   claim if result and @settles_branches {
     survey.unread_branches() == 0 and every branch in survey.branches.listed() {
       branch.scope.is_finished or every measure: Measure {

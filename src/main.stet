@@ -17,7 +17,7 @@ import ./crew { Board, Jobs }
 import ./disk { DiskTree }
 import ./exploring { Findings, Job, deepest_sweep, explore }
 import ./goal { Goal }
-import ./listings { Listings }
+import ./huge_folders { HugeFolders }
 import ./made_up { Shape }
 import ./notices { Backlog, Notices }
 import ./priority { Meter }
@@ -107,7 +107,7 @@ fn sample(
       report.add(omission)
     }
 
-    survey.allow_for_part_listed(Listings.unfinished())
+    survey.allow_for_part_listed(HugeFolders.unfinished())
   }
 
   true

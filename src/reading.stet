@@ -2,7 +2,7 @@
 // batches, which a descent chooses among just as it does among subfolders.
 import tasks
 import unix
-import ./listings { Listings }
+import ./huge_folders { HugeFolders }
 import ./tally { Facts, Tally }
 import ./tree { Obstacle, Tree }
 
@@ -140,15 +140,15 @@ fn Reading.list_wide_folder(edit self, take first_entries: List<unix.Entry>, pat
     }
 
     listed += entries.size
-    Listings.record(path, listed)
+    HugeFolders.record(path, listed)
     stop_if_interrupted()
     entries = Tree.list_more(false) catch obstacle {
-      Listings.end(path)
+      HugeFolders.end(path)
       fail obstacle
     }
   }
 
-  Listings.end(path)
+  HugeFolders.end(path)
   @inspect_or_put_off(folders)
   @inspect_or_put_off(files)
 }

@@ -76,6 +76,6 @@ test "a long listing that ends or fails isn't taken for one that was cut short" 
     FileInfo.read_names.answer_next(:ok(entries))
     FileInfo.read_names.answer_next(each(:ok([]), :failed(:other)))
     _ = read_folder(Tree.go_to_top(), "") catch _ {}
-    expect FileInfo.read_names.calls.size == 2 and Listings.unfinished().is_empty()
+    expect FileInfo.read_names.calls.size == 2 and HugeFolders.unfinished().is_empty()
   }
 }

@@ -129,7 +129,7 @@ test "the note leaves out the unreached folders in a branch that isn't listed" {
   var survey = Survey.new(each(0..3), 1, levels: 2)
   with Tree = DiskTree.open("top") {
     _ = descend(edit survey)
-    while survey.cache.unread_folders_in(none) > 0 { _ = descend(edit survey) }
+    while not survey.cache.unread_in(none).is_empty() { _ = descend(edit survey) }
   }
 
   folders_read = survey.branches.listed()[0].scope.counted.folders

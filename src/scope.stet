@@ -10,7 +10,7 @@ pub type Scope {
   descents_dropped: Int = 0,                                                      // by restarts
   descents_to_settle: Int,
   rivals: F64 = 1.0,
-  is_in_doubt: Bool = false,  // since a big folder in it was only partly listed
+  has_part_listed_folder: Bool = false,  // that's big enough to change its figures
 }
 
 pub fn Scope.new(descents_to_settle: Int) -> Scope { Scope { descents_to_settle } }
@@ -24,13 +24,19 @@ pub fn Scope.estimate(self, measure: Measure) -> Estimate {
   }
 
   claim if not @is_finished and @series[Int(measure)].is_dominated() { result.doubt is not none }
-  claim if not @is_finished and @is_in_doubt { result.doubt is not none and result.high is none }
+  claim if not @is_finished and @has_part_listed_folder {
+    result.doubt is not none and result.high is none
+  }
 
   counted = @counted.amount(measure)
   if @is_finished { return Estimate.exact(counted) }
 
   estimate = @series[Int(measure)].estimate(counted, @descents_to_settle, @rivals)
-  if @is_in_doubt { Estimate { ..estimate, high: none, doubt: :part_listed } } else { estimate }
+  if @has_part_listed_folder {
+    Estimate { ..estimate, high: none, doubt: :part_listed }
+  } else {
+    estimate
+  }
 }
 
 pub fn Scope.figures(self) -> Amounts {
@@ -70,10 +76,10 @@ pub fn Scope.take_off(edit self, lost: Amounts) -> Bool {
   true
 }
 
-pub fn Scope.allow_for(edit self, closed: Amounts) {
+pub fn Scope.allow_for_closed(edit self, closed: Amounts) {
   claim @counted == old @counted and @descents() == (old self).descents()
 
-  for at, amount in closed { @series[at].allow_for(amount) }
+  for at, amount in closed { @series[at].allow_for_closed(amount) }
 }
 
 pub fn Scope.allow_for_missed(edit self, missed: Amounts) {
@@ -85,5 +91,5 @@ pub fn Scope.allow_for_missed(edit self, missed: Amounts) {
 // Records that the run ended when this many names of a folder in it had been listed. No descent
 // stands for that folder, so if they're over 5% of the files, there's no saying how big it all is.
 pub fn Scope.allow_for_part_listed(edit self, names: Int) {
-  if F64(names) * 20.0 > @estimate(:files).value { @is_in_doubt = true }
+  if F64(names) * 20.0 > @estimate(:files).value { @has_part_listed_folder = true }
 }

@@ -130,7 +130,7 @@ fn Series.losses(self) -> F64 {
 }
 
 // Records that about this much of the tree can't be read, and perhaps never could.
-pub fn Series.allow_for(edit self, closed: F64) {
+pub fn Series.allow_for_closed(edit self, closed: F64) {
   claim @count == old @count
 
   @weighted_closed += closed * @weights

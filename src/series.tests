@@ -123,7 +123,7 @@ test "after a large loss, it gives what seems to be left until new descents can 
 test "a closed part lowers the bottom of the range, and changes nothing else" {
   var series = series_of(List.filled(1000, 100.0))
   before = series.estimate(10.0, 1000)
-  series.allow_for(25.0)
+  series.allow_for_closed(25.0)
   after = series.estimate(10.0, 1000)
   expect not series.needs_restart() and is_close(after.low, before.low - 50.0)
   expect after == Estimate { ..before, low: after.low }

@@ -11,7 +11,7 @@ import ./branches { Branches, Rise, open_branch_bytes }
 import ./cache { Abandoned, Arrival, Cache, Levels, Spot }
 import ./exploring { Findings, Finds, Holder, Job, Omission, Sample, Visit, gaps_in, total }
 import ./listing { Listing }
-import ./listings { PartListed }
+import ./huge_folders { PartListed }
 import ./scope { Scope }
 import ./series { Series }
 import ./tally { Amounts, Field, Tally }
@@ -82,16 +82,21 @@ pub fn Survey.next_descents(self) -> Int {
   }
 }
 
-// Returns the top, as none, and the open branches whose subfolders are listed.
-fn Survey.folders_with_lists(self) -> List<u32?> {
-  var folders: List<u32?> = [none]
-  for node in @branches.listed_open(@cache.levels - 1) { folders.push(node) }
-  folders
+// Passes on the path of each unread name that could have been listed, and whether it's known to be
+// a folder's.
+fn Survey.each_unread_branch(self, add: fn([u8], Bool)) {
+  @cache.each_unread_name_in(none, add)
+  for node in @branches.listed_open(@cache.levels - 1) { @cache.each_unread_name_in(node, add) }
 }
 
-// Counts the unread folders that could have been listed.
+// Counts those that are known to be folders.
 pub fn Survey.unread_branches(self) -> Int {
-  @folders_with_lists().sum(folder => @cache.unread_folders_in(folder))
+  var folders = 0
+  @each_unread_branch((_, is_folder) => {
+    if is_folder { folders += 1 }
+  })
+
+  folders
 }
 
 // The unread folders that could have been listed, by why they have no row.
@@ -100,15 +105,13 @@ pub data Rowless { unreached: Int, forgotten: Int }
 // Descents have reached each folder that was partly listed, and the folders above it.
 pub fn Survey.rowless(self) -> Rowless {
   var unreached = 0, forgotten = 0
-  for folder in @folders_with_lists() {
-    @cache.each_unread_name_in(folder, (path, is_folder) => {
-      if @forgotten_branches.has(PathHash.of(path)) {
-        forgotten += 1
-      } else if is_folder and not @part_listed.any(inner => is_within(inner.path, path)) {
-        unreached += 1
-      }
-    })
-  }
+  @each_unread_branch((path, is_folder) => {
+    if @forgotten_branches.has(PathHash.of(path)) {
+      forgotten += 1
+    } else if is_folder and not @part_listed.any(inner => is_within(inner.path, path)) {
+      unreached += 1
+    }
+  })
 
   Rowless { unreached, forgotten }
 }
@@ -128,8 +131,8 @@ pub fn Survey.effort_left(self) -> F64 {
   max(@whole_effort.figure() - F64(@whole.counted.effort()), 0.0)
 }
 
-// Some descents from an open branch, or one into a folder that none has reached.
-pub type Aim = branch(node: u32, descents: Int) | unreached(Spot)
+// Some descents from an open branch, or one into an unread folder that could be listed.
+pub type Aim = branch(node: u32, descents: Int) | unread(Spot)
 
 pub fn Aim.descents(self) -> Int {
   if self is :branch(_, descents) { descents } else { 1 }
@@ -164,7 +167,7 @@ fn room_after(descents: Int, parts_reached: Int) -> Int {
 
 fn Survey.arrivals_for(edit self, aim: Aim) -> List<Arrival> {
   match aim {
-    :unreached(spot) => [@cache.reach(spot)]
+    :unread(spot) => [@cache.reach(spot)]
     :branch(node, descents) => {
       arrivals = @cache.descend(descents, edit @rng, from: node)
       @branches.record_aim(node, room_after(descents, arrivals.size))
@@ -206,8 +209,8 @@ pub fn Survey.plan(edit self, pace: Pace) -> Round {
     jobs.push(:descend(arrival, @cache.unread_at(arrival.spot), @rng.next(), @cache.levels))
   }
 
-  // A folder that was forgotten would still be unreached.
-  forgets = is_nearly_full and not pace.aims.any(aim => aim is :unreached(_))
+  // A folder that was forgotten would still be unread.
+  forgets = is_nearly_full and not pace.aims.any(aim => aim is :unread(_))
   Round { jobs, forgets, first_unread: @cache.first_unread(1)[0], aims: pace.aims }
 }
 
@@ -405,12 +408,12 @@ fn Survey.take_off(edit self, lost: [(u32?, Amounts)]) {
 }
 
 // The earlier descents stood for these parts only if they were open then, which nobody can tell.
-fn Survey.allow_for(edit self, closed: [(u32?, Amounts)]) {
+fn Survey.allow_for_closed(edit self, closed: [(u32?, Amounts)]) {
   claim @whole.counted == old @whole.counted and @whole.descents() == (old @whole).descents()
 
   for (branch, amounts) in closed {
-    @branches.allow_for(branch, amounts)
-    @whole.allow_for(amounts)
+    @branches.allow_for_closed(branch, amounts)
+    @whole.allow_for_closed(amounts)
   }
 }
 
@@ -534,7 +537,7 @@ pub fn Survey.take_in(
   var harvest = @gather_all(round, all_findings)
   @abandon_losses(edit harvest)
   @take_off(vanished + harvest.abandoned)
-  @allow_for(closed)
+  @allow_for_closed(closed)
   if not is_interrupted {
     // A descent's weight goes by its place in the series, which mustn't depend on where it went.
     @rng.shuffle(edit harvest.descents)

@@ -9,9 +9,9 @@ pub data PartListed { path: List<u8>, names: Int }
 
 pub type UnderWay { names_by_path: Map<List<u8>, Int> = Map() }
 
-pub locked port Listings = UnderWay { record, end, unfinished }
+pub locked port HugeFolders = UnderWay { record, end, unfinished }
 
-default Listings = UnderWay {}
+default HugeFolders = UnderWay {}
 
 fn UnderWay.record(edit self, path: [u8], names: Int) {
   if names >= least_names { @names_by_path[copy path] = names }
