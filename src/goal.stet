@@ -121,7 +121,7 @@ const most_sweeping = 128_000
 // most estimates settle unhindered, and keeps a whole run under twice the effort of a count.
 fn has_forgotten_too_much(survey: Survey) -> Bool {
   counted = F64(survey.whole.counted.effort())
-  F64(survey.forgotten_effort) > (counted + survey.effort_left()) / 2.0 + counted / 4.0
+  F64(survey.forgotten.effort) > (counted + survey.effort_left()) / 2.0 + counted / 4.0
 }
 
 // Each of a sweep's jobs may add a wide folder's names to the cache, so this makes just a few.

@@ -107,7 +107,9 @@ fn sample(
       report.add(omission)
     }
 
-    survey.allow_for_part_listed(HugeFolders.unfinished())
+    part_listed = HugeFolders.unfinished()
+    survey.allow_for_part_listed(part_listed)
+    report.set_part_listed(part_listed)
   }
 
   true

@@ -2,10 +2,12 @@
 import unicode
 import ./cache { Levels }
 import ./exploring { Omission }
+import ./huge_folders { PartListed }
 import ./series { Doubt }
 import ./scope { Scope }
-import ./survey { Rowless, Survey }
+import ./survey { Survey }
 import ./tally { Measure }
+import ./tree_path { is_within }
 import ./wording { Style }
 
 // The report names this many gaps, and as many mount points. Standard error gets them all.
@@ -17,6 +19,7 @@ pub type Report {
   gaps: List<Omission> = [],
   mount_points: List<Omission> = [],
   mount_point_count: Int = 0,
+  part_listed: List<PartListed> = [],  // when the run was cut short
 }
 
 pub fn Report.new(top: [u8], style: Style) -> Report { Report { top: copy top, style } }
@@ -29,6 +32,8 @@ pub fn Report.add(edit self, take omission: Omission) {
     if @mount_points.size < omissions_named { @mount_points.push(omission) }
   }
 }
+
+pub fn Report.set_part_listed(edit self, take folders: List<PartListed>) { @part_listed = folders }
 
 fn Report.full_path(self, below: [u8]) -> Text {
   separator = if below.is_empty() or @top.ends_with("/") { "" } else { "/" }
@@ -148,6 +153,23 @@ fn Report.listing(self, named: [Omission], count: Int) -> Text {
   text
 }
 
+// The unread folders that could have been listed, by why they have no row.
+data Rowless { unreached: Int, forgotten: Int }
+
+// Descents have reached each folder that was partly listed, and the folders above it.
+fn Report.rowless(self, survey: Survey) -> Rowless {
+  var unreached = 0, forgotten = 0
+  survey.each_unread_branch((path, is_folder) => {
+    if survey.forgotten.has_branch(path) {
+      forgotten += 1
+    } else if is_folder and not @part_listed.any(inner => is_within(inner.path, path)) {
+      unreached += 1
+    }
+  })
+
+  Rowless { unreached, forgotten }
+}
+
 // Returns the paragraphs that follow the final estimates.
 fn Report.notes(self, survey: Survey, unsettled_branches: Size = 0) -> List<Text> {
   whole = survey.whole
@@ -157,7 +179,7 @@ fn Report.notes(self, survey: Survey, unsettled_branches: Size = 0) -> List<Text
     notes.push("Listed branches that are unsettled: {unsettled_branches.with_commas()}.")
   }
 
-  for folder in survey.part_listed {
+  for folder in @part_listed {
     names = "{counted(folder.names, "name")} of {@full_path(folder.path)}"
     notes.push("The run ended after listing {names}, but not all, so the figures may leave it out.")
   }
@@ -174,7 +196,7 @@ fn Report.notes(self, survey: Survey, unsettled_branches: Size = 0) -> List<Text
     notes.push("Skipped:" + @listing(@mount_points, @mount_point_count))
   }
 
-  Rowless { unreached, forgotten } = survey.rowless()
+  Rowless { unreached, forgotten } = @rowless(survey)
   noun = if survey.cache.levels == 1 { "top-level folder" } else { "folder" }
   if unreached > 0 {
     notes.push("No descent reached {counted(unreached, noun)}, so a big branch may not be listed.")

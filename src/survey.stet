@@ -11,12 +11,12 @@ import ./branches { Branches, Rise, open_branch_bytes }
 import ./cache { Abandoned, Arrival, Cache, Levels, Spot }
 import ./exploring { Findings, Finds, Holder, Job, Omission, Sample, Visit, gaps_in, total }
 import ./listing { Listing }
+import ./forgotten { Forgotten }
 import ./huge_folders { PartListed }
 import ./scope { Scope }
 import ./series { Series }
 import ./tally { Amounts, Field, Tally }
 import ./tree { Obstacle }
-import ./tree_path { PathHash, is_within }
 
 // A rare heavy folder only shows up after many descents, however well the first few agree.
 pub const descents_to_settle_tree = 2000
@@ -25,10 +25,8 @@ pub type Survey {
   pub readonly whole: Scope = Scope.new(descents_to_settle_tree),
   pub readonly cache: Cache,
   pub readonly branches: Branches,
-  pub readonly descents_effort: Int = 0,            // what the descents have read
-  pub readonly forgotten_effort: Int = 0,           // of reading that will have to be done again
-  pub readonly part_listed: List<PartListed> = [],  // when the run was cut short
-  forgotten_branches: Set<PathHash> = Set(),        // that descents have read, and are unread again
+  pub readonly forgotten: Forgotten = Forgotten.new(),
+  pub readonly descents_effort: Int = 0,  // what the descents have read
   aimed_descents: Int = 0,
   whole_effort: Series = Series.new(),  // of reading the whole tree
   room: Int = 1,  // how many descents the next round can have without crowding
@@ -52,12 +50,7 @@ pub fn Survey.new(
 
 pub fn Survey.descents(self) -> Int { @whole.descents() + @aimed_descents }
 
-// Roughly what one takes in memory, with the spare room in its set.
-const forgotten_branch_bytes = 24
-
-fn Survey.memory(self) -> Int {
-  @cache.memory + @branches.memory() + @forgotten_branches.size * forgotten_branch_bytes
-}
+fn Survey.memory(self) -> Int { @cache.memory + @branches.memory() + @forgotten.memory() }
 
 // From then on, what descents read is mostly forgotten.
 pub fn Survey.is_nearly_full(self) -> Bool { @memory() > @cache_limit / 4 * 3 }
@@ -84,7 +77,7 @@ pub fn Survey.next_descents(self) -> Int {
 
 // Passes on the path of each unread name that could have been listed, and whether it's known to be
 // a folder's.
-fn Survey.each_unread_branch(self, add: fn([u8], Bool)) {
+pub fn Survey.each_unread_branch(self, add: fn([u8], Bool)) {
   @cache.each_unread_name_in(none, add)
   for node in @branches.listed_open(@cache.levels - 1) { @cache.each_unread_name_in(node, add) }
 }
@@ -99,31 +92,12 @@ pub fn Survey.unread_branches(self) -> Int {
   folders
 }
 
-// The unread folders that could have been listed, by why they have no row.
-pub data Rowless { unreached: Int, forgotten: Int }
-
-// Descents have reached each folder that was partly listed, and the folders above it.
-pub fn Survey.rowless(self) -> Rowless {
-  var unreached = 0, forgotten = 0
-  @each_unread_branch((path, is_folder) => {
-    if @forgotten_branches.has(PathHash.of(path)) {
-      forgotten += 1
-    } else if is_folder and not @part_listed.any(inner => is_within(inner.path, path)) {
-      unreached += 1
-    }
-  })
-
-  Rowless { unreached, forgotten }
-}
-
-// Records the listings that were cut short. Call it after the round has been taken in.
-pub fn Survey.allow_for_part_listed(edit self, take folders: List<PartListed>) {
+// Call it with the listings that were cut short, after their round has been taken in.
+pub fn Survey.allow_for_part_listed(edit self, folders: [PartListed]) {
   for folder in folders {
     @whole.allow_for_part_listed(folder.names)
     @branches.allow_for_part_listed(folder.path, folder.names)
   }
-
-  @part_listed = folders
 }
 
 // Estimates the effort of reading the rest of the tree.
@@ -305,9 +279,7 @@ fn Survey.gather(edit self, take findings: Findings, edit harvest: Harvest) {
       _ = @cache.fill(Spot { ..spot, position }, [0.0; 3], Listing {})
     }
 
-    if not @forgotten_branches.is_empty() and @cache.is_branch(spot) {
-      _ = @forgotten_branches.swap_remove(@cache.path_hash(spot))
-    }
+    @forgotten.remove(@cache, spot)
 
     // A branch that couldn't be read at all has no figure, and mustn't be listed as an empty one.
     tally = visit.tally
@@ -336,6 +308,14 @@ fn Survey.gather(edit self, take findings: Findings, edit harvest: Harvest) {
   }
 
   harvest.omissions.append(omissions)
+}
+
+// Keeps a job's descents as samples, but leaves what they read to be read again.
+fn Survey.forget(edit self, arrival: Arrival, findings: Findings, edit harvest: Harvest) {
+  // The subfolders that it inspected will have to be inspected again.
+  @descents_effort += findings.visits.sum(visit => visit.listing.children.size)
+  @forgotten.add(findings)
+  for sample in findings.samples { harvest.add_sample(@cache.branch(arrival.spot.node), sample) }
 }
 
 fn Harvest.add_sample(edit self, branch: u32?, sample: Sample) {
@@ -447,15 +427,7 @@ fn Survey.gather_all(edit self, round: Round, take all_findings: List<Findings>)
     if round.keeps(index, findings) {
       @gather(findings, edit harvest)
     } else if round.jobs[index] is :descend(arrival, _, _, _) {
-      // The subfolders that it inspected will have to be inspected again.
-      @descents_effort += findings.visits.sum(visit => visit.listing.children.size)
-      @forgotten_effort += findings.visits.sum(
-        visit => visit.tally.effort() + visit.listing.effort()
-      )
-      @forgotten_branches.extend(findings.branches_reached)
-      for sample in findings.samples {
-        harvest.add_sample(@cache.branch(arrival.spot.node), sample)
-      }
+      @forget(arrival, findings, edit harvest)
     }
   }
 
