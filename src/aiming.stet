@@ -4,8 +4,10 @@
 // inside it, and isn't used as a sample of anything outside. So the whole tree's figure stays as
 // its own descents left it.
 import ./branches { Contender }
+import ./budget
+import ./goal { descents_per_new_one, most_descents }
 import ./scope { Scope }
-import ./survey { Aim, Survey, descents_per_new_one, most_descents }
+import ./survey { Aim, Survey }
 
 // Whether it has been read to its end, or is settled with its ranges within this fraction.
 pub fn is_good(scope: Scope, within: F64) -> Bool {
@@ -25,7 +27,7 @@ const open_branches_per_descent = 16
 pub fn choose(survey: Survey, within: F64) -> List<Aim> {
   branches = survey.branches
   wanted = max(most_descents, branches.open_count() / open_branches_per_descent)
-  var left = min(wanted, survey.descents_that_fit())
+  var left = min(wanted, budget.descents_that_fit(survey))
   var aims = List<Aim>(), waiting: List<u32?> = [none]
   while left > 0 and waiting.pop() is some(folder) {
     // The list may change as these are reached, so they come first.

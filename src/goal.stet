@@ -1,7 +1,8 @@
-// Decides how much to do in each round, and when a run has sampled enough.
+// Decides how much to do in each round, and when a run has sampled enough. budget.stet then fits
+// each round to the cache's limit.
 import ./aiming
+import ./budget
 import ./exploring { Findings, Job, Omission }
-import ./reading { batch_size }
 import ./scope { Scope }
 import ./survey { Aim, Pace, Round, Survey, descents_to_settle_tree }
 import ./tally { Measure }
@@ -108,54 +109,31 @@ fn Goal.prefers_sweeping(self, survey: Survey) -> Bool {
 // This leaves descents about a third of the reading, so the estimate keeps improving to the end.
 const sweeping_per_descent = 32
 
-// A descent that's forgotten may have inspected a whole batch, and brings the end no nearer.
-const sweeping_per_forgotten_descent = batch_size
-
 // With fewer unread parts than this, as in a long chain of folders, descents would keep taking the
 // only way down from the sweep, which goes much further in a round.
 const parts_to_share = 32
 const most_sweeping = 128_000
 
-// Reading that's forgotten brings the end no nearer, and a descent may list a whole wide folder. So
-// it may come to half of a full count, and to another quarter of what has been counted. That lets
-// most estimates settle unhindered, and keeps a whole run under twice the effort of a count.
-fn has_forgotten_too_much(survey: Survey) -> Bool {
-  counted = F64(survey.whole.counted.effort())
-  F64(survey.forgotten.effort) > (counted + survey.effort_left()) / 2.0 + counted / 4.0
-}
+// A round's descents can't learn from each other, so they're a small share of those before it.
+pub const descents_per_new_one = 16
+pub const most_descents = 256
 
-// Each of a sweep's jobs may add a wide folder's names to the cache, so this makes just a few.
-const sweeping_to_catch_up = 16_000
+// Returns the pace that suits the goal, whatever the cache's limit.
+fn Goal.wanted_pace(self, survey: Survey) -> Pace {
+  if not @aims.is_empty() { return Pace { descents: 0, aims: @aims } }
 
-pub fn Goal.pace(self, survey: Survey) -> Pace {
-  if survey.is_nearly_full() and has_forgotten_too_much(survey) {
-    return Pace { descents: 0, sweeping: sweeping_to_catch_up }
-  }
-
-  if not @aims.is_empty() {
-    per_descent = if survey.is_nearly_full() { sweeping_per_forgotten_descent } else { 0 }
-    return Pace {
-      descents: 0,
-      sweeping: per_descent * @aims.sum(aim => aim.descents()),
-      aims: @aims,
-    }
-  }
-
-  descents = survey.next_descents()
+  share = max(survey.whole.descents() / descents_per_new_one, 1)
+  descents = min(share, min(survey.room, most_descents))
   if not @prefers_sweeping(survey) { return Pace { descents } }
 
   if survey.cache.first_unread(parts_to_share).size < parts_to_share {
     return Pace { descents: 0, sweeping: min(survey.whole.counted.effort(), most_sweeping) }
   }
 
-  per_descent = if survey.is_nearly_full() {
-    sweeping_per_forgotten_descent
-  } else {
-    sweeping_per_descent
-  }
-
-  Pace { descents, sweeping: descents * per_descent }
+  Pace { descents, sweeping: descents * sweeping_per_descent }
 }
+
+pub fn Goal.pace(self, survey: Survey) -> Pace { budget.fit(@wanted_pace(survey), survey) }
 
 // Ends a round, and returns what it had to leave out.
 pub fn Goal.take_in(

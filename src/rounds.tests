@@ -1,9 +1,10 @@
-// Rounds at a pace that a test chooses.
+// Rounds at a pace that a test chooses, as far as the cache's limit allows.
+import ./budget
 import ./exploring { Omission, explore_in_turn }
 import ./survey { Pace, Survey }
 
 pub fn advance(edit survey: Survey, pace: Pace) -> List<Omission> {
-  round = survey.plan(pace)
+  round = survey.plan(budget.keep_to_limit(pace, survey))
   findings = explore_in_turn(round.jobs)
   survey.take_in(round, findings, _ => {})
 }

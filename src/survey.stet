@@ -7,7 +7,7 @@
 // No two of its jobs are given the same part, so what one finds never has to give way to another's
 // findings.
 import random
-import ./branches { Branches, Rise, open_branch_bytes }
+import ./branches { Branches, Rise }
 import ./cache { Abandoned, Arrival, Cache, Levels, Spot }
 import ./exploring { Findings, Finds, Holder, Job, Omission, Sample, Visit, gaps_in, total }
 import ./listing { Listing }
@@ -29,9 +29,9 @@ pub type Survey {
   pub readonly descents_effort: Int = 0,  // what the descents have read
   aimed_descents: Int = 0,
   whole_effort: Series = Series.new(),  // of reading the whole tree
-  room: Int = 1,  // how many descents the next round can have without crowding
+  pub readonly room: Int = 1,  // how many descents the next round can have without crowding
   rng: random.Rng,
-  cache_limit: Int,  // in bytes
+  pub readonly cache_limit: Int,  // in bytes, which budget.stet keeps it near
 }
 
 pub fn Survey.new(
@@ -50,30 +50,8 @@ pub fn Survey.new(
 
 pub fn Survey.descents(self) -> Int { @whole.descents() + @aimed_descents }
 
-fn Survey.memory(self) -> Int { @cache.memory + @branches.memory() + @forgotten.memory() }
-
-// From then on, what descents read is mostly forgotten.
-pub fn Survey.is_nearly_full(self) -> Bool { @memory() > @cache_limit / 4 * 3 }
-
-// Each descent may open a branch at every level.
-pub fn Survey.descents_that_fit(self) -> Int {
-  max((@cache_limit - @memory()) / (@cache.levels * open_branch_bytes), 0) + 1
-}
-
-// A round's descents can't learn from each other, so they're a small share of those before it.
-pub const descents_per_new_one = 16
-pub const most_descents = 256
-
-// Returns how many descents from the top the next round can have.
-pub fn Survey.next_descents(self) -> Int {
-  share = max(@whole.descents() / descents_per_new_one, 1)
-  descents = min(share, min(@room, most_descents))
-  if @cache.levels == 1 or @is_nearly_full() {
-    descents
-  } else {
-    min(descents, @descents_that_fit())
-  }
-}
+// Roughly, in bytes.
+pub fn Survey.memory(self) -> Int { @cache.memory + @branches.memory() + @forgotten.memory() }
 
 // Passes on the path of each unread name that could have been listed, and whether it's known to be
 // a folder's.
@@ -112,11 +90,18 @@ pub fn Aim.descents(self) -> Int {
   if self is :branch(_, descents) { descents } else { 1 }
 }
 
+// What becomes of a round's descents.
+pub type Fate =
+  | kept
+  | forgotten  // they're samples, but most of what they read isn't cached
+  | put_off    // none is made
+
 // How much to do in one round.
 pub data Pace {
   descents: Size,        // from the top
   sweeping: Size = 0,    // an effort, as in Tally.effort
   aims: List<Aim> = [],  // none of which is inside another
+  fate: Fate = :kept,
 } where descents == 0 or aims.is_empty()
 
 pub type Round {
@@ -126,11 +111,8 @@ pub type Round {
   aims: List<Aim>,
 }
 
-// A descent takes roughly this much effort.
-const descent_effort = 16
-
 // A sweep is shared out in jobs of at most this much effort, and this many parts.
-const job_effort = 2000
+pub const job_effort = 2000
 const job_parts = 64
 
 // Descents that come to the same part are fair samples, but they see nothing new, and an estimate
@@ -153,24 +135,18 @@ fn Survey.arrivals_for(edit self, aim: Aim) -> List<Arrival> {
 pub fn Survey.plan(edit self, pace: Pace) -> Round {
   require not @cache.is_finished()
 
-  // Once the cache is nearly full, sweeps get as much effort as descents, so that the range still
-  // narrows and the count still comes to an end. They finish one part after another, which makes
-  // room.
-  is_nearly_full = @is_nearly_full()
-  is_full = @memory() > @cache_limit
-  sweeping = max(pace.sweeping, if is_nearly_full { pace.descents * descent_effort } else { 0 })
-
   var jobs = List<Job>(), arrivals = List<Arrival>()
-  if not is_full and not pace.aims.is_empty() {
+  if pace.fate is not :put_off {
     for aim in pace.aims { arrivals.append(@arrivals_for(aim)) }
-  } else if not is_full {
-    arrivals = @cache.descend(pace.descents, edit @rng)
-    @room = room_after(pace.descents, arrivals.size)
+    if pace.aims.is_empty() {
+      arrivals = @cache.descend(pace.descents, edit @rng)
+      @room = room_after(pace.descents, arrivals.size)
+    }
   }
 
-  if sweeping > 0 {
-    job_count = if is_full { 1 } else { sweeping.ceil_div(job_effort) }
-    effort = if is_full { job_effort } else { sweeping / job_count }
+  if pace.sweeping > 0 {
+    job_count = pace.sweeping.ceil_div(job_effort)
+    effort = pace.sweeping / job_count
     taken = Set.of(arrivals.map(arrival => arrival.spot))
     var spots = @cache.first_unread(job_count * min(effort, job_parts))
     spots.retain(spot => not taken.has(spot))
@@ -183,8 +159,7 @@ pub fn Survey.plan(edit self, pace: Pace) -> Round {
     jobs.push(:descend(arrival, @cache.unread_at(arrival.spot), @rng.next(), @cache.levels))
   }
 
-  // A folder that was forgotten would still be unread.
-  forgets = is_nearly_full and not pace.aims.any(aim => aim is :unread(_))
+  forgets = pace.fate is :forgotten
   Round { jobs, forgets, first_unread: @cache.first_unread(1)[0], aims: pace.aims }
 }
 

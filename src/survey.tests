@@ -6,6 +6,7 @@ import tasks
 import unix
 import ./aiming
 import ./branches { Branch }
+import ./budget
 import ./disk { DiskTree }
 import ./made_up { MadeUpTree, Shape }
 import ./marked { MarkedTree }
@@ -484,7 +485,7 @@ fn Survey.any_round(edit self, edit rng: random.Rng) -> List<Omission> {
     aims,
   }
 
-  round = @plan(pace)
+  round = @plan(budget.keep_to_limit(pace, self))
   findings = round.jobs.map(job => {
     if rng.chance(0.05) { Findings { is_interrupted: true } } else { exploring.explore(job) }
   })
