@@ -6,8 +6,9 @@
 import ./branches { Contender }
 import ./budget
 import ./goal { descents_per_new_one, most_descents }
+import ./planning { Aim }
 import ./scope { Scope }
-import ./survey { Aim, Survey }
+import ./survey { Survey }
 
 // Whether it has been read to its end, or is settled with its ranges within this fraction.
 pub fn is_good(scope: Scope, within: F64) -> Bool {

@@ -1,8 +1,9 @@
 // All that the cache's limit changes about a round. The goal asks for a pace as if there were no
 // limit, and `fit` turns that into one that the memory allows.
 import ./branches { open_branch_bytes }
+import ./planning { Pace, job_effort }
 import ./reading { batch_size }
-import ./survey { Pace, Survey, job_effort }
+import ./survey { Survey }
 
 // From then on, what descents read is mostly forgotten.
 fn is_nearly_full(survey: Survey) -> Bool { survey.memory() > survey.cache_limit / 4 * 3 }

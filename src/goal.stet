@@ -3,8 +3,9 @@
 import ./aiming
 import ./budget
 import ./exploring { Findings, Job, Omission }
+import ./planning { Aim, Pace, Round }
 import ./scope { Scope }
-import ./survey { Aim, Pace, Round, Survey, descents_to_settle_tree }
+import ./survey { Survey, descents_to_settle_tree }
 import ./tally { Measure }
 
 pub type Goal {
@@ -123,7 +124,7 @@ fn Goal.wanted_pace(self, survey: Survey) -> Pace {
   if not @aims.is_empty() { return Pace { descents: 0, aims: @aims } }
 
   share = max(survey.whole.descents() / descents_per_new_one, 1)
-  descents = min(share, min(survey.room, most_descents))
+  descents = min(share, min(survey.planner.room, most_descents))
   if not @prefers_sweeping(survey) { return Pace { descents } }
 
   if survey.cache.first_unread(parts_to_share).size < parts_to_share {

@@ -3,7 +3,8 @@ import ./exploring { explore_in_turn }
 import ./made_up { MadeUpTree, Shape }
 import ./pruned { PrunedTree }
 import ./rounds
-import ./survey { Pace, Survey }
+import ./planning { Pace }
+import ./survey { Survey }
 import ./tree { Tree }
 import ./wide { WideTree }
 

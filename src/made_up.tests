@@ -1,5 +1,6 @@
 import ./rounds { advance }
-import ./survey { Pace, Survey }
+import ./planning { Pace }
+import ./survey { Survey }
 
 test "a survey that reads a made-up tree to the end agrees with the plain walk" {
   // The needle's 50,000 folders make it too slow for a test.

@@ -1,7 +1,8 @@
 // Rounds at a pace that a test chooses, as far as the cache's limit allows.
 import ./budget
 import ./exploring { Omission, explore_in_turn }
-import ./survey { Pace, Survey }
+import ./planning { Pace }
+import ./survey { Survey }
 
 pub fn advance(edit survey: Survey, pace: Pace) -> List<Omission> {
   round = survey.plan(budget.keep_to_limit(pace, survey))

@@ -8,6 +8,7 @@ import ./aiming
 import ./branches { Branch }
 import ./budget
 import ./disk { DiskTree }
+import ./exploring { Job }
 import ./made_up { MadeUpTree, Shape }
 import ./marked { MarkedTree }
 import ./plain
