@@ -4,6 +4,7 @@ import ./goal { Goal }
 import ./made_up { MadeUpTree }
 import ./mail { MailTree, User }
 import ./pruned { PrunedTree }
+import ./scoring { score }
 import ./series { Estimate }
 import ./tally { Amounts, Measure }
 import ./tree { Tree }
@@ -32,18 +33,11 @@ fn settle(take survey: Survey) -> Survey {
 
 // Scores the ranges of a run's settled branches, for each measure.
 fn scores(survey: Survey, truths_of: fn([u8]) -> Amounts) -> List<Score> {
-  var ranges = 0, held = [0; 3]
-  for branch in survey.branches.listed() {
-    if branch.scope.is_finished or not branch.scope.is_settled() { continue }
-
-    ranges += 1
-    for at, truth in truths_of(branch.path) {
-      estimate = branch.scope.estimate(Measure.all[at])
-      if estimate.high is some(high) and estimate.low <= truth <= high { held[at] += 1 }
-    }
-  }
-
-  held.map(count => Score { ranges, held: count })
+  settled = survey.branches.listed().filter(branch => branch.scope.is_settled())
+  with_truths = settled.map(branch => (copy branch.scope, truths_of(branch.path)))
+  Measure.all.map(measure => {
+    verdict.total(with_truths.map(((scope, truths)) => score(scope, measure, truths[Int(measure)])))
+  })
 }
 
 fn expect_honest(runs: [List<Score>], least_ranges: Int) {
@@ -107,14 +101,6 @@ test "the whole tree's range allows for a big user that only an aimed descent ha
   }
 }
 
-fn exact_totals(tree: MadeUpTree, path: [u8]) -> Amounts {
-  [
-    tree.exact_total(:allocated, path),
-    tree.exact_total(:apparent, path),
-    tree.exact_total(:files, path),
-  ]
-}
-
 test "with no aims, deep rows that are settled hold their true figures when a count is cut short" {
   set_time_limit(300s)
   tree = MadeUpTree.new(each(:even, :heavy_branch), 150_000)
@@ -128,7 +114,7 @@ test "with no aims, deep rows that are settled hold their true figures when a co
       }
     }
 
-    runs.push(scores(survey, path => exact_totals(tree, path)))
+    runs.push(scores(survey, path => tree.exact_totals(path)))
   }
 
   expect_honest(runs, 30)
@@ -140,7 +126,7 @@ test "settled rows hold their true figures at every level of a lopsided tree" {
   var runs = List<List<Score>>()
   for seed in 0..8 {
     survey = with Tree = copy tree { settle(Survey.new(seed, 2, levels: 3)) }
-    runs.push(scores(survey, path => exact_totals(tree, path)))
+    runs.push(scores(survey, path => tree.exact_totals(path)))
   }
 
   expect_honest(runs, 30)

@@ -65,16 +65,10 @@ fn Run.look_at(edit self, occasion: Occasion, scope: Scope, truths: Amounts) {
 
 data Truths { whole: Amounts, branches: Map<List<u8>, Amounts> }
 
-fn exact_totals(tree: MadeUpTree, branch: [u8]?) -> Amounts {
-  var totals = [0.0; 3]
-  for at, measure in Measure.all { totals[at] = tree.exact_total(measure, branch) }
-  totals
-}
-
 fn Truths.of(tree: MadeUpTree) -> Truths {
   Truths {
-    whole: exact_totals(tree, none),
-    branches: Map.of(tree.branch_names(), name => (copy name, exact_totals(tree, name))),
+    whole: tree.exact_totals(),
+    branches: Map.of(tree.branch_names(), name => (copy name, tree.exact_totals(name))),
   }
 }
 

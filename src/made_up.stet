@@ -3,7 +3,7 @@
 import random
 import system
 import unix
-import ./tally { Facts, Measure }
+import ./tally { Amounts, Facts, Measure }
 import ./tree { Obstacle, Tree }
 
 pub table Shape | summary: Str {
@@ -135,12 +135,18 @@ pub fn MadeUpTree.exact_total(self, measure: Measure, branch: [u8]? = none) -> F
   total
 }
 
+pub fn MadeUpTree.exact_totals(self, branch: [u8]? = none) -> Amounts {
+  var totals = [0.0; 3]
+  for at, measure in Measure.all { totals[at] = @exact_total(measure, branch) }
+  totals
+}
+
 pub fn MadeUpTree.branch_names(self) -> List<List<u8>> {
   entries("d", :folder, @subfolder_count(@top)).map(entry => copy entry.name)
 }
 
 // Subfolders are named d0, d1 and so on, and files f0, f1 and so on.
-fn index_of(name: [u8]) -> Int { name[1..].to_int() else panic("names come from list_more") }
+pub fn index_of(name: [u8]) -> Int { name[1..].to_int() else panic("names come from list_more") }
 
 pub MadeUpTree is Tree {
   fn go_to_top(edit self) -> Facts fails Obstacle {
@@ -177,6 +183,6 @@ pub MadeUpTree is Tree {
   }
 }
 
-fn entries(prefix: Str, kind: system.FileKind, count: Int) -> List<unix.Entry> {
+pub fn entries(prefix: Str, kind: system.FileKind, count: Int) -> List<unix.Entry> {
   List.filled_by(count, index => unix.Entry { name: "{prefix}{index}".into_bytes(), kind })
 }

@@ -3,6 +3,7 @@
 import random
 import system
 import unix
+import ./made_up { entries, index_of }
 import ./tally { Amounts, Facts }
 import ./tree { Obstacle, Tree }
 
@@ -53,12 +54,10 @@ fn MailTree.folder_facts(self, folder: [Int]) -> Facts {
   Facts { kind: :folder, size: 4096, blocks: 8, links: 2 + @subfolder_count(folder) }
 }
 
-fn number_in(name: [u8]) -> Int { name[1..].to_int() else panic("names come from list_more") }
-
 // The true figures for the folder at this path, which is empty for the top.
 pub fn MailTree.exact_totals(self, path: [u8]) -> Amounts {
   var totals = [0.0; 3]
-  var waiting: List<List<Int>> = [if path.is_empty() { [] } else { path.split('/').map(number_in) }]
+  var waiting: List<List<Int>> = [if path.is_empty() { [] } else { path.split('/').map(index_of) }]
   while waiting.pop() is some(folder) {
     for index in 0..@subfolder_count(folder) { waiting.push(folder + [index]) }
     files = file_count(folder)
@@ -71,10 +70,6 @@ pub fn MailTree.exact_totals(self, path: [u8]) -> Amounts {
   totals
 }
 
-fn entries(prefix: Str, kind: system.FileKind, count: Int) -> List<unix.Entry> {
-  List.filled_by(count, index => unix.Entry { name: "{prefix}{index}".into_bytes(), kind })
-}
-
 pub MailTree is Tree {
   fn go_to_top(edit self) -> Facts fails Obstacle {
     @cursor.clear()
@@ -83,13 +78,13 @@ pub MailTree is Tree {
   }
 
   fn enter(edit self, names: [u8]) -> Facts fails Obstacle {
-    for name in names.split('/') { @cursor.push(number_in(name)) }
+    for name in names.split('/') { @cursor.push(index_of(name)) }
     @folder_facts(@cursor)
   }
 
   fn step_in(edit self, name: [u8], _inspected: Facts?) -> Facts fails Obstacle {
     @above.push(@cursor)
-    @cursor.push(number_in(name))
+    @cursor.push(index_of(name))
     @folder_facts(@cursor)
   }
 
@@ -103,9 +98,9 @@ pub MailTree is Tree {
 
   fn inspect(self, name: [u8]) -> Facts fails Obstacle {
     if name.starts_with("d") {
-      @folder_facts(@cursor + [number_in(name)])
+      @folder_facts(@cursor + [index_of(name)])
     } else {
-      file_facts(number_in(name))
+      file_facts(index_of(name))
     }
   }
 }

@@ -5,6 +5,7 @@ import tasks
 import server/scenarios { CommandResult, HostProcess, main_host, run_command, start_command }
 import ./made_up { MadeUpTree }
 import ./mail { MailTree }
+import ./rows { brief_rows, rows_of }
 import ./tally { Facts }
 import ./tree { Obstacle }
 
@@ -77,7 +78,7 @@ test "the report names ten mount points, and standard error names them all" with
     }
 
     ran = run_command("--plain many")
-    expect ran.exit_code == 0 and rows_of(ran.stdout) == ["0 0 exact many"]
+    expect ran.exit_code == 0 and brief_rows(ran.stdout) == ["0 0 exact many"]
     expect ran.stderr.lines().map(line => copy line).sorted()
       == described.map(line => "treesize: {line}").sorted()
 
@@ -172,13 +173,6 @@ fn with_tree_t(scene: fn()) {
   })
 }
 
-// Returns each row without its allocated space, which depends on the disk.
-fn rows_of(report: Str) -> List<Text> {
-  report.cut_text("\n\n").0
-    .lines()[2..]
-    .map(line => { line.trim_prefix("at least ").words().list()[1..].join(" ") })
-}
-
 const three_levels_of_t: List<Text> = [
   "1450004 8 exact t",
   "850000 5 exact t/a",
@@ -203,7 +197,7 @@ test "each listed branch is followed by its own biggest subfolders" with scenari
     ] {
       for seed in 0..4 {
         ran = run_command("--plain -w 0 --seed {seed} {options} t")
-        expect ran.exit_code == 0 and rows_of(ran.stdout) == rows
+        expect ran.exit_code == 0 and brief_rows(ran.stdout) == rows
       }
     }
   })
@@ -215,7 +209,7 @@ test "a deep gap marks the rows that it's in, and has none of its own" with scen
     ran = run_command("--plain -w 0 -d 3 -n 3 {each("", "--settle-branches ")}t")
     expect ran.exit_code == 1
     expect ran.stdout.contains("1 gap of unknown size:\n  t/a/y/deep: can't be read")
-    expect rows_of(ran.stdout)
+    expect brief_rows(ran.stdout)
       == [
         "at least 1350004 at least 7 counted, with gaps t",
         "at least 750000 at least 4 counted, with gaps t/a",
@@ -285,7 +279,7 @@ test "whichever job hangs, it keeps its schedule, and waits for the exact count"
   files = MadeUpTree.new(:even, tree_folders).exact_total(:files)
   with_a_hang("--plain", run => {
     expect run.wait_for_exit(6m) == 0 and run.stdout().starts_with("Done after 5m")
-    expect run.stdout().lines()[2].words().list()[2..] == ["{files}", "exact", "top"]
+    expect brief_rows(run.stdout())[0].ends_with(" {files} exact top")
 
     times = run.stderr().lines().filter_map(line => {
       line.strip_prefix("So far, after ").map(rest => copy rest.cut(' ').0)
@@ -323,7 +317,7 @@ test "unsettled branches are counted, and make it exit with 4, only if it was to
   scenarios.run(main_with_a_late_hang, autostart: false, () => {
     run = start_command("top --seed 1 -t 5s {options}")
     expect run.wait_for_exit(7s) == code and run.stdout().starts_with("Out of time after 5s")
-    expect rows_of(run.stdout())[0].ends_with(" settled top")
+    expect brief_rows(run.stdout())[0].ends_with(" settled top")
     expect run.stdout().contains("\n\n{paragraph}")
     expect run.stdout().contains("Listed branches") == (code == 4)
     expect not run.stderr().contains("Listed branches")
@@ -361,7 +355,7 @@ test "the saved report is the printed one, and is all that's left in its folder"
   with_out(() => {
     if each(false, true) { scenarios.write_file("out/r.txt", "x".repeat(100_000)) }
     ran = run_command("--plain --save out/r.txt t")
-    expect ran.exit_code == 0 and ran.stderr == "" and rows_of(ran.stdout)[0] == "8000 2 exact t"
+    expect ran.exit_code == 0 and ran.stderr == "" and brief_rows(ran.stdout)[0] == "8000 2 exact t"
     expect files_in_out() == [("out/r.txt", ran.stdout)]
   })
 }
@@ -427,7 +421,7 @@ test "a report can be saved beside the top, or on another file system below it" 
     main_host().edit_disk(disk => disk.mount("t/b"))
     file = each("t.txt", "t/../r.txt", "t/b/r.txt")
     ran = run_command("--plain --save {file} t")
-    expect ran.exit_code == 0 and rows_of(ran.stdout)[0] == "3000 1 exact t"
+    expect ran.exit_code == 0 and brief_rows(ran.stdout)[0] == "3000 1 exact t"
     expect scenarios.read_file(file.trim_prefix("t/../")) == ran.stdout
   })
 }
@@ -551,9 +545,7 @@ fn report_on_flood(job_number: Int, names: Int, hangs: Bool) -> (Text, Int?) {
   (run.stdout(), code)
 }
 
-fn table_of(report: Str) -> List<List<Text>> {
-  report.cut_text("\n\n").0.lines()[2..].map(line => line.words().map(word => copy word))
-}
+fn without_top(cell: Str) -> Text { "{cell.cut('-').0}-?)" }
 
 // The whole tree has about 800,000 files, and has settled by the last of these jobs.
 test "from 10,000 names, a partly listed folder is named, and unsettles just the rows that it's 5% of"
@@ -570,16 +562,18 @@ test "from 10,000 names, a partly listed folder is named, and unsettles just the
       (folder, some(warning)) = rest.lines()[0].cut(',') else panic("no warning")
       expect warning.ends_with("the figures may leave it out.") and not report.contains("gap")
 
-      var rows = table_of(unnamed)
+      var rows = rows_of(unnamed)
       for edit row in rows {
-        if row.size < 8 or not "{folder}/".starts_with("{row[7]}/") { continue }
-        if row[4].to_int() is some(files) and names * 20 <= files { continue }
+        if not "{folder}/".starts_with("{row.path}/") { continue }
+        if row.files.cut(' ').0.to_int() is some(files) and names * 20 <= files { continue }
 
-        for at in [1, 3, 5] { row[at] = "{row[at].cut('-').0}-?)" }
-        row[6] = "unsettled"
+        row.allocated = without_top(row.allocated)
+        row.apparent = without_top(row.apparent)
+        row.files = without_top(row.files)
+        row.state = "unsettled"
       }
 
-      expect table_of(report) == rows
+      expect rows_of(report) == rows
       expect (code == 0) == (job_number == 3000 and names < 40_000) and (code == 0 or code == 4)
     }
   })

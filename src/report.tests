@@ -8,6 +8,7 @@ import ./goal { Goal }
 import ./made_up { MadeUpTree }
 import ./pruned { PrunedTree }
 import ./rounds { descend }
+import ./rows { rows_of }
 import ./tree { Tree }
 import ./wide { WideTree }
 
@@ -91,12 +92,6 @@ test "the report says when the estimate has had to start again" {
     == "The estimate is unsettled: there have been too few descents since part of the tree was lost."
 }
 
-// Returns the paths in a report's rows.
-fn paths_in(text: Str) -> List<Text> {
-  lines = text.lines()[2..].filter(line => line.contains("  top"))
-  lines.map(line => copy (line.words().last() else panic("it has some words")))
-}
-
 test "only the final report lists the deeper levels, and its note counts what they could have had" {
   for index in 0..3 * 4 * 5 * 6 {
     io.make_folders(
@@ -115,8 +110,8 @@ test "only the final report lists the deeper levels, and its note counts what th
   with Tree = DiskTree.open("top") { _ = descend(edit survey) }
 
   report = Report.new("top", :plain)
-  expect paths_in(report.progress(survey, 1s)).size == min(rows, 2)
-  expect paths_in(report.final(survey, "Done", 1s)).size == rows
+  expect rows_of(report.progress(survey, 1s)).size == min(rows, 2)
+  expect rows_of(report.final(survey, "Done", 1s)).size == rows
   expect report.notes(survey)[1]
     == "No descent reached {unreached}, so a big branch may not be listed."
 }

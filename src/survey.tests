@@ -14,6 +14,7 @@ import ./marked { MarkedTree }
 import ./plain
 import ./pruned { PrunedTree }
 import ./rounds
+import ./scoring { score }
 import ./series { Estimate }
 import ./tally { Facts, Measure }
 import ./tree { Obstacle, Tree }
@@ -410,8 +411,8 @@ test "wherever a sweep is interrupted, what it had read is kept and nothing is c
 test "over many seeds, a run that's interrupted in the middle of a sweep gives an honest answer" {
   set_time_limit(300s)
   var tree = MadeUpTree.new(each(:even, :heavy_branch, :snapshots), 40_000)
-  truths = Measure.all.map(measure => tree.exact_total(measure))
-  var settled = [0; 3], held = [0; 3], errors = [0.0; 3]
+  truths = tree.exact_totals()
+  var records = Measure.all.map(_ => List<Score>()), errors = [0.0; 3]
   for seed in 0..40 {
     var survey = Survey.new(seed), rng = random.stream(seed, 1)
     with Tree = edit tree {
@@ -435,17 +436,13 @@ test "over many seeds, a run that's interrupted in the middle of a sweep gives a
     }
 
     for at, measure in Measure.all {
-      estimate = survey.whole.estimate(measure)
-      errors[at] += estimate.value / truths[at] - 1.0
-      if estimate.doubt is none and estimate.high is some(high) {
-        settled[at] += 1
-        if estimate.low <= truths[at] <= high { held[at] += 1 }
-      }
+      errors[at] += survey.whole.estimate(measure).value / truths[at] - 1.0
+      records[at].push(score(survey.whole, measure, truths[at]))
     }
   }
 
-  for at in 0..3 {
-    expect settled[at] >= 30 and held[at] * 20 >= settled[at] * 19
+  for at, record in records {
+    expect verdict.total(record).ranges >= 30 and verdict.judge(record) == :honest
     expect (errors[at] / 40.0).abs() < 0.01
   }
 }
@@ -648,20 +645,17 @@ fn score_after_pruning(shape: Shape, pruning: Pruning, obstacle: Obstacle, seed:
   }
 
   truths = Map.of(survey.scopes(), last => (copy last.path, last.scope.counted))
-  var ranges = 0, held = 0
+  var scores = List<Score>()
   for look in looks {
     truth = truths.get(look.path) else continue
     for measure in Measure.all {
-      if shape.hides(measure) { continue }
-      estimate = look.scope.estimate(measure)
-      if not look.scope.is_finished and estimate.doubt is none and estimate.high is some(high) {
-        ranges += 1
-        if estimate.low <= truth.amount(measure) <= high { held += 1 }
+      if not shape.hides(measure) {
+        scores.push(score(look.scope, measure, truth.amount(measure)))
       }
     }
   }
 
-  Score { ranges, held }
+  verdict.total(scores)
 }
 
 test "whatever goes during a survey, settled ranges hold what's left once it has been reported" {
