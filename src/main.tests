@@ -219,7 +219,8 @@ test "a deep gap marks the rows that it's in, and has none of its own" with scen
   })
 }
 
-locked port Hang = Countdown { is_due }
+// Picks out one job, by how many come before it.
+locked port ChosenJob = Countdown { is_due }
 
 type Countdown { jobs_before: Int }
 
@@ -232,14 +233,21 @@ const tree_folders = 500
 
 fn made_up_top() -> Top { Top { path: "top", device: -1 } }
 
-// Surveys a made-up tree. One job hangs for five minutes, and the seed is also that job's number.
+// A scene sets these to tell a made-up tree how to misbehave.
+fn number_from(variable: Literal) -> Int {
+  Env.get(variable)?.to_int() else panic("the scene gives a number")
+}
+
+fn hang() { _ = tasks.uncanceled(forever, () => tasks.sleep(5m)) }
+
+// Surveys a made-up tree. The job whose number is in HUNG_JOB hangs for five minutes.
 // A scene's stalled disk would stop the whole scene, so test/stall.py tries calls that really
 // block.
 fn main_with_a_hang() -> u8 {
   options = cli.read<Options>("treesize") catch e { return cli.report(e) }
-  with Hang = Countdown { jobs_before: options.seed else 0 } {
+  with ChosenJob = Countdown { jobs_before: number_from("HUNG_JOB") } {
     answer_and_quit("top", made_up_top(), options, job => {
-      if Hang.is_due() { _ = tasks.uncanceled(forever, () => tasks.sleep(5m)) }
+      if ChosenJob.is_due() { hang() }
       with Tree = MadeUpTree.new(:even, tree_folders) { explore(job) }
     })
   }
@@ -249,7 +257,7 @@ fn main_with_a_hang() -> u8 {
 fn with_a_hang(options: Str, scene: fn(HostProcess)) {
   job = each(0, 1, 100, 215)
   scenarios.run(main_with_a_hang, autostart: false, () => {
-    scene(start_command("top --seed {job} {options}"))
+    scene(start_command("HUNG_JOB={job} top --seed 1 {options}"))
   })
 }
 
@@ -294,10 +302,10 @@ test "whichever job hangs, it keeps its schedule, and waits for the exact count"
 fn main_with_a_late_hang() -> u8 {
   options = cli.read<Options>("treesize") catch e { return cli.report(e) }
   tree = MailTree.new(mail.usual_users())
-  with Hang = Countdown { jobs_before: 3000 } {
+  with ChosenJob = Countdown { jobs_before: 3000 } {
     answer_and_quit("top", made_up_top(), options, job => {
       is_aimed = job is :descend(arrival, _, _, _) and arrival.from_level > 0
-      if Hang.is_due() or is_aimed { _ = tasks.uncanceled(forever, () => tasks.sleep(5m)) }
+      if ChosenJob.is_due() or is_aimed { hang() }
       with Tree = copy tree { explore(job) }
     })
   }
@@ -515,23 +523,21 @@ FloodedTree is Tree {
   }
 }
 
-// Surveys the mail tree, in which the first folder that one job lists is flooded. That job may
-// then hang.
+// Surveys the mail tree, in which the first folder that FLOODED_JOB lists has NAMES names. If HANGS
+// is set, that job then hangs.
 fn main_with_a_flood() -> u8 {
   options = cli.read<Options>("treesize") catch e { return cli.report(e) }
-  top = system.raw_name_bytes((options.folder else panic("it's given")).text())
-  [job_number, names, hangs] = top.split(',').map(word => word.to_int() else panic("a number"))
-    else panic("the folder's name gives these")
-
   tree = MailTree.new(mail.usual_users())
-  with Hang = Countdown { jobs_before: job_number } {
+  names = number_from("NAMES")
+  hangs = Env.get("HANGS") is not none
+  with ChosenJob = Countdown { jobs_before: number_from("FLOODED_JOB") } {
     answer_and_quit("top", made_up_top(), options, job => {
       with Tree = copy tree {
-        if not Hang.is_due() { return explore(job) }
+        if not ChosenJob.is_due() { return explore(job) }
 
         _ = tasks.sleep(1s)  // The rest of the round goes first, so that each run reads the same.
         findings = with Tree = FloodedTree { names_left: names } { explore(job) }
-        if hangs == 1 { _ = tasks.uncanceled(forever, () => tasks.sleep(5m)) }
+        if hangs { hang() }
         findings
       }
     })
@@ -539,8 +545,8 @@ fn main_with_a_flood() -> u8 {
 }
 
 fn report_on_flood(job_number: Int, names: Int, hangs: Bool) -> (Text, Int?) {
-  options = "-q --plain -w 1 -d 3 -n 1000 -t 5s --seed 1"
-  run = start_command("{options} {job_number},{names},{if hangs { 1 } else { 0 }}")
+  variables = "FLOODED_JOB={job_number} NAMES={names}{if hangs { " HANGS=yes" } else { "" }}"
+  run = start_command("{variables} -q --plain -w 1 -d 3 -n 1000 -t 5s --seed 1 top")
   code = run.wait_for_exit(7s)
   (run.stdout(), code)
 }
