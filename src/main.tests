@@ -297,6 +297,8 @@ test "whichever job hangs, it keeps its schedule, and waits for the exact count"
   })
 }
 
+fn is_aimed(job: Job) -> Bool { job is :descend(arrival, _, _, _) and arrival.from_level > 0 }
+
 // Surveys the mail tree, and hangs once the whole of it is settled: in its 3,000th job, or sooner
 // in one that's aimed at a branch.
 fn main_with_a_late_hang() -> u8 {
@@ -304,8 +306,7 @@ fn main_with_a_late_hang() -> u8 {
   tree = MailTree.new(mail.usual_users())
   with ChosenJob = Countdown { jobs_before: 3000 } {
     answer_and_quit("top", made_up_top(), options, job => {
-      is_aimed = job is :descend(arrival, _, _, _) and arrival.from_level > 0
-      if ChosenJob.is_due() or is_aimed { hang() }
+      if ChosenJob.is_due() or is_aimed(job) { hang() }
       with Tree = copy tree { explore(job) }
     })
   }
@@ -499,8 +500,9 @@ test "two runs that save at once both succeed, and the file holds one whole repo
   })
 }
 
-// The surrounding tree, but with this many names in any folder that's listed, and then more.
-type FloodedTree { names_left: Int }
+// The surrounding tree, but with this many names in any folder that's listed, and then more. The
+// first few folders may be spared.
+type FloodedTree { names_left: Int, folders_to_spare: Int = 0 }
 
 FloodedTree is Tree {
   fn go_to_top(self) -> Facts fails Obstacle { Tree.go_to_top() }
@@ -515,7 +517,10 @@ FloodedTree is Tree {
   fn confirm(self) fails Obstacle { Tree.confirm() }
 
   // The last of those names come just after the time limit.
-  fn list_more(edit self, _from_start: Bool) -> List<unix.Entry> fails Obstacle {
+  fn list_more(edit self, from_start: Bool) -> List<unix.Entry> fails Obstacle {
+    if from_start { @folders_to_spare -= 1 }
+    if @folders_to_spare >= 0 { return Tree.list_more(from_start) }
+
     count = min(@names_left, 1000)
     @names_left -= count
     if @names_left == 0 { sim.block_core(4.1s) }
@@ -582,5 +587,35 @@ test "from 10,000 names, a partly listed folder is named, and unsettles just the
       expect rows_of(report) == rows
       expect (code == 0) == (job_number == 3000 and names < 40_000) and (code == 0 or code == 4)
     }
+  })
+}
+
+// Surveys a mail tree with so many users that a few are left for one round of aimed descents. The
+// first aimed descent reaches its user, and then lists NAMES names below.
+fn main_with_a_late_flood() -> u8 {
+  options = cli.read<Options>("treesize") catch e { return cli.report(e) }
+  tree = MailTree.new(mail.usual_users() + mail.usual_users())
+  names = number_from("NAMES")
+  with ChosenJob = Countdown { jobs_before: 0 } {
+    answer_and_quit("top", made_up_top(), options, job => {
+      with Tree = copy tree {
+        if not (is_aimed(job) and ChosenJob.is_due()) { return explore(job) }
+
+        _ = tasks.sleep(1s)
+        with Tree = FloodedTree { names_left: names, folders_to_spare: 1 } { explore(job) }
+      }
+    })
+  }
+}
+
+// The whole tree has about 1,600,000 files.
+test "a run isn't done if the round that reaches its last folder leaves the whole tree unsettled"
+    with scenarios {
+  set_time_limit(120s)
+  (names, heading, code) = each((12_000, "Done", 0), (100_000, "Out of time", 4))
+  scenarios.run(main_with_a_late_flood, autostart: false, () => {
+    run = start_command("NAMES={names} -q -n 0 --settle-branches -t 5s --seed 1 top")
+    expect run.wait_for_exit(7s) == code and run.stdout().starts_with(heading)
+    expect run.stdout().contains("after listing {names.with_commas()} names of top/")
   })
 }
