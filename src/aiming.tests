@@ -1,9 +1,9 @@
 import ./cache { Levels }
-import ./exploring { explore_in_turn }
 import ./goal { Goal }
 import ./made_up { MadeUpTree }
 import ./mail { MailTree, User }
 import ./pruned { PrunedTree }
+import ./rounds
 import ./scoring { score }
 import ./series { Estimate }
 import ./tally { Amounts, Measure }
@@ -13,7 +13,7 @@ import ./verdict { Score }
 fn settling() -> Goal { Goal.new(0.1, settles_branches: true) }
 
 fn run(take survey: Survey, take goal: Goal) -> Survey {
-  while not goal.is_done(survey) { _ = goal.advance(edit survey, explore_in_turn) }
+  while not goal.is_done(survey) { rounds.pursue(edit goal, edit survey) }
   survey
 }
 
@@ -110,7 +110,7 @@ test "with no aims, deep rows that are settled hold their true figures when a co
     var survey = Survey.new(seed, 2, levels: 3), goal = Goal.new(0.0)
     with Tree = copy tree {
       while F64(survey.whole.counted.files) < [0.3, 0.5, 0.7][seed % 3] * files {
-        _ = goal.advance(edit survey, explore_in_turn)
+        rounds.pursue(edit goal, edit survey)
       }
     }
 
@@ -146,15 +146,15 @@ test "settled rows hold their true figures when they're picked from many that ar
 
 test "thousands of users who are alike don't take a round each" {
   set_time_limit(120s)
-  var survey = Survey.new(1, 1), goal = settling(), rounds = 0
+  var survey = Survey.new(1, 1), goal = settling(), round_count = 0
   with Tree = MailTree.new(List.filled(5000, User { mail_folders: 6 })) {
     while not goal.is_done(survey) {
-      _ = goal.advance(edit survey, explore_in_turn)
-      rounds += 1
+      rounds.pursue(edit goal, edit survey)
+      round_count += 1
     }
   }
 
-  expect rounds < 500 and not survey.whole.is_finished
+  expect round_count < 500 and not survey.whole.is_finished
 }
 
 test "with a small cache, the branches still settle, and it stays near its limit" {
@@ -162,7 +162,7 @@ test "with a small cache, the branches still settle, and it stays near its limit
   var survey = Survey.new(1, 3, limit, levels: each(1, 2, 3)), goal = settling()
   with Tree = MailTree.new(mail.usual_users() + mail.usual_users()) {
     while not goal.is_done(survey) {
-      _ = goal.advance(edit survey, explore_in_turn)
+      rounds.pursue(edit goal, edit survey)
       expect survey.cache.memory + survey.branches.memory() < limit * 5 / 4
     }
 
@@ -173,7 +173,7 @@ test "with a small cache, the branches still settle, and it stays near its limit
 test "a listed branch that's lost doesn't keep it waiting, and is marked with all that it held" {
   var survey = Survey.new(1, 20, levels: 2), goal = settling(), pruned = PrunedTree.new()
   with Tree = MailTree.new(List.filled(each(2, 15), User { mail_folders: 30_000 })) {
-    while not goal.is_reached(survey.whole) { _ = goal.advance(edit survey, explore_in_turn) }
+    while not goal.is_reached(survey.whole) { rounds.pursue(edit goal, edit survey) }
     expect not goal.is_done(survey)
 
     pruned.prune("d1", :vanished)

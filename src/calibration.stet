@@ -89,7 +89,7 @@ fn Run.cut_short(
   truths: Truths,
 ) {
   var goal = copy wanted
-  _ = goal.advance(edit survey, jobs => List.filled_by(jobs.size, index => {
+  _ = goal.advance(edit survey, (_, jobs) => List.filled_by(jobs.size, index => {
     if index < jobs_done { copy findings[index] } else { Findings { is_interrupted: true } }
   }))
 
@@ -104,7 +104,7 @@ fn survey_once(take tree: MadeUpTree, truths: Truths, wanted: Goal, seed: Int) -
     looks = survey.whole.descents() / look_every
     is_cut_short = goal.pace(survey).sweeping > 0 and rng.chance(share_cut_short)
     before = if is_cut_short { some((copy survey, copy goal)) } else { none }
-    _ = goal.advance(edit survey, jobs => {
+    _ = goal.advance(edit survey, (_, jobs) => {
       findings = with Tree = edit tree { explore_in_turn(jobs) }
       if before is some((earlier, earlier_goal)) {
         run.cut_short(earlier, earlier_goal, findings, rng.below(jobs.size), truths)

@@ -3,7 +3,7 @@
 import ./aiming
 import ./budget
 import ./exploring { Findings, Job, Omission }
-import ./planning { Aim, Pace, Round }
+import ./planning { Aim, Pace }
 import ./scope { Scope }
 import ./survey { Survey, descents_to_settle_tree }
 import ./tally { Measure }
@@ -136,23 +136,15 @@ fn Goal.wanted_pace(self, survey: Survey) -> Pace {
 
 pub fn Goal.pace(self, survey: Survey) -> Pace { budget.fit(@wanted_pace(survey), survey) }
 
-// Ends a round, and returns what it had to leave out.
-pub fn Goal.take_in(
-  edit self,
-  edit survey: Survey,
-  round: Round,
-  take findings: List<Findings>,
-) -> List<Omission> {
-  @aims.clear()
-  survey.take_in(round, findings, whole => { _ = @is_reached(whole) })
-}
-
-// Does a whole round.
+// Does a whole round, and returns what it had to leave out. `explore_all` does the jobs, and can
+// look at the survey meanwhile.
 pub fn Goal.advance(
   edit self,
   edit survey: Survey,
-  explore_all: fn([Job]) -> List<Findings>,
+  explore_all: fn(Survey, [Job]) -> List<Findings>,
 ) -> List<Omission> {
   round = survey.plan(@pace(survey))
-  @take_in(edit survey, round, explore_all(round.jobs))
+  findings = explore_all(survey, round.jobs)
+  @aims.clear()
+  survey.take_in(round, findings, whole => { _ = @is_reached(whole) })
 }

@@ -1,5 +1,4 @@
 import random
-import ./exploring { explore_in_turn }
 import ./made_up { MadeUpTree, Shape }
 import ./pruned { PrunedTree }
 import ./rounds
@@ -17,7 +16,7 @@ fn run(shape: Shape, folders: Int, within: F64, may_sweep: Bool = true) -> (Scop
         last_unmet = survey.whole.descents()
       }
 
-      _ = goal.advance(edit survey, explore_in_turn)
+      rounds.pursue(edit goal, edit survey)
     }
   }
 
@@ -48,7 +47,7 @@ test "a lopsided tree that's quicker to count than to sample is swept to its end
 test "a huge tree is only sampled at first, even if all of it is to be counted" {
   var survey = Survey.new(1), goal = Goal.new(each(0.1, 0.0))
   with Tree = MadeUpTree.new(:even, 100_000_000) {
-    while survey.whole.descents() < 5000 { _ = goal.advance(edit survey, explore_in_turn) }
+    while survey.whole.descents() < 5000 { rounds.pursue(edit goal, edit survey) }
   }
 
   expect survey.whole.counted.effort() == survey.descents_effort
@@ -60,7 +59,7 @@ test "with a small cache, whole rounds stay near its limit, and the count still 
   var survey = Survey.new(1, cache_limit: limit), goal = Goal.new(0.0, may_sweep: each(false, true))
   with Tree = edit tree {
     while not goal.is_reached(survey.whole) {
-      _ = goal.advance(edit survey, explore_in_turn)
+      rounds.pursue(edit goal, edit survey)
       most_memory = max(most_memory, survey.cache.memory)
     }
   }
@@ -76,7 +75,7 @@ test "the cache's limit covers the deeper branches, and changes none of their ro
     var survey = Survey.new(1, 2, cache_limit, levels: 5), goal = Goal.new(0.0), most_memory = 0
     with Tree = copy tree {
       while not goal.is_reached(survey.whole) {
-        _ = goal.advance(edit survey, explore_in_turn)
+        rounds.pursue(edit goal, edit survey)
         most_memory = max(most_memory, survey.cache.memory + survey.branches.memory())
       }
     }
@@ -99,7 +98,7 @@ test "a run that loses half of the tree on its way leaves that out of its answer
         for branch in ["d0", "d1", "d2", "d3"] { pruned.prune(branch, :vanished) }
       }
 
-      with Tree = edit pruned { _ = goal.advance(edit survey, explore_in_turn) }
+      with Tree = edit pruned { rounds.pursue(edit goal, edit survey) }
     }
 
     answer = copy survey.whole
@@ -130,7 +129,7 @@ test "a tree that keeps losing small folders settles about as soon as one that d
         }
       }
 
-      with Tree = edit pruned { _ = goal.advance(edit survey, explore_in_turn) }
+      with Tree = edit pruned { rounds.pursue(edit goal, edit survey) }
     }
   }
 
@@ -143,7 +142,7 @@ test "a tree with many homes that were always closed settles about as soon as an
   for index in 0..50_000 by 5 { pruned.prune("d{index}", :unreadable(:denied)) }
   with Tree = MadeUpTree.new(:needle, 500_000) {
     with Tree = edit pruned {
-      while not goal.is_reached(survey.whole) { _ = goal.advance(edit survey, explore_in_turn) }
+      while not goal.is_reached(survey.whole) { rounds.pursue(edit goal, edit survey) }
     }
   }
 
@@ -162,7 +161,7 @@ fn cut_short(tree: MadeUpTree, within: F64, runs: Int, shares: [F64]) -> List<Li
       for at, share in shares {
         while F64(survey.whole.counted.files) < share * files
             and not goal.is_reached(survey.whole) {
-          _ = goal.advance(edit survey, explore_in_turn)
+          rounds.pursue(edit goal, edit survey)
         }
 
         answers[at].push(survey.whole)
@@ -221,7 +220,7 @@ test "on any lopsided tree, the answer gets better as it reads, and doesn't lean
 // Returns what a run's reading cost, and checks its count if it makes one.
 fn cost_of_run(take tree: WideTree, files: Int, take survey: Survey, take goal: Goal) -> Int {
   with Tree = edit tree {
-    while not goal.is_done(survey) { _ = goal.advance(edit survey, explore_in_turn) }
+    while not goal.is_done(survey) { rounds.pursue(edit goal, edit survey) }
   }
 
   if survey.whole.is_finished { expect survey.whole.counted.files == files }

@@ -80,6 +80,16 @@ fn fit_cores_to_file_limit() {
 const first_progress = 1s
 const longest_progress_gap = 1m
 
+type Progress { started: MonotonicTime, next_due: Duration = first_progress }
+
+// Gives a running estimate if one is due, and returns how long it is until the next.
+fn Progress.keep_up(edit self, report: Report, survey: Survey) -> Duration {
+  elapsed = Clock.monotonic() - @started
+  if elapsed >= @next_due { Notices.add_estimate(report.progress(survey, elapsed)) }
+  while @next_due <= elapsed { @next_due += min(@next_due, longest_progress_gap) }
+  @next_due - elapsed
+}
+
 // Descends until the goal is reached, and returns false if it's canceled first.
 fn sample(
   edit survey: Survey,
@@ -88,31 +98,29 @@ fn sample(
   started: MonotonicTime,
 ) -> Bool {
   var goal = Goal.new(options.within / 100.0, settles_branches: options.settle_branches)
-  var next_progress = first_progress, meter = Meter.new()
-  while not goal.is_done(survey) {
-    if not tasks.yield_now() { return false }
-
-    round = survey.plan(goal.pace(survey))
-    findings = crew.explore(round.jobs, edit meter, () => {
-      if options.quiet { return forever }
-
-      elapsed = Clock.monotonic() - started
-      if elapsed >= next_progress { Notices.add_estimate(report.progress(survey, elapsed)) }
-      while next_progress <= elapsed { next_progress += min(next_progress, longest_progress_gap) }
-      next_progress - elapsed
+  var progress = Progress { started }, meter = Meter.new(), is_done = goal.is_done(survey)
+  while not is_done and tasks.yield_now() {
+    omissions = goal.advance(edit survey, (so_far, jobs) => {
+      crew.explore(jobs, edit meter, () => {
+        if options.quiet { forever } else { progress.keep_up(report, so_far) }
+      })
     })
 
-    for omission in goal.take_in(edit survey, round, findings) {
+    for omission in omissions {
       Notices.add("treesize: {report.describe(omission)}")
       report.add(omission)
     }
 
-    part_listed = HugeFolders.unfinished()
-    survey.allow_for_part_listed(part_listed)
-    report.set_part_listed(part_listed)
+    is_done = goal.is_done(survey)
   }
 
-  true
+  // Only a last round that was cut short leaves any. They may unsettle what it had just settled.
+  part_listed = HugeFolders.unfinished()
+  if part_listed.is_empty() { return is_done }
+
+  survey.allow_for_part_listed(part_listed)
+  report.set_part_listed(part_listed)
+  goal.is_done(survey)
 }
 
 fn exit_code(whole: Scope, unsettled_branches: Size) -> u8 {

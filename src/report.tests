@@ -3,7 +3,6 @@ import io
 import random
 import system { FakeDisk }
 import ./disk { DiskTree }
-import ./exploring { explore_in_turn }
 import ./goal { Goal }
 import ./made_up { MadeUpTree }
 import ./pruned { PrunedTree }
@@ -147,7 +146,7 @@ test "wide folders that a full cache has forgotten aren't called unreached" {
   var survey = Survey.new(each(0..10), 20, 1 << 20), goal = Goal.new(0.1)
   var tree = WideTree.new([20], 5000)
   while tree.folders_listed.size < 21 {
-    with Tree = edit tree { _ = goal.advance(edit survey, explore_in_turn) }
+    with Tree = edit tree { rounds.pursue(edit goal, edit survey) }
   }
 
   rows = survey.branches.listed().size
@@ -165,7 +164,7 @@ test "the report says how many folders a full cache forgot, and what to do about
   var survey = Survey.new(1, 20, 1 << 20, levels), goal = Goal.new(0.1)
   var tree = WideTree.new([20], 5000)
   while tree.folders_listed.size - 1 - survey.branches.listed().size != forgotten {
-    with Tree = edit tree { _ = goal.advance(edit survey, explore_in_turn) }
+    with Tree = edit tree { rounds.pursue(edit goal, edit survey) }
   }
 
   expect Report.new("top", :plain)
@@ -185,7 +184,7 @@ test "at any time, each folder that could be listed has a row, or is rightly cal
   var survey = Survey.new(rng.below(1000), 1000, 20_000 << rng.below(6), levels)
   var goal = Goal.new(0.0)
   while not survey.whole.is_finished {
-    with Tree = edit tree { _ = goal.advance(edit survey, explore_in_turn) }
+    with Tree = edit tree { rounds.pursue(edit goal, edit survey) }
     if not rng.chance(0.1) { continue }
 
     rows = Set.of(survey.branches.listed().map(row => "/{row.path.utf8_lossy()}"))
