@@ -163,9 +163,10 @@ fn deliver(text: Str, is_to_be_saved: Bool) -> Bool {
   // Each gets the same bytes, whatever becomes of the other.
   claim io.write_stdout(text.bytes) called and io.write_stdout.calls.size == 1
   claim before saving.begin(saved) { is_to_be_saved and saved == text }
-  claim if is_to_be_saved { saving.begin called and saving.finish called }
+  claim if is_to_be_saved { saving.begin called and saving.wait_for_outcome called }
   claim result
-    == (io.write_stdout returned _ and (not is_to_be_saved or saving.finish returned true))
+    == (io.write_stdout returned _
+      and (not is_to_be_saved or saving.wait_for_outcome returned true))
 
   if is_to_be_saved { saving.begin(text) }
 
@@ -177,15 +178,18 @@ fn deliver(text: Str, is_to_be_saved: Bool) -> Bool {
   }
 
   notices.resume()
-  is_saved = not is_to_be_saved or saving.finish()
+  is_saved = not is_to_be_saved or saving.wait_for_outcome()
   is_printed and is_saved
 }
 
 // Surveys the tree through the crew, and delivers the report. Returns the exit code.
 fn answer(top: [u8], options: Options, started: MonotonicTime, signals: sockets.SignalQueue) -> u8 {
   claim before Signals.exit_with_signal(_) { io.write_stdout returned _ }
-  claim before Signals.exit_with_signal(_) { options.save is none or saving.finish returned true }
-  claim if saving.finish returned false { result == 3 }
+  claim before Signals.exit_with_signal(_) {
+    options.save is none or saving.wait_for_outcome returned true
+  }
+
+  claim if saving.wait_for_outcome returned false { result == 3 }
 
   // It doesn't end with a gap still to be named.
   claim if succeeds { notices.finish called }

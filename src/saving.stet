@@ -18,6 +18,7 @@ pub data Top {
   handle: system.FileId? = none,  // once it's open
 }
 
+// The report goes through this to the saving thread, and the outcome comes back.
 pub type Tray {
   report: Text? = none,
   is_saved: Bool? = none,  // none until the save has ended
@@ -25,23 +26,23 @@ pub type Tray {
 
 pub fn Tray.new() -> Tray { Tray {} }
 
-pub locked port Saves = Tray { post, posted, finish, outcome }
+pub locked port Saves = Tray { post_report, take_report, post_outcome, take_outcome }
 
 const changed = tasks.Notify.new()
 
-fn Tray.post(edit self, take report: Text) {
+fn Tray.post_report(edit self, take report: Text) {
   @report = report
   changed.wake_all()
 }
 
-fn Tray.posted(edit self) -> Text? { @report.take() }
+fn Tray.take_report(edit self) -> Text? { @report.take() }
 
-fn Tray.finish(edit self, is_saved: Bool) {
+fn Tray.post_outcome(edit self, is_saved: Bool) {
   @is_saved = is_saved
   changed.wake_all()
 }
 
-fn Tray.outcome(self) -> Bool? { @is_saved }
+fn Tray.take_outcome(edit self) -> Bool? { @is_saved.take() }
 
 // Neither a signal nor the time limit ends this wait, since they still get a report.
 fn wait_for<T: Owned>(pick: nonblocking fn() -> T?) -> T {
@@ -51,17 +52,17 @@ fn wait_for<T: Owned>(pick: nonblocking fn() -> T?) -> T {
 }
 
 // Hands the report to `serve`, and returns at once.
-pub fn begin(report: Str) { Saves.post(report) }
+pub fn begin(report: Str) { Saves.post_report(report) }
 
 // Waits for the save that was begun, and returns whether it worked.
-pub fn finish() -> Bool { wait_for(() => Saves.outcome()) }
+pub fn wait_for_outcome() -> Bool { wait_for(() => Saves.take_outcome()) }
 
 // The saving thread runs this.
 pub fn serve(file: cli.File, top: Top) {
   claim never uses Log  // which may wait for a reader
 
-  report = wait_for(() => Saves.posted())
-  Saves.finish(tasks.uncanceled(forever, () => save(file, top, report)))
+  report = wait_for(() => Saves.take_report())
+  Saves.post_outcome(tasks.uncanceled(forever, () => save(file, top, report)))
 }
 
 // If it returns false, it has said why.
@@ -75,17 +76,9 @@ fn save(file: cli.File, top: Top, report: Str) -> Bool {
   // tree.
   claim before io.save(saved, _, _) { is_in_tree(path: saved) returned false }
 
-  replace_with(file.path(), top, report) catch e {
-    problem = match e {
-      Refusal(refusal) => copy refusal.why
-      io.Error(error) => why(error.reason)
-    }
-
-    Notices.add(complaint(file, "the report wasn't saved: {problem}"))
-    return false
-  }
-
-  true
+  problem = problem_with(() => replace_with(file.path(), top, report)) else return true
+  Notices.add(complaint(file, "the report wasn't saved: {problem}"))
+  false
 }
 
 // The name is looked at again, since a save would follow a link that has been put there, or in
@@ -111,17 +104,10 @@ fn old_report(path: Path) -> Metadata? {
 // it returns false, it has said why. It fails if the fault is with `top`.
 pub fn is_possible(file: cli.File, top: Path) -> Bool {
   tree = file_details.metadata(top, follow: true) else fail io.error(top, :missing)
-  check(file.path(), Top { path: top, device: tree.device }) catch e {
-    problem = match e {
-      Refusal(refusal) => copy refusal.why
-      io.Error(error) => why(error.reason)
-    }
-
-    io.print_error(complaint(file, "the report can't be saved there: {problem}"))
-    return false
-  }
-
-  true
+  problem =
+    problem_with(() => check(file.path(), Top { path: top, device: tree.device })) else return true
+  io.print_error(complaint(file, "the report can't be saved there: {problem}"))
+  false
 }
 
 table Refusal | why: Str {
@@ -199,12 +185,18 @@ fn rehearse(path: Path) {
   }) catch Rehearsed(_) {}
 }
 
-fn why(reason: system.FsError) -> Text {
-  match reason {
-    :link => "it's a symbolic link"
-    :not_file => "it isn't a regular file"
-    else => "{reason}"
+// Makes the attempt, and returns why it failed if it did.
+fn problem_with(attempt: fn() fails Refusal | io.Error) -> Text? {
+  attempt() catch e {
+    return match e {
+      Refusal(refusal) => copy refusal.why
+      io.Error { reason: :link, .. } => "it's a symbolic link"
+      io.Error { reason: :not_file, .. } => "it isn't a regular file"
+      io.Error(error) => "{error.reason}"
+    }
   }
+
+  none
 }
 
 fn complaint(file: cli.File, problem: Str) -> Text {
