@@ -1,13 +1,10 @@
 // The threads that do a round's jobs. A call on the disk can hang, and nothing can interrupt it. So
 // the thread that keeps time and reports never makes one, and can leave a job behind.
-import cli
-import cores
 import tasks
 import unix { ProcessControl }
 import ./exploring { Findings, Job }
 import ./notices { Notices }
 import ./priority { Meter }
-import ./saving { Top }
 
 pub type Board {
   waiting: Deque<(Int, Job)> = Deque(),  // each with its place in the round
@@ -47,28 +44,8 @@ fn Board.is_done(self) -> Bool { @in_hand == 0 and @waiting.is_empty() }
 fn Board.call_off(edit self) { @waiting.clear() }
 fn Board.collect(edit self) -> List<Findings> { replace(edit @findings, []) }
 
-// `cores.each` starts no more than this.
-const most_threads = 256
-
-// Runs `lead` on this thread, and has a worker for each core do the jobs that it posts. The program
-// then ends with the code that `lead` returns, since a worker may never come back. One more thread
-// writes to standard error, and another saves the report, if it's to be saved.
-pub fn run(
-  do_job: concurrent fn(Job) -> Findings,
-  save: cli.File?,
-  top: Top,
-  lead: concurrent fn() -> u8,
-) {
-  other_threads = if save is none { 2 } else { 3 }
-  cores.each(min(other_threads + cores.count(), most_threads), thread => {
-    if thread == 0 { tasks.quit(lead()) }
-    if thread == 1 { return notices.serve() }
-    if thread == 2 and save is some(file) { return saving.serve(file, top) }
-    work(do_job)
-  })
-}
-
-fn work(do_job: concurrent fn(Job) -> Findings) {
+// Each worker's thread runs this.
+pub fn work(do_job: concurrent fn(Job) -> Findings) {
   claim before Jobs.take_next() { ProcessControl.nice(19) called }
   claim never uses Log  // which may wait for a reader
 

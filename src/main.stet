@@ -9,15 +9,12 @@ import cores
 import io
 import system
 import unix { Process, ProcessControl }
-import ./answering
-import ./crew { Board, Jobs }
 import ./disk { DiskTree }
-import ./exploring { Findings, Job, deepest_sweep, explore }
-import ./notices { Backlog, Notices }
+import ./exploring { deepest_sweep, explore }
 import ./options { Options }
 import ./range_check
-import ./saving { Saves, Top, Tray }
-import ./stopping
+import ./saving { Top }
+import ./threads
 import ./tree { Tree }
 import ./wording
 
@@ -33,27 +30,6 @@ fn fit_cores_to_file_limit() {
   }
 }
 
-fn answer_and_quit(
-  top_name: [u8],
-  top: Top,
-  options: Options,
-  do_job: concurrent fn(Job) -> Findings,
-) -> never {
-  started = Clock.monotonic()
-  with Jobs = Board.new(), Saves = Tray.new(), Notices = Backlog.new() {
-    stopping.watch(options.time_limit, signals => {
-      crew.run(
-        do_job,
-        options.save,
-        top,
-        () => answering.answer(top_name, options, started, signals),
-      )
-    })
-  }
-
-  panic("the crew ends the program")
-}
-
 fn estimate(folder: cli.File, options: Options) -> u8 {
   claim before DiskTree.open(_) { options.save is none or saving.is_possible returned true }
 
@@ -67,7 +43,7 @@ fn estimate(folder: cli.File, options: Options) -> u8 {
   }
 
   top = Top { path: folder.path(), device: disk.device, handle: disk.top }
-  answer_and_quit(top_name, top, options, job => {
+  threads.answer_and_quit(top_name, top, options, job => {
     with Tree = disk.cursor() { explore(job) }
   })
 }

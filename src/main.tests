@@ -3,10 +3,12 @@ import file_details
 import sim
 import tasks
 import server/scenarios { CommandResult, HostProcess, main_host, run_command, start_command }
+import ./exploring { Job }
 import ./made_up { MadeUpTree }
 import ./mail { MailTree }
 import ./rows { brief_rows, rows_of }
 import ./tally { Facts }
+import ./threads { answer_and_quit }
 import ./tree { Obstacle }
 
 fn with_tool(scene: fn()) {
