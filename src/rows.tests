@@ -1,4 +1,4 @@
-// Reads the table in a report or a running estimate.
+// Reads a report or a running estimate.
 
 pub data Row { allocated: Text, apparent: Text, files: Text, state: Text, path: Text }
 
@@ -16,3 +16,6 @@ pub fn rows_of(report: Str) -> List<Row> {
 pub fn brief_rows(report: Str) -> List<Text> {
   rows_of(report).map(row => "{row.apparent} {row.files} {row.state} {row.path}")
 }
+
+// Every final report has this.
+pub const change_warning = "Each folder is counted as it was when it was read. Anything moved, linked, removed or resized during the run can be missed or counted twice."
