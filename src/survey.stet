@@ -28,7 +28,7 @@ pub type Survey {
   aimed_descents: Int = 0,
   whole_effort: Series = Series.new(),  // of reading the whole tree
   rng: random.Rng,
-  pub readonly cache_limit: Int,  // in bytes, which budget.stet keeps it near
+  pub cache_limit: Int,  // in bytes, which budget.stet keeps it near
 }
 
 pub fn Survey.new(
