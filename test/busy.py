@@ -9,6 +9,8 @@ import subprocess
 import time
 from pathlib import Path
 
+from helpers.common import PROGRAM, busy_loops, expect_saved_report
+
 for user in range(30_000):
     for folder in "ab":
         os.makedirs(f"homes/{user}/{folder}")
@@ -29,7 +31,7 @@ def processor_time(run):
 
 def start(options):
     with open("printed", "w") as printed:
-        return subprocess.Popen([os.environ["PROGRAM"], "-q", "--seed", "1", *options.split(), "homes"], stdout=printed)
+        return subprocess.Popen([PROGRAM, "-q", "--seed", "1", *options.split(), "homes"], stdout=printed)
 
 
 @contextlib.contextmanager
@@ -46,33 +48,11 @@ def part_way(options, share):
         run.wait()
 
 
-@contextlib.contextmanager
-def busy_loops(count):
-    loops = [subprocess.Popen(["timeout", "--foreground", "60", "sh", "-c", "while :; do :; done"]) for _ in range(count)]
-    try:
-        yield
-    finally:
-        for loop in loops:
-            loop.terminate()
-            loop.wait()
-
-
-def expect_report(heading, deadline):
-    def has_come():
-        report = Path("printed").read_text()
-        return report.startswith(heading) and os.path.exists("r.txt") and Path("r.txt").read_text() == report
-
-    while not has_come():
-        assert time.monotonic() < deadline, f"no report that begins {heading} was printed and saved in time"
-        time.sleep(0.05)
-    os.remove("r.txt")
-
-
 for options in ["-w 0 -d 8 -n 30000", "--settle-branches"]:
     with part_way(f"{options} --save r.txt", 0.5) as run, busy_loops(2):
         time.sleep(1)
         run.terminate()
-        expect_report("Interrupted", time.monotonic() + 2)
+        expect_saved_report("Interrupted", time.monotonic() + 2)
         assert run.wait(10) == -signal.SIGTERM
 
 for options, share in [("-w 0", 0), ("-w 0 -d 8 -n 30000", 0.6), ("--settle-branches -w 5", 0.75)]:

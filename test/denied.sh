@@ -1,15 +1,10 @@
 #!/bin/sh
 # Checks that folders which a real disk won't let it read are reported, and never pass for empty.
 set -eu
+helpers=$(dirname "$0")/helpers
+. "$helpers/common.sh"
 
-# Root reads anything by these two capabilities. Without them, a folder's mode binds its owner too.
-limited() {
-  if [ "$(id -u)" = 0 ]; then
-    setpriv --inh-caps=-all --bounding-set=-dac_override,-dac_read_search "$@"
-  else
-    "$@"
-  fi
-}
+limited() { sh "$helpers/limited.sh" "$@"; }
 
 trap 'chmod -R u+rwx .' EXIT
 mkdir probe
@@ -19,9 +14,8 @@ if ! limited true || limited ls probe > /dev/null 2>&1; then
   exit 0
 fi
 
-check() { [ "$1" = "$2" ] || { echo "expected '$2', but got '$1'"; cat out err; exit 1; }; }
-survey() { code=0; limited "$PROGRAM" --quiet --plain "$@" > out 2> err || code=$?; }
-row() { awk -v name="$1" '$NF == name { $NF = ""; print }' out | sed 's/ $//'; }
+survey() { code=0; limited "$PROGRAM" --quiet --plain "$@" > printed 2> err || code=$?; }
+row() { awk -v name="$1" '$NF == name { $NF = ""; print }' printed | sed 's/ $//'; }
 denied() { for path; do echo "treesize: $path: can't be read (access is denied)"; done | sort; }
 
 # A folder may be closed altogether, or just to listing, or just to looking up the names it lists.
@@ -36,24 +30,24 @@ chmod 400 top/mixed/unsearched
 survey top
 check "$code" 1
 check "$(sort err)" "$(denied top/closed top/mixed/unlisted top/mixed/unsearched/file top/mixed/unsearched/inner)"
-check "$(sed -n 's/^  top/treesize: top/p' out | sort)" "$(sort err)"
+check "$(sed -n 's/^  top/treesize: top/p' printed | sort)" "$(sort err)"
 check "$(row top | cut -d' ' -f4-)" "at least 10 at least 2 counted, with gaps"
 check "$(row top/mixed | cut -d' ' -f4-)" "at least 5 at least 1 counted, with gaps"
 check "$(row top/open)" "$(du -s -B1 top/open | cut -f1) 5 1 exact"
 check "$(row top/closed)" ""
 
 survey top/closed
-check "$code $(cat out err)" "2 treesize: top/closed: access is denied"
+check "$code $(cat printed err)" "2 treesize: top/closed: access is denied"
 
 # A saved report names the gaps too. It isn't saved where this user may not write.
 mkdir saved
 survey --save saved/r.txt top
-check "$code $(cat saved/r.txt)" "1 $(cat out)"
+check "$code $(cat saved/r.txt)" "1 $(cat printed)"
 echo old > saved/r.txt
 refused() {
   survey --save "$1" top
   # The runtime may first explain a denial in a line of its own.
-  check "$code $(cat out; tail -1 err)" "2 treesize: $1: the report can't be saved there: access is denied"
+  check "$code $(cat printed; tail -1 err)" "2 treesize: $1: the report can't be saved there: access is denied"
   check "$(ls -A saved) $(cat saved/r.txt)" "r.txt old"
 }
 
@@ -83,5 +77,5 @@ for cores in 1 4; do
   check "$code" 1
   check "$(sort err)" "$(denied $(cat closed))"
   check "$(row big | cut -d' ' -f7-)" "at least 3840 counted, with gaps"
-  grep -q '^The figures leave out 256 gaps' out
+  grep -q '^The figures leave out 256 gaps' printed
 done

@@ -1,8 +1,9 @@
 #!/bin/sh
-# Checks --save on a real disk. interrupt.sh has the runs that are disturbed part way through.
+# Checks --save on a real disk.
 set -eu
+helpers=$(dirname "$0")/helpers
+. "$helpers/common.sh"
 
-check() { [ "$1" = "$2" ] || { echo "expected '$2', but got '$1'"; cat printed err; exit 1; }; }
 survey() { code=0; "$PROGRAM" --plain "$@" > printed 2> err || code=$?; }
 whole_tree() { awk 'NR == 3 { print $2, $3, $4, $5 }' "$1"; }
 saved_alone() { cmp printed out/r.txt; check "$(ls -A out)" r.txt; }
@@ -83,3 +84,58 @@ rm out/r.txt
   cat > printed
 }
 saved_alone
+
+# The rest of the runs are disturbed part way through.
+python3 "$helpers/deep_tree.py" top 3000
+
+# Starts a run that will save its report over an old one, and returns when it's part way through.
+start_saving() {
+  mkdir -p saved
+  echo old > saved/r.txt
+  start_part_way --within 0 --save saved/r.txt top
+}
+saved() { ls -A saved; cat saved/r.txt; }
+
+start_saving
+[ "$(saved | xargs)" = "r.txt old" ] || fail "it touched the old report during the run"
+end_by KILL
+[ "$(saved | xargs)" = "r.txt old" ] || fail "the old report didn't survive a kill"
+
+start_saving
+end_by TERM
+[ "$code" = 143 ] && grep -q '^Interrupted' printed || fail "with --save, it exited with $code"
+[ "$(saved)" = "$(echo r.txt; cat printed)" ] || fail "the interrupted report wasn't saved"
+
+code=0
+"$PROGRAM" --within 0 --time-limit 20ms --save saved/r.txt top > printed 2> err || code=$?
+[ "$code" = 4 ] && grep -q '^Out of time' printed || fail "with --save, it exited with $code"
+cmp printed saved/r.txt
+
+start_saving
+rm -r saved
+end_by TERM
+[ "$code" = 3 ] && grep -q '^Interrupted' printed || fail "with its folder gone, it exited with $code"
+grep -qx "treesize: saved/r.txt: the report wasn't saved: no such file or folder" err || fail "no word"
+
+# FILE's folder is swapped for a link into the tree, whose top may have been renamed too.
+for tree in top renamed; do
+  start_saving
+  [ "$tree" = top ] || mv top "$tree"
+  rm -r saved
+  ln -s "$tree/b" saved
+  modified=$(stat -c %y "$tree/b")
+  end_by TERM
+  [ "$code" = 3 ] && grep -q '^Interrupted' printed || fail "with FILE in $tree, it exited with $code"
+  grep -q "^treesize: saved/r.txt: the report wasn't saved: it's inside the tree" err || fail "no word"
+  [ "$(ls -A "$tree/b")$(stat -c %y "$tree/b")" = "$modified" ] || fail "it wrote in $tree"
+  rm saved
+done
+mv renamed top
+
+# A link to anywhere else is followed, even if that name begins with the top's.
+start_saving
+mv saved top2
+ln -s top2 saved
+end_by TERM
+[ "$code" = 143 ] || fail "with FILE outside the tree, it exited with $code"
+cmp printed top2/r.txt

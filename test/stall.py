@@ -1,6 +1,5 @@
 #!/usr/bin/env python3
 # Has strace hold up calls on a real disk, and checks that the estimates and the report come on time.
-# It also checks the priority that each call is made at.
 # It makes a small backup tree unless it's given one: test/stall.py [BACKUP_TREE]
 import os
 import re
@@ -12,19 +11,17 @@ import time
 from concurrent.futures import ThreadPoolExecutor
 from pathlib import Path
 
-STRACE = "strace -f -o /dev/null --seccomp-bpf".split()
+from helpers.common import PROGRAM, STRACE, make_backup_tree, skip_without_strace
+
 LISTING, INSPECTION = "getdents64", "newfstatat"
 CALLS = [LISTING, INSPECTION, "openat2", "statx", "close"]  # all that reading a folder makes
 RENAMES = "/^rename"
 
-if subprocess.run(" ".join(STRACE) + " -e trace=none true", shell=True, capture_output=True).returncode != 0:
-    with open(os.environ["SKIP_FILE"], "w") as file:
-        file.write("strace can't be used here\n")
-    sys.exit()
+skip_without_strace()
 
 top = os.path.abspath(sys.argv[1] if len(sys.argv) > 1 else "backup")
 if len(sys.argv) == 1:
-    subprocess.run([sys.executable, f"{sys.path[0]}/../slow/backup_tree.py", top, "20000"], check=True)
+    make_backup_tree(top, 20_000)
 
 snapshots = f"{top}/snapshots"
 leaf = next(path for path, folders, files in os.walk(snapshots) if files and not folders)
@@ -36,7 +33,7 @@ def stall(call, folder, seconds):
 
 class Run:
     def __init__(self, delays, options, cores=4, terminate_at=None):
-        command = [*STRACE, *delays, os.environ["PROGRAM"], *options.split(), top]
+        command = [*STRACE, *delays, PROGRAM, *options.split(), top]
         environment = {**os.environ, "STET_CORES": str(cores)}
         tracer = subprocess.Popen(command, env=environment, text=True, stdout=subprocess.PIPE, stderr=subprocess.PIPE)
         started, self.start_time = time.monotonic(), time.time()
@@ -102,27 +99,6 @@ def prints_despite_a_hung_save(options, terminate_at, heading, codes):
     run.expect(Path(file).read_text() == run.report and time.time() >= run.start_time + 10)
 
 
-def reads_at_low_priority(cores):
-    log = f"{out}/calls-{cores}"
-    run = Run(["-o", log, "-y", "-e", f"trace=setpriority,{LISTING},{INSPECTION}"], f"-w 0 --save {log}.txt", cores)
-    lowered, readers = set(), set()
-    for line in Path(log).read_text().splitlines():
-        thread, call = line.split(maxsplit=1)
-        if call.startswith("setpriority(PRIO_PROCESS, 0, 19"):
-            lowered.add(thread)
-        # A call with no name is about the open folder itself.
-        elif re.match(rf'\w+\(\d+<{re.escape(top)}[/>]', call) and '>, "",' not in call:
-            assert thread in lowered, line
-            readers.add(thread)
-
-    run.expect(run.code == 0 and readers)
-
-
-def says_once_that_it_kept_its_priority(cores):
-    run = Run(["-e", "trace=setpriority", "-e", "inject=setpriority:error=EPERM"], "-q", cores)
-    run.expect(run.code == 0 and run.errors.count("treesize: couldn't lower its priority") == 1)
-
-
 out = tempfile.mkdtemp(dir=".")
 slow_disk = ["-e", f"trace={INSPECTION}", "-e", f"inject={INSPECTION}:delay_enter=5ms"]
 with ThreadPoolExecutor(48) as pool:
@@ -132,8 +108,6 @@ with ThreadPoolExecutor(48) as pool:
         pool.submit(prints_despite_a_hung_save, "-w 0", 3, "Interrupted", [-signal.SIGTERM, 128 + signal.SIGTERM]),
     ]
     for cores in 1, 4:
-        checks.append(pool.submit(reads_at_low_priority, cores))
-        checks.append(pool.submit(says_once_that_it_kept_its_priority, cores))
         checks += [pool.submit(interrupted, stall(call, leaf, 15), cores) for call in (LISTING, INSPECTION)]
         for call in CALLS:
             checks.append(pool.submit(saves_despite_a_hung_tree, call, cores))

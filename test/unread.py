@@ -2,23 +2,21 @@
 # Checks that a standard error which isn't being read holds up nothing, and loses no gap.
 import fcntl
 import os
+import shlex
 import signal
 import subprocess
 import sys
 import time
 from pathlib import Path
 
-# Root reads anything by these two capabilities. Without them, a folder's mode binds its owner too.
-LIMITED = "setpriv --inh-caps=-all --bounding-set=-dac_override,-dac_read_search".split() if os.getuid() == 0 else []
+from helpers.common import LIMITED, PROGRAM, make_deep_tree, skip_unless
 
 os.mkdir("den")
 for index in range(2000):
     os.mkdir(f"den/locked{index}", 0)
 GAPS = sorted(f"treesize: den/locked{index}: can't be read (access is denied)" for index in range(2000))
 
-if subprocess.run(" ".join([*LIMITED, "sh -c '! ls den/locked0'"]), shell=True, capture_output=True).returncode != 0:
-    Path(os.environ["SKIP_FILE"]).write_text("folders can't be denied to this user here\n")
-    sys.exit()
+skip_unless(f"{shlex.join(LIMITED)} sh -c '! ls den/locked0'", "folders can't be denied to this user here")
 
 
 class Run:
@@ -32,7 +30,7 @@ class Run:
             os.write(writing_end, b"\n" * fcntl.fcntl(writing_end, fcntl.F_GETPIPE_SZ))
 
         self.taken, self.is_shared = b"", is_shared
-        command = [*LIMITED, os.environ["PROGRAM"], "--save", "r.txt", *options.split()]
+        command = [*LIMITED, PROGRAM, "--save", "r.txt", *options.split()]
         with open("printed", "w") as printed:
             self.process = subprocess.Popen(command, stdout=writing_end if is_shared else printed, stderr=writing_end)
         os.close(writing_end)
@@ -69,15 +67,7 @@ assert "leave out 2,000 gaps" in run.report("Done", 20)
 errors, code = run.read_to_end()
 assert sorted(errors.splitlines()) == GAPS and code == 1
 
-# This is quick to make, but takes many seconds to count, since its paths are so long.
-home = os.getcwd()
-os.mkdir("deep")
-os.chdir("deep")
-for _ in range(5000):
-    for letter in "abcdefgh":
-        os.mkdir(letter * 250)
-    os.chdir("a" * 250)
-os.chdir(home)
+make_deep_tree("deep", 5000)
 
 # A running estimate is due after a second.
 run = Run("-w 0 -t 1500ms deep", is_full=True)

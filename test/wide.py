@@ -3,15 +3,12 @@
 import os
 import re
 import subprocess
-import sys
 import time
 from pathlib import Path
 
-STRACE = "strace -f -o /dev/null --seccomp-bpf".split()
+from helpers.common import PROGRAM, STRACE, skip_without_strace
 
-if subprocess.run(" ".join(STRACE) + " -e trace=none true", shell=True, capture_output=True).returncode != 0:
-    Path(os.environ["SKIP_FILE"]).write_text("strace can't be used here\n")
-    sys.exit()
+skip_without_strace()
 
 
 def make_files(folder, count):
@@ -21,7 +18,7 @@ def make_files(folder, count):
 
 
 def survey(options, wrapper=[]):
-    run = subprocess.run([*wrapper, os.environ["PROGRAM"], "-q", "--plain", *options.split()], capture_output=True, text=True)
+    run = subprocess.run([*wrapper, PROGRAM, "-q", "--plain", *options.split()], capture_output=True, text=True)
     return run.stdout, run.returncode
 
 
@@ -68,7 +65,7 @@ os.mkdir("two")
 os.rename("spool/queue", "two/queue")
 hang = ["-o", "calls", "-P", os.path.abspath("two/queue"), "-e", "trace=getdents64", "-e", "inject=getdents64:delay_enter=8s:when=100"]
 began = time.monotonic()
-run = subprocess.Popen([*STRACE, *hang, os.environ["PROGRAM"], "-q", "-t", "3s", "two"], stdout=subprocess.PIPE, text=True)
+run = subprocess.Popen([*STRACE, *hang, PROGRAM, "-q", "-t", "3s", "two"], stdout=subprocess.PIPE, text=True)
 report = run.stdout.readline()
 seconds = time.monotonic() - began
 report += run.stdout.read()

@@ -1,17 +1,21 @@
-#!/bin/sh
+#!/usr/bin/env python3
 # Checks that the time for a full count stays in step with the size of the tree, whatever its shape
 # and whatever is asked for.
-set -eu
+import os
+import resource
+import subprocess
+import sys
 
-python3 - <<'END'
-import os, resource, subprocess, sys
+from helpers.common import PROGRAM
+
 
 def seconds(*arguments):
     """Returns the time that a full count spends outside the kernel, which load hardly affects."""
     before = resource.getrusage(resource.RUSAGE_CHILDREN).ru_utime
-    command = [os.environ["PROGRAM"], "--quiet", "--within", "0", *arguments]
+    command = [PROGRAM, "--quiet", "--within", "0", *arguments]
     subprocess.run(command, stdout=subprocess.DEVNULL, check=True)
     return resource.getrusage(resource.RUSAGE_CHILDREN).ru_utime - before
+
 
 # Each tree has this many files, and its shape says which folder each goes in.
 count = 60_000
@@ -38,4 +42,3 @@ for top in [f"trees/{shape}" for shape in shapes] + ["trees"]:
             is_slow = True
 
 sys.exit(is_slow)
-END
