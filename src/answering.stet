@@ -55,7 +55,8 @@ fn sample(
     is_done = goal.is_done(survey)
   }
 
-  // Only a last round that was cut short leaves any. They may unsettle what it had just settled.
+  // Only a last round that was cut short leaves a listing unfinished. That can unsettle a run that
+  // would otherwise be done.
   part_listed = HugeFolders.unfinished()
   if part_listed.is_empty() { return is_done }
 

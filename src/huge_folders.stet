@@ -12,8 +12,7 @@ pub type UnderWay { names_by_path: Map<List<u8>, Int> = Map() }
 pub locked port HugeFolders = UnderWay { record, end, unfinished }
 
 // threads.stet can't bind this as it does the other shared ports, since its `with` doesn't reach
-// into the `do_job` that it's given. Folders are also read with no crew at all, as
-// by --check-ranges.
+// into the `do_job` that it's given. And tests and --check-ranges read folders with no crew at all.
 default HugeFolders = UnderWay {}
 
 fn UnderWay.record(edit self, path: [u8], names: Int) {

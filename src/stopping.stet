@@ -8,8 +8,8 @@ const stop_signals: List<unix.SignalKind> = [:int, :term, :hup]
 // An output that takes nothing for this long after a signal costs the final report.
 const grace_period = 30s
 
-// Cancels `run` when either comes. It ends the program from inside `until_signal`, so it's given a
-// queue to learn which signal that was.
+// Cancels `run` when either comes. Since `run` ends the program before `until_signal` can return,
+// it's given a queue to learn which signal came.
 pub fn watch(time_limit: Duration?, run: fn(sockets.SignalQueue)) {
   _ = sockets.until_signal(stop_signals, grace_period, () => {
     sockets.receive_signals(stop_signals, signals => {

@@ -11,10 +11,10 @@ import ./saving { Saves, Top, Tray }
 import ./stopping
 
 type Role =
-  | lead      // keeps time, adds up what's read, and prints the report
-  | notifier  // writes to standard error
-  | saver(cli.File)
-  | worker  // reads the tree
+  | lead             // keeps time, adds up what's read, and prints the report
+  | notifier         // writes to standard error
+  | saver(cli.File)  // saves the report
+  | worker           // reads the tree
 
 // `cores.each` starts no more than this.
 const most_threads = 256
